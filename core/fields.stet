@@ -1,0 +1,117 @@
+// A form's fields, and the rules that say which differences in each of them matter.
+
+import unicode
+
+// A kind of difference that a field may ignore.
+pub type Difference =
+  // "Smith" and "SMITH".
+  | letter_case
+  // White space at either end, and how much there is between words.
+  | spacing
+  // "José" and "Jose".
+  | accents
+  // "O'Neil" and "ONeil". Punctuation that's part of a number still matters.
+  | punctuation
+  // "+07.50" and "7.5". A value that isn't a plain decimal number is compared as text.
+  | number_format
+
+pub data Field {
+  name: Text,
+  // Together, a form's key fields identify a record.
+  is_key: Bool = false,
+  ignores: List<Difference> = [],
+  // Each list has spellings that mean the same, such as ["y", "yes"]. A spelling may be in only
+  // one.
+  synonyms: List<List<Text>> = [],
+  // A rule of the caller's own, such as one for dates, which is applied before the others.
+  normalize: fn(Str) -> Text = as_typed,
+}
+
+fn as_typed(text: Str) -> Text { text }
+
+// Returns the text by which a value is compared. Two values agree exactly when these are equal.
+pub fn Field.comparable(self, typed: Str) -> Text {
+  text = @without_ignored(typed)
+  for spellings in @synonyms {
+    if spellings.any(spelling => @without_ignored(spelling) == text) {
+      // Any one of the list would do, but a synonym for a blank has to stay blank.
+      return spellings.map(spelling => @without_ignored(spelling)).min() else panic("it has one")
+    }
+  }
+
+  text
+}
+
+// Returns a spelling that's in two lists of synonyms, and so has no single meaning.
+pub fn Field.ambiguous_synonym(self) -> Text? {
+  var list_of = Map<Text, Int>()
+  for list, spellings in @synonyms {
+    for spelling in spellings {
+      if list_of.get_or_insert(@without_ignored(spelling), list) != list { return spelling }
+    }
+  }
+
+  none
+}
+
+fn Field.without_ignored(self, typed: Str) -> Text {
+  // Nobody can see whether an accented letter is one character or two, so that never matters.
+  var text = unicode.nfc(@normalize(typed))
+  if @ignores.has(:letter_case) { text = unicode.nfc(unicode.fold_full(text)) }
+  if @ignores.has(:accents) { text = without_accents(text) }
+  if @ignores.has(:punctuation) { text = without_punctuation(text) }
+  if @ignores.has(:spacing) { text = unicode.words(text).join(" ") }
+  if @ignores.has(:number_format) and plain_number(unicode.trim(text)) is some(number) {
+    return number
+  }
+
+  text
+}
+
+// Only the marks of Latin, Greek and Cyrillic go, since in other scripts a mark can be a vowel.
+fn without_accents(text: Str) -> Text {
+  var kept = ""
+  for char in unicode.nfd(text).chars {
+    if char is not '\u{300}'..='\u{36f}' { kept.push_char(char) }
+  }
+
+  unicode.nfc(kept)
+}
+
+// Punctuation that leads up to a digit is kept unless it follows a letter. Otherwise "1.5" would
+// agree with "15", "-5" with "5", and "1/11" with "11/1".
+fn without_punctuation(text: Str) -> Text {
+  var kept = "", pending = "", follows_letter = false
+  for char in text.chars {
+    if is_punctuation(char) {
+      pending.push_char(char)
+      continue
+    }
+
+    if unicode.is_digit(char) and not follows_letter { kept.add(pending) }
+    pending.clear()
+    kept.push_char(char)
+    follows_letter = unicode.is_letter(char)
+  }
+
+  kept
+}
+
+fn is_punctuation(char: Char) -> Bool { unicode.category(char).label.starts_with("P") }
+
+// Returns a decimal number's shortest spelling. It works on the digits, so none is rounded away.
+fn plain_number(text: Str) -> Text? {
+  unsigned = text.strip_prefix("-") else text.trim_prefix("+")
+  (whole, after_point) = unsigned.cut('.')
+  fraction = after_point else ""
+  digits = whole + fraction
+  if digits.is_empty() or not digits.bytes.all(byte => byte.is_digit()) { return none }
+
+  (_, short_whole) = unicode.split_prefix_where(whole, char => char == '0')
+  (short_fraction, _) = unicode.split_suffix_where(fraction, char => char == '0')
+  if short_whole.is_empty() and short_fraction.is_empty() { return "0" }
+
+  sign = if text.starts_with("-") { "-" } else { "" }
+  point = if short_fraction.is_empty() { "" } else { "." }
+  "{sign}{if short_whole.is_empty() { "0" } else { short_whole }}{point}{short_fraction}"
+}

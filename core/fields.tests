@@ -1,0 +1,59 @@
+fn agree(ignores: [Difference], a: Str, b: Str) -> Bool {
+  field = Field { name: "f", ignores }
+  field.comparable(a) == field.comparable(b)
+}
+
+test agree {
+  [], "Smith", "smith"                         => false
+  [], "Smith", "Smith "                        => false
+  [], "7", "07"                                => false
+  [], "Jos\u{e9}", "Jose\u{301}"               => true
+  [:letter_case], "Straße", "STRASSE"          => true
+  [:letter_case], "José", "JOSE"               => false
+  [:spacing], " Mary \t Ann\u{a0}", "Mary Ann" => true
+  [:spacing], "1 2", "12"                      => false
+  [:accents], "José", "Jose"                   => true
+  [:accents], "कुल", "कल"                       => false
+  [:punctuation], "O'Neil, Jr.", "ONeil Jr"    => true
+  [:punctuation], "A-12", "A12"                => true
+  [:punctuation], "1.5", "15"                  => false
+  [:punctuation], "-5", "5"                    => false
+  [:punctuation], "1/11/20", "11/1/20"         => false
+  [:punctuation], "$5", "£5"                   => false
+  [:punctuation, :spacing], "Smith - Jones", "Smith Jones" => true
+  [:number_format], " +07.50", "7.5"           => true
+  [:number_format], "-0.0", "0"                => true
+  [:number_format], ".5", "0.5"                => true
+  [:number_format], "100", "1"                 => false
+  [:number_format], "1.05", "1.5"              => false
+  [:number_format], "-1", "1"                  => false
+  [:number_format], "", "0"                    => false
+  [:number_format], ".", "0"                   => false
+  [:number_format], "1,000", "1000"            => false
+  [:number_format], "90071992547409930001", "90071992547409930002" => false
+}
+
+test "no rule makes two different numbers agree" (ignores: List<Difference>, a: i16, b: i16) {
+  expect agree(ignores, "{a}", "{b}") == (a == b)
+  expect agree(ignores, "{a}.5", "{b}5") == false
+}
+
+test "synonyms are read by the field's other rules" {
+  field = Field { name: "f", ignores: [:letter_case], synonyms: [["Y", "yes"], ["n/a", ""]] }
+  expect field.comparable("YES") == field.comparable("y")
+  expect field.comparable("yes") != field.comparable("no")
+  expect field.comparable("N/A") == ""
+  expect field.ambiguous_synonym() is none
+}
+
+test "a synonym can't have two meanings" {
+  field = Field { name: "f", ignores: [:letter_case], synonyms: [["m", "male"], ["M", "missing"]] }
+  expect field.ambiguous_synonym() == "M"
+}
+
+fn with_dashes(date: Str) -> Text { date.replace("/", "-") }
+
+test "a caller can add a rule" {
+  field = Field { name: "born", normalize: with_dashes }
+  expect field.comparable("1901/02/03") == field.comparable("1901-02-03")
+}
