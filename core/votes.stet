@@ -62,7 +62,9 @@ pub proof fn order_and_repeats_never_decide(quorum: Quorum, votes: [Vote], other
   prove every vote in votes {
     quorum.typed_by(votes, vote.value) == quorum.typed_by(others, vote.value)
       and quorum.backed_by(votes, vote.value) == quorum.backed_by(others, vote.value)
-  } by { same_counts(quorum, votes, others, vote.value) }
+  } by {
+    same_counts(quorum, votes, others, vote.value)
+  }
 }
 
 proof fn same_counts(quorum: Quorum, votes: [Vote], others: [Vote], value: Int) {
@@ -71,7 +73,10 @@ proof fn same_counts(quorum: Quorum, votes: [Vote], others: [Vote], value: Int) 
   claim quorum.typed_by(votes, value) == quorum.typed_by(others, value)
   claim quorum.backed_by(votes, value) == quorum.backed_by(others, value)
 
-  prove every typist: Int { has_typed(votes, typist, value) == has_typed(others, typist, value) }
+  prove every typist: Int {
+    has_typed(votes, typist, value) == has_typed(others, typist, value)
+  }
+
   prove every typist: Int { backs(votes, typist, value) == backs(others, typist, value) }
 }
 

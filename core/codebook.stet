@@ -1,0 +1,55 @@
+// Numbers each field's values, so that a value is normalized once however often it's compared.
+
+import ./fields { Field }
+
+// Within one field, two values agree exactly when they have the same code.
+pub type Code = Size
+
+pub const blank: Code = 0
+
+// A row as its form's rules see it.
+pub data Reading {
+  values: List<Code>,
+  // For each field but the last, the next cell as it would read in this field.
+  next_values: List<Code>,
+}
+
+pub type Codebook { columns: List<Column> }
+
+// A value's code is its position in `comparable`.
+type Column { field: Field, comparable: Map<Text, ()>, code_of_typed: Map<Text, Code> }
+
+pub fn Codebook.new(fields: [Field]) -> Codebook {
+  columns = fields.map(field => Column {
+    field,
+    comparable: Map.of_pairs([(field.comparable(""), ())]),
+    code_of_typed: Map(),
+  })
+
+  Codebook { columns }
+}
+
+// Reads a row that has a cell for each field.
+pub fn Codebook.read(edit self, cells: [Text]) -> Reading {
+  var reading = Reading { values: [], next_values: [] }
+  for field, cell in cells {
+    reading.values.push(@code(field, cell))
+    if field > 0 { reading.next_values.push(@code(field - 1, cell)) }
+  }
+
+  reading
+}
+
+pub fn Codebook.code(edit self, field: Int, typed: Str) -> Code {
+  edit column = @columns[field]
+  if column.code_of_typed.get(typed) is some(known) { return known }
+
+  code = column.comparable.position_or_insert(column.field.comparable(typed), ())
+  column.code_of_typed[typed] = code
+  code
+}
+
+// Returns the text by which a value is compared.
+pub fn Codebook.text(self, field: Int, code: Code) -> Str {
+  @columns[field].comparable.key_at(code)
+}

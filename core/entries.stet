@@ -1,0 +1,150 @@
+// Checks the caller's copies, and lays their rows out in an order that doesn't depend on the order
+// in which the copies came. Everything else works from this, and knows a row by its number here.
+
+import unicode
+import ./codebook { Code, Codebook, Reading, blank }
+import ./fields { Field }
+import ./votes { Quorum }
+
+// One typed copy of the records.
+pub data Transcription {
+  name: Text,
+  // A row has a cell for each field, in the form's order, and no row is a heading.
+  rows: List<List<Text>>,
+  // Copies by the same typist aren't independent, and count as one. The default is the copy's name.
+  typist: Text? = none,
+}
+
+// Refers to `rows[index]` of the copy that has this name.
+pub data RowId { copy_name: Text, index: Int }
+
+pub RowId is Shown {
+  fn text(self) -> Text { "{@copy_name} row {i128(@index) + 1}" }
+}
+
+pub type SetupError =
+  | no_fields
+  | repeated_field_name(Text)
+  | ambiguous_synonym(field: Text, spelling: Text)
+  | repeated_copy_name(Text)
+  | required_below_two(Int)
+  | too_few_typists(found: Int, required: Int)
+
+pub SetupError is Shown {
+  fn text(self) -> Text {
+    match self {
+      :no_fields => "the form has no fields"
+      :repeated_field_name(name) => "two fields are named {name}"
+      :ambiguous_synonym(field, spelling) => "{spelling} is in two of {field}'s lists of synonyms"
+      :repeated_copy_name(name) => "two copies are named {name}"
+      :required_below_two(required) => "it takes at least 2 copies to agree, not {required}"
+      :too_few_typists(found, required) => "{required} typists have to agree, but there are {found}"
+    }
+  }
+}
+
+pub data Row {
+  // The position of its copy in `Entries.sources`, and its own position in that copy.
+  source: Size,
+  index: Size,
+  // What was typed in each field. Any cells past the last field are shown as part of it.
+  cells: List<Text>,
+  has_surplus: Bool,
+  reading: Reading,
+}
+
+// A copy, whose rows have the numbers from `start` up to `end`.
+pub data Source { name: Text, typist: Size, start: Size, end: Size }
+
+pub data Entries {
+  fields: List<Field>,
+  quorum: Quorum,
+  sources: List<Source>,
+  rows: List<Row>,
+  codebook: Codebook,
+}
+
+pub fn Entries.new(fields: [Field], copies: [Transcription], required: Int) -> Entries {
+  check_form(fields)
+  if required < 2 { fail SetupError.required_below_two(required) }
+  if repeated(copies.map(each => each.name)) is some(name) {
+    fail SetupError.repeated_copy_name(name)
+  }
+
+  var codebook = Codebook.new(fields), typists = Map<Text, ()>()
+  var sources = List<Source>(), rows = List<Row>()
+  for source, each in in_standard_order(copies) {
+    typist = typists.position_or_insert(unicode.name_key(each.typist else each.name), ())
+    start = rows.size
+    for index, typed in each.rows {
+      (cells, has_surplus) = fitted(typed, fields.size)
+      reading = codebook.read(cells)
+      rows.push(Row { source, index, cells, has_surplus, reading })
+    }
+
+    sources.push(Source { name: each.name, typist, start, end: rows.size })
+  }
+
+  if typists.size < required { fail SetupError.too_few_typists(typists.size, required) }
+  Entries { fields, quorum: Quorum { typists: typists.size, required }, sources, rows, codebook }
+}
+
+fn check_form(fields: [Field]) {
+  if fields.is_empty() { fail SetupError.no_fields }
+  if repeated(fields.map(field => field.name)) is some(name) {
+    fail SetupError.repeated_field_name(name)
+  }
+
+  for field in fields {
+    if field.ambiguous_synonym() is some(spelling) {
+      fail SetupError.ambiguous_synonym(field.name, spelling)
+    }
+  }
+}
+
+fn repeated(take names: List<Text>) -> Text? {
+  names.sort()
+  for at in 1..names.size {
+    if names[at] == names[at - 1] { return names[at] }
+  }
+
+  none
+}
+
+// The longest copy comes first, since it has the most to say about the order of the records. Names
+// only separate copies that have the same rows, so renaming a copy doesn't break a tie either.
+fn in_standard_order(copies: [Transcription]) -> List<Transcription> {
+  copies.sorted_by(each => (-each.rows.size, each.rows[..], each.name[..]))
+}
+
+// Returns one cell for each field, and whether anything was typed past the last.
+fn fitted(typed: [Text], width: Size) -> (List<Text>, Bool) {
+  used = if typed.find_last_where(cell => not cell.is_blank()) is some(last) { last + 1 } else { 0 }
+  var cells = typed.first_items(width).list()
+  cells.grow_to(width, "")
+  if used > width { cells[width - 1] = typed[width - 1..used].join(" | ") }
+  (cells, used > width)
+}
+
+pub fn Entries.id(self, row: Int) -> RowId {
+  RowId { copy_name: @sources[@rows[row].source].name, index: @rows[row].index }
+}
+
+pub fn Entries.find(self, id: RowId) -> Int? {
+  source = try @sources.first_where(each => each.name == id.copy_name)
+  if 0 <= id.index < source.end - source.start { source.start + id.index } else { none }
+}
+
+pub fn Entries.typist(self, row: Int) -> Size { @sources[@rows[row].source].typist }
+
+pub fn Entries.values(self, row: Int) -> [Code] { @rows[row].reading.values }
+
+// Returns the values of a row's key fields, or none if nothing was typed in any.
+pub fn Entries.key(self, row: Int) -> List<Code>? {
+  var key = List<Code>()
+  for field, value in @values(row) {
+    if @fields[field].is_key { key.push(value) }
+  }
+
+  if key.all(value => value == blank) { none } else { key }
+}

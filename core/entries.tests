@@ -1,0 +1,49 @@
+import ./samples { copies, entries, form, typed }
+
+test "a form or a set of copies that can't be compared is refused" {
+  two = copies(["1", "1"])
+  expect Entries.new([], two, 2) fails :no_fields
+  expect Entries.new(form("id,age,id"), two, 2) fails :repeated_field_name("id")
+  expect Entries.new(form("id"), two, 1) fails :required_below_two(1)
+  expect Entries.new(form("id"), two, 3) fails :too_few_typists(2, 3)
+  expect Entries.new(form("id"), [], 2) fails :too_few_typists(0, 2)
+  expect Entries.new(form("id"), two + [typed("a", "2")], 2) fails :repeated_copy_name("a")
+
+  sex = Field { name: "sex", synonyms: [["m", "male"], ["m", "missing"]] }
+  expect Entries.new([sex], two, 2) fails :ambiguous_synonym("sex", "m")
+}
+
+test "a typist is one person however the name is capitalized" {
+  again = Transcription { ..typed("second try", "1"), typist: "Ann " }
+  expect Entries.new(form("id"), [typed("ann", "1"), again], 2) fails :too_few_typists(1, 2)
+}
+
+test "the order of the copies leaves no trace" {
+  given = copies(["1 2", "1 2", "1 2 3", "0 2"])
+  forward = Entries.new(form("id"), given, 2)
+  expect forward.sources.map(source => source.name) == ["c", "d", "a", "b"]
+
+  backward = Entries.new(form("id"), given.reversed(), 2)
+  expect forward.sources == backward.sources and forward.rows == backward.rows
+}
+
+test "a short row ends in blanks, and a long one loses nothing" {
+  expect fitted([], 2) == (["", ""], false)
+  expect fitted(["1"], 2) == (["1", ""], false)
+  expect fitted(["1", "x", "", " "], 2) == (["1", "x"], false)
+  expect fitted(["1", "x", "", "y", ""], 2) == (["1", "x |  | y"], true)
+}
+
+test "a row can be found by its id" {
+  all = entries("id", ["1 2", "1 2 3"])
+  for row in 0..5 { expect all.find(all.id(row)) == row }
+  expect all.id(3) == RowId { copy_name: "a", index: 0 }
+  expect all.find(RowId { copy_name: "a", index: each(-1, 2, Int.max_value()) }) is none
+  expect all.find(RowId { copy_name: "z", index: 0 }) is none
+}
+
+test "a key is the key fields, unless they're all blank" {
+  all = entries("page*,name,line*", ["1,x,2 1,y,2 1,x, ,x,", ""])
+  expect all.key(0) == all.key(1) and all.key(0) != all.key(2)
+  expect all.key(2) is not none and all.key(3) is none
+}
