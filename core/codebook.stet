@@ -53,3 +53,6 @@ pub fn Codebook.code(edit self, field: Int, typed: Str) -> Code {
 pub fn Codebook.text(self, field: Int, code: Code) -> Str {
   @columns[field].comparable.key_at(code)
 }
+
+// Returns how many codes a field has so far.
+pub fn Codebook.size(self, field: Int) -> Size { @columns[field].comparable.size }
