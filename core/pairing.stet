@@ -1,0 +1,167 @@
+// Pairs the rows of two copies, from the surest matches down to the least sure. A row stays
+// unpaired when in doubt, since that costs the referee a question, and a wrong pair hides a record.
+
+import ./codebook { Code, blank }
+import ./entries { Entries }
+import ./evidence { Evidence, bit, bits }
+
+// Two rows that seem to be the same record.
+pub data Pair { left: Int, right: Int, evidence: Int }
+
+// How much evidence has to be left after allowing for all the rows that might match by chance.
+const margin = 6 * bit
+
+// How many rows of the other copy are weighed against each row that has no exact match. Those that
+// share its rarest values go first. Weighing them all would take quadratic time.
+const candidates_per_row = 24
+
+// In this module, a row is known by its position in `rows`.
+type Side { rows: [Int], partners: List<Int?> }
+
+type Pairing { entries: read Entries, evidence: read Evidence, left: Side, right: Side }
+
+// Takes the numbers of two copies' rows, and returns pairs of them in which no row occurs twice.
+pub fn pairs(entries: Entries, evidence: Evidence, left: [Int], right: [Int]) -> List<Pair> {
+  var pairing = Pairing { entries, evidence, left: Side.new(left), right: Side.new(right) }
+  pairing.pair_identical_keyed_rows()
+  pairing.pair_by_content()
+
+  // Fewer rows are left to match by chance now, so less evidence will do.
+  pairing.pair_by_content()
+  pairing.pair_by_key_alone()
+
+  var found = List<Pair>()
+  for at, partner in pairing.left.partners {
+    other = partner else continue
+    found.push(Pair { left: left[at], right: right[other], evidence: pairing.weigh(at, other) })
+  }
+
+  found
+}
+
+fn Side.new(rows: [Int]) -> Side { Side { rows, partners: List<Int?>.filled(rows.size, none) } }
+
+fn Side.is_free(self, at: Int) -> Bool { @partners[at] is none }
+
+fn Side.free(self) -> List<Int> {
+  List.filled_by(@rows.size, at => at).filter(at => @is_free(at))
+}
+
+fn Pairing.are_free(self, left: Int, right: Int) -> Bool {
+  @left.is_free(left) and @right.is_free(right)
+}
+
+fn Pairing.link(edit self, left: Int, right: Int) {
+  require @are_free(left, right)
+
+  @left.partners[left] = right
+  @right.partners[right] = left
+}
+
+fn Pairing.weigh(self, left: Int, right: Int) -> Int {
+  @evidence.between(@left.rows[left], @right.rows[right])
+}
+
+fn Pairing.has_same_key(self, left: Int, right: Int) -> Bool {
+  @entries.key(@left.rows[left]) is some(key) and @entries.key(@right.rows[right]) == key
+}
+
+fn Pairing.pair_identical_keyed_rows(edit self) {
+  var waiting = Map<List<Code>, Int>()
+  for at, row in @right.rows {
+    if @entries.key(row) is not none { waiting[@entries.values(row)] = at }
+  }
+
+  for at in 0..@left.rows.size {
+    if waiting.swap_remove(@entries.values(@left.rows[at])) is some(other) { @link(at, other) }
+  }
+}
+
+// Pairs rows that are alike, wherever they are. A shared key lowers the evidence that's needed, but
+// doesn't jump the queue, since a mistyped key is often another record's.
+fn Pairing.pair_by_content(edit self) {
+  (left_free, right_free) = (@left.free(), @right.free())
+  if left_free.is_empty() or right_free.is_empty() { return }
+
+  var index = Map<Clue, List<Int>>()
+  for right in right_free {
+    for clue in clues(@entries, @right.rows[right]) { index.get_or_insert(clue, []).push(right) }
+  }
+
+  needed = bits(F64(left_free.size) * F64(right_free.size)) + margin
+  var candidates = List<Pair>()
+  for left in left_free {
+    for right in rows_with_rarest(clues(@entries, @left.rows[left]), index) {
+      evidence = @weigh(left, right)
+      if evidence >= needed or (evidence >= 0 and @has_same_key(left, right)) {
+        candidates.push(Pair { left, right, evidence })
+      }
+    }
+  }
+
+  @link_best_first(candidates)
+}
+
+// Something that two typings of a record are likely to share.
+type Clue = key(List<Code>) | all_but_key(List<Code>) | value(field: Int, code: Code)
+
+fn clues(entries: Entries, row: Int) -> List<Clue> {
+  var found = List<Clue>(), others = List<Code>()
+  if entries.key(row) is some(key) { found.push(:key(key)) }
+  for field, code in entries.values(row) {
+    if code != blank { found.push(:value(field, code)) }
+    if not entries.fields[field].is_key { others.push(code) }
+  }
+
+  found.push(:all_but_key(others))
+  found
+}
+
+fn rows_with_rarest(row_clues: [Clue], index: Map<Clue, List<Int>>) -> List<Int> {
+  var positions = row_clues.filter_map(clue => index.position(clue)), rows = List<Int>()
+  positions.sort_by(at => index.value_at(at).size)
+  for at in positions {
+    if rows.size + index.value_at(at).size > candidates_per_row { break }
+    for row in index.value_at(at) { rows.push_unique(row) }
+  }
+
+  rows
+}
+
+// A row that's equally like two others is paired with neither, nor with anything less like it.
+fn Pairing.link_best_first(edit self, take candidates: List<Pair>) {
+  candidates.sort_by_int(pair => -pair.evidence)
+  var left_offers = Map<Int, Int>(), right_offers = Map<Int, Int>()
+  for equals in candidates.chunks_by(pair => pair.evidence) {
+    possible = equals.filter(pair => @are_free(pair.left, pair.right))
+    for pair in possible {
+      left_offers.increment(pair.left)
+      right_offers.increment(pair.right)
+    }
+
+    for pair in possible {
+      if left_offers[pair.left] == 1 and right_offers[pair.right] == 1 {
+        @link(pair.left, pair.right)
+      }
+    }
+  }
+}
+
+// A key that each copy has just once is believed in the end, however much else differs.
+fn Pairing.pair_by_key_alone(edit self) {
+  right_keys = @right.by_key(@entries)
+  for key, lefts in @left.by_key(@entries) {
+    if lefts is [left] and right_keys.get(key) is some([right]) and @are_free(left, right) {
+      @link(left, right)
+    }
+  }
+}
+
+fn Side.by_key(self, entries: Entries) -> Map<List<Code>, List<Int>> {
+  var positions = Map<List<Code>, List<Int>>()
+  for at, row in @rows {
+    if entries.key(row) is some(key) { positions.get_or_insert(key, []).push(at) }
+  }
+
+  positions
+}
