@@ -35,6 +35,7 @@ test "a pair that two other pairs contradict is dropped" {
   // Copy a has only Ames, under Bell's key, and b has only Bell.
   both = "1,Ames,34,Leeds 2,Bell,51,York"
   expect groups("{census},town", ["2,Ames,34,Leeds", "2,Bell,51,York", both]) == "a0+c0 b0+c1"
+  expect groups(census, ["2,Ames,34", "2,Bell,51", "1,Ames,34 2,Bell,51"]) == "a0+c0 b0+c1"
 }
 
 test "copies may be empty" {

@@ -1,6 +1,8 @@
 // Pairs the rows of two copies, from the surest matches down to the least sure. A row stays
 // unpaired when in doubt, since that costs the referee a question, and a wrong pair hides a record.
 
+import diff
+import ./chains { best_chain }
 import ./codebook { Code, blank }
 import ./entries { Entries }
 import ./evidence { Evidence, bit, bits }
@@ -10,6 +12,10 @@ pub data Pair { left: Int, right: Int, evidence: Int }
 
 // How much evidence has to be left after allowing for all the rows that might match by chance.
 const margin = 6 * bit
+
+// Rows between the same neighbors are probably the same record, so unless their keys say otherwise,
+// they're paired until the evidence against it is this strong.
+const doubt_in_place = 8 * bit
 
 // How many rows of the other copy are weighed against each row that has no exact match. Those that
 // share its rarest values go first. Weighing them all would take quadratic time.
@@ -23,8 +29,14 @@ type Pairing { entries: read Entries, evidence: read Evidence, left: Side, right
 // Takes the numbers of two copies' rows, and returns pairs of them in which no row occurs twice.
 pub fn pairs(entries: Entries, evidence: Evidence, left: [Int], right: [Int]) -> List<Pair> {
   var pairing = Pairing { entries, evidence, left: Side.new(left), right: Side.new(right) }
-  pairing.pair_identical_keyed_rows()
+  if entries.fields.any(field => field.is_key) {
+    pairing.link_all(pairing.identical_rows(row => entries.key(row) is not none))
+  } else {
+    pairing.pair_identical_stretches()
+  }
+
   pairing.pair_by_content()
+  pairing.pair_by_place()
 
   // Fewer rows are left to match by chance now, so less evidence will do.
   pairing.pair_by_content()
@@ -58,6 +70,10 @@ fn Pairing.link(edit self, left: Int, right: Int) {
   @right.partners[right] = left
 }
 
+fn Pairing.link_all(edit self, positions: [(Int, Int)]) {
+  for (left, right) in positions { @link(left, right) }
+}
+
 fn Pairing.weigh(self, left: Int, right: Int) -> Int {
   @evidence.between(@left.rows[left], @right.rows[right])
 }
@@ -66,14 +82,46 @@ fn Pairing.has_same_key(self, left: Int, right: Int) -> Bool {
   @entries.key(@left.rows[left]) is some(key) and @entries.key(@right.rows[right]) == key
 }
 
-fn Pairing.pair_identical_keyed_rows(edit self) {
-  var waiting = Map<List<Code>, Int>()
-  for at, row in @right.rows {
-    if @entries.key(row) is not none { waiting[@entries.values(row)] = at }
+fn Pairing.has_different_keys(self, left: Int, right: Int) -> Bool {
+  key = @entries.key(@left.rows[left]) else return false
+  @entries.key(@right.rows[right]) is some(other) and other != key
+}
+
+// Returns pairs of equal rows wherever they are, among the rows that pass a test.
+fn Pairing.identical_rows(self, is_wanted: fn(Int) -> Bool) -> List<(Int, Int)> {
+  var waiting = Map<List<Code>, List<Int>>(), found = List<(Int, Int)>()
+  for right, row in reverse @right.rows {
+    if is_wanted(row) { waiting.get_or_insert(@entries.values(row), []).push(right) }
   }
 
-  for at in 0..@left.rows.size {
-    if waiting.swap_remove(@entries.values(@left.rows[at])) is some(other) { @link(at, other) }
+  for left, row in @left.rows {
+    edit equal_rows = waiting.get(@entries.values(row)) else continue
+    if equal_rows.pop() is some(right) { found.push((left, right)) }
+  }
+
+  found
+}
+
+// Without a key, two equal rows can be different records, so their order has to speak for them too.
+// The exception is copies that were evidently typed in different orders.
+fn Pairing.pair_identical_stretches(edit self) {
+  left_values = @left.rows.map(row => @entries.values(row).list())
+  right_values = @right.rows.map(row => @entries.values(row).list())
+  in_order = diff.items(left_values, right_values).filter_map(change => {
+    if change is :same(left, right) { (Int(left), Int(right)) } else { none }
+  })
+
+  anywhere = @identical_rows(_ => true)
+  if 2 * in_order.size < anywhere.size { return @link_all(anywhere) }
+
+  // A diff also finds short stretches by chance. Those are left for pair_by_place.
+  var start = 0
+  for at, (left, right) in in_order {
+    if in_order.get(at + 1) == (left + 1, right + 1) { continue }
+    stretch = in_order[start..at + 1]
+    evidence = stretch.sum(pair => @weigh(pair.0, pair.1))
+    if evidence >= bits(F64(@left.rows.size)) + margin { @link_all(stretch) }
+    start = at + 1
   }
 }
 
@@ -145,6 +193,36 @@ fn Pairing.link_best_first(edit self, take candidates: List<Pair>) {
       }
     }
   }
+}
+
+// Pairs rows in each gap that lies between the same two pairs in both copies, or at an end of both.
+fn Pairing.pair_by_place(edit self) {
+  var left_start = 0, right_start = 0
+  while left_start < @left.rows.size {
+    left_end = @left.end_of_gap(left_start)
+    after = if left_end < @left.rows.size { @left.partners[left_end] } else { @right.rows.size }
+    right_end = after else panic("a gap ends at a paired row")
+    if left_start < left_end and @right.end_of_gap(right_start) == right_end {
+      chain = best_chain(left_end - left_start, right_end - right_start, (left, right) => {
+        @gain_in_place(left_start + left, right_start + right)
+      })
+
+      for (left, right) in chain { @link(left_start + left, right_start + right) }
+    }
+
+    left_start = left_end + 1
+    right_start = right_end + 1
+  }
+}
+
+fn Side.end_of_gap(self, start: Int) -> Int {
+  var end = start
+  while end < @rows.size and @is_free(end) { end += 1 }
+  end
+}
+
+fn Pairing.gain_in_place(self, left: Int, right: Int) -> Int {
+  @weigh(left, right) + if @has_different_keys(left, right) { 0 } else { doubt_in_place }
 }
 
 // A key that each copy has just once is believed in the end, however much else differs.

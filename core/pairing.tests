@@ -50,3 +50,34 @@ test "a row that's equally like two records is paired with neither" {
   expect partners(heading, "{twins} 4,a,a,a,a,a 5,b,b,b,b,b", "{others} 9,Ames,Ada,34,Leeds,nurse")
     == "-0-12"
 }
+
+test "a mistyped key needs less evidence between the same neighbors" {
+  answers = "11,y,n 12,n,n 13,y,y 14,n,y"
+  expect partners("id*,a,b", answers, "11,y,n 21,n,n 13,y,y 14,n,y") == "0123"
+  expect partners("id*,a,b", answers, "11,y,n 13,y,y 14,n,y 21,n,n") == "0-12"
+}
+
+test "neighboring records that the copies each skipped aren't taken for one" {
+  first = "11,Ames,f,34 12,Bell,f,51 14,Dunn,m,68"
+  expect partners("id*,name,sex,age", first, "11,Ames,f,34 13,Cole,f,27 14,Dunn,m,68") == "0-2"
+}
+
+test "without a key, rows are paired by their order" {
+  expect partners("amount", "10 25 10 70 10", "10 25 99 70 10") == "01234"
+  expect partners("amount", "10 25 10 70 10", "10 25 70 10") == "01-23"
+  expect partners("answer", "y n y y y", "y y y y y") == "01234"
+  expect partners("item,price", "tea,4 jam,7 oil,9 egg,2", "tea,4 oli,9 egg,2") == "0-12"
+}
+
+test "without a key, equal rows in different places aren't taken for one" {
+  expect partners("amount", "5 11 12 13 14 5 15", "11 12 13 14 5 15 5") == "-012345"
+}
+
+test "without a key, copies in different orders are still paired" {
+  expect partners("name", "Ames Bell Cole Dunn Egan", "Egan Dunn Cole Bell Ames") == "43210"
+}
+
+test "without a key, a late row stays in its place" {
+  first = "a,b,c,d e,f,g,h i,j,k,l"
+  expect partners("w,x,y,z", first, "a,b,c,d ,e,f,g i,j,k,l") == "012"
+}
