@@ -78,7 +78,14 @@ pub fn Entries.new(fields: [Field], copies: [Transcription], required: Int) -> E
     start = rows.size
     for index, typed in each.rows {
       (cells, has_surplus) = fitted(typed, fields.size)
-      reading = codebook.read(cells)
+      var reading = codebook.read(cells)
+
+      // A late run may be what overflowed, so the last field's own cell is read without the rest.
+      if has_surplus and fields.size > 1 {
+        reading.next_values[fields.size - 2] =
+          codebook.code(fields.size - 2, typed[fields.size - 1])
+      }
+
       rows.push(Row { source, index, cells, has_surplus, reading })
     }
 

@@ -1,0 +1,137 @@
+// Works out which of a record's values its rows settle, and divides the rest into disputes.
+
+import ./codebook { Reading }
+import ./entries { Entries }
+import ./runs { Span, merged, runs_between }
+import ./votes { Vote }
+
+pub type Reason =
+  // The copies differ in one field.
+  | disagreement
+  // One copy has a run of answers a field later than another does.
+  | shifted_run
+  // Too few typists have the record at all. Every field is in question.
+  | too_few_copies
+
+pub data Dispute { reason: Reason, span: Span }
+
+// Each field either has a value or is in one of the disputes.
+pub data Agreement { values: List<Text?>, disputes: List<Dispute> }
+
+pub fn Agreement.of(entries: Entries, rows: [Size]) -> Agreement {
+  claim result.values.size == entries.fields.size
+  claim every field, value in result.values {
+    if value is some(text) { is_attested(entries, rows, field, text) }
+  }
+
+  by_field = List.filled_by(entries.fields.size, field => settled_text(entries, rows, field))
+  disputes = find_disputes(entries, rows, by_field)
+  values = List.filled_by(by_field.size, field => {
+    if disputes.any(dispute => dispute.span.has(field)) { none } else { by_field[field] }
+  })
+
+  Agreement { values, disputes }
+}
+
+fn settled_text(entries: Entries, rows: [Size], field: Int) -> Text? {
+  claim if result is some(text) { is_attested(entries, rows, field, text) }
+
+  // A row that's too long ends in something that isn't one value, so it has no vote on that.
+  is_last = field == entries.fields.size - 1
+  voters = rows.filter(row => not (is_last and entries.rows[row].has_surplus))
+  votes = voters.map(row => Vote { typist: entries.typist(row), value: entries.values(row)[field] })
+  value = try entries.quorum.winner(votes)
+  prove every vote in votes { has_typed(entries, rows, vote.typist, field, vote.value) }
+  prove typists_with(entries, rows, field, value) >= entries.quorum.typed_by(votes, value)
+  usual_spelling(entries, voters.filter(row => entries.values(row)[field] == value), field)
+}
+
+// Chooses among spellings that agree: the one that most typists used, then the shortest, and then
+// the first in the alphabet. Which copy it's in plays no part.
+pub fn usual_spelling(entries: Entries, rows: [Size], field: Int) -> Text {
+  claim any row in rows { entries.rows[row].cells[field] == result }
+
+  first = entries.rows[rows[0]].cells[field]
+  if rows.all(row => entries.rows[row].cells[field] == first) { return first }
+
+  usual = rows.min_by(row => {
+    spelling = entries.rows[row].cells[field]
+    users = rows.filter(other => entries.rows[other].cells[field] == spelling)
+    (-count_typists(entries, users), spelling.size, spelling)
+  }) else panic("there's a first row")
+
+  entries.rows[usual].cells[field]
+}
+
+fn count_typists(entries: Entries, rows: [Size]) -> Int {
+  Set.of(rows.map(row => entries.typist(row))).size
+}
+
+fn find_disputes(entries: Entries, rows: [Size], by_field: [Text?]) -> List<Dispute> {
+  if count_typists(entries, rows) < entries.quorum.required {
+    return [Dispute { reason: :too_few_copies, span: Span { start: 0, end: by_field.size } }]
+  }
+
+  // Inside a run, a cell that agrees may be another field's answer, so a run is settled only whole.
+  var disputes = List<Dispute>()
+  for span in shifted_runs(entries, rows) {
+    if by_field[span.start..span.end].has(none) or not is_settled_whole(entries, rows, span) {
+      disputes.push(Dispute { reason: :shifted_run, span })
+    }
+  }
+
+  for field, value in by_field {
+    if value is none and not disputes.any(dispute => dispute.span.has(field)) {
+      disputes.push(Dispute { reason: :disagreement, span: Span { start: field, end: field + 1 } })
+    }
+  }
+
+  disputes.sorted_by(dispute => dispute.span.start)
+}
+
+fn shifted_runs(entries: Entries, rows: [Size]) -> List<Span> {
+  var seen = List<read Reading>(), spans = List<Span>()
+  for row in rows {
+    reading = entries.rows[row].reading
+    if seen.any(other => other == reading) { continue }
+    for other in seen { spans.append(runs_between(reading, other)) }
+    seen.push(reading)
+  }
+
+  merged(spans)
+}
+
+fn is_settled_whole(entries: Entries, rows: [Size], span: Span) -> Bool {
+  var versions = Map<List<Size>, ()>()
+  votes = rows.map(row => {
+    value = versions.position_or_insert(entries.values(row)[span.start..span.end], ())
+    Vote { typist: entries.typist(row), value }
+  })
+
+  entries.quorum.winner(votes) is not none
+}
+
+// One of the rows has exactly this text, and the required number of typists have one that agrees.
+pub spec fn is_attested(entries: Entries, rows: [Size], field: Int, text: Str) -> Bool {
+  any row in rows {
+    entries.rows.get(row) is some(typed)
+      and typed.cells.get(field) == text
+      and typed.reading.values.get(field) is some(value)
+      and typists_with(entries, rows, field, value) >= entries.quorum.required
+  }
+}
+
+spec fn typists_with(entries: Entries, rows: [Size], field: Int, value: Int) -> Int {
+  range_list(0, entries.quorum.typists)
+    .count(typist => has_typed(entries, rows, typist, field, value))
+}
+
+spec fn has_typed(entries: Entries, rows: [Size], typist: Int, field: Int, value: Int) -> Bool {
+  any row in rows {
+    entries.rows.get(row) is some(typed)
+      and entries.sources.get(typed.source) is some(source)
+      and source.typist == typist
+      and typed.reading.values.get(field) is some(code)
+      and code == value
+  }
+}
