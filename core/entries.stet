@@ -155,3 +155,24 @@ pub fn Entries.key(self, row: Int) -> List<Code>? {
 
   if key.all(value => value == blank) { none } else { key }
 }
+
+// Returns the rows' ids in order of their copies' names.
+pub fn Entries.ids(self, rows: [Size]) -> List<RowId> {
+  rows.map(row => @id(row)).sorted_by(id => (id.copy_name[..], id.index))
+}
+
+// Returns a row that's next to one of these in its copy and equal to it, but isn't one of them.
+pub fn Entries.equal_neighbor(self, rows: [Size]) -> Int? {
+  for row in rows {
+    source = @sources[@rows[row].source]
+    for neighbor in [row - 1, row + 1] {
+      if source.start <= neighbor < source.end
+          and @values(neighbor) == @values(row)
+          and not rows.any(other => other == neighbor) {
+        return neighbor
+      }
+    }
+  }
+
+  none
+}

@@ -43,7 +43,7 @@ pub fn Field.comparable(self, typed: Str) -> Text {
 }
 
 // Returns a spelling that's in two lists of synonyms, and so has no single meaning.
-pub fn Field.ambiguous_synonym(self) -> Text? {
+internal fn Field.ambiguous_synonym(self) -> Text? {
   var list_of = Map<Text, Int>()
   for list, spellings in @synonyms {
     for spelling in spellings {
