@@ -2,7 +2,8 @@
 // that they agree on, and turns each real disagreement into one question for a referee.
 //
 //     var comparison = transcriptions.compare(fields, copies)
-//     for question in comparison.questions() { Console.print("{question}") }
+//     for question in comparison.questions() { comparison.apply(question.id, ask(question)) }
+//     records = comparison.final_records()
 
 pub module
 
@@ -13,6 +14,7 @@ import ./core/entries { Entries }
 import ./core/fields as form
 import ./core/grouping { Grouping }
 import ./core/questions as asking
+import ./core/rulings { Decided }
 
 pub type Field = form.Field
 pub type Difference = form.Difference
@@ -22,12 +24,31 @@ pub type SetupError = entries.SetupError
 pub type Question = asking.Question
 pub type Choice = asking.Choice
 pub type Reason = agreement.Reason
+pub type Ruling = rulings.Ruling
+pub type RulingError = rulings.RulingError
 
 // A record whose values are all settled, and the rows that are typings of it.
 pub data Record { values: List<Text>, rows: List<RowId> }
 
-// There's a draft for each group that has rows.
-pub type Comparison { entered: Entries, groups: Grouping, drafts: Map<Size, Draft> }
+pub data Unanswered { questions: Int }
+
+pub Unanswered is Shown {
+  fn text(self) -> Text {
+    "the referee has {@questions.with_noun("question", "questions")} left"
+  }
+}
+
+pub type Comparison {
+  entered: Entries,
+  groups: Grouping,
+  // There's one for each group that has rows.
+  drafts: Map<Size, Draft>,
+  // Every question so far, by its id. A referee may be working from an old list, so a question can
+  // still be answered after another ruling has added rows to its record.
+  asked: Map<Text, Asked>,
+}
+
+data Asked { rows: List<Size>, fields: List<Int>, choices: List<List<Text>> }
 
 // Aligns the copies, and settles each value that `required` different typists agree on. The order
 // of `copies` makes no difference.
@@ -35,12 +56,9 @@ pub fn compare(fields: [Field], copies: [Transcription], required: Int = 2) -> C
     fails SetupError {
   entered = Entries.new(fields, copies, required)
   groups = alignment.align(entered)
-  var drafts = Map<Size, Draft>()
-  for group, rows in groups.members {
-    if not rows.is_empty() { drafts[group] = Draft.new(entered, rows) }
-  }
-
-  Comparison { entered, groups, drafts }
+  var comparison = Comparison { entered, groups, drafts: Map(), asked: Map() }
+  for group in comparison.in_order() { comparison.redraft(group, Decided.nothing()) }
+  comparison
 }
 
 // Returns the open questions, in the order of their records and then of their fields.
@@ -56,6 +74,13 @@ pub fn Comparison.agreed_records(self) -> List<Record> {
   })
 }
 
+// Returns every record, and fails if an open question would leave one out.
+pub fn Comparison.final_records(self) -> List<Record> fails Unanswered {
+  questions = @questions().size
+  if questions > 0 { fail Unanswered { questions } }
+  @agreed_records()
+}
+
 // Returns the other copies' rows for the same record, or none if no such row was entered.
 pub fn Comparison.aligned_with(self, id: RowId) -> List<RowId>? {
   row = try @entered.find(id)
@@ -66,6 +91,94 @@ pub fn Comparison.aligned_with(self, id: RowId) -> List<RowId>? {
 pub fn Comparison.unmatched_rows(self) -> List<RowId> {
   all = List.filled_by(@entered.rows.size, row => Size(row))
   @entered.ids(all.filter(row => not alignment.is_aligned(@entered, @groups, row)))
+}
+
+// Applies the referee's ruling on a question. `:same_as` and `:separate` may raise new questions.
+pub fn Comparison.apply(edit self, question_id: Str, ruling: Ruling) fails RulingError {
+  claim if fails { identical(self, old self) }
+
+  asked = @asked.get(question_id) else fail :unknown_question
+  group = @groups.group_of[asked.rows[0]]
+  if asked.rows.any(row => @groups.group_of[row] != group) { fail :withdrawn_question }
+
+  match ruling {
+    :choose(choice) => {
+      values = asked.choices.get(choice) else fail :no_such_choice(choice)
+      @set_values(group, asked.fields, values)
+    }
+    :enter(values) => @set_values(group, asked.fields, values)
+    :discard => @discard(group, asked.rows)
+    :same_as(id) => @join(group, asked.rows, id)
+    :separate(ids) => @separate(group, ids)
+  }
+}
+
+// Takes back the values that were ruled for this row's record, or the ruling that discarded it.
+pub fn Comparison.reopen(edit self, id: RowId) fails RulingError {
+  row = @entered.find(id) else fail :no_such_row(id)
+  @redraft(@groups.group_of[row], Decided.nothing())
+}
+
+fn Comparison.set_values(edit self, group: Size, fields: [Int], values: [Text]) fails RulingError {
+  if values.size != fields.size { fail :wrong_value_count(values.size, fields.size) }
+  given = Map.of_pairs(List.filled_by(fields.size, at => (fields[at], values[at])))
+  decided = @drafts[group].decided.combined(:values(given)) else fail :contradicts_earlier_ruling
+  @redraft(group, decided)
+}
+
+fn Comparison.discard(edit self, group: Size, asked_rows: [Size]) fails RulingError {
+  // Rows that the referee joined to these since weren't in the question, and mustn't go with them.
+  has_grown = @groups.members[group].size > asked_rows.size
+  if has_grown or @drafts[group].decided.has_values() { fail :contradicts_earlier_ruling }
+  @redraft(group, :discarded)
+}
+
+fn Comparison.join(edit self, group: Size, asked_rows: [Size], id: RowId) fails RulingError {
+  row = @entered.find(id) else fail :no_such_row(id)
+  if asked_rows.any(asked => asked == row) { fail :already_in_record(id) }
+
+  other = @groups.group_of[row]
+  if other == group { return }
+
+  decided =
+    @drafts[group].decided.combined(@drafts[other].decided) else fail :contradicts_earlier_ruling
+  @groups.join(row, asked_rows[0])
+  @drafts.swap_remove(other)
+  @redraft(group, decided)
+}
+
+fn Comparison.separate(edit self, group: Size, ids: [RowId]) fails RulingError {
+  var rows = List<Size>()
+  for id in ids {
+    rows.push_unique(Size(@entered.find(id) else fail :no_such_row(id)))
+  }
+
+  is_part =
+    rows.all(row => @groups.group_of[row] == group) and 0 < rows.size < @groups.members[group].size
+  if not is_part { fail :not_part_of_record }
+
+  // There would be no telling which of the two records an earlier ruling was meant for.
+  if @drafts[group].decided != Decided.nothing() { fail :contradicts_earlier_ruling }
+
+  @groups.split_off(rows)
+  @redraft(group, Decided.nothing())
+  @redraft(@groups.group_of[rows[0]], Decided.nothing())
+}
+
+// This is the only place where a draft is stored.
+fn Comparison.redraft(edit self, group: Size, decided: Decided) {
+  rows = @groups.members[group]
+  draft = Draft.new(@entered, rows, decided)
+  for question in draft.questions {
+    fields = question.fields.map(name => {
+      @entered.fields.find_where(field => field.name == name) else panic("it's one of the form's")
+    })
+
+    choices = question.choices.map(choice => choice.values)
+    @asked[question.id] = Asked { rows, fields, choices }
+  }
+
+  @drafts[group] = draft
 }
 
 fn Comparison.in_order(self) -> List<Size> { alignment.in_paper_order(@entered, @groups) }

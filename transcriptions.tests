@@ -74,3 +74,98 @@ test "a question keeps its id until one of its own rows changes" {
   expect census(["1,Ames,43,Leeds", "1,Ames,34,Leeds 2,Bell,51,York"]).questions()[0].id == id
   expect census(["1,Amis,43,Leeds", "1,Amis,34,Leeds"]).questions()[0].id != id
 }
+
+fn Comparison.id(self, at: Int) -> Text { @questions()[at].id }
+
+test "a ruling chooses a copy's value or gives another" {
+  var comparison = census(["1,Ames,43,Leeds", "1,Amis,34,Leeds"])
+  (name, age) = (comparison.id(0), comparison.id(1))
+  expect comparison.final_records() fails Unanswered { questions: 2 }
+  comparison.apply(age, :choose(0))
+  expect comparison.id(0) == name and comparison.agreed() == ""
+  comparison.apply(name, :enter(["Amos"]))
+  expect comparison.final_records()[0].values == ["1", "Amos", "34", "Leeds"]
+}
+
+test "one ruling settles a whole run" {
+  var comparison = census(["1,Ames,34,Leeds", "1,,Ames,34"])
+  comparison.apply(comparison.id(0), :choose(1))
+  expect comparison.agreed() == "1,Ames,34,Leeds"
+}
+
+test "an unmatched row is kept or discarded" {
+  var comparison = census(["1,Ames,34,Leeds id,name,age,town", ""])
+  comparison.apply(comparison.id(1), :discard)
+  comparison.apply(comparison.id(0), :choose(0))
+  expect comparison.final_records().size == 1 and comparison.agreed() == "1,Ames,34,Leeds"
+  expect comparison.unmatched_rows() == [row("a", 0), row("a", 1)]
+}
+
+test "rows that weren't aligned can be joined, and only their differences are asked" {
+  var comparison = census(["1,Ames,34,Leeds", "7,Emms,81,Leeds"])
+  (first, second) = (comparison.id(0), comparison.id(1))
+  comparison.apply(first, :same_as(row("b", 0)))
+  comparison.apply(second, :same_as(row("a", 0)))
+  expect comparison.unmatched_rows().is_empty()
+  expect comparison.questions().flat_map(question => question.fields) == ["id", "name", "age"]
+}
+
+test "rows that were wrongly aligned can be separated" {
+  var comparison = census(["1,Ames,34,Leeds", "1,Bell,51,Leeds"])
+  (name, age) = (comparison.id(0), comparison.id(1))
+  comparison.apply(name, :separate([row("b", 0)]))
+  expect comparison.unmatched_rows() == [row("a", 0), row("b", 0)]
+  expect comparison.questions().map(question => question.record) == [[none; 4], [none; 4]]
+  expect comparison.apply(age, :choose(0)) fails :withdrawn_question
+}
+
+test "a ruling stands when a joined row would have outvoted it, whichever comes first" {
+  var comparison = census(["1,Ames,43,Leeds", "1,Ames,34,Leeds", "7,Emms,43,York"])
+  var rulings: List<(Text, Ruling)> = [
+    (comparison.id(0), :choose(0)),
+    (comparison.id(1), :same_as(row("a", 0))),
+  ]
+  if each(false, true) { rulings.reverse() }
+  for (id, ruling) in rulings { comparison.apply(id, ruling) }
+  expect comparison.agreed() == "1,Ames,34,Leeds"
+}
+
+test "a ruling may be repeated, but is only changed by reopening its record" {
+  var comparison = census(["1,Ames,43,Leeds", "1,Ames,34,Leeds"])
+  age = comparison.id(0)
+  comparison.apply(age, :choose(0))
+  comparison.apply(age, :enter(["34"]))
+  change: Ruling = each(:choose(1), :discard, :separate([row("a", 0)]))
+  expect comparison.apply(age, change) fails :contradicts_earlier_ruling
+  expect comparison.agreed() == "1,Ames,34,Leeds"
+
+  comparison.reopen(row("b", 0))
+  expect comparison.id(0) == age
+  expect comparison.apply(age, change) succeeds
+}
+
+test "discarding a row can't take a real record with it" {
+  var comparison = census(["1,Ames,43,Leeds 7,Emms,81,York", "1,Ames,34,Leeds"])
+  var rulings: List<(Text, Ruling)> = [
+    (comparison.id(0), :same_as(row("a", 1))),
+    (comparison.id(1), :discard),
+  ]
+  if each(false, true) { rulings.reverse() }
+  comparison.apply(rulings[0].0, rulings[0].1)
+  expect comparison.apply(rulings[1].0, rulings[1].1) fails :contradicts_earlier_ruling
+}
+
+test "a ruling that doesn't fit its question is refused" {
+  var comparison = census(["1,Ames,43,Leeds 2,Bell,51,York", "1,Ames,34,Leeds 2,Bell,51,York"])
+  id = comparison.id(0)
+  expect comparison.apply("q0", :discard) fails :unknown_question
+  expect comparison.apply(id, :choose(each(-1, 2))) fails :no_such_choice(_)
+  expect comparison.apply(id, :enter(["3", "4"])) fails :wrong_value_count(2, 1)
+  expect comparison.apply(id, :same_as(row("a", 2))) fails :no_such_row(_)
+  expect comparison.apply(id, :same_as(row("a", 0))) fails :already_in_record(_)
+  expect comparison.apply(id, :separate([row("c", 0)])) fails :no_such_row(_)
+  expect comparison.apply(id, :separate([])) fails :not_part_of_record
+  expect comparison.apply(id, :separate([row("a", 1)])) fails :not_part_of_record
+  expect comparison.apply(id, :separate([row("a", 0), row("b", 0)])) fails :not_part_of_record
+  expect comparison.reopen(row("c", 0)) fails :no_such_row(_)
+}

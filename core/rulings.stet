@@ -1,0 +1,81 @@
+// What a referee can rule, and what has been ruled about one record.
+
+import ./entries { RowId }
+
+pub type Ruling =
+  // The paper has `question.choices[n]`. If too few copies have the record, this also keeps it.
+  | choose(Int)
+  // The paper has these values, one for each of the question's fields.
+  | enter(List<Text>)
+  // The record isn't on paper.
+  | discard
+  // The record is the same one as that row's. What they differ in is then asked.
+  | same_as(RowId)
+  // These rows were wrongly aligned, and are another record. Each record is then compared anew.
+  | separate(List<RowId>)
+
+pub type RulingError =
+  | unknown_question
+  | withdrawn_question
+  | no_such_choice(Int)
+  | wrong_value_count(given: Int, needed: Int)
+  | no_such_row(RowId)
+  | already_in_record(RowId)
+  | not_part_of_record
+  | contradicts_earlier_ruling
+
+pub RulingError is Shown {
+  fn text(self) -> Text {
+    match self {
+      :unknown_question => "no such question was asked, so the copies or the form may have changed"
+      :withdrawn_question => "the question was withdrawn when its rows were separated"
+      :no_such_choice(choice) => "the question has no choice {choice}"
+      :wrong_value_count(given, needed) => "the question needs {needed} values, not {given}"
+      :no_such_row(row) => "there is no {row}"
+      :already_in_record(row) => "{row} is one of the question's own rows"
+      :not_part_of_record => "the rows to separate have to be some of the record's, but not all"
+      :contradicts_earlier_ruling => "the ruling contradicts an earlier one on the same record"
+    }
+  }
+}
+
+// What the referee has decided about a record: the values of some fields, or that it doesn't exist.
+pub type Decided = values(Map<Int, Text>) | discarded
+
+pub fn Decided.nothing() -> Decided { :values(Map()) }
+
+pub fn Decided.value(self, field: Int) -> Text? {
+  match self {
+    :values(by_field) => by_field.get(field)
+    :discarded => none
+  }
+}
+
+pub fn Decided.has_values(self) -> Bool { self is :values(by_field) and not by_field.is_empty() }
+
+// Returns all that the two decide, or none if they contradict each other.
+pub fn Decided.combined(self, other: Decided) -> Decided? {
+  claim if result is some(both) {
+    (both is :discarded) == (self is :discarded) and (both is :discarded) == (other is :discarded)
+  }
+
+  claim if result is some(both) {
+    every field: Int {
+      both.value(field) == (@value(field) else other.value(field))
+        and (other.value(field) is none or both.value(field) == other.value(field))
+    }
+  }
+
+  match (self, other) {
+    (:values(mine), :values(theirs)) => {
+      var both = mine
+      for field, text in theirs {
+        if both.get_or_insert(field, text) != text { return none }
+      }
+
+      :values(both)
+    }
+    (:discarded, :discarded) => :discarded
+    else => none
+  }
+}
