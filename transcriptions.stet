@@ -13,6 +13,7 @@ import ./core/drafts { Draft }
 import ./core/entries { Entries }
 import ./core/fields as form
 import ./core/grouping { Grouping }
+import ./core/mistakes as errors
 import ./core/questions as asking
 import ./core/rulings { Decided }
 
@@ -26,6 +27,9 @@ pub type Choice = asking.Choice
 pub type Reason = agreement.Reason
 pub type Ruling = rulings.Ruling
 pub type RulingError = rulings.RulingError
+pub type Mistake = errors.Mistake
+pub type MistakeKind = errors.MistakeKind
+pub type Tally = errors.Tally
 
 // A record whose values are all settled, and the rows that are typings of it.
 pub data Record { values: List<Text>, rows: List<RowId> }
@@ -92,6 +96,24 @@ pub fn Comparison.unmatched_rows(self) -> List<RowId> {
   all = List.filled_by(@entered.rows.size, row => Size(row))
   @entered.ids(all.filter(row => not alignment.is_aligned(@entered, @groups, row)))
 }
+
+// Returns the copies' mistakes, record by record. A record with an open question has none yet.
+pub fn Comparison.mistakes(self) -> List<Mistake> {
+  var codebook = copy @entered.codebook, found = List<Mistake>()
+  for group in @in_order() {
+    rows = @groups.members[group]
+    if @drafts[group].decided is :discarded {
+      found.append(errors.in_discarded(@entered, rows))
+    } else if @drafts[group].finished() is some(values) {
+      found.append(errors.in_finished(@entered, edit codebook, rows, values))
+    }
+  }
+
+  found
+}
+
+// Counts each copy's mistakes by their kinds. The tallies are in order of the copies' names.
+pub fn Comparison.tallies(self) -> List<Tally> { errors.tally(@entered, @mistakes()) }
 
 // Applies the referee's ruling on a question. `:same_as` and `:separate` may raise new questions.
 pub fn Comparison.apply(edit self, question_id: Str, ruling: Ruling) fails RulingError {

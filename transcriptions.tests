@@ -169,3 +169,52 @@ test "a ruling that doesn't fit its question is refused" {
   expect comparison.apply(id, :separate([row("a", 0), row("b", 0)])) fails :not_part_of_record
   expect comparison.reopen(row("c", 0)) fails :no_such_row(_)
 }
+
+fn Comparison.charged(self) -> Text {
+  @mistakes().map(each => "{each.copy_name}:{each.kind.name}({each.fields.join(",")})").join(" ")
+}
+
+// Returns the mistakes in a copy that two good ones outvote.
+fn mistakes_in(typed: Str) -> Text {
+  paper = "12,Ames,34,Leeds 13,Bell,51,"
+  census([typed, paper, paper]).charged()
+}
+
+test mistakes_in {
+  "12,Ames,34,Leeds 13,Bell,51,"                  => ""
+  "13,Bell,51,"                                   => "a:skipped_row()"
+  "12,Ames,34,Leeds 12,Ames,34,Leeds 13,Bell,51," => "a:doubled_row()"
+  "21,Ames,34,Leeds 13,Bell,51,"                  => "a:mistyped_key(id)"
+  "12,,Ames,34 13,Bell,51,"                       => "a:late_run(name,age,town)"
+  ",12,Ames,34 13,Bell,51,"                       => "a:late_run(id,name,age,town)"
+  "12,,Ames,34,Leeds 13,Bell,51,"                 => "a:late_run(name,age,town)"
+  "12,34,Leeds 13,Bell,51,"                       => "a:early_run(name,age,town)"
+  "12,Ames,,Leeds 13,Bell,51,York"                => "a:left_blank(age) a:filled_blank(town)"
+  "12,Amis,43,Hull 13,Bell,51,"                   => "a:typo(name) a:transposed(age) a:wrong_value(town)"
+  "12,Amis,34,Leeds 12,Amis,34,Leeds 13,Bell,51," => "a:typo(name) a:doubled_row()"
+}
+
+test "mistakes are counted once the referee has said who was wrong" {
+  var comparison = census(["1,Ames,43,Leeds 2,Bell,51,York x", "1,Amis,34,Leeds"])
+  expect comparison.tallies().all(tally => tally.counts.is_empty())
+
+  rulings: List<Ruling> = [:enter(["Amos"]), :choose(0), :choose(0), :discard]
+  for ruling in rulings { comparison.apply(comparison.id(0), ruling) }
+  [a, b] = comparison.tallies() else panic("there are two copies")
+  expect a.copy_name == "a" and b.copy_name == "b"
+  expect a.counts == Map.of_pairs([(MistakeKind.typo, 1), (:transposed, 1), (:stray_row, 1)])
+  expect b.counts == Map.of_pairs([(MistakeKind.typo, 1), (:skipped_row, 1)])
+  expect a.count(:typo) == 1 and a.count(:skipped_row) == 0
+}
+
+test "a keyless double is counted as one, whether it's discarded or joined" {
+  var comparison = compare(form("count,item"), copies(["1,tea 1,tea 2,jam", "1,tea 2,jam"]))
+  original = comparison.questions()[0].repeats else panic("it's beside an equal row")
+  comparison.apply(comparison.id(0), each(:discard, :same_as(original)))
+  expect comparison.agreed() == "1,tea 2,jam" and comparison.charged() == "a:doubled_row()"
+}
+
+test "a difference that a field ignores is nobody's mistake" {
+  fields = [Field { name: "name", ignores: [:letter_case] }]
+  expect compare(fields, copies(["Ames", "AMES"])).mistakes().is_empty()
+}

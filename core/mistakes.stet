@@ -1,0 +1,140 @@
+// Says what each copy got wrong, by comparing its rows with a finished record.
+
+import ./codebook { Codebook, Reading, blank }
+import ./entries { Entries, RowId }
+import ./runs { Span, late_runs, merged }
+import ./typos { typo_between }
+
+pub type MistakeKind =
+  | skipped_row
+  | doubled_row
+  // A row that the referee discarded.
+  | stray_row
+  // A run of answers that's a field late, or a field early, counts once however long it is.
+  | late_run
+  | early_run
+  | mistyped_key
+  // An answer that was left out, and one that was typed where the paper has none.
+  | left_blank
+  | filled_blank
+  // Two neighboring characters that were swapped.
+  | transposed
+  // One character that was added, left out or replaced.
+  | typo
+  | wrong_value
+
+pub data Mistake {
+  copy_name: Text,
+  kind: MistakeKind,
+  // For a skipped row, this is the record's row in another copy.
+  row: RowId,
+  // This is empty if the mistake is a whole row.
+  fields: List<Text> = [],
+}
+
+// How many mistakes of each kind a copy has. Kinds that it has none of are left out.
+pub data Tally { copy_name: Text, counts: Map<MistakeKind, Int> }
+
+pub fn Tally.count(self, kind: MistakeKind) -> Int { @counts.get(kind) else 0 }
+
+// Returns a tally for every copy, in order of their names.
+pub fn tally(entries: Entries, mistakes: [Mistake]) -> List<Tally> {
+  entries.sources.map(source => source.name).sorted().map(copy_name => {
+    var counts = Map<MistakeKind, Int>()
+    for kind in MistakeKind.all {
+      count = mistakes.count(mistake => mistake.kind == kind and mistake.copy_name == copy_name)
+      if count > 0 { counts[kind] = count }
+    }
+
+    Tally { copy_name, counts }
+  })
+}
+
+// Returns the mistakes in the rows of a record that was discarded.
+pub fn in_discarded(entries: Entries, rows: [Size]) -> List<Mistake> {
+  rows.sorted().map(row => {
+    is_double =
+      entries.equal_neighbor([row]) is some(other) and (other < row or not rows.has(Size(other)))
+    row_mistake(entries, row, if is_double { :doubled_row } else { :stray_row })
+  })
+}
+
+// Returns the mistakes in the rows of a finished record. The codebook is a copy of the entries'
+// own, since a ruling may have brought in a value that nobody typed.
+pub fn in_finished(
+  entries: Entries,
+  edit codebook: Codebook,
+  rows: [Size],
+  values: [Text],
+) -> List<Mistake> {
+  correct = codebook.read(values)
+  var found = List<Mistake>()
+  for at, source in entries.sources {
+    own = rows.filter(row => entries.rows[row].source == at).sorted()
+    if own.is_empty() {
+      found.push(Mistake { copy_name: source.name, kind: :skipped_row, row: entries.ids(rows)[0] })
+    }
+
+    // A slip that was doubled along with its row is still one slip.
+    var seen = Set<(MistakeKind, Span, List<Size>)>()
+    for row in own {
+      if row != own[0] { found.push(row_mistake(entries, row, :doubled_row)) }
+      for (kind, span) in slips(entries, codebook, entries.rows[row].reading, correct) {
+        if not seen.add((kind, span, entries.values(row)[span.start..span.end].list())) { continue }
+        fields = span.fields().map(field => entries.fields[field].name)
+        found.push(Mistake { ..row_mistake(entries, row, kind), fields })
+      }
+    }
+  }
+
+  found
+}
+
+fn row_mistake(entries: Entries, row: Int, kind: MistakeKind) -> Mistake {
+  id = entries.id(row)
+  Mistake { copy_name: id.copy_name, kind, row: id }
+}
+
+fn slips(
+  entries: Entries,
+  codebook: Codebook,
+  typed: Reading,
+  correct: Reading,
+) -> List<(MistakeKind, Span)> {
+  var found = shifted_runs(typed, correct)
+  for field, value in typed.values {
+    right = correct.values[field]
+    if value == right or found.any(((_, span)) => span.has(field)) { continue }
+
+    kind: MistakeKind = if entries.fields[field].is_key {
+      :mistyped_key
+    } else if value == blank {
+      :left_blank
+    } else if right == blank {
+      :filled_blank
+    } else {
+      match typo_between(codebook.text(field, value), codebook.text(field, right)) {
+        some(:transposed) => :transposed
+        some(:one_character) => :typo
+        none => :wrong_value
+      }
+    }
+
+    found.push((kind, Span { start: field, end: field + 1 }))
+  }
+
+  found.sorted_by(((_, span)) => span.start)
+}
+
+// Answers that alternate can look both late and early. The one that explains more fields wins.
+fn shifted_runs(typed: Reading, correct: Reading) -> List<(MistakeKind, Span)> {
+  (late, early) = (late_runs(typed, correct), late_runs(correct, typed))
+  merged(late + early).map(span => {
+    is_late = fields_within(late, span) >= fields_within(early, span)
+    (if is_late { MistakeKind.late_run } else { :early_run }, span)
+  })
+}
+
+fn fields_within(runs: [Span], span: Span) -> Int {
+  runs.sum(run => if span.has(run.start) { run.end - run.start } else { 0 })
+}
