@@ -164,15 +164,16 @@ pub fn Entries.ids(self, rows: [Size]) -> List<RowId> {
 // Returns a row that's next to one of these in its copy and equal to it, but isn't one of them.
 pub fn Entries.equal_neighbor(self, rows: [Size]) -> Int? {
   for row in rows {
-    source = @sources[@rows[row].source]
-    for neighbor in [row - 1, row + 1] {
-      if source.start <= neighbor < source.end
-          and @values(neighbor) == @values(row)
-          and not rows.any(other => other == neighbor) {
-        return neighbor
-      }
+    for neighbor in @neighbors(row) {
+      if @values(neighbor) == @values(row) and not rows.has(neighbor) { return neighbor }
     }
   }
 
   none
+}
+
+// Returns the rows just before and after this one in its copy.
+pub fn Entries.neighbors(self, row: Int) -> List<Size> {
+  source = @sources[@rows[row].source]
+  [row - 1, row + 1].filter(other => source.start <= other < source.end).map(other => Size(other))
 }

@@ -59,6 +59,22 @@ pub fn Evidence.between(self, row: Int, other: Int) -> Int {
   @in_span(a, b, whole) + max(@gain_if_late(a, b), @gain_if_late(b, a))
 }
 
+// Returns the evidence for two rows that are known to be from the same part of the paper. A value
+// that the row's neighbors have too, such as the day in a ledger, then says little however rare it
+// is.
+pub fn Evidence.between_neighbors(self, row: Int, other: Int) -> Int {
+  neighbors = @entries.neighbors(row)
+  var total = @between(row, other)
+  for field, value in @entries.values(row) {
+    is_local = neighbors.any(neighbor => @entries.values(neighbor)[field] == value)
+    if is_local and @entries.values(other)[field] == value {
+      total -= max(@agreement[field][value] - bit, 0)
+    }
+  }
+
+  total
+}
+
 // Returns the evidence from the fields that aren't keys.
 pub fn Evidence.apart_from_keys(self, row: Int, other: Int) -> Int {
   var total = @between(row, other)

@@ -78,8 +78,10 @@ fn Pairing.weigh(self, left: Int, right: Int) -> Int {
   @evidence.between(@left.rows[left], @right.rows[right])
 }
 
-fn Pairing.has_same_key(self, left: Int, right: Int) -> Bool {
-  @entries.key(@left.rows[left]) is some(key) and @entries.key(@right.rows[right]) == key
+fn Pairing.has_same_key_and_fits(self, left: Int, right: Int) -> Bool {
+  (row, other) = (@left.rows[left], @right.rows[right])
+  key = @entries.key(row) else return false
+  @entries.key(other) == key and @evidence.apart_from_keys(row, other) >= 0
 }
 
 fn Pairing.has_different_keys(self, left: Int, right: Int) -> Bool {
@@ -141,7 +143,7 @@ fn Pairing.pair_by_content(edit self) {
   for left in left_free {
     for right in rows_with_rarest(clues(@entries, @left.rows[left]), index) {
       evidence = @weigh(left, right)
-      if evidence >= needed or (evidence >= 0 and @has_same_key(left, right)) {
+      if evidence >= needed or @has_same_key_and_fits(left, right) {
         candidates.push(Pair { left, right, evidence })
       }
     }
@@ -159,6 +161,11 @@ fn clues(entries: Entries, row: Int) -> List<Clue> {
   for field, code in entries.values(row) {
     if code != blank { found.push(:value(field, code)) }
     if not entries.fields[field].is_key { others.push(code) }
+  }
+
+  // A row that's late from its first field shares nothing with its record except these.
+  for field, code in entries.rows[row].reading.next_values {
+    if code != blank and code != entries.values(row)[field] { found.push(:value(field, code)) }
   }
 
   found.push(:all_but_key(others))
@@ -222,7 +229,16 @@ fn Side.end_of_gap(self, start: Int) -> Int {
 }
 
 fn Pairing.gain_in_place(self, left: Int, right: Int) -> Int {
-  @weigh(left, right) + if @has_different_keys(left, right) { 0 } else { doubt_in_place }
+  evidence = @evidence.between_neighbors(@left.rows[left], @right.rows[right])
+  is_suspect = @has_different_keys(left, right)
+    or (evidence < 0 and (@looks_doubled(@left.rows[left]) or @looks_doubled(@right.rows[right])))
+
+  if is_suspect { evidence } else { evidence + doubt_in_place }
+}
+
+// Whether a row equals its neighbor, and has values too rare for that to be chance.
+fn Pairing.looks_doubled(self, row: Int) -> Bool {
+  @entries.equal_neighbor([Size(row)]) is some(other) and @evidence.between(row, other) >= margin
 }
 
 // A key that each copy has just once is believed in the end, however much else differs.

@@ -81,3 +81,20 @@ test "without a key, a late row stays in its place" {
   first = "a,b,c,d e,f,g,h i,j,k,l"
   expect partners("w,x,y,z", first, "a,b,c,d ,e,f,g i,j,k,l") == "012"
 }
+
+test "a row that's late from its first field is found anywhere" {
+  expect in_census(",14,Dunn,68 11,Ames,34,Leeds 12,Bell,51,York 13,Cole,27,Bath") == "1230"
+}
+
+test "without a key, a double doesn't stand in for a skipped row" {
+  ledger = "mon,tea,4 mon,jam,7 tue,oil,9 tue,egg,2 wed,ham,5"
+  doubled = "mon,tea,4 mon,tea,4 tue,oil,9 tue,egg,2 wed,ham,5"
+  expect partners("day,item,price", ledger, doubled) == "0-234"
+}
+
+test "without a key, neighbors aren't taken for one record because they share a day" {
+  later = List.filled_by(40, day => "d{day},i{day},{day},c{day}").join(" ")
+  first = "mon,tea,4,al mon,jam,7,bo mon,egg,2,di {later}"
+  second = "mon,tea,4,al mon,oil,9,cy mon,egg,2,di {later}"
+  expect partners("day,item,price,clerk", first, second).starts_with("0-23")
+}
