@@ -31,6 +31,8 @@ pub fn Codebook.new(fields: [Field]) -> Codebook {
 
 // Reads a row that has a cell for each field.
 pub fn Codebook.read(edit self, cells: [Text]) -> Reading {
+  require cells.size == @columns.size
+
   var reading = Reading { values: [], next_values: [] }
   for field, cell in cells {
     reading.values.push(@code(field, cell))

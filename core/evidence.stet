@@ -53,6 +53,8 @@ pub fn bits(odds: F64) -> Int {
 
 // Returns the evidence that two rows are the same record, allowing for a late run in either.
 pub fn Evidence.between(self, row: Int, other: Int) -> Int {
+  require 0 <= row < @entries.rows.size, 0 <= other < @entries.rows.size
+
   a = @entries.rows[row].reading
   b = @entries.rows[other].reading
   whole = Span { start: 0, end: a.values.size }

@@ -1,0 +1,172 @@
+// A simulated office: paper records, typists who slip at random, and a referee who can see the
+// paper. It uses the package only as a caller would.
+
+import random { Rng }
+import transcriptions { Comparison, Field, MistakeKind, Question, RowId, Ruling, Transcription }
+
+// A census has a key and telling answers, a survey has a key and little but yes and no, and a
+// ledger has no key.
+pub type Paper = census | survey | ledger
+
+type Slip = skip | double | typo | wrong_key | late_run
+
+pub data Office {
+  fields: List<Field>,
+  paper: List<List<Text>>,
+  copies: List<Transcription>,
+  // For each row, the record that it was typed from.
+  origins: Map<RowId, Int>,
+  // Each slip that was made, as its copy's name and the kind that it should be counted as.
+  slips: List<(Text, MistakeKind)>,
+}
+
+// About one record in ten is mistyped, and by one typist only, so that the paper can be recovered.
+pub fn Office.new(seed: Int, kind: Paper, records: Size, typists: Size) -> Office {
+  var rng = random.new(seed)
+  var office = Office {
+    fields: fields_of(kind),
+    paper: List.filled_by(records, number => record_of(kind, number, edit rng)),
+    copies: List.filled_by(typists, typist => Transcription { name: "t{typist}", rows: [] }),
+    origins: Map(),
+    slips: [],
+  }
+
+  for record in 0..records {
+    careless = rng.below(10 * typists)
+    for typist in 0..typists {
+      slip = if typist == careless { rng.choice(Slip.all) } else { none }
+      office.type_record(typist, record, slip, edit rng)
+    }
+  }
+
+  office
+}
+
+fn fields_of(kind: Paper) -> List<Field> {
+  answers = List.filled_by(15, number => "q{number}").join(" ")
+  heading: Text = match kind {
+    :census => "id surname name born town {answers}"
+    :survey => "id age {answers}"
+    :ledger => "day item amount clerk"
+  }
+
+  names = heading.words().list()
+  names.map(name => Field { name, is_key: name == "id", ignores: [:letter_case, :spacing] })
+}
+
+fn record_of(kind: Paper, number: Int, edit rng: Rng) -> List<Text> {
+  id = "{1001 + number}"
+  answers: List<Text> = List.filled_by(15, _ => if rng.chance(0.6) { "yes" } else { "no" })
+  match kind {
+    :census => {
+      born = "{rng.between(1820, 1900)}"
+      [id, word(edit rng, 4), word(edit rng, 3), born, word(edit rng, 2)].list() + answers
+    }
+    :survey => [id, "{rng.between(18, 90)}"].list() + answers
+    :ledger => ["day {number / 20}", word(edit rng, 2), "{rng.between(10, 999)}", word(edit rng, 1)]
+  }
+}
+
+fn word(edit rng: Rng, syllables: Int) -> Text {
+  List
+    .filled_by(syllables, _ => "{Char("bdklmnrs"[rng.below(8)])}{Char("aeiou"[rng.below(5)])}")
+    .join("")
+}
+
+fn Office.type_record(edit self, typist: Int, record: Int, slip: Slip?, edit rng: Rng) {
+  var cells = @paper[record], times = 1
+  if rng.chance(0.1) { cells[1] = " {cells[1].upper_ascii()}" }  // The form ignores this.
+
+  kind: MistakeKind? = match slip {
+    some(:skip) => {
+      times = 0
+      :skipped_row
+    }
+    some(:double) => {
+      times = 2
+      :doubled_row
+    }
+    some(:typo) => {
+      cells[rng.between(1, cells.size - 1)].add("x")
+      :typo
+    }
+    some(:wrong_key) if @fields[0].is_key => {
+      cells[0] = "{1001 + record + rng.between(1, 9)}"  // This is usually another record's.
+      :mistyped_key
+    }
+    some(:late_run) => {
+      cells.insert(rng.below(2), "")
+      cells.pop()
+      :late_run
+    }
+    else => none
+  }
+
+  edit typed = @copies[typist]
+  if kind is some(made) { @slips.push((typed.name, made)) }
+  for _ in 0..times {
+    @origins[RowId { copy_name: typed.name, index: typed.rows.size }] = record
+    typed.rows.push(cells)
+  }
+}
+
+// Puts the last copy's rows in a random order.
+pub fn Office.shuffle(edit self, seed: Int) {
+  edit typed = @copies[@copies.size - 1]
+  var rng = random.new(seed)
+  var rows = List.filled_by(typed.rows.size, index => {
+    (@origins[RowId { copy_name: typed.name, index }], typed.rows[index])
+  })
+
+  rng.shuffle(edit rows)
+  for index, (record, cells) in rows {
+    @origins[RowId { copy_name: typed.name, index }] = record
+    typed.rows[index] = cells
+  }
+}
+
+// Answers questions from the paper until none is left, and returns how many that took.
+pub fn Office.referee(self, edit comparison: Comparison) -> Int {
+  rows_by_record = @origins.keys().group_by(row => @origins[row])
+  var answered = 0
+  loop {
+    questions = comparison.questions()
+    if questions.is_empty() { return answered }
+    for question in questions {
+      comparison.apply(question.id, @ruling(question, rows_by_record)) catch :withdrawn_question {}
+      answered += 1
+    }
+  }
+}
+
+fn Office.ruling(self, question: Question, rows_by_record: Map<Int, List<RowId>>) -> Ruling {
+  rows = question.choices.flat_map(choice => choice.rows)
+  record = @origins[rows[0]]
+  strangers = rows.filter(row => @origins[row] != record)
+  if not strangers.is_empty() { return :separate(strangers) }
+  if rows_by_record[record].first_where(row => not rows.has(row)) is some(row) {
+    return :same_as(row)
+  }
+
+  :enter(question.fields.map(name => {
+    @paper[record][@fields.find_where(field => field.name == name) else panic("it's on the form")]
+  }))
+}
+
+// Whether the records are those on the paper, apart from their order and what the form ignores.
+pub fn Office.is_paper(self, comparison: Comparison) -> Bool {
+  records = comparison.final_records()
+    .map(record => { record.values.map(value => value.trim().lower_ascii()) })
+
+  records.sorted() == @paper.sorted()
+}
+
+// Whether the copies are charged with exactly the slips that they made.
+pub fn Office.is_fairly_charged(self, comparison: Comparison) -> Bool {
+  var charged = List<(Text, Int)>()
+  for tally in comparison.tallies() {
+    for kind, count in tally.counts { charged.grow_by(count, (tally.copy_name, Int(kind))) }
+  }
+
+  charged.sorted() == @slips.map(((name, kind)) => (name, Int(kind))).sorted()
+}
