@@ -1,0 +1,188 @@
+// Tries the rules of NOTES.md on arbitrary copies, by what a caller can see. With so few values,
+// rows often tie, repeat, shift and share keys.
+
+import transcriptions { Comparison, Field, RowId, Ruling, Transcription, compare }
+
+type Cell = blank | x | upper_x | y | z
+type Cells = List<Cell> where it.size <= 5
+type Rows = List<Cells> where it.size <= 5
+
+// The fourth copy is by the first one's typist.
+data Job { rows: [Rows; 4], count: CopyCount, has_key: Bool, needs_three: Bool }
+type CopyCount = Int where 2 <= it <= 4
+
+const names: List<Text> = ["a", "b", "c", "d"]
+const columns: List<Text> = ["f0", "f1", "f2", "f3"]
+
+fn Job.copies(self) -> List<Transcription> {
+  List.filled_by(@count, at => Transcription {
+    name: names[at],
+    rows: @rows[at].map(cells => cells.map(cell => ["", "x", "X", "y", "z"][Int(cell)])),
+    typist: typist_of(names[at]),
+  })
+}
+
+fn typist_of(copy_name: Str) -> Text {
+  if copy_name == "d" { "a" } else { copy_name }
+}
+
+fn Job.required(self) -> Int {
+  if @needs_three and @count > 2 { 3 } else { 2 }
+}
+
+fn Job.compare(self, copies: [Transcription]) -> Comparison {
+  fields = columns.map(name => {
+    Field { name, is_key: @has_key and name == "f0", ignores: [:letter_case] }
+  })
+
+  compare(fields, copies, @required())
+}
+
+fn Job.ids(self) -> List<RowId> {
+  @copies().flat_map(each => {
+    List.filled_by(each.rows.size, index => RowId { copy_name: each.name, index })
+  })
+}
+
+// Counts the typists who have this value, in any case, in one of the rows.
+fn Job.support(self, rows: [RowId], field: Int, value: Str) -> Int {
+  agreeing = rows.filter(row => {
+    typed = @copies().first_where(each => each.name == row.copy_name) else panic("no such copy")
+    (typed.rows[row.index].get(field) else "").lower_ascii() == value.lower_ascii()
+  })
+
+  Set.of(agreeing.map(row => typist_of(row.copy_name))).size
+}
+
+type Action = choose(u8) | enter | discard | same_as(u8) | separate(u8)
+type Actions = List<(u8, Action)> where it.size <= 8
+
+// What the referee has been told was accepted. A ruling on a value names one of its record's rows.
+data Accepted { values: List<(RowId, Int, Text)> = [], discarded: List<RowId> = [] }
+
+// Rules at random, on questions old and new.
+fn Job.rule(self, edit comparison: Comparison, actions: Actions) -> Accepted {
+  var accepted = Accepted {}, questions = comparison.questions()
+  for (pick, action) in actions {
+    question = questions.get(Int(pick) % max(questions.size, 1)) else break
+    rows = question.choices.flat_map(choice => choice.rows)
+    ruling: Ruling = match action {
+      :choose(n) => :choose(Int(n) % question.choices.size)
+      :enter => :enter(question.fields.map(_ => "ruled"))
+      :discard => :discard
+      :same_as(n) => :same_as(@ids()[Int(n) % @ids().size])
+      :separate(n) => :separate([rows[Int(n) % rows.size]])
+    }
+
+    comparison.apply(question.id, ruling) catch _ { continue }
+    values = match ruling {
+      :choose(n) => question.choices[n].values
+      :enter(given) => given
+      else => []
+    }
+
+    for at, value in values {
+      accepted.values.push(
+        (rows[0], columns.find(question.fields[at]) else panic("no field"), value)
+      )
+    }
+
+    if ruling is :discard {
+      for row in rows { accepted.discarded.push_unique(row) }
+    }
+
+    for new in comparison.questions() { questions.push_unique(new) }
+  }
+
+  accepted
+}
+
+test "a value is the referee's, or else has the required typists" (job: Job, actions: Actions) {
+  var comparison = job.compare(job.copies())
+  accepted = job.rule(edit comparison, actions)
+  var records = comparison.agreed_records()
+    .map(record => { (record.rows, record.values.map(value => some(value))) })
+
+  for question in comparison.questions() {
+    records.push((question.choices.flat_map(choice => choice.rows), question.record))
+  }
+
+  for (rows, values) in records {
+    for field, value in values {
+      ruled = accepted.values.filter(((row, at, _)) => rows.has(row) and at == field)
+      expect ruled.all(((_, _, text)) => value == text)
+      if ruled.is_empty() and value is some(text) {
+        expect job.support(rows, field, text) >= job.required()
+      }
+    }
+  }
+}
+
+test "each row is aligned or unmatched, and ends up in one place" (job: Job, actions: Actions) {
+  var comparison = job.compare(job.copies())
+  accepted = job.rule(edit comparison, actions)
+  for id in job.ids() {
+    others = comparison.aligned_with(id) else panic("it was entered")
+    expect comparison.unmatched_rows().count(row => row == id) == Int(others.is_empty())
+    expect others.all(other => (comparison.aligned_with(other) else []).has(id))
+  }
+
+  while comparison.questions().first() is some(question) {
+    comparison.apply(question.id, :choose(0))
+  }
+
+  placed = comparison.final_records().flat_map(record => record.rows) + accepted.discarded
+  expect placed.sorted_by(row => (row.copy_name[..], row.index)) == job.ids()
+}
+
+test "each unsettled field is in one question, with no choice twice" (job: Job, actions: Actions) {
+  var comparison = job.compare(job.copies())
+  _ = job.rule(edit comparison, actions)
+  questions = comparison.questions()
+  expect Set.of(questions.map(question => question.id)).size == questions.size
+  for question in questions {
+    row = question.choices[0].rows[0]
+    same_record = questions.filter(other => other.choices.any(choice => choice.rows.has(row)))
+    for field, value in question.record {
+      expect same_record.count(other => other.fields.has(columns[field])) == Int(value is none)
+    }
+
+    choices = question.choices.map(choice => choice.values.map(value => value.lower_ascii()))
+    expect Set.of(choices).size == choices.size
+  }
+}
+
+test "the order of the copies changes nothing" (job: Job, actions: Actions, swaps: [u8; 3]) {
+  var reordered = job.copies()
+  for at in 1..reordered.size { reordered.swap(at, Int(swaps[at - 1]) % (at + 1)) }
+
+  var first = job.compare(job.copies()), second = job.compare(reordered)
+  expect first.questions() == second.questions()
+  expect job.rule(edit first, actions) == job.rule(edit second, actions)
+  expect first.questions() == second.questions()
+  expect first.agreed_records() == second.agreed_records()
+  expect first.unmatched_rows() == second.unmatched_rows()
+  expect first.mistakes() == second.mistakes() and first.tallies() == second.tallies()
+}
+
+test "nor do the copies' names decide anything" (job: Job) {
+  renamed = job.copies().map(each => Transcription {
+    ..each,
+    name: names[3 - (names.find(each.name) else panic("no such copy"))],
+  })
+
+  (first, second) = (job.compare(job.copies()), job.compare(renamed))
+  expect first.agreed_records().map(each => each.values)
+    == second.agreed_records().map(each => each.values)
+  expect first.questions().map(each => each.record) == second.questions().map(each => each.record)
+}
+
+test "equal copies need no referee" (rows: Rows, has_key: Bool) {
+  var fitting = rows
+  for edit cells in fitting { cells.truncate(4) }
+
+  job = Job { rows: [fitting, fitting, [], []], count: 2, has_key, needs_three: false }
+  comparison = job.compare(job.copies())
+  expect comparison.questions().is_empty() and comparison.unmatched_rows().is_empty()
+  expect comparison.mistakes().all(mistake => has_key and mistake.kind == :doubled_row)
+}
