@@ -24,6 +24,11 @@ test "a disagreement is one question, and holds back only its own record" {
   expect comparison.questions()[0].record == ["1", "Ames", none, "Leeds"]
 }
 
+test "a mistyped key is one question, which warns that there may be two records" {
+  expect census(["12,Ames,34,Leeds", "21,Ames,34,Leeds"]).asked()
+    == [`Are these one record, and if so, what is id? "12" (a row 1) or "21" (b row 1)`]
+}
+
 test "a difference that a field ignores isn't asked" {
   fields = [Field { name: "name", ignores: [:letter_case] }, Field { name: "code" }]
   comparison = compare(fields, copies(["Ames,x", "AMES,X"]))

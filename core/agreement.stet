@@ -8,6 +8,8 @@ import ./votes { Vote }
 pub type Reason =
   // The copies differ in one field.
   | disagreement
+  // The copies differ in a key. Either it was mistyped, or these are two records after all.
+  | different_keys
   // One copy has a run of answers a field later than another does.
   | shifted_run
   // Too few typists have the record at all. Every field is in question.
@@ -82,7 +84,8 @@ fn find_disputes(entries: Entries, rows: [Size], by_field: [Text?]) -> List<Disp
 
   for field, value in by_field {
     if value is none and not disputes.any(dispute => dispute.span.has(field)) {
-      disputes.push(Dispute { reason: :disagreement, span: Span { start: field, end: field + 1 } })
+      reason: Reason = if entries.fields[field].is_key { :different_keys } else { :disagreement }
+      disputes.push(Dispute { reason, span: Span { start: field, end: field + 1 } })
     }
   }
 

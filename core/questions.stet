@@ -27,6 +27,7 @@ pub Question is Shown {
     fields = @fields.join(", ")
     asked = match @reason {
       :disagreement => "What is {fields}?"
+      :different_keys => "Are these one record, and if so, what is {fields}?"
       :shifted_run => "One copy is a field out of step. What are {fields}?"
       :too_few_copies => match @repeats {
         some(row) => "Too few copies have this record. Is it a double of {row}?"
