@@ -51,6 +51,8 @@ pub type Comparison {
   // still be answered after another ruling has added rows to its record.
   asked: Map<Text, Asked>,
 }
+  // The groups account for every row that was entered.
+  claim @groups.group_of.size == @entered.rows.size
 
 data Asked { rows: List<Size>, fields: List<Int>, choices: List<List<Text>> }
 

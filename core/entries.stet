@@ -65,6 +65,9 @@ pub data Entries {
 }
 
 pub fn Entries.new(fields: [Field], copies: [Transcription], required: Int) -> Entries {
+  claim if succeeds { result.rows.size == copies.sum(each => each.rows.size) }
+  claim if succeeds { result.quorum.required == required and required >= 2 }
+
   check_form(fields)
   if required < 2 { fail SetupError.required_below_two(required) }
   if repeated(copies.map(each => each.name)) is some(name) {
@@ -73,10 +76,16 @@ pub fn Entries.new(fields: [Field], copies: [Transcription], required: Int) -> E
 
   var codebook = Codebook.new(fields), typists = Map<Text, ()>()
   var sources = List<Source>(), rows = List<Row>()
-  for source, each in in_standard_order(copies) {
+  ordered = in_standard_order(copies)
+  proof permutation_sum(ordered, copies, each => each.rows.size)
+  for source, each in ordered {
+    invariant rows.size == ordered[..source].sum(done => done.rows.size)
+
     typist = typists.position_or_insert(unicode.name_key(each.typist else each.name), ())
     start = rows.size
     for index, typed in each.rows {
+      invariant rows.size == start + index
+
       (cells, has_surplus) = fitted(typed, fields.size)
       var reading = codebook.read(cells)
 
