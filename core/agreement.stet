@@ -1,5 +1,6 @@
 // Works out which of a record's values its rows settle, and divides the rest into disputes.
 
+import unicode
 import ./codebook { Reading }
 import ./entries { Entries }
 import ./runs { Span, merged, runs_between }
@@ -48,8 +49,8 @@ fn settled_text(entries: Entries, rows: [Size], field: Int) -> Text? {
   usual_spelling(entries, voters.filter(row => entries.values(row)[field] == value), field)
 }
 
-// Chooses among spellings that agree: the one that most typists used, then the shortest, and then
-// the first in the alphabet. Which copy it's in plays no part.
+// Chooses among spellings that agree: the one that most typists used, then one in mixed case, then
+// the shortest, and then the first in the alphabet. Which copy it's in plays no part.
 pub fn usual_spelling(entries: Entries, rows: [Size], field: Int) -> Text {
   claim any row in rows { entries.rows[row].cells[field] == result }
 
@@ -59,7 +60,8 @@ pub fn usual_spelling(entries: Entries, rows: [Size], field: Int) -> Text {
   usual = rows.min_by(row => {
     spelling = entries.rows[row].cells[field]
     users = rows.filter(other => entries.rows[other].cells[field] == spelling)
-    (-count_typists(entries, users), spelling.size, spelling)
+    is_one_case = spelling == unicode.upper(spelling) or spelling == unicode.lower(spelling)
+    (-count_typists(entries, users), is_one_case, spelling.size, spelling)
   }) else panic("there's a first row")
 
   entries.rows[usual].cells[field]

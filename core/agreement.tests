@@ -45,7 +45,8 @@ test "the usual spelling is kept" {
   name = [Field { name: "name", ignores: [:letter_case, :punctuation] }]
   expect outcome_in(name, ["AMES", "Ames", "Ames"]) == "Ames"
   expect outcome_in(name, ["ames ames ames", "Ames", "Ames"]) == "Ames"
-  expect outcome_in(name, ["Ames.", "ames"]) == "ames"
+  expect outcome_in(name, ["Ames.", "Ames"]) == "Ames"
+  expect outcome_in(name, ["AMES", "Ames"]) == "Ames"
   expect outcome_in(name, ["ames", "Ames"]) == "Ames"
     and outcome_in(name, ["Ames", "ames"]) == "Ames"
 }
