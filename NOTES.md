@@ -16,3 +16,25 @@
    difference that I said doesn't matter is never asked.
 5. A ruling is applied to the question that it was given for, and isn't silently overturned.
 6. A copy is charged only with mistakes that it made, and with each of them once.
+
+## Other rules
+- At least two typists are always required. Typists' names are compared without regard to case.
+- A typist who typed two values for one field of a record backs neither.
+- Of the spellings that agree, the record gets the one that most typists used, then one in mixed
+  case, then the shortest, and then the first in the alphabet.
+- Whether an accented letter is one character or two never matters.
+- Ignoring punctuation keeps it within or before a number, so 1.5 isn't 15 and -5 isn't 5.
+- Ignoring a number's format doesn't read thousands separators or decimal commas.
+- A short row ends in blanks. Cells past the last field are shown as part of it, joined by " | ",
+  and that row has no vote on the last field.
+- A row with the same key as another in its copy, and much the same contents, is a double. If it has
+  no key, it's asked about, since the other copy may have skipped a real repeat.
+- A record that too few typists have is always asked about, however many copies lack it.
+- A run needs three fields that differ, or two and the blank that the slip left. Runs that overlap or
+  touch are one question. A run is settled only if the required typists agree on the whole of it.
+- Records come in an order that suits every copy, or where they conflict, in the longest copy's.
+- A record can't be separated or discarded once a value of it has been ruled, until it's reopened.
+  Nor can it be discarded by a question that was asked before other rows were joined to it.
+- A row stays in `unmatched_rows()` after it's kept or discarded, and leaves when it's joined to
+  another copy's.
+- A copy that covers only some of the records is charged with skipping the rest.
