@@ -223,3 +223,18 @@ test "a difference that a field ignores is nobody's mistake" {
   fields = [Field { name: "name", ignores: [:letter_case] }]
   expect compare(fields, copies(["Ames", "AMES"])).mistakes().is_empty()
 }
+
+test "each run in a row is counted once, as late or early" {
+  fields = form("id*,a,b,c,d,e,f,g")
+  paper = "1,y,n,y,n,5,6,7"
+  expect compare(fields, copies(["1,n,y,n,,5,6,7", paper, paper])).charged()
+    == "a:early_run(a,b,c,d)"
+  expect compare(fields, copies(["1,,y,y,n,6,7,", paper, paper])).charged()
+    == "a:late_run(a,b) a:early_run(e,f,g)"
+}
+
+test "failures say what's wrong" {
+  expect "{SetupError.too_few_typists(1, 2)}" == "2 typists have to agree, but there are 1"
+  expect "{RulingError.no_such_row(row("a", 2))}" == "there is no a row 3"
+  expect "{Unanswered { questions: 1 }}" == "the referee has 1 question left"
+}
