@@ -235,6 +235,6 @@ test "each run in a row is counted once, as late or early" {
 
 test "failures say what's wrong" {
   expect "{SetupError.too_few_typists(1, 2)}" == "2 typists have to agree, but there are 1"
-  expect "{RulingError.no_such_row(row("a", 2))}" == "there is no a row 3"
+  expect "{RulingError.no_such_row(row("a", 2))}" == "a row 3 was never entered"
   expect "{Unanswered { questions: 1 }}" == "the referee has 1 question left"
 }

@@ -31,7 +31,7 @@ pub RulingError is Shown {
       :withdrawn_question => "the question was withdrawn when its rows were separated"
       :no_such_choice(choice) => "the question has no choice {choice}"
       :wrong_value_count(given, needed) => "the question needs {needed} values, not {given}"
-      :no_such_row(row) => "there is no {row}"
+      :no_such_row(row) => "{row} was never entered"
       :already_in_record(row) => "{row} is one of the question's own rows"
       :not_part_of_record => "the rows to separate have to be some of the record's, but not all"
       :contradicts_earlier_ruling => "the ruling contradicts an earlier one on the same record"
