@@ -54,13 +54,26 @@ fn Job.support(self, rows: [RowId], field: Int, value: Str) -> Int {
   Set.of(agreeing.map(row => typist_of(row.copy_name))).size
 }
 
-type Action = choose(u8) | enter | discard | same_as(u8) | separate(u8)
-type Actions = List<(u8, Action)> where it.size <= 8
+type Action = choose(u8) | enter | discard | same_as(u8) | separate(u8) | reopen(u8)
+type Actions = List<(u8, Action)> where it.size <= 10
 
 // What the referee has been told was accepted. A ruling on a value names one of its record's rows.
 data Accepted { values: List<(RowId, Int, Text)> = [], discarded: List<RowId> = [] }
 
-// Rules at random, on questions old and new.
+// Forgets what was ruled about the record that has these rows.
+fn Accepted.forget(edit self, rows: [RowId]) {
+  @values.retain(((row, _, _)) => not rows.has(row))
+  @discarded.retain(row => not rows.has(row))
+}
+
+// Returns the rows of this row's record. Any record that isn't discarded is agreed or asked about.
+fn record_with(comparison: Comparison, id: RowId) -> List<RowId> {
+  agreed = comparison.agreed_records().map(record => record.rows)
+  asked = comparison.questions().map(question => question.choices.flat_map(choice => choice.rows))
+  (agreed + asked).first_where(rows => rows.has(id)) else panic("{id} is missing")
+}
+
+// Rules at random, on questions old and new, and sometimes reopens their records.
 fn Job.rule(self, edit comparison: Comparison, actions: Actions) -> Accepted {
   var accepted = Accepted {}, questions = comparison.questions()
   for (pick, action) in actions {
@@ -72,6 +85,13 @@ fn Job.rule(self, edit comparison: Comparison, actions: Actions) -> Accepted {
       :discard => :discard
       :same_as(n) => :same_as(@ids()[Int(n) % @ids().size])
       :separate(n) => :separate([rows[Int(n) % rows.size]])
+      :reopen(n) => {
+        id = rows[Int(n) % rows.size]
+        comparison.reopen(id)
+        accepted.forget(record_with(comparison, id))
+        for new in comparison.questions() { questions.push_unique(new) }
+        continue
+      }
     }
 
     comparison.apply(question.id, ruling) catch _ { continue }
@@ -150,6 +170,22 @@ test "each unsettled field is in one question, with no choice twice" (job: Job, 
     choices = question.choices.map(choice => choice.values.map(value => value.lower_ascii()))
     expect Set.of(choices).size == choices.size
   }
+}
+
+test "reopening every record takes back all that was entered or discarded" (
+  job: Job,
+  actions: Actions,
+) {
+  var without_moves = actions
+  without_moves.retain(((_, action)) => action is not (:same_as(_) | :separate(_)))
+
+  fresh = job.compare(job.copies())
+  var comparison = copy fresh
+  _ = job.rule(edit comparison, without_moves)
+  for id in job.ids() { comparison.reopen(id) }
+  expect comparison.questions() == fresh.questions()
+  expect comparison.agreed_records() == fresh.agreed_records()
+  expect comparison.mistakes() == fresh.mistakes()
 }
 
 test "the order of the copies changes nothing" (job: Job, actions: Actions, swaps: [u8; 3]) {
