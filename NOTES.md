@@ -35,6 +35,9 @@
 - Records come in an order that suits every copy, or where they conflict, in the longest copy's.
 - A record can't be separated or discarded once a value of it has been ruled, until it's reopened.
   Nor can it be discarded by a question that was asked before other rows were joined to it.
+- Rows that a ruling joined can't be separated until their record is reopened, and rows that a ruling
+  separated can't be joined until either record is. Reopening moves no row.
+- When a question's rows are separated, a row that was joined to one of them since stays with it.
 - A row stays in `unmatched_rows()` after it's kept or discarded, and leaves when it's joined to
   another copy's.
 - A copy that covers only some of the records is charged with skipping the rest.

@@ -13,6 +13,7 @@ import ./core/drafts { Draft }
 import ./core/entries { Entries }
 import ./core/fields as form
 import ./core/grouping { Grouping }
+import ./core/links { Links }
 import ./core/mistakes as errors
 import ./core/questions as asking
 import ./core/rulings { Decided }
@@ -45,6 +46,7 @@ pub Unanswered is Shown {
 pub type Comparison {
   entered: Entries,
   groups: Grouping,
+  links: Links,
   // There's one for each group that has rows.
   drafts: Map<Size, Draft>,
   // Every question so far, by its id. A referee may be working from an old list, so a question can
@@ -62,7 +64,7 @@ pub fn compare(fields: [Field], copies: [Transcription], required: Int = 2) -> C
     fails SetupError {
   entered = Entries.new(fields, copies, required)
   groups = alignment.align(entered)
-  var comparison = Comparison { entered, groups, drafts: Map(), asked: Map() }
+  var comparison = Comparison { entered, groups, links: Links.new(), drafts: Map(), asked: Map() }
   for group in comparison.in_order() { comparison.redraft(group, Decided.nothing()) }
   comparison
 }
@@ -133,13 +135,15 @@ pub fn Comparison.apply(edit self, question_id: Str, ruling: Ruling) fails Rulin
     :enter(values) => @set_values(group, asked.fields, values)
     :discard => @discard(group, asked.rows)
     :same_as(id) => @join(group, asked.rows, id)
-    :separate(ids) => @separate(group, ids)
+    :separate(ids) => @separate(group, asked.rows, ids)
   }
 }
 
-// Takes back the values that were ruled for this row's record, or the ruling that discarded it.
+// Takes back the values that were ruled for this row's record, or the ruling that discarded it. Its
+// rows stay where they are, but may be joined or separated anew.
 pub fn Comparison.reopen(edit self, id: RowId) fails RulingError {
   row = @entered.find(id) else fail :no_such_row(id)
+  @links.forget(@groups.with_row(row))
   @redraft(@groups.group_of[row], Decided.nothing())
 }
 
@@ -158,32 +162,46 @@ fn Comparison.discard(edit self, group: Size, asked_rows: [Size]) fails RulingEr
 }
 
 fn Comparison.join(edit self, group: Size, asked_rows: [Size], id: RowId) fails RulingError {
-  row = @entered.find(id) else fail :no_such_row(id)
-  if asked_rows.any(asked => asked == row) { fail :already_in_record(id) }
+  row = Size(@entered.find(id) else fail :no_such_row(id))
+  if asked_rows.has(row) { fail :already_in_record(id) }
 
   other = @groups.group_of[row]
-  if other == group { return }
+  if other != group {
+    were_separated = @links.has_any(:apart, @groups.members[group], @groups.members[other])
+    if were_separated { fail :contradicts_earlier_ruling }
 
-  decided =
-    @drafts[group].decided.combined(@drafts[other].decided) else fail :contradicts_earlier_ruling
-  @groups.join(row, asked_rows[0])
-  @drafts.swap_remove(other)
-  @redraft(group, decided)
+    decided =
+      @drafts[group].decided.combined(@drafts[other].decided) else fail :contradicts_earlier_ruling
+    @groups.join(row, asked_rows[0])
+    @drafts.swap_remove(other)
+    @redraft(group, decided)
+  }
+
+  @links.add_all(:same, asked_rows, [row])
 }
 
-fn Comparison.separate(edit self, group: Size, ids: [RowId]) fails RulingError {
+fn Comparison.separate(edit self, group: Size, asked_rows: [Size], ids: [RowId]) fails RulingError {
   var rows = List<Size>()
   for id in ids {
     rows.push_unique(Size(@entered.find(id) else fail :no_such_row(id)))
   }
 
-  is_part =
-    rows.all(row => @groups.group_of[row] == group) and 0 < rows.size < @groups.members[group].size
+  members = @groups.members[group]
+  is_part = rows.all(row => members.has(row)) and 0 < rows.size < members.size
   if not is_part { fail :not_part_of_record }
 
   // There would be no telling which of the two records an earlier ruling was meant for.
   if @drafts[group].decided != Decided.nothing() { fail :contradicts_earlier_ruling }
 
+  // If the ruling divides the question's rows, a row that was joined to one since stays with it.
+  if asked_rows.any(row => not rows.has(row)) {
+    rows = @links.with_joined(rows, members.filter(row => not asked_rows.has(row)))
+  }
+
+  rest = members.filter(row => not rows.has(row))
+  if @links.has_any(:same, rows, rest) { fail :contradicts_earlier_ruling }
+
+  @links.add_all(:apart, rows, rest)
   @groups.split_off(rows)
   @redraft(group, Decided.nothing())
   @redraft(@groups.group_of[rows[0]], Decided.nothing())

@@ -149,6 +149,45 @@ test "a ruling may be repeated, but is only changed by reopening its record" {
   expect comparison.apply(age, change) succeeds
 }
 
+test "rows that were separated aren't joined again until either record is reopened" {
+  var comparison = census(["1,Ames,34,Leeds", "1,Bell,51,Leeds"])
+  comparison.apply(comparison.id(0), :separate([row("b", 0)]))
+  id = comparison.id(0)
+  expect comparison.apply(id, :same_as(row("b", 0))) fails :contradicts_earlier_ruling
+
+  comparison.reopen(row(each("a", "b"), 0))
+  expect comparison.apply(id, :same_as(row("b", 0))) succeeds
+}
+
+test "rows that were separated aren't joined again by way of a third" {
+  var comparison = census(["1,Ames,34,Leeds", "1,Bell,51,Leeds 7,Emms,81,York"])
+  third = comparison.id(2)
+  comparison.apply(comparison.id(0), :separate([row("b", 0)]))
+  comparison.apply(third, :same_as(row("a", 0)))
+  expect comparison.apply(third, :same_as(row("b", 0))) fails :contradicts_earlier_ruling
+}
+
+test "rows that were joined aren't separated again until their record is reopened" {
+  var comparison = census(["1,Ames,34,Leeds", "7,Emms,81,York"])
+  before = comparison.id(0)
+  comparison.apply(before, :same_as(row("b", 0)))
+  id = each(before, comparison.id(0))
+  undo: Ruling = :separate([row(each("a", "b"), 0)])
+  expect comparison.apply(id, undo) fails :contradicts_earlier_ruling
+
+  comparison.reopen(row("a", 0))
+  expect comparison.apply(id, undo) succeeds
+}
+
+test "a row that was joined to another stays with it when an older question separates that one" {
+  var comparison = census(["1,Ames,34,Leeds", "1,Bell,51,Leeds", "7,Emms,81,York"])
+  (pair, third) = (comparison.id(0), comparison.id(2))
+  comparison.apply(third, :same_as(row("b", 0)))
+  comparison.apply(pair, :separate([row(each("a", "b"), 0)]))
+  expect comparison.aligned_with(row("c", 0)) == [row("b", 0)]
+  expect comparison.unmatched_rows() == [row("a", 0)]
+}
+
 test "discarding a row can't take a real record with it" {
   var comparison = census(["1,Ames,43,Leeds 7,Emms,81,York", "1,Ames,34,Leeds"])
   var rulings: List<(Text, Ruling)> = [
