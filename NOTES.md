@@ -40,4 +40,5 @@
 - When a question's rows are separated, a row that was joined to one of them since stays with it.
 - A row stays in `unmatched_rows()` after it's kept or discarded, and leaves when it's joined to
   another copy's.
+- A discarded row beside an equal one is a double, except that the first is a stray if none was kept.
 - A copy that covers only some of the records is charged with skipping the rest.

@@ -107,7 +107,7 @@ pub fn Comparison.mistakes(self) -> List<Mistake> {
   for group in @in_order() {
     rows = @groups.members[group]
     if @drafts[group].decided is :discarded {
-      found.append(errors.in_discarded(@entered, rows))
+      found.append(errors.in_discarded(@entered, rows, row => @decided(row) is not :discarded))
     } else if @drafts[group].finished() is some(values) {
       found.append(errors.in_finished(@entered, edit codebook, rows, values))
     }
@@ -222,5 +222,7 @@ fn Comparison.redraft(edit self, group: Size, decided: Decided) {
 
   @drafts[group] = draft
 }
+
+fn Comparison.decided(self, row: Int) -> read Decided { @drafts[@groups.group_of[row]].decided }
 
 fn Comparison.in_order(self) -> List<Size> { alignment.in_paper_order(@entered, @groups) }

@@ -258,6 +258,23 @@ test "a keyless double is counted as one, whether it's discarded or joined" {
   expect comparison.agreed() == "1,tea 2,jam" and comparison.charged() == "a:doubled_row()"
 }
 
+// Returns the mistakes in three equal rows that only one copy has, of which at most one is kept.
+fn mistakes_keeping(kept: Int?) -> Text {
+  var comparison = compare(form("count,item"), copies(["1,tea 9,x 9,x 9,x", "1,tea"]))
+  for at, question in comparison.questions() {
+    comparison.apply(question.id, if kept == at { :choose(0) } else { :discard })
+  }
+
+  comparison.charged()
+}
+
+test mistakes_keeping {
+  none => "a:stray_row() a:doubled_row() a:doubled_row()"
+  0    => "b:skipped_row() a:doubled_row() a:doubled_row()"
+  1    => "a:doubled_row() b:skipped_row() a:doubled_row()"
+  2    => "a:doubled_row() a:doubled_row() b:skipped_row()"
+}
+
 test "a difference that a field ignores is nobody's mistake" {
   fields = [Field { name: "name", ignores: [:letter_case] }]
   expect compare(fields, copies(["Ames", "AMES"])).mistakes().is_empty()

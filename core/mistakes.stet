@@ -51,12 +51,27 @@ pub fn tally(entries: Entries, mistakes: [Mistake]) -> List<Tally> {
 }
 
 // Returns the mistakes in the rows of a record that was discarded.
-pub fn in_discarded(entries: Entries, rows: [Size]) -> List<Mistake> {
+pub fn in_discarded(entries: Entries, rows: [Size], is_kept: fn(Int) -> Bool) -> List<Mistake> {
   rows.sorted().map(row => {
-    is_double =
-      entries.equal_neighbor([row]) is some(other) and (other < row or not rows.has(Size(other)))
-    row_mistake(entries, row, if is_double { :doubled_row } else { :stray_row })
+    row_mistake(
+      entries,
+      row,
+      if is_double(entries, row, is_kept) { :doubled_row } else { :stray_row },
+    )
   })
+}
+
+// Of several equal rows together, one is the original: one that was kept, or else the first.
+fn is_double(entries: Entries, discarded: Int, is_kept: fn(Int) -> Bool) -> Bool {
+  source = entries.sources[entries.rows[discarded].source]
+  values = entries.values(discarded)
+  if discarded > source.start and entries.values(discarded - 1) == values { return true }
+  for row in discarded + 1..source.end {
+    if entries.values(row) != values { break }
+    if is_kept(row) { return true }
+  }
+
+  false
 }
 
 // Returns the mistakes in the rows of a finished record. The codebook is a copy of the entries'
