@@ -1,48 +1,7 @@
-// Tries the rules of NOTES.md on arbitrary copies, by what a caller can see. With so few values,
-// rows often tie, repeat, shift and share keys.
+// Tries the rules of NOTES.md on arbitrary copies, by what a caller can see.
 
-import transcriptions { Comparison, Field, RowId, Ruling, Transcription, compare }
-
-type Cell = blank | x | upper_x | y | z
-type Cells = List<Cell> where it.size <= 5
-type Rows = List<Cells> where it.size <= 5
-
-// The fourth copy is by the first one's typist.
-data Job { rows: [Rows; 4], count: CopyCount, has_key: Bool, needs_three: Bool }
-type CopyCount = Int where 2 <= it <= 4
-
-const names: List<Text> = ["a", "b", "c", "d"]
-const columns: List<Text> = ["f0", "f1", "f2", "f3"]
-
-fn Job.copies(self) -> List<Transcription> {
-  List.filled_by(@count, at => Transcription {
-    name: names[at],
-    rows: @rows[at].map(cells => cells.map(cell => ["", "x", "X", "y", "z"][Int(cell)])),
-    typist: typist_of(names[at]),
-  })
-}
-
-fn typist_of(copy_name: Str) -> Text {
-  if copy_name == "d" { "a" } else { copy_name }
-}
-
-fn Job.required(self) -> Int {
-  if @needs_three and @count > 2 { 3 } else { 2 }
-}
-
-fn Job.compare(self, copies: [Transcription]) -> Comparison {
-  fields = columns.map(name => {
-    Field { name, is_key: @has_key and name == "f0", ignores: [:letter_case] }
-  })
-
-  compare(fields, copies, @required())
-}
-
-fn Job.ids(self) -> List<RowId> {
-  @copies().flat_map(each => {
-    List.filled_by(each.rows.size, index => RowId { copy_name: each.name, index })
-  })
-}
+import transcriptions { Comparison, RowId, Ruling, Transcription }
+import ./jobs { Job, Rows, columns, names, record_with, typist_of }
 
 // Counts the typists who have this value, in any case, in one of the rows.
 fn Job.support(self, rows: [RowId], field: Int, value: Str) -> Int {
@@ -64,13 +23,6 @@ data Accepted { values: List<(RowId, Int, Text)> = [], discarded: List<RowId> = 
 fn Accepted.forget(edit self, rows: [RowId]) {
   @values.retain(((row, _, _)) => not rows.has(row))
   @discarded.retain(row => not rows.has(row))
-}
-
-// Returns the rows of this row's record. Any record that isn't discarded is agreed or asked about.
-fn record_with(comparison: Comparison, id: RowId) -> List<RowId> {
-  agreed = comparison.agreed_records().map(record => record.rows)
-  asked = comparison.questions().map(question => question.choices.flat_map(choice => choice.rows))
-  (agreed + asked).first_where(rows => rows.has(id)) else panic("{id} is missing")
 }
 
 // Rules at random, on questions old and new, and sometimes reopens their records.

@@ -1,0 +1,51 @@
+// Arbitrary small copies. With so few values, rows often tie, repeat, shift and share keys.
+
+import transcriptions { Comparison, Field, RowId, Transcription, compare }
+
+pub type Cell = blank | x | upper_x | y | z
+pub type Cells = List<Cell> where it.size <= 5
+pub type Rows = List<Cells> where it.size <= 5
+
+// The fourth copy is by the first one's typist.
+pub data Job { rows: [Rows; 4], count: CopyCount, has_key: Bool, needs_three: Bool }
+pub type CopyCount = Int where 2 <= it <= 4
+
+pub const names: List<Text> = ["a", "b", "c", "d"]
+pub const columns: List<Text> = ["f0", "f1", "f2", "f3"]
+
+pub fn Job.copies(self) -> List<Transcription> {
+  List.filled_by(@count, at => Transcription {
+    name: names[at],
+    rows: @rows[at].map(cells => cells.map(cell => ["", "x", "X", "y", "z"][Int(cell)])),
+    typist: typist_of(names[at]),
+  })
+}
+
+pub fn typist_of(copy_name: Str) -> Text {
+  if copy_name == "d" { "a" } else { copy_name }
+}
+
+pub fn Job.required(self) -> Int {
+  if @needs_three and @count > 2 { 3 } else { 2 }
+}
+
+pub fn Job.compare(self, copies: [Transcription]) -> Comparison {
+  fields = columns.map(name => {
+    Field { name, is_key: @has_key and name == "f0", ignores: [:letter_case] }
+  })
+
+  compare(fields, copies, @required())
+}
+
+pub fn Job.ids(self) -> List<RowId> {
+  @copies().flat_map(each => {
+    List.filled_by(each.rows.size, index => RowId { copy_name: each.name, index })
+  })
+}
+
+// Returns the rows of this row's record. Any record that isn't discarded is agreed or asked about.
+pub fn record_with(comparison: Comparison, id: RowId) -> List<RowId> {
+  agreed = comparison.agreed_records().map(record => record.rows)
+  asked = comparison.questions().map(question => question.choices.flat_map(choice => choice.rows))
+  (agreed + asked).first_where(rows => rows.has(id)) else panic("{id} is missing")
+}
