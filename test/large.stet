@@ -1,7 +1,8 @@
-// Recovers 100,000 records of each kind of paper from two and from three typists' copies.
+// Recovers 100,000 records of each kind of paper from two and from three typists' copies, and
+// checks that their order makes no difference.
 
 import transcriptions
-import ../tests/office { Office, Paper }
+import ../tests/office { Office, Paper, reports_are_equal }
 
 fn main() -> u8 {
   for kind in Paper.all {
@@ -10,6 +11,12 @@ fn main() -> u8 {
       start = Clock.monotonic()
       var comparison = transcriptions.compare(office.fields, office.copies)
       elapsed = Clock.monotonic() - start
+      reversed = transcriptions.compare(office.fields, office.copies.reversed())
+      if not reports_are_equal(comparison, reversed) {
+        Log.line("the order of the copies made a difference")
+        return 1
+      }
+
       questions = office.referee(edit comparison)
       Console.print("{kind}, {typists} typists: compared in {elapsed}, with {questions} questions")
       if not office.is_paper(comparison) or questions > office.slips.size {

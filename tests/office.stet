@@ -170,3 +170,11 @@ pub fn Office.is_fairly_charged(self, comparison: Comparison) -> Bool {
 
   charged.sorted() == @slips.map(((name, kind)) => (name, Int(kind))).sorted()
 }
+
+pub fn reports_are_equal(first: Comparison, second: Comparison) -> Bool {
+  first.questions() == second.questions()
+    and first.agreed_records() == second.agreed_records()
+    and first.unmatched_rows() == second.unmatched_rows()
+    and first.mistakes() == second.mistakes()
+    and first.tallies() == second.tallies()
+}
