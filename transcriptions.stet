@@ -62,7 +62,10 @@ data Asked { rows: List<Size>, fields: List<Int>, choices: List<List<Text>> }
 // of `copies` makes no difference.
 pub fn compare(fields: [Field], copies: [Transcription], required: Int = 2) -> Comparison
     fails SetupError {
-  entered = Entries.new(fields, copies, required)
+  Comparison.of(Entries.new(fields, copies, required))
+}
+
+fn Comparison.of(take entered: Entries) -> Comparison {
   groups = alignment.align(entered)
   var comparison = Comparison { entered, groups, links: Links.new(), drafts: Map(), asked: Map() }
   for group in comparison.in_order() { comparison.redraft(group, Decided.nothing()) }

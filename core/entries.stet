@@ -1,6 +1,8 @@
 // Checks the caller's copies, and lays their rows out in an order that doesn't depend on the order
 // in which the copies came. Everything else works from this, and knows a row by its number here.
 
+part proofs/entries
+
 import unicode
 import ./codebook { Code, Codebook, Reading, blank }
 import ./fields { Field }
@@ -70,14 +72,19 @@ pub fn Entries.new(fields: [Field], copies: [Transcription], required: Int) -> E
 
   check_form(fields)
   if required < 2 { fail SetupError.required_below_two(required) }
-  if repeated(copies.map(each => each.name)) is some(name) {
-    fail SetupError.repeated_copy_name(name)
-  }
+  if repeated_name(copies) is some(name) { fail SetupError.repeated_copy_name(name) }
+
+  ordered = in_standard_order(copies)
+  proof permutation_sum(ordered, copies, each => each.rows.size)
+  laid_out(fields, ordered, required)
+}
+
+fn laid_out(fields: [Field], ordered: [Transcription], required: Int) -> Entries {
+  claim if succeeds { result.rows.size == ordered.sum(each => each.rows.size) }
+  claim if succeeds { result.quorum.required == required }
 
   var codebook = Codebook.new(fields), typists = Map<Text, ()>()
   var sources = List<Source>(), rows = List<Row>()
-  ordered = in_standard_order(copies)
-  proof permutation_sum(ordered, copies, each => each.rows.size)
   for source, each in ordered {
     invariant rows.size == ordered[..source].sum(done => done.rows.size)
 
@@ -107,7 +114,7 @@ pub fn Entries.new(fields: [Field], copies: [Transcription], required: Int) -> E
 
 fn check_form(fields: [Field]) {
   if fields.is_empty() { fail SetupError.no_fields }
-  if repeated(fields.map(field => field.name)) is some(name) {
+  if repeated(fields.map(field => field.name).sorted()) is some(name) {
     fail SetupError.repeated_field_name(name)
   }
 
@@ -118,8 +125,16 @@ fn check_form(fields: [Field]) {
   }
 }
 
-fn repeated(take names: List<Text>) -> Text? {
-  names.sort()
+fn repeated_name(copies: [Transcription]) -> Text? {
+  claim if result is none { copies.all_distinct(each => each.name) }
+
+  repeated(copies.map(each => each.name).sorted())
+}
+
+// Takes names that are sorted.
+fn repeated(names: [Text]) -> Text? {
+  claim if result is none and names.is_sorted() { names.all_distinct(name => name) }
+
   for at in 1..names.size {
     if names[at] == names[at - 1] { return names[at] }
   }
@@ -130,7 +145,11 @@ fn repeated(take names: List<Text>) -> Text? {
 // The longest copy comes first, since it has the most to say about the order of the records. Names
 // only separate copies that have the same rows, so renaming a copy doesn't break a tie either.
 fn in_standard_order(copies: [Transcription]) -> List<Transcription> {
-  copies.sorted_by(each => (-each.rows.size, each.rows[..], each.name[..]))
+  by_name(copies).sorted_by(each => (-each.rows.size, each.rows[..]))
+}
+
+fn by_name(copies: [Transcription]) -> List<Transcription> {
+  copies.sorted_by(each => each.name[..])
 }
 
 // Returns one cell for each field, and whether anything was typed past the last.
