@@ -58,17 +58,63 @@ pub data Row {
 // A copy, whose rows have the numbers from `start` up to `end`.
 pub data Source { name: Text, typist: Size, start: Size, end: Size }
 
-pub data Entries {
-  fields: List<Field>,
-  quorum: Quorum,
-  sources: List<Source>,
-  rows: List<Row>,
-  codebook: Codebook,
+pub type Entries {
+  pub readonly fields: List<Field>,
+  pub readonly quorum: Quorum,
+  pub readonly sources: List<Source>,
+  pub readonly rows: List<Row>,
+  pub readonly codebook: Codebook,
+  // The caller's copies, in the order of `sources`.
+  pub readonly copies: ProofOnly<List<Transcription>>,
+}
+  claim are_laid_out(@copies, @sources, @rows) and @copies.all_distinct(each => each.name)
+
+// Each copy has a source, whose range has the copy's rows in their order, and there are no others.
+pub spec fn are_laid_out(copies: [Transcription], sources: [Source], rows: [Row]) -> Bool {
+  sources.size == copies.size
+    and (every at, source in sources {
+      source.name == copies[at].name
+        and source.end == source.start + copies[at].rows.size
+        and source.end <= rows.size
+        and every number in source.start..source.end { rows[number].source == at }
+    })
+    and every number, row in rows {
+      row.source < sources.size
+        and number == sources[row.source].start + row.index
+        and number < sources[row.source].end
+    }
+}
+
+// Whether one of the copies has this row.
+pub spec fn was_entered(copies: [Transcription], id: RowId) -> Bool {
+  any each in copies { each.name == id.copy_name and 0 <= id.index < each.rows.size }
+}
+
+// Returns the number of the row that has this id.
+pub spec fn Entries.number(self, id: RowId) -> Int? {
+  claim (result is not none) == was_entered(@copies, id)
+  claim if result is some(row) { @has_id(row, id) }
+  claim every row in 0..@rows.size {
+    if @has_id(row, id) { result == row }
+  }
+
+  source = @sources[try @sources.find_where(each => each.name == id.copy_name)]
+  if 0 <= id.index < source.end - source.start { source.start + id.index } else { none }
+}
+
+pub spec fn Entries.has_id(self, row: Int, id: RowId) -> Bool {
+  @rows.get(row) is some(typed)
+    and @sources.get(typed.source) is some(source)
+    and source.name == id.copy_name
+    and typed.index == id.index
 }
 
 pub fn Entries.new(fields: [Field], copies: [Transcription], required: Int) -> Entries {
   claim if succeeds { result.rows.size == copies.sum(each => each.rows.size) }
   claim if succeeds { result.quorum.required == required and required >= 2 }
+  claim if succeeds {
+    is_permutation(result.copies, copies) and identical(result.fields, fields)
+  }
 
   check_form(fields)
   if required < 2 { fail SetupError.required_below_two(required) }
@@ -76,10 +122,16 @@ pub fn Entries.new(fields: [Field], copies: [Transcription], required: Int) -> E
 
   ordered = in_standard_order(copies)
   proof permutation_sum(ordered, copies, each => each.rows.size)
+  proof permutation_distinct(ordered, copies, each => each.name)
   laid_out(fields, ordered, required)
 }
 
 fn laid_out(fields: [Field], ordered: [Transcription], required: Int) -> Entries {
+  proved require ordered.all_distinct(each => each.name)
+  claim if succeeds {
+    identical(result.copies, ordered) and identical(result.fields, fields)
+  }
+
   claim if succeeds { result.rows.size == ordered.sum(each => each.rows.size) }
   claim if succeeds { result.quorum.required == required }
 
@@ -87,29 +139,47 @@ fn laid_out(fields: [Field], ordered: [Transcription], required: Int) -> Entries
   var sources = List<Source>(), rows = List<Row>()
   for source, each in ordered {
     invariant rows.size == ordered[..source].sum(done => done.rows.size)
+    invariant are_laid_out(ordered[..source], sources, rows)
 
     typist = typists.position_or_insert(unicode.name_key(each.typist else each.name), ())
     start = rows.size
+    spec earlier = rows
     for index, typed in each.rows {
       invariant rows.size == start + index
-
-      (cells, has_surplus) = fitted(typed, fields.size)
-      var reading = codebook.read(cells)
-
-      // A late run may be what overflowed, so the last field's own cell is read without the rest.
-      if has_surplus and fields.size > 1 {
-        reading.next_values[fields.size - 2] =
-          codebook.code(fields.size - 2, typed[fields.size - 1])
+      invariant every number in 0..start { identical(rows[number], earlier[number]) }
+      invariant every number in start..rows.size {
+        rows[number].source == source and rows[number].index == number - start
       }
 
-      rows.push(Row { source, index, cells, has_surplus, reading })
+      rows.push(Row.read(source, index, typed, fields.size, edit codebook))
     }
 
     sources.push(Source { name: each.name, typist, start, end: rows.size })
   }
 
   if typists.size < required { fail SetupError.too_few_typists(typists.size, required) }
-  Entries { fields, quorum: Quorum { typists: typists.size, required }, sources, rows, codebook }
+  Entries {
+    fields,
+    quorum: Quorum { typists: typists.size, required },
+    sources,
+    rows,
+    codebook,
+    copies: proof_only(ordered),
+  }
+}
+
+fn Row.read(source: Size, index: Size, typed: [Text], width: Size, edit codebook: Codebook) -> Row {
+  claim result.source == source and result.index == index
+
+  (cells, has_surplus) = fitted(typed, width)
+  var reading = codebook.read(cells)
+
+  // A late run may be what overflowed, so the last field's own cell is read without the rest.
+  if has_surplus and width > 1 {
+    reading.next_values[width - 2] = codebook.code(width - 2, typed[width - 1])
+  }
+
+  Row { source, index, cells, has_surplus, reading }
 }
 
 fn check_form(fields: [Field]) {
@@ -162,10 +232,14 @@ fn fitted(typed: [Text], width: Size) -> (List<Text>, Bool) {
 }
 
 pub fn Entries.id(self, row: Int) -> RowId {
+  claim @has_id(row, result)
+
   RowId { copy_name: @sources[@rows[row].source].name, index: @rows[row].index }
 }
 
 pub fn Entries.find(self, id: RowId) -> Int? {
+  claim result == @number(id)
+
   source = try @sources.first_where(each => each.name == id.copy_name)
   if 0 <= id.index < source.end - source.start { source.start + id.index } else { none }
 }
@@ -186,6 +260,11 @@ pub fn Entries.key(self, row: Int) -> List<Code>? {
 
 // Returns the rows' ids in order of their copies' names.
 pub fn Entries.ids(self, rows: [Size]) -> List<RowId> {
+  claim every id: RowId {
+    result.count_of(id)
+      == if @number(id) is some(row) { rows.count(each => each == row) } else { 0 }
+  }
+
   rows.map(row => @id(row)).sorted_by(id => (id.copy_name[..], id.index))
 }
 
