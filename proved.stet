@@ -1,7 +1,7 @@
 // Rules that are about several calls. Those about one call are beside it.
 
-import ./core/entries
-import ./transcriptions { Field, Transcription, compare }
+import ./core/entries { was_entered }
+import ./transcriptions { Comparison, Field, RowId, Transcription, compare }
 
 // In any order, the copies give the very same comparison, so every report and ruling is the same.
 pub proof fn order_never_decides(
@@ -23,4 +23,14 @@ pub proof fn order_never_decides(
   }
 
   entries.order_leaves_no_trace(fields, copies, reordered, required)
+}
+
+// Whatever has been ruled, a row that was entered is either aligned or listed once as unmatched.
+pub proof fn each_row_is_aligned_or_unmatched(comparison: Comparison, id: RowId) {
+  require was_entered(comparison.copies(), id)
+
+  claim if comparison.aligned_with(id) returns found
+      and comparison.unmatched_rows() returns unmatched {
+    found is some(others) and unmatched.count_of(id) == if others.is_empty() { 1 } else { 0 }
+  }
 }

@@ -7,10 +7,12 @@
 
 pub module
 
+part proofs/comparison
+
 import ./core/agreement
 import ./core/alignment
 import ./core/drafts { Draft }
-import ./core/entries { Entries }
+import ./core/entries { Entries, was_entered }
 import ./core/fields as form
 import ./core/grouping { Grouping }
 import ./core/links { Links }
@@ -56,16 +58,40 @@ pub type Comparison {
   // The groups account for every row that was entered.
   claim @groups.group_of.size == @entered.rows.size
 
+// The copies that were compared, in some order.
+pub spec fn Comparison.copies(self) -> [Transcription] { @entered.copies }
+
+// Whether both rows were entered, and are now taken to be typings of one record.
+pub spec fn Comparison.are_one_record(self, id: RowId, other: RowId) -> Bool {
+  @group_of(id) is some(group) and @group_of(other) == group
+}
+
+pub spec fn Comparison.are_aligned(self, id: RowId, other: RowId) -> Bool {
+  @are_one_record(id, other) and other.copy_name != id.copy_name
+}
+
+pub spec fn Comparison.is_aligned(self, id: RowId) -> Bool {
+  any other: RowId { @are_aligned(id, other) }
+}
+
+spec fn Comparison.group_of(self, id: RowId) -> Size? {
+  @groups.group_of.get(try @entered.number(id))
+}
+
 data Asked { rows: List<Size>, fields: List<Int>, choices: List<List<Text>> }
 
 // Aligns the copies, and settles each value that `required` different typists agree on. The order
 // of `copies` makes no difference.
 pub fn compare(fields: [Field], copies: [Transcription], required: Int = 2) -> Comparison
     fails SetupError {
+  claim if succeeds { is_permutation(result.copies(), copies) }
+
   Comparison.of(Entries.new(fields, copies, required))
 }
 
 fn Comparison.of(take entered: Entries) -> Comparison {
+  claim identical(result.entered, entered)
+
   groups = alignment.align(entered)
   var comparison = Comparison { entered, groups, links: Links.new(), drafts: Map(), asked: Map() }
   for group in comparison.in_order() { comparison.redraft(group, Decided.nothing()) }
@@ -94,14 +120,40 @@ pub fn Comparison.final_records(self) -> List<Record> fails Unanswered {
 
 // Returns the other copies' rows for the same record, or none if no such row was entered.
 pub fn Comparison.aligned_with(self, id: RowId) -> List<RowId>? {
+  claim (result is not none) == was_entered(@copies(), id)
+  claim if result is some(others) {
+    every other: RowId { others.count_of(other) == Int(@are_aligned(id, other)) }
+  }
+
   row = try @entered.find(id)
   @entered.ids(@groups.with_row(row)).filter(other => other.copy_name != id.copy_name)
 }
 
 // Returns the rows that no other copy has.
 pub fn Comparison.unmatched_rows(self) -> List<RowId> {
-  all = List.filled_by(@entered.rows.size, row => Size(row))
-  @entered.ids(all.filter(row => not alignment.is_aligned(@entered, @groups, row)))
+  claim every id: RowId {
+    result.count_of(id) == Int(was_entered(@copies(), id) and not @is_aligned(id))
+  }
+
+  var unmatched = List<Size>()
+  for row in 0..@entered.rows.size {
+    invariant every other: Int {
+      unmatched.count(each => each == other)
+        == Int(0 <= other < row and not alignment.has_partner(@entered, @groups, other))
+    }
+
+    if not alignment.is_aligned(@entered, @groups, row) { unmatched.push(row) }
+  }
+
+  prove every id: RowId {
+    if @entered.number(id) is some(row) {
+      @is_aligned(id) == alignment.has_partner(@entered, @groups, row)
+    }
+  } by {
+    partner_has_id(self, id)
+  }
+
+  @entered.ids(unmatched)
 }
 
 // Returns the copies' mistakes, record by record. A record with an open question has none yet.

@@ -73,7 +73,15 @@ fn share_a_copy(entries: Entries, rows: [Size], others: [Size]) -> Bool {
 
 // Whether another copy has a row in this row's group.
 pub fn is_aligned(entries: Entries, grouping: Grouping, row: Int) -> Bool {
+  claim result == has_partner(entries, grouping, row)
+
   grouping.with_row(row).any(other => entries.rows[other].source != entries.rows[row].source)
+}
+
+pub spec fn has_partner(entries: Entries, grouping: Grouping, row: Int) -> Bool {
+  entries.rows.get(row) is some(typed) and any other, partner in entries.rows {
+    partner.source != typed.source and grouping.group_of.get(other) == grouping.group_of.get(row)
+  }
 }
 
 // Returns the groups that have rows, in an order that suits every copy. Where the copies disagree
