@@ -87,17 +87,18 @@ pub spec fn has_partner(entries: Entries, grouping: Grouping, row: Int) -> Bool 
 // Returns the groups that have rows, in an order that suits every copy. Where the copies disagree
 // about the order, the first one prevails.
 pub fn in_paper_order(entries: Entries, grouping: Grouping) -> List<Size> {
+  proved require grouping.group_of.size == entries.rows.size
+  claim every group: Size { result.count_of(group) == Int(grouping.has_rows(group)) }
+
   var order = List<Size>(), is_listed = List.filled(grouping.members.size, false)
   var next_rows = entries.sources.map(source => Int(source.start))
   loop {
-    // This has each copy's first group that isn't listed yet.
-    var heads = List<Size?>()
-    for at, source in entries.sources {
-      edit row = next_rows[at]
-      while row < source.end and is_listed[grouping.group_of[row]] { row += 1 }
-      heads.push(if row < source.end { grouping.group_of[row] } else { none })
-    }
+    invariant is_listed.size == grouping.members.size and next_rows.size == entries.sources.size
+    invariant every group: Size { order.count_of(group) == Int(is_listed.get(group) == true) }
+    invariant every group, is_in in is_listed { not is_in or grouping.has_rows(group) }
+    invariant are_listed_up_to(entries, grouping, is_listed, next_rows)
 
+    heads = first_unlisted(entries, grouping, is_listed, edit next_rows)
     waiting = heads.filter_map(head => head)
     ready = waiting.first_where(group => {
       grouping.members[group].all(row => heads[entries.rows[row].source] == group)
@@ -106,5 +107,64 @@ pub fn in_paper_order(entries: Entries, grouping: Grouping) -> List<Size> {
     group = ready else waiting.first() else return order
     order.push(group)
     is_listed[group] = true
+  }
+}
+
+// Returns each copy's first group that isn't listed yet, and moves `next_rows` on to its row there.
+fn first_unlisted(
+  entries: Entries,
+  grouping: Grouping,
+  is_listed: [Bool],
+  edit next_rows: [Int],
+) -> List<Size?> {
+  proved require grouping.group_of.size == entries.rows.size
+  proved require are_listed_up_to(entries, grouping, is_listed, next_rows)
+  claim are_listed_up_to(entries, grouping, is_listed, next_rows)
+  claim every head in result {
+    if head is some(group) { is_listed.get(group) == false and grouping.has_rows(group) }
+  }
+
+  claim if result.all(head => head is none) {
+    every group in grouping.group_of { is_listed.get(group) == true }
+  }
+
+  var heads = List<Size?>()
+  for at, source in entries.sources {
+    invariant are_listed_up_to(entries, grouping, is_listed, next_rows)
+    invariant heads.size == at
+    invariant every done, head in heads {
+      match head {
+        some(group) => is_listed.get(group) == false and grouping.has_rows(group)
+        none => next_rows[done] >= entries.sources[done].end
+      }
+    }
+
+    var row = next_rows[at]
+    while row < source.end and is_listed[grouping.group_of[row]] {
+      invariant source.start <= row <= source.end
+      invariant every earlier in source.start..row {
+        is_listed.get(grouping.group_of[earlier]) == true
+      }
+
+      row += 1
+    }
+
+    next_rows[at] = row
+    heads.push(if row < source.end { grouping.group_of[row] } else { none })
+  }
+
+  heads
+}
+
+spec fn are_listed_up_to(
+  entries: Entries,
+  grouping: Grouping,
+  is_listed: [Bool],
+  next_rows: [Int],
+) -> Bool {
+  next_rows.size == entries.sources.size and every at, source in entries.sources {
+    source.start <= next_rows[at] <= source.end and every row in source.start..next_rows[at] {
+      grouping.group_of.get(row) is some(group) and is_listed.get(group) == true
+    }
   }
 }

@@ -11,6 +11,10 @@ pub type Grouping { pub readonly group_of: List<Size>, pub readonly members: Lis
     every row in rows { row < @group_of.size and @group_of[row] == group }
   }
 
+pub spec fn Grouping.has_rows(self, group: Int) -> Bool {
+  @members.get(group) is some(rows) and rows.size > 0
+}
+
 // Starts with each row in a group by itself.
 pub fn Grouping.new(rows: Size) -> Grouping {
   claim result.group_of.size == rows
@@ -26,23 +30,63 @@ pub fn Grouping.with_row(self, row: Int) -> [Size] { @members[@group_of[row]] }
 
 // Moves the whole of one row's group into the other's.
 pub fn Grouping.join(edit self, row: Int, into: Int) {
-  claim @group_of.size == old @group_of.size
+  spec from = (old @group_of)[row]
+  spec to = (old @group_of)[into]
+  claim @group_of == (old @group_of).map(group => if group == from { to } else { group })
+  claim @members.size == old @members.size
+  claim every group, rows in old @members {
+    group == from or group == to or @members[group] == rows
+  }
 
   group = @group_of[into]
-  for member in copy @with_row(row) { @move(member, group) }
+  moving = copy @with_row(row)
+  for at, member in moving {
+    invariant @members.size == old @members.size and @group_of.size == old @group_of.size
+    invariant every each, was in old @group_of {
+      @group_of[each] == if moving[..at].has(each) { to } else { was }
+    }
+
+    invariant every other, rows in old @members {
+      other == from or other == to or @members[other] == rows
+    }
+
+    @move(member, group)
+  }
 }
 
 // Moves these rows into a new group.
 pub fn Grouping.split_off(edit self, rows: [Size]) {
-  claim @group_of.size == old @group_of.size
+  claim @group_of.size == old @group_of.size and @members.size == old @members.size + 1
+  claim every row, was in old @group_of {
+    @group_of[row] == if rows.has(row) { old @members.size } else { was }
+  }
+
+  claim every group, members in old @members {
+    members.any(member => rows.has(member)) or @members[group] == members
+  }
 
   group = @members.size
   @members.push([])
-  for row in rows { @move(row, group) }
+  for at, row in rows {
+    invariant @group_of.size == old @group_of.size and @members.size == group + 1
+    invariant every each, was in old @group_of {
+      @group_of[each] == if rows[..at].has(each) { group } else { was }
+    }
+
+    invariant every other, members in old @members {
+      members.any(member => rows.has(member)) or @members[other] == members
+    }
+
+    @move(row, group)
+  }
 }
 
 fn Grouping.move(edit self, row: Size, group: Size) {
-  claim @group_of.size == old @group_of.size
+  claim @group_of == (old @group_of).with_item_at(row, group)
+  claim @members.size == old @members.size
+  claim every other, rows in old @members {
+    other == group or other == (old @group_of)[row] or @members[other] == rows
+  }
 
   @members[@group_of[row]].retain(member => member != row)
   @members[group].push(row)
