@@ -11,7 +11,7 @@ part proofs/comparison
 
 import ./core/agreement
 import ./core/alignment
-import ./core/drafts { Draft }
+import ./core/docket { Docket }
 import ./core/entries { Entries, was_entered }
 import ./core/fields as form
 import ./core/grouping { Grouping }
@@ -45,18 +45,11 @@ pub Unanswered is Shown {
   }
 }
 
-pub type Comparison {
-  entered: Entries,
-  groups: Grouping,
-  links: Links,
-  // There's one for each group that has rows.
-  drafts: Map<Size, Draft>,
-  // Every question so far, by its id. A referee may be working from an old list, so a question can
-  // still be answered after another ruling has added rows to its record.
-  asked: Map<Text, Asked>,
-}
+pub type Comparison { entered: Entries, groups: Grouping, links: Links, docket: Docket }
   // The groups account for every row that was entered.
   claim @groups.group_of.size == @entered.rows.size
+  // Every record has a draft.
+  claim every group, rows in @groups.members { rows.is_empty() or @docket.drafts.has(group) }
 
 // The copies that were compared, in some order.
 pub spec fn Comparison.copies(self) -> [Transcription] { @entered.copies }
@@ -78,8 +71,6 @@ spec fn Comparison.group_of(self, id: RowId) -> Size? {
   @groups.group_of.get(try @entered.number(id))
 }
 
-data Asked { rows: List<Size>, fields: List<Int>, choices: List<List<Text>> }
-
 // Aligns the copies, and settles each value that `required` different typists agree on. The order
 // of `copies` makes no difference.
 pub fn compare(fields: [Field], copies: [Transcription], required: Int = 2) -> Comparison
@@ -93,20 +84,25 @@ fn Comparison.of(take entered: Entries) -> Comparison {
   claim identical(result.entered, entered)
 
   groups = alignment.align(entered)
-  var comparison = Comparison { entered, groups, links: Links.new(), drafts: Map(), asked: Map() }
-  for group in comparison.in_order() { comparison.redraft(group, Decided.nothing()) }
-  comparison
+  var docket = Docket.new()
+  for group, rows in groups.members {
+    invariant every done in 0..group { groups.members[done].is_empty() or docket.drafts.has(done) }
+
+    if not rows.is_empty() { docket.redraft(entered, group, rows, Decided.nothing()) }
+  }
+
+  Comparison { entered, groups, links: Links.new(), docket }
 }
 
 // Returns the open questions, in the order of their records and then of their fields.
 pub fn Comparison.questions(self) -> List<Question> {
-  @in_order().flat_map(group => @drafts[group].questions)
+  @in_order().flat_map(group => @docket.drafts[group].questions)
 }
 
 // Returns the records that have no open question, in the order that the copies have them.
 pub fn Comparison.agreed_records(self) -> List<Record> {
   @in_order().filter_map(group => {
-    values = try @drafts[group].finished()
+    values = try @docket.drafts[group].finished()
     Record { values, rows: @entered.ids(@groups.members[group]) }
   })
 }
@@ -161,9 +157,9 @@ pub fn Comparison.mistakes(self) -> List<Mistake> {
   var codebook = copy @entered.codebook, found = List<Mistake>()
   for group in @in_order() {
     rows = @groups.members[group]
-    if @drafts[group].decided is :discarded {
+    if @docket.drafts[group].decided is :discarded {
       found.append(errors.in_discarded(@entered, rows, row => @decided(row) is not :discarded))
-    } else if @drafts[group].finished() is some(values) {
+    } else if @docket.drafts[group].finished() is some(values) {
       found.append(errors.in_finished(@entered, edit codebook, rows, values))
     }
   }
@@ -178,7 +174,7 @@ pub fn Comparison.tallies(self) -> List<Tally> { errors.tally(@entered, @mistake
 pub fn Comparison.apply(edit self, question_id: Str, ruling: Ruling) fails RulingError {
   claim if fails { identical(self, old self) }
 
-  asked = @asked.get(question_id) else fail :unknown_question
+  asked = @docket.asked.get(question_id) else fail :unknown_question
   group = @groups.group_of[asked.rows[0]]
   if asked.rows.any(row => @groups.group_of[row] != group) { fail :withdrawn_question }
 
@@ -205,18 +201,21 @@ pub fn Comparison.reopen(edit self, id: RowId) fails RulingError {
 fn Comparison.set_values(edit self, group: Size, fields: [Int], values: [Text]) fails RulingError {
   if values.size != fields.size { fail :wrong_value_count(values.size, fields.size) }
   given = Map.of_pairs(List.filled_by(fields.size, at => (fields[at], values[at])))
-  decided = @drafts[group].decided.combined(:values(given)) else fail :contradicts_earlier_ruling
+  decided =
+    @docket.drafts[group].decided.combined(:values(given)) else fail :contradicts_earlier_ruling
   @redraft(group, decided)
 }
 
 fn Comparison.discard(edit self, group: Size, asked_rows: [Size]) fails RulingError {
   // Rows that the referee joined to these since weren't in the question, and mustn't go with them.
   has_grown = @groups.members[group].size > asked_rows.size
-  if has_grown or @drafts[group].decided.has_values() { fail :contradicts_earlier_ruling }
+  if has_grown or @docket.drafts[group].decided.has_values() { fail :contradicts_earlier_ruling }
   @redraft(group, :discarded)
 }
 
 fn Comparison.join(edit self, group: Size, asked_rows: [Size], id: RowId) fails RulingError {
+  proved require asked_rows.size > 0 and @groups.group_of.get(asked_rows[0]) == group
+
   row = Size(@entered.find(id) else fail :no_such_row(id))
   if asked_rows.has(row) { fail :already_in_record(id) }
 
@@ -225,11 +224,11 @@ fn Comparison.join(edit self, group: Size, asked_rows: [Size], id: RowId) fails 
     were_separated = @links.has_any(:apart, @groups.members[group], @groups.members[other])
     if were_separated { fail :contradicts_earlier_ruling }
 
-    decided =
-      @drafts[group].decided.combined(@drafts[other].decided) else fail :contradicts_earlier_ruling
+    decided = @docket.drafts[group].decided.combined(@docket.drafts[other].decided)
+      else fail :contradicts_earlier_ruling
     @groups.join(row, asked_rows[0])
-    @drafts.swap_remove(other)
-    @redraft(group, decided)
+    @docket.remove(other)
+    @docket.redraft(@entered, group, @groups.members[group], decided)
   }
 
   @links.add_all(:same, asked_rows, [row])
@@ -246,7 +245,7 @@ fn Comparison.separate(edit self, group: Size, asked_rows: [Size], ids: [RowId])
   if not is_part { fail :not_part_of_record }
 
   // There would be no telling which of the two records an earlier ruling was meant for.
-  if @drafts[group].decided != Decided.nothing() { fail :contradicts_earlier_ruling }
+  if @docket.drafts[group].decided != Decided.nothing() { fail :contradicts_earlier_ruling }
 
   // If the ruling divides the question's rows, a row that was joined to one since stays with it.
   if asked_rows.any(row => not rows.has(row)) {
@@ -258,26 +257,17 @@ fn Comparison.separate(edit self, group: Size, asked_rows: [Size], ids: [RowId])
 
   @links.add_all(:apart, rows, rest)
   @groups.split_off(rows)
-  @redraft(group, Decided.nothing())
-  @redraft(@groups.group_of[rows[0]], Decided.nothing())
+  new = @groups.members.size - 1
+  @docket.redraft(@entered, group, @groups.members[group], Decided.nothing())
+  @docket.redraft(@entered, new, @groups.members[new], Decided.nothing())
 }
 
-// This is the only place where a draft is stored.
 fn Comparison.redraft(edit self, group: Size, decided: Decided) {
-  rows = @groups.members[group]
-  draft = Draft.new(@entered, rows, decided)
-  for question in draft.questions {
-    fields = question.fields.map(name => {
-      @entered.fields.find_where(field => field.name == name) else panic("it's one of the form's")
-    })
-
-    choices = question.choices.map(choice => choice.values)
-    @asked[question.id] = Asked { rows, fields, choices }
-  }
-
-  @drafts[group] = draft
+  @docket.redraft(@entered, group, @groups.members[group], decided)
 }
 
-fn Comparison.decided(self, row: Int) -> read Decided { @drafts[@groups.group_of[row]].decided }
+fn Comparison.decided(self, row: Int) -> read Decided {
+  @docket.drafts[@groups.group_of[row]].decided
+}
 
 fn Comparison.in_order(self) -> List<Size> { alignment.in_paper_order(@entered, @groups) }

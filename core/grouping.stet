@@ -33,7 +33,7 @@ pub fn Grouping.join(edit self, row: Int, into: Int) {
   spec from = (old @group_of)[row]
   spec to = (old @group_of)[into]
   claim @group_of == (old @group_of).map(group => if group == from { to } else { group })
-  claim @members.size == old @members.size
+  claim @members.size == old @members.size and (from == to or not @has_rows(from))
   claim every group, rows in old @members {
     group == from or group == to or @members[group] == rows
   }
@@ -52,6 +52,8 @@ pub fn Grouping.join(edit self, row: Int, into: Int) {
 
     @move(member, group)
   }
+
+  prove if from != to and @members[from].first() is some(left) { @group_of[left] == from }
 }
 
 // Moves these rows into a new group.

@@ -1,0 +1,45 @@
+// Keeps each record's draft, and every question that a draft has raised.
+
+import ./drafts { Draft }
+import ./entries { Entries }
+import ./rulings { Decided }
+
+pub type Docket {
+  // There's one for each group that has rows.
+  pub readonly drafts: Map<Size, Draft>,
+  // Every question so far, by its id. A referee may be working from an old list, so a question can
+  // still be answered after another ruling has added rows to its record.
+  pub readonly asked: Map<Text, Asked>,
+}
+
+pub data Asked { rows: List<Size>, fields: List<Int>, choices: List<List<Text>> }
+
+pub fn Docket.new() -> Docket { Docket { drafts: Map(), asked: Map() } }
+
+// This is the only place where a draft is stored.
+pub fn Docket.redraft(edit self, entries: Entries, group: Size, rows: [Size], decided: Decided) {
+  claim @drafts.get(group) is some(draft) and identical(draft.decided, decided)
+  claim every other: Size {
+    other == group or identical(@drafts.get(other), (old @drafts).get(other))
+  }
+
+  draft = Draft.new(entries, rows, decided)
+  for question in draft.questions {
+    fields = question.fields.map(name => {
+      entries.fields.find_where(field => field.name == name) else panic("it's one of the form's")
+    })
+
+    choices = question.choices.map(choice => choice.values)
+    @asked[question.id] = Asked { rows, fields, choices }
+  }
+
+  @drafts[group] = draft
+}
+
+pub fn Docket.remove(edit self, group: Size) {
+  claim every other: Size {
+    other == group or identical(@drafts.get(other), (old @drafts).get(other))
+  }
+
+  @drafts.swap_remove(group)
+}
