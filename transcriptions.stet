@@ -12,6 +12,7 @@ part proofs/comparison
 import ./core/agreement
 import ./core/alignment
 import ./core/docket { Docket }
+import ./core/drafts { Draft }
 import ./core/entries { Entries, was_entered }
 import ./core/fields as form
 import ./core/grouping { Grouping }
@@ -67,8 +68,29 @@ pub spec fn Comparison.is_aligned(self, id: RowId) -> Bool {
   any other: RowId { @are_aligned(id, other) }
 }
 
+// Whether the referee discarded this row's record.
+pub spec fn Comparison.is_discarded(self, id: RowId) -> Bool {
+  @draft_of(id) is some(draft) and draft.decided is :discarded
+}
+
+// Whether this row's record has an open question.
+pub spec fn Comparison.is_in_question(self, id: RowId) -> Bool {
+  @draft_of(id) is some(draft) and not draft.questions.is_empty()
+}
+
+pub spec fn Comparison.is_agreed(self, id: RowId) -> Bool {
+  was_entered(@copies(), id) and not @is_discarded(id) and not @is_in_question(id)
+}
+
+spec fn Comparison.draft_of(self, id: RowId) -> Draft? { @docket.drafts.get(try @group_of(id)) }
+
 spec fn Comparison.group_of(self, id: RowId) -> Size? {
   @groups.group_of.get(try @entered.number(id))
+}
+
+// Counts the times that the records list this row.
+pub spec fn times_listed(records: [Record], id: RowId) -> Int {
+  records.sum(record => record.rows.count_of(id))
 }
 
 // Aligns the copies, and settles each value that `required` different typists agree on. The order
@@ -96,19 +118,49 @@ fn Comparison.of(take entered: Entries) -> Comparison {
 
 // Returns the open questions, in the order of their records and then of their fields.
 pub fn Comparison.questions(self) -> List<Question> {
+  claim result.is_empty() == every id: RowId { not @is_in_question(id) }
+
+  proof each_group_has_an_id(self)
   @in_order().flat_map(group => @docket.drafts[group].questions)
 }
 
 // Returns the records that have no open question, in the order that the copies have them.
 pub fn Comparison.agreed_records(self) -> List<Record> {
-  @in_order().filter_map(group => {
-    values = try @docket.drafts[group].finished()
-    Record { values, rows: @entered.ids(@groups.members[group]) }
-  })
+  claim every id: RowId { times_listed(result, id) == Int(@is_agreed(id)) }
+
+  var records = List<Record>()
+  order = @in_order()
+  for at, group in order {
+    invariant every id: RowId {
+      times_listed(records, id)
+        == if @is_agreed(id) and @group_of(id) is some(own) { order[..at].count_of(own) } else { 0 }
+    }
+
+    if @finished_record(group) is some(record) { records.push(record) }
+  }
+
+  records
+}
+
+fn Comparison.finished_record(self, group: Size) -> Record? {
+  claim every id: RowId {
+    (if result is some(record) { record.rows.count_of(id) } else { 0 })
+      == Int(@is_agreed(id) and @group_of(id) == group)
+  }
+
+  values = try @docket.drafts[group].finished()
+  Record { values, rows: @entered.ids(@groups.members[group]) }
 }
 
 // Returns every record, and fails if an open question would leave one out.
 pub fn Comparison.final_records(self) -> List<Record> fails Unanswered {
+  claim fails == any id: RowId { @is_in_question(id) }
+  claim if succeeds {
+    every id: RowId {
+      times_listed(result, id) == Int(was_entered(@copies(), id) and not @is_discarded(id))
+    }
+  }
+
   questions = @questions().size
   if questions > 0 { fail Unanswered { questions } }
   @agreed_records()
@@ -270,4 +322,8 @@ fn Comparison.decided(self, row: Int) -> read Decided {
   @docket.drafts[@groups.group_of[row]].decided
 }
 
-fn Comparison.in_order(self) -> List<Size> { alignment.in_paper_order(@entered, @groups) }
+fn Comparison.in_order(self) -> List<Size> {
+  claim every group: Size { result.count_of(group) == Int(@groups.has_rows(group)) }
+
+  alignment.in_paper_order(@entered, @groups)
+}

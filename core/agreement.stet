@@ -27,6 +27,10 @@ pub fn Agreement.of(entries: Entries, rows: [Size]) -> Agreement {
     if value is some(text) { is_attested(entries, rows, field, text) }
   }
 
+  claim every field, value in result.values {
+    (value is none) == result.disputes.any(dispute => dispute.span.has(field))
+  }
+
   by_field = List.filled_by(entries.fields.size, field => settled_text(entries, rows, field))
   disputes = find_disputes(entries, rows, by_field)
   values = List.filled_by(by_field.size, field => {
@@ -72,6 +76,10 @@ fn count_typists(entries: Entries, rows: [Size]) -> Int {
 }
 
 fn find_disputes(entries: Entries, rows: [Size], by_field: [Text?]) -> List<Dispute> {
+  claim every field, value in by_field {
+    value is not none or result.any(dispute => dispute.span.has(field))
+  }
+
   if count_typists(entries, rows) < entries.quorum.required {
     return [Dispute { reason: :too_few_copies, span: Span { start: 0, end: by_field.size } }]
   }
@@ -85,6 +93,10 @@ fn find_disputes(entries: Entries, rows: [Size], by_field: [Text?]) -> List<Disp
   }
 
   for field, value in by_field {
+    invariant every done in 0..field {
+      by_field[done] is not none or disputes.any(dispute => dispute.span.has(done))
+    }
+
     if value is none and not disputes.any(dispute => dispute.span.has(field)) {
       reason: Reason = if entries.fields[field].is_key { :different_keys } else { :disagreement }
       disputes.push(Dispute { reason, span: Span { start: field, end: field + 1 } })

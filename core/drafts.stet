@@ -14,6 +14,8 @@ pub type Draft {
   claim every field, value in @values {
     if @decided.value(field) is some(ruled) { value == ruled }
   }
+  // The referee is asked for as long as a value is missing, and no longer.
+  claim @questions.is_empty() == (@decided is :discarded or not @values.has(none))
 
 pub fn Draft.new(entries: Entries, rows: [Size], decided: Decided) -> Draft {
   claim result.values.size == entries.fields.size and identical(result.decided, decided)
@@ -26,7 +28,14 @@ pub fn Draft.new(entries: Entries, rows: [Size], decided: Decided) -> Draft {
   agreement = Agreement.of(entries, rows)
   values = List.filled_by(agreement.values.size, at => decided.value(at) else agreement.values[at])
   var questions = List<Question>()
-  for dispute in agreement.disputes {
+  for at, dispute in agreement.disputes {
+    invariant questions.is_empty() or (decided is not :discarded and values.has(none))
+    invariant not questions.is_empty() or decided is :discarded or every done in 0..at {
+      every field, value in values {
+        value is not none or not agreement.disputes[done].span.has(field)
+      }
+    }
+
     open = dispute.span.fields().filter(field => values[field] is none)
     if decided is :discarded or open.is_empty() { continue }
     questions.push(question_about(entries, rows, dispute.reason, open, values))
@@ -37,6 +46,11 @@ pub fn Draft.new(entries: Entries, rows: [Size], decided: Decided) -> Draft {
 
 // Returns the record's values once all of them are settled, unless it was discarded.
 pub fn Draft.finished(self) -> List<Text>? {
+  claim (result is not none) == (@decided is not :discarded and @questions.is_empty())
+  claim if result is some(texts) {
+    texts.size == @values.size and every field, text in texts { @values[field] == text }
+  }
+
   if @decided is :discarded or @values.has(none) { return none }
   @values.filter_map(value => value)
 }

@@ -7,7 +7,11 @@ pub data Span { start: Size, end: Size }
 
 pub fn Span.has(self, field: Int) -> Bool { @start <= field < @end }
 
-pub fn Span.fields(self) -> List<Int> { List.filled_by(@end - @start, at => @start + at) }
+pub fn Span.fields(self) -> List<Int> {
+  claim every field: Int { result.has(field) == (@start <= field < @end) }
+
+  List.filled_by(@end - @start, at => @start + at)
+}
 
 // Returns the spans in which `late` has each of `other`'s answers one field further on. A span
 // goes from the first field that the slip made differ to the last, so it may include fields that
