@@ -18,8 +18,34 @@ pub type Codebook { columns: List<Column> }
 
 // A value's code is its position in `comparable`.
 type Column { field: Field, comparable: Map<Text, ()>, code_of_typed: Map<Text, Code> }
+  // A code that's remembered is the one that would be worked out.
+  claim every typed, code in @code_of_typed {
+    @comparable.keys().get(code) == @field.comparable(typed)
+  }
+
+pub spec fn Codebook.fields(self) -> [Field] { @columns.map(column => column.field) }
+
+// Whether the code stands for this value, and so for just those that agree with it.
+pub spec fn Codebook.stands_for(self, field: Int, code: Int, typed: Str) -> Bool {
+  @columns.get(field) is some(column)
+    and column.comparable.keys().get(code) == column.field.comparable(typed)
+}
+
+// Whether all of an earlier codebook's codes still mean the same.
+pub spec fn Codebook.extends(self, earlier: Codebook) -> Bool {
+  @columns.size == earlier.columns.size and every at, column in earlier.columns {
+    identical(column.field, @columns[at].field)
+      and column.comparable.keys().is_prefix_of(@columns[at].comparable.keys())
+  }
+}
+
+pub spec fn Codebook.reads_as(self, cells: [Text], codes: [Code]) -> Bool {
+  codes.size == cells.size and every field, cell in cells { @stands_for(field, codes[field], cell) }
+}
 
 pub fn Codebook.new(fields: [Field]) -> Codebook {
+  claim identical(result.fields(), fields)
+
   columns = fields.map(field => Column {
     field,
     comparable: Map.of_pairs([(field.comparable(""), ())]),
@@ -32,9 +58,12 @@ pub fn Codebook.new(fields: [Field]) -> Codebook {
 // Reads a row that has a cell for each field.
 pub fn Codebook.read(edit self, cells: [Text]) -> Reading {
   require cells.size == @columns.size
+  claim @extends(old self) and @reads_as(cells, result.values)
 
   var reading = Reading { values: [], next_values: [] }
   for field, cell in cells {
+    invariant @extends(old self) and @reads_as(cells[..field], reading.values)
+
     reading.values.push(@code(field, cell))
     if field > 0 { reading.next_values.push(@code(field - 1, cell)) }
   }
@@ -43,6 +72,8 @@ pub fn Codebook.read(edit self, cells: [Text]) -> Reading {
 }
 
 pub fn Codebook.code(edit self, field: Int, typed: Str) -> Code {
+  claim @extends(old self) and @stands_for(field, result, typed)
+
   edit column = @columns[field]
   if column.code_of_typed.get(typed) is some(known) { return known }
 

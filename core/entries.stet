@@ -66,8 +66,27 @@ pub type Entries {
   pub readonly codebook: Codebook,
   // The caller's copies, in the order of `sources`.
   pub readonly copies: ProofOnly<List<Transcription>>,
+  // The typists' names, by their numbers.
+  pub readonly typists: ProofOnly<List<Text>>,
 }
   claim are_laid_out(@copies, @sources, @rows) and @copies.all_distinct(each => each.name)
+  claim @typists.size == @quorum.typists and @typists.all_distinct(name => name)
+  claim every at, source in @sources { @typists.get(source.typist) == typist_of(@copies[at]) }
+  claim identical(@codebook.fields(), @fields)
+  claim every row in @rows {
+    row.is_read_from(@copies[row.source].rows[row.index], @codebook)
+  }
+
+pub spec fn typist_of(each: Transcription) -> Text { unicode.name_key(each.typist else each.name) }
+
+// Each cell is what was typed, apart from the last of a row that's too long, and has its own code.
+pub spec fn Row.is_read_from(self, typed: [Text], codebook: Codebook) -> Bool {
+  @cells.size == codebook.fields().size
+    and codebook.reads_as(@cells, @reading.values)
+    and every field, cell in @cells { @overflows(field) or cell == (typed.get(field) else "") }
+}
+
+pub spec fn Row.overflows(self, field: Int) -> Bool { @has_surplus and field == @cells.size - 1 }
 
 // Each copy has a source, whose range has the copy's rows in their order, and there are no others.
 pub spec fn are_laid_out(copies: [Transcription], sources: [Source], rows: [Row]) -> Bool {
@@ -140,6 +159,14 @@ fn laid_out(fields: [Field], ordered: [Transcription], required: Int) -> Entries
   for source, each in ordered {
     invariant rows.size == ordered[..source].sum(done => done.rows.size)
     invariant are_laid_out(ordered[..source], sources, rows)
+    invariant every at, done in sources {
+      typists.keys().get(done.typist) == typist_of(ordered[at])
+    }
+
+    invariant identical(codebook.fields(), fields)
+    invariant every row in rows {
+      row.is_read_from(ordered[row.source].rows[row.index], codebook)
+    }
 
     typist = typists.position_or_insert(unicode.name_key(each.typist else each.name), ())
     start = rows.size
@@ -149,6 +176,11 @@ fn laid_out(fields: [Field], ordered: [Transcription], required: Int) -> Entries
       invariant every number in 0..start { identical(rows[number], earlier[number]) }
       invariant every number in start..rows.size {
         rows[number].source == source and rows[number].index == number - start
+      }
+
+      invariant identical(codebook.fields(), fields)
+      invariant every row in rows {
+        row.is_read_from(ordered[row.source].rows[row.index], codebook)
       }
 
       rows.push(Row.read(source, index, typed, fields.size, edit codebook))
@@ -165,11 +197,13 @@ fn laid_out(fields: [Field], ordered: [Transcription], required: Int) -> Entries
     rows,
     codebook,
     copies: proof_only(ordered),
+    typists: proof_only(typists.keys()),
   }
 }
 
 fn Row.read(source: Size, index: Size, typed: [Text], width: Size, edit codebook: Codebook) -> Row {
   claim result.source == source and result.index == index
+  claim codebook.extends(old codebook) and result.is_read_from(typed, codebook)
 
   (cells, has_surplus) = fitted(typed, width)
   var reading = codebook.read(cells)
@@ -224,6 +258,11 @@ fn by_name(copies: [Transcription]) -> List<Transcription> {
 
 // Returns one cell for each field, and whether anything was typed past the last.
 fn fitted(typed: [Text], width: Size) -> (List<Text>, Bool) {
+  claim result.0.size == width
+  claim every field, cell in result.0 {
+    (result.1 and field == width - 1) or cell == (typed.get(field) else "")
+  }
+
   used = if typed.find_last_where(cell => not cell.is_blank()) is some(last) { last + 1 } else { 0 }
   var cells = typed.first_items(width).list()
   cells.grow_to(width, "")
