@@ -49,11 +49,37 @@ pub Unanswered is Shown {
 pub type Comparison { entered: Entries, groups: Grouping, links: Links, docket: Docket }
   // The groups account for every row that was entered.
   claim @groups.group_of.size == @entered.rows.size
-  // Every record has a draft.
-  claim every group, rows in @groups.members { rows.is_empty() or @docket.drafts.has(group) }
+  // Every record has a draft, whose values are supported by the rows that it has now.
+  claim every group, rows in @groups.members {
+    rows.is_empty() or @docket.supports(@entered, group, rows)
+  }
+  claim every method { identical(@entered, old @entered) }
 
 // The copies that were compared, in some order.
 pub spec fn Comparison.copies(self) -> [Transcription] { @entered.copies }
+
+pub spec fn Comparison.fields(self) -> [Field] { @entered.fields }
+
+pub spec fn Comparison.required(self) -> Int { @entered.quorum.required }
+
+// Returns the value that the referee gave for a field of this row's record.
+pub spec fn Comparison.ruled(self, id: RowId, field: Int) -> Text? {
+  (try @draft_of(id)).decided.value(field)
+}
+
+// The record's rows are all those of one record, and each of its values is the one that was ruled,
+// or if none was, has the required typists among those rows.
+pub spec fn Comparison.is_settled(self, record: Record) -> Bool {
+  record.values.size == @fields().size
+    and record.rows.first() is some(id)
+    and (every other: RowId { record.rows.has(other) == @are_one_record(id, other) })
+    and every field, text in record.values {
+      match @ruled(id, field) {
+        some(ruled) => text == ruled
+        none => agreement.has_required_typists(@entered, record.rows, field, text)
+      }
+    }
+}
 
 // Whether both rows were entered, and are now taken to be typings of one record.
 pub spec fn Comparison.are_one_record(self, id: RowId, other: RowId) -> Bool {
@@ -98,6 +124,9 @@ pub spec fn times_listed(records: [Record], id: RowId) -> Int {
 pub fn compare(fields: [Field], copies: [Transcription], required: Int = 2) -> Comparison
     fails SetupError {
   claim if succeeds { is_permutation(result.copies(), copies) }
+  claim if succeeds {
+    identical(result.fields(), fields) and result.required() == required >= 2
+  }
 
   Comparison.of(Entries.new(fields, copies, required))
 }
@@ -108,7 +137,9 @@ fn Comparison.of(take entered: Entries) -> Comparison {
   groups = alignment.align(entered)
   var docket = Docket.new()
   for group, rows in groups.members {
-    invariant every done in 0..group { groups.members[done].is_empty() or docket.drafts.has(done) }
+    invariant every done in 0..group {
+      groups.members[done].is_empty() or docket.supports(entered, done, groups.members[done])
+    }
 
     if not rows.is_empty() { docket.redraft(entered, group, rows, Decided.nothing()) }
   }
@@ -127,10 +158,12 @@ pub fn Comparison.questions(self) -> List<Question> {
 // Returns the records that have no open question, in the order that the copies have them.
 pub fn Comparison.agreed_records(self) -> List<Record> {
   claim every id: RowId { times_listed(result, id) == Int(@is_agreed(id)) }
+  claim every record in result { @is_settled(record) }
 
   var records = List<Record>()
   order = @in_order()
   for at, group in order {
+    invariant every record in records { @is_settled(record) }
     invariant every id: RowId {
       times_listed(records, id)
         == if @is_agreed(id) and @group_of(id) is some(own) { order[..at].count_of(own) } else { 0 }
@@ -143,13 +176,27 @@ pub fn Comparison.agreed_records(self) -> List<Record> {
 }
 
 fn Comparison.finished_record(self, group: Size) -> Record? {
+  proved require @groups.has_rows(group)
+  claim if result is some(record) { @is_settled(record) }
   claim every id: RowId {
     (if result is some(record) { record.rows.count_of(id) } else { 0 })
       == Int(@is_agreed(id) and @group_of(id) == group)
   }
 
   values = try @docket.drafts[group].finished()
-  Record { values, rows: @entered.ids(@groups.members[group]) }
+  rows = @entered.ids(@groups.members[group])
+  prove every id: RowId { rows.has(id) == (@group_of(id) == group) }
+  proof each_group_has_an_id(self)
+  prove rows.size > 0
+  prove every field, text in values {
+    if agreement.is_attested(@entered, @groups.members[group], field, text) {
+      agreement.has_required_typists(@entered, rows, field, text)
+    }
+  } by {
+    agreement.attested_by_the_callers_typists(@entered, @groups.members[group], rows, field, text)
+  }
+
+  Record { values, rows }
 }
 
 // Returns every record, and fails if an open question would leave one out.
@@ -159,6 +206,10 @@ pub fn Comparison.final_records(self) -> List<Record> fails Unanswered {
     every id: RowId {
       times_listed(result, id) == Int(was_entered(@copies(), id) and not @is_discarded(id))
     }
+  }
+
+  claim if succeeds {
+    every record in result { @is_settled(record) }
   }
 
   questions = @questions().size

@@ -1,8 +1,10 @@
 // Works out which of a record's values its rows settle, and divides the rest into disputes.
 
+part proofs/agreement
+
 import unicode
 import ./codebook { Reading }
-import ./entries { Entries }
+import ./entries { Entries, RowId, Transcription, typist_of }
 import ./runs { Span, merged, runs_between }
 import ./votes { Vote }
 
@@ -128,14 +130,47 @@ fn is_settled_whole(entries: Entries, rows: [Size], span: Span) -> Bool {
   entries.quorum.winner(votes) is not none
 }
 
-// One of the rows has exactly this text, and the required number of typists have one that agrees.
-pub spec fn is_attested(entries: Entries, rows: [Size], field: Int, text: Str) -> Bool {
-  any row in rows {
-    entries.rows.get(row) is some(typed)
-      and typed.cells.get(field) == text
-      and typed.reading.values.get(field) is some(value)
-      and typists_with(entries, rows, field, value) >= entries.quorum.required
+// One of the rows has exactly this text in the field, and in those rows, the required number of
+// different typists have one that agrees with it. This goes by the caller's own copies and rules.
+pub spec fn has_required_typists(entries: Entries, ids: [RowId], field: Int, text: Str) -> Bool {
+  opaque
+  (any id in ids { cell_at(entries, id, field) == text })
+    and entries.typists.all_distinct(typist => typist)
+    and entries.typists.count(typist => vouches_for(entries, ids, typist, field, text))
+      >= entries.quorum.required
+}
+
+spec fn vouches_for(entries: Entries, ids: [RowId], typist: Str, field: Int, text: Str) -> Bool {
+  any id in ids {
+    copy_named(entries, id.copy_name) is some(each)
+      and typist_of(each) == typist
+      and cell_at(entries, id, field) is some(cell)
+      and entries.fields.get(field) is some(rules)
+      and rules.comparable(cell) == rules.comparable(text)
   }
+}
+
+spec fn cell_at(entries: Entries, id: RowId, field: Int) -> Text? {
+  each = try copy_named(entries, id.copy_name)
+  cells = try each.rows.get(id.index)
+  cells.get(field) else ""
+}
+
+spec fn copy_named(entries: Entries, name: Str) -> Transcription? {
+  entries.copies.first_where(each => each.name == name)
+}
+
+// This says what `has_required_typists` does, in terms of rows' numbers and codes.
+pub spec fn is_attested(entries: Entries, rows: [Size], field: Int, text: Str) -> Bool {
+  any row in rows { attests(entries, rows, row, field, text) }
+}
+
+spec fn attests(entries: Entries, rows: [Size], row: Int, field: Int, text: Str) -> Bool {
+  entries.rows.get(row) is some(typed)
+    and not typed.overflows(field)
+    and typed.cells.get(field) == text
+    and typed.reading.values.get(field) is some(value)
+    and typists_with(entries, rows, field, value) >= entries.quorum.required
 }
 
 spec fn typists_with(entries: Entries, rows: [Size], field: Int, value: Int) -> Int {
@@ -146,6 +181,7 @@ spec fn typists_with(entries: Entries, rows: [Size], field: Int, value: Int) -> 
 spec fn has_typed(entries: Entries, rows: [Size], typist: Int, field: Int, value: Int) -> Bool {
   any row in rows {
     entries.rows.get(row) is some(typed)
+      and not typed.overflows(field)
       and entries.sources.get(typed.source) is some(source)
       and source.typist == typist
       and typed.reading.values.get(field) is some(code)

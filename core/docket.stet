@@ -14,11 +14,16 @@ pub type Docket {
 
 pub data Asked { rows: List<Size>, fields: List<Int>, choices: List<List<Text>> }
 
+pub spec fn Docket.supports(self, entries: Entries, group: Int, rows: [Size]) -> Bool {
+  @drafts.get(group) is some(draft) and draft.is_supported(entries, rows)
+}
+
 pub fn Docket.new() -> Docket { Docket { drafts: Map(), asked: Map() } }
 
 // This is the only place where a draft is stored.
 pub fn Docket.redraft(edit self, entries: Entries, group: Size, rows: [Size], decided: Decided) {
   claim @drafts.get(group) is some(draft) and identical(draft.decided, decided)
+  claim @supports(entries, group, rows)
   claim every other: Size {
     other == group or identical(@drafts.get(other), (old @drafts).get(other))
   }

@@ -17,13 +17,18 @@ pub type Draft {
   // The referee is asked for as long as a value is missing, and no longer.
   claim @questions.is_empty() == (@decided is :discarded or not @values.has(none))
 
-pub fn Draft.new(entries: Entries, rows: [Size], decided: Decided) -> Draft {
-  claim result.values.size == entries.fields.size and identical(result.decided, decided)
-  claim every field, value in result.values {
+// Each value so far is the referee's, or else has the required typists among these rows.
+pub spec fn Draft.is_supported(self, entries: Entries, rows: [Size]) -> Bool {
+  opaque
+  @values.size == entries.fields.size and every field, value in @values {
     if value is some(text) {
-      decided.value(field) == text or is_attested(entries, rows, field, text)
+      @decided.value(field) == text or is_attested(entries, rows, field, text)
     }
   }
+}
+
+pub fn Draft.new(entries: Entries, rows: [Size], decided: Decided) -> Draft {
+  claim identical(result.decided, decided) and result.is_supported(entries, rows)
 
   agreement = Agreement.of(entries, rows)
   values = List.filled_by(agreement.values.size, at => decided.value(at) else agreement.values[at])

@@ -23,6 +23,9 @@ pub fn Links.has_any(self, link: Link, rows: [Size], others: [Size]) -> Bool {
 
 // Returns the rows, and each candidate that was ruled the same as one, directly or through others.
 pub fn Links.with_joined(self, take rows: List<Size>, candidates: [Size]) -> List<Size> {
+  claim (old rows).is_prefix_of(result)
+    and every row in result { (old rows).has(row) or candidates.has(row) }
+
   while candidates.first_where(row => not rows.has(row) and @has_any(:same, [row], rows))
       is some(joined) {
     rows.push(joined)
