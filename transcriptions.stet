@@ -19,7 +19,7 @@ import ./core/grouping { Grouping }
 import ./core/links { Links }
 import ./core/mistakes as errors
 import ./core/questions as asking
-import ./core/rulings { Decided }
+import ./core/rulings { Decided, value_for }
 
 pub type Field = form.Field
 pub type Difference = form.Difference
@@ -64,7 +64,13 @@ pub spec fn Comparison.required(self) -> Int { @entered.quorum.required }
 
 // Returns the value that the referee gave for a field of this row's record.
 pub spec fn Comparison.ruled(self, id: RowId, field: Int) -> Text? {
-  (try @draft_of(id)).decided.value(field)
+  @ruled_for(try @group_of(id), field)
+}
+
+pub spec fn Comparison.has_no_rulings(self) -> Bool {
+  every id: RowId {
+    not @is_discarded(id) and every field: Int { @ruled(id, field) is none }
+  }
 }
 
 // The record's rows are all those of one record, and each of its values is the one that was ruled,
@@ -104,6 +110,62 @@ pub spec fn Comparison.is_in_question(self, id: RowId) -> Bool {
   @draft_of(id) is some(draft) and not draft.questions.is_empty()
 }
 
+// Whether the question is about this row.
+pub spec fn Comparison.asks_about(self, question_id: Str, id: RowId) -> Bool {
+  @docket.asked.get(question_id) is some(asked)
+    and @entered.number(id) is some(row)
+    and asked.rows.has(row)
+}
+
+pub spec fn Comparison.is_discarded_after(
+  self,
+  question_id: Str,
+  ruling: Ruling,
+  id: RowId,
+) -> Bool {
+  @is_discarded(id) or (ruling is :discard and @asks_about(question_id, id))
+}
+
+// Returns what `ruled` should, once a ruling has been accepted. Its values go to the question's
+// record, and records that it joins pool what was ruled about them.
+pub spec fn Comparison.ruled_after(
+  self,
+  question_id: Str,
+  ruling: Ruling,
+  id: RowId,
+  field: Int,
+) -> Text? {
+  asked = try @docket.asked.get(question_id)
+  group = try @groups.group_of.get(try asked.rows.first())
+  own = @ruled(id, field)
+  match ruling {
+    :choose(choice) if @group_of(id) == group =>
+      value_for(field, asked.fields, try asked.choices.get(choice)) else own
+    :enter(values) if @group_of(id) == group => value_for(field, asked.fields, values) else own
+    :same_as(other) if @group_of(id) == group or @are_one_record(id, other) =>
+      @ruled_for(group, field) else @ruled(other, field)
+    else => own
+  }
+}
+
+pub spec fn Comparison.keeps_values_of(self, earlier: Comparison) -> Bool {
+  every id: RowId {
+    every field: Int {
+      earlier.ruled(id, field) is none or @ruled(id, field) == earlier.ruled(id, field)
+    }
+  }
+}
+
+spec fn Comparison.has_values_of(self, earlier: Comparison) -> Bool {
+  every id: RowId {
+    every field: Int { @ruled(id, field) == earlier.ruled(id, field) }
+  }
+}
+
+spec fn Comparison.ruled_for(self, group: Int, field: Int) -> Text? {
+  (try @docket.drafts.get(group)).decided.value(field)
+}
+
 pub spec fn Comparison.is_agreed(self, id: RowId) -> Bool {
   was_entered(@copies(), id) and not @is_discarded(id) and not @is_in_question(id)
 }
@@ -132,7 +194,7 @@ pub fn compare(fields: [Field], copies: [Transcription], required: Int = 2) -> C
 }
 
 fn Comparison.of(take entered: Entries) -> Comparison {
-  claim identical(result.entered, entered)
+  claim identical(result.entered, entered) and result.has_no_rulings()
 
   groups = alignment.align(entered)
   var docket = Docket.new()
@@ -140,6 +202,8 @@ fn Comparison.of(take entered: Entries) -> Comparison {
     invariant every done in 0..group {
       groups.members[done].is_empty() or docket.supports(entered, done, groups.members[done])
     }
+
+    invariant every _, draft in docket.drafts { draft.decided.is_nothing() }
 
     if not rows.is_empty() { docket.redraft(entered, group, rows, Decided.nothing()) }
   }
@@ -277,6 +341,19 @@ pub fn Comparison.tallies(self) -> List<Tally> { errors.tally(@entered, @mistake
 pub fn Comparison.apply(edit self, question_id: Str, ruling: Ruling) fails RulingError {
   claim if fails { identical(self, old self) }
 
+  // The ruling changes what it's meant to, and nothing else.
+  claim if succeeds {
+    every id: RowId {
+      @is_discarded(id) == (old self).is_discarded_after(question_id, ruling, id)
+        and every field: Int {
+          @ruled(id, field) == (old self).ruled_after(question_id, ruling, id, field)
+        }
+    }
+  }
+
+  // No value that the referee gave is ever lost or replaced.
+  claim @keeps_values_of(old self)
+
   asked = @docket.asked.get(question_id) else fail :unknown_question
   group = @groups.group_of[asked.rows[0]]
   if asked.rows.any(row => @groups.group_of[row] != group) { fail :withdrawn_question }
@@ -296,28 +373,77 @@ pub fn Comparison.apply(edit self, question_id: Str, ruling: Ruling) fails Rulin
 // Takes back the values that were ruled for this row's record, or the ruling that discarded it. Its
 // rows stay where they are, but may be joined or separated anew.
 pub fn Comparison.reopen(edit self, id: RowId) fails RulingError {
+  claim fails == not was_entered(@copies(), id)
+  claim identical(@groups, old @groups)
+  claim every other: RowId {
+    @is_discarded(other) == ((old self).is_discarded(other) and not @are_one_record(id, other))
+      and every field: Int {
+        @ruled(other, field)
+          == if @are_one_record(id, other) { none } else { (old self).ruled(other, field) }
+      }
+  }
+
   row = @entered.find(id) else fail :no_such_row(id)
   @links.forget(@groups.with_row(row))
   @redraft(@groups.group_of[row], Decided.nothing())
 }
 
 fn Comparison.set_values(edit self, group: Size, fields: [Int], values: [Text]) fails RulingError {
+  claim if fails { identical(self, old self) }
+  claim @keeps_values_of(old self)
+  claim if succeeds {
+    every id: RowId {
+      @is_discarded(id) == (old self).is_discarded(id) and every field: Int {
+        @ruled(id, field)
+          == if (old self).group_of(id) == group {
+            value_for(field, fields, values) else (old self).ruled(id, field)
+          } else {
+            (old self).ruled(id, field)
+          }
+      }
+    }
+  }
+
   if values.size != fields.size { fail :wrong_value_count(values.size, fields.size) }
-  given = Map.of_pairs(List.filled_by(fields.size, at => (fields[at], values[at])))
-  decided =
-    @docket.drafts[group].decided.combined(:values(given)) else fail :contradicts_earlier_ruling
+  given = Decided.of(fields, values)
+  decided = @docket.drafts[group].decided.combined(given) else fail :contradicts_earlier_ruling
   @redraft(group, decided)
 }
 
 fn Comparison.discard(edit self, group: Size, asked_rows: [Size]) fails RulingError {
+  proved require every row in asked_rows { @groups.group_of.get(row) == group }
+  claim if fails { identical(self, old self) }
+  claim @has_values_of(old self)
+  claim if succeeds {
+    every id: RowId {
+      @is_discarded(id)
+        == ((old self).is_discarded(id)
+          or (@entered.number(id) is some(row) and asked_rows.has(row)))
+    }
+  }
+
   // Rows that the referee joined to these since weren't in the question, and mustn't go with them.
-  has_grown = @groups.members[group].size > asked_rows.size
+  has_grown = @groups.members[group].any(row => not asked_rows.has(row))
   if has_grown or @docket.drafts[group].decided.has_values() { fail :contradicts_earlier_ruling }
   @redraft(group, :discarded)
 }
 
 fn Comparison.join(edit self, group: Size, asked_rows: [Size], id: RowId) fails RulingError {
   proved require asked_rows.size > 0 and @groups.group_of.get(asked_rows[0]) == group
+  claim if fails { identical(self, old self) }
+  claim @keeps_values_of(old self)
+  claim if succeeds {
+    every each: RowId {
+      @is_discarded(each) == (old self).is_discarded(each) and every field: Int {
+        @ruled(each, field)
+          == if (old self).group_of(each) == group or (old self).are_one_record(each, id) {
+            (old self).ruled_for(group, field) else (old self).ruled(id, field)
+          } else {
+            (old self).ruled(each, field)
+          }
+      }
+    }
+  }
 
   row = Size(@entered.find(id) else fail :no_such_row(id))
   if asked_rows.has(row) { fail :already_in_record(id) }
@@ -338,6 +464,10 @@ fn Comparison.join(edit self, group: Size, asked_rows: [Size], id: RowId) fails 
 }
 
 fn Comparison.separate(edit self, group: Size, asked_rows: [Size], ids: [RowId]) fails RulingError {
+  claim if fails { identical(self, old self) }
+  claim @has_values_of(old self)
+  claim every id: RowId { @is_discarded(id) == (old self).is_discarded(id) }
+
   var rows = List<Size>()
   for id in ids {
     rows.push_unique(Size(@entered.find(id) else fail :no_such_row(id)))
@@ -348,13 +478,14 @@ fn Comparison.separate(edit self, group: Size, asked_rows: [Size], ids: [RowId])
   if not is_part { fail :not_part_of_record }
 
   // There would be no telling which of the two records an earlier ruling was meant for.
-  if @docket.drafts[group].decided != Decided.nothing() { fail :contradicts_earlier_ruling }
+  if not @docket.drafts[group].decided.is_nothing() { fail :contradicts_earlier_ruling }
 
   // If the ruling divides the question's rows, a row that was joined to one since stays with it.
   if asked_rows.any(row => not rows.has(row)) {
     rows = @links.with_joined(rows, members.filter(row => not asked_rows.has(row)))
   }
 
+  prove every row in rows { @groups.group_of.get(row) == group }
   rest = members.filter(row => not rows.has(row))
   if @links.has_any(:same, rows, rest) { fail :contradicts_earlier_ruling }
 
@@ -363,6 +494,21 @@ fn Comparison.separate(edit self, group: Size, asked_rows: [Size], ids: [RowId])
   new = @groups.members.size - 1
   @docket.redraft(@entered, group, @groups.members[group], Decided.nothing())
   @docket.redraft(@entered, new, @groups.members[new], Decided.nothing())
+  prove every row, was in old @groups.group_of {
+    if was == group {
+      @groups.group_of[row] == group or @groups.group_of[row] == new
+    } else {
+      @groups.group_of[row] == was and was != new
+    }
+  }
+
+  prove every id: RowId {
+    if (old self).group_of(id) == group {
+      @draft_of(id) is some(draft) and draft.decided.is_nothing()
+    } else {
+      identical(@draft_of(id), (old self).draft_of(id))
+    }
+  }
 }
 
 fn Comparison.redraft(edit self, group: Size, decided: Decided) {

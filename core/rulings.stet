@@ -44,6 +44,31 @@ pub type Decided = values(Map<Int, Text>) | discarded
 
 pub fn Decided.nothing() -> Decided { :values(Map()) }
 
+pub fn Decided.is_nothing(self) -> Bool { self is :values(by_field) and by_field.is_empty() }
+
+// Takes a value for each of the fields.
+pub fn Decided.of(fields: [Int], values: [Text]) -> Decided {
+  require values.size == fields.size
+  claim result is not :discarded
+  claim every field: Int { result.value(field) == value_for(field, fields, values) }
+
+  var by_field = Map<Int, Text>()
+  for at, field in fields {
+    invariant every done: Int {
+      by_field.get(done)
+        == if fields[..at].find(done) is some(first) { values.get(first) } else { none }
+    }
+
+    if not by_field.has(field) { by_field[field] = values[at] }
+  }
+
+  :values(by_field)
+}
+
+pub spec fn value_for(field: Int, fields: [Int], values: [Text]) -> Text? {
+  values.get(try fields.find(field))
+}
+
 pub fn Decided.value(self, field: Int) -> Text? {
   match self {
     :values(by_field) => by_field.get(field)
