@@ -16,7 +16,7 @@ import ./core/drafts { Draft }
 import ./core/entries { Entries, was_entered }
 import ./core/fields as form
 import ./core/grouping { Grouping }
-import ./core/links { Links }
+import ./core/links { Link, Links }
 import ./core/mistakes as errors
 import ./core/questions as asking
 import ./core/rulings { Decided, value_for }
@@ -53,6 +53,8 @@ pub type Comparison { entered: Entries, groups: Grouping, links: Links, docket: 
   claim every group, rows in @groups.members {
     rows.is_empty() or @docket.supports(@entered, group, rows)
   }
+  // No ruling that joined or separated rows has been undone.
+  claim @links.are_kept_by(@groups.group_of)
   claim every method { identical(@entered, old @entered) }
 
 // The copies that were compared, in some order.
@@ -146,6 +148,11 @@ pub spec fn Comparison.ruled_after(
       @ruled_for(group, field) else @ruled(other, field)
     else => own
   }
+}
+
+// Returns whether the referee ruled these rows to be the same record, or different ones.
+spec fn Comparison.link(self, id: RowId, other: RowId) -> Link? {
+  @links.between(Size(try @entered.number(id)), Size(try @entered.number(other)))
 }
 
 pub spec fn Comparison.keeps_values_of(self, earlier: Comparison) -> Bool {
@@ -354,6 +361,21 @@ pub fn Comparison.apply(edit self, question_id: Str, ruling: Ruling) fails Rulin
   // No value that the referee gave is ever lost or replaced.
   claim @keeps_values_of(old self)
 
+  // Rows are joined or separated as ruled. That's remembered, so that they stay that way.
+  claim @links.includes(old @links)
+  claim if succeeds {
+    every id: RowId {
+      if (old self).asks_about(question_id, id) {
+        match ruling {
+          :same_as(other) => @link(id, other) == :same
+          :separate(others) => others.has(id)
+            or every other in others { @link(id, other) == :apart }
+          else => identical(@groups, old @groups)
+        }
+      }
+    }
+  }
+
   asked = @docket.asked.get(question_id) else fail :unknown_question
   group = @groups.group_of[asked.rows[0]]
   if asked.rows.any(row => @groups.group_of[row] != group) { fail :withdrawn_question }
@@ -375,6 +397,17 @@ pub fn Comparison.apply(edit self, question_id: Str, ruling: Ruling) fails Rulin
 pub fn Comparison.reopen(edit self, id: RowId) fails RulingError {
   claim fails == not was_entered(@copies(), id)
   claim identical(@groups, old @groups)
+  claim every a: RowId {
+    every b: RowId {
+      @link(a, b)
+        == if @are_one_record(id, a) or @are_one_record(id, b) {
+          none
+        } else {
+          (old self).link(a, b)
+        }
+    }
+  }
+
   claim every other: RowId {
     @is_discarded(other) == ((old self).is_discarded(other) and not @are_one_record(id, other))
       and every field: Int {
@@ -429,7 +462,13 @@ fn Comparison.discard(edit self, group: Size, asked_rows: [Size]) fails RulingEr
 }
 
 fn Comparison.join(edit self, group: Size, asked_rows: [Size], id: RowId) fails RulingError {
-  proved require asked_rows.size > 0 and @groups.group_of.get(asked_rows[0]) == group
+  proved require every row in asked_rows { @groups.group_of.get(row) == group }
+  claim @links.includes(old @links)
+  claim if succeeds {
+    @entered.number(id) is some(row)
+      and every asked in asked_rows { @links.between(asked, Size(row)) == :same }
+  }
+
   claim if fails { identical(self, old self) }
   claim @keeps_values_of(old self)
   claim if succeeds {
@@ -464,30 +503,62 @@ fn Comparison.join(edit self, group: Size, asked_rows: [Size], id: RowId) fails 
 }
 
 fn Comparison.separate(edit self, group: Size, asked_rows: [Size], ids: [RowId]) fails RulingError {
+  proved require every row in asked_rows { @groups.group_of.get(row) == group }
+  claim @links.includes(old @links)
+  claim if succeeds {
+    every id: RowId {
+      if @entered.number(id) is some(row) and asked_rows.has(row) and not ids.has(id) {
+        every other in ids { @link(id, other) == :apart }
+      }
+    }
+  }
+
   claim if fails { identical(self, old self) }
   claim @has_values_of(old self)
   claim every id: RowId { @is_discarded(id) == (old self).is_discarded(id) }
 
-  var rows = List<Size>()
-  for id in ids {
-    rows.push_unique(Size(@entered.find(id) else fail :no_such_row(id)))
-  }
-
+  var rows = @find_all(ids)
   members = @groups.members[group]
   is_part = rows.all(row => members.has(row)) and 0 < rows.size < members.size
   if not is_part { fail :not_part_of_record }
-
-  // There would be no telling which of the two records an earlier ruling was meant for.
-  if not @docket.drafts[group].decided.is_nothing() { fail :contradicts_earlier_ruling }
 
   // If the ruling divides the question's rows, a row that was joined to one since stays with it.
   if asked_rows.any(row => not rows.has(row)) {
     rows = @links.with_joined(rows, members.filter(row => not asked_rows.has(row)))
   }
 
-  prove every row in rows { @groups.group_of.get(row) == group }
-  rest = members.filter(row => not rows.has(row))
+  prove every other in ids { @entered.number(other) is some(row) and rows.has(row) }
+  prove every id: RowId {
+    if @entered.number(id) is some(row) and asked_rows.has(row) and rows.has(row) { ids.has(id) }
+  }
+
+  @split(group, rows)
+}
+
+// Moves some of a group's rows into a new one.
+fn Comparison.split(edit self, group: Size, rows: [Size]) fails RulingError {
+  proved require every row in rows { @groups.group_of.get(row) == group }
+  claim if fails { identical(self, old self) }
+  claim @has_values_of(old self) and @links.includes(old @links)
+  claim every id: RowId { @is_discarded(id) == (old self).is_discarded(id) }
+  claim if succeeds {
+    every other, was in old @groups.group_of {
+      was != group
+        or rows.has(other)
+        or every row in rows { @links.between(Size(other), row) == :apart }
+    }
+  }
+
+  // There would be no telling which of the two records an earlier ruling was meant for.
+  decided = @docket.drafts[group].decided
+  if decided is :discarded or decided.has_values() { fail :contradicts_earlier_ruling }
+
+  rest = @groups.members[group].filter(row => not rows.has(row))
   if @links.has_any(:same, rows, rest) { fail :contradicts_earlier_ruling }
+
+  prove every other, was in @groups.group_of {
+    rest.has(other) == (was == group and not rows.has(other))
+  }
 
   @links.add_all(:apart, rows, rest)
   @groups.split_off(rows)
@@ -502,13 +573,34 @@ fn Comparison.separate(edit self, group: Size, asked_rows: [Size], ids: [RowId])
     }
   }
 
-  prove every id: RowId {
-    if (old self).group_of(id) == group {
-      @draft_of(id) is some(draft) and draft.decided.is_nothing()
-    } else {
-      identical(@draft_of(id), (old self).draft_of(id))
+  prove every field: Int { (old self).ruled_for(group, field) is none }
+  prove every field: Int {
+    @ruled_for(group, field) is none and @ruled_for(new, field) is none
+  }
+}
+
+fn Comparison.find_all(self, ids: [RowId]) -> List<Size> fails RulingError {
+  claim if succeeds {
+    every row: Size {
+      result.has(row) == any id in ids { @entered.number(id) == row }
     }
   }
+
+  claim if succeeds {
+    every id in ids { @entered.number(id) is not none }
+  }
+
+  var rows = List<Size>()
+  for at, id in ids {
+    invariant every done in ids[..at] { @entered.number(done) is some(row) and rows.has(row) }
+    invariant every row in rows {
+      any done in ids[..at] { @entered.number(done) == row }
+    }
+
+    rows.push_unique(Size(@entered.find(id) else fail :no_such_row(id)))
+  }
+
+  rows
 }
 
 fn Comparison.redraft(edit self, group: Size, decided: Decided) {

@@ -44,7 +44,7 @@ pub type Decided = values(Map<Int, Text>) | discarded
 
 pub fn Decided.nothing() -> Decided { :values(Map()) }
 
-pub fn Decided.is_nothing(self) -> Bool { self is :values(by_field) and by_field.is_empty() }
+pub spec fn Decided.is_nothing(self) -> Bool { self is :values(by_field) and by_field.is_empty() }
 
 // Takes a value for each of the fields.
 pub fn Decided.of(fields: [Int], values: [Text]) -> Decided {
