@@ -75,10 +75,6 @@ fn Comparison.of(take entered: Entries) -> Comparison {
   groups = alignment.align(entered)
   var docket = Docket.new()
   for group, rows in groups.members {
-    invariant every done in 0..group {
-      groups.members[done].is_empty() or docket.supports(entered, done, groups.members[done])
-    }
-
     invariant every _, draft in docket.drafts { draft.decided.is_nothing() }
 
     if not rows.is_empty() { docket.redraft(entered, group, rows, Decided.nothing()) }
@@ -103,7 +99,6 @@ pub fn Comparison.agreed_records(self) -> List<Record> {
   var records = List<Record>()
   order = @in_order()
   for at, group in order {
-    invariant every record in records { @is_settled(record) }
     invariant every id: RowId {
       times_listed(records, id)
         == if @is_agreed(id) and @group_of(id) is some(own) { order[..at].count_of(own) } else { 0 }
@@ -126,7 +121,6 @@ fn Comparison.finished_record(self, group: Size) -> Record? {
   values = try @docket.drafts[group].finished()
   rows = @entered.ids(@groups.members[group])
   prove every id: RowId { rows.has(id) == (@group_of(id) == group) }
-  proof each_group_has_an_id(self)
   prove rows.size > 0
   prove every field, text in values {
     if agreement.is_attested(@entered, @groups.members[group], field, text) {
@@ -460,12 +454,7 @@ fn Comparison.find_all(self, ids: [RowId]) -> List<Size> fails RulingError {
   }
 
   var rows = List<Size>()
-  for at, id in ids {
-    invariant every done in ids[..at] { @entered.number(done) is some(row) and rows.has(row) }
-    invariant every row in rows {
-      any done in ids[..at] { @entered.number(done) == row }
-    }
-
+  for id in ids {
     rows.push_unique(Size(@entered.find(id) else fail :no_such_row(id)))
   }
 

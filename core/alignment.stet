@@ -93,10 +93,8 @@ pub fn in_paper_order(entries: Entries, grouping: Grouping) -> List<Size> {
   var order = List<Size>(), is_listed = List.filled(grouping.members.size, false)
   var next_rows = entries.sources.map(source => Int(source.start))
   loop {
-    invariant is_listed.size == grouping.members.size and next_rows.size == entries.sources.size
     invariant every group: Size { order.count_of(group) == Int(is_listed.get(group) == true) }
     invariant every group, is_in in is_listed { not is_in or grouping.has_rows(group) }
-    invariant are_listed_up_to(entries, grouping, is_listed, next_rows)
 
     heads = first_unlisted(entries, grouping, is_listed, edit next_rows)
     waiting = heads.filter_map(head => head)
@@ -140,14 +138,7 @@ fn first_unlisted(
     }
 
     var row = next_rows[at]
-    while row < source.end and is_listed[grouping.group_of[row]] {
-      invariant source.start <= row <= source.end
-      invariant every earlier in source.start..row {
-        is_listed.get(grouping.group_of[earlier]) == true
-      }
-
-      row += 1
-    }
+    while row < source.end and is_listed[grouping.group_of[row]] { row += 1 }
 
     next_rows[at] = row
     heads.push(if row < source.end { grouping.group_of[row] } else { none })

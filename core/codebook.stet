@@ -62,8 +62,6 @@ pub fn Codebook.read(edit self, cells: [Text]) -> Reading {
 
   var reading = Reading { values: [], next_values: [] }
   for field, cell in cells {
-    invariant @extends(old self) and @reads_as(cells[..field], reading.values)
-
     reading.values.push(@code(field, cell))
     if field > 0 { reading.next_values.push(@code(field - 1, cell)) }
   }

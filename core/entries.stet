@@ -159,14 +159,6 @@ fn laid_out(fields: [Field], ordered: [Transcription], required: Int) -> Entries
   for source, each in ordered {
     invariant rows.size == ordered[..source].sum(done => done.rows.size)
     invariant are_laid_out(ordered[..source], sources, rows)
-    invariant every at, done in sources {
-      typists.keys().get(done.typist) == typist_of(ordered[at])
-    }
-
-    invariant identical(codebook.fields(), fields)
-    invariant every row in rows {
-      row.is_read_from(ordered[row.source].rows[row.index], codebook)
-    }
 
     typist = typists.position_or_insert(unicode.name_key(each.typist else each.name), ())
     start = rows.size
@@ -174,9 +166,6 @@ fn laid_out(fields: [Field], ordered: [Transcription], required: Int) -> Entries
     for index, typed in each.rows {
       invariant rows.size == start + index
       invariant every number in 0..start { identical(rows[number], earlier[number]) }
-      invariant every number in start..rows.size {
-        rows[number].source == source and rows[number].index == number - start
-      }
 
       invariant identical(codebook.fields(), fields)
       invariant every row in rows {

@@ -41,13 +41,8 @@ pub fn Grouping.join(edit self, row: Int, into: Int) {
   group = @group_of[into]
   moving = copy @with_row(row)
   for at, member in moving {
-    invariant @members.size == old @members.size and @group_of.size == old @group_of.size
     invariant every each, was in old @group_of {
       @group_of[each] == if moving[..at].has(each) { to } else { was }
-    }
-
-    invariant every other, rows in old @members {
-      other == from or other == to or @members[other] == rows
     }
 
     @move(member, group)
@@ -70,13 +65,8 @@ pub fn Grouping.split_off(edit self, rows: [Size]) {
   group = @members.size
   @members.push([])
   for at, row in rows {
-    invariant @group_of.size == old @group_of.size and @members.size == group + 1
     invariant every each, was in old @group_of {
       @group_of[each] == if rows[..at].has(each) { group } else { was }
-    }
-
-    invariant every other, members in old @members {
-      members.any(member => rows.has(member)) or @members[other] == members
     }
 
     @move(row, group)

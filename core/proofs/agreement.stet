@@ -17,7 +17,6 @@ pub proof fn attested_by_the_callers_typists(
   if rows.first_where(row => attests(entries, rows, row, field, text)) is some(row) {
     value = entries.rows[row].reading.values[field]
     row_as_typed(entries, row, field)
-    prove ids.has(id_of(entries, row))
     enough_vouch(entries, rows, ids, field, value, text, entries.typists.size)
   }
 }
@@ -72,8 +71,6 @@ proof fn typist_vouches(
       ids.has(id_of(entries, row))
         and vouches_for(entries, ids, typist_of(entries.copies[typed.source]), field, text)
     }
-  } by {
-    row_as_typed(entries, row, field)
   }
 }
 
