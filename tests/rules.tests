@@ -1,6 +1,7 @@
 // Tries the rules of NOTES.md on arbitrary copies, by what a caller can see.
 
-import transcriptions { Comparison, RowId, Ruling, Transcription }
+import random
+import transcriptions { Comparison, Difference, Field, RowId, Ruling, Transcription, compare }
 import ./jobs { Job, Rows, columns, names, record_with, typist_of }
 
 // Counts the typists who have this value, in any case, in one of the rows.
@@ -171,6 +172,50 @@ test "equal copies need no referee" (rows: Rows, has_key: Bool) {
 
   job = Job { rows: [fitting, fitting, [], []], count: 2, has_key, needs_three: false }
   comparison = job.compare(job.copies())
+  expect comparison.questions().is_empty() and comparison.unmatched_rows().is_empty()
+  expect comparison.mistakes().all(mistake => has_key and mistake.kind == :doubled_row)
+}
+
+test "a question has rival choices, unless it's about a lone record or a row that's too long" (
+  job: Job,
+) {
+  for question in job.compare(job.copies()).questions() {
+    is_too_long = question.choices.any(choice => choice.values.any(value => value.contains(" | ")))
+    expect question.choices.size > 1 or question.reason == :too_few_copies or is_too_long
+  }
+}
+
+// Each list has spellings of one value, which differ only in ways that `lenient_field` ignores.
+const spellings: List<List<Text>> = [
+  ["", " ", "n/a", "#"],
+  ["José O'Neil", " JOSE  ONEIL", "Jose\u{301} O'Neil#"],
+  ["7.5", "+07.50", "#7.5 "],
+  ["yes", "Y", "y."],
+]
+
+fn without_hashes(text: Str) -> Text { text.replace("#", "") }
+
+fn lenient_field(name: Str, is_key: Bool) -> Field {
+  synonyms: List<List<Text>> = [["y", "yes"], ["", "n/a"]]
+  Field { name, is_key, ignores: Difference.all, synonyms, normalize: without_hashes }
+}
+
+test "copies that differ only in what's ignored need no referee" (
+  rows: Rows,
+  has_key: Bool,
+  seed: u16,
+) {
+  var rng = random.new(seed)
+  copies = names.map(name => Transcription {
+    name,
+    rows: rows.map(cells => cells.first_items(4).map(cell => {
+      ways = spellings[Int(cell) % spellings.size]
+      ways[rng.below(ways.size)]
+    })),
+  })
+
+  fields = columns.map(name => lenient_field(name, has_key and name == "f0"))
+  comparison = compare(fields, copies, required: 4)
   expect comparison.questions().is_empty() and comparison.unmatched_rows().is_empty()
   expect comparison.mistakes().all(mistake => has_key and mistake.kind == :doubled_row)
 }
