@@ -55,6 +55,7 @@ pub type Comparison { entered: Entries, groups: Grouping, links: Links, docket: 
   }
   // No ruling that joined or separated rows has been undone.
   claim @links.are_kept_by(@groups.group_of)
+  // The copies, the form and the required number stay the caller's.
   claim every method { identical(@entered, old @entered) }
 
 // Aligns the copies, and settles each value that `required` different typists agree on. The order
@@ -65,6 +66,8 @@ pub fn compare(fields: [Field], copies: [Transcription], required: Int = 2) -> C
   claim if succeeds {
     identical(result.fields(), fields) and result.required() == required >= 2
   }
+
+  claim if succeeds { result.has_no_rulings() }
 
   Comparison.of(Entries.new(fields, copies, required))
 }
