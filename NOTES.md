@@ -6,6 +6,8 @@
 - **Does a dissenting copy force a question?** We say no: with two required, two copies outvote a
   third. To have every difference asked, require as many as there are typists.
 - **What if two values both have the required number?** We ask, even at three against two.
+- **May a later ruling undo one that joined or separated rows?** We say only after `reopen`, as with
+  a value, since a referee who works from an old list could do so unawares.
 
 ## Rules that must always hold
 1. No value is settled unless the required number of different typists typed it, or the referee

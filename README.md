@@ -69,15 +69,24 @@ A question's reason is `:disagreement` for one field, `:different_keys` for a ke
 | `:same_as(row)` | It's the same record as that row. |
 | `:separate(rows)` | Those rows are a different record. Its other questions are then withdrawn, and fail with `:withdrawn_question`. |
 
-A ruling that contradicts an earlier one is refused, until you call `reopen(row)` on its record. To resume later, save the ids and rulings, compare again, and apply them in the same order. An id stays the same as long as the form, its own rows and their positions do.
+A ruling that contradicts an earlier one is refused, until you call `reopen(row)` on its record. That includes separating rows that were joined, and joining rows that were separated. To resume later, save the ids, rulings and reopenings, compare again, and apply them in the same order. An id stays the same as long as the form, its own rows and their positions do.
 
 ## How sure it is
-**Proved,** for calls that return:
-- A vote settles a value exactly when the required number of typists typed it without contradicting themselves, and no other value has that many. It never wins a tie. Reordering the votes or repeating one can't change the result.
-- When a record's values are worked out, each is either the referee's or has the required number of typists among that record's rows, and the referee's always prevails. Deciding which spellings agree and who typed each row, and passing rulings and values to and from that step, are only tested.
-- As many rows are held as were entered, and each is in exactly one record's group, whatever aligning and rulings do. The reports that are made from those groups are only tested.
-- A ruling that's refused changes nothing.
+**Proved,** for calls that return, and after any series of rulings and reopenings:
 
-**Only tested:** that the whole result is the same for any order of the copies, the field rules, aligning, finding runs, the questions and the tallies. The tests try arbitrary small copies and rulings, and simulated typists whose paper is known.
+| Rule | What's proved | Where the proof stops |
+|-|-|-|
+| Values | Each value in `agreed_records()` and `final_records()` is the referee's, if one was ruled. Otherwise one of that record's rows has that very text, and at least `required` different typists have one there that agrees with it. The rows, typists, field rules and `required` are the ones that you gave `compare`. | It takes the field rules' word for which spellings agree, and `unicode.name_key`'s for which names are one typist. It doesn't cover the partial `record` in a question. |
+| Votes | A vote settles a value exactly when the required number of typists typed it without contradicting themselves, and no other value has that many. It never wins a tie. | That each vote's winner reaches its record, so that nothing is asked needlessly, is only tested. |
+| Rows | Each row that you entered either has rows in `aligned_with` or is in `unmatched_rows()` once, and never both. It's in exactly one of `final_records()`, or in none if it was discarded. These calls list no other rows. | Whether the right rows were aligned is only tested. |
+| Open questions | `final_records()` fails exactly when `questions()` isn't empty. `agreed_records()` leaves out only the records that are discarded or have a question. | What the questions ask is only tested. |
+| Order | Any order of the copies gives the very same comparison, and so the same reports and rulings. Copies that are refused in one order are accepted in none. | That renaming the copies decides nothing is only tested. |
+| Rulings | A ruling's values go to its question's record, and `:discard` drops just its question's rows. Rows are joined or separated as ruled. No later ruling undoes any of that, and `reopen` takes back only what was ruled about its own record. A ruling that's refused changes nothing. | It goes by the rows, fields and choices that are stored under the question's id. That those are the ones that the question showed, and which rulings are accepted, are only tested. |
+
+The proofs cover fields with no `normalize` of your own, and a field with one is only tested. The claims are on the functions in transcriptions.stet and in proved.stet, and proofs/terms.stet defines their words.
+
+**Only tested,** besides those: that valid copies are accepted, the field rules, finding runs, the order of the records, and the mistakes and tallies. The tests try arbitrary small copies, random rulings and reopenings against a plain model, and simulated typists whose paper is known, with up to 100,000 records.
+
+**Checked at run time:** many indexes and sums. It isn't proved that no call panics.
 
 Aligning weighs evidence, and can be wrong. When in doubt it leaves rows unmatched, which costs a question. A mistake that the required number of typists all make can't be seen. Two copies of 100,000 records with 20 fields take about two seconds, and the time grows with the number of pairs of copies.
