@@ -294,3 +294,25 @@ test "failures say what's wrong" {
   expect "{RulingError.no_such_row(row("a", 2))}" == "a row 3 was never entered"
   expect "{Unanswered { questions: 1 }}" == "the referee has 1 question left"
 }
+
+test "a record that one copy has isn't outvoted by a like one from another part of the paper" {
+  // Copies b and c each typed half, and a typed it all but skipped the jam.
+  first = "tea,4 oil,9 ham,5 jam,17 egg,2 rye,3"
+  second = "cod,6 fig,8 nut,1 yam,11 gin,20 pie,30"
+  whole = "{first.replace("jam,17 ", "")} {second}"
+  comparison = compare(form("item,price"), copies([whole, first, second]))
+  expect comparison.agreed() == whole
+  expect comparison.asked()
+    == [`Too few copies have this record. Is it on paper? "jam", "17" (b row 4)`]
+}
+
+test "a record that one copy has isn't outvoted by another whose key it was given" {
+  both = "1,Ames,34,Leeds 2,Bell,51,York"
+  comparison = census([both, both, "1,Ames,34,Leeds 2,Cole,27,Bath"])
+  expect comparison.agreed() == both and comparison.unmatched_rows() == [row("c", 1)]
+}
+
+test "a mistyped key isn't seconded by the record that really has it" {
+  comparison = census(["2,Ames,34,Leeds", "1,Ames,34,Leeds", "2,Bell,51,York"])
+  expect comparison.agreed() == "" and comparison.unmatched_rows() == [row("c", 0)]
+}
