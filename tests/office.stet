@@ -2,7 +2,9 @@
 // paper. It uses the package only as a caller would.
 
 import random { Rng }
-import transcriptions { Comparison, Field, MistakeKind, Question, RowId, Ruling, Transcription }
+import transcriptions {
+  Comparison, Field, MistakeKind, Question, Record, RowId, Ruling, Transcription,
+}
 
 // A census has a key and telling answers, a survey has a key and little but yes and no, and a
 // ledger has no key.
@@ -112,17 +114,29 @@ fn Office.type_record(edit self, typist: Int, record: Int, slip: Slip?, edit rng
 
 // Puts the last copy's rows in a random order.
 pub fn Office.shuffle(edit self, seed: Int) {
-  edit typed = @copies[@copies.size - 1]
-  var rng = random.new(seed)
-  var rows = List.filled_by(typed.rows.size, index => {
-    (@origins[RowId { copy_name: typed.name, index }], typed.rows[index])
-  })
+  last = @copies.size - 1
+  var rng = random.new(seed), indexes = List.filled_by(@copies[last].rows.size, index => index)
+  rng.shuffle(edit indexes)
+  @rearrange(last, indexes)
+}
 
-  rng.shuffle(edit rows)
-  for index, (record, cells) in rows {
-    @origins[RowId { copy_name: typed.name, index }] = record
-    typed.rows[index] = cells
+// Leaves each typist with a random part of the paper, as when the work is shared out.
+pub fn Office.share_out(edit self, seed: Int) {
+  var rng = random.new(seed)
+  for typist in 0..@copies.size {
+    rows = @copies[typist].rows.size
+    start = rng.below(3) * rows / 3
+    @rearrange(typist, List.filled_by(rng.between(rows / 3, rows - start), at => start + at))
   }
+}
+
+// Replaces a copy's rows with those that have these indexes. It doesn't update `slips`.
+fn Office.rearrange(edit self, typist: Int, indexes: [Int]) {
+  edit typed = @copies[typist]
+  records = indexes.map(index => @origins[RowId { copy_name: typed.name, index }])
+  typed.rows = indexes.map(index => typed.rows[index])
+  @origins.retain((row, _) => row.copy_name != typed.name)
+  for index, record in records { @origins[RowId { copy_name: typed.name, index }] = record }
 }
 
 // Answers questions from the paper until none is left, and returns how many that took.
@@ -159,6 +173,13 @@ pub fn Office.is_paper(self, comparison: Comparison) -> Bool {
     .map(record => { record.values.map(value => value.trim().lower_ascii()) })
 
   records.sorted() == @paper.sorted()
+}
+
+// Returns the agreed records that have rows from more than one of the paper's.
+pub fn Office.mixed_up(self, comparison: Comparison) -> List<Record> {
+  comparison.agreed_records().filter(record => {
+    record.rows.any(row => @origins[row] != @origins[record.rows[0]])
+  })
 }
 
 // Whether the copies are charged with exactly the slips that they made.

@@ -19,3 +19,10 @@ test "with two typists each slip but a double is one question, and with three no
   expect comparison.questions().size == needed and office.referee(edit comparison) == needed
   expect office.is_paper(comparison) and office.is_fairly_charged(comparison)
 }
+
+test "however the paper is shared out, each agreed record is just one of the paper's" {
+  seed = each(0..40)
+  var office = Office.new(seed, each(Paper.all), 90, 3 + seed % 2)
+  office.share_out(seed)
+  expect office.mixed_up(compare(office.fields, office.copies)) == []
+}
