@@ -67,14 +67,10 @@ pub fn usual_spelling(entries: Entries, rows: [Size], field: Int) -> Text {
     spelling = entries.rows[row].cells[field]
     users = rows.filter(other => entries.rows[other].cells[field] == spelling)
     is_one_case = spelling == unicode.upper(spelling) or spelling == unicode.lower(spelling)
-    (-count_typists(entries, users), is_one_case, spelling.size, spelling)
+    (-entries.count_typists(users), is_one_case, spelling.size, spelling)
   }) else panic("there's a first row")
 
   entries.rows[usual].cells[field]
-}
-
-fn count_typists(entries: Entries, rows: [Size]) -> Int {
-  Set.of(rows.map(row => entries.typist(row))).size
 }
 
 fn find_disputes(entries: Entries, rows: [Size], by_field: [Text?]) -> List<Dispute> {
@@ -82,7 +78,7 @@ fn find_disputes(entries: Entries, rows: [Size], by_field: [Text?]) -> List<Disp
     value is not none or result.any(dispute => dispute.span.has(field))
   }
 
-  if count_typists(entries, rows) < entries.quorum.required {
+  if not entries.has_enough_typists(rows) {
     return [Dispute { reason: :too_few_copies, span: Span { start: 0, end: by_field.size } }]
   }
 

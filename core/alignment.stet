@@ -2,9 +2,12 @@
 
 import ./codebook { Code }
 import ./entries { Entries, Source }
-import ./evidence { Evidence }
+import ./evidence { Evidence, bit }
 import ./grouping { Grouping }
 import ./pairing { Pair, pairs }
+
+// Rows that have less evidence than this apart from their keys may be two records with one key.
+const least_likeness = -8 * bit
 
 pub fn align(entries: Entries) -> Grouping {
   claim result.group_of.size == entries.rows.size
@@ -24,13 +27,21 @@ pub fn align(entries: Entries) -> Grouping {
   // Pairs can contradict each other by way of a third copy, and then the stronger ones stand.
   found.sort_by_int(pair => -pair.evidence)
   for pair in found {
-    if not share_a_copy(entries, grouping.with_row(pair.left), grouping.with_row(pair.right)) {
-      grouping.join(pair.right, pair.left)
-    }
+    if may_join(entries, evidence, grouping, pair) { grouping.join(pair.right, pair.left) }
   }
 
   for rows in originals { join_near_doubles(edit grouping, entries, evidence, rows) }
   grouping
+}
+
+// Rows that share nothing but a key are joined only if their differences will be asked. If one of
+// them could be outvoted, and is really another record, nobody would ever see that record.
+fn may_join(entries: Entries, evidence: Evidence, grouping: Grouping, pair: Pair) -> Bool {
+  (rows, others) = (grouping.with_row(pair.left), grouping.with_row(pair.right))
+  if share_a_copy(entries, rows, others) { return false }
+
+  entries.has_enough_typists(rows) == entries.has_enough_typists(others)
+    or evidence.apart_from_keys(pair.left, pair.right) >= least_likeness
 }
 
 // Joins each row to an earlier one with the same key and values, and returns the other rows.

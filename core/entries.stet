@@ -274,6 +274,14 @@ pub fn Entries.find(self, id: RowId) -> Int? {
 
 pub fn Entries.typist(self, row: Int) -> Size { @sources[@rows[row].source].typist }
 
+pub fn Entries.count_typists(self, rows: [Size]) -> Int {
+  Set.of(rows.map(row => @typist(row))).size
+}
+
+pub fn Entries.has_enough_typists(self, rows: [Size]) -> Bool {
+  @count_typists(rows) >= @quorum.required
+}
+
 pub fn Entries.values(self, row: Int) -> [Code] { @rows[row].reading.values }
 
 // Returns the values of a row's key fields, or none if nothing was typed in any.

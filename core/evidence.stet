@@ -51,6 +51,13 @@ pub fn bits(odds: F64) -> Int {
   (odds.log2() * F64(bit)).to_int() else panic("odds are positive")
 }
 
+// Returns the evidence that it takes to single out one way of choosing so many of these rows.
+pub fn bits_to_choose(chosen: Int, rows: Int) -> Int {
+  var total = 0
+  for at in 0..min(chosen, rows - chosen) { total += bits(F64(rows - at) / F64(at + 1)) }
+  total
+}
+
 // Returns the evidence that two rows are the same record, allowing for a late run in either.
 pub fn Evidence.between(self, row: Int, other: Int) -> Int {
   require 0 <= row < @entries.rows.size, 0 <= other < @entries.rows.size

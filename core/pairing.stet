@@ -5,7 +5,7 @@ import diff
 import ./chains { best_chain }
 import ./codebook { Code, blank }
 import ./entries { Entries }
-import ./evidence { Evidence, bit, bits }
+import ./evidence { Evidence, bit, bits, bits_to_choose }
 
 // Two rows that seem to be the same record.
 pub data Pair { left: Int, right: Int, evidence: Int }
@@ -16,6 +16,9 @@ const margin = 6 * bit
 // Rows between the same neighbors are probably the same record, so unless their keys say otherwise,
 // they're paired until the evidence against it is this strong.
 const doubt_in_place = 8 * bit
+
+// So few rows leave little room for any to match by chance.
+const few_rows = 3
 
 // How many rows of the other copy are weighed against each row that has no exact match. Those that
 // share its rarest values go first. Weighing them all would take quadratic time.
@@ -105,7 +108,8 @@ fn Pairing.identical_rows(self, is_wanted: fn(Int) -> Bool) -> List<(Int, Int)> 
 }
 
 // Without a key, two equal rows can be different records, so their order has to speak for them too.
-// The exception is copies that were evidently typed in different orders.
+// The exception is copies that were evidently typed in different orders: most of the shorter one's
+// rows are in the other, but few of them in order.
 fn Pairing.pair_identical_stretches(edit self) {
   left_values = @left.rows.map(row => @entries.values(row).list())
   right_values = @right.rows.map(row => @entries.values(row).list())
@@ -114,7 +118,8 @@ fn Pairing.pair_identical_stretches(edit self) {
   })
 
   anywhere = @identical_rows(_ => true)
-  if 2 * in_order.size < anywhere.size { return @link_all(anywhere) }
+  are_mostly_shared = 2 * anywhere.size >= min(@left.rows.size, @right.rows.size)
+  if are_mostly_shared and 2 * in_order.size < anywhere.size { return @link_all(anywhere) }
 
   // A diff also finds short stretches by chance. Those are left for pair_by_place.
   var start = 0
@@ -210,16 +215,31 @@ fn Pairing.pair_by_place(edit self) {
     after = if left_end < @left.rows.size { @left.partners[left_end] } else { @right.rows.size }
     right_end = after else panic("a gap ends at a paired row")
     if left_start < left_end and @right.end_of_gap(right_start) == right_end {
-      chain = best_chain(left_end - left_start, right_end - right_start, (left, right) => {
-        @gain_in_place(left_start + left, right_start + right)
-      })
-
-      for (left, right) in chain { @link(left_start + left, right_start + right) }
+      @pair_in_gap(left_start, left_end - left_start, right_start, right_end - right_start)
     }
 
     left_start = left_end + 1
     right_start = right_end + 1
   }
+}
+
+fn Pairing.pair_in_gap(edit self, left_start: Int, lefts: Int, right_start: Int, rights: Int) {
+  within_gap = best_chain(lefts, rights, (left, right) => {
+    @gain_in_place(left_start + left, right_start + right)
+  })
+
+  chain = within_gap.map(((left, right)) => (left_start + left, right_start + right))
+  if max(lefts, rights) <= few_rows or @is_beyond_chance(chain, lefts, rights) { @link_all(chain) }
+}
+
+// A long gap may hold different records in each copy, as when they cover different parts of the
+// paper. Some of those are alike by chance, so a chain has to outweigh all the ways to pick one.
+// Its place only speaks for it if it accounts for nearly the whole gap.
+fn Pairing.is_beyond_chance(self, chain: [(Int, Int)], lefts: Int, rights: Int) -> Bool {
+  evidence = chain.sum(((left, right)) => @weigh_in_place(left, right))
+  chance = bits_to_choose(chain.size, lefts) + bits_to_choose(chain.size, rights)
+  left_over = lefts + rights - 2 * chain.size
+  evidence >= chance + if left_over <= few_rows { -doubt_in_place } else { margin }
 }
 
 fn Side.end_of_gap(self, start: Int) -> Int {
@@ -228,8 +248,12 @@ fn Side.end_of_gap(self, start: Int) -> Int {
   end
 }
 
+fn Pairing.weigh_in_place(self, left: Int, right: Int) -> Int {
+  @evidence.between_neighbors(@left.rows[left], @right.rows[right])
+}
+
 fn Pairing.gain_in_place(self, left: Int, right: Int) -> Int {
-  evidence = @evidence.between_neighbors(@left.rows[left], @right.rows[right])
+  evidence = @weigh_in_place(left, right)
   is_suspect = @has_different_keys(left, right)
     or (evidence < 0 and (@looks_doubled(@left.rows[left]) or @looks_doubled(@right.rows[right])))
 

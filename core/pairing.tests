@@ -98,3 +98,7 @@ test "without a key, neighbors aren't taken for one record because they share a 
   second = "mon,tea,4,al mon,oil,9,cy mon,egg,2,di {later}"
   expect partners("day,item,price,clerk", first, second).starts_with("0-23")
 }
+
+test "without a key, a few equal rows don't show that the copies are in different orders" {
+  expect partners("amount", "1 2 3 4 5 6 7 8", "8 20 30 5 40 50 1 60") == "--------"
+}
