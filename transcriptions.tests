@@ -316,3 +316,26 @@ test "a mistyped key isn't seconded by the record that really has it" {
   comparison = census(["2,Ames,34,Leeds", "1,Ames,34,Leeds", "2,Bell,51,York"])
   expect comparison.agreed() == "" and comparison.unmatched_rows() == [row("c", 0)]
 }
+
+test "a row that was typed again doesn't make two records of one" {
+  // Typist a corrected the age by typing the row again, and c misread it as a first did.
+  comparison = census(["1,Ames,43,Leeds 1,Ames,34,Leeds", "1,Ames,34,Leeds", "1,Ames,43,Leeds"])
+  expect comparison.agreed() == ""
+  expect comparison.asked() == [`What is age? "34" (a row 2, b row 1) or "43" (a row 1, c row 1)`]
+}
+
+test "without a key, a page that was typed again isn't agreed twice" {
+  rest = "egg,2 ham,5 rye,3 cod,6"
+  given = copies([
+    "tee,4 jam,7 tea,4 jam,7 oil,9 {rest}",
+    "jam,7 oil,9 {rest}",
+    "tea,4 jam,7 oil,90 {rest}",
+  ])
+
+  expect compare(form("item,price"), given).agreed().count("jam") == 1
+}
+
+test "a row that was typed again is one question, even if no other copy has it" {
+  [question] = census(["1,Ames,43,Leeds 1,Ames,34,Leeds", ""]).questions() else panic("just one")
+  expect question.reason == :too_few_copies and question.choices.size == 2
+}
