@@ -130,6 +130,25 @@ pub fn Office.share_out(edit self, seed: Int) {
   }
 }
 
+// Has the first typist type some pages of five rows twice, with a typo each time, and the others
+// skip some.
+pub fn Office.lose_place(edit self, seed: Int) {
+  var rng = random.new(seed)
+  for typist in 0..@copies.size {
+    var indexes = List<Int>(), mistyped = List<Int>()
+    for page in List.filled_by(@copies[typist].rows.size, index => index).chunks(5) {
+      times = if not rng.chance(0.2) { 1 } else if typist == 0 { 2 } else { 0 }
+      for _ in 0..times {
+        if times == 2 { mistyped.push(indexes.size + rng.below(page.size)) }
+        indexes.extend(page)
+      }
+    }
+
+    @rearrange(typist, indexes)
+    for index in mistyped { @copies[typist].rows[index][2].add("z") }
+  }
+}
+
 // Replaces a copy's rows with those that have these indexes. It doesn't update `slips`.
 fn Office.rearrange(edit self, typist: Int, indexes: [Int]) {
   edit typed = @copies[typist]
@@ -179,6 +198,17 @@ pub fn Office.is_paper(self, comparison: Comparison) -> Bool {
 pub fn Office.mixed_up(self, comparison: Comparison) -> List<Record> {
   comparison.agreed_records().filter(record => {
     record.rows.any(row => @origins[row] != @origins[record.rows[0]])
+  })
+}
+
+// Returns the paper's records that are agreed twice. If two typists both typed one twice, that
+// can't be told from a real repeat, so it isn't counted.
+pub fn Office.agreed_twice(self, comparison: Comparison) -> List<Int> {
+  agreed = comparison.agreed_records().map(record => @origins[record.rows[0]])
+  agreed.filter(record => {
+    rows = @origins.keys().filter(row => @origins[row] == record)
+    doublers = rows.group_by(row => row.copy_name).count((_, own) => own.size > 1)
+    agreed.count(other => other == record) > 1 and doublers < 2
   })
 }
 

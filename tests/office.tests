@@ -26,3 +26,10 @@ test "however the paper is shared out, each agreed record is just one of the pap
   office.share_out(seed)
   expect office.mixed_up(compare(office.fields, office.copies)) == []
 }
+
+test "however pages are skipped and typed again, no record of the paper is agreed twice" {
+  seed = each(0..40)
+  var office = Office.new(seed, each(Paper.all), 60, 3 + seed % 2)
+  office.lose_place(seed)
+  expect office.agreed_twice(compare(office.fields, office.copies)) == []
+}
