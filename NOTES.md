@@ -29,8 +29,9 @@
 - Ignoring a number's format doesn't read thousands separators or decimal commas.
 - A short row ends in blanks. Cells past the last field are shown as part of it, joined by " | ",
   and that row has no vote on the last field.
-- A row with the same key as another in its copy, and much the same contents, is a double. If it has
-  no key, it's asked about, since the other copy may have skipped a real repeat.
+- A row with the same key as another in its copy, and much the same contents, is a double. If no other
+  copy has that key, the two may differ in only one field. If it has no key, it's asked about, since
+  the other copy may have skipped a real repeat.
 - A row that has nothing but its key in common with a record isn't outvoted. It's left unmatched.
 - A record that too few typists have is always asked about, however many copies lack it.
 - A run needs three fields that differ, or two and the blank that the slip left. Runs that overlap or

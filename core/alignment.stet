@@ -1,5 +1,6 @@
 // Groups the rows of all the copies into records.
 
+import graph { UnionFind }
 import ./codebook { Code }
 import ./entries { Entries, Source }
 import ./evidence { Evidence, bit }
@@ -24,14 +25,57 @@ pub fn align(entries: Entries) -> Grouping {
     for right in originals[at + 1..] { found.append(pairs(entries, evidence, left, right)) }
   }
 
-  // Pairs can contradict each other by way of a third copy, and then the stronger ones stand.
-  found.sort_by_int(pair => -pair.evidence)
-  for pair in found {
+  // Pairs can contradict each other by way of a third copy, and then the earlier ones stand.
+  for pair in surest_first(entries, evidence, found) {
     if may_join(entries, evidence, grouping, pair) { grouping.join(pair.right, pair.left) }
   }
 
   for rows in originals { join_near_doubles(edit grouping, entries, evidence, rows) }
   grouping
+}
+
+// Stronger pairs come first, except that those of a row that was typed again have to wait. One copy
+// may be paired with its first typing and another with its second. If both of those pairs stood,
+// each would have two typists, and the record would be agreed twice.
+fn surest_first(entries: Entries, evidence: Evidence, found: [Pair]) -> List<Pair> {
+  var alike = List<Pair>(), others = List<Pair>()
+  for pair in found {
+    if are_alike(entries, evidence, pair) { alike.push(pair) } else { others.push(pair) }
+  }
+
+  typings = count_typings(entries, alike)
+  alike.sort_by_int(pair => -pair.evidence)
+  alike.sort_by_int(pair => max(typings[pair.left], typings[pair.right]))
+  others.sort_by_int(pair => -pair.evidence)
+  alike + others
+}
+
+fn are_alike(entries: Entries, evidence: Evidence, pair: Pair) -> Bool {
+  match (entries.key(pair.left), entries.key(pair.right)) {
+    (some(key), some(other)) => key == other and shares_more_than_keys(evidence, pair)
+    else => pair.evidence > 0
+  }
+}
+
+fn shares_more_than_keys(evidence: Evidence, pair: Pair) -> Bool {
+  evidence.apart_from_keys(pair.left, pair.right) >= least_likeness
+}
+
+// For each row, counts the rows of its own copy that these pairs lead to, including itself.
+fn count_typings(entries: Entries, found: [Pair]) -> List<Int> {
+  var connected = UnionFind.new()
+  for pair in found { _ = connected.union(Size(pair.left), Size(pair.right)) }
+
+  labels = connected.labels(entries.rows.size)
+  var typings = List<Int>()
+  for source in entries.sources {
+    own = labels[source.start..source.end]
+    var counts = Map<Size, Int>()
+    for label in own { counts.increment(label) }
+    for label in own { typings.push(counts[label]) }
+  }
+
+  typings
 }
 
 // Rows that share nothing but a key are joined only if their differences will be asked. If one of
@@ -41,7 +85,7 @@ fn may_join(entries: Entries, evidence: Evidence, grouping: Grouping, pair: Pair
   if share_a_copy(entries, rows, others) { return false }
 
   entries.has_enough_typists(rows) == entries.has_enough_typists(others)
-    or evidence.apart_from_keys(pair.left, pair.right) >= least_likeness
+    or shares_more_than_keys(evidence, pair)
 }
 
 // Joins each row to an earlier one with the same key and values, and returns the other rows.
@@ -60,22 +104,36 @@ fn join_exact_doubles(edit grouping: Grouping, entries: Entries, source: Source)
 // A row that's typed again may have a typo the second time. So one that no other copy has is joined
 // to a row of its own copy that has the same key and much the same contents.
 fn join_near_doubles(edit grouping: Grouping, entries: Entries, evidence: Evidence, rows: [Int]) {
-  var aligned = Map<List<Code>, List<Int>>(), unmatched = List<(Int, List<Code>)>()
+  var aligned = Map<List<Code>, List<Int>>(), unmatched = Map<List<Code>, List<Int>>()
   for row in rows {
     key = entries.key(row) else continue
-    if is_aligned(entries, grouping, row) {
-      aligned.get_or_insert(key, []).push(row)
-    } else {
-      unmatched.push((row, key))
-    }
+    edit by_key = if is_aligned(entries, grouping, row) { aligned } else { unmatched }
+    by_key.get_or_insert(key, []).push(row)
   }
 
-  for (row, key) in unmatched {
-    // If the key is on several records, it doesn't identify one, and can't show a double.
-    if aligned.get(key) is some([original]) and evidence.apart_from_keys(row, original) >= 0 {
-      grouping.join(row, original)
+  for key, lone in unmatched {
+    if aligned.get(key) is some(originals) {
+      // If the key is on several records, it doesn't identify one, and can't show a double.
+      [original] = originals else continue
+      for row in lone { join_if_alike(edit grouping, evidence, row, original) }
+    } else if lone is [original, row] and count_differences(entries, row, original) == 1 {
+      // No other copy shows whether the key identifies a record, so these have to be all but equal.
+      join_if_alike(edit grouping, evidence, row, original)
     }
   }
+}
+
+fn join_if_alike(edit grouping: Grouping, evidence: Evidence, row: Int, original: Int) {
+  if evidence.apart_from_keys(row, original) >= 0 { grouping.join(row, original) }
+}
+
+fn count_differences(entries: Entries, row: Int, other: Int) -> Int {
+  var count = 0
+  for field, value in entries.values(row) {
+    if value != entries.values(other)[field] { count += 1 }
+  }
+
+  count
 }
 
 fn share_a_copy(entries: Entries, rows: [Size], others: [Size]) -> Bool {

@@ -42,3 +42,8 @@ test "copies may be empty" {
   expect groups(census, ["", ""]) == ""
   expect groups(census, ["", "1,Ames,34"]) == "b0"
 }
+
+test "records that share a key stay apart when the other copy skipped them" {
+  households = "1,Ames,Ada,34,Leeds 1,Ames,Tom,36,Leeds 2,Bell,Bo,51,York 3,Cole,Di,27,Bath"
+  expect groups("house*,surname,name,age,town", [households, ""]) == "a0 a1 a2 a3"
+}
