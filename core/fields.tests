@@ -18,6 +18,10 @@ test agree {
   [:punctuation], "A-12", "A12"                => true
   [:punctuation], "1.5", "15"                  => false
   [:punctuation], "-5", "5"                    => false
+  [:punctuation], "-$5", "$5"                  => false
+  [:punctuation], "1e-5", "1e5"                => false
+  [:punctuation], "Total: $5", "Total $5"      => true
+  [:punctuation], "No. 5", "No 5"              => true
   [:punctuation], "1/11/20", "11/1/20"         => false
   [:punctuation], "$5", "£5"                   => false
   [:punctuation, :spacing], "Smith - Jones", "Smith Jones" => true
