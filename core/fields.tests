@@ -42,6 +42,14 @@ test "no rule makes two different numbers agree" (ignores: List<Difference>, a: 
   expect agree(ignores, "{a}.5", "{b}5") == false
 }
 
+test "no rule drops a sign, however the number is written" (ignores: List<Difference>, less: u8) {
+  n = Int(less) + 1  // Zero has no sign.
+  (before, after) =
+    each(("", ""), ("", "$"), ("", " "), ("", " £ "), ("€", ""), ("US$", ""), ("2e", ""))
+  (sign, number) = (each("-", "–"), each("{n}", "{n}.5", ".{n}", "½"))
+  expect not agree(ignores, "{before}{sign}{after}{number}", "{before}{after}{number}")
+}
+
 test "synonyms are read by the field's other rules" {
   field = Field { name: "f", ignores: [:letter_case], synonyms: [["Y", "yes"], ["n/a", ""]] }
   expect field.comparable("YES") == field.comparable("y")
