@@ -25,7 +25,8 @@
 - Of the spellings that agree, the record gets the one that most typists used, then one in mixed
   case, then the shortest, and then the first in the alphabet.
 - Whether an accented letter is one character or two never matters.
-- Ignoring punctuation keeps it within or before a number, so 1.5 isn't 15 and -5 isn't 5.
+- Ignoring punctuation keeps it within or before a number, so 1.5 isn't 15 and -$5 isn't $5. It's
+  dropped after a word or at the end, so A-12 is A12, and 5- is 5.
 - Ignoring a number's format doesn't read thousands separators or decimal commas.
 - A short row ends in blanks. Cells past the last field are shown as part of it, joined by " | ",
   and that row has no vote on the last field.

@@ -78,26 +78,40 @@ fn without_accents(text: Str) -> Text {
   unicode.nfc(kept)
 }
 
-// Punctuation that leads up to a digit is kept unless it follows a letter. Otherwise "1.5" would
+// Punctuation that leads up to a number is kept unless it follows a word. Otherwise "1.5" would
 // agree with "15", "-5" with "5", and "1/11" with "11/1".
 fn without_punctuation(text: Str) -> Text {
-  var kept = "", pending = "", follows_letter = false
+  var kept = "", pending = "", is_at_start = true, follows_word = false, follows_number = false
   for char in text.chars {
-    if is_punctuation(char) {
-      pending.push_char(char)
+    if is_in_category(char, "P") {
+      if not follows_word { pending.push_char(char) }
       continue
     }
 
-    if unicode.is_digit(char) and not follows_letter { kept.add(pending) }
-    pending.clear()
+    is_number = is_in_category(char, "N")
+    if is_number { kept.add(pending) }
+
+    // A sign may stand apart from its number, as in "-$5" and "- 5".
+    may_follow_sign = is_in_category(char, "Sc") or (is_at_start and char.is_space())
+    if not may_follow_sign {
+      pending.clear()
+      is_at_start = false
+    }
+
+    is_exponent = follows_number and char is 'e' | 'E'
     kept.push_char(char)
-    follows_letter = unicode.is_letter(char)
+    follows_word = unicode.is_letter(char) and not is_exponent
+    follows_number = is_number
   }
 
   kept
 }
 
-fn is_punctuation(char: Char) -> Bool { unicode.category(char).label.starts_with("P") }
+// Takes a Unicode general category or its first letter: P is punctuation, N is a number, and Sc is
+// a currency symbol.
+fn is_in_category(char: Char, label: Str) -> Bool {
+  unicode.category(char).label.starts_with(label)
+}
 
 // Returns a decimal number's shortest spelling. It works on the digits, so none is rounded away.
 fn plain_number(text: Str) -> Text? {
