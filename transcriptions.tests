@@ -339,3 +339,13 @@ test "a row that was typed again is one question, even if no other copy has it" 
   [question] = census(["1,Ames,43,Leeds 1,Ames,34,Leeds", ""]).questions() else panic("just one")
   expect question.reason == :too_few_copies and question.choices.size == 2
 }
+
+test "thousands of equal rows are quick to compare, however the copies spell them" {
+  fields = List.filled_by(20, at => {
+    Field { name: "f{at}", is_key: at == 0, ignores: [:letter_case] }
+  })
+
+  rows = "{["n/a"; 20].join(",")} ".repeat(4000)
+  given = copies([rows, rows.upper_ascii()])
+  expect compare(fields, given).agreed_records().size == 1
+}

@@ -50,3 +50,9 @@ test "the usual spelling is kept" {
   expect outcome_in(name, ["ames", "Ames"]) == "Ames"
     and outcome_in(name, ["Ames", "ames"]) == "Ames"
 }
+
+test "a spelling is the same one whether its accents are one character or two" {
+  name = [Field { name: "name", ignores: [:accents] }]
+  (first, second) = (each("Jos\u{e9}", "Jose\u{301}"), each("Jos\u{e9}", "Jose\u{301}"))
+  expect unicode.nfc(outcome_in(name, [first, second, "Jose"])) == "Jos\u{e9}"
+}
