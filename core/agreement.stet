@@ -63,11 +63,13 @@ pub fn usual_spelling(entries: Entries, rows: [Size], field: Int) -> Text {
   first = entries.rows[rows[0]].cells[field]
   if rows.all(row => entries.rows[row].cells[field] == first) { return first }
 
+  users = rows.group_by(row => unicode.nfc(entries.rows[row].cells[field]))
+  typists = Map.of_pairs(users.map((spelling, own) => (spelling, entries.count_typists(own))))
   usual = rows.min_by(row => {
-    spelling = entries.rows[row].cells[field]
-    users = rows.filter(other => entries.rows[other].cells[field] == spelling)
+    typed = entries.rows[row].cells[field]
+    spelling = unicode.nfc(typed)
     is_one_case = spelling == unicode.upper(spelling) or spelling == unicode.lower(spelling)
-    (-entries.count_typists(users), is_one_case, spelling.size, spelling)
+    (-typists[spelling], is_one_case, spelling.size, spelling, typed.size, typed)
   }) else panic("there's a first row")
 
   entries.rows[usual].cells[field]
