@@ -47,3 +47,9 @@ test "records that share a key stay apart when the other copy skipped them" {
   households = "1,Ames,Ada,34,Leeds 1,Ames,Tom,36,Leeds 2,Bell,Bo,51,York 3,Cole,Di,27,Bath"
   expect groups("house*,surname,name,age,town", [households, ""]) == "a0 a1 a2 a3"
 }
+
+test "two copies that swap some records don't disturb the order of the rest" {
+  late = "3,Cole,27 4,Dunn,68 5,Egan,40 6,Ford,19"
+  early = ["1,Ames,34 2,Bell,51 3,Cole,27", "2,Bell,51 1,Ames,34 3,Cole,27"]
+  expect groups(census, [late, early[0], early[1]]) == "b0+c1 b1+c0 a0+b2+c2 a1 a2 a3"
+}
