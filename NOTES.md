@@ -37,7 +37,7 @@
 - A record that too few typists have is always asked about, however many copies lack it.
 - A run needs three fields that differ, or two and the blank that the slip left. Runs that overlap or
   touch are one question. A run is settled only if the required typists agree on the whole of it.
-- Records come in an order that suits every copy, or where they conflict, in the longest copy's.
+- Records come in an order that suits every copy. Among copies that conflict, the longest prevails.
 - A record can't be separated or discarded once a value of it has been ruled, until it's reopened.
   Nor can it be discarded by a question that was asked before other rows were joined to it.
 - Rows that a ruling joined can't be separated until their record is reopened, and rows that a ruling

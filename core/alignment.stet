@@ -161,20 +161,32 @@ pub fn in_paper_order(entries: Entries, grouping: Grouping) -> List<Size> {
 
   var order = List<Size>(), is_listed = List.filled(grouping.members.size, false)
   var next_rows = entries.sources.map(source => Int(source.start))
+  sources_of =
+    grouping.members.map(rows => Set.of(rows.map(row => entries.rows[row].source)).keys())
   loop {
     invariant every group: Size { order.count_of(group) == Int(is_listed.get(group) == true) }
     invariant every group, is_in in is_listed { not is_in or grouping.has_rows(group) }
 
     heads = first_unlisted(entries, grouping, is_listed, edit next_rows)
     waiting = heads.filter_map(head => head)
-    ready = waiting.first_where(group => {
-      grouping.members[group].all(row => heads[entries.rows[row].source] == group)
-    })
+    if waiting.is_empty() { return order }
 
-    group = ready else waiting.first() else return order
+    ready = waiting.find_where(group => sources_of[group].all(source => heads[source] == group))
+    group = waiting[ready else first_in_conflict(waiting, heads, sources_of)]
     order.push(group)
     is_listed[group] = true
   }
+}
+
+// Each waiting group has to wait for the heads of the copies that have it. Returns the position of
+// the first among some that wait only for each other, since any other can still keep its place.
+fn first_in_conflict(waiting: [Size], heads: [Size?], sources_of: [List<Size>]) -> Int {
+  waits = waiting.flat_map(group => {
+    sources_of[group].map(source => (group, heads[source] else panic("it has that group left")))
+  })
+
+  conflict = graph.strongly_connected_components(waiting, waits)[0]
+  waiting.find_where(group => conflict.has(group)) else panic("they're all waiting")
 }
 
 // Returns each copy's first group that isn't listed yet, and moves `next_rows` on to its row there.
