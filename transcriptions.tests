@@ -312,6 +312,16 @@ test "a record that one copy has isn't outvoted by another whose key it was give
   expect comparison.agreed() == both and comparison.unmatched_rows() == [row("c", 1)]
 }
 
+test "nor are two such records outvoted together" {
+  comparison = census(["1,Ames,34,Leeds", "1,Cole,27,Bath", "1,Bell,51,York", "1,Bell,51,York"])
+  expect comparison.agreed_records().map(record => record.rows) == [[row("c", 0), row("d", 0)]]
+}
+
+test "two records with one key are asked about if each has the required typists" {
+  (ames, bell) = ("1,Ames,34,Leeds", "1,Bell,51,York")
+  expect census([ames, ames, bell, bell]).agreed() == ""
+}
+
 test "a mistyped key isn't seconded by the record that really has it" {
   comparison = census(["2,Ames,34,Leeds", "1,Ames,34,Leeds", "2,Bell,51,York"])
   expect comparison.agreed() == "" and comparison.unmatched_rows() == [row("c", 0)]
