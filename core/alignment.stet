@@ -52,13 +52,14 @@ fn surest_first(entries: Entries, evidence: Evidence, found: [Pair]) -> List<Pai
 
 fn are_alike(entries: Entries, evidence: Evidence, pair: Pair) -> Bool {
   match (entries.key(pair.left), entries.key(pair.right)) {
-    (some(key), some(other)) => key == other and shares_more_than_keys(evidence, pair)
+    (some(key), some(other)) =>
+      key == other and share_more_than_keys(evidence, pair.left, pair.right)
     else => pair.evidence > 0
   }
 }
 
-fn shares_more_than_keys(evidence: Evidence, pair: Pair) -> Bool {
-  evidence.apart_from_keys(pair.left, pair.right) >= least_likeness
+fn share_more_than_keys(evidence: Evidence, row: Int, other: Int) -> Bool {
+  evidence.apart_from_keys(row, other) >= least_likeness
 }
 
 // For each row, counts the rows of its own copy that these pairs lead to, including itself.
@@ -83,9 +84,11 @@ fn count_typings(entries: Entries, found: [Pair]) -> List<Int> {
 fn may_join(entries: Entries, evidence: Evidence, grouping: Grouping, pair: Pair) -> Bool {
   (rows, others) = (grouping.with_row(pair.left), grouping.with_row(pair.right))
   if share_a_copy(entries, rows, others) { return false }
+  if share_more_than_keys(evidence, pair.left, pair.right) { return true }
 
   entries.has_enough_typists(rows) == entries.has_enough_typists(others)
-    or shares_more_than_keys(evidence, pair)
+    and rows.all(row => share_more_than_keys(evidence, row, pair.left))
+    and others.all(row => share_more_than_keys(evidence, row, pair.right))
 }
 
 // Joins each row to an earlier one with the same key and values, and returns the other rows.
