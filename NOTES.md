@@ -8,6 +8,22 @@
 - **What if two values both have the required number?** We ask, even at three against two.
 - **May a later ruling undo one that joined or separated rows?** We say only after `reopen`, as with
   a value, since a referee who works from an old list could do so unawares.
+- **May a row that was taken for a double be outvoted?** We say yes. So if twins share a key and two
+  of three copies skip one, that one is lost with no question. Asking would cost a question for each
+  double that has a typo.
+- **What if two typists both type a row twice?** Equal rows with a key are one record, even if the
+  paper has two. If both typists correct a row by typing it again, that's two records with one key.
+  We could ask whenever a key repeats, but then a household couldn't share one.
+- **Should a keyless page that was typed twice be recognized?** We only point out an equal row right
+  beside. Each repeated row is asked as "Is it on paper?", and a referee who says yes keeps it twice.
+- **Should a saved `:same_as` be refused once the row that it names has moved?** It's accepted, and
+  joins whichever row is there now. To refuse it, a ruling would have to hold that row's contents.
+- **How faint may a run be?** Among yes and no answers, a run may change just two fields and leave no
+  blank, or be cut in two by a typo. That's two questions and two mistakes. Looser rules would take
+  separate typos for runs.
+- **Are Ł and Ø accented letters?** We say no, so ignoring accents still asks about Søren and Soren.
+- **Is a minus sign after a number, or a percent sign, just punctuation?** We say yes. A field where
+  they matter shouldn't ignore punctuation.
 
 ## Rules that must always hold
 1. No value is settled unless the required number of different typists typed it, or the referee

@@ -40,7 +40,7 @@ demo/main.stet is a longer example, with CSV files and each kind of question. Bu
 | `is_key` | The key fields together identify a record, so equal rows with the same key are one record. Without a key, rows are aligned by their order and contents. |
 | `ignores` | Any of `:letter_case`, `:spacing`, `:accents`, `:punctuation` and `:number_format`. By default, every difference matters. |
 | `synonyms` | Lists of spellings that mean the same, such as `[["y", "yes"], ["n", "no"]]`. |
-| `normalize` | A function of your own from text to text, as for dates. It's applied first. |
+| `normalize` | A function of your own from text to text, as for dates. It's applied first. It has to accept any text, since it's also given a blank and, to find runs, the next field's answers. |
 
 A `Transcription` has a `name` and `rows`, with no heading row. If one person typed several copies, give those the same `typist`, and they count as one.
 
@@ -69,7 +69,7 @@ A question's reason is `:disagreement` for one field, `:different_keys` for a ke
 | `:same_as(row)` | It's the same record as that row. |
 | `:separate(rows)` | Those rows are a different record. Its other questions are then withdrawn, and fail with `:withdrawn_question`. |
 
-A ruling that contradicts an earlier one is refused, until you call `reopen(row)` on its record. That includes separating rows that were joined, and joining rows that were separated. To resume later, save the ids, rulings and reopenings, compare again, and apply them in the same order. An id stays the same as long as the form, its own rows and their positions do.
+A ruling that contradicts an earlier one is refused, until you call `reopen(row)` on its record. That includes separating rows that were joined, and joining rows that were separated. To resume later, save the ids, rulings and reopenings, compare again, and apply them in the same order. An id stays the same as long as the form, its own rows and their positions do. The row that a `:same_as` names isn't part of the id, so check those rulings if a copy has been edited since.
 
 ## How sure it is
 **Proved,** for calls that return, and after any series of rulings and reopenings:
@@ -77,16 +77,16 @@ A ruling that contradicts an earlier one is refused, until you call `reopen(row)
 | Rule | What's proved | Where the proof stops |
 |-|-|-|
 | Values | Each value in `agreed_records()` and `final_records()` is the referee's, if one was ruled. Otherwise one of that record's rows has that very text, and at least `required` different typists have one there that agrees with it. The rows, typists, field rules and `required` are the ones that you gave `compare`. | It takes the field rules' word for which spellings agree, and `unicode.name_key`'s for which names are one typist. It doesn't cover the partial `record` in a question. |
-| Votes | A vote settles a value exactly when the required number of typists typed it without contradicting themselves, and no other value has that many. It never wins a tie. | That each vote's winner reaches its record, so that nothing is asked needlessly, is only tested. |
-| Rows | Each row that you entered either has rows in `aligned_with` or is in `unmatched_rows()` once, and never both. It's in exactly one of `final_records()`, or in none if it was discarded. These calls list no other rows. | Whether the right rows were aligned is only tested. |
+| Votes | A vote settles a value exactly when the required number of typists typed it without contradicting themselves, and no other value has that many. It never wins a tie. | That every row gets its vote, and that the winner reaches its record, are only tested. So for a whole record, it's only tested that a tie is asked and that nothing is asked needlessly. |
+| Rows | Each row that you entered either has rows in `aligned_with` or is in `unmatched_rows()` once, and never both. It's in exactly one of `final_records()`, or in none if it was discarded. These calls list no other rows. | This is about rows, and not the paper's records. That the right rows were aligned, so that no record is hidden in another or comes out twice, is only tested. |
 | Open questions | `final_records()` fails exactly when `questions()` isn't empty. `agreed_records()` leaves out only the records that are discarded or have a question. | What the questions ask is only tested. |
 | Order | Any order of the copies gives the very same comparison, and so the same reports and rulings. Copies that are refused in one order are accepted in none. | That renaming the copies decides nothing is only tested. |
-| Rulings | A ruling's values go to its question's record, and `:discard` drops just its question's rows. Rows are joined or separated as ruled. No later ruling undoes any of that, and `reopen` takes back only what was ruled about its own record. A ruling that's refused changes nothing. | It goes by the rows, fields and choices that are stored under the question's id. That those are the ones that the question showed, and which rulings are accepted, are only tested. |
+| Rulings | A ruling's values go to its question's record, and `:discard` drops just its question's rows. `:same_as` puts the question's rows with the row that it names, and `:separate` parts the rows that it names from the question's others. No later ruling undoes any of that, and `reopen` takes back only what was ruled about its own record. A ruling that's refused changes nothing. | It goes by the rows, fields and choices that are stored under the question's id. That those are the ones that the question showed, which rulings are accepted, and where joining or separating leaves any other rows, are only tested. |
 
 The proofs cover fields with no `normalize` of your own, and a field with one is only tested. The claims are on the functions in transcriptions.stet and in proved.stet, and proofs/terms.stet defines their words.
 
-**Only tested,** besides those: that valid copies are accepted, the field rules, finding runs, the order of the records, and the mistakes and tallies. The tests try arbitrary small copies, random rulings and reopenings against a plain model, and simulated typists whose paper is known, with up to 100,000 records.
+**Only tested,** besides those: that valid copies are accepted, the field rules, finding runs, the order of the records, and the mistakes and tallies. The tests try arbitrary small copies, random rulings and reopenings against a plain model, and simulated typists whose paper is known, with up to 100,000 records. On shorter papers, they also share the work, and skip and repeat pages.
 
 **Checked at run time:** many indexes and sums. It isn't proved that no call panics.
 
-Aligning weighs evidence, and can be wrong. When in doubt it leaves rows unmatched, which costs a question. A mistake that the required number of typists all make can't be seen. Two copies of 100,000 records with 20 fields take about two seconds, and the time grows with the number of pairs of copies.
+Aligning weighs evidence, and can be wrong. When in doubt it leaves rows unmatched, which costs a question. But with three or more copies, a record that only one of them has can be taken for another that's much like it, and outvoted. To rule that out, require as many typists as there are. A mistake that the required number of typists all make can't be seen. Two copies of 100,000 records with 20 fields take about two seconds, and the time grows with the number of pairs of copies.
