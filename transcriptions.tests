@@ -359,3 +359,67 @@ test "thousands of equal rows are quick to compare, however the copies spell the
   given = copies([rows, rows.upper_ascii()])
   expect compare(fields, given).agreed_records().size == 1
 }
+
+// The copies are ann's, bo's and cy's.
+fn compared(heading: Str, texts: [Str]) -> Comparison {
+  given = List.filled_by(texts.size, at => samples.typed(["ann", "bo", "cy"][at], texts[at]))
+  compare(form(heading), given)
+}
+
+const household = "house*,surname,given,age,sex"
+const tom_and_ada = "11,Hall,Tom,40,m 12,Ames,Ada,7,f"
+
+// All three typists have Tom and Ada, and ann has this row too.
+fn with_extra_row(extra: Str) -> Comparison {
+  compared(household, ["{tom_and_ada} {extra}", tom_and_ada, tom_and_ada])
+}
+
+test "a twin whom the other copies skip is asked about, however many they are" {
+  twins = "{tom_and_ada} 12,Ames,Ida,7,f"
+  asked = "Are these one record, and if so, what is given?"
+  expect compared(household, [twins, tom_and_ada, tom_and_ada]).asked()
+    == [asked + ` "Ada" (ann row 2, bo row 2, cy row 2) or "Ida" (ann row 3)`]
+  expect compared(household, [twins, tom_and_ada]).asked()
+    == [asked + ` "Ada" (ann row 2, bo row 2) or "Ida" (ann row 3)`]
+}
+
+test "a twin's question has the reason and the id that saved rulings know it by" {
+  question = compared(household, ["{tom_and_ada} 12,Ames,Ida,7,f", tom_and_ada]).questions()[0]
+  expect question.reason == :disagreement
+  expect question.id == "q94969aaba159ae0f"
+}
+
+test "a twin who is separated and kept is charged to those who skipped her" {
+  var comparison = with_extra_row("12,Ames,Ida,7,f")
+  comparison.apply(comparison.id(0), :separate([row("ann", 2)]))
+  comparison.apply(comparison.id(0), :choose(0))
+  expect comparison.final_records().size == 3
+  expect comparison.charged() == "bo:skipped_row() cy:skipped_row()"
+}
+
+test "a double with a typo is charged as both, once the referee has chosen" {
+  var comparison = with_extra_row("12,Ames,Ida,7,f")
+  comparison.apply(comparison.id(0), :choose(0))
+  expect comparison.final_records().size == 2 and comparison.agreed() == tom_and_ada
+  expect comparison.charged() == "ann:doubled_row() ann:typo(given)"
+}
+
+test "an exact double isn't asked, and a copy's only row can be outvoted" {
+  doubled = with_extra_row("12,Ames,Ada,7,f")
+  expect doubled.questions().is_empty() and doubled.charged() == "ann:doubled_row()"
+
+  mistyped = compared(household, [tom_and_ada.replace("Ada", "Ida"), tom_and_ada, tom_and_ada])
+  expect mistyped.questions().is_empty() and mistyped.agreed() == tom_and_ada
+  expect mistyped.charged() == "ann:typo(given)"
+}
+
+test "a run between one copy's rows is one question, though two other typists agree" {
+  [question] = with_extra_row("12,Ames,,Ada,7").questions() else panic("one question")
+  expect question.reason == :shifted_run and question.fields == ["given", "age", "sex"]
+}
+
+test "a row that the referee joins to another of its copy isn't outvoted" {
+  var comparison = with_extra_row("31,Cole,Eve,7,f")
+  comparison.apply(comparison.id(0), :same_as(row("bo", 1)))
+  expect comparison.questions().flat_map(each => each.fields) == ["house", "surname", "given"]
+}
