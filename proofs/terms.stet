@@ -21,7 +21,7 @@ pub spec fn Comparison.has_no_rulings(self) -> Bool {
 }
 
 // The record's rows are all those of one record, and each of its values is the one that was ruled,
-// or if none was, has the required typists among those rows.
+// or if none was, has the required typists among those rows, and no copy that contradicts itself.
 pub spec fn Comparison.is_settled(self, record: Record) -> Bool {
   record.values.size == @fields().size
     and record.rows.first() is some(id)
@@ -30,8 +30,25 @@ pub spec fn Comparison.is_settled(self, record: Record) -> Bool {
       match @ruled(id, field) {
         some(ruled) => text == ruled
         none => agreement.has_required_typists(@entered, record.rows, field, text)
+          and @each_copy_has_one_value(record.rows, field)
       }
     }
+}
+
+// Any two of these rows that are in one copy agree in the field, by the caller's own rules.
+pub spec fn Comparison.each_copy_has_one_value(self, ids: [RowId], field: Int) -> Bool {
+  opaque
+  every id in ids {
+    every other in ids {
+      id.copy_name != other.copy_name or @comparable(id, field) == @comparable(other, field)
+    }
+  }
+}
+
+// Returns the text by which a row's cell is compared. Cells past the last field are part of it.
+spec fn Comparison.comparable(self, id: RowId, field: Int) -> Text? {
+  row = try @entered.rows.get(try @entered.number(id))
+  (try @fields().get(field)).comparable(try row.cells.get(field))
 }
 
 // Whether both rows were entered, and are now taken to be typings of one record.

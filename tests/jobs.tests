@@ -43,6 +43,19 @@ pub fn Job.ids(self) -> List<RowId> {
   })
 }
 
+pub fn Job.cells(self, id: RowId) -> List<Text> {
+  @copies()[names.find(id.copy_name) else panic("no such copy")].rows[id.index]
+}
+
+// Returns a row as the form compares it: in lower case, with any surplus as part of the last field.
+pub fn Job.values(self, id: RowId) -> List<Text> {
+  var values = @cells(id).map(cell => cell.lower_ascii())
+  values.grow_to(5, "")
+  surplus = values.remove(4)
+  if surplus != "" { values[3].add(" | {surplus}") }
+  values
+}
+
 // Returns the rows of this row's record. Any record that isn't discarded is agreed or asked about.
 pub fn record_with(comparison: Comparison, id: RowId) -> List<RowId> {
   agreed = comparison.agreed_records().map(record => record.rows)

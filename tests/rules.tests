@@ -2,7 +2,7 @@
 
 import random
 import transcriptions { Comparison, Difference, Field, RowId, Ruling, Transcription, compare }
-import ./jobs { Job, Rows, columns, names, record_with, typist_of }
+import ./jobs { Cell, Job, Rows, columns, names, record_with, typist_of }
 
 // Counts the typists who have this value, in any case, in one of the rows.
 fn Job.support(self, rows: [RowId], field: Int, value: Str) -> Int {
@@ -70,9 +70,8 @@ fn Job.rule(self, edit comparison: Comparison, actions: Actions) -> Accepted {
   accepted
 }
 
-test "a value is the referee's, or else has the required typists" (job: Job, actions: Actions) {
-  var comparison = job.compare(job.copies())
-  accepted = job.rule(edit comparison, actions)
+// Returns the rows and the values of each record that's agreed or in a question.
+fn records_so_far(comparison: Comparison) -> List<(List<RowId>, List<Text?>)> {
   var records = comparison.agreed_records()
     .map(record => { (record.rows, record.values.map(value => some(value))) })
 
@@ -80,12 +79,55 @@ test "a value is the referee's, or else has the required typists" (job: Job, act
     records.push((question.choices.flat_map(choice => choice.rows), question.record))
   }
 
-  for (rows, values) in records {
+  records
+}
+
+test "a value is the referee's, or else has the required typists" (job: Job, actions: Actions) {
+  var comparison = job.compare(job.copies())
+  accepted = job.rule(edit comparison, actions)
+  for (rows, values) in records_so_far(comparison) {
     for field, value in values {
       ruled = accepted.values.filter(((row, at, _)) => rows.has(row) and at == field)
       expect ruled.all(((_, _, text)) => value == text)
       if ruled.is_empty() and value is some(text) {
         expect job.support(rows, field, text) >= job.required()
+      }
+    }
+  }
+}
+
+// Whether two of the rows are in one copy, and differ in the field by more than their case.
+fn Job.differs_within_a_copy(self, rows: [RowId], field: Int) -> Bool {
+  rows.any(row => rows.any(other => {
+    row.copy_name == other.copy_name and @values(row)[field] != @values(other)[field]
+  }))
+}
+
+// Has every copy type the same four rows, and one of them add a row that differs in a cell.
+fn Job.with_twin(self, seed: Int) -> Job {
+  var rng = random.new(seed)
+  paper: Rows = List.filled_by(4, _ => List.filled_by(4, _ => any_cell(edit rng)))
+  var job = Job { ..self, rows: [paper, paper, paper, paper] }, twin = paper[rng.below(4)]
+  twin[rng.below(4)] = any_cell(edit rng)
+  job.rows[rng.below(@count)].insert(rng.below(5), twin)
+  job
+}
+
+fn any_cell(edit rng: random.Rng) -> Cell { Cell.all[rng.below(Cell.all.size)] }
+
+test "where a copy's rows in a record differ, only the referee settles the field" (
+  arbitrary: Job,
+  actions: Actions,
+  seed: u16,
+) {
+  for job in [arbitrary, arbitrary.with_twin(seed)] {
+    var comparison = job.compare(job.copies())
+    accepted = job.rule(edit comparison, actions)
+    for (rows, values) in records_so_far(comparison) {
+      for field, value in values {
+        if not job.differs_within_a_copy(rows, field) { continue }
+        is_ruled = accepted.values.any(((row, at, _)) => rows.has(row) and at == field)
+        expect (value is not none) == is_ruled
       }
     }
   }
