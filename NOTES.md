@@ -8,9 +8,6 @@
 - **What if two values both have the required number?** We ask, even at three against two.
 - **May a later ruling undo one that joined or separated rows?** We say only after `reopen`, as with
   a value, since a referee who works from an old list could do so unawares.
-- **May a row that was taken for a double be outvoted?** We say yes. So if twins share a key and two
-  of three copies skip one, that one is lost with no question. Asking would cost a question for each
-  double that has a typo.
 - **What if two typists both type a row twice?** Equal rows with a key are one record, even if the
   paper has two. If both typists correct a row by typing it again, that's two records with one key.
   We could ask whenever a key repeats, but then a household couldn't share one.
@@ -34,10 +31,11 @@
    difference that I said doesn't matter is never asked.
 5. A ruling is applied to the question that it was given for, and isn't silently overturned.
 6. A copy is charged only with mistakes that it made, and with each of them once.
+7. Where a copy's rows in one record differ, only the referee settles that field.
 
 ## Other rules
 - At least two typists are always required. Typists' names are compared without regard to case.
-- A typist who typed two values for one field of a record backs neither.
+- A typist whose two copies differ in a field of a record backs neither value, but can be outvoted.
 - Of the spellings that agree, the record gets the one that most typists used, then one in mixed
   case, then the shortest, and then the first in the alphabet.
 - Whether an accented letter is one character or two never matters.
@@ -52,7 +50,8 @@
 - A row that has nothing but its key in common with a record isn't outvoted. It's left unmatched.
 - A record that too few typists have is always asked about, however many copies lack it.
 - A run needs three fields that differ, or two and the blank that the slip left. Runs that overlap or
-  touch are one question. A run is settled only if the required typists agree on the whole of it.
+  touch are one question. A run is settled only if the required typists agree on the whole of it,
+  and no copy's own rows differ inside it.
 - Records come in an order that suits every copy. Among copies that conflict, the longest prevails.
 - A record can't be separated or discarded once a value of it has been ruled, until it's reopened.
   Nor can it be discarded by a question that was asked before other rows were joined to it.

@@ -46,6 +46,8 @@ A `Transcription` has a `name` and `rows`, with no heading row. If one person ty
 
 `compare(fields, copies, required: 2)` settles a value when `required` different typists typed it and no other value has that many. So two copies outvote a third. It fails with a `SetupError` if, for example, there are too few typists.
 
+But where one copy has several rows in a record, and they differ in a field, that field is asked however many typists agree: "Are these one record, and if so, what is given?" They may be a double with a typo, or twins who share a key. Twins who are equal in every field, with a key, are still taken for a double, and come out as one record with no question.
+
 ## What a comparison tells you
 | Call | What it returns |
 |-|-|
@@ -76,7 +78,7 @@ A ruling that contradicts an earlier one is refused, until you call `reopen(row)
 
 | Rule | What's proved | Where the proof stops |
 |-|-|-|
-| Values | Each value in `agreed_records()` and `final_records()` is the referee's, if one was ruled. Otherwise one of that record's rows has that very text, and at least `required` different typists have one there that agrees with it. The rows, typists, field rules and `required` are the ones that you gave `compare`. | It takes the field rules' word for which spellings agree, and `unicode.name_key`'s for which names are one typist. It doesn't cover the partial `record` in a question. |
+| Values | Each value in `agreed_records()` and `final_records()` is the referee's, if one was ruled. Otherwise one of that record's rows has that very text, at least `required` different typists have one there that agrees with it, and no copy has two rows there that differ in that field. The rows, typists, field rules and `required` are the ones that you gave `compare`. | It takes the field rules' word for which spellings agree, and `unicode.name_key`'s for which names are one typist. It doesn't cover the partial `record` in a question. |
 | Votes | A vote settles a value exactly when the required number of typists typed it without contradicting themselves, and no other value has that many. It never wins a tie. | That every row gets its vote, and that the winner reaches its record, are only tested. So for a whole record, it's only tested that a tie is asked and that nothing is asked needlessly. |
 | Rows | Each row that you entered either has rows in `aligned_with` or is in `unmatched_rows()` once, and never both. It's in exactly one of `final_records()`, or in none if it was discarded. These calls list no other rows. | This is about rows, and not the paper's records. That the right rows were aligned, so that no record is hidden in another or comes out twice, is only tested. |
 | Open questions | `final_records()` fails exactly when `questions()` isn't empty. `agreed_records()` leaves out only the records that are discarded or have a question. | What the questions ask is only tested. |

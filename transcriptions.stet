@@ -128,9 +128,11 @@ fn Comparison.finished_record(self, group: Size) -> Record? {
   prove every field, text in values {
     if agreement.is_attested(@entered, @groups.members[group], field, text) {
       agreement.has_required_typists(@entered, rows, field, text)
+        and @each_copy_has_one_value(rows, field)
     }
   } by {
     agreement.attested_by_the_callers_typists(@entered, @groups.members[group], rows, field, text)
+    one_code_is_one_value(self, @groups.members[group], rows, field)
   }
 
   Record { values, rows }

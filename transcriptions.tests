@@ -331,7 +331,8 @@ test "a row that was typed again doesn't make two records of one" {
   // Typist a corrected the age by typing the row again, and c misread it as a first did.
   comparison = census(["1,Ames,43,Leeds 1,Ames,34,Leeds", "1,Ames,34,Leeds", "1,Ames,43,Leeds"])
   expect comparison.agreed() == ""
-  expect comparison.asked() == [`What is age? "34" (a row 2, b row 1) or "43" (a row 1, c row 1)`]
+  asked = "Are these one record, and if so, what is age?"
+  expect comparison.asked() == [asked + ` "34" (a row 2, b row 1) or "43" (a row 1, c row 1)`]
 }
 
 test "without a key, a page that was typed again isn't agreed twice" {

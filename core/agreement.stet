@@ -9,7 +9,7 @@ import ./runs { Span, merged, runs_between }
 import ./votes { Vote }
 
 pub type Reason =
-  // The copies differ in one field.
+  // The rows differ in one field. If one copy's own rows do, these may be two records.
   | disagreement
   // The copies differ in a key. Either it was mistyped, or these are two records after all.
   | different_keys
@@ -45,6 +45,9 @@ pub fn Agreement.of(entries: Entries, rows: [Size]) -> Agreement {
 fn settled_text(entries: Entries, rows: [Size], field: Int) -> Text? {
   claim if result is some(text) { is_attested(entries, rows, field, text) }
 
+  // The rows may be twins and not a double, and outvoting one of those would lose its record.
+  if differs_within_a_copy(entries, rows, field) { return none }
+
   // A row that's too long ends in something that isn't one value, so it has no vote on that.
   is_last = field == entries.fields.size - 1
   voters = rows.filter(row => not (is_last and entries.rows[row].has_surplus))
@@ -53,6 +56,28 @@ fn settled_text(entries: Entries, rows: [Size], field: Int) -> Text? {
   prove every vote in votes { has_typed(entries, rows, vote.typist, field, vote.value) }
   prove typists_with(entries, rows, field, value) >= entries.quorum.typed_by(votes, value)
   usual_spelling(entries, voters.filter(row => entries.values(row)[field] == value), field)
+}
+
+fn differs_within_a_copy(entries: Entries, rows: [Size], field: Int) -> Bool {
+  claim result == not each_copy_has_one_code(entries, rows, field)
+
+  for source in 0..entries.sources.size {
+    invariant every row in rows {
+      every other in rows {
+        if entries.rows.get(row) is some(a) and a.source < source {
+          not conflict(entries, row, other, field)
+        }
+      }
+    }
+
+    first = rows.first_where(row => entries.rows[row].source == source) else continue
+    value = entries.values(first)[field]
+    if rows.any(row => entries.rows[row].source == source and entries.values(row)[field] != value) {
+      return true
+    }
+  }
+
+  false
 }
 
 // Chooses among spellings that agree: the one that most typists used, then one in mixed case, then
@@ -158,9 +183,25 @@ spec fn copy_named(entries: Entries, name: Str) -> Transcription? {
   entries.copies.first_where(each => each.name == name)
 }
 
-// This says what `has_required_typists` does, in terms of rows' numbers and codes.
+// This says what `has_required_typists` and `each_copy_has_one_value` do, in terms of rows' numbers
+// and codes.
 pub spec fn is_attested(entries: Entries, rows: [Size], field: Int, text: Str) -> Bool {
-  any row in rows { attests(entries, rows, row, field, text) }
+  each_copy_has_one_code(entries, rows, field)
+    and any row in rows { attests(entries, rows, row, field, text) }
+}
+
+pub spec fn each_copy_has_one_code(entries: Entries, rows: [Size], field: Int) -> Bool {
+  opaque
+  every row in rows {
+    every other in rows { not conflict(entries, row, other, field) }
+  }
+}
+
+spec fn conflict(entries: Entries, row: Int, other: Int, field: Int) -> Bool {
+  entries.rows.get(row) is some(a)
+    and entries.rows.get(other) is some(b)
+    and a.source == b.source
+    and a.reading.values.get(field) != b.reading.values.get(field)
 }
 
 spec fn attests(entries: Entries, rows: [Size], row: Int, field: Int, text: Str) -> Bool {

@@ -26,8 +26,8 @@ pub Question is Shown {
   fn text(self) -> Text {
     fields = @fields.join(", ")
     asked = match @reason {
-      :disagreement => "What is {fields}?"
-      :different_keys => "Are these one record, and if so, what is {fields}?"
+      :disagreement if not @divides_a_copy() => "What is {fields}?"
+      :disagreement | :different_keys => "Are these one record, and if so, what is {fields}?"
       :shifted_run => "One copy is a field out of step. What are {fields}?"
       :too_few_copies => match @repeats {
         some(row) => "Too few copies have this record. Is it a double of {row}?"
@@ -42,6 +42,12 @@ pub Question is Shown {
 
     "{asked} {choices.join(" or ")}"
   }
+}
+
+// Whether one copy has rows in two of the choices.
+fn Question.divides_a_copy(self) -> Bool {
+  names = @choices.flat_map(choice => Set.of(choice.rows.map(row => row.copy_name)).keys())
+  Set.of(names).size < names.size
 }
 
 // Makes the question about some fields of the record that these rows are typings of.

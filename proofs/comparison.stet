@@ -23,3 +23,10 @@ proof fn each_group_has_an_id(comparison: Comparison) {
       == comparison.groups.group_of[row]
   }
 }
+
+proof fn one_code_is_one_value(comparison: Comparison, rows: [Size], ids: [RowId], field: Int) {
+  require agreement.each_copy_has_one_code(comparison.entered, rows, field)
+  require every id in ids { comparison.entered.number(id) is some(row) and rows.has(row) }
+
+  claim comparison.each_copy_has_one_value(ids, field)
+}
