@@ -424,3 +424,45 @@ test "a row that the referee joins to another of its copy isn't outvoted" {
   comparison.apply(comparison.id(0), :same_as(row("bo", 1)))
   expect comparison.questions().flat_map(each => each.fields) == ["house", "surname", "given"]
 }
+
+const page = "Ames,34,York Bell,51,Hull Cole,7,Bath"
+
+// There's no key. Both typists have the page and then Dunn, and ann has these rows in between.
+fn with_after_page(extra: Str) -> Comparison {
+  compared("name,age,town", ["{page} {extra} Dunn,60,Ely", "{page} Dunn,60,Ely"])
+}
+
+test "a keyless page that was typed twice is asked about as doubles, and charged as doubles" {
+  var comparison = with_after_page(page)
+  asked = "Too few copies have this record. Is it a double of"
+  expect comparison.asked() == [
+    asked + ` ann row 1? "Ames", "34", "York" (ann row 4)`,
+    asked + ` ann row 2? "Bell", "51", "Hull" (ann row 5)`,
+    asked + ` ann row 3? "Cole", "7", "Bath" (ann row 6)`,
+  ]
+
+  for question in comparison.questions() { comparison.apply(question.id, :discard) }
+  expect comparison.final_records().size == 4
+  expect comparison.charged() == "ann:doubled_row() ann:doubled_row() ann:doubled_row()"
+}
+
+test "a keyless row that equals no other is asked about as itself, and charged as a stray" {
+  var comparison = with_after_page("Eden,9,Rye")
+  expect comparison.asked()
+    == [`Too few copies have this record. Is it on paper? "Eden", "9", "Rye" (ann row 4)`]
+  expect comparison.questions()[0].repeats is none
+  comparison.apply(comparison.id(0), :discard)
+  expect comparison.charged() == "ann:stray_row()"
+}
+
+// For each of these rows, which no other copy has, shows the index of the row that it may repeat.
+fn repeats_in(rows: Str) -> Text {
+  questions = compared("item", [rows, ""]).questions()
+  questions.map(each => if each.repeats is some(id) { "{id.index}" } else { "-" }).join(" ")
+}
+
+test repeats_in {
+  "x y z x"     => "3 - - 0"
+  "x y z x w x" => "3 - - 5 - 3"
+  "x y x z x"   => "2 - 0 - 2"
+}
