@@ -11,8 +11,6 @@
 - **What if two typists both type a row twice?** Equal rows with a key are one record, even if the
   paper has two. If both typists correct a row by typing it again, that's two records with one key.
   We could ask whenever a key repeats, but then a household couldn't share one.
-- **Should a keyless page that was typed twice be recognized?** We only point out an equal row right
-  beside. Each repeated row is asked as "Is it on paper?", and a referee who says yes keeps it twice.
 - **Should a saved `:same_as` be refused once the row that it names has moved?** It's accepted, and
   joins whichever row is there now. To refuse it, a ruling would have to hold that row's contents.
 - **How faint may a run be?** Among yes and no answers, a run may change just two fields and leave no
@@ -60,5 +58,6 @@
 - When a question's rows are separated, a row that was joined to one of them since stays with it.
 - A row stays in `unmatched_rows()` after it's kept or discarded, and leaves when it's joined to
   another copy's.
-- A discarded row beside an equal one is a double, except that the first is a stray if none was kept.
+- A discarded row that equals another anywhere in its copy is a double, except that the first is a
+  stray if none was kept.
 - A copy that covers only some of the records is charged with skipping the rest.

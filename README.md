@@ -60,6 +60,8 @@ But where one copy has several rows in a record, and they differ in a field, tha
 
 A question's reason is `:disagreement` for one field, `:different_keys` for a key field, `:shifted_run` for a run of answers that's a field out of step, or `:too_few_copies` for a whole record. A `RowId` counts from 0, and prints from 1.
 
+If too few copies have a record, and one of its rows equals another record's row anywhere in the same copy, the question asks whether it's a double, and `repeats` names that row: the nearest, and the earlier on a tie. Nothing is discarded unasked, since on a narrow form the equal row may be chance. The named row may itself be in question, or discarded. So two equal rows that the other copies lack each name the other, and if the paper has that record, the referee has to keep one.
+
 ## Rulings
 `apply(question.id, ruling)` takes one of these, or fails with a `RulingError`.
 

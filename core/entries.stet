@@ -55,6 +55,9 @@ pub data Row {
   reading: Reading,
 }
 
+// The nearest rows before and after one, in its own copy, that are equal to it.
+pub data EqualRows { previous: Size? = none, next: Size? = none }
+
 // A copy, whose rows have the numbers from `start` up to `end`.
 pub data Source { name: Text, typist: Size, start: Size, end: Size }
 
@@ -63,6 +66,8 @@ pub type Entries {
   pub readonly quorum: Quorum,
   pub readonly sources: List<Source>,
   pub readonly rows: List<Row>,
+  // There's one for each row.
+  pub readonly equal_rows: List<EqualRows>,
   pub readonly codebook: Codebook,
   // The caller's copies, in the order of `sources`.
   pub readonly copies: ProofOnly<List<Transcription>>,
@@ -182,12 +187,28 @@ fn laid_out(fields: [Field], ordered: [Transcription], required: Int) -> Entries
   Entries {
     fields,
     quorum: Quorum { typists: typists.size, required },
+    equal_rows: find_equal_rows(sources, rows),
     sources,
     rows,
     codebook,
     copies: proof_only(ordered),
     typists: proof_only(typists.keys()),
   }
+}
+
+fn find_equal_rows(sources: [Source], rows: [Row]) -> List<EqualRows> {
+  var found = List.filled(rows.size, EqualRows {})
+  for source in sources {
+    var latest = Map<[Code], Size>()
+    for row in source.start..source.end {
+      previous = replace(edit latest.get_or_insert(rows[row].reading.values, row), row)
+      if previous == row { continue }
+      found[row].previous = previous
+      found[previous].next = row
+    }
+  }
+
+  found
 }
 
 fn Row.read(source: Size, index: Size, typed: [Text], width: Size, edit codebook: Codebook) -> Row {
@@ -304,15 +325,18 @@ pub fn Entries.ids(self, rows: [Size]) -> List<RowId> {
   rows.map(row => @id(row)).sorted_by(id => (id.copy_name[..], id.index))
 }
 
-// Returns a row that's next to one of these in its copy and equal to it, but isn't one of them.
-pub fn Entries.equal_neighbor(self, rows: [Size]) -> Int? {
+// Returns a row that's equal to one of these and in its copy, but isn't one of them. It's the
+// nearest, and the earlier on a tie.
+pub fn Entries.nearest_equal(self, rows: [Size]) -> Size? {
+  own = Set.of(rows)
+  var pairs = List<(Size, Size)>()
   for row in rows {
-    for neighbor in @neighbors(row) {
-      if @values(neighbor) == @values(row) and not rows.has(neighbor) { return neighbor }
+    for equal in [@equal_rows[row].previous, @equal_rows[row].next] {
+      if equal is some(other) and not own.has(other) { pairs.push((row, other)) }
     }
   }
 
-  none
+  (try pairs.min_by(((row, other)) => ((other - row).abs(), @rows[other].index, other))).1
 }
 
 // Returns the rows just before and after this one in its copy.

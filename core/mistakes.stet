@@ -61,14 +61,14 @@ pub fn in_discarded(entries: Entries, rows: [Size], is_kept: fn(Int) -> Bool) ->
   })
 }
 
-// Of several equal rows together, one is the original: one that was kept, or else the first.
+// Of a copy's equal rows, one is the original: one that was kept, or else the first.
 fn is_double(entries: Entries, discarded: Int, is_kept: fn(Int) -> Bool) -> Bool {
-  source = entries.sources[entries.rows[discarded].source]
-  values = entries.values(discarded)
-  if discarded > source.start and entries.values(discarded - 1) == values { return true }
-  for row in discarded + 1..source.end {
-    if entries.values(row) != values { break }
-    if is_kept(row) { return true }
+  if entries.equal_rows[discarded].previous is not none { return true }
+
+  var row = discarded
+  while entries.equal_rows[row].next is some(next) {
+    if is_kept(next) { return true }
+    row = next
   }
 
   false

@@ -262,7 +262,9 @@ fn Pairing.gain_in_place(self, left: Int, right: Int) -> Int {
 
 // Whether a row equals its neighbor, and has values too rare for that to be chance.
 fn Pairing.looks_doubled(self, row: Int) -> Bool {
-  @entries.equal_neighbor([Size(row)]) is some(other) and @evidence.between(row, other) >= margin
+  @entries.neighbors(row).first_where(other => @entries.values(other) == @entries.values(row))
+      is some(equal)
+    and @evidence.between(row, equal) >= margin
 }
 
 // A key that each copy has just once is believed in the end, however much else differs.

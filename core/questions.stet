@@ -15,7 +15,8 @@ pub data Question {
   choices: List<Choice>,
   // The whole record as far as it's settled, to help find it on paper.
   record: List<Text?>,
-  // For a record that too few copies have, an equal row beside it, of which it may be a double.
+  // For a record that too few copies have, the nearest equal row that's in the same copy and in
+  // another record. This one may be a double of it.
   repeats: RowId?,
 }
 
@@ -66,14 +67,14 @@ pub fn question_about(
 
   choices.sort_by(choice => choice.values[..])
   names = fields.map(field => entries.fields[field].name)
-  neighbor = if reason == :too_few_copies { entries.equal_neighbor(rows) } else { none }
+  equal = if reason == :too_few_copies { entries.nearest_equal(rows) } else { none }
   Question {
     id: fingerprint(entries, names, choices),
     reason,
     fields: names,
     choices,
     record,
-    repeats: neighbor.map(row => entries.id(row)),
+    repeats: equal.map(row => entries.id(row)),
   }
 }
 
