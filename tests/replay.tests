@@ -1,0 +1,49 @@
+// Saves a join as text, and replays it after a copy has been edited.
+
+import transcriptions { Comparison, RowId, compare }
+import ../core/samples { form, typed }
+
+fn saved_join(_comparison: Comparison, question_id: Str, row: RowId) -> Text {
+  "{question_id} {row.copy_name} {row.index}"
+}
+
+fn replay(edit comparison: Comparison, line: Str) {
+  [question_id, copy_name, index] = line.words().list() else panic("it was saved")
+  row = RowId { copy_name, index: index.to_int() else panic("it was saved") }
+  comparison.apply(question_id, :same_as(row))
+}
+
+const ames = "1,Ames,34,York"
+const bell = "2,Bell,51,Hull"
+const pell = "92,Pell,15,Hall"
+const cole = "3,Cole,7,Bath"
+
+fn with_bos_rows(rows: Str) -> Comparison {
+  compare(form("id*,name,age,town"), [
+    typed("ann", "{ames} {bell} {cole}"),
+    typed("bo", rows),
+    typed("cy", "{ames} {cole}"),
+  ])
+}
+
+// The referee rules that ann's Bell is bo's Pell.
+fn bell_is_pell() -> Text {
+  comparison = with_bos_rows("{ames} {pell} {cole}")
+  question = comparison.questions().first_where(each => "{each}".contains("Bell"))
+    else panic("only ann has Bell")
+  saved_join(comparison, question.id, RowId { copy_name: "bo", index: 1 })
+}
+
+test "a saved join is refused once its row is deleted" {
+  var comparison = with_bos_rows("{ames} {cole}")
+  expect replay(edit comparison, bell_is_pell()) fails _
+  expect comparison.questions().map(question => "{question}")
+    == [`Too few copies have this record. Is it on paper? "2", "Bell", "51", "Hull" (ann row 2)`]
+}
+
+test "a saved join is accepted after an edit to another row" {
+  var comparison = with_bos_rows("{ames} {pell} 3,Cole,8,Bath")
+  replay(edit comparison, bell_is_pell())
+  expect comparison.questions().flat_map(each => each.fields) == ["id", "name", "age", "town"]
+  expect "{comparison.questions()[1]}" == `What is name? "Bell" (ann row 2) or "Pell" (bo row 2)`
+}
