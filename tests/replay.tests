@@ -1,7 +1,10 @@
 // Saves a join as text, and replays it after a copy has been edited.
 
+import random { Rng }
 import transcriptions { Comparison, RowId, compare }
 import ../core/samples { form, typed }
+import ./jobs { Cell, Job, Rows, names }
+import ./office { reports_are_equal }
 
 fn saved_join(_comparison: Comparison, question_id: Str, row: RowId) -> Text {
   "{question_id} {row.copy_name} {row.index}"
@@ -46,4 +49,47 @@ test "a saved join is accepted after an edit to another row" {
   replay(edit comparison, bell_is_pell())
   expect comparison.questions().flat_map(each => each.fields) == ["id", "name", "age", "town"]
   expect "{comparison.questions()[1]}" == `What is name? "Bell" (ann row 2) or "Pell" (bo row 2)`
+}
+
+// Deletes a row, moves one, or changes a cell, which may be past the row's end or the form's.
+fn edit_at_random(edit rows: Rows, edit rng: Rng) {
+  at = rng.below(rows.size)
+  match rng.below(4) {
+    0 => _ = rows.remove(at)
+    1 => rows.swap(at, rng.below(rows.size))
+    else => {
+      field = rng.below(5)
+      rows[at].grow_to(field + 1, :blank)
+      rows[at][field] = Cell.all[rng.below(Cell.all.size)]
+    }
+  }
+}
+
+test "after any edit, a saved join reaches the row that was seen, or is refused" (
+  job: Job,
+  seed: u16,
+) {
+  var rng = random.new(seed)
+  earlier = job.compare(job.copies())
+  for question in earlier.questions() {
+    asked = question.choices.flat_map(choice => choice.rows)
+    named = rng.choice(job.ids().filter(id => not asked.has(id))) else continue
+    line = saved_join(earlier, question.id, named)
+
+    var edited = copy job
+    edit_at_random(edit edited.rows[names.find(named.copy_name) else panic("no copy")], edit rng)
+    fresh = edited.compare(edited.copies())
+    var later = copy fresh
+    if not edited.ids().has(named) or edited.cells(named) != job.cells(named) {
+      expect replay(edit later, line) fails _
+      expect reports_are_equal(later, fresh)
+    } else if fresh.questions().any(each => each.id == question.id) {
+      var joined = copy fresh
+      joined.apply(question.id, :same_as(named))
+      replay(edit later, line)
+      expect reports_are_equal(later, joined)
+    } else {
+      expect replay(edit later, line) fails :unknown_question
+    }
+  }
 }
