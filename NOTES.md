@@ -11,8 +11,6 @@
 - **What if two typists both type a row twice?** Equal rows with a key are one record, even if the
   paper has two. If both typists correct a row by typing it again, that's two records with one key.
   We could ask whenever a key repeats, but then a household couldn't share one.
-- **Should a saved `:same_as` be refused once the row that it names has moved?** It's accepted, and
-  joins whichever row is there now. To refuse it, a ruling would have to hold that row's contents.
 - **How faint may a run be?** Among yes and no answers, a run may change just two fields and leave no
   blank, or be cut in two by a typo. That's two questions and two mistakes. Looser rules would take
   separate typos for runs.
@@ -30,6 +28,7 @@
 5. A ruling is applied to the question that it was given for, and isn't silently overturned.
 6. A copy is charged only with mistakes that it made, and with each of them once.
 7. Where a copy's rows in one record differ, only the referee settles that field.
+8. A saved join (`:same_as_seen`) reaches the row that the referee saw, or is refused.
 
 ## Other rules
 - At least two typists are always required. Typists' names are compared without regard to case.

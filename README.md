@@ -71,9 +71,32 @@ If too few copies have a record, and one of its rows equals another record's row
 | `:enter(values)` | The paper has these values, one for each of the question's fields. |
 | `:discard` | The record isn't on paper. |
 | `:same_as(row)` | It's the same record as that row. |
+| `:same_as_seen(snapshot)` | The same, for a join that you save. It takes `comparison.snapshot(row)`. |
 | `:separate(rows)` | Those rows are a different record. Its other questions are then withdrawn, and fail with `:withdrawn_question`. |
 
-A ruling that contradicts an earlier one is refused, until you call `reopen(row)` on its record. That includes separating rows that were joined, and joining rows that were separated. To resume later, save the ids, rulings and reopenings, compare again, and apply them in the same order. An id stays the same as long as the form, its own rows and their positions do. The row that a `:same_as` names isn't part of the id, so check those rulings if a copy has been edited since.
+A ruling that contradicts an earlier one is refused, until you call `reopen(row)` on its record. That includes separating rows that were joined, and joining rows that were separated.
+
+## Saving and replaying
+To resume later, save the ids, rulings and reopenings, compare again, and apply them in the same order. An id stays the same as long as the form, its own rows and their positions do.
+
+`:same_as` joins whichever row is at that position now, so rule a join that you'll save with `:same_as_seen`. Its `Snapshot` has the row's cells too, and can be saved as one line of JSON.
+
+```stet
+import json
+import records/transcriptions { Comparison, RowId, Snapshot }
+
+fn saved_join(comparison: Comparison, question_id: Str, row: RowId) -> Text {
+  json.encode((question_id, comparison.snapshot(row)))
+}
+
+// Call this when the referee rules, and again after each later `compare`.
+fn replay(edit comparison: Comparison, line: Str) {
+  (question_id, seen) = json.decode<(Text, Snapshot)>(line)
+  comparison.apply(question_id, :same_as_seen(seen))
+}
+```
+
+It fails with `:row_changed`, and changes nothing, unless the row at that position has the very cells that it had. Even a difference that the field ignores counts. Other rows may be edited, so long as neither that row nor the question's rows move. Like any ruling, it fails with `:unknown_question` if the question is no longer asked, as when another typist has since supplied the missing row.
 
 ## How sure it is
 **Proved,** for calls that return, and after any series of rulings and reopenings:
@@ -85,7 +108,8 @@ A ruling that contradicts an earlier one is refused, until you call `reopen(row)
 | Rows | Each row that you entered either has rows in `aligned_with` or is in `unmatched_rows()` once, and never both. It's in exactly one of `final_records()`, or in none if it was discarded. These calls list no other rows. | This is about rows, and not the paper's records. That the right rows were aligned, so that no record is hidden in another or comes out twice, is only tested. |
 | Open questions | `final_records()` fails exactly when `questions()` isn't empty. `agreed_records()` leaves out only the records that are discarded or have a question. | What the questions ask is only tested. |
 | Order | Any order of the copies gives the very same comparison, and so the same reports and rulings. Copies that are refused in one order are accepted in none. | That renaming the copies decides nothing is only tested. |
-| Rulings | A ruling's values go to its question's record, and `:discard` drops just its question's rows. `:same_as` puts the question's rows with the row that it names, and `:separate` parts the rows that it names from the question's others. No later ruling undoes any of that, and `reopen` takes back only what was ruled about its own record. A ruling that's refused changes nothing. | It goes by the rows, fields and choices that are stored under the question's id. That those are the ones that the question showed, which rulings are accepted, and where joining or separating leaves any other rows, are only tested. |
+| Rulings | A ruling's values go to its question's record, and `:discard` drops just its question's rows. `:same_as` and `:same_as_seen` put the question's rows with the row that they name, and `:separate` parts the rows that it names from the question's others. No later ruling undoes any of that, and `reopen` takes back only what was ruled about its own record. A ruling that's refused changes nothing. | It goes by the rows, fields and choices that are stored under the question's id. That those are the ones that the question showed, which rulings are accepted, and where joining or separating leaves any other rows, are only tested. |
+| Saved joins | A snapshot has the very cells that you gave `compare` for its row, and reads back the same from JSON. `:same_as_seen` fails with `:row_changed` exactly when that position in that copy has other cells, or no row. | A row with the very same cells that has moved into that position passes for it. That the join is accepted after an edit to another row is only tested. |
 
 The proofs cover fields with no `normalize` of your own, and a field with one is only tested. The claims are on the functions in transcriptions.stet and in proved.stet, and proofs/terms.stet defines their words.
 

@@ -1,7 +1,8 @@
 // Rules that are about several calls. Those about one call are beside it.
 
+import json
 import ./core/entries { was_entered }
-import ./transcriptions { Comparison, Field, RowId, Transcription, compare }
+import ./transcriptions { Comparison, Field, RowId, Snapshot, Transcription, compare }
 
 // In any order, the copies give the very same comparison, so every report and ruling is the same.
 pub proof fn order_never_decides(
@@ -33,4 +34,9 @@ pub proof fn each_row_is_aligned_or_unmatched(comparison: Comparison, id: RowId)
       and comparison.unmatched_rows() returns unmatched {
     found is some(others) and unmatched.count_of(id) == if others.is_empty() { 1 } else { 0 }
   }
+}
+
+// Saving a snapshot as text loses nothing, so `apply` checks the cells that `snapshot` returned.
+pub proof fn a_snapshot_reads_back(seen: Snapshot) {
+  claim json.try_decode<Snapshot>(json.encode(seen)) == seen
 }

@@ -30,6 +30,7 @@ pub type Question = asking.Question
 pub type Choice = asking.Choice
 pub type Reason = agreement.Reason
 pub type Ruling = rulings.Ruling
+pub type Snapshot = rulings.Snapshot
 pub type RulingError = rulings.RulingError
 pub type Mistake = errors.Mistake
 pub type MistakeKind = errors.MistakeKind
@@ -212,7 +213,16 @@ pub fn Comparison.mistakes(self) -> List<Mistake> {
 // Counts each copy's mistakes by their kinds. The tallies are in order of the copies' names.
 pub fn Comparison.tallies(self) -> List<Tally> { errors.tally(@entered, @mistakes()) }
 
-// Applies the referee's ruling on a question. `:same_as` and `:separate` may raise new questions.
+// Returns a row with its cells, for `:same_as_seen`. To save it as text, use `json.encode`.
+pub fn Comparison.snapshot(self, id: RowId) -> Snapshot fails RulingError {
+  claim fails == not was_entered(@copies(), id)
+  claim if succeeds { result.row == id and has_cells(@copies(), id, result.cells) }
+
+  row = @entered.find(id) else fail :no_such_row(id)
+  Snapshot { row: id, cells: @entered.rows[row].as_given() }
+}
+
+// Applies the referee's ruling on a question. Joining or separating rows may raise new questions.
 pub fn Comparison.apply(edit self, question_id: Str, ruling: Ruling) fails RulingError {
   claim if fails { identical(self, old self) }
 
@@ -235,7 +245,7 @@ pub fn Comparison.apply(edit self, question_id: Str, ruling: Ruling) fails Rulin
     every id: RowId {
       if (old self).asks_about(question_id, id) {
         match ruling {
-          :same_as(other) => @link(id, other) == :same
+          :same_as(other) | :same_as_seen(Snapshot { row: other, .. }) => @link(id, other) == :same
           :separate(others) => others.has(id)
             or every other in others { @link(id, other) == :apart }
           else => identical(@groups, old @groups)
@@ -243,6 +253,13 @@ pub fn Comparison.apply(edit self, question_id: Str, ruling: Ruling) fails Rulin
       }
     }
   }
+
+  // A saved join is refused as changed exactly when its row has other cells now, or is gone.
+  claim (fails :row_changed(_))
+    == (ruling is :same_as_seen(seen) and not has_cells(@copies(), seen.row, seen.cells))
+
+  // This comes first, since the edit to that row may have done away with the question too.
+  if ruling is :same_as_seen(seen) and not @is_as_seen(seen) { fail :row_changed(seen.row) }
 
   asked = @docket.asked.get(question_id) else fail :unknown_question
   group = @groups.group_of[asked.rows[0]]
@@ -256,8 +273,15 @@ pub fn Comparison.apply(edit self, question_id: Str, ruling: Ruling) fails Rulin
     :enter(values) => @set_values(group, asked.fields, values)
     :discard => @discard(group, asked.rows)
     :same_as(id) => @join(group, asked.rows, id)
+    :same_as_seen(seen) => @join(group, asked.rows, seen.row)
     :separate(ids) => @separate(group, asked.rows, ids)
   }
+}
+
+fn Comparison.is_as_seen(self, seen: Snapshot) -> Bool {
+  claim result == has_cells(@copies(), seen.row, seen.cells)
+
+  @entered.find(seen.row) is some(row) and @entered.rows[row].as_given() == seen.cells
 }
 
 // Takes back the values that were ruled for this row's record, or the ruling that discarded it. Its
@@ -381,7 +405,7 @@ fn Comparison.separate(edit self, group: Size, asked_rows: [Size], ids: [RowId])
     }
   }
 
-  claim if fails { identical(self, old self) }
+  claim if fails problem { identical(self, old self) and problem is not :row_changed(_) }
   claim @has_values_of(old self)
   claim every id: RowId { @is_discarded(id) == (old self).is_discarded(id) }
 
@@ -406,7 +430,7 @@ fn Comparison.separate(edit self, group: Size, asked_rows: [Size], ids: [RowId])
 // Moves some of a group's rows into a new one.
 fn Comparison.split(edit self, group: Size, rows: [Size]) fails RulingError {
   proved require every row in rows { @groups.group_of.get(row) == group }
-  claim if fails { identical(self, old self) }
+  claim if fails problem { identical(self, old self) and problem is not :row_changed(_) }
   claim @has_values_of(old self) and @links.includes(old @links)
   claim every id: RowId { @is_discarded(id) == (old self).is_discarded(id) }
   claim if succeeds {

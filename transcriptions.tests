@@ -212,6 +212,7 @@ test "a ruling that doesn't fit its question is refused" {
   expect comparison.apply(id, :separate([row("a", 1)])) fails :not_part_of_record
   expect comparison.apply(id, :separate([row("a", 0), row("b", 0)])) fails :not_part_of_record
   expect comparison.reopen(row("c", 0)) fails :no_such_row(_)
+  expect comparison.snapshot(row("a", 2)) fails :no_such_row(_)
 }
 
 fn Comparison.charged(self) -> Text {
@@ -292,6 +293,8 @@ test "each run in a row is counted once, as late or early" {
 test "failures say what's wrong" {
   expect "{SetupError.too_few_typists(1, 2)}" == "2 typists have to agree, but there are 1"
   expect "{RulingError.no_such_row(row("a", 2))}" == "a row 3 was never entered"
+  expect "{RulingError.row_changed(row("a", 2))}"
+    == "a row 3 is no longer the row that the referee saw"
   expect "{Unanswered { questions: 1 }}" == "the referee has 1 question left"
 }
 

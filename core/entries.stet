@@ -3,6 +3,7 @@
 
 part proofs/entries
 
+import json { Json }
 import unicode
 import ./codebook { Code, Codebook, Reading, blank }
 import ./fields { Field }
@@ -19,6 +20,8 @@ pub data Transcription {
 
 // Refers to `rows[index]` of the copy that has this name.
 pub data RowId { copy_name: Text, index: Int }
+
+pub RowId is Json
 
 pub RowId is Shown {
   fn text(self) -> Text { "{@copy_name} row {i128(@index) + 1}" }
@@ -52,7 +55,13 @@ pub data Row {
   // What was typed in each field. Any cells past the last field are shown as part of it.
   cells: List<Text>,
   has_surplus: Bool,
+  // The row as the caller gave it, if that was shorter or longer than the form.
+  unfitted: List<Text>?,
   reading: Reading,
+}
+
+pub fn Row.as_given(self) -> [Text] {
+  if @unfitted is some(cells) { cells } else { @cells }
 }
 
 // The nearest rows before and after one, in its own copy, that are equal to it.
@@ -86,7 +95,8 @@ pub spec fn typist_of(each: Transcription) -> Text { unicode.name_key(each.typis
 
 // Each cell is what was typed, apart from the last of a row that's too long, and has its own code.
 pub spec fn Row.is_read_from(self, typed: [Text], codebook: Codebook) -> Bool {
-  @cells.size == codebook.fields().size
+  @as_given() == typed
+    and @cells.size == codebook.fields().size
     and codebook.reads_as(@cells, @reading.values)
     and every field, cell in @cells { @overflows(field) or cell == (typed.get(field) else "") }
 }
@@ -223,7 +233,8 @@ fn Row.read(source: Size, index: Size, typed: [Text], width: Size, edit codebook
     reading.next_values[width - 2] = codebook.code(width - 2, typed[width - 1])
   }
 
-  Row { source, index, cells, has_surplus, reading }
+  unfitted: List<Text>? = if typed.size == width { none } else { typed.list() }
+  Row { source, index, cells, has_surplus, unfitted, reading }
 }
 
 fn check_form(fields: [Field]) {

@@ -1,6 +1,12 @@
 // What a referee can rule, and what has been ruled about one record.
 
+import json { Json }
 import ./entries { RowId }
+
+// A row, and the very cells that it had when the referee saw it.
+pub data Snapshot { row: RowId, cells: List<Text> }
+
+pub Snapshot is Json
 
 pub type Ruling =
   // The paper has `question.choices[n]`. If too few copies have the record, this also keeps it.
@@ -11,6 +17,8 @@ pub type Ruling =
   | discard
   // The record is the same one as that row's. What they differ in is then asked.
   | same_as(RowId)
+  // This is `same_as` for a join that's saved. It's refused unless the row still has those cells.
+  | same_as_seen(Snapshot)
   // These rows were wrongly aligned, and are another record. Each record is then compared anew.
   | separate(List<RowId>)
 
@@ -20,6 +28,7 @@ pub type RulingError =
   | no_such_choice(Int)
   | wrong_value_count(given: Int, needed: Int)
   | no_such_row(RowId)
+  | row_changed(RowId)
   | already_in_record(RowId)
   | not_part_of_record
   | contradicts_earlier_ruling
@@ -32,6 +41,7 @@ pub RulingError is Shown {
       :no_such_choice(choice) => "the question has no choice {choice}"
       :wrong_value_count(given, needed) => "the question needs {needed} values, not {given}"
       :no_such_row(row) => "{row} was never entered"
+      :row_changed(row) => "{row} is no longer the row that the referee saw"
       :already_in_record(row) => "{row} is one of the question's own rows"
       :not_part_of_record => "the rows to separate have to be some of the record's, but not all"
       :contradicts_earlier_ruling => "the ruling contradicts an earlier one on the same record"

@@ -106,8 +106,9 @@ pub spec fn Comparison.ruled_after(
     :choose(choice) if @group_of(id) == group =>
       value_for(field, asked.fields, try asked.choices.get(choice)) else own
     :enter(values) if @group_of(id) == group => value_for(field, asked.fields, values) else own
-    :same_as(other) if @group_of(id) == group or @are_one_record(id, other) =>
-      @ruled_for(group, field) else @ruled(other, field)
+    :same_as(other) | :same_as_seen(Snapshot { row: other, .. })
+      if @group_of(id) == group or @are_one_record(id, other) =>
+        @ruled_for(group, field) else @ruled(other, field)
     else => own
   }
 }
@@ -143,6 +144,13 @@ spec fn Comparison.draft_of(self, id: RowId) -> Draft? { @docket.drafts.get(try 
 
 spec fn Comparison.group_of(self, id: RowId) -> Size? {
   @groups.group_of.get(try @entered.number(id))
+}
+
+// Whether one of the copies has this row, with these very cells.
+pub spec fn has_cells(copies: [Transcription], id: RowId, cells: [Text]) -> Bool {
+  any each in copies {
+    each.name == id.copy_name and each.rows.get(id.index) == cells
+  }
 }
 
 // Counts the times that the records list this row.

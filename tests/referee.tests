@@ -2,7 +2,7 @@
 // accepted, and what each record then is. Only the first alignment is taken from the package.
 
 import random { Rng }
-import transcriptions { Comparison, Question, RowId, Ruling, RulingError }
+import transcriptions { Comparison, Question, RowId, Ruling, RulingError, Snapshot }
 import ./jobs { Job, columns, record_with }
 
 data Record { rows: List<RowId>, ruled: Map<Text, Text> = Map(), is_discarded: Bool = false }
@@ -29,7 +29,11 @@ fn pairs(rows: [RowId], others: [RowId]) -> List<(RowId, RowId)> {
 
 fn rows_of(question: Question) -> List<RowId> { question.choices.flat_map(choice => choice.rows) }
 
-fn Model.apply(edit self, question: Question, ruling: Ruling) fails RulingError {
+fn Model.apply(edit self, job: Job, question: Question, ruling: Ruling) fails RulingError {
+  if ruling is :same_as_seen(seen) and job.cells(seen.row) != seen.cells {
+    fail :row_changed(seen.row)
+  }
+
   asked = rows_of(question)
   at = @position(asked[0])
   if asked.any(row => @position(row) != at) { fail :withdrawn_question }
@@ -44,6 +48,7 @@ fn Model.apply(edit self, question: Question, ruling: Ruling) fails RulingError 
       record.is_discarded = true
     }
     :same_as(id) => @join(at, asked, id)
+    :same_as_seen(seen) => @join(at, asked, seen.row)
     :separate(ids) => @separate(at, asked, ids)
   }
 }
@@ -123,14 +128,19 @@ fn Model.matches(self, comparison: Comparison) -> Bool {
 fn in_order(rows: [RowId]) -> List<RowId> { rows.sorted_by(row => (row.copy_name[..], row.index)) }
 
 // Most rulings move rows, since a value or a discard blocks those until its record is reopened.
-fn any_ruling(question: Question, ids: [RowId], edit rng: Rng) -> Ruling {
-  asked = rows_of(question)
-  match rng.below(12) {
+fn any_ruling(job: Job, question: Question, edit rng: Rng) -> Ruling {
+  (ids, asked) = (job.ids(), rows_of(question))
+  match rng.below(14) {
     0 => :choose(rng.below(question.choices.size))
     1 => :enter(question.fields.map(field => "{field} {rng.below(2)}"))
     2 => :discard
     3..=6 => :same_as(ids[rng.below(ids.size)])
     7 => :separate([ids[rng.below(ids.size)]])
+    8 | 9 => {
+      row = ids[rng.below(ids.size)]
+      was_there = if rng.chance(0.5) { row } else { ids[rng.below(ids.size)] }
+      :same_as_seen(Snapshot { row, cells: job.cells(was_there) })
+    }
     else => :separate(List.filled_by(1 + rng.below(2), _ => asked[rng.below(asked.size)]))
   }
 }
@@ -146,10 +156,10 @@ test "rulings and reopenings do what a plain model does" (job: Job, seed: u16) {
       comparison.reopen(id)
       model.reopen(id)
     } else {
-      ruling = any_ruling(question, ids, edit rng)
+      ruling = any_ruling(job, question, edit rng)
       var refusal: RulingError? = none, expected: RulingError? = none
       comparison.apply(question.id, ruling) catch e { refusal = e }
-      model.apply(question, ruling) catch e { expected = e }
+      model.apply(job, question, ruling) catch e { expected = e }
       expect refusal == expected
     }
 

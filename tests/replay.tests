@@ -1,19 +1,19 @@
 // Saves a join as text, and replays it after a copy has been edited.
 
+import json
 import random { Rng }
-import transcriptions { Comparison, RowId, compare }
+import transcriptions { Comparison, RowId, Snapshot, Transcription, compare }
 import ../core/samples { form, typed }
 import ./jobs { Cell, Job, Rows, names }
 import ./office { reports_are_equal }
 
-fn saved_join(_comparison: Comparison, question_id: Str, row: RowId) -> Text {
-  "{question_id} {row.copy_name} {row.index}"
+fn saved_join(comparison: Comparison, question_id: Str, row: RowId) -> Text {
+  json.encode((question_id, comparison.snapshot(row)))
 }
 
 fn replay(edit comparison: Comparison, line: Str) {
-  [question_id, copy_name, index] = line.words().list() else panic("it was saved")
-  row = RowId { copy_name, index: index.to_int() else panic("it was saved") }
-  comparison.apply(question_id, :same_as(row))
+  (question_id, seen) = json.decode<(Text, Snapshot)>(line)
+  comparison.apply(question_id, :same_as_seen(seen))
 }
 
 const ames = "1,Ames,34,York"
@@ -39,7 +39,11 @@ fn bell_is_pell() -> Text {
 
 test "a saved join is refused once its row is deleted" {
   var comparison = with_bos_rows("{ames} {cole}")
-  expect replay(edit comparison, bell_is_pell()) fails _
+  expect replay(edit comparison, bell_is_pell()) fails :row_changed(RowId {
+    copy_name: "bo",
+    index: 1,
+  })
+
   expect comparison.questions().map(question => "{question}")
     == [`Too few copies have this record. Is it on paper? "2", "Bell", "51", "Hull" (ann row 2)`]
 }
@@ -49,6 +53,22 @@ test "a saved join is accepted after an edit to another row" {
   replay(edit comparison, bell_is_pell())
   expect comparison.questions().flat_map(each => each.fields) == ["id", "name", "age", "town"]
   expect "{comparison.questions()[1]}" == `What is name? "Bell" (ann row 2) or "Pell" (bo row 2)`
+}
+
+test "a saved join is one line, whatever its row holds" {
+  odd = Transcription { name: "bo \"2\"", rows: [["a,\tb\r\n", "\\ Jose\u{301} ", "", "\u{0}"]] }
+  var comparison = compare(form("id*,name,age,town"), [typed("ann", bell), odd])
+  question = comparison.questions().first_where(each => "{each}".contains("Bell"))
+    else panic("only ann has Bell")
+  line = saved_join(comparison, question.id, RowId { copy_name: odd.name, index: 0 })
+  replay(edit comparison, line)
+  expect line.lines().size == 1 and comparison.unmatched_rows().is_empty()
+}
+
+test "a join's text stays as programs have saved it" {
+  saved = `{"row":{"copy_name":"bo","index":1},"cells":["92","Pell","15","Hall"]}`
+  comparison = with_bos_rows("{ames} {pell}")
+  expect json.decode<Snapshot>(saved) == comparison.snapshot(RowId { copy_name: "bo", index: 1 })
 }
 
 // Deletes a row, moves one, or changes a cell, which may be past the row's end or the form's.
@@ -81,7 +101,7 @@ test "after any edit, a saved join reaches the row that was seen, or is refused"
     fresh = edited.compare(edited.copies())
     var later = copy fresh
     if not edited.ids().has(named) or edited.cells(named) != job.cells(named) {
-      expect replay(edit later, line) fails _
+      expect replay(edit later, line) fails :row_changed(_)
       expect reports_are_equal(later, fresh)
     } else if fresh.questions().any(each => each.id == question.id) {
       var joined = copy fresh
