@@ -469,3 +469,9 @@ test repeats_in {
   "x y z x w x" => "3 - - 5 - 3"
   "x y x z x"   => "2 - 0 - 2"
 }
+
+test "a debit isn't settled as a credit when punctuation is ignored" {
+  fields = [Field { name: "id", is_key: true }, Field { name: "sum", ignores: [:punctuation] }]
+  expect compare(fields, copies(["1,5.00-", "1,5.00"])).asked()
+    == [`What is sum? "5.00" (b row 1) or "5.00-" (a row 1)`]
+}

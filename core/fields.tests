@@ -20,6 +20,10 @@ test agree {
   [:punctuation], "-5", "5"                    => false
   [:punctuation], "-$5", "$5"                  => false
   [:punctuation], "1e-5", "1e5"                => false
+  [:punctuation], "5.00-", "5.00"              => false
+  [:punctuation], "12-A", "12A"                => true
+  [:punctuation], "Ames-", "Ames"              => true
+  [:punctuation], "5%", "5"                    => true
   [:punctuation], "Total: $5", "Total $5"      => true
   [:punctuation], "No. 5", "No 5"              => true
   [:punctuation], "1/11/20", "11/1/20"         => false
