@@ -54,6 +54,33 @@ test "no rule drops a sign, however the number is written" (ignores: List<Differ
   expect not agree(ignores, "{before}{sign}{after}{number}", "{before}{after}{number}")
 }
 
+test "no rule drops a minus that ends a number" (ignores: List<Difference>, less: u8) {
+  n = Int(less) + 1
+  for number in ["{n}", "{n}.00", "${n}", "Total: 1,00{n}", "{n}½", "-{n}"] {
+    for minus in ["-", "‐", "–", "−", "－"] {
+      for spaces in ["", " ", " \t\u{a0}"] {
+        expect not agree(ignores, "{number}{minus}{spaces}", "{number}{spaces}")
+      }
+    }
+  }
+}
+
+test "two debits agree just when their amounts do" (others: List<Difference>) {
+  ignores = others + [:punctuation]
+  amounts = ["5", "5.00", "05", " 5", "(5", "50", "5.5"]
+  for a in amounts {
+    for b in amounts {
+      expect agree(ignores, "{a}-", "{b}-") == agree(ignores, a, b)
+      expect agree(ignores, "{a}- ", "{b}–") == agree(ignores, "{a} ", b)
+    }
+  }
+}
+
+test "other punctuation after a number is ignored" {
+  ending = each(".", "%", " -", ".-", "--", "-.", "-)", "—")
+  expect agree([:punctuation, :spacing], "5{ending}", "5")
+}
+
 test "synonyms are read by the field's other rules" {
   field = Field { name: "f", ignores: [:letter_case], synonyms: [["Y", "yes"], ["n/a", ""]] }
   expect field.comparable("YES") == field.comparable("y")
