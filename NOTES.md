@@ -15,8 +15,8 @@
   blank, or be cut in two by a typo. That's two questions and two mistakes. Looser rules would take
   separate typos for runs.
 - **Are Ł and Ø accented letters?** We say no, so ignoring accents still asks about Søren and Soren.
-- **Is a minus sign after a number, or a percent sign, just punctuation?** We say yes. A field where
-  they matter shouldn't ignore punctuation.
+- **Is a percent sign just punctuation?** We say yes. A field where it matters shouldn't ignore
+  punctuation.
 
 ## Rules that must always hold
 1. No value is settled unless the required number of different typists typed it, or the referee
@@ -36,8 +36,10 @@
 - Of the spellings that agree, the record gets the one that most typists used, then one in mixed
   case, then the shortest, and then the first in the alphabet.
 - Whether an accented letter is one character or two never matters.
-- Ignoring punctuation keeps it within or before a number, so 1.5 isn't 15 and -$5 isn't $5. It's
-  dropped after a word or at the end, so A-12 is A12, and 5- is 5.
+- Ignoring punctuation keeps it within or before a number, so 1.5 isn't 15 and -$5 isn't $5. It also
+  keeps a minus that comes straight after a digit and ends the value, apart from spaces, so 5- is
+  neither 5 nor -5. A hyphen or an en dash is a minus there, but an em dash isn't, and ½ counts as a
+  digit. The rest is dropped after a word or at the end, so A-12 is A12, and 5. is 5.
 - Ignoring a number's format doesn't read thousands separators or decimal commas.
 - A short row ends in blanks. Cells past the last field are shown as part of it, joined by " | ",
   and that row has no vote on the last field.

@@ -10,7 +10,7 @@ pub type Difference =
   | spacing
   // "José" and "Jose".
   | accents
-  // "O'Neil" and "ONeil". Punctuation that's part of a number still matters.
+  // "O'Neil" and "ONeil". Punctuation that's part of a number still matters, as in "5.00-".
   | punctuation
   // "+07.50" and "7.5". A value that isn't a plain decimal number is compared as text.
   | number_format
@@ -59,13 +59,24 @@ fn Field.without_ignored(self, typed: Str) -> Text {
   var text = unicode.nfc(@normalize(typed))
   if @ignores.has(:letter_case) { text = unicode.nfc(unicode.fold_full(text)) }
   if @ignores.has(:accents) { text = without_accents(text) }
+
+  // A ledger's minus is set aside, so that the other rules can still read the number before it.
+  has_minus = @ignores.has(:punctuation) and has_trailing_minus(text)
   if @ignores.has(:punctuation) { text = without_punctuation(text) }
   if @ignores.has(:spacing) { text = unicode.words(text).join(" ") }
   if @ignores.has(:number_format) and plain_number(unicode.trim(text)) is some(number) {
-    return number
+    text = number
   }
 
+  if has_minus { text.push('-') }
   text
+}
+
+// Whether a value ends as "5.00-" does, apart from spaces. A hyphen or a short dash is taken for a
+// minus. The true minus sign isn't punctuation, so it's never dropped.
+fn has_trailing_minus(text: Str) -> Bool {
+  [.., digit, last] = unicode.trim(text).char_list() else return false
+  last is '-' | '\u{2010}'..='\u{2013}' | '\u{fe63}' | '\u{ff0d}' and is_in_category(digit, "N")
 }
 
 // Only the marks of Latin, Greek and Cyrillic go, since in other scripts a mark can be a vowel.
