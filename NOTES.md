@@ -1,23 +1,5 @@
 # Notes
 
-## Open questions about the spec
-- **What makes copies independent?** We take it to mean typed by different people. Each copy counts
-  as its own typist's, unless the caller names the same typist for several.
-- **Does a dissenting copy force a question?** We say no: with two required, two copies outvote a
-  third. To have every difference asked, require as many as there are typists.
-- **What if two values both have the required number?** We ask, even at three against two.
-- **May a later ruling undo one that joined or separated rows?** We say only after `reopen`, as with
-  a value, since a referee who works from an old list could do so unawares.
-- **What if two typists both type a row twice?** Equal rows with a key are one record, even if the
-  paper has two. If both typists correct a row by typing it again, that's two records with one key.
-  We could ask whenever a key repeats, but then a household couldn't share one.
-- **How faint may a run be?** Among yes and no answers, a run may change just two fields and leave no
-  blank, or be cut in two by a typo. That's two questions and two mistakes. Looser rules would take
-  separate typos for runs.
-- **Are Ł and Ø accented letters?** We say no, so ignoring accents still asks about Søren and Soren.
-- **Is a percent sign just punctuation?** We say yes. A field where it matters shouldn't ignore
-  punctuation.
-
 ## Rules that must always hold
 1. No value is settled unless the required number of different typists typed it, or the referee
    ruled on it.
@@ -32,25 +14,34 @@
 
 ## Other rules
 - At least two typists are always required. Typists' names are compared without regard to case.
+- Copies are independent if different typists typed them. Each copy counts as its own typist's, unless
+  the caller names the same typist for several.
+- With two required, two copies outvote a third. Two values that both have the required number are
+  asked, even at three against two.
 - A typist whose two copies differ in a field of a record backs neither value, but can be outvoted.
 - Of the spellings that agree, the record gets the one that most typists used, then one in mixed
   case, then the shortest, and then the first in the alphabet.
 - Whether an accented letter is one character or two never matters.
+- Ł and Ø aren't accented letters, so ignoring accents still asks about Søren and Soren.
 - Ignoring punctuation keeps it within or before a number, so 1.5 isn't 15 and -$5 isn't $5. It also
   keeps a minus that comes straight after a digit and ends the value, apart from spaces, so 5- is
   neither 5 nor -5. A hyphen or an en dash is a minus there, but an em dash isn't, and ½ counts as a
-  digit. The rest is dropped after a word or at the end, so A-12 is A12, and 5. is 5.
+  digit. The rest is dropped after a word or at the end, so A-12 is A12, and 5% is 5.
 - Ignoring a number's format doesn't read thousands separators or decimal commas.
 - A short row ends in blanks. Cells past the last field are shown as part of it, joined by " | ",
   and that row has no vote on the last field.
-- A row with the same key as another in its copy, and much the same contents, is a double. If no other
-  copy has that key, the two may differ in only one field. If it has no key, it's asked about, since
-  the other copy may have skipped a real repeat.
+- A row that no other copy has, with the same key as another in its copy and much the same contents,
+  is put in that one's record. If no other copy has that key, the two may differ in only one field. If
+  it has no key, it's asked about, since the other copy may have skipped a real repeat.
+- A key may repeat, so a row that both typists correct by retyping is two records. Equal rows with a
+  key are one record, even if the paper has two.
 - A row that has nothing but its key in common with a record isn't outvoted. It's left unmatched.
 - A record that too few typists have is always asked about, however many copies lack it.
 - A run needs three fields that differ, or two and the blank that the slip left. Runs that overlap or
   touch are one question. A run is settled only if the required typists agree on the whole of it,
   and no copy's own rows differ inside it.
+- A fainter run, such as one among yes and no answers that changes two fields and leaves no blank, or
+  that a typo cuts in two, is two questions and two mistakes.
 - Records come in an order that suits every copy. Among copies that conflict, the longest prevails.
 - A record can't be separated or discarded once a value of it has been ruled, until it's reopened.
   Nor can it be discarded by a question that was asked before other rows were joined to it.

@@ -338,6 +338,11 @@ test "a row that was typed again doesn't make two records of one" {
   expect comparison.asked() == [asked + ` "34" (a row 2, b row 1) or "43" (a row 1, c row 1)`]
 }
 
+test "a row that both typists correct by typing it again is two records" {
+  rows = "1,Ames,43,Leeds 1,Ames,34,Leeds"
+  expect census([rows, rows]).agreed() == rows
+}
+
 test "without a key, a page that was typed again isn't agreed twice" {
   rest = "egg,2 ham,5 rye,3 cod,6"
   given = copies([

@@ -13,6 +13,8 @@ test agree {
   [:spacing], " Mary \t Ann\u{a0}", "Mary Ann" => true
   [:spacing], "1 2", "12"                      => false
   [:accents], "José", "Jose"                   => true
+  [:accents], "Søren", "Soren"                 => false
+  [:accents], "Łukasz", "Lukasz"               => false
   [:accents], "कुल", "कल"                       => false
   [:punctuation], "O'Neil, Jr.", "ONeil Jr"    => true
   [:punctuation], "A-12", "A12"                => true
