@@ -55,14 +55,13 @@ pub data Row {
   // What was typed in each field. Any cells past the last field are shown as part of it.
   cells: List<Text>,
   has_surplus: Bool,
-  // The row as the caller gave it, if that was shorter or longer than the form.
-  unfitted: List<Text>?,
+  // The caller gave the first `intact` of those cells, and then `tail`, which is usually empty.
+  intact: Size,
+  tail: List<Text>,
   reading: Reading,
 }
 
-pub fn Row.as_given(self) -> [Text] {
-  if @unfitted is some(cells) { cells } else { @cells }
-}
+pub fn Row.as_given(self) -> List<Text> { @cells[..@intact] + @tail }
 
 // The nearest rows before and after one, in its own copy, that are equal to it.
 pub data EqualRows { previous: Size? = none, next: Size? = none }
@@ -95,7 +94,8 @@ pub spec fn typist_of(each: Transcription) -> Text { unicode.name_key(each.typis
 
 // Each cell is what was typed, apart from the last of a row that's too long, and has its own code.
 pub spec fn Row.is_read_from(self, typed: [Text], codebook: Codebook) -> Bool {
-  @as_given() == typed
+  @intact <= @cells.size
+    and @cells[..@intact] + @tail == typed
     and @cells.size == codebook.fields().size
     and codebook.reads_as(@cells, @reading.values)
     and every field, cell in @cells { @overflows(field) or cell == (typed.get(field) else "") }
@@ -233,8 +233,8 @@ fn Row.read(source: Size, index: Size, typed: [Text], width: Size, edit codebook
     reading.next_values[width - 2] = codebook.code(width - 2, typed[width - 1])
   }
 
-  unfitted: List<Text>? = if typed.size == width { none } else { typed.list() }
-  Row { source, index, cells, has_surplus, unfitted, reading }
+  intact = if typed.size > width { width - 1 } else { typed.size }
+  Row { source, index, cells, has_surplus, intact, tail: typed[intact..], reading }
 }
 
 fn check_form(fields: [Field]) {
