@@ -113,7 +113,7 @@ It fails with `:row_changed`, and changes nothing, unless the row at that positi
 
 The proofs cover fields with no `normalize` of your own, and a field with one is only tested. The claims are on the functions in transcriptions.stet and in proved.stet, and proofs/terms.stet defines their words.
 
-**Only tested,** besides those: that valid copies are accepted, the field rules, finding runs, the order of the records, and the mistakes and tallies. The tests try arbitrary small copies, random rulings and reopenings against a plain model, and simulated typists whose paper is known, with up to 100,000 records. On shorter papers, they also share the work, and skip and repeat pages.
+**Only tested,** besides those: that valid copies are accepted, the field rules, finding runs, which row `repeats` names, the order of the records, and the mistakes and tallies. The tests try arbitrary small copies, random rulings and reopenings against a plain model, and simulated typists whose paper is known, with up to 100,000 records. On shorter papers, they also share the work, and skip and repeat pages.
 
 **Checked at run time:** many indexes and sums. It isn't proved that no call panics.
 
