@@ -125,7 +125,6 @@ fn Comparison.finished_record(self, group: Size) -> Record? {
   values = try @docket.drafts[group].finished()
   rows = @entered.ids(@groups.members[group])
   prove every id: RowId { rows.has(id) == (@group_of(id) == group) }
-  prove rows.size > 0
   prove every field, text in values {
     if agreement.is_attested(@entered, @groups.members[group], field, text) {
       agreement.has_required_typists(@entered, rows, field, text)

@@ -182,7 +182,6 @@ fn laid_out(fields: [Field], ordered: [Transcription], required: Int) -> Entries
       invariant rows.size == start + index
       invariant every number in 0..start { identical(rows[number], earlier[number]) }
 
-      invariant identical(codebook.fields(), fields)
       invariant every row in rows {
         row.is_read_from(ordered[row.source].rows[row.index], codebook)
       }

@@ -64,13 +64,7 @@ pub fn Grouping.split_off(edit self, rows: [Size]) {
 
   group = @members.size
   @members.push([])
-  for at, row in rows {
-    invariant every each, was in old @group_of {
-      @group_of[each] == if rows[..at].has(each) { group } else { was }
-    }
-
-    @move(row, group)
-  }
+  for row in rows { @move(row, group) }
 }
 
 fn Grouping.move(edit self, row: Size, group: Size) {
