@@ -1,16 +1,26 @@
 # Notes
 
+## Open questions
+- Is a cell of nothing but spaces a blank, in a field where spacing matters? Limits take it for one,
+  so it's no answer, and is otherwise allowed. Votes still tell it from an empty cell.
+- Is a run still charged if the referee rules one of its fields a mark? It is, but only for its other
+  fields. The mark can cut it in two as a typo does, if the typist read something there.
+
 ## Rules that must always hold
 1. No value is settled unless the required number of different typists typed it, or the referee
    ruled on it.
 2. No row that I entered goes missing: each is aligned or reported as unmatched, exactly once.
 3. I get the same records, questions and tallies in whatever order I supply the copies.
 4. Each real disagreement is asked once, a run of answers one field late is one question, and a
-   difference that I said doesn't matter is never asked.
+   difference that I said doesn't matter is never asked. No field is in two questions.
 5. A ruling is applied to the question that it was given for, and isn't silently overturned.
 6. A copy is charged only with mistakes that it made, and with each of them once.
 7. Where a copy's rows in one record differ, only the referee settles that field.
 8. A saved join (`:same_as_seen`) reaches the row that the referee saw, or is refused.
+9. A value that's a mark, isn't allowed or was queried is final only if the referee ruled it.
+10. A limit never chooses between the typists' values. Adding one changes no alignment, and keeps
+    every question that's asked without it, with its id.
+11. A query stays with its row through joins, separations and reopening.
 
 ## Other rules
 - At least two typists are always required. Typists' names are compared without regard to case.
@@ -28,13 +38,21 @@
   neither 5 nor -5. A hyphen or an en dash is a minus there, but an em dash isn't, and ½ counts as a
   digit. The rest is dropped after a word or at the end, so A-12 is A12, and 5% is 5.
 - Ignoring a number's format doesn't read thousands separators or decimal commas.
+- A range reads a number as `:number_format` does, so it takes " 7", ".5" and "5.", but not "5-". It
+  also takes any synonym of a number that's in it. Its own ends aren't read by the field's rules.
+- A field that needs an answer allows no blank, even one that it lists, and no synonym of a blank.
+- A mark is a mark even if the field also allows it, or lists it as a synonym. Its synonyms aren't.
+- In aligning, only a key's mark counts as a blank. Elsewhere a mark is a value like any other, except
+  that it's never a typo away from one.
+- A query is about the record's value, so it's asked even if the row that it names was outvoted. If
+  that row is joined to a record whose value has been ruled, that ruling answers it.
 - A short row ends in blanks. Cells past the last field are shown as part of it, joined by " | ",
   and that row has no vote on the last field.
 - A row that no other copy has, with the same key as another in its copy and much the same contents,
   is put in that one's record. If no other copy has that key, the two may differ in only one field. If
   it has no key, it's asked about, since the other copy may have skipped a real repeat.
 - A key may repeat, so a row that both typists correct by retyping is two records. Equal rows with a
-  key are one record, even if the paper has two.
+  key are one record, even if the paper has two. A key of only blanks and marks is no key.
 - A row that has nothing but its key in common with a record isn't outvoted. It's left unmatched.
 - A record that too few typists have is always asked about, however many copies lack it.
 - A run needs three fields that differ, or two and the blank that the slip left. Runs that overlap or
@@ -53,3 +71,5 @@
 - A discarded row that equals another anywhere in its copy is a double, except that the first is a
   stray if none was kept.
 - A copy that covers only some of the records is charged with skipping the rest.
+- A mark outside a run is charged as unread, even in a key. No mistake names a field that the referee
+  ruled a mark.
