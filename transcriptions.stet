@@ -18,11 +18,13 @@ import ./core/fields as form
 import ./core/grouping { Grouping }
 import ./core/links { Link, Links }
 import ./core/mistakes as errors
+import ./core/numbers
 import ./core/questions as asking
 import ./core/rulings { Decided, value_for }
 
 pub type Field = form.Field
 pub type Difference = form.Difference
+pub type Range = numbers.Range
 pub type Transcription = entries.Transcription
 pub type RowId = entries.RowId
 pub type SetupError = entries.SetupError

@@ -34,6 +34,7 @@ pub type SetupError =
   | repeated_copy_name(Text)
   | required_below_two(Int)
   | too_few_typists(found: Int, required: Int)
+  | invalid_range(field: Text)
 
 pub SetupError is Shown {
   fn text(self) -> Text {
@@ -44,6 +45,7 @@ pub SetupError is Shown {
       :repeated_copy_name(name) => "two copies are named {name}"
       :required_below_two(required) => "it takes at least 2 copies to agree, not {required}"
       :too_few_typists(found, required) => "{required} typists have to agree, but there are {found}"
+      :invalid_range(field) => "{field}'s range runs backwards, or has an end that isn't a number"
     }
   }
 }
@@ -245,6 +247,10 @@ fn check_form(fields: [Field]) {
   for field in fields {
     if field.ambiguous_synonym() is some(spelling) {
       fail SetupError.ambiguous_synonym(field.name, spelling)
+    }
+
+    if field.range is some(range) and not range.is_valid() {
+      fail SetupError.invalid_range(field.name)
     }
   }
 }

@@ -1,3 +1,4 @@
+import ./numbers { Range }
 import ./samples { copies, entries, form, typed }
 
 test "a form or a set of copies that can't be compared is refused" {
@@ -11,6 +12,12 @@ test "a form or a set of copies that can't be compared is refused" {
 
   sex = Field { name: "sex", synonyms: [["m", "male"], ["m", "missing"]] }
   expect Entries.new([sex], two, 2) fails :ambiguous_synonym("sex", "m")
+}
+
+test "a range that runs backwards, or doesn't end in numbers, is refused" {
+  (from, to) = each(("5", "1"), ("-1", "-5"), ("0.51", "0.5"), ("", "5"), ("0", "1e2"))
+  age = Field { name: "age", range: Range { from, to } }
+  expect Entries.new([age], copies(["1", "1"]), 2) fails :invalid_range("age")
 }
 
 test "a typist is one person however the name is capitalized" {

@@ -1,6 +1,7 @@
 // A form's fields, and the rules that say which differences in each of them matter.
 
 import unicode
+import ./numbers { Range, plain_number }
 
 // A kind of difference that a field may ignore.
 pub type Difference =
@@ -25,6 +26,11 @@ pub data Field {
   synonyms: List<List<Text>> = [],
   // A rule of the caller's own, such as one for dates, which is applied before the others.
   normalize: fn(Str) -> Text = as_typed,
+  // If there's a list or a range, a value has to be in one of them, or else be blank.
+  allows: List<Text> = [],
+  range: Range? = none,
+  // Whether a blank isn't allowed.
+  needs_answer: Bool = false,
 }
 
 fn as_typed(text: Str) -> Text { text }
@@ -54,7 +60,7 @@ internal fn Field.ambiguous_synonym(self) -> Text? {
   none
 }
 
-fn Field.without_ignored(self, typed: Str) -> Text {
+internal fn Field.without_ignored(self, typed: Str) -> Text {
   // Nobody can see whether an accented letter is one character or two, so that never matters.
   var text = unicode.nfc(@normalize(typed))
   if @ignores.has(:letter_case) { text = unicode.nfc(unicode.fold_full(text)) }
@@ -122,21 +128,4 @@ fn without_punctuation(text: Str) -> Text {
 // a currency symbol.
 fn is_in_category(char: Char, label: Str) -> Bool {
   unicode.category(char).label.starts_with(label)
-}
-
-// Returns a decimal number's shortest spelling. It works on the digits, so none is rounded away.
-fn plain_number(text: Str) -> Text? {
-  unsigned = text.strip_prefix("-") else text.trim_prefix("+")
-  (whole, after_point) = unsigned.cut('.')
-  fraction = after_point else ""
-  digits = whole + fraction
-  if digits.is_empty() or not digits.bytes.all(byte => byte.is_digit()) { return none }
-
-  (_, short_whole) = unicode.split_prefix_where(whole, char => char == '0')
-  (short_fraction, _) = unicode.split_suffix_where(fraction, char => char == '0')
-  if short_whole.is_empty() and short_fraction.is_empty() { return "0" }
-
-  sign = if text.starts_with("-") { "-" } else { "" }
-  point = if short_fraction.is_empty() { "" } else { "." }
-  "{sign}{if short_whole.is_empty() { "0" } else { short_whole }}{point}{short_fraction}"
 }
