@@ -3,7 +3,7 @@
 part proofs/agreement
 
 import unicode
-import ./codebook { Reading }
+import ./codebook { Code, Reading }
 import ./entries { Entries, RowId, Transcription, typist_of }
 import ./runs { Span, merged, runs_between }
 import ./votes { Vote }
@@ -17,11 +17,16 @@ pub type Reason =
   | shifted_run
   // Too few typists have the record at all. Every field is in question.
   | too_few_copies
+  // The copies agree on a value that the field doesn't allow.
+  | not_allowed
 
 pub data Dispute { reason: Reason, span: Span }
 
 // Each field either has a value or is in one of the disputes.
 pub data Agreement { values: List<Text?>, disputes: List<Dispute> }
+
+// The value that a field's votes would settle, and its usual spelling.
+data Winner { code: Code, text: Text }
 
 pub fn Agreement.of(entries: Entries, rows: [Size]) -> Agreement {
   claim result.values.size == entries.fields.size
@@ -33,17 +38,17 @@ pub fn Agreement.of(entries: Entries, rows: [Size]) -> Agreement {
     (value is none) == result.disputes.any(dispute => dispute.span.has(field))
   }
 
-  by_field = List.filled_by(entries.fields.size, field => settled_text(entries, rows, field))
-  disputes = find_disputes(entries, rows, by_field)
+  by_field = List.filled_by(entries.fields.size, field => winner(entries, rows, field))
+  disputes = with_doubts(entries, by_field, find_disputes(entries, rows, by_field))
   values = List.filled_by(by_field.size, field => {
-    if disputes.any(dispute => dispute.span.has(field)) { none } else { by_field[field] }
+    if disputes.any(dispute => dispute.span.has(field)) { none } else { by_field[field]?.text }
   })
 
   Agreement { values, disputes }
 }
 
-fn settled_text(entries: Entries, rows: [Size], field: Int) -> Text? {
-  claim if result is some(text) { is_attested(entries, rows, field, text) }
+fn winner(entries: Entries, rows: [Size], field: Int) -> Winner? {
+  claim if result is some(won) { is_attested(entries, rows, field, won.text) }
 
   // The rows may be twins and not a double, and outvoting one of those would lose its record.
   if differs_within_a_copy(entries, rows, field) { return none }
@@ -55,7 +60,8 @@ fn settled_text(entries: Entries, rows: [Size], field: Int) -> Text? {
   value = try entries.quorum.winner(votes)
   prove every vote in votes { has_typed(entries, rows, vote.typist, field, vote.value) }
   prove typists_with(entries, rows, field, value) >= entries.quorum.typed_by(votes, value)
-  usual_spelling(entries, voters.filter(row => entries.values(row)[field] == value), field)
+  backers = voters.filter(row => entries.values(row)[field] == value)
+  Winner { code: Size(value), text: usual_spelling(entries, backers, field) }
 }
 
 fn differs_within_a_copy(entries: Entries, rows: [Size], field: Int) -> Bool {
@@ -100,7 +106,7 @@ pub fn usual_spelling(entries: Entries, rows: [Size], field: Int) -> Text {
   entries.rows[usual].cells[field]
 }
 
-fn find_disputes(entries: Entries, rows: [Size], by_field: [Text?]) -> List<Dispute> {
+fn find_disputes(entries: Entries, rows: [Size], by_field: [Winner?]) -> List<Dispute> {
   claim every field, value in by_field {
     value is not none or result.any(dispute => dispute.span.has(field))
   }
@@ -128,7 +134,29 @@ fn find_disputes(entries: Entries, rows: [Size], by_field: [Text?]) -> List<Disp
     }
   }
 
+  disputes
+}
+
+// Adds a dispute for each doubtful winner that isn't in one already, and puts them all in order.
+// This comes after the votes and runs, so that a doubt can't change what they ask.
+fn with_doubts(
+  entries: Entries,
+  by_field: [Winner?],
+  take disputes: List<Dispute>,
+) -> List<Dispute> {
+  for field, value in by_field {
+    won = value else continue
+    reason = doubt_about(entries, field, won.code) else continue
+    if not disputes.any(dispute => dispute.span.has(field)) {
+      disputes.push(Dispute { reason, span: Span { start: field, end: field + 1 } })
+    }
+  }
+
   disputes.sorted_by(dispute => dispute.span.start)
+}
+
+fn doubt_about(entries: Entries, field: Int, code: Code) -> Reason? {
+  if entries.codebook.allows(field, code) { none } else { :not_allowed }
 }
 
 fn shifted_runs(entries: Entries, rows: [Size]) -> List<Span> {

@@ -1,6 +1,7 @@
 // Numbers each field's values, so that a value is normalized once however often it's compared.
 
 import ./fields { Field }
+import ./limits { Limits }
 
 // Within one field, two values agree exactly when they have the same code.
 pub type Code = Size
@@ -16,8 +17,13 @@ pub data Reading {
 
 pub type Codebook { columns: List<Column> }
 
-// A value's code is its position in `comparable`.
-type Column { field: Field, comparable: Map<Text, ()>, code_of_typed: Map<Text, Code> }
+// A value's code is its position in `comparable`, which also says whether the field allows it.
+type Column {
+  field: Field,
+  limits: Limits,
+  comparable: Map<Text, Bool>,
+  code_of_typed: Map<Text, Code>,
+}
   // A code that's remembered is the one that would be worked out.
   claim every typed, code in @code_of_typed {
     @comparable.keys().get(code) == @field.comparable(typed)
@@ -46,13 +52,18 @@ pub spec fn Codebook.reads_as(self, cells: [Text], codes: [Code]) -> Bool {
 pub fn Codebook.new(fields: [Field]) -> Codebook {
   claim identical(result.fields(), fields)
 
-  columns = fields.map(field => Column {
-    field,
-    comparable: Map.of_pairs([(field.comparable(""), ())]),
-    code_of_typed: Map(),
-  })
+  Codebook { columns: fields.map(field => Column.new(field)) }
+}
 
-  Codebook { columns }
+fn Column.new(field: Field) -> Column {
+  var column = Column { field, limits: Limits.of(field), comparable: Map(), code_of_typed: Map() }
+  _ = column.number(field.comparable(""))
+  column
+}
+
+fn Column.number(edit self, take text: Text) -> Code {
+  is_allowed = @limits.allow(text)
+  @comparable.position_or_insert(text, is_allowed)
 }
 
 // Reads a row that has a cell for each field.
@@ -75,7 +86,7 @@ pub fn Codebook.code(edit self, field: Int, typed: Str) -> Code {
   edit column = @columns[field]
   if column.code_of_typed.get(typed) is some(known) { return known }
 
-  code = column.comparable.position_or_insert(column.field.comparable(typed), ())
+  code = column.number(column.field.comparable(typed))
   column.code_of_typed[typed] = code
   code
 }
@@ -83,6 +94,10 @@ pub fn Codebook.code(edit self, field: Int, typed: Str) -> Code {
 // Returns the text by which a value is compared.
 pub fn Codebook.text(self, field: Int, code: Code) -> Str {
   @columns[field].comparable.key_at(code)
+}
+
+pub fn Codebook.allows(self, field: Int, code: Code) -> Bool {
+  @columns[field].comparable.value_at(code)
 }
 
 // Returns how many codes a field has so far.

@@ -1,0 +1,141 @@
+// Values that reach the referee although the typists agree on them.
+
+import transcriptions { Comparison, Field, Range, Reason, RowId, Transcription, compare }
+import ../core/samples { typed }
+
+fn census_form() -> List<Field> {
+  [
+    Field { name: "id", is_key: true },
+    Field { name: "name", ignores: [:punctuation], needs_answer: true },
+    Field { name: "sex", ignores: [:letter_case], allows: ["m", "f"] },
+    Field { name: "age", range: Range { from: "0", to: "110" }, allows: ["infant"] },
+  ]
+}
+
+fn copies(texts: [Str]) -> List<Transcription> {
+  List.filled_by(texts.size, at => typed(["ann", "bo", "cy", "di"][at], texts[at]))
+}
+
+fn census(texts: [Str]) -> Comparison { compare(census_form(), copies(texts)) }
+
+fn without_limits(texts: [Str]) -> Comparison {
+  fields =
+    census_form().map(field => Field { ..field, allows: [], range: none, needs_answer: false })
+  compare(fields, copies(texts))
+}
+
+fn row(copy_name: Str, number: Int) -> RowId { RowId { copy_name, index: number - 1 } }
+
+fn Comparison.id(self, at: Int) -> Text { @questions()[at].id }
+
+fn Comparison.asked(self) -> Text {
+  @questions().map(each => "{each.reason.name}({each.fields.join(",")})").join(" ")
+}
+
+fn Comparison.agreed(self) -> Text {
+  @agreed_records().map(record => record.values.join(",")).join(" ")
+}
+
+fn Comparison.charged(self) -> Text {
+  @tallies()
+    .flat_map(tally => tally.counts.map((kind, count) => "{tally.copy_name}: {count} {kind.name}"))
+    .join(", ")
+}
+
+// Chooses the first question's choice that has this value.
+fn Comparison.choose(edit self, value: Str) {
+  question = @questions()[0]
+  choice = question.choices.find_where(each => each.values == [value]) else panic("nobody has it")
+  @apply(question.id, :choose(choice))
+}
+
+test "values that aren't allowed are asked, and the referee may give any value" {
+  rows = "1,Ames,F,110 2,Bell,x,340 3,Cole,m,infant 4,Dunn,,07"
+  var comparison = census([rows, rows])
+  expect comparison.asked() == "not_allowed(sex) not_allowed(age)"
+  expect "{comparison.questions()[1]}"
+    == `The copies agree on a value that isn't allowed. What is age? "340" (ann row 2, bo row 2)`
+  expect comparison.agreed() == "1,Ames,F,110 3,Cole,m,infant 4,Dunn,,07"
+
+  comparison.apply(comparison.id(0), :enter(["m"]))
+  comparison.choose("340")
+  expect comparison.final_records().size == 4 and comparison.agreed() == rows.replace("x", "m")
+  expect comparison.charged() == "ann: 1 wrong_value, bo: 1 wrong_value"
+}
+
+fn asked_if_both_have(cells: Str) -> Text { census([cells, cells]).asked() }
+
+test asked_if_both_have {
+  "1,Ames,f,0"                       => ""
+  "1,Ames,f,+7"                      => ""
+  "1,Ames,f,110.0"                   => ""
+  "1,Ames,f,"                        => ""
+  "1,Ames,f,-1"                      => "not_allowed(age)"
+  "1,Ames,f,7a"                      => "not_allowed(age)"
+  "1,Ames,f,1e2"                     => "not_allowed(age)"
+  "1,Ames,f,110.0000000000000000001" => "not_allowed(age)"
+  "1,,f,34"                          => "not_allowed(name)"
+  "1"                                => "not_allowed(name)"
+}
+
+test "a limit doesn't choose between two typists, or change their question" {
+  texts = ["1,Ames,f,34", "1,Ames,f,340"]
+  expect census(texts).asked() == "disagreement(age)"
+  expect census(texts).questions() == without_limits(texts).questions()
+}
+
+test "an outvoted value isn't asked" {
+  comparison = census(["1,Ames,f,34", "1,Ames,f,340", "1,Ames,f,34"])
+  expect comparison.asked() == "" and comparison.charged() == "bo: 1 typo"
+}
+
+test "a value that isn't allowed is asked along with those that it would outvote" {
+  var comparison = census(["1,Ames,f,34", "1,Ames,f,340", "1,Ames,f,340"])
+  expect comparison.asked() == "not_allowed(age)"
+  expect comparison.questions()[0].choices.map(choice => choice.values[0]) == ["34", "340"]
+  comparison.choose("34")
+  expect comparison.charged() == "bo: 1 typo, cy: 1 typo"
+}
+
+test "a run is one question or none, though its values aren't allowed where they landed" {
+  (right, late) = ("1,Ames,f,34", "1,,Ames,f")
+  expect census([right, late]).asked() == "shifted_run(name,sex,age)"
+
+  outvoted = census([right, late, right])
+  expect outvoted.asked() == "" and outvoted.charged() == "bo: 1 late_run"
+}
+
+test "a run that's outvoted doesn't come back when one of the winner's values is asked" {
+  expect census(["1,Ames,f,340", "1,,Ames,f", "1,Ames,f,340"]).asked() == "not_allowed(age)"
+}
+
+test "a field in a run or a lone record gets no second question" {
+  expect census(["1,Ames,x,x", "1,,Ames,x"]).asked() == "shifted_run(name,sex) not_allowed(age)"
+  expect census(["1,x,x,34", "1,,x,x"]).asked() == "shifted_run(name,sex,age)"
+  expect census(["1,,x,340", ""]).asked() == "too_few_copies(id,name,sex,age)"
+}
+
+test "a record's questions are in the order of its fields, whatever their reasons" {
+  expect census(["1,,f,340", "1,,m,340"]).asked()
+    == "not_allowed(name) disagreement(sex) not_allowed(age)"
+}
+
+test "a record with a value that isn't allowed can be discarded, joined or separated" {
+  rows = "1,Ames,f,34 id,name,f,age"
+  var comparison = census([rows, rows])
+  id = comparison.id(0)
+  match each(0..3) {
+    0 => {
+      comparison.apply(id, :discard)
+      expect comparison.charged() == "ann: 1 stray_row, bo: 1 stray_row"
+    }
+    1 => {
+      comparison.apply(id, :same_as_seen(comparison.snapshot(row("ann", 1))))
+      expect comparison.asked() == "different_keys(id) disagreement(name) disagreement(age)"
+    }
+    else => {
+      comparison.apply(id, :separate([row("bo", 2)]))
+      expect comparison.questions().map(each => each.reason) == [Reason.too_few_copies; 2]
+    }
+  }
+}
