@@ -22,6 +22,8 @@ import ./core/numbers
 import ./core/questions as asking
 import ./core/rulings { Decided, value_for }
 
+pub type Meaning = form.Meaning
+
 pub type Field = form.Field
 pub type Difference = form.Difference
 pub type Range = numbers.Range

@@ -3,7 +3,7 @@
 part proofs/agreement
 
 import unicode
-import ./codebook { Code, Reading }
+import ./codebook { Code, Reading, mark }
 import ./entries { Entries, RowId, Transcription, typist_of }
 import ./runs { Span, merged, runs_between }
 import ./votes { Vote }
@@ -17,6 +17,8 @@ pub type Reason =
   | shifted_run
   // Too few typists have the record at all. Every field is in question.
   | too_few_copies
+  // The copies agree that they can't read the field.
+  | illegible
   // The copies agree on a value that the field doesn't allow.
   | not_allowed
 
@@ -156,6 +158,7 @@ fn with_doubts(
 }
 
 fn doubt_about(entries: Entries, field: Int, code: Code) -> Reason? {
+  if code == mark { return :illegible }
   if entries.codebook.allows(field, code) { none } else { :not_allowed }
 }
 
@@ -197,7 +200,7 @@ spec fn vouches_for(entries: Entries, ids: [RowId], typist: Str, field: Int, tex
       and typist_of(each) == typist
       and cell_at(entries, id, field) is some(cell)
       and entries.fields.get(field) is some(rules)
-      and rules.comparable(cell) == rules.comparable(text)
+      and rules.meaning(cell) == rules.meaning(text)
   }
 }
 

@@ -1,12 +1,16 @@
 // Numbers each field's values, so that a value is normalized once however often it's compared.
 
-import ./fields { Field }
+import ./fields { Field, Meaning }
 import ./limits { Limits }
+import ./typos { Typo, typo_between }
 
 // Within one field, two values agree exactly when they have the same code.
 pub type Code = Size
 
 pub const blank: Code = 0
+
+// Every mark has this code, and nothing else does.
+pub const mark: Code = 1
 
 // A row as its form's rules see it.
 pub data Reading {
@@ -17,31 +21,29 @@ pub data Reading {
 
 pub type Codebook { columns: List<Column> }
 
-// A value's code is its position in `comparable`, which also says whether the field allows it.
+// A value's code is its position in `meanings`, which also says whether the field allows it.
 type Column {
   field: Field,
   limits: Limits,
-  comparable: Map<Text, Bool>,
+  meanings: Map<Meaning, Bool>,
   code_of_typed: Map<Text, Code>,
 }
   // A code that's remembered is the one that would be worked out.
-  claim every typed, code in @code_of_typed {
-    @comparable.keys().get(code) == @field.comparable(typed)
-  }
+  claim every typed, code in @code_of_typed { @meanings.keys().get(code) == @field.meaning(typed) }
 
 pub spec fn Codebook.fields(self) -> [Field] { @columns.map(column => column.field) }
 
 // Whether the code stands for this value, and so for just those that agree with it.
 pub spec fn Codebook.stands_for(self, field: Int, code: Int, typed: Str) -> Bool {
   @columns.get(field) is some(column)
-    and column.comparable.keys().get(code) == column.field.comparable(typed)
+    and column.meanings.keys().get(code) == column.field.meaning(typed)
 }
 
 // Whether all of an earlier codebook's codes still mean the same.
 pub spec fn Codebook.extends(self, earlier: Codebook) -> Bool {
   @columns.size == earlier.columns.size and every at, column in earlier.columns {
     identical(column.field, @columns[at].field)
-      and column.comparable.keys().is_prefix_of(@columns[at].comparable.keys())
+      and column.meanings.keys().is_prefix_of(@columns[at].meanings.keys())
   }
 }
 
@@ -56,14 +58,15 @@ pub fn Codebook.new(fields: [Field]) -> Codebook {
 }
 
 fn Column.new(field: Field) -> Column {
-  var column = Column { field, limits: Limits.of(field), comparable: Map(), code_of_typed: Map() }
-  _ = column.number(field.comparable(""))
+  var column = Column { field, limits: Limits.of(field), meanings: Map(), code_of_typed: Map() }
+  _ = column.number(:text(field.comparable("")))
+  _ = column.number(:illegible)
   column
 }
 
-fn Column.number(edit self, take text: Text) -> Code {
-  is_allowed = @limits.allow(text)
-  @comparable.position_or_insert(text, is_allowed)
+fn Column.number(edit self, take meaning: Meaning) -> Code {
+  is_allowed = meaning is :text(text) and @limits.allow(text)
+  @meanings.position_or_insert(meaning, is_allowed)
 }
 
 // Reads a row that has a cell for each field.
@@ -86,19 +89,21 @@ pub fn Codebook.code(edit self, field: Int, typed: Str) -> Code {
   edit column = @columns[field]
   if column.code_of_typed.get(typed) is some(known) { return known }
 
-  code = column.number(column.field.comparable(typed))
+  code = column.number(column.field.meaning(typed))
   column.code_of_typed[typed] = code
   code
 }
 
-// Returns the text by which a value is compared.
-pub fn Codebook.text(self, field: Int, code: Code) -> Str {
-  @columns[field].comparable.key_at(code)
+// Says how two values differ, if they're a slip of the fingers apart. A mark never is.
+pub fn Codebook.typo(self, field: Int, code: Code, other: Code) -> Typo? {
+  :text(a) = @columns[field].meanings.key_at(code) else return none
+  :text(b) = @columns[field].meanings.key_at(other) else return none
+  typo_between(a, b)
 }
 
 pub fn Codebook.allows(self, field: Int, code: Code) -> Bool {
-  @columns[field].comparable.value_at(code)
+  @columns[field].meanings.value_at(code)
 }
 
 // Returns how many codes a field has so far.
-pub fn Codebook.size(self, field: Int) -> Size { @columns[field].comparable.size }
+pub fn Codebook.size(self, field: Int) -> Size { @columns[field].meanings.size }

@@ -35,6 +35,7 @@ pub type SetupError =
   | required_below_two(Int)
   | too_few_typists(found: Int, required: Int)
   | invalid_range(field: Text)
+  | blank_mark(field: Text)
 
 pub SetupError is Shown {
   fn text(self) -> Text {
@@ -46,6 +47,7 @@ pub SetupError is Shown {
       :required_below_two(required) => "it takes at least 2 copies to agree, not {required}"
       :too_few_typists(found, required) => "{required} typists have to agree, but there are {found}"
       :invalid_range(field) => "{field}'s range runs backwards, or has an end that isn't a number"
+      :blank_mark(field) => "one of {field}'s marks is blank"
     }
   }
 }
@@ -252,6 +254,8 @@ fn check_form(fields: [Field]) {
     if field.range is some(range) and not range.is_valid() {
       fail SetupError.invalid_range(field.name)
     }
+
+    if field.is_mark("") { fail SetupError.blank_mark(field.name) }
   }
 }
 

@@ -20,6 +20,11 @@ test "a range that runs backwards, or doesn't end in numbers, is refused" {
   expect Entries.new([age], copies(["1", "1"]), 2) fails :invalid_range("age")
 }
 
+test "a blank mark is refused" {
+  name = Field { name: "name", marks: ["?", each("", " ", "\t\u{a0}")] }
+  expect Entries.new([name], copies(["1", "1"]), 2) fails :blank_mark("name")
+}
+
 test "a typist is one person however the name is capitalized" {
   again = Transcription { ..typed("second try", "1"), typist: "Ann " }
   expect Entries.new(form("id"), [typed("ann", "1"), again], 2) fails :too_few_typists(1, 2)

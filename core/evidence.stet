@@ -5,7 +5,6 @@
 import ./codebook { Code, Reading, blank }
 import ./entries { Entries }
 import ./runs { Span, late_runs }
-import ./typos { typo_between }
 
 // Evidence is kept in whole sixteenths of a bit, so that ties are exact.
 pub const bit = 16
@@ -113,7 +112,6 @@ fn Evidence.in_span(self, a: Reading, b: Reading, span: Span) -> Int {
 fn Evidence.in_field(self, field: Int, a: Code, b: Code) -> Int {
   if a == b { return @agreement[field][a] }
 
-  codebook = @entries.codebook
-  if typo_between(codebook.text(field, a), codebook.text(field, b)) is not none { return for_typo }
+  if @entries.codebook.typo(field, a, b) is not none { return for_typo }
   if @entries.fields[field].is_key { for_different_key } else { for_difference }
 }

@@ -31,11 +31,27 @@ pub data Field {
   range: Range? = none,
   // Whether a blank isn't allowed.
   needs_answer: Bool = false,
+  // Whole cells that mean "I can't read this", such as "?". The rules above don't apply to them.
+  marks: List<Text> = [],
 }
+
+// What a cell says. Two cells of a field agree exactly when their meanings are equal.
+pub type Meaning = illegible | text(Text)
 
 fn as_typed(text: Str) -> Text { text }
 
-// Returns the text by which a value is compared. Two values agree exactly when these are equal.
+pub fn Field.meaning(self, typed: Str) -> Meaning {
+  if @is_mark(typed) { :illegible } else { :text(@comparable(typed)) }
+}
+
+internal fn Field.is_mark(self, typed: Str) -> Bool {
+  if @marks.is_empty() { return false }
+
+  cell = unicode.nfc(unicode.trim(typed))
+  @marks.any(mark => unicode.nfc(unicode.trim(mark)) == cell)
+}
+
+// Returns the text by which a value is compared, unless it's a mark.
 pub fn Field.comparable(self, typed: Str) -> Text {
   text = @without_ignored(typed)
   for spellings in @synonyms {

@@ -102,3 +102,30 @@ test "a caller can add a rule" {
   field = Field { name: "born", normalize: with_dashes }
   expect field.comparable("1901/02/03") == field.comparable("1901-02-03")
 }
+
+fn agree_with_marks(a: Str, b: Str) -> Bool {
+  field = Field {
+    name: "f",
+    ignores: Difference.all,
+    synonyms: [["[illegible]", "unknown"]],
+    normalize: with_dashes,
+    marks: ["?", " [illegible]", "n/r", "effac\u{e9}"],
+  }
+
+  field.meaning(a) == field.meaning(b)
+}
+
+test agree_with_marks {
+  "?", "[illegible]"           => true
+  "?", " ?\u{a0}"              => true
+  "?", "n/r"                   => true
+  "?", "efface\u{301}"         => true
+  "?", ""                      => false
+  "?", "??"                    => false
+  "?", "Ames?"                 => false
+  "n/r", "n-r"                 => false
+  "[illegible]", "[ILLEGIBLE]" => false
+  "[illegible]", "illegible"   => false
+  "[illegible]", "unknown"     => false
+  "??", ""                     => true
+}

@@ -3,7 +3,6 @@
 import ./codebook { Codebook, Reading, blank }
 import ./entries { Entries, RowId }
 import ./runs { Span, late_runs, merged }
-import ./typos { typo_between }
 
 pub type MistakeKind =
   | skipped_row
@@ -128,7 +127,7 @@ fn slips(
     } else if right == blank {
       :filled_blank
     } else {
-      match typo_between(codebook.text(field, value), codebook.text(field, right)) {
+      match codebook.typo(field, value, right) {
         some(:transposed) => :transposed
         some(:one_character) => :typo
         none => :wrong_value

@@ -34,6 +34,7 @@ pub Question is Shown {
         some(row) => "Too few copies have this record. Is it a double of {row}?"
         none => "Too few copies have this record. Is it on paper?"
       }
+      :illegible => "The copies agree that it can't be read. What is {fields}?"
       :not_allowed => "The copies agree on a value that isn't allowed. What is {fields}?"
     }
 

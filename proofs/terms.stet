@@ -40,15 +40,15 @@ pub spec fn Comparison.each_copy_has_one_value(self, ids: [RowId], field: Int) -
   opaque
   every id in ids {
     every other in ids {
-      id.copy_name != other.copy_name or @comparable(id, field) == @comparable(other, field)
+      id.copy_name != other.copy_name or @meaning(id, field) == @meaning(other, field)
     }
   }
 }
 
-// Returns the text by which a row's cell is compared. Cells past the last field are part of it.
-spec fn Comparison.comparable(self, id: RowId, field: Int) -> Text? {
+// Returns what a row's cell is compared by. Cells past the last field are part of it.
+spec fn Comparison.meaning(self, id: RowId, field: Int) -> form.Meaning? {
   row = try @entered.rows.get(try @entered.number(id))
-  (try @fields().get(field)).comparable(try row.cells.get(field))
+  (try @fields().get(field)).meaning(try row.cells.get(field))
 }
 
 // Whether both rows were entered, and are now taken to be typings of one record.

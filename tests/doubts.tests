@@ -5,8 +5,13 @@ import ../core/samples { typed }
 
 fn census_form() -> List<Field> {
   [
-    Field { name: "id", is_key: true },
-    Field { name: "name", ignores: [:punctuation], needs_answer: true },
+    Field { name: "id", is_key: true, marks: ["?"] },
+    Field {
+      name: "name",
+      ignores: [:punctuation],
+      needs_answer: true,
+      marks: ["?", "[illegible]"],
+    },
     Field { name: "sex", ignores: [:letter_case], allows: ["m", "f"] },
     Field { name: "age", range: Range { from: "0", to: "110" }, allows: ["infant"] },
   ]
@@ -138,4 +143,35 @@ test "a record with a value that isn't allowed can be discarded, joined or separ
       expect comparison.questions().map(each => each.reason) == [Reason.too_few_copies; 2]
     }
   }
+}
+
+const two_marks: [Str; 3] = ["1,?,f,34", "1,[illegible],f,34", "1,Ames,f,34"]
+
+test "two marks don't outvote the typist who could read the name" {
+  var comparison = census(two_marks)
+  expect comparison.asked() == "illegible(name)"
+  asked = "The copies agree that it can't be read. What is name?"
+  expect "{comparison.questions()[0]}" == asked + ` "?" (ann row 1, bo row 1) or "Ames" (cy row 1)`
+
+  value = each("Ames", "?")
+  comparison.choose(value)
+  expect comparison.agreed() == "1,{value},f,34"
+}
+
+test "a mark can be outvoted" {
+  expect census(["1,?,f,34", "1,Ames,f,34", "1,Ames,f,34"]).agreed() == "1,Ames,f,34"
+}
+
+test "a mark doesn't agree with a blank, though punctuation is ignored" {
+  expect census(["1,?,f,34", "1,,f,34"]).asked() == "disagreement(name)"
+}
+
+test "a mark is asked as illegible, whether or not it's allowed, and only in its own field" {
+  age = Field { name: "age", allows: each(["1"], ["1", "?"]), marks: ["?"] }
+  expect compare([age], copies(["?", "?"])).asked() == "illegible(age)"
+  expect asked_if_both_have("?,?,?,34") == "illegible(id) illegible(name) not_allowed(sex)"
+}
+
+test "a mark that's a field late is part of its run" {
+  expect census(["1,?,f,34", "1,,?,f"]).asked() == "shifted_run(name,sex,age)"
 }
