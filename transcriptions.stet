@@ -22,10 +22,9 @@ import ./core/numbers
 import ./core/questions as asking
 import ./core/rulings { Decided, value_for }
 
-pub type Meaning = form.Meaning
-
 pub type Field = form.Field
 pub type Difference = form.Difference
+pub type Meaning = form.Meaning
 pub type Range = numbers.Range
 pub type Transcription = entries.Transcription
 pub type RowId = entries.RowId

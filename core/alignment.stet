@@ -97,7 +97,7 @@ fn join_exact_doubles(edit grouping: Grouping, entries: Entries, source: Source)
   var first_with = Map<List<Code>, Int>(), originals = List<Int>()
   for row in source.start..source.end {
     has_key = entries.key(row) is not none
-    first = if has_key { first_with.get_or_insert(entries.values(row), row) } else { row }
+    first = if has_key { first_with.get_or_insert(entries.unmarked(row).values, row) } else { row }
     if first == row { originals.push(row) } else { grouping.join(row, first) }
   }
 
@@ -132,8 +132,8 @@ fn join_if_alike(edit grouping: Grouping, evidence: Evidence, row: Int, original
 
 fn count_differences(entries: Entries, row: Int, other: Int) -> Int {
   var count = 0
-  for field, value in entries.values(row) {
-    if value != entries.values(other)[field] { count += 1 }
+  for field, value in entries.unmarked(row).values {
+    if value != entries.unmarked(other).values[field] { count += 1 }
   }
 
   count

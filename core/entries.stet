@@ -5,7 +5,7 @@ part proofs/entries
 
 import json { Json }
 import unicode
-import ./codebook { Code, Codebook, Reading, blank }
+import ./codebook { Code, Codebook, Reading, blank, mark }
 import ./fields { Field }
 import ./votes { Quorum }
 
@@ -63,6 +63,8 @@ pub data Row {
   intact: Size,
   tail: List<Text>,
   reading: Reading,
+  // The same with a blank for each mark in a key, or none if there's no such mark.
+  unmarked: Reading?,
 }
 
 pub fn Row.as_given(self) -> List<Text> { @cells[..@intact] + @tail }
@@ -190,7 +192,7 @@ fn laid_out(fields: [Field], ordered: [Transcription], required: Int) -> Entries
         row.is_read_from(ordered[row.source].rows[row.index], codebook)
       }
 
-      rows.push(Row.read(source, index, typed, fields.size, edit codebook))
+      rows.push(Row.read(source, index, typed, fields, edit codebook))
     }
 
     sources.push(Source { name: each.name, typist, start, end: rows.size })
@@ -224,10 +226,17 @@ fn find_equal_rows(sources: [Source], rows: [Row]) -> List<EqualRows> {
   found
 }
 
-fn Row.read(source: Size, index: Size, typed: [Text], width: Size, edit codebook: Codebook) -> Row {
+fn Row.read(
+  source: Size,
+  index: Size,
+  typed: [Text],
+  fields: [Field],
+  edit codebook: Codebook,
+) -> Row {
   claim result.source == source and result.index == index
   claim codebook.extends(old codebook) and result.is_read_from(typed, codebook)
 
+  width = fields.size
   (cells, has_surplus) = fitted(typed, width)
   var reading = codebook.read(cells)
 
@@ -237,7 +246,26 @@ fn Row.read(source: Size, index: Size, typed: [Text], width: Size, edit codebook
   }
 
   intact = if typed.size > width { width - 1 } else { typed.size }
-  Row { source, index, cells, has_surplus, intact, tail: typed[intact..], reading }
+  unmarked = without_marked_keys(fields, reading)
+  Row { source, index, cells, has_surplus, intact, tail: typed[intact..], reading, unmarked }
+}
+
+fn without_marked_keys(fields: [Field], reading: Reading) -> Reading? {
+  if not reading.values.has(mark) and not reading.next_values.has(mark) { return none }
+
+  var unmarked = reading
+  for at, field in fields {
+    if not field.is_key { continue }
+    if reading.values[at] == mark {
+      unmarked.values[at] = blank
+      if at > 0 { unmarked.next_values[at - 1] = blank }
+    }
+
+    // The key may have been typed a field late.
+    if reading.next_values.get(at) == mark { unmarked.next_values[at] = blank }
+  }
+
+  if unmarked == reading { none } else { unmarked }
 }
 
 fn check_form(fields: [Field]) {
@@ -325,10 +353,15 @@ pub fn Entries.has_enough_typists(self, rows: [Size]) -> Bool {
 
 pub fn Entries.values(self, row: Int) -> [Code] { @rows[row].reading.values }
 
-// Returns the values of a row's key fields, or none if nothing was typed in any.
+// Returns a row as it's aligned. A mark identifies no record, so in a key it counts as a blank.
+pub fn Entries.unmarked(self, row: Int) -> read Reading {
+  if @rows[row].unmarked is some(reading) { reading } else { @rows[row].reading }
+}
+
+// Returns the values of a row's key fields, or none if each is a blank or a mark.
 pub fn Entries.key(self, row: Int) -> List<Code>? {
   var key = List<Code>()
-  for field, value in @values(row) {
+  for field, value in @unmarked(row).values {
     if @fields[field].is_key { key.push(value) }
   }
 

@@ -30,7 +30,7 @@ fn weights(entries: Entries, field: Int) -> List<Int> {
   for source in entries.sources {
     var counts = List.filled(codes, 0)
     for row in source.start..source.end {
-      code = entries.values(row)[field]
+      code = entries.unmarked(row).values[field]
       counts[code] += 1
       most[code] = max(most[code], counts[code])
     }
@@ -61,8 +61,8 @@ pub fn bits_to_choose(chosen: Int, rows: Int) -> Int {
 pub fn Evidence.between(self, row: Int, other: Int) -> Int {
   require 0 <= row < @entries.rows.size, 0 <= other < @entries.rows.size
 
-  a = @entries.rows[row].reading
-  b = @entries.rows[other].reading
+  a = @entries.unmarked(row)
+  b = @entries.unmarked(other)
   whole = Span { start: 0, end: a.values.size }
   @in_span(a, b, whole) + max(@gain_if_late(a, b), @gain_if_late(b, a))
 }
@@ -73,9 +73,9 @@ pub fn Evidence.between(self, row: Int, other: Int) -> Int {
 pub fn Evidence.between_neighbors(self, row: Int, other: Int) -> Int {
   neighbors = @entries.neighbors(row)
   var total = @between(row, other)
-  for field, value in @entries.values(row) {
-    is_local = neighbors.any(neighbor => @entries.values(neighbor)[field] == value)
-    if is_local and @entries.values(other)[field] == value {
+  for field, value in @entries.unmarked(row).values {
+    is_local = neighbors.any(neighbor => @entries.unmarked(neighbor).values[field] == value)
+    if is_local and @entries.unmarked(other).values[field] == value {
       total -= max(@agreement[field][value] - bit, 0)
     }
   }
@@ -88,7 +88,7 @@ pub fn Evidence.apart_from_keys(self, row: Int, other: Int) -> Int {
   var total = @between(row, other)
   for at, field in @entries.fields {
     if field.is_key {
-      total -= @in_field(at, @entries.values(row)[at], @entries.values(other)[at])
+      total -= @in_field(at, @entries.unmarked(row).values[at], @entries.unmarked(other).values[at])
     }
   }
 

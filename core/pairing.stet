@@ -96,11 +96,13 @@ fn Pairing.has_different_keys(self, left: Int, right: Int) -> Bool {
 fn Pairing.identical_rows(self, is_wanted: fn(Int) -> Bool) -> List<(Int, Int)> {
   var waiting = Map<List<Code>, List<Int>>(), found = List<(Int, Int)>()
   for right, row in reverse @right.rows {
-    if is_wanted(row) { waiting.get_or_insert(@entries.values(row), []).push(right) }
+    if is_wanted(row) {
+      waiting.get_or_insert(@entries.unmarked(row).values, []).push(right)
+    }
   }
 
   for left, row in @left.rows {
-    edit equal_rows = waiting.get(@entries.values(row)) else continue
+    edit equal_rows = waiting.get(@entries.unmarked(row).values) else continue
     if equal_rows.pop() is some(right) { found.push((left, right)) }
   }
 
@@ -111,8 +113,8 @@ fn Pairing.identical_rows(self, is_wanted: fn(Int) -> Bool) -> List<(Int, Int)> 
 // The exception is copies that were evidently typed in different orders: most of the shorter one's
 // rows are in the other, but few of them in order.
 fn Pairing.pair_identical_stretches(edit self) {
-  left_values = @left.rows.map(row => @entries.values(row).list())
-  right_values = @right.rows.map(row => @entries.values(row).list())
+  left_values = @left.rows.map(row => @entries.unmarked(row).values.list())
+  right_values = @right.rows.map(row => @entries.unmarked(row).values.list())
   in_order = diff.items(left_values, right_values).filter_map(change => {
     if change is :same(left, right) { (Int(left), Int(right)) } else { none }
   })
@@ -163,14 +165,16 @@ type Clue = key(List<Code>) | all_but_key(List<Code>) | value(field: Int, code: 
 fn clues(entries: Entries, row: Int) -> List<Clue> {
   var found = List<Clue>(), others = List<Code>()
   if entries.key(row) is some(key) { found.push(:key(key)) }
-  for field, code in entries.values(row) {
+  for field, code in entries.unmarked(row).values {
     if code != blank { found.push(:value(field, code)) }
     if not entries.fields[field].is_key { others.push(code) }
   }
 
   // A row that's late from its first field shares nothing with its record except these.
-  for field, code in entries.rows[row].reading.next_values {
-    if code != blank and code != entries.values(row)[field] { found.push(:value(field, code)) }
+  for field, code in entries.unmarked(row).next_values {
+    if code != blank and code != entries.unmarked(row).values[field] {
+      found.push(:value(field, code))
+    }
   }
 
   found.push(:all_but_key(others))
@@ -262,7 +266,8 @@ fn Pairing.gain_in_place(self, left: Int, right: Int) -> Int {
 
 // Whether a row equals its neighbor, and has values too rare for that to be chance.
 fn Pairing.looks_doubled(self, row: Int) -> Bool {
-  @entries.neighbors(row).first_where(other => @entries.values(other) == @entries.values(row))
+  values = @entries.unmarked(row).values
+  @entries.neighbors(row).first_where(other => @entries.unmarked(other).values == values)
       is some(equal)
     and @evidence.between(row, equal) >= margin
 }

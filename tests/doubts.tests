@@ -175,3 +175,16 @@ test "a mark is asked as illegible, whether or not it's allowed, and only in its
 test "a mark that's a field late is part of its run" {
   expect census(["1,?,f,34", "1,,?,f"]).asked() == "shifted_run(name,sex,age)"
 }
+
+test "equal rows whose keys are marks aren't taken for a double" {
+  rows = "?,Ames,f,34 ?,Ames,f,34"
+  var comparison = census([rows, rows])
+  expect comparison.asked() == "illegible(id) illegible(id)"
+
+  for id in ["7", "8"] { comparison.apply(comparison.id(0), :enter([id])) }
+  expect comparison.final_records().size == 2 and comparison.agreed() == "7,Ames,f,34 8,Ames,f,34"
+}
+
+test "a marked key is aligned with a blank one, and doesn't agree with it" {
+  expect census(["?,Ames,f,34", ",Ames,f,34"]).asked() == "different_keys(id)"
+}
