@@ -1,6 +1,6 @@
 // Says what each copy got wrong, by comparing its rows with a finished record.
 
-import ./codebook { Codebook, Reading, blank }
+import ./codebook { Codebook, Reading, blank, mark }
 import ./entries { Entries, RowId }
 import ./runs { Span, late_runs, merged }
 
@@ -21,6 +21,8 @@ pub type MistakeKind =
   // One character that was added, left out or replaced.
   | typo
   | wrong_value
+  // A mark, where the paper can be read.
+  | unread
 
 pub data Mistake {
   copy_name: Text,
@@ -94,8 +96,13 @@ pub fn in_finished(
     for row in own {
       if row != own[0] { found.push(row_mistake(entries, row, :doubled_row)) }
       for (kind, span) in slips(entries, codebook, entries.rows[row].reading, correct) {
-        if not seen.add((kind, span, entries.values(row)[span.start..span.end].list())) { continue }
-        fields = span.fields().map(field => entries.fields[field].name)
+        // If the referee can't read a field either, nothing that was typed in it is wrong.
+        legible = span.fields().filter(field => correct.values[field] != mark)
+        typed = legible.map(field => entries.values(row)[field])
+        if typed == legible.map(field => correct.values[field]) { continue }
+        if not seen.add((kind, span, typed)) { continue }
+
+        fields = legible.map(field => entries.fields[field].name)
         found.push(Mistake { ..row_mistake(entries, row, kind), fields })
       }
     }
@@ -120,7 +127,9 @@ fn slips(
     right = correct.values[field]
     if value == right or found.any(((_, span)) => span.has(field)) { continue }
 
-    kind: MistakeKind = if entries.fields[field].is_key {
+    kind: MistakeKind = if value == mark {
+      :unread
+    } else if entries.fields[field].is_key {
       :mistyped_key
     } else if value == blank {
       :left_blank

@@ -1,7 +1,7 @@
 // Values that reach the referee although the typists agree on them.
 
 import transcriptions { Comparison, Field, Range, Reason, RowId, Transcription, compare }
-import ../core/samples { typed }
+import ../core/samples { cells, form, typed }
 
 fn census_form() -> List<Field> {
   [
@@ -68,7 +68,7 @@ test "values that aren't allowed are asked, and the referee may give any value" 
   expect comparison.charged() == "ann: 1 wrong_value, bo: 1 wrong_value"
 }
 
-fn asked_if_both_have(cells: Str) -> Text { census([cells, cells]).asked() }
+fn asked_if_both_have(rows: Str) -> Text { census([rows, rows]).asked() }
 
 test asked_if_both_have {
   "1,Ames,f,0"                       => ""
@@ -153,13 +153,20 @@ test "two marks don't outvote the typist who could read the name" {
   asked = "The copies agree that it can't be read. What is name?"
   expect "{comparison.questions()[0]}" == asked + ` "?" (ann row 1, bo row 1) or "Ames" (cy row 1)`
 
-  value = each("Ames", "?")
-  comparison.choose(value)
-  expect comparison.agreed() == "1,{value},f,34"
+  comparison.choose("Ames")
+  expect comparison.agreed() == "1,Ames,f,34"
+  expect comparison.charged() == "ann: 1 unread, bo: 1 unread"
+}
+
+test "where the referee rules a mark, it stands and nobody is charged" {
+  var comparison = census(two_marks)
+  comparison.apply(comparison.id(0), :enter(["?"]))
+  expect comparison.agreed() == "1,?,f,34" and comparison.charged() == ""
 }
 
 test "a mark can be outvoted" {
-  expect census(["1,?,f,34", "1,Ames,f,34", "1,Ames,f,34"]).agreed() == "1,Ames,f,34"
+  comparison = census(["1,?,f,34", "1,Ames,f,34", "1,Ames,f,34"])
+  expect comparison.agreed() == "1,Ames,f,34" and comparison.charged() == "ann: 1 unread"
 }
 
 test "a mark doesn't agree with a blank, though punctuation is ignored" {
@@ -183,8 +190,34 @@ test "equal rows whose keys are marks aren't taken for a double" {
 
   for id in ["7", "8"] { comparison.apply(comparison.id(0), :enter([id])) }
   expect comparison.final_records().size == 2 and comparison.agreed() == "7,Ames,f,34 8,Ames,f,34"
+  expect comparison.charged() == "ann: 2 unread, bo: 2 unread"
 }
 
 test "a marked key is aligned with a blank one, and doesn't agree with it" {
   expect census(["?,Ames,f,34", ",Ames,f,34"]).asked() == "different_keys(id)"
+}
+
+// Returns the mistakes in ann's rows, once the referee has read this on the paper.
+fn mistakes_against(paper: Str, rows: Str) -> Text {
+  fields = form("id*,a,b,c,d").map(field => {
+    Field { ..field, marks: [if field.name == "d" { "#" } else { "?" }] }
+  })
+
+  var comparison = compare(fields, copies([rows, ""]))
+  comparison.apply(comparison.id(0), :enter(cells(paper)))
+  comparison.mistakes()
+    .filter(each => each.copy_name == "ann")
+    .map(each => "{each.kind.name}({each.fields.join(",")})")
+    .join(" ")
+}
+
+test mistakes_against {
+  "1,p,q,r,s", "?,p,q,r,s"           => "unread(id)"
+  "1,p,,r?,s", "1,p,?,?,s"           => "unread(b) unread(c)"
+  "1,p,q,r,s", "1,p,q,r,?"           => "wrong_value(d)"
+  "1,p,q,r,s", "1,?,q,r,s 1,?,q,r,s" => "unread(a) doubled_row()"
+  "1,p,q,r,s", "1,?,p,q,r"           => "late_run(a,b,c,d)"
+  "?,?,?,r,s", "1,,q,r,t"            => "wrong_value(d)"
+  "1,p,?,r,s", "1,,p,?,r"            => "late_run(a,c,d)"
+  "1,p,q,?,#", "1,p,q,,?"            => ""
 }
