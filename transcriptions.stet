@@ -16,6 +16,7 @@ import ./core/drafts { Draft }
 import ./core/entries { Entries, was_entered }
 import ./core/fields as form
 import ./core/grouping { Grouping }
+import ./core/limits
 import ./core/links { Link, Links }
 import ./core/mistakes as errors
 import ./core/numbers
@@ -26,6 +27,7 @@ pub type Field = form.Field
 pub type Difference = form.Difference
 pub type Meaning = form.Meaning
 pub type Range = numbers.Range
+pub type Flaw = limits.Flaw
 pub type Transcription = entries.Transcription
 pub type RowId = entries.RowId
 pub type SetupError = entries.SetupError
@@ -41,6 +43,9 @@ pub type Tally = errors.Tally
 
 // A record whose values are all settled, and the rows that are typings of it.
 pub data Record { values: List<Text>, rows: List<RowId> }
+
+// A value that's a mark or isn't allowed, and the rows of the record that has it.
+pub data DoubtfulValue { rows: List<RowId>, field: Text, value: Text, flaw: Flaw }
 
 pub data Unanswered { questions: Int }
 
@@ -157,6 +162,21 @@ pub fn Comparison.final_records(self) -> List<Record> fails Unanswered {
   questions = @questions().size
   if questions > 0 { fail Unanswered { questions } }
   @agreed_records()
+}
+
+// Returns the values in agreed records that are marks or aren't allowed, in the order of their
+// records and then of their fields. The referee gave each of them.
+pub fn Comparison.doubtful_values(self) -> List<DoubtfulValue> {
+  var codebook = copy @entered.codebook, found = List<DoubtfulValue>()
+  for record in @agreed_records() {
+    for at, value in record.values {
+      code = codebook.code(at, value)
+      flaw = codebook.flaw(at, code) else continue
+      found.push(DoubtfulValue { rows: record.rows, field: @entered.fields[at].name, value, flaw })
+    }
+  }
+
+  found
 }
 
 // Returns the other copies' rows for the same record, or none if no such row was entered.

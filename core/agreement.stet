@@ -3,7 +3,7 @@
 part proofs/agreement
 
 import unicode
-import ./codebook { Code, Reading, mark }
+import ./codebook { Code, Reading }
 import ./entries { Entries, RowId, Transcription, typist_of }
 import ./runs { Span, merged, runs_between }
 import ./votes { Vote }
@@ -158,8 +158,11 @@ fn with_doubts(
 }
 
 fn doubt_about(entries: Entries, field: Int, code: Code) -> Reason? {
-  if code == mark { return :illegible }
-  if entries.codebook.allows(field, code) { none } else { :not_allowed }
+  match entries.codebook.flaw(field, code) {
+    some(:mark) => :illegible
+    some(:not_allowed) => :not_allowed
+    none => none
+  }
 }
 
 fn shifted_runs(entries: Entries, rows: [Size]) -> List<Span> {

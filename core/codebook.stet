@@ -1,7 +1,7 @@
 // Numbers each field's values, so that a value is normalized once however often it's compared.
 
 import ./fields { Field, Meaning }
-import ./limits { Limits }
+import ./limits { Flaw, Limits }
 import ./typos { Typo, typo_between }
 
 // Within one field, two values agree exactly when they have the same code.
@@ -21,11 +21,11 @@ pub data Reading {
 
 pub type Codebook { columns: List<Column> }
 
-// A value's code is its position in `meanings`, which also says whether the field allows it.
+// A value's code is its position in `meanings`, which also has its flaw.
 type Column {
   field: Field,
   limits: Limits,
-  meanings: Map<Meaning, Bool>,
+  meanings: Map<Meaning, Flaw?>,
   code_of_typed: Map<Text, Code>,
 }
   // A code that's remembered is the one that would be worked out.
@@ -65,8 +65,8 @@ fn Column.new(field: Field) -> Column {
 }
 
 fn Column.number(edit self, take meaning: Meaning) -> Code {
-  is_allowed = meaning is :text(text) and @limits.allow(text)
-  @meanings.position_or_insert(meaning, is_allowed)
+  flaw = @limits.flaw(meaning)
+  @meanings.position_or_insert(meaning, flaw)
 }
 
 // Reads a row that has a cell for each field.
@@ -101,7 +101,7 @@ pub fn Codebook.typo(self, field: Int, code: Code, other: Code) -> Typo? {
   typo_between(a, b)
 }
 
-pub fn Codebook.allows(self, field: Int, code: Code) -> Bool {
+pub fn Codebook.flaw(self, field: Int, code: Code) -> Flaw? {
   @columns[field].meanings.value_at(code)
 }
 

@@ -1,8 +1,11 @@
 // Says which values a field allows.
 
 import unicode
-import ./fields { Field }
+import ./fields { Field, Meaning }
 import ./numbers { Range }
+
+// Why a value is doubtful, however many typists agree on it.
+pub type Flaw = mark | not_allowed
 
 // A field's limits, with its rules and synonyms already applied to them.
 pub type Limits { blank: Text, needs_answer: Bool, listed: Set<Text>, range: Range? }
@@ -21,8 +24,15 @@ pub fn Limits.of(field: Field) -> Limits {
   }
 }
 
-// Takes the text by which a value is compared, so values that agree get the same answer.
-pub fn Limits.allow(self, text: Str) -> Bool {
+// It goes by a value's meaning, so values that agree get the same answer.
+pub fn Limits.flaw(self, meaning: Meaning) -> Flaw? {
+  match meaning {
+    :illegible => :mark
+    :text(text) => if @allow(text) { none } else { :not_allowed }
+  }
+}
+
+fn Limits.allow(self, text: Str) -> Bool {
   if text == @blank or unicode.trim(text).is_empty() { return not @needs_answer }
 
   match @range {

@@ -1,6 +1,8 @@
 // Values that reach the referee although the typists agree on them.
 
-import transcriptions { Comparison, Field, Range, Reason, RowId, Transcription, compare }
+import transcriptions {
+  Comparison, DoubtfulValue, Field, Range, Reason, RowId, Transcription, compare,
+}
 import ../core/samples { cells, form, typed }
 
 fn census_form() -> List<Field> {
@@ -47,6 +49,10 @@ fn Comparison.charged(self) -> Text {
     .join(", ")
 }
 
+fn Comparison.doubtful(self) -> Text {
+  @doubtful_values().map(each => "{each.field}={each.value} {each.flaw.name}").join(", ")
+}
+
 // Chooses the first question's choice that has this value.
 fn Comparison.choose(edit self, value: Str) {
   question = @questions()[0]
@@ -66,6 +72,10 @@ test "values that aren't allowed are asked, and the referee may give any value" 
   comparison.choose("340")
   expect comparison.final_records().size == 4 and comparison.agreed() == rows.replace("x", "m")
   expect comparison.charged() == "ann: 1 wrong_value, bo: 1 wrong_value"
+
+  bell: List<RowId> = [row("ann", 2), row("bo", 2)]
+  expect comparison.doubtful_values()
+    == [DoubtfulValue { rows: bell, field: "age", value: "340", flaw: :not_allowed }]
 }
 
 fn asked_if_both_have(rows: Str) -> Text { census([rows, rows]).asked() }
@@ -162,6 +172,7 @@ test "where the referee rules a mark, it stands and nobody is charged" {
   var comparison = census(two_marks)
   comparison.apply(comparison.id(0), :enter(["?"]))
   expect comparison.agreed() == "1,?,f,34" and comparison.charged() == ""
+  expect comparison.doubtful() == "name=? mark"
 }
 
 test "a mark can be outvoted" {
@@ -220,4 +231,21 @@ test mistakes_against {
   "?,?,?,r,s", "1,,q,r,t"            => "wrong_value(d)"
   "1,p,?,r,s", "1,,p,?,r"            => "late_run(a,c,d)"
   "1,p,q,?,#", "1,p,q,,?"            => ""
+}
+
+test "doubtful values are listed in order, from agreed records alone, however they were ruled" {
+  var comparison = census([
+    "1,Ames,f,34 2,Bell,m,51 ?,Cole,x,7 4,Dunn,x,400",
+    "1,Ames,f,43 2,Bell,m,51 4,Dunn,x,400",
+  ])
+
+  [age, cole, sex, _] = comparison.questions() else panic("four questions")
+  comparison.apply(sex.id, :choose(0))
+  comparison.apply(cole.id, :choose(0))
+  comparison.apply(age.id, :enter(["old"]))
+  expect comparison.doubtful() == "age=old not_allowed, id=? mark, sex=x not_allowed"
+
+  comparison.reopen(row("ann", 3))
+  comparison.apply(cole.id, :discard)
+  expect comparison.doubtful() == "age=old not_allowed"
 }

@@ -225,6 +225,7 @@ pub fn Office.is_fairly_charged(self, comparison: Comparison) -> Bool {
 pub fn reports_are_equal(first: Comparison, second: Comparison) -> Bool {
   first.questions() == second.questions()
     and first.agreed_records() == second.agreed_records()
+    and first.doubtful_values() == second.doubtful_values()
     and first.unmatched_rows() == second.unmatched_rows()
     and first.mistakes() == second.mistakes()
     and first.tallies() == second.tallies()
