@@ -306,6 +306,21 @@ fn Comparison.is_as_seen(self, seen: Snapshot) -> Bool {
   @entered.find(seen.row) is some(row) and @entered.rows[row].as_given() == seen.cells
 }
 
+// Has a field of this row's record asked, even if the copies agree on it. The query stays with the
+// row through joins, separations and reopening, so only a ruling closes it.
+pub fn Comparison.query(edit self, id: RowId, field_name: Str) fails RulingError {
+  row = @entered.find(id) else fail :no_such_row(id)
+  field =
+    @entered.fields.find_where(each => each.name == field_name) else fail :no_such_field(field_name)
+  group = @groups.group_of[row]
+  decided = @docket.drafts[group].decided
+  if decided is :discarded { fail :record_discarded(id) }
+  if decided.value(field) is not none { fail :already_ruled(id, field_name) }
+
+  @docket.add_query(Size(row), field)
+  @docket.redraft(@entered, group, @groups.members[group], decided)
+}
+
 // Takes back the values that were ruled for this row's record, or the ruling that discarded it. Its
 // rows stay where they are, but may be joined or separated anew.
 pub fn Comparison.reopen(edit self, id: RowId) fails RulingError {

@@ -295,6 +295,8 @@ test "failures say what's wrong" {
   expect "{RulingError.no_such_row(row("a", 2))}" == "a row 3 was never entered"
   expect "{RulingError.row_changed(row("a", 2))}"
     == "a row 3 is no longer the row that the referee saw"
+  expect "{RulingError.already_ruled(row("a", 2), "age")}"
+    == "age in a row 3 has already been ruled"
   expect "{Unanswered { questions: 1 }}" == "the referee has 1 question left"
 }
 

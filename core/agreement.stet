@@ -5,6 +5,7 @@ part proofs/agreement
 import unicode
 import ./codebook { Code, Reading }
 import ./entries { Entries, RowId, Transcription, typist_of }
+import ./limits { Flaw }
 import ./runs { Span, merged, runs_between }
 import ./votes { Vote }
 
@@ -21,6 +22,8 @@ pub type Reason =
   | illegible
   // The copies agree on a value that the field doesn't allow.
   | not_allowed
+  // The copies agree on a value that the referee has queried.
+  | queried
 
 pub data Dispute { reason: Reason, span: Span }
 
@@ -30,7 +33,8 @@ pub data Agreement { values: List<Text?>, disputes: List<Dispute> }
 // The value that a field's votes would settle, and its usual spelling.
 data Winner { code: Code, text: Text }
 
-pub fn Agreement.of(entries: Entries, rows: [Size]) -> Agreement {
+// `queried` has the fields that the referee has queried in any of the rows.
+pub fn Agreement.of(entries: Entries, rows: [Size], queried: [Int]) -> Agreement {
   claim result.values.size == entries.fields.size
   claim every field, value in result.values {
     if value is some(text) { is_attested(entries, rows, field, text) }
@@ -41,7 +45,7 @@ pub fn Agreement.of(entries: Entries, rows: [Size]) -> Agreement {
   }
 
   by_field = List.filled_by(entries.fields.size, field => winner(entries, rows, field))
-  disputes = with_doubts(entries, by_field, find_disputes(entries, rows, by_field))
+  disputes = with_doubts(entries, by_field, queried, find_disputes(entries, rows, by_field))
   values = List.filled_by(by_field.size, field => {
     if disputes.any(dispute => dispute.span.has(field)) { none } else { by_field[field]?.text }
   })
@@ -144,11 +148,12 @@ fn find_disputes(entries: Entries, rows: [Size], by_field: [Winner?]) -> List<Di
 fn with_doubts(
   entries: Entries,
   by_field: [Winner?],
+  queried: [Int],
   take disputes: List<Dispute>,
 ) -> List<Dispute> {
   for field, value in by_field {
     won = value else continue
-    reason = doubt_about(entries, field, won.code) else continue
+    reason = reason_to_ask(entries.codebook.flaw(field, won.code), queried.has(field)) else continue
     if not disputes.any(dispute => dispute.span.has(field)) {
       disputes.push(Dispute { reason, span: Span { start: field, end: field + 1 } })
     }
@@ -157,12 +162,11 @@ fn with_doubts(
   disputes.sorted_by(dispute => dispute.span.start)
 }
 
-fn doubt_about(entries: Entries, field: Int, code: Code) -> Reason? {
-  match entries.codebook.flaw(field, code) {
-    some(:mark) => :illegible
-    some(:not_allowed) => :not_allowed
-    none => none
-  }
+table reason_to_ask(flaw: Flaw?, is_queried: Bool) -> Reason? {
+  some(:mark)        | _     => :illegible
+  some(:not_allowed) | _     => :not_allowed
+  none               | true  => :queried
+  none               | false => none
 }
 
 fn shifted_runs(entries: Entries, rows: [Size]) -> List<Span> {

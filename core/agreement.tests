@@ -4,7 +4,7 @@ import ./samples { copies, form }
 // Takes each copy's row for one record. It shows the settled values, and then the disputes.
 fn outcome_in(fields: [Field], rows: [Str]) -> Text {
   entries = Entries.new(fields, copies(rows), 2)
-  agreement = Agreement.of(entries, List.filled_by(entries.rows.size, row => Size(row)))
+  agreement = Agreement.of(entries, List.filled_by(entries.rows.size, row => Size(row)), [])
   values = agreement.values.map(value => value else "?").join(",")
   disputes =
     agreement.disputes.map(each => " {each.reason.name} {each.span.start}..{each.span.end}")

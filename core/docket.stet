@@ -1,4 +1,4 @@
-// Keeps each record's draft, and every question that a draft has raised.
+// Keeps each record's draft, every question that a draft has raised, and the referee's queries.
 
 import ./drafts { Draft }
 import ./entries { Entries }
@@ -10,6 +10,9 @@ pub type Docket {
   // Every question so far, by its id. A referee may be working from an old list, so a question can
   // still be answered after another ruling has added rows to its record.
   pub readonly asked: Map<Text, Asked>,
+  // The fields that have been queried in each row. A ruling answers a query without removing it, so
+  // that it's asked again if the record is reopened.
+  pub readonly queries: Map<Size, List<Int>>,
 }
 
 pub data Asked { rows: List<Size>, fields: List<Int>, choices: List<List<Text>> }
@@ -18,7 +21,7 @@ pub spec fn Docket.supports(self, entries: Entries, group: Int, rows: [Size]) ->
   @drafts.get(group) is some(draft) and draft.is_supported(entries, rows)
 }
 
-pub fn Docket.new() -> Docket { Docket { drafts: Map(), asked: Map() } }
+pub fn Docket.new() -> Docket { Docket { drafts: Map(), asked: Map(), queries: Map() } }
 
 // This is the only place where a draft is stored.
 pub fn Docket.redraft(edit self, entries: Entries, group: Size, rows: [Size], decided: Decided) {
@@ -28,7 +31,7 @@ pub fn Docket.redraft(edit self, entries: Entries, group: Size, rows: [Size], de
     other == group or identical(@drafts.get(other), (old @drafts).get(other))
   }
 
-  draft = Draft.new(entries, rows, decided)
+  draft = Draft.new(entries, rows, decided, @queried_in(rows))
   for question in draft.questions {
     fields = question.fields.map(name => {
       entries.fields.find_where(field => field.name == name) else panic("it's one of the form's")
@@ -39,6 +42,15 @@ pub fn Docket.redraft(edit self, entries: Entries, group: Size, rows: [Size], de
   }
 
   @drafts[group] = draft
+}
+
+fn Docket.queried_in(self, rows: [Size]) -> List<Int> {
+  rows.flat_map(row => @queries.get(row) else [])
+}
+
+// The row's record then has to be redrafted.
+pub fn Docket.add_query(edit self, row: Size, field: Int) {
+  @queries.get_or_insert(row, []).push_unique(field)
 }
 
 pub fn Docket.remove(edit self, group: Size) {

@@ -27,10 +27,10 @@ pub spec fn Draft.is_supported(self, entries: Entries, rows: [Size]) -> Bool {
   }
 }
 
-pub fn Draft.new(entries: Entries, rows: [Size], decided: Decided) -> Draft {
+pub fn Draft.new(entries: Entries, rows: [Size], decided: Decided, queried: [Int]) -> Draft {
   claim identical(result.decided, decided) and result.is_supported(entries, rows)
 
-  agreement = Agreement.of(entries, rows)
+  agreement = Agreement.of(entries, rows, queried)
   values = List.filled_by(agreement.values.size, at => decided.value(at) else agreement.values[at])
   var questions = List<Question>()
   for at, dispute in agreement.disputes {

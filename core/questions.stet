@@ -36,6 +36,7 @@ pub Question is Shown {
       }
       :illegible => "The copies agree that it can't be read. What is {fields}?"
       :not_allowed => "The copies agree on a value that isn't allowed. What is {fields}?"
+      :queried => "The copies agree on a value that was queried. What is {fields}?"
     }
 
     choices = @choices.map(choice => {

@@ -13,7 +13,7 @@ fn ask_referee(question: Question) -> Ruling {
     :different_keys => :choose(0)
     :shifted_run => :choose(1)
     :too_few_copies => :choose(0)
-    :illegible | :not_allowed => :choose(0)
+    :illegible | :not_allowed | :queried => :choose(0)
   }
 }
 

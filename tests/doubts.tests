@@ -4,6 +4,7 @@ import transcriptions {
   Comparison, DoubtfulValue, Field, Range, Reason, RowId, Transcription, compare,
 }
 import ../core/samples { cells, form, typed }
+import ./office { reports_are_equal }
 
 fn census_form() -> List<Field> {
   [
@@ -248,4 +249,65 @@ test "doubtful values are listed in order, from agreed records alone, however th
   comparison.reopen(row("ann", 3))
   comparison.apply(cole.id, :discard)
   expect comparison.doubtful() == "age=old not_allowed"
+}
+
+test "a query is asked until it's ruled, and again once its record is reopened" {
+  var comparison = census(["1,Ames,f,43", "1,Ames,f,43"])
+  comparison.query(row("ann", 1), "age")
+  [question] = comparison.questions() else panic("one question")
+  expect question.reason == :queried and comparison.agreed() == ""
+  expect "{question}"
+    == `The copies agree on a value that was queried. What is age? "43" (ann row 1, bo row 1)`
+
+  comparison.query(row("bo", 1), "age")
+  expect comparison.questions() == [question]
+
+  comparison.apply(question.id, :enter(["34"]))
+  expect comparison.agreed() == "1,Ames,f,34"
+  expect comparison.charged() == "ann: 1 transposed, bo: 1 transposed"
+  expect comparison.query(row(each("ann", "bo"), 1), "age") fails :already_ruled(_, "age")
+
+  comparison.reopen(row("ann", 1))
+  expect comparison.questions() == [question]
+}
+
+test "a query leaves with its row" {
+  var comparison = census(["1,Ames,f,34", "1,Ames,f,34", "1,Ames,f,8"])
+  expect comparison.asked() == ""
+  comparison.query(row("cy", 1), "age")
+  expect comparison.questions()[0].choices.size == 2
+  comparison.apply(comparison.id(0), :separate([row("cy", 1)]))
+  expect comparison.agreed() == "1,Ames,f,34"
+  expect comparison.questions().map(question => "{question}")
+    == [`Too few copies have this record. Is it on paper? "1", "Ames", "f", "8" (cy row 1)`]
+}
+
+test "a query on a field that's in question waits, and comes with its row to another record" {
+  var comparison = census(["1,Ames,f,34", "1,Ames,f,34", "7,Emms,m,81"])
+  before = comparison.questions()
+  comparison.query(row("cy", 1), "age")
+  expect comparison.questions() == before
+
+  comparison.apply(comparison.id(0), :same_as(row("ann", 1)))
+  expect comparison.asked() == "queried(age)"
+}
+
+test "a query keeps the record's other rulings, and comes after the other two reasons" {
+  var comparison = census(["1,?,x,34", "1,?,x,43"])
+  comparison.apply(comparison.id(2), :choose(0))
+  for field in ["id", "name", "sex"] { comparison.query(row("ann", 1), field) }
+  expect comparison.asked() == "queried(id) illegible(name) not_allowed(sex)"
+}
+
+test "a query that's refused changes nothing, even once the record is reopened" {
+  var comparison = census(["1,Ames,f,34 2,Bell,x,51", "1,Ames,f,34 2,Bell,x,51"])
+  comparison.apply(comparison.id(0), :discard)
+  var untouched = copy comparison
+  expect comparison.query(row(each("ann", "cy"), each(0, 3)), "age") fails :no_such_row(_)
+  expect comparison.query(row("ann", 1), "Age") fails :no_such_field("Age")
+  expect comparison.query(row("ann", 2), "age") fails :record_discarded(_)
+
+  comparison.reopen(row("ann", 2))
+  untouched.reopen(row("ann", 2))
+  expect reports_are_equal(comparison, untouched)
 }
