@@ -1,14 +1,23 @@
-// Checks every ruling against a plain model of README.md and NOTES.md, which says whether it's
-// accepted, and what each record then is. Only the first alignment is taken from the package.
+// Checks rulings and queries against a plain model of README.md and NOTES.md, which says whether
+// one is accepted, and what each record then is. Only the first alignment is taken from the
+// package.
 
 import random { Rng }
-import transcriptions { Comparison, Question, RowId, Ruling, RulingError, Snapshot }
-import ./jobs { Job, columns, record_with }
+import transcriptions {
+  Comparison, DoubtfulValue, Field, Flaw, Question, Reason, RowId, Ruling, RulingError, Snapshot,
+  compare,
+}
+import ./jobs { Cell, Job, Rows, columns, record_with }
 
 data Record { rows: List<RowId>, ruled: Map<Text, Text> = Map(), is_discarded: Bool = false }
 
 // Each pair of rows is listed both ways round.
-data Model { records: List<Record>, same: List<(RowId, RowId)>, apart: List<(RowId, RowId)> }
+data Model {
+  records: List<Record>,
+  same: List<(RowId, RowId)>,
+  apart: List<(RowId, RowId)>,
+  queries: List<(RowId, Text)>,
+}
 
 fn Model.of(comparison: Comparison, ids: [RowId]) -> Model {
   var records = List<Record>()
@@ -16,7 +25,7 @@ fn Model.of(comparison: Comparison, ids: [RowId]) -> Model {
     records.push_unique(Record { rows: record_with(comparison, id) })
   }
 
-  Model { records, same: [], apart: [] }
+  Model { records, same: [], apart: [], queries: [] }
 }
 
 fn Model.position(self, id: RowId) -> Int {
@@ -111,11 +120,23 @@ fn Model.reopen(edit self, id: RowId) {
   @records[at] = Record { rows }
 }
 
-// Whether the comparison shows the model's records, each with the values that were ruled for it.
-fn Model.matches(self, comparison: Comparison) -> Bool {
+fn Model.query(edit self, id: RowId, field: Str) fails RulingError {
+  record = @records[@position(id)]
+  if record.is_discarded { fail :record_discarded(id) }
+  if record.ruled.has(field) { fail :already_ruled(id, field) }
+  @queries.push((id, field))
+}
+
+// Returns the rows and the values of each record that's agreed or in a question.
+fn records_shown(comparison: Comparison) -> List<(List<RowId>, List<Text?>)> {
   var shown = comparison.agreed_records().map(each => (each.rows, each.values.map(v => some(v))))
   for question in comparison.questions() { shown.push((rows_of(question), question.record)) }
+  shown
+}
 
+// Whether the comparison shows the model's records, each with the values that were ruled for it.
+fn Model.matches(self, comparison: Comparison) -> Bool {
+  shown = records_shown(comparison)
   kept = @records.filter(record => not record.is_discarded)
   Set.of(shown.map(((rows, _)) => in_order(rows))) == Set.of(kept.map(each => in_order(each.rows)))
     and shown.all(((rows, values)) => {
@@ -165,5 +186,170 @@ test "rulings and reopenings do what a plain model does" (job: Job, seed: u16) {
 
     expect model.matches(comparison)
     for new in comparison.questions() { questions.push_unique(new) }
+  }
+}
+
+// What one field asks of its values. Letter case is ignored, except by the mark, which is "X".
+data Demands { has_mark: Bool = false, has_list: Bool = false, needs_answer: Bool = false }
+
+fn Demands.flaw(self, value: Str) -> Flaw? {
+  if @has_mark and value == "X" { return :mark }
+  is_allowed = if value == "" { not @needs_answer } else { not @has_list or "xXy".contains(value) }
+  if is_allowed { none } else { :not_allowed }
+}
+
+fn Job.compare_with(self, demands: [Demands]) -> Comparison {
+  fields = List.filled_by(4, at => Field {
+    name: columns[at],
+    is_key: @has_key and at == 0,
+    ignores: [:letter_case],
+    allows: if demands[at].has_list { ["x", "Y"] } else { [] },
+    needs_answer: demands[at].needs_answer,
+    marks: if demands[at].has_mark { ["X"] } else { [] },
+  })
+
+  compare(fields, @copies(), @required())
+}
+
+// Arbitrary copies seldom agree, so this has them all type one paper, with a few slips.
+fn Job.from_one_paper(self, edit rng: Rng) -> Job {
+  paper: Rows = List.filled_by(4, _ => List.filled_by(4, _ => Cell.all[rng.below(5)]))
+  var job = Job { ..self, rows: [paper, paper, paper, paper] }
+  for _ in 0..rng.below(5) {
+    edit rows = job.rows[rng.below(@count)]
+    edit cells = rows[rng.below(4)]
+    if rng.chance(0.7) {
+      cells[rng.below(4)] = Cell.all[rng.below(5)]
+    } else {
+      cells.pop()
+      cells.insert(rng.below(2), :blank)
+    }
+  }
+
+  job
+}
+
+// Returns why a value that the votes would settle has to be asked instead.
+fn Model.doubt(self, demands: [Demands], row: RowId, at: Int, value: Str) -> Reason? {
+  record = @records[@position(row)]
+  if record.ruled.has(columns[at]) { return none }
+  if demands[at].flaw(value) == :mark { return :illegible }
+  if demands[at].flaw(value) == :not_allowed { return :not_allowed }
+  if record.rows.any(each => @queries.has((each, columns[at]))) { :queried } else { none }
+}
+
+fn query_at_random(job: Job, edit comparison: Comparison, edit model: Model, edit rng: Rng) {
+  id = rng.choice(job.ids()) else return
+  field = columns[rng.below(4)]
+  var refusal: RulingError? = none, expected: RulingError? = none
+  comparison.query(id, field) catch e { refusal = e }
+  model.query(id, field) catch e { expected = e }
+  expect refusal == expected
+}
+
+fn expect_doubtful_values(comparison: Comparison, demands: [Demands]) {
+  var doubtful = List<DoubtfulValue>()
+  for record in comparison.agreed_records() {
+    for at, value in record.values {
+      flaw = demands[at].flaw(value) else continue
+      doubtful.push(DoubtfulValue { rows: record.rows, field: columns[at], value, flaw })
+    }
+  }
+
+  expect comparison.doubtful_values() == doubtful
+  for each in doubtful.filter(each => each.flaw == :mark) {
+    charged = comparison.mistakes().filter(mistake => each.rows.has(mistake.row))
+    expect not charged.any(mistake => mistake.fields.has(each.field))
+  }
+}
+
+test "only the referee settles a value that's a mark, isn't allowed or was queried" (
+  arbitrary: Job,
+  demands: [Demands; 4],
+  seed: u16,
+) {
+  var rng = random.new(seed)
+  job = if rng.chance(0.3) { arbitrary } else { arbitrary.from_one_paper(edit rng) }
+  var comparison = job.compare_with(demands)
+  var model = Model.of(comparison, job.ids()), questions = comparison.questions()
+  for _ in 0..25 {
+    if rng.chance(0.2) {
+      query_at_random(job, edit comparison, edit model, edit rng)
+    } else if rng.chance(0.2) and rng.choice(job.ids()) is some(id) {
+      comparison.reopen(id)
+      model.reopen(id)
+    } else if rng.choice(questions) is some(question) {
+      ruling = if rng.chance(0.4) { :choose(0) } else { any_ruling(job, question, edit rng) }
+      var refusal: RulingError? = none, expected: RulingError? = none
+      comparison.apply(question.id, ruling) catch e { refusal = e }
+      model.apply(job, question, ruling) catch e { expected = e }
+      expect refusal == expected
+    }
+
+    expect model.matches(comparison)
+    for (rows, values) in records_shown(comparison) {
+      for at, value in values {
+        if value is some(text) { expect model.doubt(demands, rows[0], at, text) is none }
+      }
+    }
+
+    expect_doubtful_values(comparison, demands)
+    for new in comparison.questions() { questions.push_unique(new) }
+  }
+}
+
+// Expects `strict` to ask all that `plain` does, and then to ask about each doubtful value that
+// `plain` settles. Every other value has to be the same in both.
+fn Model.expect_only_doubts_added(self, demands: [Demands], plain: Comparison, strict: Comparison) {
+  var added = strict.questions()
+  for question in plain.questions() {
+    at = added.find_where(each => each.id == question.id) else panic("{question} isn't asked")
+    expect Question { ..added.remove(at), record: question.record } == question
+  }
+
+  var expected = Set<(List<RowId>, List<Text>, Reason)>()
+  for (rows, values) in records_shown(plain) {
+    (_, kept) = records_shown(strict).first_where(each => in_order(each.0) == in_order(rows))
+      else panic("the rows are aligned differently")
+    for at, value in values {
+      if value is some(text) and @doubt(demands, rows[0], at, text) is some(reason) {
+        expected.add((in_order(rows), [columns[at]], reason))
+        expect kept[at] is none
+      } else {
+        expect kept[at] == value
+      }
+    }
+  }
+
+  expect added.size == expected.size
+  expect Set.of(added.map(each => (in_order(rows_of(each)), each.fields, each.reason))) == expected
+}
+
+test "limits and queries choose no value, and rulings that were saved without them replay" (
+  arbitrary: Job,
+  demands: [Demands; 4],
+  seed: u16,
+) {
+  var rng = random.new(seed)
+  job = if rng.chance(0.3) { arbitrary } else { arbitrary.from_one_paper(edit rng) }
+  var plain = job.compare_with(demands.map(each => Demands { has_mark: each.has_mark }))
+  var strict = job.compare_with(demands)
+  var model = Model.of(plain, job.ids()), questions = plain.questions()
+  for _ in 0..15 {
+    model.expect_only_doubts_added(demands, plain, strict)
+    if rng.chance(0.2) {
+      query_at_random(job, edit strict, edit model, edit rng)
+    } else if rng.chance(0.2) and rng.choice(job.ids()) is some(id) {
+      plain.reopen(id)
+      strict.reopen(id)
+      model.reopen(id)
+    } else if rng.choice(questions) is some(question) {
+      ruling = any_ruling(job, question, edit rng)
+      plain.apply(question.id, ruling) catch _ { continue }
+      strict.apply(question.id, ruling)
+      model.apply(job, question, ruling)
+    }
+
+    for new in plain.questions() { questions.push_unique(new) }
   }
 }
