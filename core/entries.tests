@@ -59,3 +59,11 @@ test "a key is the key fields, unless they're all blank" {
   expect all.key(0) == all.key(1) and all.key(0) != all.key(2)
   expect all.key(2) is not none and all.key(3) is none
 }
+
+test "a row is aligned without its key's mark, even if that was typed a field late" {
+  fields = form("a,id*,b").map(field => Field { ..field, marks: ["?"] })
+  all = Entries.new(fields, copies(["x,?,y x,,y x,1,? ?,1,y", ""]), 2)
+  expect all.unmarked(0) == all.rows[1].reading and all.key(0) is none
+  expect all.unmarked(2).next_values[1] == blank and all.unmarked(2).values[2] == mark
+  expect all.unmarked(3) == all.rows[3].reading
+}
