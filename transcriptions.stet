@@ -66,6 +66,8 @@ pub type Comparison { entered: Entries, groups: Grouping, links: Links, docket: 
   claim @links.are_kept_by(@groups.group_of)
   // The copies, the form and the required number stay the caller's.
   claim every method { identical(@entered, old @entered) }
+  // No query is lost, and only `query` adds one.
+  claim every method except [query] { identical(@docket.queries, old @docket.queries) }
 
 // Aligns the copies, and settles each value that `required` different typists agree on. The order
 // of `copies` makes no difference.
@@ -309,6 +311,28 @@ fn Comparison.is_as_seen(self, seen: Snapshot) -> Bool {
 // Has a field of this row's record asked, even if the copies agree on it. The query stays with the
 // row through joins, separations and reopening, so only a ruling closes it.
 pub fn Comparison.query(edit self, id: RowId, field_name: Str) fails RulingError {
+  spec named = (old self).fields().find_where(each => each.name == field_name)
+  claim succeeds
+    == (was_entered(@copies(), id)
+      and not (old self).is_discarded(id)
+      and named is some(at)
+      and (old self).ruled(id, at) is none)
+  claim if fails { identical(self, old self) }
+  claim if succeeds { @is_in_question(id) }
+  claim if succeeds {
+    every other: RowId {
+      every at: Int {
+        @is_queried(other, at)
+          == ((old self).is_queried(other, at) or (other == id and named == at))
+      }
+    }
+  }
+
+  // It takes back no ruling.
+  claim @has_values_of(old self)
+  claim identical(@groups, old @groups) and identical(@links, old @links)
+  claim every other: RowId { @is_discarded(other) == (old self).is_discarded(other) }
+
   row = @entered.find(id) else fail :no_such_row(id)
   field =
     @entered.fields.find_where(each => each.name == field_name) else fail :no_such_field(field_name)

@@ -3,9 +3,9 @@
 part proofs/agreement
 
 import unicode
-import ./codebook { Code, Reading }
+import ./codebook { Reading }
 import ./entries { Entries, RowId, Transcription, typist_of }
-import ./limits { Flaw }
+import ./limits { Flaw, flaw_in }
 import ./runs { Span, merged, runs_between }
 import ./votes { Vote }
 
@@ -30,14 +30,18 @@ pub data Dispute { reason: Reason, span: Span }
 // Each field either has a value or is in one of the disputes.
 pub data Agreement { values: List<Text?>, disputes: List<Dispute> }
 
-// The value that a field's votes would settle, and its usual spelling.
-data Winner { code: Code, text: Text }
+// The value that a field's votes would settle, in its usual spelling.
+data Winner { text: Text, flaw: Flaw? }
 
 // `queried` has the fields that the referee has queried in any of the rows.
 pub fn Agreement.of(entries: Entries, rows: [Size], queried: [Int]) -> Agreement {
   claim result.values.size == entries.fields.size
   claim every field, value in result.values {
-    if value is some(text) { is_attested(entries, rows, field, text) }
+    if value is some(text) {
+      is_attested(entries, rows, field, text)
+        and is_flawless(entries, field, text)
+        and not queried.has(field)
+    }
   }
 
   claim every field, value in result.values {
@@ -45,7 +49,7 @@ pub fn Agreement.of(entries: Entries, rows: [Size], queried: [Int]) -> Agreement
   }
 
   by_field = List.filled_by(entries.fields.size, field => winner(entries, rows, field))
-  disputes = with_doubts(entries, by_field, queried, find_disputes(entries, rows, by_field))
+  disputes = with_doubts(by_field, queried, find_disputes(entries, rows, by_field))
   values = List.filled_by(by_field.size, field => {
     if disputes.any(dispute => dispute.span.has(field)) { none } else { by_field[field]?.text }
   })
@@ -55,6 +59,7 @@ pub fn Agreement.of(entries: Entries, rows: [Size], queried: [Int]) -> Agreement
 
 fn winner(entries: Entries, rows: [Size], field: Int) -> Winner? {
   claim if result is some(won) { is_attested(entries, rows, field, won.text) }
+  claim if result is some(won) and won.flaw is none { is_flawless(entries, field, won.text) }
 
   // The rows may be twins and not a double, and outvoting one of those would lose its record.
   if differs_within_a_copy(entries, rows, field) { return none }
@@ -67,7 +72,9 @@ fn winner(entries: Entries, rows: [Size], field: Int) -> Winner? {
   prove every vote in votes { has_typed(entries, rows, vote.typist, field, vote.value) }
   prove typists_with(entries, rows, field, value) >= entries.quorum.typed_by(votes, value)
   backers = voters.filter(row => entries.values(row)[field] == value)
-  Winner { code: Size(value), text: usual_spelling(entries, backers, field) }
+  text = usual_spelling(entries, backers, field)
+  prove entries.codebook.stands_for(field, value, text)
+  Winner { text, flaw: entries.codebook.flaw(field, Size(value)) }
 }
 
 fn differs_within_a_copy(entries: Entries, rows: [Size], field: Int) -> Bool {
@@ -145,15 +152,17 @@ fn find_disputes(entries: Entries, rows: [Size], by_field: [Winner?]) -> List<Di
 
 // Adds a dispute for each doubtful winner that isn't in one already, and puts them all in order.
 // This comes after the votes and runs, so that a doubt can't change what they ask.
-fn with_doubts(
-  entries: Entries,
-  by_field: [Winner?],
-  queried: [Int],
-  take disputes: List<Dispute>,
-) -> List<Dispute> {
+fn with_doubts(by_field: [Winner?], queried: [Int], take disputes: List<Dispute>) -> List<Dispute> {
+  claim every dispute in old disputes { result.has(dispute) }
+  claim every field, value in by_field {
+    if value is some(won) and (won.flaw is not none or queried.has(field)) {
+      result.any(dispute => dispute.span.has(field))
+    }
+  }
+
   for field, value in by_field {
     won = value else continue
-    reason = reason_to_ask(entries.codebook.flaw(field, won.code), queried.has(field)) else continue
+    reason = reason_to_ask(won.flaw, queried.has(field)) else continue
     if not disputes.any(dispute => dispute.span.has(field)) {
       disputes.push(Dispute { reason, span: Span { start: field, end: field + 1 } })
     }
@@ -219,6 +228,12 @@ spec fn cell_at(entries: Entries, id: RowId, field: Int) -> Text? {
 
 spec fn copy_named(entries: Entries, name: Str) -> Transcription? {
   entries.copies.first_where(each => each.name == name)
+}
+
+// The text isn't one of the field's marks, and the field allows it.
+pub spec fn is_flawless(entries: Entries, field: Int, text: Str) -> Bool {
+  opaque
+  entries.fields.get(field) is some(rules) and flaw_in(rules, text) is none
 }
 
 // This says what `has_required_typists` and `each_copy_has_one_value` do, in terms of rows' numbers

@@ -1,7 +1,7 @@
 // Numbers each field's values, so that a value is normalized once however often it's compared.
 
 import ./fields { Field, Meaning }
-import ./limits { Flaw, Limits }
+import ./limits { Flaw, Limits, flaw_in }
 import ./typos { Typo, typo_between }
 
 // Within one field, two values agree exactly when they have the same code.
@@ -30,6 +30,9 @@ type Column {
 }
   // A code that's remembered is the one that would be worked out.
   claim every typed, code in @code_of_typed { @meanings.keys().get(code) == @field.meaning(typed) }
+  // So is a flaw.
+  claim identical(@limits, Limits.of(@field))
+  claim every meaning, flaw in @meanings { flaw == @limits.flaw(meaning) }
 
 pub spec fn Codebook.fields(self) -> [Field] { @columns.map(column => column.field) }
 
@@ -102,6 +105,10 @@ pub fn Codebook.typo(self, field: Int, code: Code, other: Code) -> Typo? {
 }
 
 pub fn Codebook.flaw(self, field: Int, code: Code) -> Flaw? {
+  claim every typed: Text {
+    if @stands_for(field, code, typed) { result == flaw_in(@fields()[field], typed) }
+  }
+
   @columns[field].meanings.value_at(code)
 }
 

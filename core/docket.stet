@@ -18,7 +18,13 @@ pub type Docket {
 pub data Asked { rows: List<Size>, fields: List<Int>, choices: List<List<Text>> }
 
 pub spec fn Docket.supports(self, entries: Entries, group: Int, rows: [Size]) -> Bool {
-  @drafts.get(group) is some(draft) and draft.is_supported(entries, rows)
+  @drafts.get(group) is some(draft) and draft.is_supported(entries, rows) and every row in rows {
+    every field: Int { not @has_query(row, field) or draft.leaves_to_referee(field) }
+  }
+}
+
+pub spec fn Docket.has_query(self, row: Int, field: Int) -> Bool {
+  @queries.get(row) is some(fields) and fields.has(field)
 }
 
 pub fn Docket.new() -> Docket { Docket { drafts: Map(), asked: Map(), queries: Map() } }
@@ -26,7 +32,7 @@ pub fn Docket.new() -> Docket { Docket { drafts: Map(), asked: Map(), queries: M
 // This is the only place where a draft is stored.
 pub fn Docket.redraft(edit self, entries: Entries, group: Size, rows: [Size], decided: Decided) {
   claim @drafts.get(group) is some(draft) and identical(draft.decided, decided)
-  claim @supports(entries, group, rows)
+  claim @supports(entries, group, rows) and identical(@queries, old @queries)
   claim every other: Size {
     other == group or identical(@drafts.get(other), (old @drafts).get(other))
   }
@@ -45,15 +51,27 @@ pub fn Docket.redraft(edit self, entries: Entries, group: Size, rows: [Size], de
 }
 
 fn Docket.queried_in(self, rows: [Size]) -> List<Int> {
+  claim every row in rows {
+    every field: Int { not @has_query(row, field) or result.has(field) }
+  }
+
   rows.flat_map(row => @queries.get(row) else [])
 }
 
 // The row's record then has to be redrafted.
 pub fn Docket.add_query(edit self, row: Size, field: Int) {
+  claim identical(@drafts, old @drafts)
+  claim every other: Int {
+    every at: Int {
+      @has_query(other, at) == ((old self).has_query(other, at) or (other == row and at == field))
+    }
+  }
+
   @queries.get_or_insert(row, []).push_unique(field)
 }
 
 pub fn Docket.remove(edit self, group: Size) {
+  claim identical(@queries, old @queries)
   claim every other: Size {
     other == group or identical(@drafts.get(other), (old @drafts).get(other))
   }

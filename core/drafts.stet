@@ -1,6 +1,6 @@
 // A record on its way to being final: what its rows and the referee have settled so far.
 
-import ./agreement { Agreement, is_attested }
+import ./agreement { Agreement, is_attested, is_flawless }
 import ./entries { Entries }
 import ./questions { Question, question_about }
 import ./rulings { Decided }
@@ -17,18 +17,26 @@ pub type Draft {
   // The referee is asked for as long as a value is missing, and no longer.
   claim @questions.is_empty() == (@decided is :discarded or not @values.has(none))
 
-// Each value so far is the referee's, or else has the required typists among these rows.
+// Each value so far is the referee's, or else has the required typists among these rows, and is
+// neither a mark nor a value that isn't allowed.
 pub spec fn Draft.is_supported(self, entries: Entries, rows: [Size]) -> Bool {
   opaque
   @values.size == entries.fields.size and every field, value in @values {
     if value is some(text) {
-      @decided.value(field) == text or is_attested(entries, rows, field, text)
+      @decided.value(field) == text
+        or (is_attested(entries, rows, field, text) and is_flawless(entries, field, text))
     }
   }
 }
 
+// The field is open, or has the referee's value.
+pub spec fn Draft.leaves_to_referee(self, field: Int) -> Bool {
+  @decided.value(field) is not none or @values.get(field) is not some(some(_))
+}
+
 pub fn Draft.new(entries: Entries, rows: [Size], decided: Decided, queried: [Int]) -> Draft {
   claim identical(result.decided, decided) and result.is_supported(entries, rows)
+  claim every field in queried { result.leaves_to_referee(field) }
 
   agreement = Agreement.of(entries, rows, queried)
   values = List.filled_by(agreement.values.size, at => decided.value(at) else agreement.values[at])

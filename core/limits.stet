@@ -40,3 +40,8 @@ fn Limits.allow(self, text: Str) -> Bool {
     none => @listed.has(text) or @listed.is_empty()
   }
 }
+
+// Says whether a cell is one of the field's marks, or isn't allowed there. It remembers nothing.
+pub spec fn flaw_in(field: Field, typed: Str) -> Flaw? {
+  Limits.of(field).flaw(field.meaning(typed))
+}

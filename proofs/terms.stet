@@ -14,6 +14,11 @@ pub spec fn Comparison.ruled(self, id: RowId, field: Int) -> Text? {
   @ruled_for(try @group_of(id), field)
 }
 
+// Whether the referee has ever queried this field in this very row.
+pub spec fn Comparison.is_queried(self, id: RowId, field: Int) -> Bool {
+  @entered.number(id) is some(row) and @docket.has_query(row, field)
+}
+
 pub spec fn Comparison.has_no_rulings(self) -> Bool {
   every id: RowId {
     not @is_discarded(id) and every field: Int { @ruled(id, field) is none }
@@ -22,6 +27,7 @@ pub spec fn Comparison.has_no_rulings(self) -> Bool {
 
 // The record's rows are all those of one record, and each of its values is the one that was ruled,
 // or if none was, has the required typists among those rows, and no copy that contradicts itself.
+// Nor is it then a mark, a value that isn't allowed, or one that was queried in any of those rows.
 pub spec fn Comparison.is_settled(self, record: Record) -> Bool {
   record.values.size == @fields().size
     and record.rows.first() is some(id)
@@ -31,6 +37,8 @@ pub spec fn Comparison.is_settled(self, record: Record) -> Bool {
         some(ruled) => text == ruled
         none => agreement.has_required_typists(@entered, record.rows, field, text)
           and @each_copy_has_one_value(record.rows, field)
+          and agreement.is_flawless(@entered, field, text)
+          and every row in record.rows { not @is_queried(row, field) }
       }
     }
 }
