@@ -1,8 +1,8 @@
-// Saves a join as text, and replays it after a copy has been edited.
+// Saves joins and queries as text, and replays them after a copy has been edited.
 
-import json
+import json { Json }
 import random { Rng }
-import transcriptions { Comparison, RowId, Snapshot, Transcription, compare }
+import transcriptions { Comparison, RowId, Ruling, RulingError, Snapshot, Transcription, compare }
 import ../core/samples { form, typed }
 import ./jobs { Cell, Job, Rows, names }
 import ./office { reports_are_equal }
@@ -112,4 +112,53 @@ test "after any edit, a saved join reaches the row that was seen, or is refused"
       expect replay(edit later, line) fails :unknown_question
     }
   }
+}
+
+// `Step` and `take_step` are README.md's.
+type Step =
+  | query(seen: Snapshot, field: Text)
+  | rule(question_id: Text, ruling: Ruling)
+  | reopen(RowId)
+
+Step is Json
+
+fn take_step(edit comparison: Comparison, line: Str) {
+  match json.decode<Step>(line) {
+    :query(seen, field) => {
+      if comparison.snapshot(seen.row) != seen { fail RulingError.row_changed(seen.row) }
+      comparison.query(seen.row, field)
+    }
+    :rule(question_id, ruling) => comparison.apply(question_id, ruling)
+    :reopen(row) => comparison.reopen(row)
+  }
+}
+
+fn save(edit comparison: Comparison, edit lines: List<Text>, step: Step) {
+  line = json.encode(step)
+  take_step(edit comparison, line)
+  lines.push(line)
+}
+
+test "queries are saved and replayed along with rulings and reopenings" {
+  (first, third) = (RowId { copy_name: "bo", index: 0 }, RowId { copy_name: "bo", index: 2 })
+  var comparison = with_bos_rows("{ames} {bell} {cole}"), lines = List<Text>()
+  for row in [first, third] {
+    save(edit comparison, edit lines, :query(comparison.snapshot(row), "age"))
+    save(edit comparison, edit lines, :rule(comparison.questions()[0].id, :enter(["43"])))
+  }
+
+  save(edit comparison, edit lines, :reopen(third))
+
+  var later = with_bos_rows("{ames} {bell} {cole}")
+  for line in lines { take_step(edit later, line) }
+  expect reports_are_equal(later, comparison)
+  expect later.agreed_records()[0].values[2] == "43" and later.questions()[0].reason == :queried
+}
+
+test "a saved query doesn't reach another row that has moved into its place" {
+  seen = with_bos_rows("{ames} {bell} {cole}").snapshot(RowId { copy_name: "bo", index: 1 })
+  var later = with_bos_rows("{ames} {cole}")
+  expect take_step(edit later, json.encode(Step.query(seen, "age"))) fails RulingError.row_changed(
+    _
+  )
 }
