@@ -1,5 +1,5 @@
 # transcriptions
-A Stet package for records that were typed twice or more. It aligns the copies despite skipped rows, doubled rows and mistyped keys, settles what they agree on, and turns each real disagreement into one question. Then it applies a referee's rulings, and tallies each copy's kinds of error.
+A Stet package for records that were typed twice or more. It aligns the copies despite skipped rows, doubled rows and mistyped keys, settles what they agree on, and turns each real disagreement into one question. It also asks about doubtful values that the typists agree on. Then it applies a referee's rulings, and tallies each copy's kinds of error.
 
 Add it to your project with `stet add PATH_TO_THIS_FOLDER records/transcriptions`.
 
@@ -41,6 +41,7 @@ demo/main.stet is a longer example, with CSV files and each kind of question. Bu
 | `ignores` | Any of `:letter_case`, `:spacing`, `:accents`, `:punctuation` and `:number_format`. By default, every difference matters. The point in `1.5` and the minus in `-5` or `5.00-` always do. |
 | `synonyms` | Lists of spellings that mean the same, such as `[["y", "yes"], ["n", "no"]]`. |
 | `normalize` | A function of your own from text to text, as for dates. It's applied first. It has to accept any text, since it's also given a blank and, to find runs, the next field's answers. |
+| `allows`, `range`, `needs_answer`, `marks` | Which values are asked even if the typists agree. See "Doubtful values" below. |
 
 A `Transcription` has a `name` and `rows`, with no heading row. If one person typed several copies, give those the same `typist`, and they count as one.
 
@@ -48,17 +49,58 @@ A `Transcription` has a `name` and `rows`, with no heading row. If one person ty
 
 But where one copy has several rows in a record, and they differ in a field, that field is asked however many typists agree: "Are these one record, and if so, what is given?" They may be a double with a typo, or twins who share a key. Twins who are equal in every field, with a key, are still taken for a double, and come out as one record with no question.
 
+## Doubtful values
+Typists who agree can both be wrong. Limits, marks and queries each bring such a value to the referee.
+
+```stet
+import records/transcriptions { Field, Range, RowId, Transcription }
+
+fn main() {
+  fields = [
+    Field { name: "id", is_key: true },
+    Field { name: "name", needs_answer: true, marks: ["?", "[illegible]"] },
+    Field { name: "age", range: Range { from: "0", to: "110" }, allows: ["infant"] },
+  ]
+
+  var comparison = transcriptions.compare(fields, [
+    Transcription { name: "ann", rows: [["1", "?", "340"], ["2", "Bell", "43"]] },
+    Transcription { name: "bo", rows: [["1", "[illegible]", "340"], ["2", "Bell", "43"]] },
+  ])
+
+  comparison.query(RowId { copy_name: "ann", index: 1 }, "age")
+
+  // Their reasons are :illegible, :not_allowed and :queried.
+  [name, age, queried] = comparison.questions() else panic("there are three")
+  comparison.apply(name.id, :enter(["Ames"]))
+  comparison.apply(age.id, :enter(["340"]))  // The paper really says so.
+  comparison.apply(queried.id, :enter(["34"]))
+
+  for each in comparison.doubtful_values() {
+    Console.print("{each.field} is {each.value}: {each.flaw}")  // age is 340: not_allowed
+  }
+}
+```
+
+- **Limits.** A value has to be in the field's `allows` or its `range`, if it has either, after its rules and synonyms. A range includes its ends, and takes only plain decimal numbers, compared exactly. A blank is allowed unless the field `needs_answer`. `compare` refuses a range that runs backwards, or has an end that isn't such a number.
+- **Marks** mean "I can't read this". A mark is a whole cell, apart from spaces at its ends, and is recognized before the field's rules. It agrees with the field's other marks and with nothing else. In aligning, a marked key counts as a blank one does. `compare` refuses a blank mark.
+- **Queries.** `query(row, field_name)` has that field of the row's record asked. The query stays with the row through joins, separations and reopening, so only a ruling closes it. It fails, and changes nothing, with `:no_such_row`, `:no_such_field`, `:record_discarded` or `:already_ruled`. For the last two, `reopen` the record first.
+
+Votes are counted as usual, so a limit never chooses between the typists' values, and an outvoted value isn't asked. Where the votes would settle a doubtful value, its field is asked instead, with all the copies' values as its choices. The reason is the first that fits of `:illegible`, `:not_allowed` and `:queried`. A field that's in question anyway gets no second question.
+
+Any ruling works on these questions, and any value that the referee gives stands, even a mark or one that isn't allowed. A typist's mark outside a run is charged as `:unread`. But where the referee rules a mark, nobody is charged for that field.
+
 ## What a comparison tells you
 | Call | What it returns |
 |-|-|
 | `questions()` | The open questions, each with an `id`, a `reason`, its `fields`, the copies' `choices` and the rest of the `record` so far. |
 | `agreed_records()` | The records that have no open question. |
 | `final_records()` | All the records. It fails while a question is open. |
+| `doubtful_values()` | The values in agreed records that are marks or aren't allowed, in order of records and then fields. Each has its record's `rows`, its `field`, its `value`, and a `flaw` of `:mark` or else `:not_allowed`. |
 | `unmatched_rows()` | The rows that no other copy has. |
 | `aligned_with(row)` | The other copies' rows for the same record. |
-| `mistakes()`, `tallies()` | Each mistake in the finished records, and each copy's count of each kind: skipped, doubled and stray rows, late and early runs, mistyped keys, answers left or filled blank, transpositions, typos and wrong values. |
+| `mistakes()`, `tallies()` | Each mistake in the finished records, and each copy's count of each kind: skipped, doubled and stray rows, late and early runs, mistyped keys, answers left or filled blank, transpositions, typos, wrong values and unread ones. |
 
-A question's reason is `:disagreement` for one field, `:different_keys` for a key field, `:shifted_run` for a run of answers that's a field out of step, or `:too_few_copies` for a whole record. A `RowId` counts from 0, and prints from 1.
+A question's reason is `:disagreement` for one field, `:different_keys` for a key field, `:shifted_run` for a run of answers that's a field out of step, or `:too_few_copies` for a whole record, unless it's about a doubtful value. A `RowId` counts from 0, and prints from 1.
 
 If too few copies have a record, and one of its rows equals another record's row anywhere in the same copy, the question asks whether it's a double, and `repeats` names that row: the nearest, and the earlier on a tie. Nothing is discarded unasked, since on a narrow form the equal row may be chance. The named row may itself be in question, or discarded. So two equal rows that the other copies lack each name the other, and if the paper has that record, the referee has to keep one.
 
@@ -77,7 +119,7 @@ If too few copies have a record, and one of its rows equals another record's row
 A ruling that contradicts an earlier one is refused, until you call `reopen(row)` on its record. That includes separating rows that were joined, and joining rows that were separated.
 
 ## Saving and replaying
-To resume later, save the ids, rulings and reopenings, compare again, and apply them in the same order. An id stays the same as long as the form, its own rows and their positions do.
+To resume later, save the ids, rulings, queries and reopenings, compare again, and apply them in the same order. An id stays the same as long as the form, its own rows and their positions do. You can add limits, though: they change no alignment and no id, so saved rulings still replay. Adding marks can change both.
 
 `:same_as` joins whichever row is at that position now, so rule a join that you'll save with `:same_as_seen`. Its `Snapshot` has the row's cells too, and can be saved as one line of JSON.
 
@@ -98,13 +140,42 @@ fn replay(edit comparison: Comparison, line: Str) {
 
 It fails with `:row_changed`, and changes nothing, unless the row at that position has the very cells that it had. Even a difference that the field ignores counts. Other rows may be edited, so long as neither that row nor the question's rows move. Like any ruling, it fails with `:unknown_question` if the question is no longer asked, as when another typist has since supplied the missing row.
 
+A query has to be replayed before the ruling that answers it, or that fails with `:unknown_question`. So keep them all in one list. Save a query with its row's snapshot too, so that it can't reach another row after a copy is edited.
+
+```stet
+import json { Json }
+import records/transcriptions { Comparison, RowId, Ruling, RulingError, Snapshot }
+
+// Save each as a line, such as `json.encode(Step.query(comparison.snapshot(row), "age"))`.
+type Step =
+  | query(seen: Snapshot, field: Text)
+  | rule(question_id: Text, ruling: Ruling)
+  | reopen(RowId)
+
+Step is Json
+
+// Call this when the referee acts, and again for each line, in order, after each later `compare`.
+fn take_step(edit comparison: Comparison, line: Str) {
+  match json.decode<Step>(line) {
+    :query(seen, field) => {
+      if comparison.snapshot(seen.row) != seen { fail RulingError.row_changed(seen.row) }
+      comparison.query(seen.row, field)
+    }
+    :rule(question_id, ruling) => comparison.apply(question_id, ruling)
+    :reopen(row) => comparison.reopen(row)
+  }
+}
+```
+
 ## How sure it is
-**Proved,** for calls that return, and after any series of rulings and reopenings:
+**Proved,** for calls that return, and after any series of rulings, queries and reopenings:
 
 | Rule | What's proved | Where the proof stops |
 |-|-|-|
 | Values | Each value in `agreed_records()` and `final_records()` is the referee's, if one was ruled. Otherwise one of that record's rows has that very text, at least `required` different typists have one there that agrees with it, and no copy has two rows there that differ in that field. The rows, typists, field rules and `required` are the ones that you gave `compare`. | It takes the field rules' word for which spellings agree, and `unicode.name_key`'s for which names are one typist. It doesn't cover the partial `record` in a question. |
-| Votes | A vote settles a value exactly when the required number of typists typed it without contradicting themselves, and no other value has that many. It never wins a tie. | That every row gets its vote, and that the winner reaches its record, are only tested. So for a whole record, it's only tested that a tie is asked and that nothing is asked needlessly. |
+| Doubtful values | A value in `agreed_records()` or `final_records()` that the referee didn't rule isn't a mark, is allowed, and hasn't been queried in any of that record's rows. | It takes the field's word for what's a mark and what's allowed, which are only tested. So is that limits change no alignment, vote or id. |
+| Queries | `query` is accepted exactly when the row and the field exist, the record isn't discarded and the value isn't ruled. The record then has an open question, and no ruling or alignment has changed. No later call takes the query from its row. One that's refused changes nothing. | The question's reason and choices are only tested. |
+| Votes | A value wins the vote exactly when the required number of typists typed it without contradicting themselves, and no other value has that many. It never wins a tie. | That every row gets its vote, and that the winner reaches its record, are only tested. So for a whole record, it's only tested that a tie is asked and that nothing is asked needlessly. |
 | Rows | Each row that you entered either has rows in `aligned_with` or is in `unmatched_rows()` once, and never both. It's in exactly one of `final_records()`, or in none if it was discarded. These calls list no other rows. | This is about rows, and not the paper's records. That the right rows were aligned, so that no record is hidden in another or comes out twice, is only tested. |
 | Open questions | `final_records()` fails exactly when `questions()` isn't empty. `agreed_records()` leaves out only the records that are discarded or have a question. | What the questions ask is only tested. |
 | Order | Any order of the copies gives the very same comparison, and so the same reports and rulings. Copies that are refused in one order are accepted in none. | That renaming the copies decides nothing is only tested. |
@@ -113,8 +184,8 @@ It fails with `:row_changed`, and changes nothing, unless the row at that positi
 
 The proofs cover fields with no `normalize` of your own, and a field with one is only tested. The claims are on the functions in transcriptions.stet and in proved.stet, and proofs/terms.stet defines their words.
 
-**Only tested,** besides those: that valid copies are accepted, the field rules, finding runs, which row `repeats` names, the order of the records, and the mistakes and tallies. The tests try arbitrary small copies, random rulings and reopenings against a plain model, and simulated typists whose paper is known, with up to 100,000 records. On shorter papers, they also share the work, and skip and repeat pages.
+**Only tested,** besides those: that valid copies are accepted, the field rules, finding runs, which row `repeats` names, the order of the records, aligning marked keys, `doubtful_values()`, and the mistakes and tallies. The tests try arbitrary small copies, random rulings, queries and reopenings against a plain model, and simulated typists whose paper is known, with up to 100,000 records. On shorter papers, they also share the work, and skip and repeat pages.
 
 **Checked at run time:** many indexes and sums. It isn't proved that no call panics.
 
-Aligning weighs evidence, and can be wrong. When in doubt it leaves rows unmatched, which costs a question. But with three or more copies, a record that only one of them has can be taken for another that's much like it, and outvoted. To rule that out, require as many typists as there are. A mistake that the required number of typists all make can't be seen. Two copies of 100,000 records with 20 fields take about two seconds, and the time grows with the number of pairs of copies.
+Aligning weighs evidence, and can be wrong. When in doubt it leaves rows unmatched, which costs a question. But with three or more copies, a record that only one of them has can be taken for another that's much like it, and outvoted. To rule that out, require as many typists as there are. A mistake that the required number of typists all make can't be seen, unless it's a doubtful value. Two copies of 100,000 records with 20 fields take about two seconds, and the time grows with the number of pairs of copies.
