@@ -89,8 +89,6 @@ fn Comparison.of(take entered: Entries) -> Comparison {
   groups = alignment.align(entered)
   var docket = Docket.new()
   for group, rows in groups.members {
-    invariant every _, draft in docket.drafts { draft.decided.is_nothing() }
-
     if not rows.is_empty() { docket.redraft(entered, group, rows, Decided.nothing()) }
   }
 

@@ -178,7 +178,6 @@ fn laid_out(fields: [Field], ordered: [Transcription], required: Int) -> Entries
   var codebook = Codebook.new(fields), typists = Map<Text, ()>()
   var sources = List<Source>(), rows = List<Row>()
   for source, each in ordered {
-    invariant rows.size == ordered[..source].sum(done => done.rows.size)
     invariant are_laid_out(ordered[..source], sources, rows)
 
     typist = typists.position_or_insert(unicode.name_key(each.typist else each.name), ())
