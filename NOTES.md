@@ -1,10 +1,11 @@
 # Notes
 
 ## Open questions
-- Is a cell of nothing but spaces a blank, in a field where spacing matters? Limits take it for one,
-  so it's no answer, and is otherwise allowed. Votes still tell it from an empty cell.
-- Is a run still charged if the referee rules one of its fields a mark? It is, but only for its other
-  fields. The mark can cut it in two as a typo does, if the typist read something there.
+- Should a ruling reach the dittos below it? It does, since they mean the same as the row above. If it
+  didn't, one typo over five dittos would be six questions, against rule 4, and a correction to an
+  agreed value would leave the old one in the records below.
+- Should a ditto pass over a row that's discarded? It doesn't, since a name that's struck out on paper
+  may still be the one that it means. So dittos under a stray row, such as a heading, repeat that row.
 
 ## Rules that must always hold
 1. No value is settled unless the required number of different typists typed it, or the referee
@@ -21,6 +22,8 @@
 10. A limit never chooses between the typists' values. Adding one changes no alignment, and keeps
     every question that's asked without it, with its id.
 11. A query stays with its row through joins, separations and reopening.
+12. No agreed record has a ditto in a field that lists it.
+13. With no dittos listed, every answer and id is as it was before there were dittos.
 
 ## Other rules
 - At least two typists are always required. Typists' names are compared without regard to case.
@@ -40,10 +43,17 @@
 - Ignoring a number's format doesn't read thousands separators or decimal commas.
 - A range reads a number as `:number_format` does, so it takes " 7", ".5" and "5.", but not "5-". It
   also takes any synonym of a number that's in it. Its own ends aren't read by the field's rules.
+- Limits take a cell of nothing but spaces for a blank, even where spacing matters and votes don't.
 - A field that needs an answer allows no blank, even one that it lists, and no synonym of a blank.
 - A mark is a mark even if the field also allows it, or lists it as a synonym. Its synonyms aren't.
 - In aligning, only a key's mark counts as a blank. Elsewhere a mark is a value like any other, except
   that it's never a typo away from one.
+- A ditto counts as its typist's typing of the value above it, even if the field also allows the ditto
+  or lists it as a synonym. Under a mark it's a mark, and under cells past the last field it has no vote.
+- Where a typist skipped the row that a ditto refers to, the ditto repeats the row above in that copy,
+  and is aligned and asked by that value.
+- A ditto that was typed a field late or early is part of its run, and is read in the field that it was
+  meant for.
 - A query is about the record's value, so it's asked even if the row that it names was outvoted. If
   that row is joined to a record whose value has been ruled, that ruling answers it.
 - A short row ends in blanks. Cells past the last field are shown as part of it, joined by " | ",
@@ -73,3 +83,7 @@
 - A copy that covers only some of the records is charged with skipping the rest.
 - A mark outside a run is charged as unread, even in a key. No mistake names a field that the referee
   ruled a mark.
+- A run through a field that's ruled a mark is still charged, for its other fields. The mark can cut it
+  in two as a typo does, if the typist read something there.
+- A ditto is charged only if its record differs from the one above, both in its copy and among the kept
+  records. It isn't charged while the value above is open or is ruled a mark.
