@@ -389,6 +389,11 @@ fn Comparison.set_values(edit self, group: Size, fields: [Int], values: [Text]) 
   }
 
   if values.size != fields.size { fail :wrong_value_count(values.size, fields.size) }
+  for at, value in values {
+    field = @entered.fields[fields[at]]
+    if field.is_ditto(value) { fail :value_is_ditto(field.name) }
+  }
+
   given = Decided.of(fields, values)
   decided = @docket.drafts[group].decided.combined(given) else fail :contradicts_earlier_ruling
   @redraft(group, decided)

@@ -36,6 +36,8 @@ pub type SetupError =
   | too_few_typists(found: Int, required: Int)
   | invalid_range(field: Text)
   | blank_mark(field: Text)
+  | blank_ditto(field: Text)
+  | ditto_is_mark(field: Text, ditto: Text)
 
 pub SetupError is Shown {
   fn text(self) -> Text {
@@ -48,6 +50,8 @@ pub SetupError is Shown {
       :too_few_typists(found, required) => "{required} typists have to agree, but there are {found}"
       :invalid_range(field) => "{field}'s range runs backwards, or has an end that isn't a number"
       :blank_mark(field) => "one of {field}'s marks is blank"
+      :blank_ditto(field) => "one of {field}'s dittos is blank"
+      :ditto_is_mark(field, ditto) => "{ditto} is both a ditto and a mark in {field}"
     }
   }
 }
@@ -283,6 +287,10 @@ fn check_form(fields: [Field]) {
     }
 
     if field.is_mark("") { fail SetupError.blank_mark(field.name) }
+    if field.is_ditto("") { fail SetupError.blank_ditto(field.name) }
+    if field.dittos.first_where(ditto => field.is_mark(ditto)) is some(ditto) {
+      fail SetupError.ditto_is_mark(field.name, ditto)
+    }
   }
 }
 

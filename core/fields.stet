@@ -33,6 +33,8 @@ pub data Field {
   needs_answer: Bool = false,
   // Whole cells that mean "I can't read this", such as "?". The rules above don't apply to them.
   marks: List<Text> = [],
+  // Whole cells that mean "the same as in the row above", such as "do". Nor do they apply to these.
+  dittos: List<Text> = [],
 }
 
 // What a cell says. Two cells of a field agree exactly when their meanings are equal.
@@ -40,15 +42,20 @@ pub type Meaning = illegible | text(Text)
 
 fn as_typed(text: Str) -> Text { text }
 
+// A cell by itself has nothing above it, so here a ditto counts as a mark.
 pub fn Field.meaning(self, typed: Str) -> Meaning {
-  if @is_mark(typed) { :illegible } else { :text(@comparable(typed)) }
+  if @is_mark(typed) or @is_ditto(typed) { :illegible } else { :text(@comparable(typed)) }
 }
 
-internal fn Field.is_mark(self, typed: Str) -> Bool {
-  if @marks.is_empty() { return false }
+internal fn Field.is_mark(self, typed: Str) -> Bool { is_one_of(@marks, typed) }
+
+pub fn Field.is_ditto(self, typed: Str) -> Bool { is_one_of(@dittos, typed) }
+
+fn is_one_of(signs: [Text], typed: Str) -> Bool {
+  if signs.is_empty() { return false }
 
   cell = unicode.nfc(unicode.trim(typed))
-  @marks.any(mark => unicode.nfc(unicode.trim(mark)) == cell)
+  signs.any(sign => unicode.nfc(unicode.trim(sign)) == cell)
 }
 
 // Returns the text by which a value is compared, unless it's a mark.

@@ -32,6 +32,7 @@ pub type RulingError =
   | already_in_record(RowId)
   | not_part_of_record
   | contradicts_earlier_ruling
+  | value_is_ditto(field: Text)
   // These three only refuse a query.
   | no_such_field(Text)
   | record_discarded(RowId)
@@ -49,6 +50,7 @@ pub RulingError is Shown {
       :already_in_record(row) => "{row} is one of the question's own rows"
       :not_part_of_record => "the rows to separate have to be some of the record's, but not all"
       :contradicts_earlier_ruling => "the ruling contradicts an earlier one on the same record"
+      :value_is_ditto(field) => "{field} can't be a ditto, so write its value out"
       :no_such_field(field) => "the form has no field named {field}"
       :record_discarded(row) => "{row} has been discarded"
       :already_ruled(row, field) => "{field} in {row} has already been ruled"
