@@ -60,9 +60,12 @@ pub data Row {
   // The position of its copy in `Entries.sources`, and its own position in that copy.
   source: Size,
   index: Size,
-  // What was typed in each field. Any cells past the last field are shown as part of it.
+  // What was typed in each field, with its dittos written out. Any cells past the last field are
+  // shown as part of it.
   cells: List<Text>,
   has_surplus: Bool,
+  // The fields whose cells came from the row above.
+  dittos: List<Int>,
   // The caller gave the first `intact` of those cells, and then `tail`, which is usually empty.
   intact: Size,
   tail: List<Text>,
@@ -72,6 +75,9 @@ pub data Row {
 }
 
 pub fn Row.as_given(self) -> List<Text> { @cells[..@intact] + @tail }
+
+// What a row's dittos stand for. A copy's first row has nothing above it, and so no cells here.
+data Above { cells: [Text], has_surplus: Bool }
 
 // The nearest rows before and after one, in its own copy, that are equal to it.
 pub data EqualRows { previous: Size? = none, next: Size? = none }
@@ -195,7 +201,14 @@ fn laid_out(fields: [Field], ordered: [Transcription], required: Int) -> Entries
         row.is_read_from(ordered[row.source].rows[row.index], codebook)
       }
 
-      rows.push(Row.read(source, index, typed, fields, edit codebook))
+      above = if index == 0 {
+        Above { cells: [], has_surplus: false }
+      } else {
+        Above { cells: rows[rows.size - 1].cells, has_surplus: rows[rows.size - 1].has_surplus }
+      }
+
+      row = Row.read(source, index, typed, above, fields, edit codebook)
+      rows.push(row)
     }
 
     sources.push(Source { name: each.name, typist, start, end: rows.size })
@@ -233,6 +246,7 @@ fn Row.read(
   source: Size,
   index: Size,
   typed: [Text],
+  above: Above,
   fields: [Field],
   edit codebook: Codebook,
 ) -> Row {
@@ -240,7 +254,7 @@ fn Row.read(
   claim codebook.extends(old codebook) and result.is_read_from(typed, codebook)
 
   width = fields.size
-  (cells, has_surplus) = fitted(typed, width)
+  var (cells, has_surplus) = fitted(typed, width)
   var reading = codebook.read(cells)
 
   // A late run may be what overflowed, so the last field's own cell is read without the rest.
@@ -248,9 +262,20 @@ fn Row.read(
     reading.next_values[width - 2] = codebook.code(width - 2, typed[width - 1])
   }
 
-  intact = if typed.size > width { width - 1 } else { typed.size }
+  // So far each ditto has been read as a mark.
+  var dittos = List<Int>()
+  for at, value in above.cells {
+    if reading.values[at] != mark or not fields[at].is_ditto(cells[at]) { continue }
+    dittos.push(at)
+    cells[at] = value
+    reading.values[at] = codebook.code(at, value)
+    if at == width - 1 and above.has_surplus { has_surplus = true }
+  }
+
+  intact = dittos.first() else if typed.size > width { width - 1 } else { typed.size }
+  tail = typed[intact..]
   unmarked = without_marked_keys(fields, reading)
-  Row { source, index, cells, has_surplus, intact, tail: typed[intact..], reading, unmarked }
+  Row { source, index, cells, has_surplus, dittos, intact, tail, reading, unmarked }
 }
 
 fn without_marked_keys(fields: [Field], reading: Reading) -> Reading? {

@@ -75,3 +75,98 @@ test "a ditto that's blank, or is one of its field's marks, is refused" {
   fields[3].dittos = ["?"]
   expect compare(fields, copies(["1", "1"])) succeeds
 }
+
+fn Comparison.charged(self) -> Text {
+  @tallies()
+    .flat_map(tally => tally.counts.map((kind, count) => "{tally.copy_name}: {count} {kind.name}"))
+    .join(", ")
+}
+
+// Chooses the first question's choice that has these values.
+fn Comparison.choose(edit self, values: Str) {
+  question = @questions()[0]
+  choice =
+    question.choices.find_where(each => each.values == cells(values)) else panic("nobody has it")
+  @apply(question.id, :choose(choice))
+}
+
+const with_dittos = "1,1,Ames,m / do,2,do,f / do,3,\",do"
+const written_out = "1,1,Ames,m / 1,2,Ames,f / 1,3,Ames,f"
+
+test "a ditto agrees with its value, and the record shows that" {
+  comparison = census([with_dittos, each(written_out, with_dittos)])
+  expect comparison.asked() == "" and comparison.charged() == ""
+  expect comparison.final() == written_out
+}
+
+test "keys are aligned by their dittos' values" {
+  bos = "2,2,Bell,f / 2,1,Bell,m / 1,2,Ames,f / 1,1,Ames,m"
+  comparison = census(["1,1,Ames,m / do,2,do,f / 2,1,Bell,m / do,2,do,f", bos])
+  expect comparison.asked() == "" and comparison.charged() == ""
+  expect comparison.final().split_text(" / ").sorted() == bos.split_text(" / ").sorted()
+}
+
+test "a ditto that differs from another copy is asked by its value" {
+  var comparison = census(["1,1,Ames,m / 1,2,do,f", "1,1,Ames,m / 1,2,Bell,f"])
+  expect comparison.asked() == "disagreement(Ames|Bell)"
+
+  (name, wrong) = each(("Bell", "ann"), ("Ames", "bo"))
+  comparison.choose(name)
+  expect comparison.charged() == "{wrong}: 1 wrong_value"
+}
+
+test "a ditto has a vote" {
+  comparison =
+    census(["1,1,Ames,m / 1,2,do,f", "1,1,Ames,m / 1,2,Bell,f", "1,1,Ames,m / 1,2,Ames,f"])
+  expect comparison.asked() == "" and comparison.charged() == "bo: 1 wrong_value"
+}
+
+test "a ditto under a blank is a blank" {
+  rows = "1,1,,m / 1,2,do,f"
+  expect census([rows, rows]).final() == "1,1,,m / 1,2,,f"
+}
+
+test "a ditto doesn't agree with a blank, though punctuation is ignored" {
+  expect census(["1,1,Ames,m / 1,2,\",f", "1,1,Ames,m / 1,2,,f"]).asked() == "disagreement(|Ames)"
+}
+
+fn second_record(typed: Str) -> Text {
+  rows = "1,1,Ames,m / {typed}"
+  census([rows, rows]).final_records()[1].values.join(",")
+}
+
+test second_record {
+  "1,2, do ,f"  => "1,2,Ames,f"
+  "1,2,Do,f"    => "1,2,Do,f"
+  "1,2,do it,f" => "1,2,do it,f"
+  "1,2,do.,f"   => "1,2,do.,f"
+  "1,do,Bell,f" => "1,do,Bell,f"
+  "1,2,do,do,"  => "1,2,Ames,m"
+  "do,2,do"     => "1,2,Ames,"
+}
+
+fn asked_if_both_have(rows: Str) -> Text { census([rows, rows]).asked() }
+
+test asked_if_both_have {
+  "1,1,Ames,x / 1,2,do,do"   => "not_allowed(x) not_allowed(x)"
+  "1,1,?,m / 1,2,do,f"       => "illegible(?) illegible(?)"
+  "1,1,do,m / 1,2,do,f"      => "illegible(do) illegible(do)"
+  "do,1,Ames,m / 1,2,Bell,f" => "illegible(do)"
+}
+
+test "a ditto doesn't reach into another copy" {
+  expect census(["1,1,Ames,m", "1,1,do,m"]).asked() == "disagreement(Ames|do)"
+  expect census(["1,1,do,m", "1,1,zed,m"]).asked() == "disagreement(do|zed)"
+}
+
+test "a ditto under cells past the last field has no vote on them either" {
+  var fields = census_form()
+  fields[3].allows = []
+  rows = "1,1,Ames,m,x / 1,2,do,do"
+  expect compare(fields, copies([rows, rows])).agreed_records() == []
+}
+
+test "a row that's typed again with dittos is a double" {
+  comparison = census(["1,1,Ames,m / do,1,do,do", "1,1,Ames,m"])
+  expect comparison.final() == "1,1,Ames,m" and comparison.charged() == "ann: 1 doubled_row"
+}
