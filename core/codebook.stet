@@ -17,6 +17,8 @@ pub data Reading {
   values: List<Code>,
   // For each field but the last, the next cell as it would read in this field.
   next_values: List<Code>,
+  // The previous cell likewise, up to the last field that has dittos, and only for those that do.
+  previous_values: List<Code?>,
 }
 
 pub type Codebook { columns: List<Column> }
@@ -77,10 +79,16 @@ pub fn Codebook.read(edit self, cells: [Text]) -> Reading {
   require cells.size == @columns.size
   claim @extends(old self) and @reads_as(cells, result.values)
 
-  var reading = Reading { values: [], next_values: [] }
+  var reading = Reading { values: [], next_values: [], previous_values: [] }
   for field, cell in cells {
     reading.values.push(@code(field, cell))
     if field > 0 { reading.next_values.push(@code(field - 1, cell)) }
+    if not @columns[field].field.dittos.is_empty() {
+      reading.previous_values.grow_to(field + 1, none)
+      if field > 0 {
+        reading.previous_values[field] = @code(field, cells[field - 1])
+      }
+    }
   }
 
   reading

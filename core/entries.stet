@@ -262,14 +262,27 @@ fn Row.read(
     reading.next_values[width - 2] = codebook.code(width - 2, typed[width - 1])
   }
 
-  // So far each ditto has been read as a mark.
+  // So far each ditto has been read as a mark, as has one that may be a field late or early.
   var dittos = List<Int>()
   for at, value in above.cells {
-    if reading.values[at] != mark or not fields[at].is_ditto(cells[at]) { continue }
-    dittos.push(at)
-    cells[at] = value
-    reading.values[at] = codebook.code(at, value)
-    if at == width - 1 and above.has_surplus { has_surplus = true }
+    field = fields[at]
+    if field.dittos.is_empty() { continue }
+
+    code = codebook.code(at, value)
+    if reading.values[at] == mark and field.is_ditto(cells[at]) {
+      dittos.push(at)
+      cells[at] = value
+      reading.values[at] = code
+      if at == width - 1 and above.has_surplus { has_surplus = true }
+    }
+
+    if reading.next_values.get(at) == mark and field.is_ditto(typed[at + 1]) {
+      reading.next_values[at] = code
+    }
+
+    if reading.previous_values[at] == mark and field.is_ditto(typed[at - 1]) {
+      reading.previous_values[at] = code
+    }
   }
 
   intact = dittos.first() else if typed.size > width { width - 1 } else { typed.size }

@@ -20,6 +20,13 @@ pub fn late_runs(late: Reading, other: Reading) -> List<Span> {
   var runs = List<Span>(), start = 0
   for field, value in other.values {
     if late.next_values.get(field) == value { continue }
+
+    // If it's `other` that's early, a ditto in either row stands for a value of the next field.
+    if other.previous_values.get(field + 1) is some(some(early))
+        and early == late.values[field + 1] {
+      continue
+    }
+
     if run_within(late, other, start, field + 1) is some(run) { runs.push(run) }
     start = field + 1
   }

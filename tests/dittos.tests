@@ -1,7 +1,7 @@
 // Cells that mean the same as the one above them.
 
 import transcriptions { Comparison, Field, RowId, Transcription, compare }
-import ../core/samples { cells }
+import ../core/samples { cells, form }
 import ./office { reports_are_equal }
 
 fn census_form() -> List<Field> {
@@ -169,4 +169,38 @@ test "a ditto under cells past the last field has no vote on them either" {
 test "a row that's typed again with dittos is a double" {
   comparison = census(["1,1,Ames,m / do,1,do,do", "1,1,Ames,m"])
   expect comparison.final() == "1,1,Ames,m" and comparison.charged() == "ann: 1 doubled_row"
+}
+
+// Returns what's asked and then charged, if ann's second row is the paper's and bo's has a slip.
+fn after_slip(anns: Str, bos: Str) -> Text {
+  fields = form("id*,name,given,town,job,age").map(field => {
+    Field {
+      ..field,
+      dittos: if ["name", "town"].has(field.name) {
+        ["do"]
+      } else if field.name == "job" {
+        ["do", "id."]
+      } else {
+        []
+      },
+    }
+  })
+
+  first = "1,Ames,Tom,York,smith,34"
+  var comparison = compare(fields, copies(["{first} / {anns}", "{first} / {bos}"]))
+  [question] = comparison.questions() else panic("asked {comparison.asked()}")
+  choice = question.choices.find_where(each => each.rows == [row("ann", 2)]) else panic("no choice")
+  comparison.apply(question.id, :choose(choice))
+  "{question.reason.name}({question.fields.join(",")}) {comparison.charged()}"
+}
+
+test "a run is one question and one mistake, whichever copies have dittos in it" {
+  rows = ["2,do,Ada,do,id.,7", "2,Ames,Ada,York,smith,7", "2,do,Ada,York,do,7"]
+  (right, slipped) = (each(rows), cells(each(rows)))
+  late = [slipped[0], ""].list() + slipped[1..each(5, 6)]
+  expect after_slip(right, late.join(",")) == "shifted_run(name,given,town,job,age) bo: 1 late_run"
+
+  early = slipped[..1] + slipped[2..]
+  expect after_slip(right, early.join(","))
+    == "shifted_run(name,given,town,job,age) bo: 1 early_run"
 }
