@@ -241,7 +241,8 @@ pub fn Comparison.snapshot(self, id: RowId) -> Snapshot fails RulingError {
   claim if succeeds { result.row == id and has_cells(@copies(), id, result.cells) }
 
   row = @entered.find(id) else fail :no_such_row(id)
-  Snapshot { row: id, cells: @entered.rows[row].as_given() }
+  typed = @entered.rows[row]
+  Snapshot { row: id, cells: typed.as_given(), ditto_values: typed.ditto_values() }
 }
 
 // Applies the referee's ruling on a question. Joining or separating rows may raise new questions.
@@ -303,7 +304,9 @@ pub fn Comparison.apply(edit self, question_id: Str, ruling: Ruling) fails Rulin
 fn Comparison.is_as_seen(self, seen: Snapshot) -> Bool {
   claim result == has_cells(@copies(), seen.row, seen.cells)
 
-  @entered.find(seen.row) is some(row) and @entered.rows[row].as_given() == seen.cells
+  @entered.find(seen.row) is some(row)
+    and @entered.rows[row].as_given() == seen.cells
+    and @entered.rows[row].ditto_values() == seen.ditto_values
 }
 
 // Has a field of this row's record asked, even if the copies agree on it. The query stays with the

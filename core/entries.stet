@@ -64,8 +64,7 @@ pub data Row {
   // shown as part of it.
   cells: List<Text>,
   has_surplus: Bool,
-  // The fields whose cells came from the row above.
-  dittos: List<Int>,
+  dittos: List<Ditto>,
   // The caller gave the first `intact` of those cells, and then `tail`, which is usually empty.
   intact: Size,
   tail: List<Text>,
@@ -75,6 +74,13 @@ pub data Row {
 }
 
 pub fn Row.as_given(self) -> List<Text> { @cells[..@intact] + @tail }
+
+// A field in which a ditto was typed, and the value that its copy has above it.
+pub data Ditto { field: Int, value: Text }
+
+pub fn Row.ditto_values(self) -> List<Text>? {
+  if @dittos.is_empty() { none } else { @dittos.map(ditto => ditto.value) }
+}
 
 // What a row's dittos stand for. A copy's first row has nothing above it, and so no cells here.
 data Above { cells: [Text], has_surplus: Bool }
@@ -263,14 +269,14 @@ fn Row.read(
   }
 
   // So far each ditto has been read as a mark, as has one that may be a field late or early.
-  var dittos = List<Int>()
+  var dittos = List<Ditto>()
   for at, value in above.cells {
     field = fields[at]
     if field.dittos.is_empty() { continue }
 
     code = codebook.code(at, value)
     if reading.values[at] == mark and field.is_ditto(cells[at]) {
-      dittos.push(at)
+      dittos.push(Ditto { field: at, value })
       cells[at] = value
       reading.values[at] = code
       if at == width - 1 and above.has_surplus { has_surplus = true }
@@ -285,7 +291,7 @@ fn Row.read(
     }
   }
 
-  intact = dittos.first() else if typed.size > width { width - 1 } else { typed.size }
+  intact = dittos.first()?.field else if typed.size > width { width - 1 } else { typed.size }
   tail = typed[intact..]
   unmarked = without_marked_keys(fields, reading)
   Row { source, index, cells, has_surplus, dittos, intact, tail, reading, unmarked }

@@ -4,7 +4,13 @@ import json { Json }
 import ./entries { RowId }
 
 // A row, and the very cells that it had when the referee saw it.
-pub data Snapshot { row: RowId, cells: List<Text> }
+pub data Snapshot {
+  row: RowId,
+  cells: List<Text>,
+  // What its dittos stood for, if it has any. Rows of dittos look alike from one family to the
+  // next.
+  ditto_values: List<Text>? = none,
+}
 
 pub Snapshot is Json
 

@@ -2,8 +2,10 @@
 
 import json { Json }
 import random { Rng }
-import transcriptions { Comparison, RowId, Ruling, RulingError, Snapshot, Transcription, compare }
-import ../core/samples { form, typed }
+import transcriptions {
+  Comparison, Field, RowId, Ruling, RulingError, Snapshot, Transcription, compare,
+}
+import ../core/samples { cells, form, typed }
 import ./jobs { Cell, Job, Rows, names }
 import ./office { reports_are_equal }
 
@@ -69,6 +71,33 @@ test "a join's text stays as programs have saved it" {
   saved = `{"row":{"copy_name":"bo","index":1},"cells":["92","Pell","15","Hall"]}`
   comparison = with_bos_rows("{ames} {pell}")
   expect json.decode<Snapshot>(saved) == comparison.snapshot(RowId { copy_name: "bo", index: 1 })
+  expect json.encode(json.decode<Snapshot>(saved)) == saved
+}
+
+fn with_dittos(bos_rows: Str) -> Comparison {
+  fields = form("id*,name,age,town").map(field => Field { ..field, dittos: ["do"] })
+  compare(fields, [typed("ann", "7,Emms,9,Ely"), typed("bo", bos_rows)])
+}
+
+const dittoed = "do,do,2,do"
+
+test "a saved join doesn't reach another family's row of dittos" {
+  earlier = with_dittos("{ames} {dittoed} {bell} {dittoed}")
+  question = earlier.questions().first_where(each => "{each}".contains("Emms"))
+    else panic("only ann has Emms")
+  second = RowId { copy_name: "bo", index: 1 }
+  expect earlier.snapshot(second).cells == cells(dittoed)
+
+  line = saved_join(earlier, question.id, second)
+  var moved = with_dittos("{bell} {dittoed}"), kept = with_dittos("{ames} {dittoed}")
+  expect replay(edit moved, line) fails :row_changed(_)
+  expect replay(edit kept, line) succeeds
+}
+
+test "nor does a saved ruling reach another family's question" {
+  saved = with_dittos("{ames} {dittoed}").questions().map(each => each.id)
+  moved = with_dittos("{bell} {dittoed}")
+  expect moved.questions().count(each => saved.has(each.id)) == 1  // That's the one about Emms.
 }
 
 // Deletes a row, moves one, or changes a cell, which may be past the row's end or the form's.
