@@ -245,7 +245,8 @@ pub fn Comparison.snapshot(self, id: RowId) -> Snapshot fails RulingError {
   Snapshot { row: id, cells: typed.as_given(), ditto_values: typed.ditto_values() }
 }
 
-// Applies the referee's ruling on a question. Joining or separating rows may raise new questions.
+// Applies the referee's ruling on a question. Joining or separating rows may raise new questions,
+// and so may a value that has dittos below it.
 pub fn Comparison.apply(edit self, question_id: Str, ruling: Ruling) fails RulingError {
   claim if fails { identical(self, old self) }
 
@@ -299,6 +300,8 @@ pub fn Comparison.apply(edit self, question_id: Str, ruling: Ruling) fails Rulin
     :same_as_seen(seen) => @join(group, asked.rows, seen.row)
     :separate(ids) => @separate(group, asked.rows, ids)
   }
+
+  @update_dittos_below(group)
 }
 
 fn Comparison.is_as_seen(self, seen: Snapshot) -> Bool {
@@ -373,6 +376,28 @@ pub fn Comparison.reopen(edit self, id: RowId) fails RulingError {
   row = @entered.find(id) else fail :no_such_row(id)
   @links.forget(@groups.with_row(row))
   @redraft(@groups.group_of[row], Decided.nothing())
+  @update_dittos_below(@groups.group_of[row])
+}
+
+// A ditto means the same as the row above, so it follows what's now ruled about that row's record.
+fn Comparison.update_dittos_below(edit self, group: Size) {
+  if @entered.fields.all(field => field.dittos.is_empty()) { return }
+
+  var changed = Set<Size>()
+  for row in @groups.members[group] {
+    var above = row
+    loop {
+      decided = @docket.drafts[@groups.group_of[above]].decided
+      ruled = List.filled_by(@entered.fields.size, field => decided.value(field))
+      if not @entered.reread(above + 1, ruled) { break }
+      above += 1
+      changed.add(@groups.group_of[above])
+    }
+  }
+
+  for each in changed {
+    @docket.redraft(@entered, each, @groups.members[each], @docket.drafts[each].decided)
+  }
 }
 
 fn Comparison.set_values(edit self, group: Size, fields: [Int], values: [Text]) fails RulingError {

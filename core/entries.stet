@@ -75,8 +75,15 @@ pub data Row {
 
 pub fn Row.as_given(self) -> List<Text> { @cells[..@intact] + @tail }
 
-// A field in which a ditto was typed, and the value that its copy has above it.
+// A field in which a ditto was typed, and the value that its copy has above it. A ruling on the row
+// above changes the row's cell, but not this.
 pub data Ditto { field: Int, value: Text }
+
+pub fn Row.cells_before_rulings(self) -> List<Text> {
+  var cells = @cells
+  for ditto in @dittos { cells[ditto.field] = ditto.value }
+  cells
+}
 
 pub fn Row.ditto_values(self) -> List<Text>? {
   if @dittos.is_empty() { none } else { @dittos.map(ditto => ditto.value) }
@@ -295,6 +302,24 @@ fn Row.read(
   tail = typed[intact..]
   unmarked = without_marked_keys(fields, reading)
   Row { source, index, cells, has_surplus, dittos, intact, tail, reading, unmarked }
+}
+
+// Reads a row's dittos again, and returns whether that changed it. `ruled` has any value that the
+// referee gave for each field of the row above, which takes the place of what was typed there.
+pub fn Entries.reread(edit self, row: Size, ruled: [Text?]) -> Bool {
+  before = @rows.get(row) else return false
+  if before.index == 0 { return false }
+
+  previous = @rows[row - 1]
+  cells = List.filled_by(@fields.size, field => ruled[field] else previous.cells[field])
+  above = Above { cells, has_surplus: previous.has_surplus and ruled[@fields.size - 1] is none }
+  var after =
+    Row.read(before.source, before.index, before.as_given(), above, @fields, edit @codebook)
+  after.dittos = before.dittos
+  if after == before { return false }
+
+  @rows[row] = after
+  true
 }
 
 fn without_marked_keys(fields: [Field], reading: Reading) -> Reading? {

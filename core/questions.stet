@@ -89,7 +89,7 @@ fn fingerprint(entries: Entries, fields: [Text], choices: [Choice]) -> Text {
     for id in choice.rows {
       row = entries.find(id) else panic("a choice's rows were entered")
       put_texts(edit bytes, ["{id}"])
-      put_texts(edit bytes, entries.rows[row].cells)
+      put_texts(edit bytes, entries.rows[row].cells_before_rulings())
     }
   }
 

@@ -204,3 +204,75 @@ test "a run is one question and one mistake, whichever copies have dittos in it"
   expect after_slip(right, early.join(","))
     == "shifted_run(name,given,town,job,age) bo: 1 early_run"
 }
+
+test "dittos follow a ruling on the row above, until its record is reopened" {
+  var comparison = census([with_dittos, with_dittos])
+  comparison.query(row("ann", 1), "name")
+  comparison.apply(comparison.id(0), :enter(["Amos"]))
+  expect comparison.final() == written_out.replace("Ames", "Amos")
+  expect comparison.charged() == "ann: 1 typo, bo: 1 typo"
+
+  comparison.reopen(row("ann", 1))
+  comparison.choose("Ames")
+  expect comparison.final() == written_out and comparison.charged() == ""
+}
+
+test "a ruling settles the dittos under a mark, unless it's doubtful itself" {
+  rows = "1,1,{each("?", "do")},x / 1,2,do,do / 1,3,do,do"
+  var comparison = census([rows, rows])
+  [name, sex, ..] = comparison.questions() else panic("both are asked")
+  comparison.apply(name.id, :enter(["Ames"]))
+  comparison.apply(sex.id, :enter(["y"]))
+  expect comparison.asked() == "not_allowed(y) not_allowed(y)"
+
+  comparison.apply(comparison.id(0), :enter(["f"]))
+  expect comparison.final() == "1,1,Ames,y / 1,2,Ames,f / 1,3,Ames,f"
+}
+
+test "a ruling doesn't replace a value that a typist wrote out below it" {
+  var comparison = census([with_dittos, written_out])
+  comparison.query(row("ann", 1), "name")
+  comparison.apply(comparison.id(0), :enter(["Amos"]))
+  expect comparison.questions()[0].choices.map(choice => choice.values[0]) == ["Ames", "Amos"]
+  expect comparison.agreed_records().size == 1
+}
+
+test "nor one that was ruled below it" {
+  var comparison = census([with_dittos, with_dittos])
+  for number in [2, 1] {
+    comparison.query(row("ann", number), "name")
+    comparison.apply(comparison.id(0), :enter(["Name{number}"]))
+  }
+
+  expect comparison.final() == "1,1,Name1,m / 1,2,Name2,f / 1,3,Name2,f"
+}
+
+test "a ruling above changes no snapshot, and no id of a question about another field" {
+  var comparison = census(["1,1,Amse,m / 1,2,do,f", "1,1,Ames,m / 1,2,do,m"])
+  sex = comparison.questions().last() else panic("they differ")
+  seen = comparison.snapshot(row("ann", 2))
+  comparison.choose("Ames")
+  expect comparison.questions().map(each => each.id) == [sex.id]
+  expect comparison.snapshot(row("ann", 2)) == seen
+}
+
+test "dittos follow a ruling that reaches the row above by a join, but not a discard" {
+  var comparison = census(["1,1,Ames,m / 7,7,Zed,f / 2,1,do,f", "1,1,Ames,m / 2,1,do,f"])
+  lone = comparison.id(0)
+  if each(false, true) {
+    comparison.apply(lone, :discard)
+    expect comparison.asked() == "disagreement(Ames|Zed)"
+  } else {
+    comparison.query(row("bo", 1), "name")
+    comparison.apply(comparison.id(0), :enter(["Amos"]))
+    comparison.apply(lone, :same_as(row("bo", 1)))
+    expect comparison.agreed_records().map(record => record.values) == [cells("2,1,Amos,f")]
+  }
+}
+
+test "a ditto under cells past the last field gets its vote once that field is ruled" {
+  rows = "1,1,Ames,m,x / 1,2,do,do / 1,3,do,do"
+  var comparison = census([rows, rows])
+  comparison.apply(comparison.id(0), :enter(["m"]))
+  expect comparison.final() == "1,1,Ames,m / 1,2,Ames,m / 1,3,Ames,m"
+}
