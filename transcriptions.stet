@@ -13,6 +13,7 @@ import ./core/agreement
 import ./core/alignment
 import ./core/docket { Docket }
 import ./core/drafts { Draft }
+import ./core/echoes { without_echoes }
 import ./core/entries { Entries, was_entered }
 import ./core/fields as form
 import ./core/grouping { Grouping }
@@ -95,12 +96,14 @@ fn Comparison.of(take entered: Entries) -> Comparison {
   Comparison { entered, groups, links: Links.new(), docket }
 }
 
-// Returns the open questions, in the order of their records and then of their fields.
+// Returns the open questions, in the order of their records and then of their fields. A
+// disagreement that dittos repeat is only asked in its first record.
 pub fn Comparison.questions(self) -> List<Question> {
   claim result.is_empty() == every id: RowId { not @is_in_question(id) }
 
   proof each_group_has_an_id(self)
-  @in_order().flat_map(group => @docket.drafts[group].questions)
+  open = @in_order().flat_map(group => @docket.drafts[group].questions)
+  without_echoes(@entered, @groups, @docket, open)
 }
 
 // Returns the records that have no open question, in the order that the copies have them.

@@ -25,6 +25,9 @@ pub type Reason =
   // The copies agree on a value that the referee has queried.
   | queried
 
+// Whether it's asked although the votes would settle it.
+internal fn Reason.is_doubt(self) -> Bool { self is :illegible | :not_allowed | :queried }
+
 pub data Dispute { reason: Reason, span: Span }
 
 // Each field either has a value or is in one of the disputes.

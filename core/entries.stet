@@ -79,6 +79,8 @@ pub fn Row.as_given(self) -> List<Text> { @cells[..@intact] + @tail }
 // above changes the row's cell, but not this.
 pub data Ditto { field: Int, value: Text }
 
+pub fn Row.has_ditto(self, field: Int) -> Bool { @dittos.any(ditto => ditto.field == field) }
+
 pub fn Row.cells_before_rulings(self) -> List<Text> {
   var cells = @cells
   for ditto in @dittos { cells[ditto.field] = ditto.value }

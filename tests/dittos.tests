@@ -1,6 +1,6 @@
 // Cells that mean the same as the one above them.
 
-import transcriptions { Comparison, Field, RowId, Transcription, compare }
+import transcriptions { Comparison, Field, RowId, Transcription, Unanswered, compare }
 import ../core/samples { cells, form }
 import ./office { reports_are_equal }
 
@@ -275,4 +275,64 @@ test "a ditto under cells past the last field gets its vote once that field is r
   var comparison = census([rows, rows])
   comparison.apply(comparison.id(0), :enter(["m"]))
   expect comparison.final() == "1,1,Ames,m / 1,2,Ames,m / 1,3,Ames,m"
+}
+
+test "a typo above dittos is one question, and its ruling settles them" {
+  var comparison = census([with_dittos.replace("Ames", "Amse"), each(with_dittos, written_out)])
+  expect comparison.asked() == "disagreement(Ames|Amse)"
+  expect comparison.agreed_records() == []
+  expect comparison.final_records() fails Unanswered { questions: 1 }
+
+  comparison.choose("Ames")
+  expect comparison.final() == written_out and comparison.charged() == "ann: 1 transposed"
+
+  comparison.reopen(row("bo", 1))
+  expect comparison.asked() == "disagreement(Ames|Amse)"
+}
+
+test "so is a mistyped key, or a run" {
+  (first, asked) =
+    each(("7,1,Ames,m", "different_keys(1|7)"), ("1,1,,Ames,m", "shifted_run(,Ames | m|Ames,m)"))
+
+  rest = "do,2,do,do / do,3,do,f"
+  var comparison = census(["1,1,Ames,m / {rest}", "{first} / {rest}"])
+  expect comparison.asked() == asked
+
+  comparison.choose(if first.starts_with("7") { "1" } else { "Ames,m" })
+  expect comparison.final() == "1,1,Ames,m / 1,2,Ames,m / 1,3,Ames,f"
+  expect comparison.mistakes().size == 1
+}
+
+test "so is a new name that one typist took for a ditto" {
+  var comparison = census([with_dittos, "1,1,Ames,m / 1,2,Bell,f / 1,3,{each("do", "Bell")},f"])
+  expect comparison.asked() == "disagreement(Ames|Bell)"
+  comparison.choose("Bell")
+  expect comparison.final() == "1,1,Ames,m / 1,2,Bell,f / 1,3,Bell,f"
+  expect comparison.charged() == "ann: 1 wrong_value"
+}
+
+test "a question that waited is asked if the ruling above doesn't settle it" {
+  var comparison = census([with_dittos, written_out.replace("Ames", "Amos")])
+  for _ in 0..3 {
+    expect comparison.asked() == "disagreement(Ames|Amos)"
+    comparison.choose("Ames")
+  }
+
+  expect comparison.final() == written_out and comparison.charged() == "bo: 3 typo"
+}
+
+fn asked_of(anns: Str, bos: Str) -> Text { census([anns, bos]).asked() }
+
+test "a disagreement of its own doesn't wait" {
+  head = "disagreement(Ames|Amse)"
+  expect asked_of("1,1,Amse,m / 1,2,do,f", "1,1,Ames,m / 1,2,Bell,f")
+    == "{head} disagreement(Amse|Bell)"
+  expect asked_of("1,1,Amse,m / 1,2,Amse,f", "1,1,Ames,m / 1,2,Ames,f") == "{head} {head}"
+  expect asked_of("1,1,Amse,m / 1,2,do,f", "1,1,Ames,m / 1,2,do,m") == "{head} disagreement(f|m)"
+}
+
+test "two questions don't wait for each other, even if a limit adds a third" {
+  sex = each("m", "x")
+  var comparison = census(["1,1,Ames,{sex} / 2,2,do,f", "2,2,Amos,f / 1,1,do,{sex}"])
+  expect comparison.questions().count(each => each.reason == :disagreement) == 2
 }

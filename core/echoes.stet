@@ -1,0 +1,68 @@
+// Finds the questions that only repeat a disagreement which dittos have brought down from the row
+// above. They wait, since the ruling up there may settle them too.
+
+import ./codebook { Code }
+import ./docket { Docket }
+import ./entries { Entries }
+import ./grouping { Grouping }
+import ./questions { Question }
+
+pub fn without_echoes(
+  entries: Entries,
+  groups: Grouping,
+  docket: Docket,
+  take questions: List<Question>,
+) -> List<Question> {
+  claim result.is_empty() == (old questions).is_empty()
+
+  // If the copies are in different orders, two questions can each be waiting for the other.
+  if questions.any(
+    each => not each.reason.is_doubt() and not is_echo(entries, groups, docket, each)
+  ) {
+    questions.retain(each => not is_echo(entries, groups, docket, each))
+  }
+
+  questions
+}
+
+fn is_echo(entries: Entries, groups: Grouping, docket: Docket, question: Question) -> Bool {
+  if question.reason.is_doubt() or question.reason == :too_few_copies { return false }
+
+  asked = docket.asked[question.id]
+  var has_echo = false
+  for field in asked.fields {
+    values = asked.rows.map(row => entries.values(row)[field])
+    above = disputed_above(entries, groups, docket, asked.rows, field)
+    if values.all(value => above.has(value)) {
+      has_echo = true
+    } else if values.any(value => value != values[0]) {
+      return false
+    }
+  }
+
+  has_echo
+}
+
+// Returns the values that are in dispute in the records above these rows' dittos.
+fn disputed_above(
+  entries: Entries,
+  groups: Grouping,
+  docket: Docket,
+  rows: [Size],
+  field: Int,
+) -> List<Code> {
+  var values = List<Code>()
+  for row in rows {
+    if not entries.rows[row].has_ditto(field) or rows.has(row - 1) { continue }
+
+    is_disputed = docket.drafts[groups.group_of[row - 1]].questions.any(each => {
+      not each.reason.is_doubt() and each.fields.has(entries.fields[field].name)
+    })
+
+    if is_disputed {
+      values.append(groups.with_row(row - 1).map(each => entries.values(each)[field]))
+    }
+  }
+
+  values
+}
