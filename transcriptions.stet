@@ -222,17 +222,39 @@ pub fn Comparison.unmatched_rows(self) -> List<RowId> {
 
 // Returns the copies' mistakes, record by record. A record with an open question has none yet.
 pub fn Comparison.mistakes(self) -> List<Mistake> {
-  var codebook = copy @entered.codebook, found = List<Mistake>()
+  var codebook = copy @entered.codebook, found = List<Mistake>(), last_kept: Size? = none
   for group in @in_order() {
     rows = @groups.members[group]
     if @docket.drafts[group].decided is :discarded {
       found.append(errors.in_discarded(@entered, rows, row => @decided(row) is not :discarded))
-    } else if @docket.drafts[group].finished() is some(values) {
-      found.append(errors.in_finished(@entered, edit codebook, rows, values))
+      continue
     }
+
+    if @docket.drafts[group].finished() is some(values) {
+      found.append(errors.in_finished(@entered, edit codebook, rows, values, (row, field) => {
+        @records_above(row, last_kept).map(above => @docket.drafts[above].values[field])
+      }))
+    }
+
+    last_kept = group
   }
 
   found
+}
+
+// Returns the records that may be just above a row on paper: the one above it in its copy, and the
+// one before its own, unless its copy has those two the other way round.
+fn Comparison.records_above(self, row: Int, before: Size?) -> List<Size> {
+  var groups = List<Size>()
+  if @decided(row - 1) is not :discarded { groups.push(@groups.group_of[row - 1]) }
+  if before is some(group) {
+    own = @groups.members[group].filter(
+      other => @entered.rows[other].source == @entered.rows[row].source
+    )
+    if own.is_empty() or own.any(other => other < row) { groups.push(group) }
+  }
+
+  groups
 }
 
 // Counts each copy's mistakes by their kinds. The tallies are in order of the copies' names.

@@ -76,12 +76,14 @@ fn is_double(entries: Entries, discarded: Int, is_kept: fn(Int) -> Bool) -> Bool
 }
 
 // Returns the mistakes in the rows of a finished record. The codebook is a copy of the entries'
-// own, since a ruling may have brought in a value that nobody typed.
+// own, since a ruling may have brought in a value that nobody typed. `values_above` takes a row and
+// a field, and returns what's settled there in each record that a ditto may have referred to.
 pub fn in_finished(
   entries: Entries,
   edit codebook: Codebook,
   rows: [Size],
   values: [Text],
+  values_above: fn(Int, Int) -> List<Text?>,
 ) -> List<Mistake> {
   correct = codebook.read(values)
   var found = List<Mistake>()
@@ -95,20 +97,47 @@ pub fn in_finished(
     var seen = Set<(MistakeKind, Span, List<Size>)>()
     for row in own {
       if row != own[0] { found.push(row_mistake(entries, row, :doubled_row)) }
+      excused = misled_dittos(entries, edit codebook, row, correct, values_above)
       for (kind, span) in slips(entries, codebook, entries.rows[row].reading, correct) {
         // If the referee can't read a field either, nothing that was typed in it is wrong.
-        legible = span.fields().filter(field => correct.values[field] != mark)
-        typed = legible.map(field => entries.values(row)[field])
-        if typed == legible.map(field => correct.values[field]) { continue }
+        judged =
+          span.fields().filter(field => correct.values[field] != mark and not excused.has(field))
+        typed = judged.map(field => entries.values(row)[field])
+        if typed == judged.map(field => correct.values[field]) { continue }
         if not seen.add((kind, span, typed)) { continue }
 
-        fields = legible.map(field => entries.fields[field].name)
+        fields = judged.map(field => entries.fields[field].name)
         found.push(Mistake { ..row_mistake(entries, row, kind), fields })
       }
     }
   }
 
   found
+}
+
+// Returns the fields in which a ditto has the wrong value, but may be true of the paper. The fault
+// is then further up, as a typo or a skipped row, and is charged there.
+fn misled_dittos(
+  entries: Entries,
+  edit codebook: Codebook,
+  row: Int,
+  correct: Reading,
+  values_above: fn(Int, Int) -> List<Text?>,
+) -> List<Int> {
+  var fields = List<Int>()
+  for ditto in entries.rows[row].dittos {
+    right = correct.values[ditto.field]
+    if entries.values(row)[ditto.field] == right { continue }
+
+    may_be_true = values_above(row, ditto.field).any(value => {
+      text = value else return true
+      [right, mark].has(codebook.code(ditto.field, text))
+    })
+
+    if may_be_true { fields.push(ditto.field) }
+  }
+
+  fields
 }
 
 fn row_mistake(entries: Entries, row: Int, kind: MistakeKind) -> Mistake {

@@ -336,3 +336,40 @@ test "two questions don't wait for each other, even if a limit adds a third" {
   var comparison = census(["1,1,Ames,{sex} / 2,2,do,f", "2,2,Amos,f / 1,1,do,{sex}"])
   expect comparison.questions().count(each => each.reason == :disagreement) == 2
 }
+
+// Returns the charges against ann, once the other two have outvoted her.
+fn outvoted(anns: Str, paper: Str) -> Text {
+  comparison = census([anns, paper, paper])
+  if comparison.asked() != "" { panic("asked {comparison.asked()}") }
+  comparison.charged()
+}
+
+test outvoted {
+  "1,1,Amse,m / do,2,do,f / do,3,do,do", written_out                                  => "ann: 1 transposed"
+  "1,1,?,m / do,2,do,f / do,3,do,do", written_out                                     => "ann: 1 unread"
+  "1,1,do,m / do,2,do,f / do,3,do,do", written_out                                    => "ann: 1 unread"
+  "1,1,,m / do,2,do,f / do,3,do,do", written_out                                      => "ann: 1 left_blank"
+  "7,1,Ames,m / do,2,do,f / do,3,do,do", written_out                                  => "ann: 1 mistyped_key"
+  "1,1,,Ames / 1,2,do,do", "1,1,Ames,m / 1,2,Ames,m"                                  => "ann: 1 late_run"
+  "1,1,Ames,m / 1,2,do,f / 1,3,do,f", "1,1,Ames,m / 1,2,Bell,f / 1,3,Bell,f"          => "ann: 1 wrong_value"
+  "1,1,Ames,m / 1,2,do,f / 1,3,do,f", "1,3,Bell,f / 1,2,Bell,f / 1,1,Ames,m"          => "ann: 1 wrong_value"
+  "1,1,Ames,m / 1,2,do,f / 1,3,do,f", "1,1,Ames,m / 1,2,Bell,f / 1,3,Cole,f"          => "ann: 2 wrong_value"
+  "1,1,Ames,m / 1,3,do,f / 1,4,do,f", "1,1,Ames,m / 1,2,Bell,f / 1,3,do,f / 1,4,do,f" => "ann: 1 skipped_row"
+}
+
+test "the dittos under a stray row aren't charged as well" {
+  var comparison =
+    census(["1,1,Ames,m / 7,7,Zed,f / 1,2,do,f / 1,3,do,f", written_out, written_out])
+  comparison.apply(comparison.id(0), :discard)
+  expect comparison.final() == written_out and comparison.charged() == "ann: 1 stray_row"
+}
+
+test "a ditto isn't charged while the value above is open, or if nobody can read that" {
+  rest = "1,2,Bell,f"
+  var comparison = census(["1,1,Ames,m / 1,2,do,f", "1,1,Amos,m / {rest}", "1,1,?,m / {rest}"])
+  expect comparison.agreed_records().size == 1 and comparison.charged() == ""
+
+  (name, charged) = each(("?", ""), ("Ames", "ann: 1 wrong_value, bo: 1 typo, cy: 1 unread"))
+  comparison.choose(name)
+  expect comparison.charged() == charged
+}
