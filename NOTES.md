@@ -86,6 +86,7 @@
 - A run through a field that's ruled a mark is still charged, for its other fields. The mark can cut it
   in two as a typo does, if the typist read something there.
 - A ditto is charged only if its record differs from the one above, both in its copy and among the kept
-  records. It isn't charged while the value above is open, or if that's ruled a mark.
+  records. It isn't charged while the value above is open, or if that's ruled a mark. One with nothing
+  above it is charged as unread, unless its copy skipped the row that it repeats.
 - A question waits, and isn't listed, while all its values are in dispute in the record above its dittos.
   Marks, limits and queries don't wait. Questions that wait only for each other are asked last.

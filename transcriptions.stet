@@ -246,7 +246,10 @@ pub fn Comparison.mistakes(self) -> List<Mistake> {
 // one before its own, unless its copy has those two the other way round.
 fn Comparison.records_above(self, row: Int, before: Size?) -> List<Size> {
   var groups = List<Size>()
-  if @decided(row - 1) is not :discarded { groups.push(@groups.group_of[row - 1]) }
+  if @entered.rows[row].index > 0 and @decided(row - 1) is not :discarded {
+    groups.push(@groups.group_of[row - 1])
+  }
+
   if before is some(group) {
     own = @groups.members[group].filter(
       other => @entered.rows[other].source == @entered.rows[row].source

@@ -92,7 +92,7 @@ pub fn Row.ditto_values(self) -> List<Text>? {
 }
 
 // What a row's dittos stand for. A copy's first row has nothing above it, and so no cells here.
-data Above { cells: [Text], has_surplus: Bool }
+pub data Above { cells: [Text], has_surplus: Bool }
 
 // The nearest rows before and after one, in its own copy, that are equal to it.
 pub data EqualRows { previous: Size? = none, next: Size? = none }
@@ -306,6 +306,10 @@ fn Row.read(
   Row { source, index, cells, has_surplus, dittos, intact, tail, reading, unmarked }
 }
 
+pub fn Row.read_again(self, above: Above, fields: [Field], edit codebook: Codebook) -> Row {
+  Row { ..Row.read(@source, @index, @as_given(), above, fields, edit codebook), dittos: @dittos }
+}
+
 // Reads a row's dittos again, and returns whether that changed it. `ruled` has any value that the
 // referee gave for each field of the row above, which takes the place of what was typed there.
 pub fn Entries.reread(edit self, row: Size, ruled: [Text?]) -> Bool {
@@ -315,9 +319,7 @@ pub fn Entries.reread(edit self, row: Size, ruled: [Text?]) -> Bool {
   previous = @rows[row - 1]
   cells = List.filled_by(@fields.size, field => ruled[field] else previous.cells[field])
   above = Above { cells, has_surplus: previous.has_surplus and ruled[@fields.size - 1] is none }
-  var after =
-    Row.read(before.source, before.index, before.as_given(), above, @fields, edit @codebook)
-  after.dittos = before.dittos
+  after = before.read_again(above, @fields, edit @codebook)
   if after == before { return false }
 
   @rows[row] = after

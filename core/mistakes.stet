@@ -1,7 +1,7 @@
 // Says what each copy got wrong, by comparing its rows with a finished record.
 
 import ./codebook { Codebook, Reading, blank, mark }
-import ./entries { Entries, RowId }
+import ./entries { Above, Entries, RowId }
 import ./runs { Span, late_runs, merged }
 
 pub type MistakeKind =
@@ -97,16 +97,15 @@ pub fn in_finished(
     var seen = Set<(MistakeKind, Span, List<Size>)>()
     for row in own {
       if row != own[0] { found.push(row_mistake(entries, row, :doubled_row)) }
-      excused = misled_dittos(entries, edit codebook, row, correct, values_above)
-      for (kind, span) in slips(entries, codebook, entries.rows[row].reading, correct) {
+      reading = as_meant(entries, edit codebook, row, values, correct, values_above)
+      for (kind, span) in slips(entries, codebook, reading, correct) {
         // If the referee can't read a field either, nothing that was typed in it is wrong.
-        judged =
-          span.fields().filter(field => correct.values[field] != mark and not excused.has(field))
-        typed = judged.map(field => entries.values(row)[field])
-        if typed == judged.map(field => correct.values[field]) { continue }
+        legible = span.fields().filter(field => correct.values[field] != mark)
+        typed = legible.map(field => reading.values[field])
+        if typed == legible.map(field => correct.values[field]) { continue }
         if not seen.add((kind, span, typed)) { continue }
 
-        fields = judged.map(field => entries.fields[field].name)
+        fields = legible.map(field => entries.fields[field].name)
         found.push(Mistake { ..row_mistake(entries, row, kind), fields })
       }
     }
@@ -115,29 +114,35 @@ pub fn in_finished(
   found
 }
 
-// Returns the fields in which a ditto has the wrong value, but may be true of the paper. The fault
-// is then further up, as a typo or a skipped row, and is charged there.
-fn misled_dittos(
+// Reads a row with the right value for each ditto that may be true of the paper. If such a ditto
+// had another value, the fault is further up, as a typo or a skipped row, and is charged there.
+fn as_meant(
   entries: Entries,
   edit codebook: Codebook,
   row: Int,
+  values: [Text],
   correct: Reading,
   values_above: fn(Int, Int) -> List<Text?>,
-) -> List<Int> {
-  var fields = List<Int>()
-  for ditto in entries.rows[row].dittos {
-    right = correct.values[ditto.field]
-    if entries.values(row)[ditto.field] == right { continue }
+) -> Reading {
+  typed = entries.rows[row]
+  if typed.reading.values == correct.values { return typed.reading }
 
-    may_be_true = values_above(row, ditto.field).any(value => {
+  var above = typed.cells
+  for field, right in correct.values {
+    if entries.fields[field].dittos.is_empty() { continue }
+    may_be_true = values_above(row, field).any(value => {
       text = value else return true
-      [right, mark].has(codebook.code(ditto.field, text))
+      [right, mark].has(codebook.code(field, text))
     })
 
-    if may_be_true { fields.push(ditto.field) }
+    if may_be_true { above[field] = values[field] }
   }
 
-  fields
+  typed.read_again(
+    Above { cells: above, has_surplus: false },
+    entries.fields,
+    edit codebook,
+  ).reading
 }
 
 fn row_mistake(entries: Entries, row: Int, kind: MistakeKind) -> Mistake {

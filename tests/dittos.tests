@@ -345,15 +345,16 @@ fn outvoted(anns: Str, paper: Str) -> Text {
 }
 
 test outvoted {
-  "1,1,Amse,m / do,2,do,f / do,3,do,do", written_out                                  => "ann: 1 transposed"
-  "1,1,?,m / do,2,do,f / do,3,do,do", written_out                                     => "ann: 1 unread"
-  "1,1,do,m / do,2,do,f / do,3,do,do", written_out                                    => "ann: 1 unread"
-  "1,1,,m / do,2,do,f / do,3,do,do", written_out                                      => "ann: 1 left_blank"
-  "7,1,Ames,m / do,2,do,f / do,3,do,do", written_out                                  => "ann: 1 mistyped_key"
-  "1,1,,Ames / 1,2,do,do", "1,1,Ames,m / 1,2,Ames,m"                                  => "ann: 1 late_run"
-  "1,1,Ames,m / 1,2,do,f / 1,3,do,f", "1,1,Ames,m / 1,2,Bell,f / 1,3,Bell,f"          => "ann: 1 wrong_value"
-  "1,1,Ames,m / 1,2,do,f / 1,3,do,f", "1,3,Bell,f / 1,2,Bell,f / 1,1,Ames,m"          => "ann: 1 wrong_value"
-  "1,1,Ames,m / 1,2,do,f / 1,3,do,f", "1,1,Ames,m / 1,2,Bell,f / 1,3,Cole,f"          => "ann: 2 wrong_value"
+  "1,2,do,f / 1,3,do,f", written_out                                         => "ann: 1 skipped_row"
+  "1,1,Amse,m / do,2,do,f / do,3,do,do", written_out                         => "ann: 1 transposed"
+  "1,1,?,m / do,2,do,f / do,3,do,do", written_out                            => "ann: 1 unread"
+  "1,1,do,m / do,2,do,f / do,3,do,do", written_out                           => "ann: 1 unread"
+  "1,1,,m / do,2,do,f / do,3,do,do", written_out                             => "ann: 1 left_blank"
+  "7,1,Ames,m / do,2,do,f / do,3,do,do", written_out                         => "ann: 1 mistyped_key"
+  "1,1,,Ames / 1,2,do,do", "1,1,Ames,m / 1,2,Ames,m"                         => "ann: 1 late_run"
+  "1,1,Ames,m / 1,2,do,f / 1,3,do,f", "1,1,Ames,m / 1,2,Bell,f / 1,3,Bell,f" => "ann: 1 wrong_value"
+  "1,1,Ames,m / 1,2,do,f / 1,3,do,f", "1,3,Bell,f / 1,2,Bell,f / 1,1,Ames,m" => "ann: 1 wrong_value"
+  "1,1,Ames,m / 1,2,do,f / 1,3,do,f", "1,1,Ames,m / 1,2,Bell,f / 1,3,Cole,f" => "ann: 2 wrong_value"
   "1,1,Ames,m / 1,3,do,f / 1,4,do,f", "1,1,Ames,m / 1,2,Bell,f / 1,3,do,f / 1,4,do,f" => "ann: 1 skipped_row"
 }
 
@@ -372,4 +373,11 @@ test "a ditto isn't charged while the value above is open, or if nobody can read
   (name, charged) = each(("?", ""), ("Ames", "ann: 1 wrong_value, bo: 1 typo, cy: 1 unread"))
   comparison.choose(name)
   expect comparison.charged() == charged
+}
+
+test "a run isn't cut in two by a ditto whose value was mistyped above" {
+  paper = "1,1,Ames,m / 1,2,Ames,f"
+  var comparison = census(["1,1,Amse,m / 1,2,,do,f", paper, paper])
+  comparison.apply(comparison.id(0), :same_as(row("bo", 2)))
+  expect comparison.charged() == "ann: 1 late_run, ann: 1 transposed"
 }

@@ -25,9 +25,40 @@ pub data Office {
 // About one record in ten is mistyped, and by one typist only, so that the paper can be recovered.
 pub fn Office.new(seed: Int, kind: Paper, records: Size, typists: Size) -> Office {
   var rng = random.new(seed)
+  paper = List.filled_by(records, number => record_of(kind, number, edit rng))
+  Office.typing(fields_of(kind), paper, typists, edit rng)
+}
+
+// The paper is a census of families, whose house, surname and town are only in their first rows.
+// The first two typists copy the dittos below those, and any others write them out.
+pub fn Office.with_dittos(seed: Int, records: Size, typists: Size) -> Office {
+  var rng = random.new(seed), fields = fields_of(:census), paper = List<List<Text>>(), line = 0
+  fields.insert(1, Field { name: "line", is_key: true, ignores: [:spacing] })
+  for at in [0, 2, 5] { fields[at].dittos = ["do", "\""] }
+  for number in 0..records {
+    var cells = record_of(:census, number, edit rng)
+    line = if number == 0 or rng.chance(0.25) { 1 } else { line + 1 }
+    cells.insert(1, "{line}")
+    if line > 1 {
+      for at in [0, 2, 5] { cells[at] = paper[number - 1][at] }
+    }
+
+    paper.push(cells)
+  }
+
+  Office.typing(fields, paper, typists, edit rng)
+}
+
+fn Office.typing(
+  fields: [Field],
+  take paper: List<List<Text>>,
+  typists: Size,
+  edit rng: Rng,
+) -> Office {
+  records = paper.size
   var office = Office {
-    fields: fields_of(kind),
-    paper: List.filled_by(records, number => record_of(kind, number, edit rng)),
+    fields,
+    paper,
     copies: List.filled_by(typists, typist => Transcription { name: "t{typist}", rows: [] }),
     origins: Map(),
     slips: [],
@@ -75,8 +106,19 @@ fn word(edit rng: Rng, syllables: Int) -> Text {
     .join("")
 }
 
+// Returns a record with this typist's ditto, if any, for each value that repeats the one above.
+pub fn Office.as_copied_by(self, typist: Int, record: Int) -> List<Text> {
+  var cells = @paper[record]
+  for at, field in @fields {
+    is_repeated = record > 0 and @paper[record - 1][at] == cells[at]
+    if is_repeated and field.dittos.get(typist) is some(ditto) { cells[at] = ditto }
+  }
+
+  cells
+}
+
 fn Office.type_record(edit self, typist: Int, record: Int, slip: Slip?, edit rng: Rng) {
-  var cells = @paper[record], times = 1
+  var cells = @as_copied_by(typist, record), times = 1
   if rng.chance(0.1) { cells[1] = " {cells[1].upper_ascii()}" }  // The form ignores this.
 
   kind: MistakeKind? = match slip {

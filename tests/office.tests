@@ -1,4 +1,4 @@
-import transcriptions { compare }
+import transcriptions { Transcription, compare }
 
 test "the paper is recovered, and each slip is charged to its typist" {
   var office = Office.new(each(0..3), each(Paper.all), 120, each(2, 3))
@@ -32,4 +32,28 @@ test "however pages are skipped and typed again, no record of the paper is agree
   var office = Office.new(seed, each(Paper.all), 60, 3 + seed % 2)
   office.lose_place(seed)
   expect office.agreed_twice(compare(office.fields, office.copies)) == []
+}
+
+// A typo in a ditto is charged as a wrong value, so this goes by the number of mistakes.
+test "a census with dittos is recovered, and each slip is charged once" {
+  var office = Office.with_dittos(each(0..20), 120, each(2, 3))
+  var comparison = compare(office.fields, office.copies)
+  expect office.mixed_up(comparison) == []
+
+  _ = office.referee(edit comparison)
+  expect office.is_paper(comparison)
+  expect comparison.mistakes().map(each => each.copy_name).sorted()
+    == office.slips.map(slip => slip.0).sorted()
+}
+
+test "2,000 rows with no slip need no referee, whoever copies the dittos" {
+  office = Office.with_dittos(1, 2000, 2)
+  dittoed = List.filled_by(office.paper.size, record => office.as_copied_by(0, record))
+  comparison = compare(office.fields, [
+    Transcription { name: "ann", rows: dittoed },
+    Transcription { name: "bo", rows: if each(false, true) { dittoed } else { office.paper } },
+  ])
+
+  expect comparison.final_records().map(record => record.values) == office.paper
+  expect comparison.mistakes() == []
 }
