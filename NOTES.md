@@ -50,6 +50,8 @@
   that it's never a typo away from one.
 - A ditto counts as its typist's typing of the value above it, even if the field also allows the ditto
   or lists it as a synonym. Under a mark it's a mark, and under cells past the last field it has no vote.
+- A ditto whose value was outvoted further up, when the copies were compared, doesn't help to outvote
+  anyone. Where the vote turns on it, the field is asked.
 - Where a typist skipped the row that a ditto refers to, the ditto repeats the row above in that copy,
   and is aligned and asked by that value.
 - A ditto that was typed a field late or early is part of its run, and is read in the field that it was

@@ -88,6 +88,8 @@ fn Comparison.of(take entered: Entries) -> Comparison {
   claim identical(result.entered, entered) and result.has_no_rulings()
 
   groups = alignment.align(entered)
+  for rows in groups.members { agreement.note_outvoted(edit entered, rows) }
+
   var docket = Docket.new()
   for group, rows in groups.members {
     if not rows.is_empty() { docket.redraft(entered, group, rows, Decided.nothing()) }

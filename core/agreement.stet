@@ -75,9 +75,33 @@ fn winner(entries: Entries, rows: [Size], field: Int) -> Winner? {
   prove every vote in votes { has_typed(entries, rows, vote.typist, field, vote.value) }
   prove typists_with(entries, rows, field, value) >= entries.quorum.typed_by(votes, value)
   backers = voters.filter(row => entries.values(row)[field] == value)
+  if backers.size < voters.size and rests_on_outvoted(entries, backers, field) { return none }
+
   text = usual_spelling(entries, backers, field)
   prove entries.codebook.stands_for(field, value, text)
   Winner { text, flaw: entries.codebook.flaw(field, Size(value)) }
+}
+
+// Dittos keep a slip alive after it's outvoted. Two such slips, such as blanks that were left many
+// rows apart, mustn't add up and outvote the typist who made neither.
+fn rests_on_outvoted(entries: Entries, backers: [Size], field: Int) -> Bool {
+  sound = backers.filter(row => not entries.rows[row].repeats_outvoted(field))
+  not entries.has_enough_typists(sound)
+}
+
+// Finds the dittos whose values were outvoted in this record. Call it once the rows are aligned.
+pub fn note_outvoted(edit entries: Entries, rows: [Size]) {
+  for row in rows {
+    below = entries.rows.get(row + 1) else continue
+    for field in below.dittos.map(ditto => ditto.field) {
+      if rows.all(other => entries.values(other)[field] == entries.values(row)[field]) { continue }
+      votes =
+        rows.map(each => Vote { typist: entries.typist(each), value: entries.values(each)[field] })
+      if entries.quorum.winner(votes) is some(value) and value != entries.values(row)[field] {
+        entries.note_outvoted(row, field)
+      }
+    }
+  }
 }
 
 fn differs_within_a_copy(entries: Entries, rows: [Size], field: Int) -> Bool {

@@ -77,9 +77,14 @@ pub fn Row.as_given(self) -> List<Text> { @cells[..@intact] + @tail }
 
 // A field in which a ditto was typed, and the value that its copy has above it. A ruling on the row
 // above changes the row's cell, but not this.
-pub data Ditto { field: Int, value: Text }
+pub data Ditto { field: Int, value: Text, is_outvoted: Bool = false }
 
 pub fn Row.has_ditto(self, field: Int) -> Bool { @dittos.any(ditto => ditto.field == field) }
+
+// Whether a cell only repeats one that was outvoted further up.
+pub fn Row.repeats_outvoted(self, field: Int) -> Bool {
+  @dittos.any(ditto => ditto.field == field and ditto.is_outvoted and ditto.value == @cells[field])
+}
 
 pub fn Row.cells_before_rulings(self) -> List<Text> {
   var cells = @cells
@@ -324,6 +329,15 @@ pub fn Entries.reread(edit self, row: Size, ruled: [Text?]) -> Bool {
 
   @rows[row] = after
   true
+}
+
+// Tells the dittos below a cell that it was outvoted.
+pub fn Entries.note_outvoted(edit self, row: Int, field: Int) {
+  for below in row + 1..@rows.size {
+    edit ditto = @rows[below].dittos.first_where(each => each.field == field) else break
+    if ditto.is_outvoted { break }
+    ditto.is_outvoted = true
+  }
 }
 
 fn without_marked_keys(fields: [Field], reading: Reading) -> Reading? {

@@ -381,3 +381,27 @@ test "a run isn't cut in two by a ditto whose value was mistyped above" {
   comparison.apply(comparison.id(0), :same_as(row("bo", 2)))
   expect comparison.charged() == "ann: 1 late_run, ann: 1 transposed"
 }
+
+test "two slips that were made rows apart don't add up to outvote the third typist" {
+  paper = "1,1,Ames,m / 1,2,Ames,f / 1,3,Ames,f / 1,4,Ames,m / 1,5,Ames,f"
+  var comparison = census([
+    "1,1,Ames,m / 1,2,,f / 1,3,do,f / 1,4,do,m / 1,5,do,f",
+    "1,1,Ames,m / 1,2,do,f / 1,3,do,f / 1,4,,m / 1,5,do,f",
+    paper.replace("5,Ames", each("5,Ames", "5,do")),
+  ])
+
+  expect comparison.asked() == "disagreement(|Ames)" and comparison.agreed_records().size == 3
+  comparison.choose("Ames")
+  expect comparison.final() == paper
+  expect comparison.charged() == "ann: 1 left_blank, bo: 1 left_blank"
+}
+
+test "a ditto whose value was outvoted counts again once that's ruled" {
+  var comparison =
+    census(["1,1,Amse,m / 1,2,do,f", "1,1,Ames,m / 1,2,do,f", "1,1,Ames,m / 1,2,Bell,f"])
+
+  expect comparison.asked() == "disagreement(Ames|Amse|Bell)"
+  comparison.query(row("ann", 1), "name")
+  comparison.choose("Ames")
+  expect comparison.final() == "1,1,Ames,m / 1,2,Ames,f"
+}
