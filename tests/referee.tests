@@ -7,7 +7,8 @@ import transcriptions {
   Comparison, DoubtfulValue, Field, Flaw, Question, Reason, RowId, Ruling, RulingError, Snapshot,
   compare,
 }
-import ./jobs { Cell, Job, Rows, columns, record_with }
+import ./jobs { Cell, Job, Rows, columns, record_with, typist_of }
+import ./office { reports_are_equal }
 
 data Record { rows: List<RowId>, ruled: Map<Text, Text> = Map(), is_discarded: Bool = false }
 
@@ -352,4 +353,126 @@ test "limits and queries choose no value, and rulings that were saved without th
 
     for new in plain.questions() { questions.push_unique(new) }
   }
+}
+
+// The ditto is "y". If it's strict, the form also has limits.
+fn Job.compare_with_dittos(self, has_ditto: [Bool], is_strict: Bool) -> Comparison {
+  fields = List.filled_by(4, at => Field {
+    name: columns[at],
+    is_key: @has_key and at == 0,
+    ignores: [:letter_case],
+    needs_answer: is_strict,
+    dittos: if has_ditto[at] { ["y"] } else { [] },
+  })
+
+  compare(fields, @copies(), @required())
+}
+
+// A ditto has the value that's ruled for the row above, or else the one that's in that row.
+fn Model.value(self, job: Job, has_ditto: [Bool], id: RowId, at: Int) -> Text {
+  var row = id
+  while has_ditto[at] and job.values(row)[at] == "y" and row.index > 0 {
+    row.index -= 1
+    if @records[@position(row)].ruled.get(columns[at]) is some(text) { return text.lower_ascii() }
+  }
+
+  job.values(row)[at]
+}
+
+// Returns the records that there are once every question is answered, those that waited included.
+fn finished(comparison: Comparison) -> List<transcriptions.Record> {
+  var ruled = copy comparison
+  while ruled.questions().first() is some(question) {
+    ruled.apply(question.id, :enter(question.fields.map(_ => "x")))
+  }
+
+  ruled.final_records()
+}
+
+fn Model.expect_dittos_read(self, job: Job, has_ditto: [Bool], comparison: Comparison) {
+  for (rows, values) in records_shown(comparison) {
+    record = @records[@position(rows[0])]
+    expect in_order(rows) == in_order(record.rows) and not record.is_discarded
+    for at, value in values {
+      expect not (has_ditto[at] and value == "y")
+      if record.ruled.get(columns[at]) is some(text) {
+        expect value == text
+      } else if value is some(text) {
+        backers = rows.filter(row => @value(job, has_ditto, row, at) == text.lower_ascii())
+        expect Set.of(backers.map(row => typist_of(row.copy_name))).size >= job.required()
+      }
+    }
+  }
+
+  for question in comparison.questions() {
+    fields = question.fields.map(name => columns.find(name) else panic("it's on the form"))
+    for choice in question.choices {
+      for row in choice.rows {
+        expect choice.values.map(value => value.lower_ascii())
+          == fields.map(at => @value(job, has_ditto, row, at))
+      }
+    }
+  }
+}
+
+test "dittos stand for what a plain model says, after any rulings, and limits hide no question" (
+  arbitrary: Job,
+  has_ditto: [Bool; 4],
+  seed: u16,
+) {
+  var rng = random.new(seed)
+  job = if rng.chance(0.3) { arbitrary } else { arbitrary.from_one_paper(edit rng) }
+  fresh = job.compare_with_dittos(has_ditto, false)
+  var plain = copy fresh
+  var strict = job.compare_with_dittos(has_ditto, true), questions = plain.questions()
+  records = finished(plain).map(each => Record { rows: each.rows })
+  var model = Model { records, same: [], apart: [], queries: [] }
+  for _ in 0..15 {
+    model.expect_dittos_read(job, has_ditto, plain)
+    expect Set.of(strict.questions().map(each => each.id))
+      .has_all(Set.of(plain.questions().map(each => each.id)))
+
+    if rng.chance(0.2) and rng.choice(job.ids()) is some(id) {
+      plain.reopen(id)
+      strict.reopen(id)
+      model.reopen(id)
+    } else if rng.choice(questions) is some(question) {
+      var ruling = if rng.chance(0.4) { :choose(0) } else { any_ruling(job, question, edit rng) }
+      if edit ruling is :same_as_seen(seen) {
+        seen.ditto_values = fresh.snapshot(seen.row).ditto_values
+      }
+
+      is_ditto = ruling is :choose(n) and columns.any(name => {
+        at = question.fields.find(name) else return false
+        has_ditto[columns.find(name) else panic("it's one")]
+          and question.choices[n].values[at] == "y"
+      })
+
+      var refusal: RulingError? = none, expected: RulingError? = none
+      plain.apply(question.id, ruling) catch e { refusal = e }
+      if is_ditto {
+        expect refusal is some(:value_is_ditto(_) | :withdrawn_question)
+      } else {
+        model.apply(job, question, ruling) catch e { expected = e }
+        expect refusal == expected
+      }
+
+      if refusal is none { strict.apply(question.id, ruling) }
+    }
+
+    for new in plain.questions() { questions.push_unique(new) }
+  }
+
+  kept = model.records.filter(record => not record.is_discarded)
+  expect Set.of(finished(plain).map(each => each.rows))
+    == Set.of(kept.map(each => in_order(each.rows)))
+  expect plain.mistakes().all(mistake => job.ids().has(mistake.row))
+}
+
+test "dittos that nobody types change nothing" (job: Job) {
+  fields = columns.map(name => {
+    Field { name, is_key: job.has_key and name == "f0", ignores: [:letter_case], dittos: ["do"] }
+  })
+
+  expect reports_are_equal(compare(fields, job.copies(), job.required()), job.compare(job.copies()))
 }
