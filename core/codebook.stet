@@ -80,6 +80,8 @@ pub fn Codebook.read(edit self, cells: [Text]) -> Reading {
   claim @extends(old self) and @reads_as(cells, result.values)
 
   var reading = Reading { values: [], next_values: [], previous_values: [] }
+  reading.values.reserve(cells.size)
+  reading.next_values.reserve(cells.size)
   for field, cell in cells {
     reading.values.push(@code(field, cell))
     if field > 0 { reading.next_values.push(@code(field - 1, cell)) }

@@ -53,7 +53,7 @@ fn disputed_above(
 ) -> List<Code> {
   var values = List<Code>()
   for row in rows {
-    if not entries.rows[row].has_ditto(field) or rows.has(row - 1) { continue }
+    if not entries.rows[row].has_ditto(field) or rows.has(Size(row - 1)) { continue }
 
     is_disputed = docket.drafts[groups.group_of[row - 1]].questions.any(each => {
       not each.reason.is_doubt() and each.fields.has(entries.fields[field].name)

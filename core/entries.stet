@@ -65,7 +65,8 @@ pub data Row {
   cells: List<Text>,
   has_surplus: Bool,
   dittos: List<Ditto>,
-  // The caller gave the first `intact` of those cells, and then `tail`, which is usually empty.
+  // The caller gave the first `intact` of those cells, apart from the dittos, and then `tail`,
+  // which is usually empty.
   intact: Size,
   tail: List<Text>,
   reading: Reading,
@@ -73,11 +74,15 @@ pub data Row {
   unmarked: Reading?,
 }
 
-pub fn Row.as_given(self) -> List<Text> { @cells[..@intact] + @tail }
+pub fn Row.as_given(self) -> List<Text> {
+  var given = @cells[..@intact] + @tail
+  for ditto in @dittos { given[ditto.field] = ditto.typed }
+  given
+}
 
 // A field in which a ditto was typed, and the value that its copy has above it. A ruling on the row
 // above changes the row's cell, but not this.
-pub data Ditto { field: Int, value: Text, is_outvoted: Bool = false }
+pub data Ditto { field: Size, typed: Text, value: Text, is_outvoted: Bool = false }
 
 pub fn Row.has_ditto(self, field: Int) -> Bool { @dittos.any(ditto => ditto.field == field) }
 
@@ -290,8 +295,7 @@ fn Row.read(
 
     code = codebook.code(at, value)
     if reading.values[at] == mark and field.is_ditto(cells[at]) {
-      dittos.push(Ditto { field: at, value })
-      cells[at] = value
+      dittos.push(Ditto { field: at, typed: replace(edit cells[at], value), value })
       reading.values[at] = code
       if at == width - 1 and above.has_surplus { has_surplus = true }
     }
@@ -305,14 +309,23 @@ fn Row.read(
     }
   }
 
-  intact = dittos.first()?.field else if typed.size > width { width - 1 } else { typed.size }
-  tail = typed[intact..]
+  intact = if typed.size > width { width - 1 } else { typed.size }
   unmarked = without_marked_keys(fields, reading)
-  Row { source, index, cells, has_surplus, dittos, intact, tail, reading, unmarked }
+  Row {
+    source,
+    index,
+    cells,
+    has_surplus,
+    dittos,
+    intact,
+    tail: typed[intact..],
+    reading,
+    unmarked,
+  }
 }
 
 pub fn Row.read_again(self, above: Above, fields: [Field], edit codebook: Codebook) -> Row {
-  Row { ..Row.read(@source, @index, @as_given(), above, fields, edit codebook), dittos: @dittos }
+  Row.read(@source, @index, @as_given(), above, fields, edit codebook)
 }
 
 // Reads a row's dittos again, and returns whether that changed it. `ruled` has any value that the
@@ -324,7 +337,12 @@ pub fn Entries.reread(edit self, row: Size, ruled: [Text?]) -> Bool {
   previous = @rows[row - 1]
   cells = List.filled_by(@fields.size, field => ruled[field] else previous.cells[field])
   above = Above { cells, has_surplus: previous.has_surplus and ruled[@fields.size - 1] is none }
-  after = before.read_again(above, @fields, edit @codebook)
+  var after = before.read_again(above, @fields, edit @codebook)
+  for at, edit ditto in after.dittos {
+    ditto.value = before.dittos[at].value
+    ditto.is_outvoted = before.dittos[at].is_outvoted
+  }
+
   if after == before { return false }
 
   @rows[row] = after

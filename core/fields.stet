@@ -53,6 +53,7 @@ pub fn Field.is_ditto(self, typed: Str) -> Bool { is_one_of(@dittos, typed) }
 
 fn is_one_of(signs: [Text], typed: Str) -> Bool {
   if signs.is_empty() { return false }
+  if signs.has(typed) { return true }
 
   cell = unicode.nfc(unicode.trim(typed))
   signs.any(sign => unicode.nfc(unicode.trim(sign)) == cell)
