@@ -40,3 +40,14 @@ pub proof fn each_row_is_aligned_or_unmatched(comparison: Comparison, id: RowId)
 pub proof fn a_snapshot_reads_back(seen: Snapshot) {
   claim json.try_decode<Snapshot>(json.encode(seen)) == seen
 }
+
+// Whatever has been ruled, no agreed record has a ditto in a field that lists it.
+pub proof fn no_agreed_record_has_a_ditto(comparison: Comparison) {
+  claim if comparison.agreed_records() returns records {
+    every record in records { comparison.has_no_dittos(record) }
+  }
+
+  claim if comparison.final_records() returns records {
+    every record in records { comparison.has_no_dittos(record) }
+  }
+}

@@ -11,9 +11,9 @@ part proofs/terms, proofs/comparison
 
 import ./core/agreement
 import ./core/alignment
+import ./core/dittos
 import ./core/docket { Docket }
 import ./core/drafts { Draft }
-import ./core/echoes { without_echoes }
 import ./core/entries { Entries, was_entered }
 import ./core/fields as form
 import ./core/grouping { Grouping }
@@ -63,10 +63,17 @@ pub type Comparison { entered: Entries, groups: Grouping, links: Links, docket: 
   claim every group, rows in @groups.members {
     rows.is_empty() or @docket.supports(@entered, group, rows)
   }
+  // The referee has given no field one of its dittos.
+  claim every group: Size {
+    if @docket.drafts.get(group) is some(draft) { draft.decided.has_no_dittos(@entered.fields) }
+  }
   // No ruling that joined or separated rows has been undone.
   claim @links.are_kept_by(@groups.group_of)
   // The copies, the form and the required number stay the caller's.
-  claim every method { identical(@entered, old @entered) }
+  claim every method { @entered.has_copies_of(old @entered) }
+  claim every method except [apply, reopen, update_dittos_below] {
+    identical(@entered, old @entered)
+  }
   // No query is lost, and only `query` adds one.
   claim every method except [query] { identical(@docket.queries, old @docket.queries) }
 
@@ -85,10 +92,14 @@ pub fn compare(fields: [Field], copies: [Transcription], required: Int = 2) -> C
 }
 
 fn Comparison.of(take entered: Entries) -> Comparison {
-  claim identical(result.entered, entered) and result.has_no_rulings()
+  claim result.entered.has_copies_of(old entered) and result.has_no_rulings()
 
   groups = alignment.align(entered)
-  for rows in groups.members { agreement.note_outvoted(edit entered, rows) }
+  for rows in groups.members {
+    invariant entered.has_copies_of(old entered)
+
+    agreement.note_outvoted(edit entered, rows)
+  }
 
   var docket = Docket.new()
   for group, rows in groups.members {
@@ -105,7 +116,7 @@ pub fn Comparison.questions(self) -> List<Question> {
 
   proof each_group_has_an_id(self)
   open = @in_order().flat_map(group => @docket.drafts[group].questions)
-  without_echoes(@entered, @groups, @docket, open)
+  dittos.without_echoes(@entered, @groups, @docket, open)
 }
 
 // Returns the records that have no open question, in the order that the copies have them.
@@ -268,7 +279,10 @@ pub fn Comparison.tallies(self) -> List<Tally> { errors.tally(@entered, @mistake
 // Returns a row with its cells, for `:same_as_seen`. To save it as text, use `json.encode`.
 pub fn Comparison.snapshot(self, id: RowId) -> Snapshot fails RulingError {
   claim fails == not was_entered(@copies(), id)
-  claim if succeeds { result.row == id and has_cells(@copies(), id, result.cells) }
+  claim if succeeds { result.row == id and @shows(result) }
+  claim if succeeds and result.ditto_values is not none {
+    any field: Int { entries.is_ditto_at(@fields(), result.cells, field) }
+  }
 
   row = @entered.find(id) else fail :no_such_row(id)
   typed = @entered.rows[row]
@@ -308,9 +322,9 @@ pub fn Comparison.apply(edit self, question_id: Str, ruling: Ruling) fails Rulin
     }
   }
 
-  // A saved join is refused as changed exactly when its row has other cells now, or is gone.
-  claim (fails :row_changed(_))
-    == (ruling is :same_as_seen(seen) and not has_cells(@copies(), seen.row, seen.cells))
+  // A saved join is refused as changed exactly when its row is gone, or has other cells now, or has
+  // dittos that stand for other values.
+  claim (fails :row_changed(_)) == (ruling is :same_as_seen(seen) and not (old self).shows(seen))
 
   // This comes first, since the edit to that row may have done away with the question too.
   if ruling is :same_as_seen(seen) and not @is_as_seen(seen) { fail :row_changed(seen.row) }
@@ -335,7 +349,7 @@ pub fn Comparison.apply(edit self, question_id: Str, ruling: Ruling) fails Rulin
 }
 
 fn Comparison.is_as_seen(self, seen: Snapshot) -> Bool {
-  claim result == has_cells(@copies(), seen.row, seen.cells)
+  claim result == @shows(seen)
 
   @entered.find(seen.row) is some(row)
     and @entered.rows[row].as_given() == seen.cells
@@ -411,22 +425,32 @@ pub fn Comparison.reopen(edit self, id: RowId) fails RulingError {
 
 // A ditto means the same as the row above, so it follows what's now ruled about that row's record.
 fn Comparison.update_dittos_below(edit self, group: Size) {
+  claim identical(@groups, old @groups) and identical(@links, old @links)
+  claim @has_values_of(old self)
+  claim every id: RowId { @is_discarded(id) == (old self).is_discarded(id) }
+
   if @entered.fields.all(field => field.dittos.is_empty()) { return }
 
-  var changed = Set<Size>()
-  for row in @groups.members[group] {
-    var above = row
-    loop {
-      decided = @docket.drafts[@groups.group_of[above]].decided
-      ruled = List.filled_by(@entered.fields.size, field => decided.value(field))
-      if not @entered.reread(above + 1, ruled) { break }
-      above += 1
-      changed.add(@groups.group_of[above])
+  changed = dittos.follow_rulings(edit @entered, @groups, @docket, group)
+  prove every each, rows in @groups.members {
+    rows.is_empty() or changed.has(each) or @docket.supports(@entered, each, rows)
+  } by {
+    if not rows.is_empty() and not changed.has(each) and @docket.drafts.get(each) is some(draft) {
+      drafts.supported_in_both(draft, old @entered, @entered, rows)
     }
   }
 
-  for each in changed {
-    @docket.redraft(@entered, each, @groups.members[each], @docket.drafts[each].decided)
+  for at, stale in changed {
+    invariant identical(@docket.queries, old @docket.queries)
+    invariant every each: Size {
+      identical(@docket.drafts.get(each)?.decided, (old @docket.drafts).get(each)?.decided)
+    }
+
+    invariant every each, rows in @groups.members {
+      rows.is_empty() or changed[at..].has(each) or @docket.supports(@entered, each, rows)
+    }
+
+    @docket.redraft(@entered, stale, @groups.members[stale], @docket.drafts[stale].decided)
   }
 }
 
@@ -448,6 +472,10 @@ fn Comparison.set_values(edit self, group: Size, fields: [Int], values: [Text]) 
 
   if values.size != fields.size { fail :wrong_value_count(values.size, fields.size) }
   for at, value in values {
+    invariant every done in 0..at {
+      @entered.fields.get(fields[done]) is some(rules) and not rules.is_ditto(values[done])
+    }
+
     field = @entered.fields[fields[at]]
     if field.is_ditto(value) { fail :value_is_ditto(field.name) }
   }
@@ -613,6 +641,8 @@ fn Comparison.find_all(self, ids: [RowId]) -> List<Size> fails RulingError {
 }
 
 fn Comparison.redraft(edit self, group: Size, decided: Decided) {
+  proved require decided.has_no_dittos(@entered.fields)
+
   @docket.redraft(@entered, group, @groups.members[group], decided)
 }
 

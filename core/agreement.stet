@@ -4,7 +4,7 @@ part proofs/agreement
 
 import unicode
 import ./codebook { Reading }
-import ./entries { Entries, RowId, Transcription, typist_of }
+import ./entries { Entries, RowId, Transcription, is_ditto_at, typist_of }
 import ./limits { Flaw, flaw_in }
 import ./runs { Span, merged, runs_between }
 import ./votes { Vote }
@@ -91,6 +91,8 @@ fn rests_on_outvoted(entries: Entries, backers: [Size], field: Int) -> Bool {
 
 // Finds the dittos whose values were outvoted in this record. Call it once the rows are aligned.
 pub fn note_outvoted(edit entries: Entries, rows: [Size]) {
+  claim entries.has_copies_of(old entries)
+
   for row in rows {
     below = entries.rows.get(row + 1) else continue
     for field in below.dittos.map(ditto => ditto.field) {
@@ -247,9 +249,14 @@ spec fn vouches_for(entries: Entries, ids: [RowId], typist: Str, field: Int, tex
   }
 }
 
+// A ditto gives way to the value that it stands for now.
 spec fn cell_at(entries: Entries, id: RowId, field: Int) -> Text? {
   each = try copy_named(entries, id.copy_name)
   cells = try each.rows.get(id.index)
+  if is_ditto_at(entries.fields, cells, field) {
+    return (try entries.rows.get(try entries.number(id))).cells.get(field)
+  }
+
   cells.get(field) else ""
 }
 

@@ -107,6 +107,10 @@ pub fn Codebook.code(edit self, field: Int, typed: Str) -> Code {
   code
 }
 
+pub fn Codebook.is_ditto(self, field: Int, typed: Str) -> Bool {
+  @columns[field].field.is_ditto(typed)
+}
+
 // Says how two values differ, if they're a slip of the fingers apart. A mark never is.
 pub fn Codebook.typo(self, field: Int, code: Code, other: Code) -> Typo? {
   :text(a) = @columns[field].meanings.key_at(code) else return none

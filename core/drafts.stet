@@ -29,6 +29,23 @@ pub spec fn Draft.is_supported(self, entries: Entries, rows: [Size]) -> Bool {
   }
 }
 
+pub proof fn supported_in_both(draft: Draft, before: Entries, after: Entries, rows: [Size]) {
+  require after.has_copies_of(before), draft.is_supported(before, rows)
+  require every row in rows { identical(after.rows.get(row), before.rows.get(row)) }
+
+  claim draft.is_supported(after, rows)
+
+  prove every field, value in draft.values {
+    if value is some(text) and is_attested(before, rows, field, text) {
+      is_attested(after, rows, field, text)
+    }
+  } by {
+    if value is some(text) and is_attested(before, rows, field, text) {
+      agreement.attested_in_both(before, after, rows, field, text)
+    }
+  }
+}
+
 // The field is open, or has the referee's value.
 pub spec fn Draft.leaves_to_referee(self, field: Int) -> Bool {
   @decided.value(field) is not none or @values.get(field) is not some(some(_))

@@ -75,8 +75,24 @@ pub data Row {
 }
 
 pub fn Row.as_given(self) -> List<Text> {
+  claim every typed: List<Text> {
+    if @was_given_as(typed) { result == typed }
+  }
+
   var given = @cells[..@intact] + @tail
-  for ditto in @dittos { given[ditto.field] = ditto.typed }
+  for at, ditto in @dittos {
+    invariant given.size == @intact + @tail.size
+    invariant every typed: List<Text> {
+      if @was_given_as(typed) {
+        every field, cell in given {
+          cell == typed[field] or any later in at..@dittos.size { @dittos[later].field == field }
+        }
+      }
+    }
+
+    given[ditto.field] = ditto.typed
+  }
+
   given
 }
 
@@ -102,7 +118,7 @@ pub fn Row.ditto_values(self) -> List<Text>? {
 }
 
 // What a row's dittos stand for. A copy's first row has nothing above it, and so no cells here.
-pub data Above { cells: [Text], has_surplus: Bool }
+data Above { cells: [Text], has_surplus: Bool }
 
 // The nearest rows before and after one, in its own copy, that are equal to it.
 pub data EqualRows { previous: Size? = none, next: Size? = none }
@@ -133,13 +149,42 @@ pub type Entries {
 
 pub spec fn typist_of(each: Transcription) -> Text { unicode.name_key(each.typist else each.name) }
 
-// Each cell is what was typed, apart from the last of a row that's too long, and has its own code.
+// Each cell is what was typed, apart from dittos and the last of a row that's too long, and has its
+// own code.
 pub spec fn Row.is_read_from(self, typed: [Text], codebook: Codebook) -> Bool {
-  @intact <= @cells.size
-    and @cells[..@intact] + @tail == typed
+  @was_given_as(typed)
     and @cells.size == codebook.fields().size
     and codebook.reads_as(@cells, @reading.values)
-    and every field, cell in @cells { @overflows(field) or cell == (typed.get(field) else "") }
+    and (every ditto in @dittos { is_ditto_at(codebook.fields(), typed, ditto.field) })
+    and every field, cell in @cells {
+      @overflows(field)
+        or cell == (typed.get(field) else "")
+        or is_ditto_at(codebook.fields(), typed, field)
+    }
+}
+
+pub spec fn Row.was_given_as(self, typed: [Text]) -> Bool {
+  @intact <= @cells.size
+    and @intact <= typed.size
+    and @tail == typed[@intact..]
+    and (every ditto in @dittos { typed.get(ditto.field) == ditto.typed })
+    and every field in 0..@intact {
+      @cells[field] == typed[field] or any ditto in @dittos { ditto.field == field }
+    }
+}
+
+pub spec fn is_ditto_at(fields: [Field], typed: [Text], field: Int) -> Bool {
+  fields.get(field) is some(rules) and typed.get(field) is some(cell) and rules.is_ditto(cell)
+}
+
+// Whether the two differ at most in how their rows are read.
+pub spec fn Entries.has_copies_of(self, other: Entries) -> Bool {
+  identical(@copies, other.copies)
+    and identical(@fields, other.fields)
+    and identical(@quorum, other.quorum)
+    and identical(@sources, other.sources)
+    and identical(@typists, other.typists)
+    and @rows.size == other.rows.size
 }
 
 pub spec fn Row.overflows(self, field: Int) -> Bool { @has_surplus and field == @cells.size - 1 }
@@ -279,7 +324,7 @@ fn Row.read(
   claim codebook.extends(old codebook) and result.is_read_from(typed, codebook)
 
   width = fields.size
-  var (cells, has_surplus) = fitted(typed, width)
+  (cells, has_surplus) = fitted(typed, width)
   var reading = codebook.read(cells)
 
   // A late run may be what overflowed, so the last field's own cell is read without the rest.
@@ -287,61 +332,84 @@ fn Row.read(
     reading.next_values[width - 2] = codebook.code(width - 2, typed[width - 1])
   }
 
-  // So far each ditto has been read as a mark, as has one that may be a field late or early.
-  var dittos = List<Ditto>()
-  for at, value in above.cells {
-    field = fields[at]
-    if field.dittos.is_empty() { continue }
-
-    code = codebook.code(at, value)
-    if reading.values[at] == mark and field.is_ditto(cells[at]) {
-      dittos.push(Ditto { field: at, typed: replace(edit cells[at], value), value })
-      reading.values[at] = code
-      if at == width - 1 and above.has_surplus { has_surplus = true }
-    }
-
-    if reading.next_values.get(at) == mark and field.is_ditto(typed[at + 1]) {
-      reading.next_values[at] = code
-    }
-
-    if reading.previous_values[at] == mark and field.is_ditto(typed[at - 1]) {
-      reading.previous_values[at] = code
-    }
-  }
-
   intact = if typed.size > width { width - 1 } else { typed.size }
-  unmarked = without_marked_keys(fields, reading)
-  Row {
+  var row = Row {
     source,
     index,
     cells,
     has_surplus,
-    dittos,
+    dittos: [],
     intact,
     tail: typed[intact..],
     reading,
-    unmarked,
+    unmarked: none,
+  }
+
+  for at in 0..above.cells.size {
+    invariant row.source == source and row.index == index
+    invariant codebook.extends(old codebook) and row.is_read_from(typed, codebook)
+
+    if not fields[at].dittos.is_empty() { row.write_out(at, typed, above, edit codebook) }
+  }
+
+  row.unmarked = without_marked_keys(fields, row.reading)
+  row
+}
+
+// Gives a field's dittos, which have been read as marks so far, the value that's above them.
+fn Row.write_out(edit self, at: Size, typed: [Text], above: Above, edit codebook: Codebook) {
+  proved require @is_read_from(typed, codebook)
+  claim @source == old @source and @index == old @index
+  claim codebook.extends(old codebook) and @is_read_from(typed, codebook)
+
+  value = above.cells[at]
+  code = codebook.code(at, value)
+  is_last = at == @cells.size - 1
+  if @reading.values[at] == mark
+      and not (is_last and @has_surplus)
+      and codebook.is_ditto(at, typed[at]) {
+    @dittos.push(Ditto { field: at, typed: typed[at], value })
+    @cells[at] = value
+    @reading.values[at] = code
+    if is_last { @has_surplus = above.has_surplus }
+  }
+
+  // A ditto may also have been typed a field late, or a field early.
+  if @reading.next_values.get(at) == mark and codebook.is_ditto(at, typed[at + 1]) {
+    @reading.next_values[at] = code
+  }
+
+  if @reading.previous_values[at] == mark and codebook.is_ditto(at, typed[at - 1]) {
+    @reading.previous_values[at] = code
   }
 }
 
-pub fn Row.read_again(self, above: Above, fields: [Field], edit codebook: Codebook) -> Row {
-  Row.read(@source, @index, @as_given(), above, fields, edit codebook)
+// Returns how a row would be read if these cells were above it.
+pub fn Entries.reading_under(self, row: Int, cells: [Text], edit codebook: Codebook) -> Reading {
+  typed = @rows[row]
+  above = Above { cells, has_surplus: false }
+  Row.read(typed.source, typed.index, typed.as_given(), above, @fields, edit codebook).reading
 }
 
 // Reads a row's dittos again, and returns whether that changed it. `ruled` has any value that the
 // referee gave for each field of the row above, which takes the place of what was typed there.
 pub fn Entries.reread(edit self, row: Size, ruled: [Text?]) -> Bool {
+  claim @has_copies_of(old self)
+  claim every number, typed in @rows {
+    (result and number == row) or identical(typed, (old @rows)[number])
+  }
+
   before = @rows.get(row) else return false
   if before.index == 0 { return false }
 
   previous = @rows[row - 1]
   cells = List.filled_by(@fields.size, field => ruled[field] else previous.cells[field])
   above = Above { cells, has_surplus: previous.has_surplus and ruled[@fields.size - 1] is none }
-  var after = before.read_again(above, @fields, edit @codebook)
-  for at, edit ditto in after.dittos {
-    ditto.value = before.dittos[at].value
-    ditto.is_outvoted = before.dittos[at].is_outvoted
-  }
+  var after =
+    Row.read(before.source, before.index, before.as_given(), above, @fields, edit @codebook)
+  after.dittos = List.filled_by(after.dittos.size, at => {
+    Ditto { ..before.dittos[at], field: after.dittos[at].field, typed: after.dittos[at].typed }
+  })
 
   if after == before { return false }
 
@@ -351,6 +419,8 @@ pub fn Entries.reread(edit self, row: Size, ruled: [Text?]) -> Bool {
 
 // Tells the dittos below a cell that it was outvoted.
 pub fn Entries.note_outvoted(edit self, row: Int, field: Int) {
+  claim @has_copies_of(old self)
+
   for below in row + 1..@rows.size {
     edit ditto = @rows[below].dittos.first_where(each => each.field == field) else break
     if ditto.is_outvoted { break }

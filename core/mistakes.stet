@@ -1,7 +1,7 @@
 // Says what each copy got wrong, by comparing its rows with a finished record.
 
 import ./codebook { Codebook, Reading, blank, mark }
-import ./entries { Above, Entries, RowId }
+import ./entries { Entries, RowId }
 import ./runs { Span, late_runs, merged }
 
 pub type MistakeKind =
@@ -138,11 +138,7 @@ fn as_meant(
     if may_be_true { above[field] = values[field] }
   }
 
-  typed.read_again(
-    Above { cells: above, has_surplus: false },
-    entries.fields,
-    edit codebook,
-  ).reading
+  entries.reading_under(row, above, edit codebook)
 }
 
 fn row_mistake(entries: Entries, row: Int, kind: MistakeKind) -> Mistake {

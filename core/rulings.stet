@@ -2,6 +2,7 @@
 
 import json { Json }
 import ./entries { RowId }
+import ./fields { Field }
 
 // A row, and the very cells that it had when the referee saw it.
 pub data Snapshot {
@@ -70,6 +71,12 @@ pub type Decided = values(Map<Int, Text>) | discarded
 pub fn Decided.nothing() -> Decided { :values(Map()) }
 
 pub spec fn Decided.is_nothing(self) -> Bool { self is :values(by_field) and by_field.is_empty() }
+
+pub spec fn Decided.has_no_dittos(self, form: [Field]) -> Bool {
+  every at, field in form {
+    if @value(at) is some(text) { not field.is_ditto(text) }
+  }
+}
 
 // Takes a value for each of the fields.
 pub fn Decided.of(fields: [Int], values: [Text]) -> Decided {

@@ -43,6 +43,12 @@ pub spec fn Comparison.is_settled(self, record: Record) -> Bool {
     }
 }
 
+pub spec fn Comparison.has_no_dittos(self, record: Record) -> Bool {
+  every at, field in @fields() {
+    record.values.get(at) is some(text) and not field.is_ditto(text)
+  }
+}
+
 // Any two of these rows that are in one copy agree in the field, by the caller's own rules.
 pub spec fn Comparison.each_copy_has_one_value(self, ids: [RowId], field: Int) -> Bool {
   opaque
@@ -152,6 +158,13 @@ spec fn Comparison.draft_of(self, id: RowId) -> Draft? { @docket.drafts.get(try 
 
 spec fn Comparison.group_of(self, id: RowId) -> Size? {
   @groups.group_of.get(try @entered.number(id))
+}
+
+// Whether the snapshot has its row's very cells, and what any dittos among them were read as.
+pub spec fn Comparison.shows(self, seen: Snapshot) -> Bool {
+  has_cells(@copies(), seen.row, seen.cells)
+    and @entered.number(seen.row) is some(row)
+    and @entered.rows[row].ditto_values() == seen.ditto_values
 }
 
 // Whether one of the copies has this row, with these very cells.

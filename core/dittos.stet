@@ -1,5 +1,4 @@
-// Finds the questions that only repeat a disagreement which dittos have brought down from the row
-// above. They wait, since the ruling up there may settle them too.
+// Links a record to the one above its dittos, which brings down both disagreements and rulings.
 
 import ./codebook { Code }
 import ./docket { Docket }
@@ -7,6 +6,46 @@ import ./entries { Entries }
 import ./grouping { Grouping }
 import ./questions { Question }
 
+// Has the dittos below a group's rows follow what's now ruled about it, and returns the groups
+// whose rows changed.
+pub fn follow_rulings(
+  edit entries: Entries,
+  groups: Grouping,
+  docket: Docket,
+  group: Size,
+) -> List<Size> {
+  claim entries.has_copies_of(old entries)
+  claim every row, each in groups.group_of {
+    result.has(each) or identical(entries.rows.get(row), (old entries).rows.get(row))
+  }
+
+  var changed = Set<Size>()
+  for row in groups.members[group] {
+    invariant entries.has_copies_of(old entries)
+    invariant every number, each in groups.group_of {
+      changed.has(each) or identical(entries.rows.get(number), (old entries).rows.get(number))
+    }
+
+    var above = row
+    loop {
+      invariant entries.has_copies_of(old entries)
+      invariant every number, each in groups.group_of {
+        changed.has(each) or identical(entries.rows.get(number), (old entries).rows.get(number))
+      }
+
+      decided = docket.drafts[groups.group_of[above]].decided
+      ruled = List.filled_by(entries.fields.size, field => decided.value(field))
+      if not entries.reread(above + 1, ruled) { break }
+      above += 1
+      changed.add(groups.group_of[above])
+    }
+  }
+
+  changed.keys()
+}
+
+// Leaves out the questions that only repeat a disagreement in the record above. They wait, since
+// the ruling up there may settle them too.
 pub fn without_echoes(
   entries: Entries,
   groups: Grouping,
