@@ -74,6 +74,10 @@ pub type Comparison { entered: Entries, groups: Grouping, links: Links, docket: 
   claim every method except [apply, reopen, update_dittos_below] {
     identical(@entered, old @entered)
   }
+  // Each ditto goes on standing for what's ruled or read in the row above it.
+  claim every pub method {
+    if (old self).has_current_dittos() { @has_current_dittos() }
+  }
   // No query is lost, and only `query` adds one.
   claim every method except [query] { identical(@docket.queries, old @docket.queries) }
 
@@ -86,17 +90,19 @@ pub fn compare(fields: [Field], copies: [Transcription], required: Int = 2) -> C
     identical(result.fields(), fields) and result.required() == required >= 2
   }
 
-  claim if succeeds { result.has_no_rulings() }
+  claim if succeeds { result.has_no_rulings() and result.has_current_dittos() }
 
   Comparison.of(Entries.new(fields, copies, required))
 }
 
 fn Comparison.of(take entered: Entries) -> Comparison {
   claim result.entered.has_copies_of(old entered) and result.has_no_rulings()
+  claim if (old entered).follows_copies() { result.has_current_dittos() }
 
   groups = alignment.align(entered)
   for rows in groups.members {
     invariant entered.has_copies_of(old entered)
+    invariant not (old entered).follows_copies() or entered.follows_copies()
 
     agreement.note_outvoted(edit entered, rows)
   }
@@ -345,6 +351,7 @@ pub fn Comparison.apply(edit self, question_id: Str, ruling: Ruling) fails Rulin
     :separate(ids) => @separate(group, asked.rows, ids)
   }
 
+  proof current_elsewhere(old self, self, group)
   @update_dittos_below(group)
 }
 
@@ -428,6 +435,9 @@ fn Comparison.update_dittos_below(edit self, group: Size) {
   claim identical(@groups, old @groups) and identical(@links, old @links)
   claim @has_values_of(old self)
   claim every id: RowId { @is_discarded(id) == (old self).is_discarded(id) }
+  claim if dittos.is_current_except_below(old @entered, @groups, old @docket, group) {
+    @has_current_dittos()
+  }
 
   if @entered.fields.all(field => field.dittos.is_empty()) { return }
 
@@ -522,6 +532,14 @@ fn Comparison.join(edit self, group: Size, asked_rows: [Size], id: RowId) fails 
           } else {
             (old self).ruled(each, field)
           }
+      }
+    }
+  }
+
+  claim if succeeds {
+    every each: RowId {
+      if (old self).group_of(each) == group or (old self).are_one_record(each, id) {
+        @group_of(each) == group
       }
     }
   }

@@ -92,6 +92,7 @@ fn rests_on_outvoted(entries: Entries, backers: [Size], field: Int) -> Bool {
 // Finds the dittos whose values were outvoted in this record. Call it once the rows are aligned.
 pub fn note_outvoted(edit entries: Entries, rows: [Size]) {
   claim entries.has_copies_of(old entries)
+  claim if (old entries).follows_copies() { entries.follows_copies() }
 
   for row in rows {
     below = entries.rows.get(row + 1) else continue

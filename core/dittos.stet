@@ -6,6 +6,33 @@ import ./entries { Entries }
 import ./grouping { Grouping }
 import ./questions { Question }
 
+// Each of the row's cells is as it was typed, or else is what's ruled or read in the row above.
+pub spec fn is_current(entries: Entries, groups: Grouping, docket: Docket, row: Int) -> Bool {
+  every field: Int {
+    entries.follows(row, field, ruled_in(groups, docket, row - 1, field))
+  }
+}
+
+pub spec fn ruled_in(groups: Grouping, docket: Docket, row: Int, field: Int) -> Text? {
+  (try docket.drafts.get(try groups.group_of.get(row))).decided.value(field)
+}
+
+pub spec fn has_row_above(entries: Entries, row: Int) -> Bool {
+  entries.rows.get(row) is some(typed) and typed.index > 0
+}
+
+pub spec fn is_current_except_below(
+  entries: Entries,
+  groups: Grouping,
+  docket: Docket,
+  group: Int,
+) -> Bool {
+  every row: Int {
+    is_current(entries, groups, docket, row)
+      or (has_row_above(entries, row) and groups.group_of.get(row - 1) == group)
+  }
+}
+
 // Has the dittos below a group's rows follow what's now ruled about it, and returns the groups
 // whose rows changed.
 pub fn follow_rulings(
@@ -19,8 +46,20 @@ pub fn follow_rulings(
     result.has(each) or identical(entries.rows.get(row), (old entries).rows.get(row))
   }
 
+  spec was_current = is_current_except_below(old entries, groups, docket, group)
+  claim if was_current {
+    every row: Int { is_current(entries, groups, docket, row) }
+  }
+
   var changed = Set<Size>()
-  for row in groups.members[group] {
+  rows = groups.members[group]
+  for at, row in rows {
+    invariant not was_current or every number: Int {
+      is_current(entries, groups, docket, number)
+        or (has_row_above(entries, number)
+          and any later in at..rows.size { rows[later] == number - 1 })
+    }
+
     invariant entries.has_copies_of(old entries)
     invariant every number, each in groups.group_of {
       changed.has(each) or identical(entries.rows.get(number), (old entries).rows.get(number))
@@ -28,6 +67,13 @@ pub fn follow_rulings(
 
     var above = row
     loop {
+      invariant not was_current or every number: Int {
+        is_current(entries, groups, docket, number)
+          or (has_row_above(entries, number)
+            and (number == above + 1
+              or any later in at + 1..rows.size { rows[later] == number - 1 }))
+      }
+
       invariant entries.has_copies_of(old entries)
       invariant every number, each in groups.group_of {
         changed.has(each) or identical(entries.rows.get(number), (old entries).rows.get(number))

@@ -177,6 +177,28 @@ pub spec fn is_ditto_at(fields: [Field], typed: [Text], field: Int) -> Bool {
   fields.get(field) is some(rules) and typed.get(field) is some(cell) and rules.is_ditto(cell)
 }
 
+// A cell that isn't as it was typed has the value that's ruled for the row above, or else that
+// row's.
+pub spec fn Entries.follows(self, number: Int, field: Int, ruled: Text?) -> Bool {
+  row = @rows.get(number) else return true
+  cell = row.cells.get(field) else return true
+  row.overflows(field)
+    or cell == (@copies[row.source].rows[row.index].get(field) else "")
+    or (row.index > 0 and cell == (ruled else @rows.get(number - 1)?.cells.get(field)))
+}
+
+pub spec fn Entries.follows_copies(self) -> Bool {
+  every number: Int {
+    every field: Int { @follows(number, field, none) }
+  }
+}
+
+spec fn Row.is_typed_or_from(self, typed: [Text], above: [Text]) -> Bool {
+  every field, cell in @cells {
+    @overflows(field) or cell == (typed.get(field) else "") or above.get(field) == cell
+  }
+}
+
 // Whether the two differ at most in how their rows are read.
 pub spec fn Entries.has_copies_of(self, other: Entries) -> Bool {
   identical(@copies, other.copies)
@@ -232,6 +254,7 @@ pub spec fn Entries.has_id(self, row: Int, id: RowId) -> Bool {
 pub fn Entries.new(fields: [Field], copies: [Transcription], required: Int) -> Entries {
   claim if succeeds { result.rows.size == copies.sum(each => each.rows.size) }
   claim if succeeds { result.quorum.required == required and required >= 2 }
+  claim if succeeds { result.follows_copies() }
   claim if succeeds {
     is_permutation(result.copies, copies) and identical(result.fields, fields)
   }
@@ -254,11 +277,18 @@ fn laid_out(fields: [Field], ordered: [Transcription], required: Int) -> Entries
 
   claim if succeeds { result.rows.size == ordered.sum(each => each.rows.size) }
   claim if succeeds { result.quorum.required == required }
+  claim if succeeds { result.follows_copies() }
 
   var codebook = Codebook.new(fields), typists = Map<Text, ()>()
   var sources = List<Source>(), rows = List<Row>()
   for source, each in ordered {
     invariant are_laid_out(ordered[..source], sources, rows)
+    invariant every number, row in rows {
+      row.is_typed_or_from(
+        ordered[row.source].rows[row.index],
+        if row.index > 0 and number > 0 { rows[number - 1].cells } else { [] },
+      )
+    }
 
     typist = typists.position_or_insert(unicode.name_key(each.typist else each.name), ())
     start = rows.size
@@ -269,6 +299,13 @@ fn laid_out(fields: [Field], ordered: [Transcription], required: Int) -> Entries
 
       invariant every row in rows {
         row.is_read_from(ordered[row.source].rows[row.index], codebook)
+      }
+
+      invariant every number, row in rows {
+        row.is_typed_or_from(
+          ordered[row.source].rows[row.index],
+          if row.index > 0 and number > 0 { rows[number - 1].cells } else { [] },
+        )
       }
 
       above = if index == 0 {
@@ -322,6 +359,7 @@ fn Row.read(
 ) -> Row {
   claim result.source == source and result.index == index
   claim codebook.extends(old codebook) and result.is_read_from(typed, codebook)
+  claim result.is_typed_or_from(typed, above.cells)
 
   width = fields.size
   (cells, has_surplus) = fitted(typed, width)
@@ -348,6 +386,7 @@ fn Row.read(
   for at in 0..above.cells.size {
     invariant row.source == source and row.index == index
     invariant codebook.extends(old codebook) and row.is_read_from(typed, codebook)
+    invariant row.is_typed_or_from(typed, above.cells)
 
     if not fields[at].dittos.is_empty() { row.write_out(at, typed, above, edit codebook) }
   }
@@ -361,6 +400,7 @@ fn Row.write_out(edit self, at: Size, typed: [Text], above: Above, edit codebook
   proved require @is_read_from(typed, codebook)
   claim @source == old @source and @index == old @index
   claim codebook.extends(old codebook) and @is_read_from(typed, codebook)
+  claim if (old self).is_typed_or_from(typed, above.cells) { @is_typed_or_from(typed, above.cells) }
 
   value = above.cells[at]
   code = codebook.code(at, value)
@@ -395,6 +435,10 @@ pub fn Entries.reading_under(self, row: Int, cells: [Text], edit codebook: Codeb
 // referee gave for each field of the row above, which takes the place of what was typed there.
 pub fn Entries.reread(edit self, row: Size, ruled: [Text?]) -> Bool {
   claim @has_copies_of(old self)
+  claim if @rows.get(row) is some(typed) and typed.index > 0 {
+    every field, value in ruled { @follows(row, field, value) }
+  }
+
   claim every number, typed in @rows {
     (result and number == row) or identical(typed, (old @rows)[number])
   }
@@ -420,8 +464,13 @@ pub fn Entries.reread(edit self, row: Size, ruled: [Text?]) -> Bool {
 // Tells the dittos below a cell that it was outvoted.
 pub fn Entries.note_outvoted(edit self, row: Int, field: Int) {
   claim @has_copies_of(old self)
+  claim if (old self).follows_copies() { @follows_copies() }
 
   for below in row + 1..@rows.size {
+    invariant every number, typed in @rows {
+      identical(typed, Row { ..(old @rows)[number], dittos: typed.dittos })
+    }
+
     edit ditto = @rows[below].dittos.first_where(each => each.field == field) else break
     if ditto.is_outvoted { break }
     ditto.is_outvoted = true

@@ -30,3 +30,29 @@ proof fn one_code_is_one_value(comparison: Comparison, rows: [Size], ids: [RowId
 
   claim comparison.each_copy_has_one_value(ids, field)
 }
+
+// A ruling on one record leaves every ditto current, except those just below its rows.
+proof fn current_elsewhere(before: Comparison, after: Comparison, group: Size) {
+  require identical(after.entered, before.entered)
+  require every id: RowId {
+    after.group_of(id) == group
+      or every field: Int { after.ruled(id, field) == before.ruled(id, field) }
+  }
+
+  spec entered = after.entered
+  claim if before.has_current_dittos() {
+    dittos.is_current_except_below(entered, after.groups, after.docket, group)
+  }
+
+  prove every row, typed in entered.rows {
+    entered.number(RowId { copy_name: entered.sources[typed.source].name, index: typed.index })
+      == row
+  }
+
+  prove every row, _ in entered.rows {
+    after.groups.group_of[row] == group or every field: Int {
+      dittos.ruled_in(after.groups, after.docket, row, field)
+        == dittos.ruled_in(before.groups, before.docket, row, field)
+    }
+  }
+}

@@ -43,6 +43,12 @@ pub spec fn Comparison.is_settled(self, record: Record) -> Bool {
     }
 }
 
+// A cell that isn't read as it was typed, which has to be a ditto, is read as the value that's
+// ruled for the row above it in its copy, or else as that row is read.
+pub spec fn Comparison.has_current_dittos(self) -> Bool {
+  every row: Int { dittos.is_current(@entered, @groups, @docket, row) }
+}
+
 pub spec fn Comparison.has_no_dittos(self, record: Record) -> Bool {
   every at, field in @fields() {
     record.values.get(at) is some(text) and not field.is_ditto(text)
