@@ -100,12 +100,7 @@ fn Comparison.of(take entered: Entries) -> Comparison {
   claim if (old entered).follows_copies() { result.has_current_dittos() }
 
   groups = alignment.align(entered)
-  for rows in groups.members {
-    invariant entered.has_copies_of(old entered)
-    invariant not (old entered).follows_copies() or entered.follows_copies()
-
-    agreement.note_outvoted(edit entered, rows)
-  }
+  for rows in groups.members { agreement.note_outvoted(edit entered, rows) }
 
   var docket = Docket.new()
   for group, rows in groups.members {

@@ -39,10 +39,6 @@ pub proof fn supported_in_both(draft: Draft, before: Entries, after: Entries, ro
     if value is some(text) and is_attested(before, rows, field, text) {
       is_attested(after, rows, field, text)
     }
-  } by {
-    if value is some(text) and is_attested(before, rows, field, text) {
-      agreement.attested_in_both(before, after, rows, field, text)
-    }
   }
 }
 

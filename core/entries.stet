@@ -81,7 +81,6 @@ pub fn Row.as_given(self) -> List<Text> {
 
   var given = @cells[..@intact] + @tail
   for at, ditto in @dittos {
-    invariant given.size == @intact + @tail.size
     invariant every typed: List<Text> {
       if @was_given_as(typed) {
         every field, cell in given {
@@ -301,13 +300,6 @@ fn laid_out(fields: [Field], ordered: [Transcription], required: Int) -> Entries
         row.is_read_from(ordered[row.source].rows[row.index], codebook)
       }
 
-      invariant every number, row in rows {
-        row.is_typed_or_from(
-          ordered[row.source].rows[row.index],
-          if row.index > 0 and number > 0 { rows[number - 1].cells } else { [] },
-        )
-      }
-
       above = if index == 0 {
         Above { cells: [], has_surplus: false }
       } else {
@@ -384,7 +376,6 @@ fn Row.read(
   }
 
   for at in 0..above.cells.size {
-    invariant row.source == source and row.index == index
     invariant codebook.extends(old codebook) and row.is_read_from(typed, codebook)
     invariant row.is_typed_or_from(typed, above.cells)
 

@@ -95,23 +95,3 @@ spec fn id_of(entries: Entries, row: Int) -> RowId {
     index: entries.rows[row].index,
   }
 }
-
-// What some rows attest doesn't depend on how the others are read.
-pub proof fn attested_in_both(
-  before: Entries,
-  after: Entries,
-  rows: [Size],
-  field: Int,
-  text: Str,
-) {
-  require after.has_copies_of(before), is_attested(before, rows, field, text)
-  require every row in rows { identical(after.rows.get(row), before.rows.get(row)) }
-
-  claim is_attested(after, rows, field, text)
-
-  prove every value: Int {
-    every typist: Int {
-      has_typed(after, rows, typist, field, value) == has_typed(before, rows, typist, field, value)
-    }
-  }
-}
