@@ -4,6 +4,9 @@
 - Should a ruling reach the dittos below it? It does, since they mean the same as the row above. If it
   didn't, one typo over five dittos would be six questions, against rule 4, and a correction to an
   agreed value would leave the old one in the records below.
+- Should a ditto refer to a row that its typist skipped, once that row is kept? It doesn't, since the
+  typist may have meant the row above in that copy. So skipping a family's first row also has its
+  second row asked, though only the skip is charged.
 - Should a ditto pass over a row that's discarded? It doesn't, since a name that's struck out on paper
   may still be the one that it means. So dittos under a stray row, such as a heading, repeat that row.
 
@@ -52,8 +55,7 @@
   or lists it as a synonym. Under a mark it's a mark, and under cells past the last field it has no vote.
 - A ditto whose value was outvoted further up, when the copies were compared, doesn't help to outvote
   anyone. Where the vote turns on it, the field is asked.
-- Where a typist skipped the row that a ditto refers to, the ditto repeats the row above in that copy,
-  and is aligned and asked by that value.
+- Rows are aligned by what their dittos stand for before any ruling, and a ruling doesn't realign them.
 - A ditto that was typed a field late or early is part of its run, and is read in the field that it was
   meant for.
 - A query is about the record's value, so it's asked even if the row that it names was outvoted. If

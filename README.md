@@ -18,7 +18,7 @@ fn main() {
     Transcription { name: "bo", rows: [["1", "ADA AMES", "7"], ["2", "Tom Bell", "51"]] },
   ])
 
-  // A ruling that joins or separates rows can raise new questions, so ask until none is left.
+  // A ruling that moves rows, or has dittos below it, can raise new questions, so ask again.
   while not comparison.questions().is_empty() {
     for question in comparison.questions() {
       Console.print("{question}")  // What is age? "15" (ann row 2) or "51" (bo row 2)
@@ -42,12 +42,41 @@ demo/main.stet is a longer example, with CSV files and each kind of question. Bu
 | `synonyms` | Lists of spellings that mean the same, such as `[["y", "yes"], ["n", "no"]]`. |
 | `normalize` | A function of your own from text to text, as for dates. It's applied first. It has to accept any text, since it's also given a blank and, to find runs, the next field's answers. |
 | `allows`, `range`, `needs_answer`, `marks` | Which values are asked even if the typists agree. See "Doubtful values" below. |
+| `dittos` | Cells that mean "the same as in the row above". See "Dittos" below. |
 
 A `Transcription` has a `name` and `rows`, with no heading row. If one person typed several copies, give those the same `typist`, and they count as one.
 
 `compare(fields, copies, required: 2)` settles a value when `required` different typists typed it and no other value has that many. So two copies outvote a third. It fails with a `SetupError` if, for example, there are too few typists.
 
 But where one copy has several rows in a record, and they differ in a field, that field is asked however many typists agree: "Are these one record, and if so, what is given?" They may be a double with a typo, or twins who share a key. Twins who are equal in every field, with a key, are still taken for a double, and come out as one record with no question.
+
+## Dittos
+Any field can list its dittos, even a key. A ditto has the value of the row above it in its own copy, even if that's a blank or another ditto's value, so it agrees with that value written out.
+
+```stet
+import records/transcriptions { Field, Transcription }
+
+fn main() {
+  fields = [
+    Field { name: "house", is_key: true, dittos: ["do"] },
+    Field { name: "line", is_key: true },
+    Field { name: "name", dittos: ["do", "\""] },
+  ]
+
+  comparison = transcriptions.compare(fields, [
+    Transcription { name: "ann", rows: [["1", "1", "Ames"], ["do", "2", "\""]] },
+    Transcription { name: "bo", rows: [["1", "1", "Ames"], ["1", "2", "Ames"]] },
+  ])
+
+  Console.print(comparison.final_records()[1].values.join(", "))  // 1, 2, Ames
+}
+```
+
+- **Reading.** A ditto is a whole cell, apart from spaces at its ends, and is recognized before the field's rules. Records and choices show its value, limits judge that, and keys are aligned by it. With nothing above it, it counts as a mark. `compare` refuses a ditto that's blank, or is one of its field's marks.
+- **Rulings.** One that would give a field its own ditto fails with `:value_is_ditto`, and changes nothing, so write the value out. Dittos follow a value that's ruled for the row above, until its record is reopened. That can settle or change the records below, or raise a question where another typist wrote the old value out.
+- **One slip is asked and charged once.** Where dittos only repeat a disagreement, it's asked in its first record. The records below wait, and are in neither `questions()` nor `agreed_records()` for it. A ditto that's true of the paper isn't charged for a slip above it.
+
+If a typist skips a family's first row, that copy's next dittos repeat the family before. So the next record is asked about too, unless other copies outvote it.
 
 ## Doubtful values
 Typists who agree can both be wrong. Limits, marks and queries each bring such a value to the referee.
@@ -93,7 +122,7 @@ Any ruling works on these questions, and any value that the referee gives stands
 | Call | What it returns |
 |-|-|
 | `questions()` | The open questions, each with an `id`, a `reason`, its `fields`, the copies' `choices` and the rest of the `record` so far. |
-| `agreed_records()` | The records that have no open question. |
+| `agreed_records()` | The records that have no open question, and aren't waiting on one above their dittos. |
 | `final_records()` | All the records. It fails while a question is open. |
 | `doubtful_values()` | The values in agreed records that are marks or aren't allowed, in order of records and then fields. Each has its record's `rows`, its `field`, its `value`, and a `flaw` of `:mark` or else `:not_allowed`. |
 | `unmatched_rows()` | The rows that no other copy has. |
@@ -119,7 +148,7 @@ If too few copies have a record, and one of its rows equals another record's row
 A ruling that contradicts an earlier one is refused, until you call `reopen(row)` on its record. That includes separating rows that were joined, and joining rows that were separated.
 
 ## Saving and replaying
-To resume later, save the ids, rulings, queries and reopenings, compare again, and apply them in the same order. An id stays the same as long as the form, its own rows and their positions do. You can add limits, though: they change no alignment and no id, so saved rulings still replay. Adding marks can change both.
+To resume later, save the ids, rulings, queries and reopenings, compare again, and apply them in the same order. An id stays the same as long as the form, its own rows, their positions and their dittos' values do. You can add limits, though: they change no alignment and no id, so saved rulings still replay. Adding marks or dittos can change both.
 
 `:same_as` joins whichever row is at that position now, so rule a join that you'll save with `:same_as_seen`. Its `Snapshot` has the row's cells too, and can be saved as one line of JSON.
 
@@ -138,7 +167,7 @@ fn replay(edit comparison: Comparison, line: Str) {
 }
 ```
 
-It fails with `:row_changed`, and changes nothing, unless the row at that position has the very cells that it had. Even a difference that the field ignores counts. Other rows may be edited, so long as neither that row nor the question's rows move. Like any ruling, it fails with `:unknown_question` if the question is no longer asked, as when another typist has since supplied the missing row.
+It fails with `:row_changed`, and changes nothing, unless the row at that position has the very cells that it had. Even a difference that the field ignores counts, and so does a ditto that now has another value above it in its copy. Otherwise other rows may be edited, so long as neither that row nor the question's rows move. Like any ruling, it fails with `:unknown_question` if the question is no longer asked, as when another typist has since supplied the missing row.
 
 A query has to be replayed before the ruling that answers it, or that fails with `:unknown_question`. So keep them all in one list. Save a query with its row's snapshot too, so that it can't reach another row after a copy is edited.
 
@@ -172,15 +201,16 @@ fn take_step(edit comparison: Comparison, line: Str) {
 
 | Rule | What's proved | Where the proof stops |
 |-|-|-|
-| Values | Each value in `agreed_records()` and `final_records()` is the referee's, if one was ruled. Otherwise one of that record's rows has that very text, at least `required` different typists have one there that agrees with it, and no copy has two rows there that differ in that field. The rows, typists, field rules and `required` are the ones that you gave `compare`. | It takes the field rules' word for which spellings agree, and `unicode.name_key`'s for which names are one typist. It doesn't cover the partial `record` in a question. |
+| Values | Each value in `agreed_records()` and `final_records()` is the referee's, if one was ruled. Otherwise one of that record's rows has that very text, at least `required` different typists have one there that agrees with it, and no copy has two rows there that differ in that field. The rows, typists, field rules and `required` are the ones that you gave `compare`, with each ditto read as below. | It takes the field rules' word for which spellings agree, and `unicode.name_key`'s for which names are one typist. It doesn't cover the partial `record` in a question. |
+| Dittos | No record in `agreed_records()` or `final_records()` has a ditto in a field that lists it. A cell that isn't read as it was typed is a ditto, and is read as the value that's ruled for the row above it in its copy, or else as that row is read. | It takes the field's word for what's a ditto, and leaves out a last field that has cells past it, there or above. That every ditto is read so, and none is needlessly asked as a mark, is only tested. So are runs with dittos, which questions wait, and that listing none changes nothing. |
 | Doubtful values | A value in `agreed_records()` or `final_records()` that the referee didn't rule isn't a mark, is allowed, and hasn't been queried in any of that record's rows. | It takes the field's word for what's a mark and what's allowed, which are only tested. So is that limits change no alignment, vote or id. |
-| Queries | `query` is accepted exactly when the row and the field exist, the record isn't discarded and the value isn't ruled. The record then has an open question, and no ruling or alignment has changed. No later call takes the query from its row. One that's refused changes nothing. | The question's reason and choices are only tested. |
-| Votes | A value wins the vote exactly when the required number of typists typed it without contradicting themselves, and no other value has that many. It never wins a tie. | That every row gets its vote, and that the winner reaches its record, are only tested. So for a whole record, it's only tested that a tie is asked and that nothing is asked needlessly. |
+| Queries | `query` is accepted exactly when the row and the field exist, the record isn't discarded and the value isn't ruled. The record then has an open or waiting question, and no ruling or alignment has changed. No later call takes the query from its row. One that's refused changes nothing. | The question's reason and choices are only tested. |
+| Votes | A value wins the vote exactly when the required number of typists typed it without contradicting themselves, and no other value has that many. It never wins a tie. | That every row gets its vote, and that the winner reaches its record, are only tested. It's asked instead if it needs a ditto whose value was outvoted further up to outvote someone. So for a whole record, it's only tested that a tie is asked and that nothing is asked needlessly. |
 | Rows | Each row that you entered either has rows in `aligned_with` or is in `unmatched_rows()` once, and never both. It's in exactly one of `final_records()`, or in none if it was discarded. These calls list no other rows. | This is about rows, and not the paper's records. That the right rows were aligned, so that no record is hidden in another or comes out twice, is only tested. |
-| Open questions | `final_records()` fails exactly when `questions()` isn't empty. `agreed_records()` leaves out only the records that are discarded or have a question. | What the questions ask is only tested. |
+| Open questions | `final_records()` fails exactly when `questions()` isn't empty. `agreed_records()` leaves out only the records that are discarded or have a question, which may be waiting. | What the questions ask, and which of them wait, is only tested. |
 | Order | Any order of the copies gives the very same comparison, and so the same reports and rulings. Copies that are refused in one order are accepted in none. | That renaming the copies decides nothing is only tested. |
 | Rulings | A ruling's values go to its question's record, and `:discard` drops just its question's rows. `:same_as` and `:same_as_seen` put the question's rows with the row that they name, and `:separate` parts the rows that it names from the question's others. No later ruling undoes any of that, and `reopen` takes back only what was ruled about its own record. A ruling that's refused changes nothing. | It goes by the rows, fields and choices that are stored under the question's id. That those are the ones that the question showed, which rulings are accepted, and where joining or separating leaves any other rows, are only tested. |
-| Saved joins | A snapshot has the very cells that you gave `compare` for its row, and reads back the same from JSON. `:same_as_seen` fails with `:row_changed` exactly when that position in that copy has other cells, or no row. | A row with the very same cells that has moved into that position passes for it. That the join is accepted after an edit to another row is only tested. |
+| Saved joins | A snapshot has the very cells that you gave `compare` for its row, and reads back the same from JSON. `:same_as_seen` fails with `:row_changed` exactly when that position in that copy has other cells, other values for its dittos, or no row. | That those values are the ones that its copy has above it is only tested. A row with the very same cells and values that has moved into that position passes for it. That the join is accepted after an edit to another row is only tested. |
 
 The proofs cover fields with no `normalize` of your own, and a field with one is only tested. The claims are on the functions in transcriptions.stet and in proved.stet, and proofs/terms.stet defines their words.
 
@@ -188,4 +218,4 @@ The proofs cover fields with no `normalize` of your own, and a field with one is
 
 **Checked at run time:** many indexes and sums. It isn't proved that no call panics.
 
-Aligning weighs evidence, and can be wrong. When in doubt it leaves rows unmatched, which costs a question. But with three or more copies, a record that only one of them has can be taken for another that's much like it, and outvoted. To rule that out, require as many typists as there are. A mistake that the required number of typists all make can't be seen, unless it's a doubtful value. Two copies of 100,000 records with 20 fields take about two seconds, and the time grows with the number of pairs of copies.
+Aligning weighs evidence, and can be wrong. When in doubt it leaves rows unmatched, which costs a question. But with three or more copies, a record that only one of them has can be taken for another that's much like it, and outvoted. To rule that out, require as many typists as there are. A mistake that the required number of typists all make can't be seen, unless it's a doubtful value. Two copies of 100,000 records with 20 fields take about two seconds, and the time grows with the number of pairs of copies. Three fields that are mostly dittos add about 15%.
