@@ -201,16 +201,16 @@ fn take_step(edit comparison: Comparison, line: Str) {
 
 | Rule | What's proved | Where the proof stops |
 |-|-|-|
-| Values | Each value in `agreed_records()` and `final_records()` is the referee's, if one was ruled. Otherwise one of that record's rows has that very text, at least `required` different typists have one there that agrees with it, and no copy has two rows there that differ in that field. The rows, typists, field rules and `required` are the ones that you gave `compare`, with each ditto read as below. | It takes the field rules' word for which spellings agree, and `unicode.name_key`'s for which names are one typist. It doesn't cover the partial `record` in a question. |
-| Dittos | No record in `agreed_records()` or `final_records()` has a ditto in a field that lists it. A cell that isn't read as it was typed is a ditto, and is read as the value that's ruled for the row above it in its copy, or else as that row is read. | It takes the field's word for what's a ditto, and leaves out a last field that has cells past it, there or above. That every ditto is read so, and none is needlessly asked as a mark, is only tested. So are runs with dittos, which questions wait, and that listing none changes nothing. |
-| Doubtful values | A value in `agreed_records()` or `final_records()` that the referee didn't rule isn't a mark, is allowed, and hasn't been queried in any of that record's rows. | It takes the field's word for what's a mark and what's allowed, which are only tested. So is that limits change no alignment, vote or id. |
+| Values | Each value in `agreed_records()` and `final_records()` is the referee's, if one was ruled. Otherwise one of that record's rows has that very text, at least `required` different typists have one there that agrees with it, and no copy has two rows there that differ in that field. The rows, typists, field rules and `required` are the ones that you gave `compare`. A ditto counts as its typist's typing of the value that it's read as. | It takes the field rules' word for which spellings agree, and `unicode.name_key`'s for which names are one typist. It doesn't cover the partial `record` in a question. |
+| Dittos | No record in `agreed_records()` or `final_records()` has a ditto in a field that lists it. Every other cell is read as it was typed. If a ditto is given a value, it's that of the row above in its own copy: the referee's if one was ruled, or else the typist's. | The row above in a copy may not be the one above on paper: see the warning below. It takes the field's word for what's a ditto, and leaves out a last field with extra cells after it, and the dittos below that. That every ditto with a row above it is given a value is only tested. So are runs with dittos, and that listing none changes nothing. |
+| Doubtful values | A value in `agreed_records()` or `final_records()` that the referee didn't rule isn't a mark, is allowed, and hasn't been queried in any of that record's rows. | It takes the field's word for what's a mark and what's allowed, which are only tested. So is that limits change no alignment, vote or id. A query covers only its own record, so dittos below it can still be agreed with the queried value. |
 | Queries | `query` is accepted exactly when the row and the field exist, the record isn't discarded and the value isn't ruled. The record then has an open or waiting question, and no ruling or alignment has changed. No later call takes the query from its row. One that's refused changes nothing. | The question's reason and choices are only tested. |
-| Votes | A value wins the vote exactly when the required number of typists typed it without contradicting themselves, and no other value has that many. It never wins a tie. | That every row gets its vote, and that the winner reaches its record, are only tested. It's asked instead if it needs a ditto whose value was outvoted further up to outvote someone. So for a whole record, it's only tested that a tie is asked and that nothing is asked needlessly. |
+| Votes | A value wins the vote exactly when the required number of typists typed it without contradicting themselves, and no other value has that many. It never wins a tie. | This is about counting one field's votes. That every row gets its vote, and that the winner reaches its record, are only tested. So it isn't proved that every tie is asked, or that nothing is asked needlessly. |
 | Rows | Each row that you entered either has rows in `aligned_with` or is in `unmatched_rows()` once, and never both. It's in exactly one of `final_records()`, or in none if it was discarded. These calls list no other rows. | This is about rows, and not the paper's records. That the right rows were aligned, so that no record is hidden in another or comes out twice, is only tested. |
 | Open questions | `final_records()` fails exactly when `questions()` isn't empty. `agreed_records()` leaves out only the records that are discarded or have a question, which may be waiting. | What the questions ask, and which of them wait, is only tested. |
 | Order | Any order of the copies gives the very same comparison, and so the same reports and rulings. Copies that are refused in one order are accepted in none. | That renaming the copies decides nothing is only tested. |
 | Rulings | A ruling's values go to its question's record, and `:discard` drops just its question's rows. `:same_as` and `:same_as_seen` put the question's rows with the row that they name, and `:separate` parts the rows that it names from the question's others. No later ruling undoes any of that, and `reopen` takes back only what was ruled about its own record. A ruling that's refused changes nothing. | It goes by the rows, fields and choices that are stored under the question's id. That those are the ones that the question showed, which rulings are accepted, and where joining or separating leaves any other rows, are only tested. |
-| Saved joins | A snapshot has the very cells that you gave `compare` for its row, and reads back the same from JSON. `:same_as_seen` fails with `:row_changed` exactly when that position in that copy has other cells, other values for its dittos, or no row. | That those values are the ones that its copy has above it is only tested. A row with the very same cells and values that has moved into that position passes for it. That the join is accepted after an edit to another row is only tested. |
+| Saved joins | A snapshot has the very cells that you gave `compare` for its row, and reads back the same from JSON. `:same_as_seen` fails with `:row_changed` exactly when that position in that copy has no row, or one whose snapshot is different now. | That a snapshot has its dittos' values, and so that an edit above them is noticed, is only tested. So is that the join is accepted after an edit to another row. A row with the very same cells and values that has moved into that position passes for it. |
 
 The proofs cover fields with no `normalize` of your own, and a field with one is only tested. The claims are on the functions in transcriptions.stet and in proved.stet, and proofs/terms.stet defines their words.
 
@@ -218,4 +218,8 @@ The proofs cover fields with no `normalize` of your own, and a field with one is
 
 **Checked at run time:** many indexes and sums. It isn't proved that no call panics.
 
-Aligning weighs evidence, and can be wrong. When in doubt it leaves rows unmatched, which costs a question. But with three or more copies, a record that only one of them has can be taken for another that's much like it, and outvoted. To rule that out, require as many typists as there are. A mistake that the required number of typists all make can't be seen, unless it's a doubtful value. Two copies of 100,000 records with 20 fields take about two seconds, and the time grows with the number of pairs of copies. Three fields that are mostly dittos add about 15%.
+Aligning weighs evidence, and can be wrong. When in doubt it leaves rows unmatched, which costs a question. But with three or more copies, a record that only one of them has can be taken for another that's much like it, and outvoted. To rule that out, require as many typists as there are. A mistake that the required number of typists all make can't be seen, unless it's a doubtful value.
+
+**With dittos, one slip reaches the rows below it,** and the proofs don't rule out the harm. Two typists' different slips can agree, and outvote a third. A row under a skipped one can pass for a double, and be lost, however many typists you require. Rows under a slip can be left unmatched in each copy, and come out twice if both are kept. REVIEWS.md has an example of each. A ruling can also change agreed records below it, so wait for `final_records()` before you export.
+
+Two copies of 100,000 records with 20 fields take about two seconds, and the time grows with the number of pairs of copies. Three fields that are mostly dittos add about 15%.
