@@ -56,3 +56,69 @@ README.md or NOTES.md allows each of these, but they could hurt.
 - **A mark is asked again in every row of dittos below it,** even after the referee has ruled that nobody can read it. Both have `1,1,?,m / 1,2,do,f / 1,3,do,f`, and that's three questions.
 - **Twins with one key come out as one record,** even if every typist has both. `1,1,Ames,m / 1,2,do,f / 1,2,do,f` in both copies gives two records and no question.
 - **Ignoring punctuation settles `5%` as `5`, and `12/-` as `12`.**
+
+## 2027-01-09, at b202a19
+The review above was about dittos, so this one uses none. From a separate caller I ran about 46,000 jobs built from a known paper, on nine forms (with unique, household, two-part and no keys, and with yes-or-no or mostly blank answers), with two or three typists and one or two slips. With one skipped, doubled or moved row, typo, mistyped key or run, the records always came out right. I also tried work that's split into files, skipped blocks, differences that are ignored inside runs, signs and currencies, and timings with up to 100,000 rows, 400 fields, 400 copies or 5,000 lists of synonyms. Nothing panicked.
+
+Each case has two typists required, and "/" parts the rows.
+
+### Bugs, worst first
+**1. Where faultless typists split their work into files, two records become one.** The form is customer, item and price, with no key. ann and bo each hand in the same two files, as four copies with `typist` set.
+- Page 1 is `Ames,bread,5 / Bell,milk,3 / Cole,tea,9`.
+- Page 2 is `Dunn,soap,4 / Bell,milk,3 / Ford,rice,7`.
+
+Right: six records, as when each hands in one file. Every typist typed both of Bell's purchases, and NOTES.md only takes equal rows for one record if they have a key.
+
+Seen: five final records, with no question and no unmatched row, and the two pages interleaved. It's the same if cy and di type page 2. On a keyless census in ten files of 25 rows, 20 faultless jobs lost 5 records this way.
+
+Records that differ are joined too. Take the key house, with surname, given, age and sex, and a family that runs over the page.
+- Page 1 is `1,Ames,John,40,m / 2,Bell,Tom,50,m / 2,Bell,Mary,48,f`.
+- Page 2 is `2,Bell,Will,12,m / 3,Cole,Sue,30,f / 4,Dunn,Ann,9,f`.
+
+Though the typists agree on everything, it asks "What is given?" (Tom or Will) and "What is age?" (12 or 50), without "Are these one record". Enter Tom and 50, and Will is in no final record. With one file each, there are six records and no question.
+
+**2. A debit is settled as a credit, if its currency has a letter in it.** The form is a key id, and an amount that ignores punctuation. ann has `1,-R$5.00`, and bo has `1,R$5.00`.
+
+Right: one question, as for `-$5` against `$5`. NOTES.md keeps punctuation that's before a number, and this minus is neither after a word nor at the end.
+
+Seen: no question and no mistake, and the final amount is `R$5.00`. `-US$5` and `-Rs 5` lose their signs too.
+
+**3. On a narrow form with no key, one skipped block leaves every row after it unmatched.** The form has three fields of y or n. To make each row, set x to x × 48271 mod 2147483647, starting from 1, and take x's lowest three bits, with y for 1. ann has 5,000 rows. bo has the same, without rows 1,001 to 2,000.
+
+Right: about 1,000 questions and 5,000 records. The copies' last 3,000 rows are the same, in the same order, and the spec aligns copies despite skipped rows. If bo skips only 500, there are 636 questions.
+
+Seen: 7,000 questions, since none of those 3,000 rows is aligned in either copy. Each is on paper, and keeping them gives 8,000 final records, and charges the faultless ann with 3,000 skips. With six such fields, 20,000 rows and rows 6,001 to 11,000 skipped, there are 23,000 questions.
+
+**4. A run that's a field early falls apart over a difference that's ignored.** The form is a key id, name, age, town and job. name, town and job ignore letter case. ann has `1,Ada,30,York,Smith`. bo types in capitals, and leaves the name out: `1,30,YORK,SMITH`.
+
+Right: one question and one early run (rules 4 and 6). That's what `1,30,York,Smith` gets, and the late `1,,ADA,30,YORK` is one run too.
+
+Seen: three questions, about name, about age, and about town and job. After the true answers, bo is charged with two wrong values and an early run.
+
+**5. A long list of synonyms takes minutes.** The form is a key id, town and name. town ignores letter case, spacing and punctuation, and has 5,000 lists of synonyms, such as `Town7`, `Twn7` and `T7`. Both copies have the same 100,000 rows, each with one of those towns and a name of its own.
+
+Right: seconds. It takes 1.3 s with no synonyms, and 4.7 s with them if town is the last field.
+
+Seen: `compare` takes 160 s, or 24 s with 1,000 lists.
+
+**6. `tallies()` is slow with many copies.** Two typists each hand in 200 files of 50 rows, with a key and no slip.
+
+Right: about the time of `mistakes()`, which it only counts, and which takes 0.5 s.
+
+Seen: 54 s, which is longer than `compare`, and eleven times what half as many files take.
+
+**7. A field's rules change which kind of mistake is charged.** ann and cy have `1,10.50`, and bo has `1,10.05`, in a field that ignores a number's format.
+
+Right: `:transposed`, since two neighboring characters were swapped. It is, without that rule.
+
+Seen: `:typo`, and the same for `70` against `07`. With the synonyms George and Geo, `Goerge` against `George` is `:wrong_value`.
+
+### For the owner to decide
+README.md or NOTES.md allows each of these, but they could hurt.
+- **Two runs that start in different fields agree on their tails.** The paper is `1,Ames,30,York,smith,m`. ann has `1,,Ames,30,York,smith`, and bo has `1,Ames,30,,York,smith`. Only the three fields after the key are asked. Their true answer gives the final record `1,Ames,30,York,York,smith`.
+- **Rows that nobody can read are taken for doubles.** With page and line as the key, both have `1,1,Ames / 1,?,? / 1,?,? / 1,4,Cole`. The two marked rows are one record, and its questions don't ask whether it's two.
+- **A mistyped key can hide a record among like answers.** The paper is `1,y,n / 2,y,y / 3,y,y`. ann types 3 for 2, and bo skips that row. There are two records and no question.
+- **One typist's order beats two others'.** ann and bo have `9,Ames / 10,Bell`, and cy has them the other way round. The records come in cy's order. A double makes a copy the longest, so `3 / 1 / 2 / 3` against two copies of `1 / 2 / 3` puts record 3 first.
+- **A typist is charged for her own other files.** With two files each, as in bug 1, each file is charged with skipping the other's records, so a faultless typist's tally is mostly skips.
+- **Other minuses that ignoring punctuation drops.** `5,00- €` is settled as `5,00 €`, and `USD-5` as `USD5`. If spacing is ignored too, `5.00 -` is settled as `5.00`.
+- **A synonym that's only punctuation makes its list blank.** If a field ignores punctuation and has the synonyms `no` and `-`, then `no` against a blank is settled as a blank, unasked.
