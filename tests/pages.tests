@@ -1,5 +1,6 @@
 // Work that's handed in as one file for each page.
 
+import random { Rng }
 import transcriptions { Comparison, Transcription, compare }
 import ../core/samples { form, typed }
 
@@ -43,4 +44,43 @@ test "a household that runs over the page keeps all its people" {
 
 test "a record with a key that's on both pages is one record" {
   expect both_pages(household, front, "{mary} {back}").final() == "{front} {back}"
+}
+
+// Returns three pages of seven people. On each later page, one of them is like someone on the page
+// before, apart from the given name. Without a key, the two may be equal.
+fn pages_with_lookalikes(has_key: Bool, edit rng: Rng) -> List<List<Text>> {
+  var pages = List.filled_by(3, _ => List.filled_by(7, _ => {
+    List.filled_by(5, _ => "{rng.below(1_000_000_000)}")
+  }))
+
+  for page in 1..3 {
+    var cells = copy pages[page - 1][rng.below(7)]
+    if has_key or rng.chance(0.5) { cells[2] = "given{page}" }
+    pages[page][rng.below(7)] = cells
+  }
+
+  pages.map(rows => rows.map(cells => cells.join(",")))
+}
+
+test "whoever else typed the paper, each record that two typists have on a page is agreed" (
+  has_key: Bool,
+  seed: u16,
+) {
+  var rng = random.new(seed), files = List<(Text, Text)>()
+  pages = pages_with_lookalikes(has_key, edit rng)
+  for page in pages {
+    first = rng.below(4)
+    for typist in [first, (first + 1) % 4] { files.push(("t{typist}", page.join(" "))) }
+  }
+
+  // A copy of the whole paper that has just one of two lookalikes may be paired with both.
+  paper = pages.flat_map(page => page)
+  if rng.chance(0.5) {
+    files.push(("whole", paper.filter(_ => rng.chance(0.8)).join(" ")))
+  }
+
+  heading = if has_key { household } else { household.replace("*", "") }
+  comparison = handed_in(heading, files.map(file => (file.0[..], file.1[..])))
+  expect comparison.agreed_records().map(each => each.values.join(",")).sorted() == paper.sorted()
+  expect files.size > 6 or comparison.questions().is_empty()
 }
