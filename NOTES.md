@@ -1,6 +1,9 @@
 # Notes
 
 ## Open questions
+- Is a record with a key that's on two pages "equal in every field" while one page's typists disagree
+  about a field? It is if one of them has the other page's value. Otherwise any typo in an overlap
+  would put its record in twice. The price is that a twin who's mistyped as the other twin is joined.
 - Should a ruling reach the dittos below it? It does, since they mean the same as the row above. If it
   didn't, one typo over five dittos would be six questions, against rule 4, and a correction to an
   agreed value would leave the old one in the records below.
@@ -27,6 +30,8 @@
 11. A query stays with its row through joins, separations and reopening.
 12. No agreed record has a ditto in a field that lists it.
 13. With no dittos listed, every answer and id is as it was before there were dittos.
+14. Records on different pages that each have the required typists stay apart, unless they have a key
+    and are equal in every field, or the referee joins them.
 
 ## Other rules
 - At least two typists are always required. Typists' names are compared without regard to case.
@@ -67,6 +72,8 @@
   it has no key, it's asked about, since the other copy may have skipped a real repeat.
 - A key may repeat, so a row that both typists correct by retyping is two records. Equal rows with a
   key are one record, even if the paper has two. A key of only blanks and marks is no key.
+- A copy that covers two pages doesn't join their records, and counts as a typist of neither page in
+  keeping them apart.
 - A row that has nothing but its key in common with a record isn't outvoted. It's left unmatched.
 - A record that too few typists have is always asked about, however many copies lack it.
 - A run needs three fields that differ, or two and the blank that the slip left. Runs that overlap or

@@ -50,6 +50,13 @@ A `Transcription` has a `name` and `rows`, with no heading row. If one person ty
 
 But where one copy has several rows in a record, and they differ in a field, that field is asked however many typists agree: "Are these one record, and if so, what is given?" They may be a double with a typo, or twins who share a key. Twins who are equal in every field, with a key, are still taken for a double, and come out as one record with no question.
 
+## Pages
+Typists can hand in a file for each page. Two copies are different pages if under half of the shorter one's rows would align with the other's. Records on different pages that each have the required typists stay apart, unless they have a key and are equal in every field. The rows can't always show whether files overlap, so that rule has limits:
+
+- Keyless pages that overlap by under half give the shared records twice. So do pages with a key, if they settle a shared record differently.
+- Pages whose rows mostly align are taken for the same page. That can happen to very short pages, on a narrow form, or where the key starts again on each page.
+- A record that too few typists have on its own page can still be taken for a like one on another.
+
 ## Dittos
 Any field can list its dittos, even a key. A ditto has the value of the row above it in its own copy, even if that's a blank or another ditto's value, so it agrees with that value written out.
 

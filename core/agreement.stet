@@ -3,7 +3,7 @@
 part proofs/agreement
 
 import unicode
-import ./codebook { Reading }
+import ./codebook { Code, Reading }
 import ./entries { Entries, RowId, Transcription, is_ditto_at, typist_of }
 import ./limits { Flaw, flaw_in }
 import ./runs { Span, merged, runs_between }
@@ -67,10 +67,8 @@ fn winner(entries: Entries, rows: [Size], field: Int) -> Winner? {
   // The rows may be twins and not a double, and outvoting one of those would lose its record.
   if differs_within_a_copy(entries, rows, field) { return none }
 
-  // A row that's too long ends in something that isn't one value, so it has no vote on that.
-  is_last = field == entries.fields.size - 1
-  voters = rows.filter(row => not (is_last and entries.rows[row].has_surplus))
-  votes = voters.map(row => Vote { typist: entries.typist(row), value: entries.values(row)[field] })
+  voters = voters_on(entries, rows, field)
+  votes = votes_of(entries, voters, field)
   value = try entries.quorum.winner(votes)
   prove every vote in votes { has_typed(entries, rows, vote.typist, field, vote.value) }
   prove typists_with(entries, rows, field, value) >= entries.quorum.typed_by(votes, value)
@@ -80,6 +78,21 @@ fn winner(entries: Entries, rows: [Size], field: Int) -> Winner? {
   text = usual_spelling(entries, backers, field)
   prove entries.codebook.stands_for(field, value, text)
   Winner { text, flaw: entries.codebook.flaw(field, Size(value)) }
+}
+
+// A row that's too long ends in something that isn't one value, so it has no vote on that.
+fn voters_on(entries: Entries, rows: [Size], field: Int) -> List<Size> {
+  is_last = field == entries.fields.size - 1
+  rows.filter(row => not (is_last and entries.rows[row].has_surplus))
+}
+
+fn votes_of(entries: Entries, voters: [Size], field: Int) -> List<Vote> {
+  voters.map(row => Vote { typist: entries.typist(row), value: entries.values(row)[field] })
+}
+
+// Returns the value that wins a field's vote, even if something else will have it asked.
+pub fn leading_value(entries: Entries, rows: [Size], field: Int) -> Code? {
+  Code(try entries.quorum.winner(votes_of(entries, voters_on(entries, rows, field), field)))
 }
 
 // Dittos keep a slip alive after it's outvoted. Two such slips, such as blanks that were left many

@@ -5,6 +5,7 @@ import ./codebook { Code }
 import ./entries { Entries, Source }
 import ./evidence { Evidence, bit }
 import ./grouping { Grouping }
+import ./pages { Pages }
 import ./pairing { Pair, pairs }
 
 // Rows that have less evidence than this apart from their keys may be two records with one key.
@@ -20,18 +21,58 @@ pub fn align(entries: Entries) -> Grouping {
   }
 
   // Every copy is compared with every other, so that no copy is the standard for the rest.
-  var found = List<Pair>()
-  for at, left in originals {
-    for right in originals[at + 1..] { found.append(pairs(entries, evidence, left, right)) }
+  var found = List<Pair>(), pages = Pages.new(entries)
+  for longer, left in originals {
+    for shorter in longer + 1..originals.size {
+      between = pairs(entries, evidence, left, originals[shorter])
+      pages.compare(longer, shorter, between, grouping)
+      found.append(between)
+    }
   }
 
   // Pairs can contradict each other by way of a third copy, and then the earlier ones stand.
-  for pair in surest_first(entries, evidence, found) {
+  found = surest_first(entries, evidence, found)
+  by_page = records_by_page(entries, evidence, pages, found, grouping)
+  for pair in found {
+    if by_page is some(records) and joins_pages(pages, records, grouping, pair) { continue }
     if may_join(entries, evidence, grouping, pair) { grouping.join(pair.right, pair.left) }
   }
 
   for rows in originals { join_near_doubles(edit grouping, entries, evidence, rows) }
   grouping
+}
+
+// Returns the records that there would be if no two pages shared one, or none if pages can't
+// matter. These are found first, since a record that's still gathering its rows has too few
+// typists.
+fn records_by_page(
+  entries: Entries,
+  evidence: Evidence,
+  pages: Pages,
+  found: [Pair],
+  doubles: Grouping,
+) -> Grouping? {
+  if not pages.may_keep_apart() { return none }
+
+  var records = copy doubles
+  for pair in found {
+    is_one_page =
+      pages.elsewhere(records.with_row(pair.left), records.with_row(pair.right)).is_empty()
+    if is_one_page and may_join(entries, evidence, records, pair) {
+      records.join(pair.right, pair.left)
+    }
+  }
+
+  records
+}
+
+// Whether a pair would bring together two of those records that have to stay apart. It may do so by
+// way of a copy that covers both pages.
+fn joins_pages(pages: Pages, records: Grouping, grouping: Grouping, pair: Pair) -> Bool {
+  grouping.with_row(pair.left).any(row => grouping.with_row(pair.right).any(other => {
+    records.group_of[row] != records.group_of[other]
+      and pages.keep_apart(records.with_row(row), records.with_row(other))
+  }))
 }
 
 // Stronger pairs come first, except that those of a row that was typed again have to wait. One copy

@@ -46,6 +46,42 @@ test "a record with a key that's on both pages is one record" {
   expect both_pages(household, front, "{mary} {back}").final() == "{front} {back}"
 }
 
+test "even if one typist has a typo in it" {
+  second = "{mary} {back}"
+  var comparison = handed_in(household, [
+    ("ann", front),
+    ("bo", front),
+    ("ann", second.replace("Mary", "Mray")),
+    ("bo", second),
+  ])
+
+  comparison.apply(comparison.questions()[0].id, :enter(["Mary"]))
+  expect comparison.final() == "{front} {back}"
+}
+
+fn count_records(first: Str, second: Str) -> Int {
+  files = [("ann", first), ("bo", first), ("cy", second), ("di", second)]
+  handed_in(purchase, files).final_records().size
+}
+
+test "copies are one page if half of the shorter one's rows align" {
+  shared = "Bell,milk,3 Cole,tea,9"
+  first = "Gray,ham,2 Hall,oil,8 Ives,jam,6 Ames,bread,5 {shared}"
+  expect count_records(first, "{shared} Dunn,soap,4 Ford,rice,7") == 8
+  expect count_records(first, "{shared} Dunn,soap,4 Ford,rice,7 King,figs,1") == 11
+}
+
+test "where two typists break their pages differently, their rows still align" {
+  comparison = handed_in(purchase, [
+    ("ann", monday),
+    ("ann", "Dunn,soap,4 Egan,ham,2 Ford,rice,7 Gray,oil,8"),
+    ("bo", "{monday} Dunn,soap,4"),
+    ("bo", "Egan,ham,2 Ford,rice,7 Gray,oil,8"),
+  ])
+
+  expect comparison.final_records().size == 7
+}
+
 // Returns three pages of seven people. On each later page, one of them is like someone on the page
 // before, apart from the given name. Without a key, the two may be equal.
 fn pages_with_lookalikes(has_key: Bool, edit rng: Rng) -> List<List<Text>> {
