@@ -405,3 +405,29 @@ test "a ditto whose value was outvoted counts again once that's ruled" {
   comparison.choose("Ames")
   expect comparison.final() == "1,1,Ames,m / 1,2,Ames,f"
 }
+
+const two_ames = "1,1,Ames,m / do,2,do,f"
+
+test "a record under a skipped row is asked about, though it equals one of the family before" {
+  var comparison = census(["{two_ames} / do,2,do,f", "{two_ames} / 2,1,Bell,m"])
+  expect comparison.asked() == "too_few_copies(2,1,Bell,m) too_few_copies(1,2,Ames,f)"
+
+  comparison.choose("2,1,Bell,m")
+  comparison.apply(comparison.id(0), :enter(cells("2,2,Bell,f")))
+  expect comparison.final() == "1,1,Ames,m / 1,2,Ames,f / 2,1,Bell,m / 2,2,Bell,f"
+  expect comparison.charged() == "ann: 1 skipped_row, bo: 1 skipped_row"
+}
+
+test "a double with a ditto in its key is asked about, and charged once it's discarded" {
+  var comparison = census(["{two_ames} / do,2,do,f", two_ames])
+  [question] = comparison.questions() else panic("asked {comparison.asked()}")
+  expect question.repeats == row("ann", 2) and question.choices[0].rows == [row("ann", 3)]
+
+  comparison.apply(question.id, :discard)
+  expect comparison.charged() == "ann: 1 doubled_row"
+}
+
+test "a double whose key is written out isn't asked" {
+  comparison = census(["1,1,Ames,m / 1,2,do,f / 1,2,do,f", two_ames])
+  expect comparison.asked() == "" and comparison.charged() == "ann: 1 doubled_row"
+}
