@@ -469,6 +469,28 @@ test "dittos stand for what a plain model says, after any rulings, and limits hi
   expect plain.mistakes().all(mistake => job.ids().has(mistake.row))
 }
 
+test "until the referee rules, a row with a ditto in its key is its copy's only row in its record" (
+  arbitrary: Job,
+  has_ditto: [Bool; 3],
+  seed: u16,
+) {
+  // Some rows are typed again, with a ditto for the key or a typo or both.
+  var rng = random.new(seed), job = Job { ..arbitrary, has_key: true }.from_one_paper(edit rng)
+  for edit rows in job.rows {
+    at = rng.below(4)
+    var again = copy rows[at]
+    if rng.chance(0.7) { again[0] = :y }
+    if rng.chance(0.3) { again[1 + rng.below(3)] = :z }
+    if rng.chance(0.6) { rows.insert(at + rng.below(2), again) }
+  }
+
+  for record in finished(job.compare_with_dittos([true].list() + has_ditto, false)) {
+    for row in record.rows.filter(each => job.cells(each)[0] == "y") {
+      expect record.rows.filter(other => other.copy_name == row.copy_name) == [row]
+    }
+  }
+}
+
 test "dittos that nobody types change nothing" (job: Job) {
   fields = columns.map(name => {
     Field { name, is_key: job.has_key and name == "f0", ignores: [:letter_case], dittos: ["do"] }
