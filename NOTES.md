@@ -32,6 +32,7 @@
 13. With no dittos listed, every answer and id is as it was before there were dittos.
 14. Records on different pages that each have the required typists stay apart, unless they have a key
     and are equal in every field, or the referee joins them.
+15. A row with a ditto in its key is a double only if the referee rules so.
 
 ## Other rules
 - At least two typists are always required. Typists' names are compared without regard to case.
@@ -69,9 +70,11 @@
   and that row has no vote on the last field.
 - A row that no other copy has, with the same key as another in its copy and much the same contents,
   is put in that one's record. If no other copy has that key, the two may differ in only one field. If
-  it has no key, it's asked about, since the other copy may have skipped a real repeat.
+  it has no key, it's asked about, since the other copy may have skipped a real repeat. So it is if
+  either of the two has a ditto in its key.
 - A key may repeat, so a row that both typists correct by retyping is two records. Equal rows with a
-  key are one record, even if the paper has two. A key of only blanks and marks is no key.
+  key that both write out are one record, even if the paper has two. A key of only blanks and marks is
+  no key.
 - A copy that covers two pages doesn't join their records, and counts as a typist of neither page in
   keeping them apart.
 - A row that has nothing but its key in common with a record isn't outvoted. It's left unmatched.

@@ -37,7 +37,7 @@ demo/main.stet is a longer example, with CSV files and each kind of question. Bu
 ## Fields and copies
 | In a `Field` | What it does |
 |-|-|
-| `is_key` | The key fields together identify a record, so equal rows with the same key are one record. Without a key, rows are aligned by their order and contents. |
+| `is_key` | The key fields together identify a record, so equal rows with the same key are one record, unless the key has a ditto. Without a key, rows are aligned by their order and contents. |
 | `ignores` | Any of `:letter_case`, `:spacing`, `:accents`, `:punctuation` and `:number_format`. By default, every difference matters. The point in `1.5` and the minus in `-5` or `5.00-` always do. |
 | `synonyms` | Lists of spellings that mean the same, such as `[["y", "yes"], ["n", "no"]]`. |
 | `normalize` | A function of your own from text to text, as for dates. It's applied first. It has to accept any text, since it's also given a blank and, to find runs, the next field's answers. |
@@ -48,7 +48,7 @@ A `Transcription` has a `name` and `rows`, with no heading row. If one person ty
 
 `compare(fields, copies, required: 2)` settles a value when `required` different typists typed it and no other value has that many. So two copies outvote a third. It fails with a `SetupError` if, for example, there are too few typists.
 
-But where one copy has several rows in a record, and they differ in a field, that field is asked however many typists agree: "Are these one record, and if so, what is given?" They may be a double with a typo, or twins who share a key. Twins who are equal in every field, with a key, are still taken for a double, and come out as one record with no question.
+But where one copy has several rows in a record, and they differ in a field, that field is asked however many typists agree: "Are these one record, and if so, what is given?" They may be a double with a typo, or twins who share a key. Twins who are equal in every field, with a key that's written out, are still taken for a double, and come out as one record with no question.
 
 ## Pages
 Typists can hand in a file for each page. Two copies are different pages if under half of the shorter one's rows would align with the other's. Records on different pages that each have the required typists stay apart, unless they have a key and are equal in every field. The rows can't always show whether files overlap, so that rule has limits:
@@ -81,6 +81,7 @@ fn main() {
 
 - **Reading.** A ditto is a whole cell, apart from spaces at its ends, and is recognized before the field's rules. Records and choices show its value, limits judge that, and keys are aligned by it. With nothing above it, it counts as a mark. `compare` refuses a ditto that's blank, or is one of its field's marks.
 - **Rulings.** One that would give a field its own ditto fails with `:value_is_ditto`, and changes nothing, so write the value out. Dittos follow a value that's ruled for the row above, until its record is reopened. That can settle or change the records below, or raise a question where another typist wrote the old value out.
+- **Doubles.** A row with a ditto in its key, like a keyless row, is a double only if the referee rules so. Under a skipped row, it can equal a record of the family before.
 - **One slip is asked and charged once.** Where dittos only repeat a disagreement, it's asked in its first record. The records below wait, and are in neither `questions()` nor `agreed_records()` for it. A ditto that's true of the paper isn't charged for a slip above it.
 
 If a typist skips a family's first row, that copy's next dittos repeat the family before. So the next record is asked about too, unless other copies outvote it.
@@ -227,6 +228,6 @@ The proofs cover fields with no `normalize` of your own, and a field with one is
 
 Aligning weighs evidence, and can be wrong. When in doubt it leaves rows unmatched, which costs a question. But with three or more copies, a record that only one of them has can be taken for another that's much like it, and outvoted. To rule that out, require as many typists as there are. A mistake that the required number of typists all make can't be seen, unless it's a doubtful value.
 
-**With dittos, one slip reaches the rows below it,** and the proofs don't rule out the harm. Two typists' different slips can agree, and outvote a third. A row under a skipped one can pass for a double, and be lost, however many typists you require. Rows under a slip can be left unmatched in each copy, and come out twice if both are kept. REVIEWS.md has an example of each. A ruling can also change agreed records below it, so wait for `final_records()` before you export.
+**With dittos, one slip reaches the rows below it,** and the proofs don't rule out the harm. Two typists' different slips can agree, and outvote a third. Rows under a slip can be left unmatched in each copy, and come out twice if both are kept. REVIEWS.md has an example of each. A ruling can also change agreed records below it, so wait for `final_records()` before you export.
 
 Two copies of 100,000 records with 20 fields take about two seconds, and the time grows with the number of pairs of copies. Three fields that are mostly dittos add about 15%.

@@ -132,13 +132,23 @@ fn may_join(entries: Entries, evidence: Evidence, grouping: Grouping, pair: Pair
     and others.all(row => share_more_than_keys(evidence, row, pair.right))
 }
 
+// Without a key, equal rows may well be two records. So may those with a ditto in the key, since
+// under a skipped row it repeats another record's.
+fn can_show_a_double(entries: Entries, row: Int) -> Bool {
+  entries.key(row) is not none and not entries.has_ditto_in_key(row)
+}
+
 // Joins each row to an earlier one with the same key and values, and returns the other rows.
-// Without a key, equal rows may well be two records, so they're left apart.
 fn join_exact_doubles(edit grouping: Grouping, entries: Entries, source: Source) -> List<Int> {
   var first_with = Map<List<Code>, Int>(), originals = List<Int>()
   for row in source.start..source.end {
-    has_key = entries.key(row) is not none
-    first = if has_key { first_with.get_or_insert(entries.unmarked(row).values, row) } else { row }
+    values = entries.unmarked(row).values
+    first = if can_show_a_double(entries, row) {
+      first_with.get_or_insert(values, row)
+    } else {
+      row
+    }
+
     if first == row { originals.push(row) } else { grouping.join(row, first) }
   }
 
@@ -159,15 +169,24 @@ fn join_near_doubles(edit grouping: Grouping, entries: Entries, evidence: Eviden
     if aligned.get(key) is some(originals) {
       // If the key is on several records, it doesn't identify one, and can't show a double.
       [original] = originals else continue
-      for row in lone { join_if_alike(edit grouping, evidence, row, original) }
+      for row in lone {
+        join_if_alike(edit grouping, entries, evidence, row, original)
+      }
     } else if lone is [original, row] and count_differences(entries, row, original) == 1 {
       // No other copy shows whether the key identifies a record, so these have to be all but equal.
-      join_if_alike(edit grouping, evidence, row, original)
+      join_if_alike(edit grouping, entries, evidence, row, original)
     }
   }
 }
 
-fn join_if_alike(edit grouping: Grouping, evidence: Evidence, row: Int, original: Int) {
+fn join_if_alike(
+  edit grouping: Grouping,
+  entries: Entries,
+  evidence: Evidence,
+  row: Int,
+  original: Int,
+) {
+  if not can_show_a_double(entries, row) or not can_show_a_double(entries, original) { return }
   if evidence.apart_from_keys(row, original) >= 0 { grouping.join(row, original) }
 }
 

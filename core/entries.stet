@@ -590,6 +590,17 @@ pub fn Entries.key(self, row: Int) -> List<Code>? {
   if key.all(value => value == blank) { none } else { key }
 }
 
+// A ditto with nothing above it is still in its cell, and counts too.
+pub fn Entries.has_ditto_in_key(self, row: Int) -> Bool {
+  for at, field in @fields {
+    if field.is_key and (@rows[row].has_ditto(at) or field.is_ditto(@rows[row].cells[at])) {
+      return true
+    }
+  }
+
+  false
+}
+
 // Returns the rows' ids in order of their copies' names.
 pub fn Entries.ids(self, rows: [Size]) -> List<RowId> {
   claim every id: RowId {

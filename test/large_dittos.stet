@@ -17,7 +17,16 @@ fn is_recovered(office: Office) -> Bool {
   mistakes = comparison.mistakes().size
   Console.print("{office.slips.size} slips: {questions} questions and {mistakes} mistakes")
   Console.print("compared, refereed and charged in {Clock.monotonic() - start}")
-  office.is_paper(comparison) and questions <= office.slips.size
+  office.is_paper(comparison) and questions <= office.slips.size + count_dittoed_doubles(office)
+}
+
+// Each of these costs a question, unlike a double whose key is written out.
+fn count_dittoed_doubles(office: Office) -> Int {
+  office.copies.sum(each => {
+    each.rows
+      .chunks_by(cells => cells)
+      .count(rows => { rows.size > 1 and office.fields[0].is_ditto(rows[0][0]) })
+  })
 }
 
 fn both_have(rows: [List<Text>]) -> List<Transcription> {

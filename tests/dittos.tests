@@ -166,8 +166,11 @@ test "a ditto under cells past the last field has no vote on them either" {
   expect compare(fields, copies([rows, rows])).agreed_records() == []
 }
 
-test "a row that's typed again with dittos is a double" {
-  comparison = census(["1,1,Ames,m / do,1,do,do", "1,1,Ames,m"])
+test "a row that's typed again with dittos is a double, once the referee says so" {
+  var comparison = census(["1,1,Ames,m / do,1,do,do", "1,1,Ames,m"])
+  expect comparison.questions().map(each => each.repeats) == [row("ann", 1)]
+
+  comparison.apply(comparison.id(0), each(:discard, :same_as(row("ann", 1))))
   expect comparison.final() == "1,1,Ames,m" and comparison.charged() == "ann: 1 doubled_row"
 }
 
