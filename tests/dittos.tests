@@ -434,3 +434,18 @@ test "a double whose key is written out isn't asked" {
   comparison = census(["1,1,Ames,m / 1,2,do,f / 1,2,do,f", two_ames])
   expect comparison.asked() == "" and comparison.charged() == "ann: 1 doubled_row"
 }
+
+test "the rows under a late run are aligned, though it gave their dittoed keys another value" {
+  var comparison = census([",1,1,Ames,m / do,2,do,f / do,3,do,f", written_out])
+  expect comparison.questions().map(each => each.reason) == [:shifted_run]
+
+  comparison.apply(comparison.id(0), :enter(cells("1,1,Ames,m")))
+  expect comparison.final() == written_out and comparison.charged() == "ann: 1 late_run"
+}
+
+test "so are the rows under a skipped one" {
+  paper = "1,1,Ames,m / do,2,do,f / do,3,do,do / 2,1,Gray,m / do,2,do,do / do,3,do,f"
+  comparison = census([paper.replace("2,1,Gray,m / ", ""), paper, paper])
+  expect comparison.asked() == "" and comparison.charged() == "ann: 1 skipped_row"
+  expect comparison.final() == "{written_out} / 2,1,Gray,m / 2,2,Gray,m / 2,3,Gray,f"
+}
