@@ -61,7 +61,10 @@
   or lists it as a synonym. Under a mark it's a mark, and under cells past the last field it has no vote.
 - A ditto whose value was outvoted further up, when the copies were compared, doesn't help to outvote
   anyone. Where the vote turns on it, the field is asked.
-- Rows are aligned by what their dittos stand for before any ruling, and a ruling doesn't realign them.
+- Rows are aligned by what their dittos stand for before any ruling, or by their place if they differ
+  only through dittos. A ruling doesn't realign them.
+- Such rows don't count toward two copies being one page if the rows above them differ in several fields
+  and not by a run. Otherwise two families of the same shape would pass for one page.
 - A ditto that was typed a field late or early is part of its run, and is read in the field that it was
   meant for.
 - A query is about the record's value, so it's asked even if the row that it names was outvoted. If

@@ -120,16 +120,25 @@ fn count_typings(entries: Entries, found: [Pair]) -> List<Int> {
   typings
 }
 
-// Rows that share nothing but a key are joined only if their differences will be asked. If one of
-// them could be outvoted, and is really another record, nobody would ever see that record.
+// Rows that share nothing but a key or a place are joined only if their differences will be asked.
+// If one of them could be outvoted, and is really another record, nobody would ever see that
+// record.
 fn may_join(entries: Entries, evidence: Evidence, grouping: Grouping, pair: Pair) -> Bool {
   (rows, others) = (grouping.with_row(pair.left), grouping.with_row(pair.right))
   if share_a_copy(entries, rows, others) { return false }
-  if share_more_than_keys(evidence, pair.left, pair.right) { return true }
+  if is_convincing(evidence, pair) { return true }
 
   entries.has_enough_typists(rows) == entries.has_enough_typists(others)
     and rows.all(row => share_more_than_keys(evidence, row, pair.left))
     and others.all(row => share_more_than_keys(evidence, row, pair.right))
+}
+
+fn is_convincing(evidence: Evidence, pair: Pair) -> Bool {
+  match pair.basis {
+    :evidence => share_more_than_keys(evidence, pair.left, pair.right)
+    :slip_above => true
+    :place_alone => false
+  }
 }
 
 // Without a key, equal rows may well be two records. So may those with a ditto in the key, since
@@ -172,7 +181,7 @@ fn join_near_doubles(edit grouping: Grouping, entries: Entries, evidence: Eviden
       for row in lone {
         join_if_alike(edit grouping, entries, evidence, row, original)
       }
-    } else if lone is [original, row] and count_differences(entries, row, original) == 1 {
+    } else if lone is [original, row] and entries.differences(row, original).size == 1 {
       // No other copy shows whether the key identifies a record, so these have to be all but equal.
       join_if_alike(edit grouping, entries, evidence, row, original)
     }
@@ -188,15 +197,6 @@ fn join_if_alike(
 ) {
   if not can_show_a_double(entries, row) or not can_show_a_double(entries, original) { return }
   if evidence.apart_from_keys(row, original) >= 0 { grouping.join(row, original) }
-}
-
-fn count_differences(entries: Entries, row: Int, other: Int) -> Int {
-  var count = 0
-  for field, value in entries.unmarked(row).values {
-    if value != entries.unmarked(other).values[field] { count += 1 }
-  }
-
-  count
 }
 
 fn share_a_copy(entries: Entries, rows: [Size], others: [Size]) -> Bool {

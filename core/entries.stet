@@ -591,14 +591,32 @@ pub fn Entries.key(self, row: Int) -> List<Code>? {
 }
 
 // A ditto with nothing above it is still in its cell, and counts too.
+fn Entries.is_ditto(self, row: Int, field: Int) -> Bool {
+  @rows[row].has_ditto(field) or @fields[field].is_ditto(@rows[row].cells[field])
+}
+
 pub fn Entries.has_ditto_in_key(self, row: Int) -> Bool {
   for at, field in @fields {
-    if field.is_key and (@rows[row].has_ditto(at) or field.is_ditto(@rows[row].cells[at])) {
-      return true
-    }
+    if field.is_key and @is_ditto(row, at) { return true }
   }
 
   false
+}
+
+// Returns the fields in which two rows differ, as they're aligned.
+pub fn Entries.differences(self, row: Int, other: Int) -> List<Int> {
+  var found = List<Int>()
+  for field, value in @unmarked(row).values {
+    if value != @unmarked(other).values[field] { found.push(field) }
+  }
+
+  found
+}
+
+// Whether two rows differ, but only in fields where at least one of them has a ditto.
+pub fn Entries.differ_only_through_dittos(self, row: Int, other: Int) -> Bool {
+  fields = @differences(row, other)
+  not fields.is_empty() and fields.all(field => @is_ditto(row, field) or @is_ditto(other, field))
 }
 
 // Returns the rows' ids in order of their copies' names.

@@ -13,7 +13,9 @@ pub fn Pages.new(entries: Entries) -> Pages { Pages { entries, different: Set() 
 
 // Takes two copies, the pairs between them, and a grouping that has only joined their doubles.
 pub fn Pages.compare(edit self, longer: Size, shorter: Size, found: [Pair], doubles: Grouping) {
-  aligned = found.sum(pair => doubles.with_row(pair.right).size)
+  // Any two pages may end in rows of dittos that look alike.
+  telling = found.filter(pair => pair.basis != :place_alone)
+  aligned = telling.sum(pair => doubles.with_row(pair.right).size)
   if 2 * aligned < @entries.sources[shorter].end - @entries.sources[shorter].start {
     @different.extend([(longer, shorter), (shorter, longer)])
   }

@@ -4,11 +4,20 @@
 import diff
 import ./chains { best_chain }
 import ./codebook { Code, blank }
-import ./entries { Entries }
+import ./entries { Entries, EqualRows }
 import ./evidence { Evidence, bit, bits, bits_to_choose }
+import ./runs { runs_between }
 
 // Two rows that seem to be the same record.
-pub data Pair { left: Int, right: Int, evidence: Int }
+pub data Pair { left: Int, right: Int, evidence: Int, basis: Basis = :evidence }
+
+pub type Basis =
+  | evidence
+  // They're at the same place, and differ only through dittos, which one slip above would explain.
+  | slip_above
+  // The same, but the rows above are unlike. Rows of dittos look alike from one family to the next,
+  // so these may be two records.
+  | place_alone
 
 // How much evidence has to be left after allowing for all the rows that might match by chance.
 const margin = 6 * bit
@@ -27,28 +36,43 @@ const candidates_per_row = 24
 // In this module, a row is known by its position in `rows`.
 type Side { rows: [Int], partners: List<Int?> }
 
-type Pairing { entries: read Entries, evidence: read Evidence, left: Side, right: Side }
+type Pairing {
+  entries: read Entries,
+  evidence: read Evidence,
+  left: Side,
+  right: Side,
+  // The basis of each left row that was paired through its dittos.
+  bases: Map<Int, Basis> = Map(),
+}
 
 // Takes the numbers of two copies' rows, and returns pairs of them in which no row occurs twice.
 pub fn pairs(entries: Entries, evidence: Evidence, left: [Int], right: [Int]) -> List<Pair> {
   var pairing = Pairing { entries, evidence, left: Side.new(left), right: Side.new(right) }
   if entries.fields.any(field => field.is_key) {
-    pairing.link_all(pairing.identical_rows(row => entries.key(row) is not none))
+    pairing.pair_identical_with_keys()
   } else {
     pairing.pair_identical_stretches()
   }
 
+  pairing.pair_through_dittos([:slip_above])
   pairing.pair_by_content()
   pairing.pair_by_place()
 
   // Fewer rows are left to match by chance now, so less evidence will do.
   pairing.pair_by_content()
   pairing.pair_by_key_alone()
+  pairing.pair_through_dittos([:slip_above, :place_alone])
 
   var found = List<Pair>()
   for at, partner in pairing.left.partners {
     other = partner else continue
-    found.push(Pair { left: left[at], right: right[other], evidence: pairing.weigh(at, other) })
+    basis = pairing.bases.get(at) else :evidence
+    found.push(Pair {
+      left: left[at],
+      right: right[other],
+      evidence: pairing.weigh(at, other),
+      basis,
+    })
   }
 
   found
@@ -92,21 +116,42 @@ fn Pairing.has_different_keys(self, left: Int, right: Int) -> Bool {
   @entries.key(@right.rows[right]) is some(other) and other != key
 }
 
-// Returns pairs of equal rows wherever they are, among the rows that pass a test.
+// Returns pairs of equal rows wherever they are, among the free rows that pass a test.
 fn Pairing.identical_rows(self, is_wanted: fn(Int) -> Bool) -> List<(Int, Int)> {
   var waiting = Map<List<Code>, List<Int>>(), found = List<(Int, Int)>()
   for right, row in reverse @right.rows {
-    if is_wanted(row) {
+    if @right.is_free(right) and is_wanted(row) {
       waiting.get_or_insert(@entries.unmarked(row).values, []).push(right)
     }
   }
 
   for left, row in @left.rows {
+    if not @left.is_free(left) or not is_wanted(row) { continue }
     edit equal_rows = waiting.get(@entries.unmarked(row).values) else continue
     if equal_rows.pop() is some(right) { found.push((left, right)) }
   }
 
   found
+}
+
+// A slip above a dittoed key can make a row equal to another record's. So of a copy's equal rows,
+// the one that's in the right place goes first.
+fn Pairing.pair_identical_with_keys(edit self) {
+  @link_all(@identical_rows(row => @entries.key(row) is not none and not @has_rival(row)))
+  for left in 1..@left.rows.size {
+    right = (@left.partners[left - 1] else continue) + 1
+    if @are_equal(left, right)
+        and @are_free(left, right)
+        and @entries.key(@left.rows[left]) is not none {
+      @link(left, right)
+    }
+  }
+
+  @link_all(@identical_rows(row => @entries.key(row) is not none))
+}
+
+fn Pairing.has_rival(self, row: Int) -> Bool {
+  @entries.equal_rows[row] != EqualRows {} and @entries.has_ditto_in_key(row)
 }
 
 // Without a key, two equal rows can be different records, so their order has to speak for them too.
@@ -132,6 +177,72 @@ fn Pairing.pair_identical_stretches(edit self) {
     if evidence >= bits(F64(@left.rows.size)) + margin { @link_all(stretch) }
     start = at + 1
   }
+}
+
+// A slip spoils the dittos below it, down to the next value that's written out. So this works up
+// from each pair and from the copies' ends, and then down from each pair and from their starts.
+fn Pairing.pair_through_dittos(edit self, wanted: [Basis]) {
+  for left in reverse 0..@left.rows.size {
+    below = if left + 1 < @left.rows.size { @left.partners[left + 1] } else { @right.rows.size }
+    right = (below else continue) - 1
+    count = @count_spoiled(left, right, -1)
+    @link_spoiled(left + 1 - count, right + 1 - count, count, wanted)
+  }
+
+  for left in 0..@left.rows.size {
+    above = if left > 0 { @left.partners[left - 1] } else { -1 }
+    right = (above else continue) + 1
+    @link_spoiled(left, right, @count_spoiled(left, right, 1), wanted)
+  }
+}
+
+// Counts the free rows that differ only through their dittos, going up or down from these two.
+fn Pairing.count_spoiled(self, left: Int, right: Int, step: Int) -> Int {
+  var count = 0
+  while @left.rows.get(left + count * step) is some(row)
+      and @right.rows.get(right + count * step) is some(other)
+      and @are_free(left + count * step, right + count * step)
+      and @entries.differ_only_through_dittos(row, other) {
+    count += 1
+  }
+
+  count
+}
+
+fn Pairing.link_spoiled(edit self, left: Int, right: Int, count: Int, wanted: [Basis]) {
+  if count == 0 { return }
+
+  basis: Basis = if @are_one_slip_apart(left - 1, right - 1) { :slip_above } else { :place_alone }
+  if not wanted.has(basis) { return }
+
+  for at in 0..count {
+    @link(left + at, right + at)
+    @bases[left + at] = basis
+  }
+}
+
+fn Pairing.are_one_slip_apart(self, left: Int, right: Int) -> Bool {
+  if @is_out_of_step(left, right) { return true }
+
+  (row, other) = (@left.rows[left], @right.rows[right])
+  @entries.differences(row, other).size <= 1
+    or not runs_between(@entries.unmarked(row), @entries.unmarked(other)).is_empty()
+}
+
+// Whether one copy has a row here that the other lacks.
+fn Pairing.is_out_of_step(self, left: Int, right: Int) -> Bool {
+  if left < 0 or right < 0 { return true }
+  if @are_free(left, right) {
+    return @are_equal(left - 1, right) or @are_equal(left, right - 1)
+  }
+
+  @left.partners[left] != right
+}
+
+fn Pairing.are_equal(self, left: Int, right: Int) -> Bool {
+  @left.rows.get(left) is some(row)
+    and @right.rows.get(right) is some(other)
+    and @entries.unmarked(row).values == @entries.unmarked(other).values
 }
 
 // Pairs rows that are alike, wherever they are. A shared key lowers the evidence that's needed, but

@@ -449,3 +449,25 @@ test "so are the rows under a skipped one" {
   expect comparison.asked() == "" and comparison.charged() == "ann: 1 skipped_row"
   expect comparison.final() == "{written_out} / 2,1,Gray,m / 2,2,Gray,m / 2,3,Gray,f"
 }
+
+test "a row that a slip above makes equal to a later one doesn't take its place" {
+  paper = "{two_ames} / do,3,do,f / 2,1,Ames,f / do,2,do,m / do,3,do,f"
+  comparison = census([paper.replace("1,1,Ames,m", "2,1,Ames,m"), paper, paper])
+  expect comparison.asked() == "" and comparison.charged() == "ann: 1 mistyped_key"
+}
+
+test "dittos under unlike rows are aligned if their differences are asked, but aren't outvoted" {
+  (anns, bos) = ("{two_ames} / 7,1,Zed,f / do,2,do,m", "{two_ames} / 2,1,Bell,m / do,2,do,m")
+  expect census([anns, bos]).aligned_with(row("ann", 4)) == [row("bo", 4)]
+  expect census([anns, bos, bos]).unmatched_rows() == [row("ann", 3), row("ann", 4)]
+}
+
+test "pages aren't taken for one because their rows of dittos look alike" {
+  second = "2,1,Bell,{each("m", "f")} / do,2,do,f / do,3,do,f"
+  var given = copies([with_dittos, with_dittos])
+  for page in copies([second, second]) {
+    given.push(Transcription { ..page, name: "{page.name} 2", typist: page.name })
+  }
+
+  expect compare(census_form(), given).final_records().size == 6
+}
