@@ -471,3 +471,54 @@ test "pages aren't taken for one because their rows of dittos look alike" {
 
   expect compare(census_form(), given).final_records().size == 6
 }
+
+const two_families = "1,1,Ames,m / 1,2,do,f / 2,1,Bell,m / 2,2,do,f / 2,3,do,m / 2,4,do,f"
+const bells = "2,1,Bell,m / 2,2,Bell,f / 2,3,Bell,m / 2,4,Bell,f"
+
+// Returns each question's fields, and the house and line of its record.
+fn Comparison.places(self) -> Text {
+  @questions()
+    .map(each => "{each.fields.join(",")} in {each.record[0] else "?"}.{each.record[1] else "?"}")
+    .join(" / ")
+}
+
+test "dittos don't settle the name from before a skipped row that's kept" {
+  skipped = two_families.replace("2,1,Bell,m / ", "")
+  var comparison = census([two_families, skipped, skipped])
+  expect comparison.asked() == "too_few_copies(2,1,Bell,m)"
+
+  comparison.choose("2,1,Bell,m")
+  expect comparison.places() == "name in 2.2"
+
+  comparison.apply(comparison.id(0), :enter(["Bell"]))
+  expect comparison.final() == "1,1,Ames,m / 1,2,Ames,f / {bells}"
+  expect comparison.charged() == "bo: 1 skipped_row, cy: 1 skipped_row"
+}
+
+const with_heading = "1,1,Ames,m / house,line,name,sex / 1,2,do,f / 1,3,do,m"
+
+test "nor the name in a discarded heading" {
+  var comparison = census([with_heading, with_heading])
+  comparison.apply(comparison.id(0), :discard)
+  expect comparison.places() == "name in 1.2"
+
+  comparison.apply(comparison.id(0), :enter(["Ames"]))
+  expect comparison.final() == "1,1,Ames,m / 1,2,Ames,f / 1,3,Ames,m"
+  expect comparison.charged() == "ann: 1 stray_row, bo: 1 stray_row"
+}
+
+test "nor a value that's only outvoted once the referee has joined its row" {
+  paper = "1,1,Ames,m / 2,1,Bell,m / 2,2,Bell,f / 2,3,Bell,f"
+  var comparison = census([
+    paper,
+    "1,1,Ames,m / 2,1,Bell,m / ,2,do,f / do,3,do,f",
+    "1,1,Ames,m / ,1,Bell,m / do,2,do,f / do,3,do,f",
+  ])
+
+  comparison.apply(comparison.id(0), :same_as(row("ann", 2)))
+  expect comparison.places() == "house in ?.2"
+
+  comparison.apply(comparison.id(0), :enter(["2"]))
+  expect comparison.final() == paper
+  expect comparison.charged() == "bo: 1 mistyped_key, cy: 1 mistyped_key"
+}
