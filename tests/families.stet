@@ -57,6 +57,15 @@ pub fn Page.new(keys: Keys, typists: Size, writer: Int?, edit rng: Rng) -> Page 
   Page { fields, paper, typed }
 }
 
+// Gives everyone a name of their own, so that several slips can't make two records look like one.
+pub fn Page.add_given_names(edit self) {
+  @fields.insert(3, Field { name: "given" })
+  for record, edit cells in @paper {
+    cells.insert(3, "{record}".repeat(3))
+    for edit rows in @typed { rows[record].cells.insert(3, cells[3]) }
+  }
+}
+
 // Returns the first record of each family.
 pub fn Page.heads(self) -> List<Int> {
   List.filled_by(@paper.size, record => record).filter(record => @paper[record][1] == "1")
@@ -89,15 +98,15 @@ fn Page.row(self, id: RowId) -> read Typed {
   @typed[id.copy_name.to_int() else panic("copies are named by number")][id.index]
 }
 
-// Answers each question from the paper.
-pub fn Page.referee(self, edit comparison: Comparison) {
+// Answers each question from the paper. Unless she `joins_any`, the referee only looks for a
+// record's other rows where she sees a slip in one of the two.
+pub fn Page.referee(self, edit comparison: Comparison, joins_any: Bool = false) {
   while comparison.questions().first() is some(question) {
-    comparison.apply(question.id, @ruling(question))
+    comparison.apply(question.id, @ruling(question, joins_any))
   }
 }
 
-// She only looks for a record's other rows where she sees a slip in one of the two.
-fn Page.ruling(self, question: Question) -> Ruling {
+fn Page.ruling(self, question: Question, joins_any: Bool) -> Ruling {
   rows = question.choices.flat_map(choice => choice.rows)
   strangers = rows.filter(row => @row(row).record != @row(rows[0]).record)
   if not strangers.is_empty() { return :separate(strangers) }
@@ -106,8 +115,8 @@ fn Page.ruling(self, question: Question) -> Ruling {
   for typist, typed in @typed {
     for index, other in typed {
       id = RowId { copy_name: "{typist}", index }
-      has_slip = other.has_slip or rows.any(row => @row(row).has_slip)
-      if other.record == record and has_slip and not rows.has(id) { return :same_as(id) }
+      is_sought = joins_any or other.has_slip or rows.any(row => @row(row).has_slip)
+      if other.record == record and is_sought and not rows.has(id) { return :same_as(id) }
     }
   }
 

@@ -469,6 +469,70 @@ test "dittos stand for what a plain model says, after any rulings, and limits hi
   expect plain.mistakes().all(mistake => job.ids().has(mistake.row))
 }
 
+// Whether a row's ditto is under a row that was discarded, or a record that its copy skipped.
+fn Model.is_cut_off(self, row: RowId, above: [RowId]) -> Bool {
+  row.index > 0
+    and (@records[@position(RowId { ..row, index: row.index - 1 })].is_discarded
+      or (not above.is_empty() and above.all(other => other.copy_name != row.copy_name)))
+}
+
+// Has typists skip rows, alone or together.
+fn Job.with_skips(self, edit rng: Rng) -> Job {
+  var job = self
+  for at in reverse 0..4 {
+    if rng.chance(0.5) { continue }
+    for edit rows in job.rows {
+      if rng.chance(0.5) { rows.remove(at) }
+    }
+  }
+
+  job
+}
+
+test "a ditto under a discarded or skipped row settles only what the kept record above has" (
+  arbitrary: Job,
+  seed: u16,
+) {
+  var rng = random.new(seed)
+  job = arbitrary.from_one_paper(edit rng).with_skips(edit rng)
+  has_ditto = [false, true, true, true]
+  var comparison = job.compare_with_dittos(has_ditto, false)
+  records = finished(comparison).map(each => Record { rows: each.rows })
+  var model = Model { records, same: [], apart: [], queries: [] }
+  while rng.choice(comparison.questions()) is some(question) {
+    ruling: Ruling = if rng.chance(0.3) {
+      :discard
+    } else {
+      :enter(question.fields.map(_ => ["x", "z"][rng.below(2)]))
+    }
+
+    comparison.apply(question.id, ruling) catch :contradicts_earlier_ruling { continue }
+    model.apply(job, question, ruling)
+  }
+
+  // If the copies are in different orders, they don't say which record is above.
+  final = comparison.final_records()
+  for _, rows in final.flat_map(record => record.rows).group_by(row => row.copy_name) {
+    if not rows.map(row => row.index).is_sorted() { return }
+  }
+
+  for number, record in final {
+    above = final.get(number - 1) else transcriptions.Record { values: [], rows: [] }
+    for at in 1..4 {
+      value = record.values[at].lower_ascii()
+      is_ruled = model.records[model.position(record.rows[0])].ruled.has(columns[at])
+      if is_ruled or above.values.get(at)?.lower_ascii() == value { continue }
+
+      backers = record.rows.filter(row => {
+        model.value(job, has_ditto, row, at) == value
+          and not (job.cells(row)[at] == "y" and model.is_cut_off(row, above.rows))
+      })
+
+      expect Set.of(backers.map(row => typist_of(row.copy_name))).size >= job.required()
+    }
+  }
+}
+
 test "until the referee rules, a row with a ditto in its key is its copy's only row in its record" (
   arbitrary: Job,
   has_ditto: [Bool; 3],
