@@ -4,14 +4,8 @@
 - Is a record with a key that's on two pages "equal in every field" while one page's typists disagree
   about a field? It is if one of them has the other page's value. Otherwise any typo in an overlap
   would put its record in twice. The price is that a twin who's mistyped as the other twin is joined.
-- Should a ruling reach the dittos below it? It does, since they mean the same as the row above. If it
-  didn't, one typo over five dittos would be six questions, against rule 4, and a correction to an
-  agreed value would leave the old one in the records below.
-- Should a ditto refer to a row that its typist skipped, once that row is kept? It doesn't, since the
-  typist may have meant the row above in that copy. So skipping a family's first row also has its
-  second row asked, though only the skip is charged.
-- Should a ditto pass over a row that's discarded? It doesn't, since a name that's struck out on paper
-  may still be the one that it means. So dittos under a stray row, such as a heading, repeat that row.
+- Does a ditto that doesn't help to settle its field still keep another value from settling it? It does,
+  so two such dittos against two other typists are asked, as any tie is.
 
 ## Rules that must always hold
 1. No value is settled unless the required number of different typists typed it, or the referee
@@ -33,6 +27,8 @@
 14. Records on different pages that each have the required typists stay apart, unless they have a key
     and are equal in every field, or the referee joins them.
 15. A row with a ditto in its key is a double only if the referee rules so.
+16. A ditto under a discarded or skipped row never settles a value that the kept record above doesn't
+    have.
 
 ## Other rules
 - At least two typists are always required. Typists' names are compared without regard to case.
@@ -59,8 +55,15 @@
   that it's never a typo away from one.
 - A ditto counts as its typist's typing of the value above it, even if the field also allows the ditto
   or lists it as a synonym. Under a mark it's a mark, and under cells past the last field it has no vote.
-- A ditto whose value was outvoted further up, when the copies were compared, doesn't help to outvote
-  anyone. Where the vote turns on it, the field is asked.
+- A ditto always has the value above it in its own copy, even under a skipped or discarded row. It only
+  stops helping to settle its field, and so do the dittos that repeat it, down to a record whose value
+  was ruled or written out by the required typists.
+- A record counts as kept until it's discarded. So a record that only such dittos would settle waits,
+  and isn't agreed, while the record above is in question.
+- A copy has skipped the record above if it has no row in it, even if its typist has one in another
+  file. Any other copy can show that record, even one in a different order.
+- Where the copies don't show which record is just above a ditto, each that may be has to have its value.
+  If that's a stretch of several records, the ditto doesn't help.
 - Rows are aligned by what their dittos stand for before any ruling, or by their place if they differ
   only through dittos. A ruling doesn't realign them.
 - Such rows don't count toward two copies being one page if the rows above them differ in several fields

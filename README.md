@@ -81,11 +81,12 @@ fn main() {
 
 - **Reading.** A ditto is a whole cell, apart from spaces at its ends, and is recognized before the field's rules. Records and choices show its value, limits judge that, and keys are aligned by it. With nothing above it, it counts as a mark. `compare` refuses a ditto that's blank, or is one of its field's marks.
 - **Rulings.** One that would give a field its own ditto fails with `:value_is_ditto`, and changes nothing, so write the value out. Dittos follow a value that's ruled for the row above, until its record is reopened. That can settle or change the records below, or raise a question where another typist wrote the old value out.
+- **Under a slip.** Where a skipped, discarded or outvoted row above gives a ditto a value that the kept record above doesn't have, that ditto doesn't help to settle its field, before rulings or after. Unless other typists settle the field, it's asked once, even if it has just one choice, and the dittos below follow the ruling. Copies that only differ in order cost no question.
 - **Aligning.** Rows at the same place in their copies that differ only through their dittos are one record, whatever slip above gave the dittos their values. The place is counted from the nearest aligned row above or below, or from the copies' ends.
 - **Doubles.** A row with a ditto in its key, like a keyless row, is a double only if the referee rules so. Under a skipped row, it can equal a record of the family before.
 - **One slip is asked and charged once.** Where dittos only repeat a disagreement, it's asked in its first record. The records below wait, and are in neither `questions()` nor `agreed_records()` for it. A ditto that's true of the paper isn't charged for a slip above it.
 
-If a typist skips a family's first row, that copy's next dittos repeat the family before. So the next record is asked about too, unless other copies outvote it.
+If a typist skips a family's first row, that copy's next dittos repeat the family before. So the next record is asked about too, unless other typists settle it. The same goes for the record under a heading that's discarded.
 
 Rows under a slip can still be left unmatched in each copy, and then come out twice if both are kept, so join them. That happens if the copies have them in different orders, or if a second slip is in them or cuts them off from the aligned rows. It also happens where other copies could outvote them, and the rows above differ by more than one slip, since they may be another family's.
 
@@ -231,6 +232,6 @@ The proofs cover fields with no `normalize` of your own, and a field with one is
 
 Aligning weighs evidence, and can be wrong. When in doubt it leaves rows unmatched, which costs a question. But with three or more copies, a record that only one of them has can be taken for another that's much like it, and outvoted. To rule that out, require as many typists as there are. A mistake that the required number of typists all make can't be seen, unless it's a doubtful value.
 
-**With dittos, one slip reaches the rows below it,** and the proofs don't rule out the harm. Two typists' different slips can agree, and outvote a third. REVIEWS.md has an example of each. A ruling can also change agreed records below it, so wait for `final_records()` before you export.
+**With dittos, one slip reaches the rows below it,** and the proofs don't rule out the harm. That such dittos settle no wrong value, that their rows are aligned, and that none passes for a double are only tested. If the required typists all skip a row and no copy has it, nothing shows that their dittos are wrong. A row that its dittos make look like another record, such as one that its copy also skipped, can be taken for that one. A ruling can also change agreed records below it, so wait for `final_records()` before you export.
 
 Two copies of 100,000 records with 20 fields take about two seconds, and the time grows with the number of pairs of copies. Three fields that are mostly dittos add about 15%.

@@ -9,6 +9,7 @@ pub module
 
 part proofs/terms, proofs/comparison
 
+import ./core/above { Records }
 import ./core/agreement
 import ./core/alignment
 import ./core/dittos
@@ -100,9 +101,13 @@ fn Comparison.of(take entered: Entries) -> Comparison {
   claim if (old entered).follows_copies() { result.has_current_dittos() }
 
   groups = alignment.align(entered)
-  for rows in groups.members { agreement.note_outvoted(edit entered, rows) }
-
-  var docket = Docket.new()
+  var docket = Docket.new(entered.rows.size)
+  _ = above.review(
+    edit entered,
+    groups,
+    docket,
+    List.filled_by(entered.rows.size, row => Size(row)),
+  )
   for group, rows in groups.members {
     if not rows.is_empty() { docket.redraft(entered, group, rows, Decided.nothing()) }
   }
@@ -334,6 +339,7 @@ pub fn Comparison.apply(edit self, question_id: Str, ruling: Ruling) fails Rulin
   group = @groups.group_of[asked.rows[0]]
   if asked.rows.any(row => @groups.group_of[row] != group) { fail :withdrawn_question }
 
+  rows = copy @groups.members[group]
   match ruling {
     :choose(choice) => {
       values = asked.choices.get(choice) else fail :no_such_choice(choice)
@@ -347,7 +353,7 @@ pub fn Comparison.apply(edit self, question_id: Str, ruling: Ruling) fails Rulin
   }
 
   proof current_elsewhere(old self, self, group)
-  @update_dittos_below(group)
+  @update_dittos_below(group, rows)
 }
 
 fn Comparison.is_as_seen(self, seen: Snapshot) -> Bool {
@@ -422,11 +428,13 @@ pub fn Comparison.reopen(edit self, id: RowId) fails RulingError {
   row = @entered.find(id) else fail :no_such_row(id)
   @links.forget(@groups.with_row(row))
   @redraft(@groups.group_of[row], Decided.nothing())
-  @update_dittos_below(@groups.group_of[row])
+  @update_dittos_below(@groups.group_of[row], [])
 }
 
 // A ditto means the same as the row above, so it follows what's now ruled about that row's record.
-fn Comparison.update_dittos_below(edit self, group: Size) {
+// That can also change which dittos are unfounded, here and where the group's `former_rows` are
+// now.
+fn Comparison.update_dittos_below(edit self, group: Size, former_rows: [Size]) {
   claim identical(@groups, old @groups) and identical(@links, old @links)
   claim @has_values_of(old self)
   claim every id: RowId { @is_discarded(id) == (old self).is_discarded(id) }
@@ -436,7 +444,11 @@ fn Comparison.update_dittos_below(edit self, group: Size) {
 
   if @entered.fields.all(field => field.dittos.is_empty()) { return }
 
-  changed = dittos.follow_rulings(edit @entered, @groups, @docket, group)
+  reread = dittos.follow_rulings(edit @entered, @groups, @docket, group)
+  near = Records { entries: @entered, groups: @groups, docket: @docket }.rows_near(
+    reread + [group] + former_rows.map(row => @groups.group_of[row])
+  )
+  changed = Set.of(reread + above.review(edit @entered, @groups, @docket, near)).keys()
   prove every each, rows in @groups.members {
     rows.is_empty() or changed.has(each) or @docket.supports(@entered, each, rows)
   } by {

@@ -1,3 +1,4 @@
+import random { Rng }
 import ./core/samples { copies, form }
 
 fn census(texts: [Str]) -> Comparison { compare(form("id*,name,age,town"), copies(texts)) }
@@ -481,4 +482,45 @@ test "a debit isn't settled as a credit when punctuation is ignored" {
   fields = [Field { name: "id", is_key: true }, Field { name: "sum", ignores: [:punctuation] }]
   expect compare(fields, copies(["1,5.00-", "1,5.00"])).asked()
     == [`What is sum? "5.00" (b row 1) or "5.00-" (a row 1)`]
+}
+
+// Returns a copy of a paper with few values and many dittos, with some rows skipped or moved.
+fn careless_copy(name: Str, paper: [List<Text>], edit rng: Rng) -> Transcription {
+  var rows = paper.filter(_ => rng.chance(0.75))
+  if rows.size > 1 and rng.chance(0.3) { rows.swap(rng.below(rows.size), rng.below(rows.size)) }
+  for edit cells in rows {
+    if rng.chance(0.15) { cells[1] = "z" }
+  }
+
+  Transcription { name, rows }
+}
+
+test "after any rulings, the dittos that are unfounded are those that a full review finds" (
+  seed: u16,
+) {
+  var rng = random.new(seed)
+  paper: List<List<Text>> =
+    List.filled_by(8, id => ["{id}", ["x", "y", "do", "do", "do"][rng.below(5)]])
+  given =
+    ["a", "b", "c", "d"][..rng.between(2, 4)].map(name => careless_copy(name, paper, edit rng))
+  var comparison = compare(form("id*,name").map(field => Field { ..field, dittos: ["do"] }), given)
+  rows = List.filled_by(comparison.entered.rows.size, number => Size(number))
+  for _ in 0..20 {
+    id = comparison.entered.id(rng.choice(rows) else break)
+    if rng.chance(0.8) and rng.choice(comparison.questions()) is some(question) {
+      rulings: List<Ruling> = [
+        :choose(0),
+        :discard,
+        :same_as(id),
+        :separate([question.choices[0].rows[0]]),
+      ]
+      comparison.apply(question.id, rulings[rng.below(4)]) catch _ { continue }
+    } else {
+      comparison.reopen(id)
+    }
+
+    var entered = copy comparison.entered
+    kept = comparison.docket.kept_rows.keys()
+    expect above.review(edit entered, comparison.groups, comparison.docket, kept) == []
+  }
 }

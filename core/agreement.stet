@@ -73,7 +73,7 @@ fn winner(entries: Entries, rows: [Size], field: Int) -> Winner? {
   prove every vote in votes { has_typed(entries, rows, vote.typist, field, vote.value) }
   prove typists_with(entries, rows, field, value) >= entries.quorum.typed_by(votes, value)
   backers = voters.filter(row => entries.values(row)[field] == value)
-  if backers.size < voters.size and rests_on_outvoted(entries, backers, field) { return none }
+  if rests_on_unfounded(entries, backers, field) { return none }
 
   text = usual_spelling(entries, backers, field)
   prove entries.codebook.stands_for(field, value, text)
@@ -95,29 +95,12 @@ pub fn leading_value(entries: Entries, rows: [Size], field: Int) -> Code? {
   Code(try entries.quorum.winner(votes_of(entries, voters_on(entries, rows, field), field)))
 }
 
-// Dittos keep a slip alive after it's outvoted. Two such slips, such as blanks that were left many
-// rows apart, mustn't add up and outvote the typist who made neither.
-fn rests_on_outvoted(entries: Entries, backers: [Size], field: Int) -> Bool {
-  sound = backers.filter(row => not entries.rows[row].repeats_outvoted(field))
-  not entries.has_enough_typists(sound)
-}
-
-// Finds the dittos whose values were outvoted in this record. Call it once the rows are aligned.
-pub fn note_outvoted(edit entries: Entries, rows: [Size]) {
-  claim entries.has_copies_of(old entries)
-  claim if (old entries).follows_copies() { entries.follows_copies() }
-
-  for row in rows {
-    below = entries.rows.get(row + 1) else continue
-    for field in below.dittos.map(ditto => ditto.field) {
-      if rows.all(other => entries.values(other)[field] == entries.values(row)[field]) { continue }
-      votes =
-        rows.map(each => Vote { typist: entries.typist(each), value: entries.values(each)[field] })
-      if entries.quorum.winner(votes) is some(value) and value != entries.values(row)[field] {
-        entries.note_outvoted(row, field)
-      }
-    }
-  }
+// Dittos keep a slip alive below the row that has it, so they mustn't add up and settle its value.
+fn rests_on_unfounded(entries: Entries, backers: [Size], field: Int) -> Bool {
+  backers.any(row => entries.rows[row].is_unfounded(field))
+    and not entries.has_enough_typists(
+      backers.filter(row => not entries.rows[row].is_unfounded(field))
+    )
 }
 
 fn differs_within_a_copy(entries: Entries, rows: [Size], field: Int) -> Bool {

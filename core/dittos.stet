@@ -1,5 +1,7 @@
 // Links a record to the one above its dittos, which brings down both disagreements and rulings.
 
+import ./above { Records }
+import ./agreement { leading_value }
 import ./codebook { Code }
 import ./docket { Docket }
 import ./entries { Entries }
@@ -118,7 +120,8 @@ fn is_echo(entries: Entries, groups: Grouping, docket: Docket, question: Questio
   for field in asked.fields {
     values = asked.rows.map(row => entries.values(row)[field])
     above = disputed_above(entries, groups, docket, asked.rows, field)
-    if values.all(value => above.has(value)) {
+    if values.all(value => above.has(value))
+        or awaits_record_above(entries, groups, docket, asked.rows, field) {
       has_echo = true
     } else if values.any(value => value != values[0]) {
       return false
@@ -140,14 +143,39 @@ fn disputed_above(
   for row in rows {
     if not entries.rows[row].has_ditto(field) or rows.has(Size(row - 1)) { continue }
 
-    is_disputed = docket.drafts[groups.group_of[row - 1]].questions.any(each => {
-      not each.reason.is_doubt() and each.fields.has(entries.fields[field].name)
-    })
-
-    if is_disputed {
+    if is_disputed(entries, docket, groups.group_of[row - 1], field) {
       values.append(groups.with_row(row - 1).map(each => entries.values(each)[field]))
     }
   }
 
   values
+}
+
+// Whether the votes would settle a field but for an unfounded ditto, which a ruling above may mend.
+// Under a skipped or discarded row, a ditto doesn't follow that ruling, so it only waits for a
+// record that has no value to go by.
+fn awaits_record_above(
+  entries: Entries,
+  groups: Grouping,
+  docket: Docket,
+  rows: [Size],
+  field: Int,
+) -> Bool {
+  leading_value(entries, rows, field) is not none and rows.any(row => {
+    if not entries.rows[row].is_unfounded(field) { return false }
+
+    records = Records { entries, groups, docket }
+    records.above(row).groups.any(group => {
+      group != groups.group_of[row]
+        and is_disputed(entries, docket, group, field)
+        and (records.is_directly_above(group, row)
+          or leading_value(entries, groups.members[group], field) is none)
+    })
+  })
+}
+
+fn is_disputed(entries: Entries, docket: Docket, group: Size, field: Int) -> Bool {
+  docket.drafts[group].questions.any(each => {
+    not each.reason.is_doubt() and each.fields.has(entries.fields[field].name)
+  })
 }

@@ -1,5 +1,6 @@
 // Keeps each record's draft, every question that a draft has raised, and the referee's queries.
 
+import sorted { SortedSet }
 import ./drafts { Draft }
 import ./entries { Entries }
 import ./rulings { Decided }
@@ -13,6 +14,8 @@ pub type Docket {
   // The fields that have been queried in each row. A ruling answers a query without removing it, so
   // that it's asked again if the record is reopened.
   pub readonly queries: Map<Size, List<Int>>,
+  // The rows that haven't been discarded.
+  pub readonly kept_rows: SortedSet<Size>,
 }
 
 pub data Asked { rows: List<Size>, fields: List<Int>, choices: List<List<Text>> }
@@ -27,7 +30,10 @@ pub spec fn Docket.has_query(self, row: Int, field: Int) -> Bool {
   @queries.get(row) is some(fields) and fields.has(field)
 }
 
-pub fn Docket.new() -> Docket { Docket { drafts: Map(), asked: Map(), queries: Map() } }
+pub fn Docket.new(rows: Size) -> Docket {
+  kept_rows = SortedSet.of(List.filled_by(rows, row => Size(row)))
+  Docket { drafts: Map(), asked: Map(), queries: Map(), kept_rows }
+}
 
 // This is the only place where a draft is stored.
 pub fn Docket.redraft(edit self, entries: Entries, group: Size, rows: [Size], decided: Decided) {
@@ -45,6 +51,12 @@ pub fn Docket.redraft(edit self, entries: Entries, group: Size, rows: [Size], de
 
     choices = question.choices.map(choice => choice.values)
     @asked[question.id] = Asked { rows, fields, choices }
+  }
+
+  if decided is :discarded {
+    for row in rows { _ = @kept_rows.remove(row) }
+  } else if @drafts.get(group) is some(earlier) and earlier.decided is :discarded {
+    for row in rows { _ = @kept_rows.add(row) }
   }
 
   @drafts[group] = draft

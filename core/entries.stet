@@ -96,14 +96,13 @@ pub fn Row.as_given(self) -> List<Text> {
 }
 
 // A field in which a ditto was typed, and the value that its copy has above it. A ruling on the row
-// above changes the row's cell, but not this.
-pub data Ditto { field: Size, typed: Text, value: Text, is_outvoted: Bool = false }
+// above changes the row's cell, but not this. above.stet says which dittos are unfounded.
+pub data Ditto { field: Size, typed: Text, value: Text, is_unfounded: Bool = false }
 
 pub fn Row.has_ditto(self, field: Int) -> Bool { @dittos.any(ditto => ditto.field == field) }
 
-// Whether a cell only repeats one that was outvoted further up.
-pub fn Row.repeats_outvoted(self, field: Int) -> Bool {
-  @dittos.any(ditto => ditto.field == field and ditto.is_outvoted and ditto.value == @cells[field])
+pub fn Row.is_unfounded(self, field: Int) -> Bool {
+  @dittos.any(ditto => ditto.field == field and ditto.is_unfounded)
 }
 
 pub fn Row.cells_before_rulings(self) -> List<Text> {
@@ -452,20 +451,20 @@ pub fn Entries.reread(edit self, row: Size, ruled: [Text?]) -> Bool {
   true
 }
 
-// Tells the dittos below a cell that it was outvoted.
-pub fn Entries.note_outvoted(edit self, row: Int, field: Int) {
+// Notes that a row's dittos are unfounded in just these fields, and returns whether that changed
+// it.
+pub fn Entries.note_unfounded(edit self, row: Size, fields: [Size]) -> Bool {
   claim @has_copies_of(old self)
-  claim if (old self).follows_copies() { @follows_copies() }
-
-  for below in row + 1..@rows.size {
-    invariant every number, typed in @rows {
-      identical(typed, Row { ..(old @rows)[number], dittos: typed.dittos })
-    }
-
-    edit ditto = @rows[below].dittos.first_where(each => each.field == field) else break
-    if ditto.is_outvoted { break }
-    ditto.is_outvoted = true
+  claim every number, typed in @rows {
+    identical(typed, Row { ..(old @rows)[number], dittos: typed.dittos })
+      and ((result and number == row) or identical(typed, (old @rows)[number]))
   }
+
+  before = @rows[row].dittos
+  if before.all(ditto => ditto.is_unfounded == fields.has(ditto.field)) { return false }
+
+  @rows[row].dittos = before.map(ditto => Ditto { ..ditto, is_unfounded: fields.has(ditto.field) })
+  true
 }
 
 fn without_marked_keys(fields: [Field], reading: Reading) -> Reading? {

@@ -522,3 +522,50 @@ test "nor a value that's only outvoted once the referee has joined its row" {
   expect comparison.final() == paper
   expect comparison.charged() == "bo: 1 mistyped_key, cy: 1 mistyped_key"
 }
+
+test "such dittos wait while the row above is in question, and count again if it's discarded" {
+  var comparison = census(["{two_ames} / 7,7,Zed,f / 1,3,Ames,f", with_dittos, with_dittos])
+  expect comparison.asked() == "too_few_copies(7,7,Zed,f)" and comparison.agreed_records().size == 2
+
+  comparison.apply(comparison.id(0), :discard)
+  expect comparison.final() == written_out
+
+  comparison.reopen(row("ann", 3))
+  expect comparison.agreed_records().size == 2
+}
+
+test "a skipped row that has the dittos' values raises no question about them" {
+  skipped = "1,1,Ames,m / do,3,do,f"
+  var comparison = census([written_out, skipped, skipped])
+  expect comparison.agreed_records().size == 2
+
+  comparison.choose("1,2,Ames,f")
+  expect comparison.final() == written_out
+}
+
+test "nor do copies that only differ in order" {
+  anns = "1,1,Ames,m / 1,2,do,f / 2,1,Bell,m"
+  comparison = census([anns, "1,1,Ames,m / 2,1,Bell,m / 1,2,Ames,f", anns][..each(2, 3)])
+  expect comparison.asked() == "" and comparison.charged() == ""
+}
+
+test "a skipped row is found even if the copy that has it skipped the next" {
+  skipped = two_families.replace("2,1,Bell,m / ", "")
+  var comparison = census([two_families.replace("2,2,do,f / ", ""), skipped, skipped])
+  comparison.choose("2,1,Bell,m")
+  expect comparison.places() == "name in 2.2"
+}
+
+test "dittos under a discarded first row have no record to go by" {
+  rows = "house,line,name,sex / 1,1,do,m"
+  var comparison = census([rows, rows])
+  comparison.apply(comparison.id(0), :discard)
+  expect comparison.places() == "name in 1.1"
+}
+
+test "the dittos under one heading don't wait for those under another" {
+  rows = "{with_heading} / house,page,name,sex / 1,4,do,f"
+  var comparison = census([rows, rows])
+  for question in comparison.questions() { comparison.apply(question.id, :discard) }
+  expect comparison.places() == "name in 1.2 / name in 1.4"
+}

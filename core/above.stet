@@ -1,0 +1,161 @@
+// Finds the kept record above a row, and so the dittos that are unfounded: those that a skipped,
+// discarded or outvoted row has given a value that this record doesn't have.
+//
+// It goes by the rows' neighbors in each copy. The order of the whole paper would take too long to
+// work out again after each ruling.
+
+import ./agreement { leading_value }
+import ./docket { Docket }
+import ./entries { Entries }
+import ./grouping { Grouping }
+
+pub data Records { entries: read Entries, groups: read Grouping, docket: read Docket }
+
+// The groups that may be just above a row on paper. A record counts as kept until it's discarded.
+pub data Above {
+  groups: List<Size>,
+  // Whether there are others, which the copies don't put in order.
+  has_more: Bool = false,
+}
+
+pub fn Records.above(self, row: Size) -> Above {
+  own = [@kept_above(row)].filter_map(above => above)
+  if @is_double(row) { return Above { groups: @groups_of(own) } }
+
+  skipped = @groups.with_row(row)
+    .filter_map(other => @kept_above(other))
+    .filter(other => @lacks(row, other))
+  known = @groups_of(own + skipped)
+  last =
+    known.filter(group => not known.any(other => other != group and @comes_before(group, other)))
+
+  // A copy that has a skipped record may have skipped this one in turn.
+  unplaced =
+    last.flat_map(group => @groups.members[group].filter_map(other => @unplaced_below(other, row)))
+  Above {
+    groups: last + @groups_of(unplaced),
+    has_more: unplaced.any(other => @unplaced_below(other, row) is not none),
+  }
+}
+
+// Whether a group has the row just above this one in its own copy.
+pub fn Records.is_directly_above(self, group: Size, row: Size) -> Bool {
+  @groups.group_of[row - 1] == group
+}
+
+fn Records.kept_above(self, row: Size) -> Size? {
+  above = try @docket.kept_rows.iter().less_than(row).descending().first()
+  if @are_in_one_copy(row, above) { above } else { none }
+}
+
+fn Records.kept_below(self, row: Size) -> Size? {
+  below = try @docket.kept_rows.iter().greater_than(row).first()
+  if @are_in_one_copy(row, below) { below } else { none }
+}
+
+fn Records.are_in_one_copy(self, row: Size, other: Size) -> Bool {
+  @entries.rows[row].source == @entries.rows[other].source
+}
+
+// A double isn't in its record's place, so its copy has skipped nothing there.
+fn Records.is_double(self, row: Size) -> Bool {
+  @entries.equal_rows[row].previous is some(equal)
+    and @groups.group_of[equal] == @groups.group_of[row]
+}
+
+// Whether the row's copy has no row in the other's record. If it has, the two only differ in order.
+fn Records.lacks(self, row: Size, other: Size) -> Bool {
+  not @groups.with_row(other).any(each => @are_in_one_copy(row, each))
+}
+
+// Whether any copy has one group somewhere before the other.
+fn Records.comes_before(self, group: Size, other: Size) -> Bool {
+  @groups.members[group].any(earlier => {
+    @groups.members[other].any(later => earlier < later and @are_in_one_copy(earlier, later))
+  })
+}
+
+// Returns the kept row below `other`, if the row's copy lacks it and it may come before the row.
+fn Records.unplaced_below(self, other: Size, row: Size) -> Size? {
+  below = try @kept_below(other)
+  is_placed =
+    not @lacks(row, below) or @comes_before(@groups.group_of[row], @groups.group_of[below])
+  if is_placed { none } else { below }
+}
+
+fn Records.groups_of(self, rows: [Size]) -> List<Size> {
+  Set.of(rows.map(row => @groups.group_of[row])).keys()
+}
+
+// Returns the fields in which a row's ditto is unfounded.
+fn Records.unfounded_in(self, row: Size) -> List<Size> {
+  fields = @entries.rows[row].dittos.map(ditto => ditto.field)
+  if fields.is_empty() { return fields }
+
+  above = @above(row)
+  if above.groups.is_empty() or above.has_more { return fields }
+  fields.filter(field => not above.groups.all(group => @has_value(group, row, field)))
+}
+
+// Whether a record has the value of a row's ditto. Limits and queries play no part, since they
+// mustn't change what else is asked. Nor does whether another copy's dittos are unfounded, since
+// copies in different orders could then each depend on the other.
+fn Records.has_value(self, group: Size, row: Size, field: Size) -> Bool {
+  if @docket.drafts.get(group) is some(draft) and draft.decided.value(field) is some(ruled) {
+    rules = @entries.fields[field]
+    cell = @entries.rows[row].cells[field]
+    return cell == ruled or rules.meaning(cell) == rules.meaning(ruled)
+  }
+
+  (rows, value) = (@groups.members[group], @entries.values(row)[field])
+  if @repeats_unfounded(row, field) {
+    writers = rows.filter(each => {
+      @entries.values(each)[field] == value and not @entries.rows[each].has_ditto(field)
+    })
+
+    if not @entries.has_enough_typists(writers) { return false }
+  }
+
+  if rows.all(each => @entries.values(each)[field] == value) { return true }
+
+  // While the vote is open, a typist's own row hasn't been outvoted.
+  if leading_value(@entries, rows, field) is some(leader) {
+    leader == value
+  } else {
+    @is_directly_above(group, row)
+  }
+}
+
+fn Records.repeats_unfounded(self, row: Size, field: Size) -> Bool {
+  @kept_above(row) is some(above)
+    and @entries.rows[above].is_unfounded(field)
+    and @entries.values(above)[field] == @entries.values(row)[field]
+}
+
+// Returns the rows whose dittos a change to these groups can affect, in order. `above` looks up to
+// two rows down from the record above, so this looks as far up.
+pub fn Records.rows_near(self, changed: [Size]) -> List<Size> {
+  above = @next_to(changed, row => @kept_above(row))
+  near = Set.of(changed + above + @next_to(above, row => @kept_above(row))).keys()
+  affected = Set.of(changed + @next_to(near, row => @kept_below(row))).keys()
+  affected.flat_map(group => @groups.members[group]).sorted()
+}
+
+fn Records.next_to(self, groups: [Size], neighbor: fn(Size) -> Size?) -> List<Size> {
+  @groups_of(groups.flat_map(group => @groups.members[group].filter_map(row => neighbor(row))))
+}
+
+// Notes which dittos are unfounded in these rows, which are in order, and in those below that
+// repeat them. Returns the groups whose rows changed.
+pub fn review(edit entries: Entries, groups: Grouping, docket: Docket, rows: [Size]) -> List<Size> {
+  var changed = Set<Size>()
+  for first in rows {
+    var row = first
+    while entries.note_unfounded(row, Records { entries, groups, docket }.unfounded_in(row)) {
+      changed.add(groups.group_of[row])
+      row = Records { entries, groups, docket }.kept_below(row) else break
+    }
+  }
+
+  changed.keys()
+}
