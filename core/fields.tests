@@ -67,6 +67,32 @@ test "no rule drops a minus that ends a number" (ignores: List<Difference>, less
   }
 }
 
+// Parts that a sum of money may have on either side of its digits.
+type Trimming = space | no_break_space | dollar | euro | letters | stop | bracket
+type Trimmings = List<Trimming> where it.size <= 4
+
+fn written(parts: [Trimming]) -> Text {
+  parts.map(part => [" ", "\u{a0}", "$", "€", "Rs", ".", "("][Int(part)]).join("")
+}
+
+test "no rule drops a minus at the start of a sum, or after it among spaces and currency symbols" (
+  ignores: List<Difference>,
+  before: Trimmings,
+  after: Trimmings,
+  less: u8,
+) {
+  minus = each("-", "–", "−")
+  sum = "{written(before)}{Int(less) + 1}"
+  expect not agree(ignores, "{minus}{sum}{written(after)}", "{sum}{written(after)}")
+  expect not agree(ignores, " {minus}{sum}", " {sum}")
+
+  symbols = after.filter(part => part is :space | :no_break_space | :dollar | :euro)
+  for at in 0..=symbols.size {
+    debit = "{sum}{written(symbols[..at])}{minus}{written(symbols[at..])}"
+    expect not agree(ignores, debit, "{sum}{written(symbols)}")
+  }
+}
+
 test "two debits agree just when their amounts do" (others: List<Difference>) {
   ignores = others + [:punctuation]
   amounts = ["5", "5.00", "05", " 5", "(5", "50", "5.5"]
