@@ -42,9 +42,10 @@
 - Whether an accented letter is one character or two never matters.
 - Ł and Ø aren't accented letters, so ignoring accents still asks about Søren and Soren.
 - Ignoring punctuation keeps it within or before a number, so 1.5 isn't 15 and -$5 isn't $5. It also
-  keeps a minus that comes straight after a digit and ends the value, apart from spaces, so 5- is
-  neither 5 nor -5. A hyphen or an en dash is a minus there, but an em dash isn't, and ½ counts as a
-  digit. The rest is dropped after a word or at the end, so A-12 is A12, and 5% is 5.
+  keeps a minus that begins a value with a digit in it, apart from spaces, or that follows the last
+  digit with only spaces and currency symbols around it. So 5- is neither 5 nor -5. A hyphen or an en
+  dash is a minus there, but an em dash isn't, and ½ counts as a digit. The rest is dropped after a word
+  or at the end, so A-12 is A12, 12/- is 12, and 5% is 5.
 - Ignoring a number's format doesn't read thousands separators or decimal commas.
 - A range reads a number as `:number_format` does, so it takes " 7", ".5" and "5.", but not "5-". It
   also takes any synonym of a number that's in it. Its own ends aren't read by the field's rules.

@@ -38,7 +38,7 @@ demo/main.stet is a longer example, with CSV files and each kind of question. Bu
 | In a `Field` | What it does |
 |-|-|
 | `is_key` | The key fields together identify a record, so equal rows with the same key are one record, unless the key has a ditto. Without a key, rows are aligned by their order and contents. |
-| `ignores` | Any of `:letter_case`, `:spacing`, `:accents`, `:punctuation` and `:number_format`. By default, every difference matters. The point in `1.5` and the minus in `-5` or `5.00-` always do. |
+| `ignores` | Any of `:letter_case`, `:spacing`, `:accents`, `:punctuation` and `:number_format`. By default, every difference matters. The point in `1.5` always does. So does a minus that begins a value with a digit in it, as in `-5` or `-R$5`, or that follows the last digit with only spaces and currency symbols before and after it, as in `5.00-` or `5,00- €`. But ignoring punctuation, `USD-5` is still `USD5`. |
 | `synonyms` | Lists of spellings that mean the same, such as `[["y", "yes"], ["n", "no"]]`. |
 | `normalize` | A function of your own from text to text, as for dates. It's applied first. It has to accept any text, since it's also given a blank and, to find runs, the next field's answers. |
 | `allows`, `range`, `needs_answer`, `marks` | Which values are asked even if the typists agree. See "Doubtful values" below. |

@@ -90,24 +90,46 @@ internal fn Field.without_ignored(self, typed: Str) -> Text {
   if @ignores.has(:letter_case) { text = unicode.nfc(unicode.fold_full(text)) }
   if @ignores.has(:accents) { text = without_accents(text) }
 
-  // A ledger's minus is set aside, so that the other rules can still read the number before it.
-  has_minus = @ignores.has(:punctuation) and has_trailing_minus(text)
+  // A minus that would go with the punctuation is set aside, so that the other rules can still read
+  // the rest.
+  starts_with_minus = @ignores.has(:punctuation) and has_minus_before_word(text)
+  ends_with_minus = @ignores.has(:punctuation) and has_trailing_minus(text)
   if @ignores.has(:punctuation) { text = without_punctuation(text) }
   if @ignores.has(:spacing) { text = unicode.words(text).join(" ") }
+  if starts_with_minus { text.insert(0, "-") }
   if @ignores.has(:number_format) and plain_number(unicode.trim(text)) is some(number) {
     text = number
   }
 
-  if has_minus { text.push('-') }
+  if ends_with_minus { text.push('-') }
   text
 }
 
-// Whether a value ends as "5.00-" does, apart from spaces. A hyphen or a short dash is taken for a
-// minus. The true minus sign isn't punctuation, so it's never dropped.
-fn has_trailing_minus(text: Str) -> Bool {
-  [.., digit, last] = unicode.trim(text).char_list() else return false
-  last is '-' | '\u{2010}'..='\u{2013}' | '\u{fe63}' | '\u{ff0d}' and is_in_category(digit, "N")
+// Whether a value begins as "-R$5" does. `without_punctuation` keeps a minus that no word cuts off
+// from its number.
+fn has_minus_before_word(text: Str) -> Bool {
+  if not (unicode.trim(text).chars.first() is some(first) and is_minus(first)) { return false }
+
+  chars = text.char_list()
+  digit = chars.find_where(char => is_in_category(char, "N")) else return false
+  chars[..digit].any(char => not is_in_category(char, "P") and not is_space_or_currency(char))
 }
+
+// Whether a value ends as "5.00-" does, apart from spaces and currency symbols.
+fn has_trailing_minus(text: Str) -> Bool {
+  if not text.chars.any(is_minus) { return false }
+
+  [.., digit, last] = text.chars.filter(char => not is_space_or_currency(char)) else return false
+  is_minus(last) and is_in_category(digit, "N")
+}
+
+// A hyphen or a short dash is taken for a minus. The true minus sign isn't punctuation, so it's
+// never dropped.
+fn is_minus(char: Char) -> Bool {
+  char is '-' | '\u{2010}'..='\u{2013}' | '\u{fe63}' | '\u{ff0d}'
+}
+
+fn is_space_or_currency(char: Char) -> Bool { char.is_space() or is_in_category(char, "Sc") }
 
 // Only the marks of Latin, Greek and Cyrillic go, since in other scripts a mark can be a vowel.
 fn without_accents(text: Str) -> Text {

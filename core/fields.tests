@@ -105,7 +105,7 @@ test "two debits agree just when their amounts do" (others: List<Difference>) {
 }
 
 test "other punctuation after a number is ignored" {
-  ending = each(".", "%", " -", ".-", "--", "-.", "-)", "—")
+  ending = each(".", "%", " /-", ".-", "--", "-.", "-)", "—")
   expect agree([:punctuation, :spacing], "5{ending}", "5")
 }
 
