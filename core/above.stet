@@ -148,8 +148,18 @@ fn Records.next_to(self, groups: [Size], neighbor: fn(Size) -> Size?) -> List<Si
 // Notes which dittos are unfounded in these rows, which are in order, and in those below that
 // repeat them. Returns the groups whose rows changed.
 pub fn review(edit entries: Entries, groups: Grouping, docket: Docket, rows: [Size]) -> List<Size> {
+  claim entries.has_copies_of(old entries) and entries.has_cells_of(old entries)
+  claim every row, each in groups.group_of {
+    result.has(each) or identical(entries.rows.get(row), (old entries).rows.get(row))
+  }
+
   var changed = Set<Size>()
   for first in rows {
+    invariant entries.has_copies_of(old entries) and entries.has_cells_of(old entries)
+    invariant every number, each in groups.group_of {
+      changed.has(each) or identical(entries.rows.get(number), (old entries).rows.get(number))
+    }
+
     var row = first
     while entries.note_unfounded(row, Records { entries, groups, docket }.unfounded_in(row)) {
       changed.add(groups.group_of[row])

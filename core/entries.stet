@@ -207,6 +207,13 @@ pub spec fn Entries.has_copies_of(self, other: Entries) -> Bool {
     and @rows.size == other.rows.size
 }
 
+// Whether their rows differ at most in what's noted about their dittos.
+pub spec fn Entries.has_cells_of(self, other: Entries) -> Bool {
+  @rows.size == other.rows.size and every number, typed in @rows {
+    identical(typed, Row { ..other.rows[number], dittos: typed.dittos })
+  }
+}
+
 pub spec fn Row.overflows(self, field: Int) -> Bool { @has_surplus and field == @cells.size - 1 }
 
 // Each copy has a source, whose range has the copy's rows in their order, and there are no others.
@@ -454,10 +461,9 @@ pub fn Entries.reread(edit self, row: Size, ruled: [Text?]) -> Bool {
 // Notes that a row's dittos are unfounded in just these fields, and returns whether that changed
 // it.
 pub fn Entries.note_unfounded(edit self, row: Size, fields: [Size]) -> Bool {
-  claim @has_copies_of(old self)
+  claim @has_copies_of(old self) and @has_cells_of(old self)
   claim every number, typed in @rows {
-    identical(typed, Row { ..(old @rows)[number], dittos: typed.dittos })
-      and ((result and number == row) or identical(typed, (old @rows)[number]))
+    (result and number == row) or identical(typed, (old @rows)[number])
   }
 
   before = @rows[row].dittos
