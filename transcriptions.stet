@@ -102,12 +102,7 @@ fn Comparison.of(take entered: Entries) -> Comparison {
 
   groups = alignment.align(entered)
   var docket = Docket.new(entered.rows.size)
-  _ = above.review(
-    edit entered,
-    groups,
-    docket,
-    List.filled_by(entered.rows.size, row => Size(row)),
-  )
+  _ = above.review(edit entered, groups, docket, docket.kept_rows.keys())
   for group, rows in groups.members {
     if not rows.is_empty() { docket.redraft(entered, group, rows, Decided.nothing()) }
   }
@@ -432,8 +427,7 @@ pub fn Comparison.reopen(edit self, id: RowId) fails RulingError {
 }
 
 // A ditto means the same as the row above, so it follows what's now ruled about that row's record.
-// That can also change which dittos are unfounded, here and where the group's `former_rows` are
-// now.
+// That can also change which dittos are unfounded, both here and near any rows that were separated.
 fn Comparison.update_dittos_below(edit self, group: Size, former_rows: [Size]) {
   claim identical(@groups, old @groups) and identical(@links, old @links)
   claim @has_values_of(old self)
@@ -445,9 +439,8 @@ fn Comparison.update_dittos_below(edit self, group: Size, former_rows: [Size]) {
   if @entered.fields.all(field => field.dittos.is_empty()) { return }
 
   reread = dittos.follow_rulings(edit @entered, @groups, @docket, group)
-  near = Records { entries: @entered, groups: @groups, docket: @docket }.rows_near(
-    reread + [group] + former_rows.map(row => @groups.group_of[row])
-  )
+  touched = reread + [group] + former_rows.map(row => @groups.group_of[row])
+  near = Records { entries: @entered, groups: @groups, docket: @docket }.rows_near(touched)
   changed = Set.of(reread + above.review(edit @entered, @groups, @docket, near)).keys()
   prove every each, rows in @groups.members {
     rows.is_empty() or changed.has(each) or @docket.supports(@entered, each, rows)

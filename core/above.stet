@@ -26,8 +26,7 @@ pub fn Records.above(self, row: Size) -> Above {
     .filter_map(other => @kept_above(other))
     .filter(other => @lacks(row, other))
   known = @groups_of(own + skipped)
-  last =
-    known.filter(group => not known.any(other => other != group and @comes_before(group, other)))
+  last = known.filter(group => not known.any(other => @is_between(other, group, row)))
 
   // A copy that has a skipped record may have skipped this one in turn.
   unplaced =
@@ -73,6 +72,13 @@ fn Records.comes_before(self, group: Size, other: Size) -> Bool {
   @groups.members[group].any(earlier => {
     @groups.members[other].any(later => earlier < later and @are_in_one_copy(earlier, later))
   })
+}
+
+// Takes two groups that some copy has above the row's. Another copy may have moved one below it.
+fn Records.is_between(self, middle: Size, group: Size, row: Size) -> Bool {
+  middle != group
+    and @comes_before(group, middle)
+    and not @comes_before(@groups.group_of[row], middle)
 }
 
 // Returns the kept row below `other`, if the row's copy lacks it and it may come before the row.

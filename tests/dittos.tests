@@ -569,3 +569,15 @@ test "the dittos under one heading don't wait for those under another" {
   for question in comparison.questions() { comparison.apply(question.id, :discard) }
   expect comparison.places() == "name in 1.2 / name in 1.4"
 }
+
+test "a skipped row is found even if the copy that has it moved the row before" {
+  skipped = two_families.replace("2,1,Bell,m / ", "")
+  moved = two_families.replace("1,2,do,f / ", "") + " / 1,2,Ames,f"
+  var comparison = census([moved, skipped, skipped])
+  comparison.choose("2,1,Bell,m")
+
+  // By ann's order, the skipped row may be above the moved one too.
+  expect comparison.places() == "name in 1.2"
+  comparison.choose("Ames")
+  expect comparison.places() == "name in 2.2"
+}
