@@ -1,12 +1,15 @@
-// Compares 100,000 census records with dittos and without, and follows one ruling down a column of
-// dittos that's as long as the paper.
+// Compares 100,000 census records with dittos and without, follows one ruling down a column of
+// dittos that's as long as the paper, and discards a long stretch of rows one at a time.
 
 import transcriptions { Field, Transcription, compare }
 import ../tests/office { Office }
 
 fn main() -> u8 {
   office = Office.with_dittos(1, 100_000, 2)
-  is_right = is_recovered(office) and agrees_written_out(office) and is_asked_once(office)
+  is_right = is_recovered(office)
+    and agrees_written_out(office)
+    and is_asked_once(office)
+    and drops_doubles(office)
   if is_right { 0 } else { 1 }
 }
 
@@ -64,4 +67,18 @@ fn is_asked_once(office: Office) -> Bool {
   Console.print("ruled by {Clock.monotonic() - start}")
   comparison.final_records().all(record => record.values[town] == "York")
     and comparison.mistakes().size == 1
+}
+
+// Each discard has the dittos below it look for the kept record above, past all the earlier ones.
+fn drops_doubles(office: Office) -> Bool {
+  rows = List.filled_by(50_000, record => office.as_copied_by(0, record))
+  var copies = both_have(rows)
+  for cells in rows.filter(cells => cells[0] == "do") { copies[0].rows.push(cells) }
+
+  start = Clock.monotonic()
+  var comparison = compare(office.fields, copies)
+  questions = comparison.questions()
+  for question in questions { comparison.apply(question.id, :discard) }
+  Console.print("{questions.size} rows typed again: discarded in {Clock.monotonic() - start}")
+  comparison.final_records().map(record => record.values) == office.paper[..rows.size]
 }
