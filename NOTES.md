@@ -23,7 +23,7 @@
     every question that's asked without it, with its id.
 11. A query stays with its row through joins, separations and reopening.
 12. No agreed record has a ditto in a field that lists it.
-13. With no dittos listed, every answer and id is as it was before there were dittos.
+13. With no dittos listed, no rule about dittos changes any answer or id.
 14. Records on different pages that each have the required typists stay apart, unless they have a key
     and are equal in every field, or the referee joins them.
 15. A row with a ditto in its key is a double only if the referee rules so.

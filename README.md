@@ -226,12 +226,12 @@ fn take_step(edit comparison: Comparison, line: Str) {
 
 The proofs cover fields with no `normalize` of your own, and a field with one is only tested. The claims are on the functions in transcriptions.stet and in proved.stet, and proofs/terms.stet defines their words.
 
-**Only tested,** besides those: that valid copies are accepted, the field rules, finding runs, which row `repeats` names, the order of the records, aligning marked keys, `doubtful_values()`, and the mistakes and tallies. The tests try arbitrary small copies, random rulings, queries and reopenings against a plain model, and simulated typists whose paper is known, with up to 100,000 records. On shorter papers, they also share the work, and skip and repeat pages.
+**Only tested,** besides those: that valid copies are accepted, the field rules, keeping pages apart, finding runs, which row `repeats` names, the order of the records, aligning marked keys, `doubtful_values()`, and the mistakes and tallies. The tests try arbitrary small copies, random rulings, queries and reopenings against a plain model, and simulated typists whose paper is known, with up to 100,000 records. On shorter papers, they also share the work, hand it in by the page, skip and repeat pages, and slip above dittos on a narrow form.
 
 **Checked at run time:** many indexes and sums. It isn't proved that no call panics.
 
 Aligning weighs evidence, and can be wrong. When in doubt it leaves rows unmatched, which costs a question. But with three or more copies, a record that only one of them has can be taken for another that's much like it, and outvoted. To rule that out, require as many typists as there are. A mistake that the required number of typists all make can't be seen, unless it's a doubtful value.
 
-**With dittos, one slip reaches the rows below it,** and the proofs don't rule out the harm. That such dittos settle no wrong value, that their rows are aligned, and that none passes for a double are only tested. If the required typists all skip a row and no copy has it, nothing shows that their dittos are wrong. A row that its dittos make look like another record, such as one that its copy also skipped, can be taken for that one. A ruling can also change agreed records below it, so wait for `final_records()` before you export.
+**With dittos, one slip reaches the rows below it,** and the proofs don't rule out the harm. That such dittos settle no wrong value, that their rows are aligned, and that none passes for a double are only tested. If every typist skips a row, nothing shows that their dittos are wrong. A row that its dittos make look like another record, such as one that its copy also skipped, can be taken for that one. A ruling can also change agreed records below it, so wait for `final_records()` before you export.
 
 Two copies of 100,000 records with 20 fields take about two seconds, and the time grows with the number of pairs of copies. Three fields that are mostly dittos add about 15%.
