@@ -161,7 +161,6 @@ pub fn review(edit entries: Entries, groups: Grouping, docket: Docket, rows: [Si
 
   var changed = Set<Size>()
   for first in rows {
-    invariant entries.has_copies_of(old entries) and entries.has_cells_of(old entries)
     invariant every number, each in groups.group_of {
       changed.has(each) or identical(entries.rows.get(number), (old entries).rows.get(number))
     }

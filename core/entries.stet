@@ -288,6 +288,8 @@ fn laid_out(fields: [Field], ordered: [Transcription], required: Int) -> Entries
   var sources = List<Source>(), rows = List<Row>()
   for source, each in ordered {
     invariant are_laid_out(ordered[..source], sources, rows)
+
+    // This is what `follows_copies` says, of the rows so far.
     invariant every number, row in rows {
       row.is_typed_or_from(
         ordered[row.source].rows[row.index],
