@@ -1,9 +1,7 @@
 import random { Rng }
-import ./core/samples { copies, form }
+import ./core/samples { copies, form, row }
 
 fn census(texts: [Str]) -> Comparison { compare(form("id*,name,age,town"), copies(texts)) }
-
-fn row(copy_name: Str, index: Int) -> RowId { RowId { copy_name, index } }
 
 fn Comparison.agreed(self) -> Text {
   @agreed_records().map(record => record.values.join(",")).join(" ")
@@ -15,19 +13,19 @@ test "copies that agree give their records and no questions" {
   rows = "1,Ames,34,Leeds 2,Bell,51,York"
   comparison = census([rows, rows])
   expect comparison.agreed() == rows and comparison.questions().is_empty()
-  expect comparison.agreed_records()[1].rows == [row("a", 1), row("b", 1)]
+  expect comparison.agreed_records()[1].rows == [row("ann", 2), row("bo", 2)]
 }
 
 test "a disagreement is one question, and holds back only its own record" {
   comparison = census(["1,Ames,43,Leeds 2,Bell,51,York", "1,Ames,34,Leeds 2,Bell,51,York"])
   expect comparison.agreed() == "2,Bell,51,York"
-  expect comparison.asked() == [`What is age? "34" (b row 1) or "43" (a row 1)`]
+  expect comparison.asked() == [`What is age? "34" (bo row 1) or "43" (ann row 1)`]
   expect comparison.questions()[0].record == ["1", "Ames", none, "Leeds"]
 }
 
 test "a mistyped key is one question, which warns that there may be two records" {
   expect census(["12,Ames,34,Leeds", "21,Ames,34,Leeds"]).asked()
-    == [`Are these one record, and if so, what is id? "12" (a row 1) or "21" (b row 1)`]
+    == [`Are these one record, and if so, what is id? "12" (ann row 1) or "21" (bo row 1)`]
 }
 
 test "a difference that a field ignores isn't asked" {
@@ -44,26 +42,26 @@ test "a late run is one question" {
 
 test "a skipped row is reported, and is one question" {
   comparison = census(["1,Ames,34,Leeds 2,Bell,51,York", "2,Bell,51,York"])
-  expect comparison.unmatched_rows() == [row("a", 0)]
-  expect comparison.aligned_with(row("a", 0)) == []
-  expect comparison.aligned_with(row("a", 1)) == [row("b", 0)]
-  expect comparison.aligned_with(row("b", 1)) is none
+  expect comparison.unmatched_rows() == [row("ann", 1)]
+  expect comparison.aligned_with(row("ann", 1)) == []
+  expect comparison.aligned_with(row("ann", 2)) == [row("bo", 1)]
+  expect comparison.aligned_with(row("bo", 2)) is none
   expect comparison.asked()
-    == [`Too few copies have this record. Is it on paper? "1", "Ames", "34", "Leeds" (a row 1)`]
+    == [`Too few copies have this record. Is it on paper? "1", "Ames", "34", "Leeds" (ann row 1)`]
 }
 
 test "a doubled row needs no question if there's a key, and needs one if there isn't" {
   texts = ["1,tea 1,tea 2,jam", "1,tea 2,jam"]
   expect compare(form("id*,item"), copies(texts)).questions().is_empty()
   expect compare(form("count,item"), copies(texts)).asked()
-    == [`Too few copies have this record. Is it a double of a row 1? "1", "tea" (a row 2)`]
+    == [`Too few copies have this record. Is it a double of ann row 1? "1", "tea" (ann row 2)`]
 }
 
 test "two copies by one typist settle nothing" {
   var given = copies(["1,x", "1,x", "1,y"])
-  given[1].typist = "a"
+  given[1].typist = "ann"
   expect compare(form("id*,answer"), given).asked()
-    == [`What is answer? "x" (a row 1, b row 1) or "y" (c row 1)`]
+    == [`What is answer? "x" (ann row 1, bo row 1) or "y" (cy row 1)`]
 }
 
 test "more than two copies can be required" {
@@ -104,14 +102,14 @@ test "an unmatched row is kept or discarded" {
   comparison.apply(comparison.id(1), :discard)
   comparison.apply(comparison.id(0), :choose(0))
   expect comparison.final_records().size == 1 and comparison.agreed() == "1,Ames,34,Leeds"
-  expect comparison.unmatched_rows() == [row("a", 0), row("a", 1)]
+  expect comparison.unmatched_rows() == [row("ann", 1), row("ann", 2)]
 }
 
 test "rows that weren't aligned can be joined, and only their differences are asked" {
   var comparison = census(["1,Ames,34,Leeds", "7,Emms,81,Leeds"])
   (first, second) = (comparison.id(0), comparison.id(1))
-  comparison.apply(first, :same_as(row("b", 0)))
-  comparison.apply(second, :same_as(row("a", 0)))
+  comparison.apply(first, :same_as(row("bo", 1)))
+  comparison.apply(second, :same_as(row("ann", 1)))
   expect comparison.unmatched_rows().is_empty()
   expect comparison.questions().flat_map(question => question.fields) == ["id", "name", "age"]
 }
@@ -119,8 +117,8 @@ test "rows that weren't aligned can be joined, and only their differences are as
 test "rows that were wrongly aligned can be separated" {
   var comparison = census(["1,Ames,34,Leeds", "1,Bell,51,Leeds"])
   (name, age) = (comparison.id(0), comparison.id(1))
-  comparison.apply(name, :separate([row("b", 0)]))
-  expect comparison.unmatched_rows() == [row("a", 0), row("b", 0)]
+  comparison.apply(name, :separate([row("bo", 1)]))
+  expect comparison.unmatched_rows() == [row("ann", 1), row("bo", 1)]
   expect comparison.questions().map(question => question.record) == [[none; 4], [none; 4]]
   expect comparison.apply(age, :choose(0)) fails :withdrawn_question
 }
@@ -129,7 +127,7 @@ test "a ruling stands when a joined row would have outvoted it, whichever comes 
   var comparison = census(["1,Ames,43,Leeds", "1,Ames,34,Leeds", "7,Emms,43,York"])
   var rulings: List<(Text, Ruling)> = [
     (comparison.id(0), :choose(0)),
-    (comparison.id(1), :same_as(row("a", 0))),
+    (comparison.id(1), :same_as(row("ann", 1))),
   ]
   if each(false, true) { rulings.reverse() }
   for (id, ruling) in rulings { comparison.apply(id, ruling) }
@@ -141,58 +139,58 @@ test "a ruling may be repeated, but is only changed by reopening its record" {
   age = comparison.id(0)
   comparison.apply(age, :choose(0))
   comparison.apply(age, :enter(["34"]))
-  change: Ruling = each(:choose(1), :discard, :separate([row("a", 0)]))
+  change: Ruling = each(:choose(1), :discard, :separate([row("ann", 1)]))
   expect comparison.apply(age, change) fails :contradicts_earlier_ruling
   expect comparison.agreed() == "1,Ames,34,Leeds"
 
-  comparison.reopen(row("b", 0))
+  comparison.reopen(row("bo", 1))
   expect comparison.id(0) == age
   expect comparison.apply(age, change) succeeds
 }
 
 test "rows that were separated aren't joined again until either record is reopened" {
   var comparison = census(["1,Ames,34,Leeds", "1,Bell,51,Leeds"])
-  comparison.apply(comparison.id(0), :separate([row("b", 0)]))
+  comparison.apply(comparison.id(0), :separate([row("bo", 1)]))
   id = comparison.id(0)
-  expect comparison.apply(id, :same_as(row("b", 0))) fails :contradicts_earlier_ruling
+  expect comparison.apply(id, :same_as(row("bo", 1))) fails :contradicts_earlier_ruling
 
-  comparison.reopen(row(each("a", "b"), 0))
-  expect comparison.apply(id, :same_as(row("b", 0))) succeeds
+  comparison.reopen(row(each("ann", "bo"), 1))
+  expect comparison.apply(id, :same_as(row("bo", 1))) succeeds
 }
 
 test "rows that were separated aren't joined again by way of a third" {
   var comparison = census(["1,Ames,34,Leeds", "1,Bell,51,Leeds 7,Emms,81,York"])
   third = comparison.id(2)
-  comparison.apply(comparison.id(0), :separate([row("b", 0)]))
-  comparison.apply(third, :same_as(row("a", 0)))
-  expect comparison.apply(third, :same_as(row("b", 0))) fails :contradicts_earlier_ruling
+  comparison.apply(comparison.id(0), :separate([row("bo", 1)]))
+  comparison.apply(third, :same_as(row("ann", 1)))
+  expect comparison.apply(third, :same_as(row("bo", 1))) fails :contradicts_earlier_ruling
 }
 
 test "rows that were joined aren't separated again until their record is reopened" {
   var comparison = census(["1,Ames,34,Leeds", "7,Emms,81,York"])
   before = comparison.id(0)
-  comparison.apply(before, :same_as(row("b", 0)))
+  comparison.apply(before, :same_as(row("bo", 1)))
   id = each(before, comparison.id(0))
-  undo: Ruling = :separate([row(each("a", "b"), 0)])
+  undo: Ruling = :separate([row(each("ann", "bo"), 1)])
   expect comparison.apply(id, undo) fails :contradicts_earlier_ruling
 
-  comparison.reopen(row("a", 0))
+  comparison.reopen(row("ann", 1))
   expect comparison.apply(id, undo) succeeds
 }
 
 test "a row that was joined to another stays with it when an older question separates that one" {
   var comparison = census(["1,Ames,34,Leeds", "1,Bell,51,Leeds", "7,Emms,81,York"])
   (pair, third) = (comparison.id(0), comparison.id(2))
-  comparison.apply(third, :same_as(row("b", 0)))
-  comparison.apply(pair, :separate([row(each("a", "b"), 0)]))
-  expect comparison.aligned_with(row("c", 0)) == [row("b", 0)]
-  expect comparison.unmatched_rows() == [row("a", 0)]
+  comparison.apply(third, :same_as(row("bo", 1)))
+  comparison.apply(pair, :separate([row(each("ann", "bo"), 1)]))
+  expect comparison.aligned_with(row("cy", 1)) == [row("bo", 1)]
+  expect comparison.unmatched_rows() == [row("ann", 1)]
 }
 
 test "discarding a row can't take a real record with it" {
   var comparison = census(["1,Ames,43,Leeds 7,Emms,81,York", "1,Ames,34,Leeds"])
   var rulings: List<(Text, Ruling)> = [
-    (comparison.id(0), :same_as(row("a", 1))),
+    (comparison.id(0), :same_as(row("ann", 2))),
     (comparison.id(1), :discard),
   ]
   if each(false, true) { rulings.reverse() }
@@ -206,14 +204,14 @@ test "a ruling that doesn't fit its question is refused" {
   expect comparison.apply("q0", :discard) fails :unknown_question
   expect comparison.apply(id, :choose(each(-1, 2))) fails :no_such_choice(_)
   expect comparison.apply(id, :enter(["3", "4"])) fails :wrong_value_count(2, 1)
-  expect comparison.apply(id, :same_as(row("a", 2))) fails :no_such_row(_)
-  expect comparison.apply(id, :same_as(row("a", 0))) fails :already_in_record(_)
-  expect comparison.apply(id, :separate([row("c", 0)])) fails :no_such_row(_)
+  expect comparison.apply(id, :same_as(row("ann", 3))) fails :no_such_row(_)
+  expect comparison.apply(id, :same_as(row("ann", 1))) fails :already_in_record(_)
+  expect comparison.apply(id, :separate([row("cy", 1)])) fails :no_such_row(_)
   expect comparison.apply(id, :separate([])) fails :not_part_of_record
-  expect comparison.apply(id, :separate([row("a", 1)])) fails :not_part_of_record
-  expect comparison.apply(id, :separate([row("a", 0), row("b", 0)])) fails :not_part_of_record
-  expect comparison.reopen(row("c", 0)) fails :no_such_row(_)
-  expect comparison.snapshot(row("a", 2)) fails :no_such_row(_)
+  expect comparison.apply(id, :separate([row("ann", 2)])) fails :not_part_of_record
+  expect comparison.apply(id, :separate([row("ann", 1), row("bo", 1)])) fails :not_part_of_record
+  expect comparison.reopen(row("cy", 1)) fails :no_such_row(_)
+  expect comparison.snapshot(row("ann", 3)) fails :no_such_row(_)
 }
 
 fn Comparison.charged(self) -> Text {
@@ -228,16 +226,16 @@ fn mistakes_in(typed: Str) -> Text {
 
 test mistakes_in {
   "12,Ames,34,Leeds 13,Bell,51,"                  => ""
-  "13,Bell,51,"                                   => "a:skipped_row()"
-  "12,Ames,34,Leeds 12,Ames,34,Leeds 13,Bell,51," => "a:doubled_row()"
-  "21,Ames,34,Leeds 13,Bell,51,"                  => "a:mistyped_key(id)"
-  "12,,Ames,34 13,Bell,51,"                       => "a:late_run(name,age,town)"
-  ",12,Ames,34 13,Bell,51,"                       => "a:late_run(id,name,age,town)"
-  "12,,Ames,34,Leeds 13,Bell,51,"                 => "a:late_run(name,age,town)"
-  "12,34,Leeds 13,Bell,51,"                       => "a:early_run(name,age,town)"
-  "12,Ames,,Leeds 13,Bell,51,York"                => "a:left_blank(age) a:filled_blank(town)"
-  "12,Amis,43,Hull 13,Bell,51,"                   => "a:typo(name) a:transposed(age) a:wrong_value(town)"
-  "12,Amis,34,Leeds 12,Amis,34,Leeds 13,Bell,51," => "a:typo(name) a:doubled_row()"
+  "13,Bell,51,"                                   => "ann:skipped_row()"
+  "12,Ames,34,Leeds 12,Ames,34,Leeds 13,Bell,51," => "ann:doubled_row()"
+  "21,Ames,34,Leeds 13,Bell,51,"                  => "ann:mistyped_key(id)"
+  "12,,Ames,34 13,Bell,51,"                       => "ann:late_run(name,age,town)"
+  ",12,Ames,34 13,Bell,51,"                       => "ann:late_run(id,name,age,town)"
+  "12,,Ames,34,Leeds 13,Bell,51,"                 => "ann:late_run(name,age,town)"
+  "12,34,Leeds 13,Bell,51,"                       => "ann:early_run(name,age,town)"
+  "12,Ames,,Leeds 13,Bell,51,York"                => "ann:left_blank(age) ann:filled_blank(town)"
+  "12,Amis,43,Hull 13,Bell,51,"                   => "ann:typo(name) ann:transposed(age) ann:wrong_value(town)"
+  "12,Amis,34,Leeds 12,Amis,34,Leeds 13,Bell,51," => "ann:typo(name) ann:doubled_row()"
 }
 
 test "mistakes are counted once the referee has said who was wrong" {
@@ -246,18 +244,18 @@ test "mistakes are counted once the referee has said who was wrong" {
 
   rulings: List<Ruling> = [:enter(["Amos"]), :choose(0), :choose(0), :discard]
   for ruling in rulings { comparison.apply(comparison.id(0), ruling) }
-  [a, b] = comparison.tallies() else panic("there are two copies")
-  expect a.copy_name == "a" and b.copy_name == "b"
-  expect a.counts == Map.of_pairs([(MistakeKind.typo, 1), (:transposed, 1), (:stray_row, 1)])
-  expect b.counts == Map.of_pairs([(MistakeKind.typo, 1), (:skipped_row, 1)])
-  expect a.count(:typo) == 1 and a.count(:skipped_row) == 0
+  [ann, bo] = comparison.tallies() else panic("there are two copies")
+  expect ann.copy_name == "ann" and bo.copy_name == "bo"
+  expect ann.counts == Map.of_pairs([(MistakeKind.typo, 1), (:transposed, 1), (:stray_row, 1)])
+  expect bo.counts == Map.of_pairs([(MistakeKind.typo, 1), (:skipped_row, 1)])
+  expect ann.count(:typo) == 1 and ann.count(:skipped_row) == 0
 }
 
 test "a keyless double is counted as one, whether it's discarded or joined" {
   var comparison = compare(form("count,item"), copies(["1,tea 1,tea 2,jam", "1,tea 2,jam"]))
   original = comparison.questions()[0].repeats else panic("it's beside an equal row")
   comparison.apply(comparison.id(0), each(:discard, :same_as(original)))
-  expect comparison.agreed() == "1,tea 2,jam" and comparison.charged() == "a:doubled_row()"
+  expect comparison.agreed() == "1,tea 2,jam" and comparison.charged() == "ann:doubled_row()"
 }
 
 // Returns the mistakes in three equal rows that only one copy has, of which at most one is kept.
@@ -271,10 +269,10 @@ fn mistakes_keeping(kept: Int?) -> Text {
 }
 
 test mistakes_keeping {
-  none => "a:stray_row() a:doubled_row() a:doubled_row()"
-  0    => "b:skipped_row() a:doubled_row() a:doubled_row()"
-  1    => "a:doubled_row() b:skipped_row() a:doubled_row()"
-  2    => "a:doubled_row() a:doubled_row() b:skipped_row()"
+  none => "ann:stray_row() ann:doubled_row() ann:doubled_row()"
+  0    => "bo:skipped_row() ann:doubled_row() ann:doubled_row()"
+  1    => "ann:doubled_row() bo:skipped_row() ann:doubled_row()"
+  2    => "ann:doubled_row() ann:doubled_row() bo:skipped_row()"
 }
 
 test "a difference that a field ignores is nobody's mistake" {
@@ -286,41 +284,41 @@ test "each run in a row is counted once, as late or early" {
   fields = form("id*,a,b,c,d,e,f,g")
   paper = "1,y,n,y,n,5,6,7"
   expect compare(fields, copies(["1,n,y,n,,5,6,7", paper, paper])).charged()
-    == "a:early_run(a,b,c,d)"
+    == "ann:early_run(a,b,c,d)"
   expect compare(fields, copies(["1,,y,y,n,6,7,", paper, paper])).charged()
-    == "a:late_run(a,b) a:early_run(e,f,g)"
+    == "ann:late_run(a,b) ann:early_run(e,f,g)"
 }
 
 test "failures say what's wrong" {
   expect "{SetupError.too_few_typists(1, 2)}" == "2 typists have to agree, but there are 1"
-  expect "{RulingError.no_such_row(row("a", 2))}" == "a row 3 was never entered"
-  expect "{RulingError.row_changed(row("a", 2))}"
-    == "a row 3 is no longer the row that the referee saw"
-  expect "{RulingError.already_ruled(row("a", 2), "age")}"
-    == "age in a row 3 has already been ruled"
+  expect "{RulingError.no_such_row(row("ann", 3))}" == "ann row 3 was never entered"
+  expect "{RulingError.row_changed(row("ann", 3))}"
+    == "ann row 3 is no longer the row that the referee saw"
+  expect "{RulingError.already_ruled(row("ann", 3), "age")}"
+    == "age in ann row 3 has already been ruled"
   expect "{Unanswered { questions: 1 }}" == "the referee has 1 question left"
 }
 
 test "a record that one copy has isn't outvoted by a like one from another part of the paper" {
-  // Copies b and c each typed half, and a typed it all but skipped the jam.
+  // bo and cy each typed half, and ann typed it all but skipped the jam.
   first = "tea,4 oil,9 ham,5 jam,17 egg,2 rye,3"
   second = "cod,6 fig,8 nut,1 yam,11 gin,20 pie,30"
   whole = "{first.replace("jam,17 ", "")} {second}"
   comparison = compare(form("item,price"), copies([whole, first, second]))
   expect comparison.agreed() == whole
   expect comparison.asked()
-    == [`Too few copies have this record. Is it on paper? "jam", "17" (b row 4)`]
+    == [`Too few copies have this record. Is it on paper? "jam", "17" (bo row 4)`]
 }
 
 test "a record that one copy has isn't outvoted by another whose key it was given" {
   both = "1,Ames,34,Leeds 2,Bell,51,York"
   comparison = census([both, both, "1,Ames,34,Leeds 2,Cole,27,Bath"])
-  expect comparison.agreed() == both and comparison.unmatched_rows() == [row("c", 1)]
+  expect comparison.agreed() == both and comparison.unmatched_rows() == [row("cy", 2)]
 }
 
 test "nor are two such records outvoted together" {
   comparison = census(["1,Ames,34,Leeds", "1,Cole,27,Bath", "1,Bell,51,York", "1,Bell,51,York"])
-  expect comparison.agreed_records().map(record => record.rows) == [[row("c", 0), row("d", 0)]]
+  expect comparison.agreed_records().map(record => record.rows) == [[row("cy", 1), row("di", 1)]]
 }
 
 test "two records with one key are asked about if each has the required typists" {
@@ -330,15 +328,15 @@ test "two records with one key are asked about if each has the required typists"
 
 test "a mistyped key isn't seconded by the record that really has it" {
   comparison = census(["2,Ames,34,Leeds", "1,Ames,34,Leeds", "2,Bell,51,York"])
-  expect comparison.agreed() == "" and comparison.unmatched_rows() == [row("c", 0)]
+  expect comparison.agreed() == "" and comparison.unmatched_rows() == [row("cy", 1)]
 }
 
 test "a row that was typed again doesn't make two records of one" {
-  // Typist a corrected the age by typing the row again, and c misread it as a first did.
+  // ann corrected the age by typing the row again, and cy misread it as ann first did.
   comparison = census(["1,Ames,43,Leeds 1,Ames,34,Leeds", "1,Ames,34,Leeds", "1,Ames,43,Leeds"])
   expect comparison.agreed() == ""
   asked = "Are these one record, and if so, what is age?"
-  expect comparison.asked() == [asked + ` "34" (a row 2, b row 1) or "43" (a row 1, c row 1)`]
+  expect comparison.asked() == [asked + ` "34" (ann row 2, bo row 1) or "43" (ann row 1, cy row 1)`]
 }
 
 test "a row that both typists correct by typing it again is two records" {
@@ -372,11 +370,7 @@ test "thousands of equal rows are quick to compare, however the copies spell the
   expect compare(fields, given).agreed_records().size == 1
 }
 
-// The copies are ann's, bo's and cy's.
-fn compared(heading: Str, texts: [Str]) -> Comparison {
-  given = List.filled_by(texts.size, at => samples.typed(["ann", "bo", "cy"][at], texts[at]))
-  compare(form(heading), given)
-}
+fn compared(heading: Str, texts: [Str]) -> Comparison { compare(form(heading), copies(texts)) }
 
 const household = "house*,surname,given,age,sex"
 const tom_and_ada = "11,Hall,Tom,40,m 12,Ames,Ada,7,f"
@@ -403,7 +397,7 @@ test "a twin's question has the reason and the id that saved rulings know it by"
 
 test "a twin who is separated and kept is charged to those who skipped her" {
   var comparison = with_extra_row("12,Ames,Ida,7,f")
-  comparison.apply(comparison.id(0), :separate([row("ann", 2)]))
+  comparison.apply(comparison.id(0), :separate([row("ann", 3)]))
   comparison.apply(comparison.id(0), :choose(0))
   expect comparison.final_records().size == 3
   expect comparison.charged() == "bo:skipped_row() cy:skipped_row()"
@@ -432,7 +426,7 @@ test "a run between one copy's rows is one question, though two other typists ag
 
 test "a row that the referee joins to another of its copy isn't outvoted" {
   var comparison = with_extra_row("31,Cole,Eve,7,f")
-  comparison.apply(comparison.id(0), :same_as(row("bo", 1)))
+  comparison.apply(comparison.id(0), :same_as(row("bo", 2)))
   expect comparison.questions().flat_map(each => each.fields) == ["house", "surname", "given"]
 }
 
@@ -481,7 +475,7 @@ test repeats_in {
 test "a debit isn't settled as a credit when punctuation is ignored" {
   fields = [Field { name: "id", is_key: true }, Field { name: "sum", ignores: [:punctuation] }]
   expect compare(fields, copies(["1,5.00-", "1,5.00"])).asked()
-    == [`What is sum? "5.00" (b row 1) or "5.00-" (a row 1)`]
+    == [`What is sum? "5.00" (bo row 1) or "5.00-" (ann row 1)`]
 }
 
 fn is_sum_asked(first: Str, second: Str) -> Bool {

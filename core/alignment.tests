@@ -1,14 +1,14 @@
 import random { Rng }
 import ./samples { entries }
 
-// Shows each group as its rows, such as "a0+b1".
+// Shows each group as its rows, such as "a0+b1" for ann's first and bo's second.
 fn groups(heading: Str, texts: [Str]) -> Text {
   all = entries(heading, texts)
   grouping = align(all)
   in_paper_order(all, grouping)
     .map(group => {
       ids = grouping.members[group].map(row => all.id(row))
-      ids.map(id => "{id.copy_name}{id.index}").sorted().join("+")
+      ids.map(id => "{id.copy_name[..1]}{id.index}").sorted().join("+")
     })
     .join(" ")
 }
@@ -33,7 +33,7 @@ test "another record that was given the same key isn't a double" {
 }
 
 test "a pair that two other pairs contradict is dropped" {
-  // Copy a has only Ames, under Bell's key, and b has only Bell.
+  // ann has only Ames, under Bell's key, and bo has only Bell.
   both = "1,Ames,34,Leeds 2,Bell,51,York"
   expect groups("{census},town", ["2,Ames,34,Leeds", "2,Bell,51,York", both]) == "a0+c0 b0+c1"
   expect groups(census, ["2,Ames,34", "2,Bell,51", "1,Ames,34 2,Bell,51"]) == "a0+c0 b0+c1"

@@ -8,7 +8,7 @@ test "a form or a set of copies that can't be compared is refused" {
   expect Entries.new(form("id"), two, 1) fails :required_below_two(1)
   expect Entries.new(form("id"), two, 3) fails :too_few_typists(2, 3)
   expect Entries.new(form("id"), [], 2) fails :too_few_typists(0, 2)
-  expect Entries.new(form("id"), two + [typed("a", "2")], 2) fails :repeated_copy_name("a")
+  expect Entries.new(form("id"), two + [typed("ann", "2")], 2) fails :repeated_copy_name("ann")
 
   sex = Field { name: "sex", synonyms: [["m", "male"], ["m", "missing"]] }
   expect Entries.new([sex], two, 2) fails :ambiguous_synonym("sex", "m")
@@ -33,7 +33,7 @@ test "a typist is one person however the name is capitalized" {
 test "the order of the copies leaves no trace" {
   given = copies(["1 2", "1 2", "1 2 3", "0 2"])
   forward = Entries.new(form("id"), given, 2)
-  expect forward.sources.map(source => source.name) == ["c", "d", "a", "b"]
+  expect forward.sources.map(source => source.name) == ["cy", "di", "ann", "bo"]
 
   backward = Entries.new(form("id"), given.reversed(), 2)
   expect forward.sources == backward.sources and forward.rows == backward.rows
@@ -49,8 +49,8 @@ test "a short row ends in blanks, and a long one loses nothing" {
 test "a row can be found by its id" {
   all = entries("id", ["1 2", "1 2 3"])
   for row in 0..5 { expect all.find(all.id(row)) == row }
-  expect all.id(3) == RowId { copy_name: "a", index: 0 }
-  expect all.find(RowId { copy_name: "a", index: each(-1, 2, Int.max_value()) }) is none
+  expect all.id(3) == RowId { copy_name: "ann", index: 0 }
+  expect all.find(RowId { copy_name: "ann", index: each(-1, 2, Int.max_value()) }) is none
   expect all.find(RowId { copy_name: "z", index: 0 }) is none
 }
 

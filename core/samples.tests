@@ -1,6 +1,6 @@
-// Short ways for tests to write forms and copies.
+// Short ways for tests to write forms, copies and rows.
 
-import ./entries { Entries, Transcription }
+import ./entries { Entries, RowId, Transcription }
 import ./fields { Field }
 
 // Reads a heading such as "id*,name", in which a star marks a key.
@@ -10,15 +10,17 @@ pub fn form(heading: Str) -> List<Field> {
 
 // Reads rows such as "1,Ames 2,Bell".
 pub fn typed(name: Str, rows: Str) -> Transcription {
-  Transcription { name, rows: rows.words().map(row => cells(row)) }
+  Transcription { name, rows: rows.words().map(each => cells(each)) }
 }
 
-pub fn cells(row: Str) -> List<Text> { row.split(',').map(cell => "{cell}") }
+pub fn cells(text: Str) -> List<Text> { text.split(',').map(cell => "{cell}") }
 
-// The copies are named a, b, c and so on.
 pub fn copies(texts: [Str]) -> List<Transcription> {
-  List.filled_by(texts.size, at => typed("abcdefgh"[at..at + 1], texts[at]))
+  List.filled_by(texts.size, at => typed(["ann", "bo", "cy", "di"][at], texts[at]))
 }
+
+// It counts from 1, as a question's wording does.
+pub fn row(copy_name: Str, number: Int) -> RowId { RowId { copy_name, index: number - 1 } }
 
 pub fn entries(heading: Str, texts: [Str]) -> Entries {
   Entries.new(form(heading), copies(texts), 2)

@@ -1,7 +1,7 @@
 // Cells that mean the same as the one above them.
 
 import transcriptions { Comparison, Field, RowId, Transcription, Unanswered, compare }
-import ../core/samples { cells, form }
+import ../core/samples { cells, copies, form, row }
 import ./office { reports_are_equal }
 
 fn census_form() -> List<Field> {
@@ -13,17 +13,7 @@ fn census_form() -> List<Field> {
   ]
 }
 
-// Reads copies such as "1,1,Ames,m / 1,2,do,f".
-fn copies(texts: [Str]) -> List<Transcription> {
-  List.filled_by(texts.size, at => Transcription {
-    name: ["ann", "bo", "cy"][at],
-    rows: texts[at].split_text(" / ").map(row => cells(row)),
-  })
-}
-
 fn census(texts: [Str]) -> Comparison { compare(census_form(), copies(texts)) }
-
-fn row(copy_name: Str, number: Int) -> RowId { RowId { copy_name, index: number - 1 } }
 
 fn Comparison.id(self, at: Int) -> Text { @questions()[at].id }
 
@@ -35,7 +25,7 @@ fn Comparison.asked(self) -> Text {
 }
 
 fn Comparison.final(self) -> Text {
-  @final_records().map(record => record.values.join(",")).join(" / ")
+  @final_records().map(record => record.values.join(",")).join(" ")
 }
 
 test "a ditto with nothing above it is a mark, and the referee has to write its value out" {
@@ -90,8 +80,8 @@ fn Comparison.choose(edit self, values: Str) {
   @apply(question.id, :choose(choice))
 }
 
-const with_dittos = "1,1,Ames,m / do,2,do,f / do,3,\",do"
-const written_out = "1,1,Ames,m / 1,2,Ames,f / 1,3,Ames,f"
+const with_dittos = "1,1,Ames,m do,2,do,f do,3,\",do"
+const written_out = "1,1,Ames,m 1,2,Ames,f 1,3,Ames,f"
 
 test "a ditto agrees with its value, and the record shows that" {
   comparison = census([with_dittos, each(written_out, with_dittos)])
@@ -100,14 +90,14 @@ test "a ditto agrees with its value, and the record shows that" {
 }
 
 test "keys are aligned by their dittos' values" {
-  bos = "2,2,Bell,f / 2,1,Bell,m / 1,2,Ames,f / 1,1,Ames,m"
-  comparison = census(["1,1,Ames,m / do,2,do,f / 2,1,Bell,m / do,2,do,f", bos])
+  bos = "2,2,Bell,f 2,1,Bell,m 1,2,Ames,f 1,1,Ames,m"
+  comparison = census(["1,1,Ames,m do,2,do,f 2,1,Bell,m do,2,do,f", bos])
   expect comparison.asked() == "" and comparison.charged() == ""
-  expect comparison.final().split_text(" / ").sorted() == bos.split_text(" / ").sorted()
+  expect comparison.final().words().list().sorted() == bos.words().list().sorted()
 }
 
 test "a ditto that differs from another copy is asked by its value" {
-  var comparison = census(["1,1,Ames,m / 1,2,do,f", "1,1,Ames,m / 1,2,Bell,f"])
+  var comparison = census(["1,1,Ames,m 1,2,do,f", "1,1,Ames,m 1,2,Bell,f"])
   expect comparison.asked() == "disagreement(Ames|Bell)"
 
   (name, wrong) = each(("Bell", "ann"), ("Ames", "bo"))
@@ -116,23 +106,23 @@ test "a ditto that differs from another copy is asked by its value" {
 }
 
 test "a ditto has a vote" {
-  comparison =
-    census(["1,1,Ames,m / 1,2,do,f", "1,1,Ames,m / 1,2,Bell,f", "1,1,Ames,m / 1,2,Ames,f"])
+  comparison = census(["1,1,Ames,m 1,2,do,f", "1,1,Ames,m 1,2,Bell,f", "1,1,Ames,m 1,2,Ames,f"])
   expect comparison.asked() == "" and comparison.charged() == "bo: 1 wrong_value"
 }
 
 test "a ditto under a blank is a blank" {
-  rows = "1,1,,m / 1,2,do,f"
-  expect census([rows, rows]).final() == "1,1,,m / 1,2,,f"
+  rows = "1,1,,m 1,2,do,f"
+  expect census([rows, rows]).final() == "1,1,,m 1,2,,f"
 }
 
 test "a ditto doesn't agree with a blank, though punctuation is ignored" {
-  expect census(["1,1,Ames,m / 1,2,\",f", "1,1,Ames,m / 1,2,,f"]).asked() == "disagreement(|Ames)"
+  expect census(["1,1,Ames,m 1,2,\",f", "1,1,Ames,m 1,2,,f"]).asked() == "disagreement(|Ames)"
 }
 
 fn second_record(typed: Str) -> Text {
-  rows = "1,1,Ames,m / {typed}"
-  census([rows, rows]).final_records()[1].values.join(",")
+  var given = copies(["1,1,Ames,m", "1,1,Ames,m"])
+  for edit each in given { each.rows.push(cells(typed)) }
+  compare(census_form(), given).final_records()[1].values.join(",")
 }
 
 test second_record {
@@ -148,10 +138,10 @@ test second_record {
 fn asked_if_both_have(rows: Str) -> Text { census([rows, rows]).asked() }
 
 test asked_if_both_have {
-  "1,1,Ames,x / 1,2,do,do"   => "not_allowed(x) not_allowed(x)"
-  "1,1,?,m / 1,2,do,f"       => "illegible(?) illegible(?)"
-  "1,1,do,m / 1,2,do,f"      => "illegible(do) illegible(do)"
-  "do,1,Ames,m / 1,2,Bell,f" => "illegible(do)"
+  "1,1,Ames,x 1,2,do,do"   => "not_allowed(x) not_allowed(x)"
+  "1,1,?,m 1,2,do,f"       => "illegible(?) illegible(?)"
+  "1,1,do,m 1,2,do,f"      => "illegible(do) illegible(do)"
+  "do,1,Ames,m 1,2,Bell,f" => "illegible(do)"
 }
 
 test "a ditto doesn't reach into another copy" {
@@ -162,12 +152,12 @@ test "a ditto doesn't reach into another copy" {
 test "a ditto under cells past the last field has no vote on them either" {
   var fields = census_form()
   fields[3].allows = []
-  rows = "1,1,Ames,m,x / 1,2,do,do"
+  rows = "1,1,Ames,m,x 1,2,do,do"
   expect compare(fields, copies([rows, rows])).agreed_records() == []
 }
 
 test "a row that's typed again with dittos is a double, once the referee says so" {
-  var comparison = census(["1,1,Ames,m / do,1,do,do", "1,1,Ames,m"])
+  var comparison = census(["1,1,Ames,m do,1,do,do", "1,1,Ames,m"])
   expect comparison.questions().map(each => each.repeats) == [row("ann", 1)]
 
   comparison.apply(comparison.id(0), each(:discard, :same_as(row("ann", 1))))
@@ -190,7 +180,7 @@ fn after_slip(anns: Str, bos: Str) -> Text {
   })
 
   first = "1,Ames,Tom,York,smith,34"
-  var comparison = compare(fields, copies(["{first} / {anns}", "{first} / {bos}"]))
+  var comparison = compare(fields, copies(["{first} {anns}", "{first} {bos}"]))
   [question] = comparison.questions() else panic("asked {comparison.asked()}")
   choice = question.choices.find_where(each => each.rows == [row("ann", 2)]) else panic("no choice")
   comparison.apply(question.id, :choose(choice))
@@ -221,7 +211,7 @@ test "dittos follow a ruling on the row above, until its record is reopened" {
 }
 
 test "a ruling settles the dittos under a mark, unless it's doubtful itself" {
-  rows = "1,1,{each("?", "do")},x / 1,2,do,do / 1,3,do,do"
+  rows = "1,1,{each("?", "do")},x 1,2,do,do 1,3,do,do"
   var comparison = census([rows, rows])
   [name, sex, ..] = comparison.questions() else panic("both are asked")
   comparison.apply(name.id, :enter(["Ames"]))
@@ -229,7 +219,7 @@ test "a ruling settles the dittos under a mark, unless it's doubtful itself" {
   expect comparison.asked() == "not_allowed(y) not_allowed(y)"
 
   comparison.apply(comparison.id(0), :enter(["f"]))
-  expect comparison.final() == "1,1,Ames,y / 1,2,Ames,f / 1,3,Ames,f"
+  expect comparison.final() == "1,1,Ames,y 1,2,Ames,f 1,3,Ames,f"
 }
 
 test "a ruling doesn't replace a value that a typist wrote out below it" {
@@ -247,11 +237,11 @@ test "nor one that was ruled below it" {
     comparison.apply(comparison.id(0), :enter(["Name{number}"]))
   }
 
-  expect comparison.final() == "1,1,Name1,m / 1,2,Name2,f / 1,3,Name2,f"
+  expect comparison.final() == "1,1,Name1,m 1,2,Name2,f 1,3,Name2,f"
 }
 
 test "a ruling above changes no snapshot, and no id of a question about another field" {
-  var comparison = census(["1,1,Amse,m / 1,2,do,f", "1,1,Ames,m / 1,2,do,m"])
+  var comparison = census(["1,1,Amse,m 1,2,do,f", "1,1,Ames,m 1,2,do,m"])
   sex = comparison.questions().last() else panic("they differ")
   seen = comparison.snapshot(row("ann", 2))
   comparison.choose("Ames")
@@ -260,7 +250,7 @@ test "a ruling above changes no snapshot, and no id of a question about another 
 }
 
 test "dittos follow a ruling that reaches the row above by a join, but not a discard" {
-  var comparison = census(["1,1,Ames,m / 7,7,Zed,f / 2,1,do,f", "1,1,Ames,m / 2,1,do,f"])
+  var comparison = census(["1,1,Ames,m 7,7,Zed,f 2,1,do,f", "1,1,Ames,m 2,1,do,f"])
   lone = comparison.id(0)
   if each(false, true) {
     comparison.apply(lone, :discard)
@@ -274,10 +264,10 @@ test "dittos follow a ruling that reaches the row above by a join, but not a dis
 }
 
 test "a ditto under cells past the last field gets its vote once that field is ruled" {
-  rows = "1,1,Ames,m,x / 1,2,do,do / 1,3,do,do"
+  rows = "1,1,Ames,m,x 1,2,do,do 1,3,do,do"
   var comparison = census([rows, rows])
   comparison.apply(comparison.id(0), :enter(["m"]))
-  expect comparison.final() == "1,1,Ames,m / 1,2,Ames,m / 1,3,Ames,m"
+  expect comparison.final() == "1,1,Ames,m 1,2,Ames,m 1,3,Ames,m"
 }
 
 test "a typo above dittos is one question, and its ruling settles them" {
@@ -297,20 +287,20 @@ test "so is a mistyped key, or a run" {
   (first, asked) =
     each(("7,1,Ames,m", "different_keys(1|7)"), ("1,1,,Ames,m", "shifted_run(,Ames | m|Ames,m)"))
 
-  rest = "do,2,do,do / do,3,do,f"
-  var comparison = census(["1,1,Ames,m / {rest}", "{first} / {rest}"])
+  rest = "do,2,do,do do,3,do,f"
+  var comparison = census(["1,1,Ames,m {rest}", "{first} {rest}"])
   expect comparison.asked() == asked
 
   comparison.choose(if first.starts_with("7") { "1" } else { "Ames,m" })
-  expect comparison.final() == "1,1,Ames,m / 1,2,Ames,m / 1,3,Ames,f"
+  expect comparison.final() == "1,1,Ames,m 1,2,Ames,m 1,3,Ames,f"
   expect comparison.mistakes().size == 1
 }
 
 test "so is a new name that one typist took for a ditto" {
-  var comparison = census([with_dittos, "1,1,Ames,m / 1,2,Bell,f / 1,3,{each("do", "Bell")},f"])
+  var comparison = census([with_dittos, "1,1,Ames,m 1,2,Bell,f 1,3,{each("do", "Bell")},f"])
   expect comparison.asked() == "disagreement(Ames|Bell)"
   comparison.choose("Bell")
-  expect comparison.final() == "1,1,Ames,m / 1,2,Bell,f / 1,3,Bell,f"
+  expect comparison.final() == "1,1,Ames,m 1,2,Bell,f 1,3,Bell,f"
   expect comparison.charged() == "ann: 1 wrong_value"
 }
 
@@ -328,15 +318,15 @@ fn asked_of(anns: Str, bos: Str) -> Text { census([anns, bos]).asked() }
 
 test "a disagreement of its own doesn't wait" {
   head = "disagreement(Ames|Amse)"
-  expect asked_of("1,1,Amse,m / 1,2,do,f", "1,1,Ames,m / 1,2,Bell,f")
+  expect asked_of("1,1,Amse,m 1,2,do,f", "1,1,Ames,m 1,2,Bell,f")
     == "{head} disagreement(Amse|Bell)"
-  expect asked_of("1,1,Amse,m / 1,2,Amse,f", "1,1,Ames,m / 1,2,Ames,f") == "{head} {head}"
-  expect asked_of("1,1,Amse,m / 1,2,do,f", "1,1,Ames,m / 1,2,do,m") == "{head} disagreement(f|m)"
+  expect asked_of("1,1,Amse,m 1,2,Amse,f", "1,1,Ames,m 1,2,Ames,f") == "{head} {head}"
+  expect asked_of("1,1,Amse,m 1,2,do,f", "1,1,Ames,m 1,2,do,m") == "{head} disagreement(f|m)"
 }
 
 test "two questions don't wait for each other, even if a limit adds a third" {
   sex = each("m", "x")
-  var comparison = census(["1,1,Ames,{sex} / 2,2,do,f", "2,2,Amos,f / 1,1,do,{sex}"])
+  var comparison = census(["1,1,Ames,{sex} 2,2,do,f", "2,2,Amos,f 1,1,do,{sex}"])
   expect comparison.questions().count(each => each.reason == :disagreement) == 2
 }
 
@@ -348,29 +338,28 @@ fn outvoted(anns: Str, paper: Str) -> Text {
 }
 
 test outvoted {
-  "1,2,do,f / 1,3,do,f", written_out                                         => "ann: 1 skipped_row"
-  "1,1,Amse,m / do,2,do,f / do,3,do,do", written_out                         => "ann: 1 transposed"
-  "1,1,?,m / do,2,do,f / do,3,do,do", written_out                            => "ann: 1 unread"
-  "1,1,do,m / do,2,do,f / do,3,do,do", written_out                           => "ann: 1 unread"
-  "1,1,,m / do,2,do,f / do,3,do,do", written_out                             => "ann: 1 left_blank"
-  "7,1,Ames,m / do,2,do,f / do,3,do,do", written_out                         => "ann: 1 mistyped_key"
-  "1,1,,Ames / 1,2,do,do", "1,1,Ames,m / 1,2,Ames,m"                         => "ann: 1 late_run"
-  "1,1,Ames,m / 1,2,do,f / 1,3,do,f", "1,1,Ames,m / 1,2,Bell,f / 1,3,Bell,f" => "ann: 1 wrong_value"
-  "1,1,Ames,m / 1,2,do,f / 1,3,do,f", "1,3,Bell,f / 1,2,Bell,f / 1,1,Ames,m" => "ann: 1 wrong_value"
-  "1,1,Ames,m / 1,2,do,f / 1,3,do,f", "1,1,Ames,m / 1,2,Bell,f / 1,3,Cole,f" => "ann: 2 wrong_value"
-  "1,1,Ames,m / 1,3,do,f / 1,4,do,f", "1,1,Ames,m / 1,2,Bell,f / 1,3,do,f / 1,4,do,f" => "ann: 1 skipped_row"
+  "1,2,do,f 1,3,do,f", written_out                                   => "ann: 1 skipped_row"
+  "1,1,Amse,m do,2,do,f do,3,do,do", written_out                     => "ann: 1 transposed"
+  "1,1,?,m do,2,do,f do,3,do,do", written_out                        => "ann: 1 unread"
+  "1,1,do,m do,2,do,f do,3,do,do", written_out                       => "ann: 1 unread"
+  "1,1,,m do,2,do,f do,3,do,do", written_out                         => "ann: 1 left_blank"
+  "7,1,Ames,m do,2,do,f do,3,do,do", written_out                     => "ann: 1 mistyped_key"
+  "1,1,,Ames 1,2,do,do", "1,1,Ames,m 1,2,Ames,m"                     => "ann: 1 late_run"
+  "1,1,Ames,m 1,2,do,f 1,3,do,f", "1,1,Ames,m 1,2,Bell,f 1,3,Bell,f" => "ann: 1 wrong_value"
+  "1,1,Ames,m 1,2,do,f 1,3,do,f", "1,3,Bell,f 1,2,Bell,f 1,1,Ames,m" => "ann: 1 wrong_value"
+  "1,1,Ames,m 1,2,do,f 1,3,do,f", "1,1,Ames,m 1,2,Bell,f 1,3,Cole,f" => "ann: 2 wrong_value"
+  "1,1,Ames,m 1,3,do,f 1,4,do,f", "1,1,Ames,m 1,2,Bell,f 1,3,do,f 1,4,do,f" => "ann: 1 skipped_row"
 }
 
 test "the dittos under a stray row aren't charged as well" {
-  var comparison =
-    census(["1,1,Ames,m / 7,7,Zed,f / 1,2,do,f / 1,3,do,f", written_out, written_out])
+  var comparison = census(["1,1,Ames,m 7,7,Zed,f 1,2,do,f 1,3,do,f", written_out, written_out])
   comparison.apply(comparison.id(0), :discard)
   expect comparison.final() == written_out and comparison.charged() == "ann: 1 stray_row"
 }
 
 test "a ditto isn't charged while the value above is open, or if nobody can read that" {
   rest = "1,2,Bell,f"
-  var comparison = census(["1,1,Ames,m / 1,2,do,f", "1,1,Amos,m / {rest}", "1,1,?,m / {rest}"])
+  var comparison = census(["1,1,Ames,m 1,2,do,f", "1,1,Amos,m {rest}", "1,1,?,m {rest}"])
   expect comparison.agreed_records().size == 1 and comparison.charged() == ""
 
   (name, charged) = each(("?", ""), ("Ames", "ann: 1 wrong_value, bo: 1 typo, cy: 1 unread"))
@@ -379,17 +368,17 @@ test "a ditto isn't charged while the value above is open, or if nobody can read
 }
 
 test "a run isn't cut in two by a ditto whose value was mistyped above" {
-  paper = "1,1,Ames,m / 1,2,Ames,f"
-  var comparison = census(["1,1,Amse,m / 1,2,,do,f", paper, paper])
+  paper = "1,1,Ames,m 1,2,Ames,f"
+  var comparison = census(["1,1,Amse,m 1,2,,do,f", paper, paper])
   comparison.apply(comparison.id(0), :same_as(row("bo", 2)))
   expect comparison.charged() == "ann: 1 late_run, ann: 1 transposed"
 }
 
 test "two slips that were made rows apart don't add up to outvote the third typist" {
-  paper = "1,1,Ames,m / 1,2,Ames,f / 1,3,Ames,f / 1,4,Ames,m / 1,5,Ames,f"
+  paper = "1,1,Ames,m 1,2,Ames,f 1,3,Ames,f 1,4,Ames,m 1,5,Ames,f"
   var comparison = census([
-    "1,1,Ames,m / 1,2,,f / 1,3,do,f / 1,4,do,m / 1,5,do,f",
-    "1,1,Ames,m / 1,2,do,f / 1,3,do,f / 1,4,,m / 1,5,do,f",
+    "1,1,Ames,m 1,2,,f 1,3,do,f 1,4,do,m 1,5,do,f",
+    "1,1,Ames,m 1,2,do,f 1,3,do,f 1,4,,m 1,5,do,f",
     paper.replace("5,Ames", each("5,Ames", "5,do")),
   ])
 
@@ -400,29 +389,28 @@ test "two slips that were made rows apart don't add up to outvote the third typi
 }
 
 test "a ditto whose value was outvoted counts again once that's ruled" {
-  var comparison =
-    census(["1,1,Amse,m / 1,2,do,f", "1,1,Ames,m / 1,2,do,f", "1,1,Ames,m / 1,2,Bell,f"])
+  var comparison = census(["1,1,Amse,m 1,2,do,f", "1,1,Ames,m 1,2,do,f", "1,1,Ames,m 1,2,Bell,f"])
 
   expect comparison.asked() == "disagreement(Ames|Amse|Bell)"
   comparison.query(row("ann", 1), "name")
   comparison.choose("Ames")
-  expect comparison.final() == "1,1,Ames,m / 1,2,Ames,f"
+  expect comparison.final() == "1,1,Ames,m 1,2,Ames,f"
 }
 
-const two_ames = "1,1,Ames,m / do,2,do,f"
+const two_ames = "1,1,Ames,m do,2,do,f"
 
 test "a record under a skipped row is asked about, though it equals one of the family before" {
-  var comparison = census(["{two_ames} / do,2,do,f", "{two_ames} / 2,1,Bell,m"])
+  var comparison = census(["{two_ames} do,2,do,f", "{two_ames} 2,1,Bell,m"])
   expect comparison.asked() == "too_few_copies(2,1,Bell,m) too_few_copies(1,2,Ames,f)"
 
   comparison.choose("2,1,Bell,m")
   comparison.apply(comparison.id(0), :enter(cells("2,2,Bell,f")))
-  expect comparison.final() == "1,1,Ames,m / 1,2,Ames,f / 2,1,Bell,m / 2,2,Bell,f"
+  expect comparison.final() == "1,1,Ames,m 1,2,Ames,f 2,1,Bell,m 2,2,Bell,f"
   expect comparison.charged() == "ann: 1 skipped_row, bo: 1 skipped_row"
 }
 
 test "a double with a ditto in its key is asked about, and charged once it's discarded" {
-  var comparison = census(["{two_ames} / do,2,do,f", two_ames])
+  var comparison = census(["{two_ames} do,2,do,f", two_ames])
   [question] = comparison.questions() else panic("asked {comparison.asked()}")
   expect question.repeats == row("ann", 2) and question.choices[0].rows == [row("ann", 3)]
 
@@ -431,12 +419,12 @@ test "a double with a ditto in its key is asked about, and charged once it's dis
 }
 
 test "a double whose key is written out isn't asked" {
-  comparison = census(["1,1,Ames,m / 1,2,do,f / 1,2,do,f", two_ames])
+  comparison = census(["1,1,Ames,m 1,2,do,f 1,2,do,f", two_ames])
   expect comparison.asked() == "" and comparison.charged() == "ann: 1 doubled_row"
 }
 
 test "the rows under a late run are aligned, though it gave their dittoed keys another value" {
-  var comparison = census([",1,1,Ames,m / do,2,do,f / do,3,do,f", written_out])
+  var comparison = census([",1,1,Ames,m do,2,do,f do,3,do,f", written_out])
   expect comparison.questions().map(each => each.reason) == [:shifted_run]
 
   comparison.apply(comparison.id(0), :enter(cells("1,1,Ames,m")))
@@ -444,26 +432,26 @@ test "the rows under a late run are aligned, though it gave their dittoed keys a
 }
 
 test "so are the rows under a skipped one" {
-  paper = "1,1,Ames,m / do,2,do,f / do,3,do,do / 2,1,Gray,m / do,2,do,do / do,3,do,f"
-  comparison = census([paper.replace("2,1,Gray,m / ", ""), paper, paper])
+  paper = "1,1,Ames,m do,2,do,f do,3,do,do 2,1,Gray,m do,2,do,do do,3,do,f"
+  comparison = census([paper.replace("2,1,Gray,m ", ""), paper, paper])
   expect comparison.asked() == "" and comparison.charged() == "ann: 1 skipped_row"
-  expect comparison.final() == "{written_out} / 2,1,Gray,m / 2,2,Gray,m / 2,3,Gray,f"
+  expect comparison.final() == "{written_out} 2,1,Gray,m 2,2,Gray,m 2,3,Gray,f"
 }
 
 test "a row that a slip above makes equal to a later one doesn't take its place" {
-  paper = "{two_ames} / do,3,do,f / 2,1,Ames,f / do,2,do,m / do,3,do,f"
+  paper = "{two_ames} do,3,do,f 2,1,Ames,f do,2,do,m do,3,do,f"
   comparison = census([paper.replace("1,1,Ames,m", "2,1,Ames,m"), paper, paper])
   expect comparison.asked() == "" and comparison.charged() == "ann: 1 mistyped_key"
 }
 
 test "dittos under unlike rows are aligned if their differences are asked, but aren't outvoted" {
-  (anns, bos) = ("{two_ames} / 7,1,Zed,f / do,2,do,m", "{two_ames} / 2,1,Bell,m / do,2,do,m")
+  (anns, bos) = ("{two_ames} 7,1,Zed,f do,2,do,m", "{two_ames} 2,1,Bell,m do,2,do,m")
   expect census([anns, bos]).aligned_with(row("ann", 4)) == [row("bo", 4)]
   expect census([anns, bos, bos]).unmatched_rows() == [row("ann", 3), row("ann", 4)]
 }
 
 test "pages aren't taken for one because their rows of dittos look alike" {
-  second = "2,1,Bell,{each("m", "f")} / do,2,do,f / do,3,do,f"
+  second = "2,1,Bell,{each("m", "f")} do,2,do,f do,3,do,f"
   var given = copies([with_dittos, with_dittos])
   for page in copies([second, second]) {
     given.push(Transcription { ..page, name: "{page.name} 2", typist: page.name })
@@ -472,18 +460,18 @@ test "pages aren't taken for one because their rows of dittos look alike" {
   expect compare(census_form(), given).final_records().size == 6
 }
 
-const two_families = "1,1,Ames,m / 1,2,do,f / 2,1,Bell,m / 2,2,do,f / 2,3,do,m / 2,4,do,f"
-const bells = "2,1,Bell,m / 2,2,Bell,f / 2,3,Bell,m / 2,4,Bell,f"
+const two_families = "1,1,Ames,m 1,2,do,f 2,1,Bell,m 2,2,do,f 2,3,do,m 2,4,do,f"
+const bells = "2,1,Bell,m 2,2,Bell,f 2,3,Bell,m 2,4,Bell,f"
 
 // Returns each question's fields, and the house and line of its record.
 fn Comparison.places(self) -> Text {
   @questions()
     .map(each => "{each.fields.join(",")} in {each.record[0] else "?"}.{each.record[1] else "?"}")
-    .join(" / ")
+    .join(", ")
 }
 
 test "dittos don't settle the name from before a skipped row that's kept" {
-  skipped = two_families.replace("2,1,Bell,m / ", "")
+  skipped = two_families.replace("2,1,Bell,m ", "")
   var comparison = census([two_families, skipped, skipped])
   expect comparison.asked() == "too_few_copies(2,1,Bell,m)"
 
@@ -491,11 +479,11 @@ test "dittos don't settle the name from before a skipped row that's kept" {
   expect comparison.places() == "name in 2.2"
 
   comparison.apply(comparison.id(0), :enter(["Bell"]))
-  expect comparison.final() == "1,1,Ames,m / 1,2,Ames,f / {bells}"
+  expect comparison.final() == "1,1,Ames,m 1,2,Ames,f {bells}"
   expect comparison.charged() == "bo: 1 skipped_row, cy: 1 skipped_row"
 }
 
-const with_heading = "1,1,Ames,m / house,line,name,sex / 1,2,do,f / 1,3,do,m"
+const with_heading = "1,1,Ames,m house,line,name,sex 1,2,do,f 1,3,do,m"
 
 test "nor the name in a discarded heading" {
   var comparison = census([with_heading, with_heading])
@@ -503,16 +491,16 @@ test "nor the name in a discarded heading" {
   expect comparison.places() == "name in 1.2"
 
   comparison.apply(comparison.id(0), :enter(["Ames"]))
-  expect comparison.final() == "1,1,Ames,m / 1,2,Ames,f / 1,3,Ames,m"
+  expect comparison.final() == "1,1,Ames,m 1,2,Ames,f 1,3,Ames,m"
   expect comparison.charged() == "ann: 1 stray_row, bo: 1 stray_row"
 }
 
 test "nor a value that's only outvoted once the referee has joined its row" {
-  paper = "1,1,Ames,m / 2,1,Bell,m / 2,2,Bell,f / 2,3,Bell,f"
+  paper = "1,1,Ames,m 2,1,Bell,m 2,2,Bell,f 2,3,Bell,f"
   var comparison = census([
     paper,
-    "1,1,Ames,m / 2,1,Bell,m / ,2,do,f / do,3,do,f",
-    "1,1,Ames,m / ,1,Bell,m / do,2,do,f / do,3,do,f",
+    "1,1,Ames,m 2,1,Bell,m ,2,do,f do,3,do,f",
+    "1,1,Ames,m ,1,Bell,m do,2,do,f do,3,do,f",
   ])
 
   comparison.apply(comparison.id(0), :same_as(row("ann", 2)))
@@ -524,7 +512,7 @@ test "nor a value that's only outvoted once the referee has joined its row" {
 }
 
 test "such dittos wait while the row above is in question, and count again if it's discarded" {
-  var comparison = census(["{two_ames} / 7,7,Zed,f / 1,3,Ames,f", with_dittos, with_dittos])
+  var comparison = census(["{two_ames} 7,7,Zed,f 1,3,Ames,f", with_dittos, with_dittos])
   expect comparison.asked() == "too_few_copies(7,7,Zed,f)" and comparison.agreed_records().size == 2
 
   comparison.apply(comparison.id(0), :discard)
@@ -535,7 +523,7 @@ test "such dittos wait while the row above is in question, and count again if it
 }
 
 test "a skipped row that has the dittos' values raises no question about them" {
-  skipped = "1,1,Ames,m / do,3,do,f"
+  skipped = "1,1,Ames,m do,3,do,f"
   var comparison = census([written_out, skipped, skipped])
   expect comparison.agreed_records().size == 2
 
@@ -544,35 +532,35 @@ test "a skipped row that has the dittos' values raises no question about them" {
 }
 
 test "nor do copies that only differ in order" {
-  anns = "1,1,Ames,m / 1,2,do,f / 2,1,Bell,m"
-  comparison = census([anns, "1,1,Ames,m / 2,1,Bell,m / 1,2,Ames,f", anns][..each(2, 3)])
+  anns = "1,1,Ames,m 1,2,do,f 2,1,Bell,m"
+  comparison = census([anns, "1,1,Ames,m 2,1,Bell,m 1,2,Ames,f", anns][..each(2, 3)])
   expect comparison.asked() == "" and comparison.charged() == ""
 }
 
 test "a skipped row is found even if the copy that has it skipped the next" {
-  skipped = two_families.replace("2,1,Bell,m / ", "")
-  var comparison = census([two_families.replace("2,2,do,f / ", ""), skipped, skipped])
+  skipped = two_families.replace("2,1,Bell,m ", "")
+  var comparison = census([two_families.replace("2,2,do,f ", ""), skipped, skipped])
   comparison.choose("2,1,Bell,m")
   expect comparison.places() == "name in 2.2"
 }
 
 test "dittos under a discarded first row have no record to go by" {
-  rows = "house,line,name,sex / 1,1,do,m"
+  rows = "house,line,name,sex 1,1,do,m"
   var comparison = census([rows, rows])
   comparison.apply(comparison.id(0), :discard)
   expect comparison.places() == "name in 1.1"
 }
 
 test "the dittos under one heading don't wait for those under another" {
-  rows = "{with_heading} / house,page,name,sex / 1,4,do,f"
+  rows = "{with_heading} house,page,name,sex 1,4,do,f"
   var comparison = census([rows, rows])
   for question in comparison.questions() { comparison.apply(question.id, :discard) }
-  expect comparison.places() == "name in 1.2 / name in 1.4"
+  expect comparison.places() == "name in 1.2, name in 1.4"
 }
 
 test "a skipped row is found even if the copy that has it moved the row before" {
-  skipped = two_families.replace("2,1,Bell,m / ", "")
-  moved = two_families.replace("1,2,do,f / ", "") + " / 1,2,Ames,f"
+  skipped = two_families.replace("2,1,Bell,m ", "")
+  moved = two_families.replace("1,2,do,f ", "") + " 1,2,Ames,f"
   var comparison = census([moved, skipped, skipped])
   comparison.choose("2,1,Bell,m")
 

@@ -3,7 +3,7 @@
 import transcriptions {
   Comparison, DoubtfulValue, Field, Range, Reason, RowId, Transcription, compare,
 }
-import ../core/samples { cells, form, typed }
+import ../core/samples { cells, copies, form, row }
 import ./office { reports_are_equal }
 
 fn census_form() -> List<Field> {
@@ -20,10 +20,6 @@ fn census_form() -> List<Field> {
   ]
 }
 
-fn copies(texts: [Str]) -> List<Transcription> {
-  List.filled_by(texts.size, at => typed(["ann", "bo", "cy", "di"][at], texts[at]))
-}
-
 fn census(texts: [Str]) -> Comparison { compare(census_form(), copies(texts)) }
 
 fn without_limits(texts: [Str]) -> Comparison {
@@ -31,8 +27,6 @@ fn without_limits(texts: [Str]) -> Comparison {
     census_form().map(field => Field { ..field, allows: [], range: none, needs_answer: false })
   compare(fields, copies(texts))
 }
-
-fn row(copy_name: Str, number: Int) -> RowId { RowId { copy_name, index: number - 1 } }
 
 fn Comparison.id(self, at: Int) -> Text { @questions()[at].id }
 

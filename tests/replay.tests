@@ -5,12 +5,12 @@ import random { Rng }
 import transcriptions {
   Comparison, Field, RowId, Ruling, RulingError, Snapshot, Transcription, compare,
 }
-import ../core/samples { cells, form, typed }
+import ../core/samples { cells, form, row, typed }
 import ./jobs { Cell, Job, Rows, names }
 import ./office { reports_are_equal }
 
-fn saved_join(comparison: Comparison, question_id: Str, row: RowId) -> Text {
-  json.encode((question_id, comparison.snapshot(row)))
+fn saved_join(comparison: Comparison, question_id: Str, id: RowId) -> Text {
+  json.encode((question_id, comparison.snapshot(id)))
 }
 
 fn replay(edit comparison: Comparison, line: Str) {
@@ -36,7 +36,7 @@ fn bell_is_pell() -> Text {
   comparison = with_bos_rows("{ames} {pell} {cole}")
   question = comparison.questions().first_where(each => "{each}".contains("Bell"))
     else panic("only ann has Bell")
-  saved_join(comparison, question.id, RowId { copy_name: "bo", index: 1 })
+  saved_join(comparison, question.id, row("bo", 2))
 }
 
 test "a saved join is refused once its row is deleted" {
@@ -62,7 +62,7 @@ test "a saved join is one line, whatever its row holds" {
   var comparison = compare(form("id*,name,age,town"), [typed("ann", bell), odd])
   question = comparison.questions().first_where(each => "{each}".contains("Bell"))
     else panic("only ann has Bell")
-  line = saved_join(comparison, question.id, RowId { copy_name: odd.name, index: 0 })
+  line = saved_join(comparison, question.id, row(odd.name, 1))
   replay(edit comparison, line)
   expect line.lines().size == 1 and comparison.unmatched_rows().is_empty()
 }
@@ -70,7 +70,7 @@ test "a saved join is one line, whatever its row holds" {
 test "a join's text stays as programs have saved it" {
   saved = `{"row":{"copy_name":"bo","index":1},"cells":["92","Pell","15","Hall"]}`
   comparison = with_bos_rows("{ames} {pell}")
-  expect json.decode<Snapshot>(saved) == comparison.snapshot(RowId { copy_name: "bo", index: 1 })
+  expect json.decode<Snapshot>(saved) == comparison.snapshot(row("bo", 2))
   expect json.encode(json.decode<Snapshot>(saved)) == saved
 }
 
@@ -85,7 +85,7 @@ test "a saved join doesn't reach another family's row of dittos" {
   earlier = with_dittos("{ames} {dittoed} {bell} {dittoed}")
   question = earlier.questions().first_where(each => "{each}".contains("Emms"))
     else panic("only ann has Emms")
-  second = RowId { copy_name: "bo", index: 1 }
+  second = row("bo", 2)
   expect earlier.snapshot(second).cells == cells(dittoed)
 
   line = saved_join(earlier, question.id, second)
@@ -158,7 +158,7 @@ fn take_step(edit comparison: Comparison, line: Str) {
       comparison.query(seen.row, field)
     }
     :rule(question_id, ruling) => comparison.apply(question_id, ruling)
-    :reopen(row) => comparison.reopen(row)
+    :reopen(id) => comparison.reopen(id)
   }
 }
 
@@ -169,10 +169,10 @@ fn save(edit comparison: Comparison, edit lines: List<Text>, step: Step) {
 }
 
 test "queries are saved and replayed along with rulings and reopenings" {
-  (first, third) = (RowId { copy_name: "bo", index: 0 }, RowId { copy_name: "bo", index: 2 })
+  (first, third) = (row("bo", 1), row("bo", 3))
   var comparison = with_bos_rows("{ames} {bell} {cole}"), lines = List<Text>()
-  for row in [first, third] {
-    save(edit comparison, edit lines, :query(comparison.snapshot(row), "age"))
+  for id in [first, third] {
+    save(edit comparison, edit lines, :query(comparison.snapshot(id), "age"))
     save(edit comparison, edit lines, :rule(comparison.questions()[0].id, :enter(["43"])))
   }
 
@@ -185,7 +185,7 @@ test "queries are saved and replayed along with rulings and reopenings" {
 }
 
 test "a saved query doesn't reach another row that has moved into its place" {
-  seen = with_bos_rows("{ames} {bell} {cole}").snapshot(RowId { copy_name: "bo", index: 1 })
+  seen = with_bos_rows("{ames} {bell} {cole}").snapshot(row("bo", 2))
   var later = with_bos_rows("{ames} {cole}")
   expect take_step(edit later, json.encode(Step.query(seen, "age"))) fails RulingError.row_changed(
     _
