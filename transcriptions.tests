@@ -1,30 +1,25 @@
 import random { Rng }
 import ./core/samples { copies, form, row }
+import ./tests/reports { agreed, charged, id_at, wordings }
 
 fn census(texts: [Str]) -> Comparison { compare(form("id*,name,age,town"), copies(texts)) }
-
-fn Comparison.agreed(self) -> Text {
-  @agreed_records().map(record => record.values.join(",")).join(" ")
-}
-
-fn Comparison.asked(self) -> List<Text> { @questions().map(question => "{question}") }
 
 test "copies that agree give their records and no questions" {
   rows = "1,Ames,34,Leeds 2,Bell,51,York"
   comparison = census([rows, rows])
-  expect comparison.agreed() == rows and comparison.questions().is_empty()
+  expect agreed(comparison) == rows and comparison.questions().is_empty()
   expect comparison.agreed_records()[1].rows == [row("ann", 2), row("bo", 2)]
 }
 
 test "a disagreement is one question, and holds back only its own record" {
   comparison = census(["1,Ames,43,Leeds 2,Bell,51,York", "1,Ames,34,Leeds 2,Bell,51,York"])
-  expect comparison.agreed() == "2,Bell,51,York"
-  expect comparison.asked() == [`What is age? "34" (bo row 1) or "43" (ann row 1)`]
+  expect agreed(comparison) == "2,Bell,51,York"
+  expect wordings(comparison) == [`What is age? "34" (bo row 1) or "43" (ann row 1)`]
   expect comparison.questions()[0].record == ["1", "Ames", none, "Leeds"]
 }
 
 test "a mistyped key is one question, which warns that there may be two records" {
-  expect census(["12,Ames,34,Leeds", "21,Ames,34,Leeds"]).asked()
+  expect wordings(census(["12,Ames,34,Leeds", "21,Ames,34,Leeds"]))
     == [`Are these one record, and if so, what is id? "12" (ann row 1) or "21" (bo row 1)`]
 }
 
@@ -46,27 +41,27 @@ test "a skipped row is reported, and is one question" {
   expect comparison.aligned_with(row("ann", 1)) == []
   expect comparison.aligned_with(row("ann", 2)) == [row("bo", 1)]
   expect comparison.aligned_with(row("bo", 2)) is none
-  expect comparison.asked()
+  expect wordings(comparison)
     == [`Too few copies have this record. Is it on paper? "1", "Ames", "34", "Leeds" (ann row 1)`]
 }
 
 test "a doubled row needs no question if there's a key, and needs one if there isn't" {
   texts = ["1,tea 1,tea 2,jam", "1,tea 2,jam"]
   expect compare(form("id*,item"), copies(texts)).questions().is_empty()
-  expect compare(form("count,item"), copies(texts)).asked()
+  expect wordings(compare(form("count,item"), copies(texts)))
     == [`Too few copies have this record. Is it a double of ann row 1? "1", "tea" (ann row 2)`]
 }
 
 test "two copies by one typist settle nothing" {
   var given = copies(["1,x", "1,x", "1,y"])
   given[1].typist = "ann"
-  expect compare(form("id*,answer"), given).asked()
+  expect wordings(compare(form("id*,answer"), given))
     == [`What is answer? "x" (ann row 1, bo row 1) or "y" (cy row 1)`]
 }
 
 test "more than two copies can be required" {
   given = copies(["1,x 2,x", "1,x 2,x", "1,y"])
-  expect compare(form("id*,answer"), given, required: 2).agreed() == "1,x 2,x"
+  expect agreed(compare(form("id*,answer"), given, required: 2)) == "1,x 2,x"
 
   strict = compare(form("id*,answer"), given, required: 3)
   expect strict.questions().map(question => question.reason) == [:disagreement, :too_few_copies]
@@ -79,35 +74,33 @@ test "a question keeps its id until one of its own rows changes" {
   expect census(["1,Amis,43,Leeds", "1,Amis,34,Leeds"]).questions()[0].id != id
 }
 
-fn Comparison.id(self, at: Int) -> Text { @questions()[at].id }
-
 test "a ruling chooses a copy's value or gives another" {
   var comparison = census(["1,Ames,43,Leeds", "1,Amis,34,Leeds"])
-  (name, age) = (comparison.id(0), comparison.id(1))
+  (name, age) = (id_at(comparison, 0), id_at(comparison, 1))
   expect comparison.final_records() fails Unanswered { questions: 2 }
   comparison.apply(age, :choose(0))
-  expect comparison.id(0) == name and comparison.agreed() == ""
+  expect id_at(comparison, 0) == name and agreed(comparison) == ""
   comparison.apply(name, :enter(["Amos"]))
   expect comparison.final_records()[0].values == ["1", "Amos", "34", "Leeds"]
 }
 
 test "one ruling settles a whole run" {
   var comparison = census(["1,Ames,34,Leeds", "1,,Ames,34"])
-  comparison.apply(comparison.id(0), :choose(1))
-  expect comparison.agreed() == "1,Ames,34,Leeds"
+  comparison.apply(id_at(comparison, 0), :choose(1))
+  expect agreed(comparison) == "1,Ames,34,Leeds"
 }
 
 test "an unmatched row is kept or discarded" {
   var comparison = census(["1,Ames,34,Leeds id,name,age,town", ""])
-  comparison.apply(comparison.id(1), :discard)
-  comparison.apply(comparison.id(0), :choose(0))
-  expect comparison.final_records().size == 1 and comparison.agreed() == "1,Ames,34,Leeds"
+  comparison.apply(id_at(comparison, 1), :discard)
+  comparison.apply(id_at(comparison, 0), :choose(0))
+  expect comparison.final_records().size == 1 and agreed(comparison) == "1,Ames,34,Leeds"
   expect comparison.unmatched_rows() == [row("ann", 1), row("ann", 2)]
 }
 
 test "rows that weren't aligned can be joined, and only their differences are asked" {
   var comparison = census(["1,Ames,34,Leeds", "7,Emms,81,Leeds"])
-  (first, second) = (comparison.id(0), comparison.id(1))
+  (first, second) = (id_at(comparison, 0), id_at(comparison, 1))
   comparison.apply(first, :same_as(row("bo", 1)))
   comparison.apply(second, :same_as(row("ann", 1)))
   expect comparison.unmatched_rows().is_empty()
@@ -116,7 +109,7 @@ test "rows that weren't aligned can be joined, and only their differences are as
 
 test "rows that were wrongly aligned can be separated" {
   var comparison = census(["1,Ames,34,Leeds", "1,Bell,51,Leeds"])
-  (name, age) = (comparison.id(0), comparison.id(1))
+  (name, age) = (id_at(comparison, 0), id_at(comparison, 1))
   comparison.apply(name, :separate([row("bo", 1)]))
   expect comparison.unmatched_rows() == [row("ann", 1), row("bo", 1)]
   expect comparison.questions().map(question => question.record) == [[none; 4], [none; 4]]
@@ -126,32 +119,32 @@ test "rows that were wrongly aligned can be separated" {
 test "a ruling stands when a joined row would have outvoted it, whichever comes first" {
   var comparison = census(["1,Ames,43,Leeds", "1,Ames,34,Leeds", "7,Emms,43,York"])
   var rulings: List<(Text, Ruling)> = [
-    (comparison.id(0), :choose(0)),
-    (comparison.id(1), :same_as(row("ann", 1))),
+    (id_at(comparison, 0), :choose(0)),
+    (id_at(comparison, 1), :same_as(row("ann", 1))),
   ]
   if each(false, true) { rulings.reverse() }
   for (id, ruling) in rulings { comparison.apply(id, ruling) }
-  expect comparison.agreed() == "1,Ames,34,Leeds"
+  expect agreed(comparison) == "1,Ames,34,Leeds"
 }
 
 test "a ruling may be repeated, but is only changed by reopening its record" {
   var comparison = census(["1,Ames,43,Leeds", "1,Ames,34,Leeds"])
-  age = comparison.id(0)
+  age = id_at(comparison, 0)
   comparison.apply(age, :choose(0))
   comparison.apply(age, :enter(["34"]))
   change: Ruling = each(:choose(1), :discard, :separate([row("ann", 1)]))
   expect comparison.apply(age, change) fails :contradicts_earlier_ruling
-  expect comparison.agreed() == "1,Ames,34,Leeds"
+  expect agreed(comparison) == "1,Ames,34,Leeds"
 
   comparison.reopen(row("bo", 1))
-  expect comparison.id(0) == age
+  expect id_at(comparison, 0) == age
   expect comparison.apply(age, change) succeeds
 }
 
 test "rows that were separated aren't joined again until either record is reopened" {
   var comparison = census(["1,Ames,34,Leeds", "1,Bell,51,Leeds"])
-  comparison.apply(comparison.id(0), :separate([row("bo", 1)]))
-  id = comparison.id(0)
+  comparison.apply(id_at(comparison, 0), :separate([row("bo", 1)]))
+  id = id_at(comparison, 0)
   expect comparison.apply(id, :same_as(row("bo", 1))) fails :contradicts_earlier_ruling
 
   comparison.reopen(row(each("ann", "bo"), 1))
@@ -160,17 +153,17 @@ test "rows that were separated aren't joined again until either record is reopen
 
 test "rows that were separated aren't joined again by way of a third" {
   var comparison = census(["1,Ames,34,Leeds", "1,Bell,51,Leeds 7,Emms,81,York"])
-  third = comparison.id(2)
-  comparison.apply(comparison.id(0), :separate([row("bo", 1)]))
+  third = id_at(comparison, 2)
+  comparison.apply(id_at(comparison, 0), :separate([row("bo", 1)]))
   comparison.apply(third, :same_as(row("ann", 1)))
   expect comparison.apply(third, :same_as(row("bo", 1))) fails :contradicts_earlier_ruling
 }
 
 test "rows that were joined aren't separated again until their record is reopened" {
   var comparison = census(["1,Ames,34,Leeds", "7,Emms,81,York"])
-  before = comparison.id(0)
+  before = id_at(comparison, 0)
   comparison.apply(before, :same_as(row("bo", 1)))
-  id = each(before, comparison.id(0))
+  id = each(before, id_at(comparison, 0))
   undo: Ruling = :separate([row(each("ann", "bo"), 1)])
   expect comparison.apply(id, undo) fails :contradicts_earlier_ruling
 
@@ -180,7 +173,7 @@ test "rows that were joined aren't separated again until their record is reopene
 
 test "a row that was joined to another stays with it when an older question separates that one" {
   var comparison = census(["1,Ames,34,Leeds", "1,Bell,51,Leeds", "7,Emms,81,York"])
-  (pair, third) = (comparison.id(0), comparison.id(2))
+  (pair, third) = (id_at(comparison, 0), id_at(comparison, 2))
   comparison.apply(third, :same_as(row("bo", 1)))
   comparison.apply(pair, :separate([row(each("ann", "bo"), 1)]))
   expect comparison.aligned_with(row("cy", 1)) == [row("bo", 1)]
@@ -190,8 +183,8 @@ test "a row that was joined to another stays with it when an older question sepa
 test "discarding a row can't take a real record with it" {
   var comparison = census(["1,Ames,43,Leeds 7,Emms,81,York", "1,Ames,34,Leeds"])
   var rulings: List<(Text, Ruling)> = [
-    (comparison.id(0), :same_as(row("ann", 2))),
-    (comparison.id(1), :discard),
+    (id_at(comparison, 0), :same_as(row("ann", 2))),
+    (id_at(comparison, 1), :discard),
   ]
   if each(false, true) { rulings.reverse() }
   comparison.apply(rulings[0].0, rulings[0].1)
@@ -200,7 +193,7 @@ test "discarding a row can't take a real record with it" {
 
 test "a ruling that doesn't fit its question is refused" {
   var comparison = census(["1,Ames,43,Leeds 2,Bell,51,York", "1,Ames,34,Leeds 2,Bell,51,York"])
-  id = comparison.id(0)
+  id = id_at(comparison, 0)
   expect comparison.apply("q0", :discard) fails :unknown_question
   expect comparison.apply(id, :choose(each(-1, 2))) fails :no_such_choice(_)
   expect comparison.apply(id, :enter(["3", "4"])) fails :wrong_value_count(2, 1)
@@ -214,14 +207,10 @@ test "a ruling that doesn't fit its question is refused" {
   expect comparison.snapshot(row("ann", 3)) fails :no_such_row(_)
 }
 
-fn Comparison.charged(self) -> Text {
-  @mistakes().map(each => "{each.copy_name}:{each.kind.name}({each.fields.join(",")})").join(" ")
-}
-
 // Returns the mistakes in a copy that two good ones outvote.
 fn mistakes_in(typed: Str) -> Text {
   paper = "12,Ames,34,Leeds 13,Bell,51,"
-  census([typed, paper, paper]).charged()
+  charged(census([typed, paper, paper]))
 }
 
 test mistakes_in {
@@ -243,7 +232,7 @@ test "mistakes are counted once the referee has said who was wrong" {
   expect comparison.tallies().all(tally => tally.counts.is_empty())
 
   rulings: List<Ruling> = [:enter(["Amos"]), :choose(0), :choose(0), :discard]
-  for ruling in rulings { comparison.apply(comparison.id(0), ruling) }
+  for ruling in rulings { comparison.apply(id_at(comparison, 0), ruling) }
   [ann, bo] = comparison.tallies() else panic("there are two copies")
   expect ann.copy_name == "ann" and bo.copy_name == "bo"
   expect ann.counts == Map.of_pairs([(MistakeKind.typo, 1), (:transposed, 1), (:stray_row, 1)])
@@ -254,8 +243,8 @@ test "mistakes are counted once the referee has said who was wrong" {
 test "a keyless double is counted as one, whether it's discarded or joined" {
   var comparison = compare(form("count,item"), copies(["1,tea 1,tea 2,jam", "1,tea 2,jam"]))
   original = comparison.questions()[0].repeats else panic("it's beside an equal row")
-  comparison.apply(comparison.id(0), each(:discard, :same_as(original)))
-  expect comparison.agreed() == "1,tea 2,jam" and comparison.charged() == "ann:doubled_row()"
+  comparison.apply(id_at(comparison, 0), each(:discard, :same_as(original)))
+  expect agreed(comparison) == "1,tea 2,jam" and charged(comparison) == "ann:doubled_row()"
 }
 
 // Returns the mistakes in three equal rows that only one copy has, of which at most one is kept.
@@ -265,7 +254,7 @@ fn mistakes_keeping(kept: Int?) -> Text {
     comparison.apply(question.id, if kept == at { :choose(0) } else { :discard })
   }
 
-  comparison.charged()
+  charged(comparison)
 }
 
 test mistakes_keeping {
@@ -283,9 +272,9 @@ test "a difference that a field ignores is nobody's mistake" {
 test "each run in a row is counted once, as late or early" {
   fields = form("id*,a,b,c,d,e,f,g")
   paper = "1,y,n,y,n,5,6,7"
-  expect compare(fields, copies(["1,n,y,n,,5,6,7", paper, paper])).charged()
+  expect charged(compare(fields, copies(["1,n,y,n,,5,6,7", paper, paper])))
     == "ann:early_run(a,b,c,d)"
-  expect compare(fields, copies(["1,,y,y,n,6,7,", paper, paper])).charged()
+  expect charged(compare(fields, copies(["1,,y,y,n,6,7,", paper, paper])))
     == "ann:late_run(a,b) ann:early_run(e,f,g)"
 }
 
@@ -305,15 +294,15 @@ test "a record that one copy has isn't outvoted by a like one from another part 
   second = "cod,6 fig,8 nut,1 yam,11 gin,20 pie,30"
   whole = "{first.replace("jam,17 ", "")} {second}"
   comparison = compare(form("item,price"), copies([whole, first, second]))
-  expect comparison.agreed() == whole
-  expect comparison.asked()
+  expect agreed(comparison) == whole
+  expect wordings(comparison)
     == [`Too few copies have this record. Is it on paper? "jam", "17" (bo row 4)`]
 }
 
 test "a record that one copy has isn't outvoted by another whose key it was given" {
   both = "1,Ames,34,Leeds 2,Bell,51,York"
   comparison = census([both, both, "1,Ames,34,Leeds 2,Cole,27,Bath"])
-  expect comparison.agreed() == both and comparison.unmatched_rows() == [row("cy", 2)]
+  expect agreed(comparison) == both and comparison.unmatched_rows() == [row("cy", 2)]
 }
 
 test "nor are two such records outvoted together" {
@@ -323,25 +312,26 @@ test "nor are two such records outvoted together" {
 
 test "two records with one key are asked about if each has the required typists" {
   (ames, bell) = ("1,Ames,34,Leeds", "1,Bell,51,York")
-  expect census([ames, ames, bell, bell]).agreed() == ""
+  expect agreed(census([ames, ames, bell, bell])) == ""
 }
 
 test "a mistyped key isn't seconded by the record that really has it" {
   comparison = census(["2,Ames,34,Leeds", "1,Ames,34,Leeds", "2,Bell,51,York"])
-  expect comparison.agreed() == "" and comparison.unmatched_rows() == [row("cy", 1)]
+  expect agreed(comparison) == "" and comparison.unmatched_rows() == [row("cy", 1)]
 }
 
 test "a row that was typed again doesn't make two records of one" {
   // ann corrected the age by typing the row again, and cy misread it as ann first did.
   comparison = census(["1,Ames,43,Leeds 1,Ames,34,Leeds", "1,Ames,34,Leeds", "1,Ames,43,Leeds"])
-  expect comparison.agreed() == ""
+  expect agreed(comparison) == ""
   asked = "Are these one record, and if so, what is age?"
-  expect comparison.asked() == [asked + ` "34" (ann row 2, bo row 1) or "43" (ann row 1, cy row 1)`]
+  expect wordings(comparison)
+    == [asked + ` "34" (ann row 2, bo row 1) or "43" (ann row 1, cy row 1)`]
 }
 
 test "a row that both typists correct by typing it again is two records" {
   rows = "1,Ames,43,Leeds 1,Ames,34,Leeds"
-  expect census([rows, rows]).agreed() == rows
+  expect agreed(census([rows, rows])) == rows
 }
 
 test "without a key, a page that was typed again isn't agreed twice" {
@@ -352,7 +342,7 @@ test "without a key, a page that was typed again isn't agreed twice" {
     "tea,4 jam,7 oil,90 {rest}",
   ])
 
-  expect compare(form("item,price"), given).agreed().count("jam") == 1
+  expect agreed(compare(form("item,price"), given)).count("jam") == 1
 }
 
 test "a row that was typed again is one question, even if no other copy has it" {
@@ -383,9 +373,9 @@ fn with_extra_row(extra: Str) -> Comparison {
 test "a twin whom the other copies skip is asked about, however many they are" {
   twins = "{tom_and_ada} 12,Ames,Ida,7,f"
   asked = "Are these one record, and if so, what is given?"
-  expect compared(household, [twins, tom_and_ada, tom_and_ada]).asked()
+  expect wordings(compared(household, [twins, tom_and_ada, tom_and_ada]))
     == [asked + ` "Ada" (ann row 2, bo row 2, cy row 2) or "Ida" (ann row 3)`]
-  expect compared(household, [twins, tom_and_ada]).asked()
+  expect wordings(compared(household, [twins, tom_and_ada]))
     == [asked + ` "Ada" (ann row 2, bo row 2) or "Ida" (ann row 3)`]
 }
 
@@ -397,26 +387,26 @@ test "a twin's question has the reason and the id that saved rulings know it by"
 
 test "a twin who is separated and kept is charged to those who skipped her" {
   var comparison = with_extra_row("12,Ames,Ida,7,f")
-  comparison.apply(comparison.id(0), :separate([row("ann", 3)]))
-  comparison.apply(comparison.id(0), :choose(0))
+  comparison.apply(id_at(comparison, 0), :separate([row("ann", 3)]))
+  comparison.apply(id_at(comparison, 0), :choose(0))
   expect comparison.final_records().size == 3
-  expect comparison.charged() == "bo:skipped_row() cy:skipped_row()"
+  expect charged(comparison) == "bo:skipped_row() cy:skipped_row()"
 }
 
 test "a double with a typo is charged as both, once the referee has chosen" {
   var comparison = with_extra_row("12,Ames,Ida,7,f")
-  comparison.apply(comparison.id(0), :choose(0))
-  expect comparison.final_records().size == 2 and comparison.agreed() == tom_and_ada
-  expect comparison.charged() == "ann:doubled_row() ann:typo(given)"
+  comparison.apply(id_at(comparison, 0), :choose(0))
+  expect comparison.final_records().size == 2 and agreed(comparison) == tom_and_ada
+  expect charged(comparison) == "ann:doubled_row() ann:typo(given)"
 }
 
 test "an exact double isn't asked, and a copy's only row can be outvoted" {
   doubled = with_extra_row("12,Ames,Ada,7,f")
-  expect doubled.questions().is_empty() and doubled.charged() == "ann:doubled_row()"
+  expect doubled.questions().is_empty() and charged(doubled) == "ann:doubled_row()"
 
   mistyped = compared(household, [tom_and_ada.replace("Ada", "Ida"), tom_and_ada, tom_and_ada])
-  expect mistyped.questions().is_empty() and mistyped.agreed() == tom_and_ada
-  expect mistyped.charged() == "ann:typo(given)"
+  expect mistyped.questions().is_empty() and agreed(mistyped) == tom_and_ada
+  expect charged(mistyped) == "ann:typo(given)"
 }
 
 test "a run between one copy's rows is one question, though two other typists agree" {
@@ -426,7 +416,7 @@ test "a run between one copy's rows is one question, though two other typists ag
 
 test "a row that the referee joins to another of its copy isn't outvoted" {
   var comparison = with_extra_row("31,Cole,Eve,7,f")
-  comparison.apply(comparison.id(0), :same_as(row("bo", 2)))
+  comparison.apply(id_at(comparison, 0), :same_as(row("bo", 2)))
   expect comparison.questions().flat_map(each => each.fields) == ["house", "surname", "given"]
 }
 
@@ -440,7 +430,7 @@ fn with_after_page(extra: Str) -> Comparison {
 test "a keyless page that was typed twice is asked about as doubles, and charged as doubles" {
   var comparison = with_after_page(page)
   asked = "Too few copies have this record. Is it a double of"
-  expect comparison.asked() == [
+  expect wordings(comparison) == [
     asked + ` ann row 1? "Ames", "34", "York" (ann row 4)`,
     asked + ` ann row 2? "Bell", "51", "Hull" (ann row 5)`,
     asked + ` ann row 3? "Cole", "7", "Bath" (ann row 6)`,
@@ -448,16 +438,16 @@ test "a keyless page that was typed twice is asked about as doubles, and charged
 
   for question in comparison.questions() { comparison.apply(question.id, :discard) }
   expect comparison.final_records().size == 4
-  expect comparison.charged() == "ann:doubled_row() ann:doubled_row() ann:doubled_row()"
+  expect charged(comparison) == "ann:doubled_row() ann:doubled_row() ann:doubled_row()"
 }
 
 test "a keyless row that equals no other is asked about as itself, and charged as a stray" {
   var comparison = with_after_page("Eden,9,Rye")
-  expect comparison.asked()
+  expect wordings(comparison)
     == [`Too few copies have this record. Is it on paper? "Eden", "9", "Rye" (ann row 4)`]
   expect comparison.questions()[0].repeats is none
-  comparison.apply(comparison.id(0), :discard)
-  expect comparison.charged() == "ann:stray_row()"
+  comparison.apply(id_at(comparison, 0), :discard)
+  expect charged(comparison) == "ann:stray_row()"
 }
 
 // For each of these rows, which no other copy has, shows the index of the row that it may repeat.
@@ -474,7 +464,7 @@ test repeats_in {
 
 test "a debit isn't settled as a credit when punctuation is ignored" {
   fields = [Field { name: "id", is_key: true }, Field { name: "sum", ignores: [:punctuation] }]
-  expect compare(fields, copies(["1,5.00-", "1,5.00"])).asked()
+  expect wordings(compare(fields, copies(["1,5.00-", "1,5.00"])))
     == [`What is sum? "5.00" (bo row 1) or "5.00-" (ann row 1)`]
 }
 

@@ -3,6 +3,7 @@
 import transcriptions { Comparison, Field, RowId, Transcription, Unanswered, compare }
 import ../core/samples { cells, copies, form, row }
 import ./office { reports_are_equal }
+import ./reports { asked_choices, choose, final, id_at, tallied }
 
 fn census_form() -> List<Field> {
   [
@@ -15,42 +16,30 @@ fn census_form() -> List<Field> {
 
 fn census(texts: [Str]) -> Comparison { compare(census_form(), copies(texts)) }
 
-fn Comparison.id(self, at: Int) -> Text { @questions()[at].id }
-
-// Returns each question's reason and choices.
-fn Comparison.asked(self) -> Text {
-  @questions()
-    .map(each => "{each.reason.name}({each.choices.map(one => one.values.join(",")).join("|")})")
-    .join(" ")
-}
-
-fn Comparison.final(self) -> Text {
-  @final_records().map(record => record.values.join(",")).join(" ")
-}
-
 test "a ditto with nothing above it is a mark, and the referee has to write its value out" {
   var comparison = census(["1,1,do,m", "1,1,do,m"])
-  expect comparison.asked() == "illegible(do)" and comparison.questions()[0].fields == ["name"]
+  expect asked_choices(comparison) == "illegible(do)"
+    and comparison.questions()[0].fields == ["name"]
 
   before = copy comparison
-  id = comparison.id(0)
+  id = id_at(comparison, 0)
   expect comparison.apply(id, :choose(0)) fails :value_is_ditto("name")
   expect comparison.apply(id, :enter([each("\"", " do ")])) fails :value_is_ditto("name")
   expect reports_are_equal(comparison, before)
 
   comparison.apply(id, :enter(["Ames"]))
-  expect comparison.final() == "1,1,Ames,m"
+  expect final(comparison) == "1,1,Ames,m"
 }
 
 test "a ruling on several fields is refused whole, but only for a field's own ditto" {
   var comparison =
     compare(census_form(), copies(["1,1,Ames,m"]) + [Transcription { name: "bo", rows: [] }])
-  id = comparison.id(0)
+  id = id_at(comparison, 0)
   expect comparison.apply(id, :enter(cells("7,1,Bell,do"))) fails :value_is_ditto("sex")
   expect comparison.questions()[0].record.all(value => value is none)
 
   comparison.apply(id, :enter(cells("1,do,Do,\"")))
-  expect comparison.final() == "1,do,Do,\""
+  expect final(comparison) == "1,do,Do,\""
 }
 
 test "a ditto that's blank, or is one of its field's marks, is refused" {
@@ -66,57 +55,44 @@ test "a ditto that's blank, or is one of its field's marks, is refused" {
   expect compare(fields, copies(["1", "1"])) succeeds
 }
 
-fn Comparison.charged(self) -> Text {
-  @tallies()
-    .flat_map(tally => tally.counts.map((kind, count) => "{tally.copy_name}: {count} {kind.name}"))
-    .join(", ")
-}
-
-// Chooses the first question's choice that has these values.
-fn Comparison.choose(edit self, values: Str) {
-  question = @questions()[0]
-  choice =
-    question.choices.find_where(each => each.values == cells(values)) else panic("nobody has it")
-  @apply(question.id, :choose(choice))
-}
-
 const with_dittos = "1,1,Ames,m do,2,do,f do,3,\",do"
 const written_out = "1,1,Ames,m 1,2,Ames,f 1,3,Ames,f"
 
 test "a ditto agrees with its value, and the record shows that" {
   comparison = census([with_dittos, each(written_out, with_dittos)])
-  expect comparison.asked() == "" and comparison.charged() == ""
-  expect comparison.final() == written_out
+  expect asked_choices(comparison) == "" and tallied(comparison) == ""
+  expect final(comparison) == written_out
 }
 
 test "keys are aligned by their dittos' values" {
   bos = "2,2,Bell,f 2,1,Bell,m 1,2,Ames,f 1,1,Ames,m"
   comparison = census(["1,1,Ames,m do,2,do,f 2,1,Bell,m do,2,do,f", bos])
-  expect comparison.asked() == "" and comparison.charged() == ""
-  expect comparison.final().words().list().sorted() == bos.words().list().sorted()
+  expect asked_choices(comparison) == "" and tallied(comparison) == ""
+  expect final(comparison).words().list().sorted() == bos.words().list().sorted()
 }
 
 test "a ditto that differs from another copy is asked by its value" {
   var comparison = census(["1,1,Ames,m 1,2,do,f", "1,1,Ames,m 1,2,Bell,f"])
-  expect comparison.asked() == "disagreement(Ames|Bell)"
+  expect asked_choices(comparison) == "disagreement(Ames|Bell)"
 
   (name, wrong) = each(("Bell", "ann"), ("Ames", "bo"))
-  comparison.choose(name)
-  expect comparison.charged() == "{wrong}: 1 wrong_value"
+  choose(edit comparison, name)
+  expect tallied(comparison) == "{wrong}: 1 wrong_value"
 }
 
 test "a ditto has a vote" {
   comparison = census(["1,1,Ames,m 1,2,do,f", "1,1,Ames,m 1,2,Bell,f", "1,1,Ames,m 1,2,Ames,f"])
-  expect comparison.asked() == "" and comparison.charged() == "bo: 1 wrong_value"
+  expect asked_choices(comparison) == "" and tallied(comparison) == "bo: 1 wrong_value"
 }
 
 test "a ditto under a blank is a blank" {
   rows = "1,1,,m 1,2,do,f"
-  expect census([rows, rows]).final() == "1,1,,m 1,2,,f"
+  expect final(census([rows, rows])) == "1,1,,m 1,2,,f"
 }
 
 test "a ditto doesn't agree with a blank, though punctuation is ignored" {
-  expect census(["1,1,Ames,m 1,2,\",f", "1,1,Ames,m 1,2,,f"]).asked() == "disagreement(|Ames)"
+  expect asked_choices(census(["1,1,Ames,m 1,2,\",f", "1,1,Ames,m 1,2,,f"]))
+    == "disagreement(|Ames)"
 }
 
 fn second_record(typed: Str) -> Text {
@@ -135,9 +111,9 @@ test second_record {
   "do,2,do"     => "1,2,Ames,"
 }
 
-fn asked_if_both_have(rows: Str) -> Text { census([rows, rows]).asked() }
+fn choices_if_both_have(rows: Str) -> Text { asked_choices(census([rows, rows])) }
 
-test asked_if_both_have {
+test choices_if_both_have {
   "1,1,Ames,x 1,2,do,do"   => "not_allowed(x) not_allowed(x)"
   "1,1,?,m 1,2,do,f"       => "illegible(?) illegible(?)"
   "1,1,do,m 1,2,do,f"      => "illegible(do) illegible(do)"
@@ -145,8 +121,8 @@ test asked_if_both_have {
 }
 
 test "a ditto doesn't reach into another copy" {
-  expect census(["1,1,Ames,m", "1,1,do,m"]).asked() == "disagreement(Ames|do)"
-  expect census(["1,1,do,m", "1,1,zed,m"]).asked() == "disagreement(do|zed)"
+  expect asked_choices(census(["1,1,Ames,m", "1,1,do,m"])) == "disagreement(Ames|do)"
+  expect asked_choices(census(["1,1,do,m", "1,1,zed,m"])) == "disagreement(do|zed)"
 }
 
 test "a ditto under cells past the last field has no vote on them either" {
@@ -160,8 +136,8 @@ test "a row that's typed again with dittos is a double, once the referee says so
   var comparison = census(["1,1,Ames,m do,1,do,do", "1,1,Ames,m"])
   expect comparison.questions().map(each => each.repeats) == [row("ann", 1)]
 
-  comparison.apply(comparison.id(0), each(:discard, :same_as(row("ann", 1))))
-  expect comparison.final() == "1,1,Ames,m" and comparison.charged() == "ann: 1 doubled_row"
+  comparison.apply(id_at(comparison, 0), each(:discard, :same_as(row("ann", 1))))
+  expect final(comparison) == "1,1,Ames,m" and tallied(comparison) == "ann: 1 doubled_row"
 }
 
 // Returns what's asked and then charged, if ann's second row is the paper's and bo's has a slip.
@@ -181,10 +157,10 @@ fn after_slip(anns: Str, bos: Str) -> Text {
 
   first = "1,Ames,Tom,York,smith,34"
   var comparison = compare(fields, copies(["{first} {anns}", "{first} {bos}"]))
-  [question] = comparison.questions() else panic("asked {comparison.asked()}")
+  [question] = comparison.questions() else panic("asked {asked_choices(comparison)}")
   choice = question.choices.find_where(each => each.rows == [row("ann", 2)]) else panic("no choice")
   comparison.apply(question.id, :choose(choice))
-  "{question.reason.name}({question.fields.join(",")}) {comparison.charged()}"
+  "{question.reason.name}({question.fields.join(",")}) {tallied(comparison)}"
 }
 
 test "a run is one question and one mistake, whichever copies have dittos in it" {
@@ -201,13 +177,13 @@ test "a run is one question and one mistake, whichever copies have dittos in it"
 test "dittos follow a ruling on the row above, until its record is reopened" {
   var comparison = census([with_dittos, with_dittos])
   comparison.query(row("ann", 1), "name")
-  comparison.apply(comparison.id(0), :enter(["Amos"]))
-  expect comparison.final() == written_out.replace("Ames", "Amos")
-  expect comparison.charged() == "ann: 1 typo, bo: 1 typo"
+  comparison.apply(id_at(comparison, 0), :enter(["Amos"]))
+  expect final(comparison) == written_out.replace("Ames", "Amos")
+  expect tallied(comparison) == "ann: 1 typo, bo: 1 typo"
 
   comparison.reopen(row("ann", 1))
-  comparison.choose("Ames")
-  expect comparison.final() == written_out and comparison.charged() == ""
+  choose(edit comparison, "Ames")
+  expect final(comparison) == written_out and tallied(comparison) == ""
 }
 
 test "a ruling settles the dittos under a mark, unless it's doubtful itself" {
@@ -216,16 +192,16 @@ test "a ruling settles the dittos under a mark, unless it's doubtful itself" {
   [name, sex, ..] = comparison.questions() else panic("both are asked")
   comparison.apply(name.id, :enter(["Ames"]))
   comparison.apply(sex.id, :enter(["y"]))
-  expect comparison.asked() == "not_allowed(y) not_allowed(y)"
+  expect asked_choices(comparison) == "not_allowed(y) not_allowed(y)"
 
-  comparison.apply(comparison.id(0), :enter(["f"]))
-  expect comparison.final() == "1,1,Ames,y 1,2,Ames,f 1,3,Ames,f"
+  comparison.apply(id_at(comparison, 0), :enter(["f"]))
+  expect final(comparison) == "1,1,Ames,y 1,2,Ames,f 1,3,Ames,f"
 }
 
 test "a ruling doesn't replace a value that a typist wrote out below it" {
   var comparison = census([with_dittos, written_out])
   comparison.query(row("ann", 1), "name")
-  comparison.apply(comparison.id(0), :enter(["Amos"]))
+  comparison.apply(id_at(comparison, 0), :enter(["Amos"]))
   expect comparison.questions()[0].choices.map(choice => choice.values[0]) == ["Ames", "Amos"]
   expect comparison.agreed_records().size == 1
 }
@@ -234,30 +210,30 @@ test "nor one that was ruled below it" {
   var comparison = census([with_dittos, with_dittos])
   for number in [2, 1] {
     comparison.query(row("ann", number), "name")
-    comparison.apply(comparison.id(0), :enter(["Name{number}"]))
+    comparison.apply(id_at(comparison, 0), :enter(["Name{number}"]))
   }
 
-  expect comparison.final() == "1,1,Name1,m 1,2,Name2,f 1,3,Name2,f"
+  expect final(comparison) == "1,1,Name1,m 1,2,Name2,f 1,3,Name2,f"
 }
 
 test "a ruling above changes no snapshot, and no id of a question about another field" {
   var comparison = census(["1,1,Amse,m 1,2,do,f", "1,1,Ames,m 1,2,do,m"])
   sex = comparison.questions().last() else panic("they differ")
   seen = comparison.snapshot(row("ann", 2))
-  comparison.choose("Ames")
+  choose(edit comparison, "Ames")
   expect comparison.questions().map(each => each.id) == [sex.id]
   expect comparison.snapshot(row("ann", 2)) == seen
 }
 
 test "dittos follow a ruling that reaches the row above by a join, but not a discard" {
   var comparison = census(["1,1,Ames,m 7,7,Zed,f 2,1,do,f", "1,1,Ames,m 2,1,do,f"])
-  lone = comparison.id(0)
+  lone = id_at(comparison, 0)
   if each(false, true) {
     comparison.apply(lone, :discard)
-    expect comparison.asked() == "disagreement(Ames|Zed)"
+    expect asked_choices(comparison) == "disagreement(Ames|Zed)"
   } else {
     comparison.query(row("bo", 1), "name")
-    comparison.apply(comparison.id(0), :enter(["Amos"]))
+    comparison.apply(id_at(comparison, 0), :enter(["Amos"]))
     comparison.apply(lone, :same_as(row("bo", 1)))
     expect comparison.agreed_records().map(record => record.values) == [cells("2,1,Amos,f")]
   }
@@ -266,21 +242,21 @@ test "dittos follow a ruling that reaches the row above by a join, but not a dis
 test "a ditto under cells past the last field gets its vote once that field is ruled" {
   rows = "1,1,Ames,m,x 1,2,do,do 1,3,do,do"
   var comparison = census([rows, rows])
-  comparison.apply(comparison.id(0), :enter(["m"]))
-  expect comparison.final() == "1,1,Ames,m 1,2,Ames,m 1,3,Ames,m"
+  comparison.apply(id_at(comparison, 0), :enter(["m"]))
+  expect final(comparison) == "1,1,Ames,m 1,2,Ames,m 1,3,Ames,m"
 }
 
 test "a typo above dittos is one question, and its ruling settles them" {
   var comparison = census([with_dittos.replace("Ames", "Amse"), each(with_dittos, written_out)])
-  expect comparison.asked() == "disagreement(Ames|Amse)"
+  expect asked_choices(comparison) == "disagreement(Ames|Amse)"
   expect comparison.agreed_records() == []
   expect comparison.final_records() fails Unanswered { questions: 1 }
 
-  comparison.choose("Ames")
-  expect comparison.final() == written_out and comparison.charged() == "ann: 1 transposed"
+  choose(edit comparison, "Ames")
+  expect final(comparison) == written_out and tallied(comparison) == "ann: 1 transposed"
 
   comparison.reopen(row("bo", 1))
-  expect comparison.asked() == "disagreement(Ames|Amse)"
+  expect asked_choices(comparison) == "disagreement(Ames|Amse)"
 }
 
 test "so is a mistyped key, or a run" {
@@ -289,32 +265,32 @@ test "so is a mistyped key, or a run" {
 
   rest = "do,2,do,do do,3,do,f"
   var comparison = census(["1,1,Ames,m {rest}", "{first} {rest}"])
-  expect comparison.asked() == asked
+  expect asked_choices(comparison) == asked
 
-  comparison.choose(if first.starts_with("7") { "1" } else { "Ames,m" })
-  expect comparison.final() == "1,1,Ames,m 1,2,Ames,m 1,3,Ames,f"
+  choose(edit comparison, if first.starts_with("7") { "1" } else { "Ames,m" })
+  expect final(comparison) == "1,1,Ames,m 1,2,Ames,m 1,3,Ames,f"
   expect comparison.mistakes().size == 1
 }
 
 test "so is a new name that one typist took for a ditto" {
   var comparison = census([with_dittos, "1,1,Ames,m 1,2,Bell,f 1,3,{each("do", "Bell")},f"])
-  expect comparison.asked() == "disagreement(Ames|Bell)"
-  comparison.choose("Bell")
-  expect comparison.final() == "1,1,Ames,m 1,2,Bell,f 1,3,Bell,f"
-  expect comparison.charged() == "ann: 1 wrong_value"
+  expect asked_choices(comparison) == "disagreement(Ames|Bell)"
+  choose(edit comparison, "Bell")
+  expect final(comparison) == "1,1,Ames,m 1,2,Bell,f 1,3,Bell,f"
+  expect tallied(comparison) == "ann: 1 wrong_value"
 }
 
 test "a question that waited is asked if the ruling above doesn't settle it" {
   var comparison = census([with_dittos, written_out.replace("Ames", "Amos")])
   for _ in 0..3 {
-    expect comparison.asked() == "disagreement(Ames|Amos)"
-    comparison.choose("Ames")
+    expect asked_choices(comparison) == "disagreement(Ames|Amos)"
+    choose(edit comparison, "Ames")
   }
 
-  expect comparison.final() == written_out and comparison.charged() == "bo: 3 typo"
+  expect final(comparison) == written_out and tallied(comparison) == "bo: 3 typo"
 }
 
-fn asked_of(anns: Str, bos: Str) -> Text { census([anns, bos]).asked() }
+fn asked_of(anns: Str, bos: Str) -> Text { asked_choices(census([anns, bos])) }
 
 test "a disagreement of its own doesn't wait" {
   head = "disagreement(Ames|Amse)"
@@ -333,8 +309,8 @@ test "two questions don't wait for each other, even if a limit adds a third" {
 // Returns the charges against ann, once the other two have outvoted her.
 fn outvoted(anns: Str, paper: Str) -> Text {
   comparison = census([anns, paper, paper])
-  if comparison.asked() != "" { panic("asked {comparison.asked()}") }
-  comparison.charged()
+  if asked_choices(comparison) != "" { panic("asked {asked_choices(comparison)}") }
+  tallied(comparison)
 }
 
 test outvoted {
@@ -353,25 +329,25 @@ test outvoted {
 
 test "the dittos under a stray row aren't charged as well" {
   var comparison = census(["1,1,Ames,m 7,7,Zed,f 1,2,do,f 1,3,do,f", written_out, written_out])
-  comparison.apply(comparison.id(0), :discard)
-  expect comparison.final() == written_out and comparison.charged() == "ann: 1 stray_row"
+  comparison.apply(id_at(comparison, 0), :discard)
+  expect final(comparison) == written_out and tallied(comparison) == "ann: 1 stray_row"
 }
 
 test "a ditto isn't charged while the value above is open, or if nobody can read that" {
   rest = "1,2,Bell,f"
   var comparison = census(["1,1,Ames,m 1,2,do,f", "1,1,Amos,m {rest}", "1,1,?,m {rest}"])
-  expect comparison.agreed_records().size == 1 and comparison.charged() == ""
+  expect comparison.agreed_records().size == 1 and tallied(comparison) == ""
 
-  (name, charged) = each(("?", ""), ("Ames", "ann: 1 wrong_value, bo: 1 typo, cy: 1 unread"))
-  comparison.choose(name)
-  expect comparison.charged() == charged
+  (name, counts) = each(("?", ""), ("Ames", "ann: 1 wrong_value, bo: 1 typo, cy: 1 unread"))
+  choose(edit comparison, name)
+  expect tallied(comparison) == counts
 }
 
 test "a run isn't cut in two by a ditto whose value was mistyped above" {
   paper = "1,1,Ames,m 1,2,Ames,f"
   var comparison = census(["1,1,Amse,m 1,2,,do,f", paper, paper])
-  comparison.apply(comparison.id(0), :same_as(row("bo", 2)))
-  expect comparison.charged() == "ann: 1 late_run, ann: 1 transposed"
+  comparison.apply(id_at(comparison, 0), :same_as(row("bo", 2)))
+  expect tallied(comparison) == "ann: 1 late_run, ann: 1 transposed"
 }
 
 test "two slips that were made rows apart don't add up to outvote the third typist" {
@@ -382,66 +358,67 @@ test "two slips that were made rows apart don't add up to outvote the third typi
     paper.replace("5,Ames", each("5,Ames", "5,do")),
   ])
 
-  expect comparison.asked() == "disagreement(|Ames)" and comparison.agreed_records().size == 3
-  comparison.choose("Ames")
-  expect comparison.final() == paper
-  expect comparison.charged() == "ann: 1 left_blank, bo: 1 left_blank"
+  expect asked_choices(comparison) == "disagreement(|Ames)"
+    and comparison.agreed_records().size == 3
+  choose(edit comparison, "Ames")
+  expect final(comparison) == paper
+  expect tallied(comparison) == "ann: 1 left_blank, bo: 1 left_blank"
 }
 
 test "a ditto whose value was outvoted counts again once that's ruled" {
   var comparison = census(["1,1,Amse,m 1,2,do,f", "1,1,Ames,m 1,2,do,f", "1,1,Ames,m 1,2,Bell,f"])
 
-  expect comparison.asked() == "disagreement(Ames|Amse|Bell)"
+  expect asked_choices(comparison) == "disagreement(Ames|Amse|Bell)"
   comparison.query(row("ann", 1), "name")
-  comparison.choose("Ames")
-  expect comparison.final() == "1,1,Ames,m 1,2,Ames,f"
+  choose(edit comparison, "Ames")
+  expect final(comparison) == "1,1,Ames,m 1,2,Ames,f"
 }
 
 const two_ames = "1,1,Ames,m do,2,do,f"
 
 test "a record under a skipped row is asked about, though it equals one of the family before" {
   var comparison = census(["{two_ames} do,2,do,f", "{two_ames} 2,1,Bell,m"])
-  expect comparison.asked() == "too_few_copies(2,1,Bell,m) too_few_copies(1,2,Ames,f)"
+  expect asked_choices(comparison) == "too_few_copies(2,1,Bell,m) too_few_copies(1,2,Ames,f)"
 
-  comparison.choose("2,1,Bell,m")
-  comparison.apply(comparison.id(0), :enter(cells("2,2,Bell,f")))
-  expect comparison.final() == "1,1,Ames,m 1,2,Ames,f 2,1,Bell,m 2,2,Bell,f"
-  expect comparison.charged() == "ann: 1 skipped_row, bo: 1 skipped_row"
+  choose(edit comparison, "2,1,Bell,m")
+  comparison.apply(id_at(comparison, 0), :enter(cells("2,2,Bell,f")))
+  expect final(comparison) == "1,1,Ames,m 1,2,Ames,f 2,1,Bell,m 2,2,Bell,f"
+  expect tallied(comparison) == "ann: 1 skipped_row, bo: 1 skipped_row"
 }
 
 test "a double with a ditto in its key is asked about, and charged once it's discarded" {
   var comparison = census(["{two_ames} do,2,do,f", two_ames])
-  [question] = comparison.questions() else panic("asked {comparison.asked()}")
+  [question] = comparison.questions() else panic("asked {asked_choices(comparison)}")
   expect question.repeats == row("ann", 2) and question.choices[0].rows == [row("ann", 3)]
 
   comparison.apply(question.id, :discard)
-  expect comparison.charged() == "ann: 1 doubled_row"
+  expect tallied(comparison) == "ann: 1 doubled_row"
 }
 
 test "a double whose key is written out isn't asked" {
   comparison = census(["1,1,Ames,m 1,2,do,f 1,2,do,f", two_ames])
-  expect comparison.asked() == "" and comparison.charged() == "ann: 1 doubled_row"
+  expect asked_choices(comparison) == "" and tallied(comparison) == "ann: 1 doubled_row"
 }
 
 test "the rows under a late run are aligned, though it gave their dittoed keys another value" {
   var comparison = census([",1,1,Ames,m do,2,do,f do,3,do,f", written_out])
   expect comparison.questions().map(each => each.reason) == [:shifted_run]
 
-  comparison.apply(comparison.id(0), :enter(cells("1,1,Ames,m")))
-  expect comparison.final() == written_out and comparison.charged() == "ann: 1 late_run"
+  comparison.apply(id_at(comparison, 0), :enter(cells("1,1,Ames,m")))
+  expect final(comparison) == written_out and tallied(comparison) == "ann: 1 late_run"
 }
 
 test "so are the rows under a skipped one" {
   paper = "1,1,Ames,m do,2,do,f do,3,do,do 2,1,Gray,m do,2,do,do do,3,do,f"
   comparison = census([paper.replace("2,1,Gray,m ", ""), paper, paper])
-  expect comparison.asked() == "" and comparison.charged() == "ann: 1 skipped_row"
-  expect comparison.final() == "{written_out} 2,1,Gray,m 2,2,Gray,m 2,3,Gray,f"
+  expect asked_choices(comparison) == "" and tallied(comparison) == "ann: 1 skipped_row"
+  expect final(comparison) == "{written_out} 2,1,Gray,m 2,2,Gray,m 2,3,Gray,f"
 }
 
 test "a row that a slip above makes equal to a later one doesn't take its place" {
   paper = "{two_ames} do,3,do,f 2,1,Ames,f do,2,do,m do,3,do,f"
   comparison = census([paper.replace("1,1,Ames,m", "2,1,Ames,m"), paper, paper])
-  expect comparison.asked() == "" and comparison.charged() == "ann: 1 mistyped_key"
+  expect asked_choices(comparison) == "" and tallied(comparison) == "ann: 1 mistyped_key"
 }
 
 test "dittos under unlike rows are aligned if their differences are asked, but aren't outvoted" {
@@ -473,26 +450,26 @@ fn Comparison.places(self) -> Text {
 test "dittos don't settle the name from before a skipped row that's kept" {
   skipped = two_families.replace("2,1,Bell,m ", "")
   var comparison = census([two_families, skipped, skipped])
-  expect comparison.asked() == "too_few_copies(2,1,Bell,m)"
+  expect asked_choices(comparison) == "too_few_copies(2,1,Bell,m)"
 
-  comparison.choose("2,1,Bell,m")
+  choose(edit comparison, "2,1,Bell,m")
   expect comparison.places() == "name in 2.2"
 
-  comparison.apply(comparison.id(0), :enter(["Bell"]))
-  expect comparison.final() == "1,1,Ames,m 1,2,Ames,f {bells}"
-  expect comparison.charged() == "bo: 1 skipped_row, cy: 1 skipped_row"
+  comparison.apply(id_at(comparison, 0), :enter(["Bell"]))
+  expect final(comparison) == "1,1,Ames,m 1,2,Ames,f {bells}"
+  expect tallied(comparison) == "bo: 1 skipped_row, cy: 1 skipped_row"
 }
 
 const with_heading = "1,1,Ames,m house,line,name,sex 1,2,do,f 1,3,do,m"
 
 test "nor the name in a discarded heading" {
   var comparison = census([with_heading, with_heading])
-  comparison.apply(comparison.id(0), :discard)
+  comparison.apply(id_at(comparison, 0), :discard)
   expect comparison.places() == "name in 1.2"
 
-  comparison.apply(comparison.id(0), :enter(["Ames"]))
-  expect comparison.final() == "1,1,Ames,m 1,2,Ames,f 1,3,Ames,m"
-  expect comparison.charged() == "ann: 1 stray_row, bo: 1 stray_row"
+  comparison.apply(id_at(comparison, 0), :enter(["Ames"]))
+  expect final(comparison) == "1,1,Ames,m 1,2,Ames,f 1,3,Ames,m"
+  expect tallied(comparison) == "ann: 1 stray_row, bo: 1 stray_row"
 }
 
 test "nor a value that's only outvoted once the referee has joined its row" {
@@ -503,20 +480,21 @@ test "nor a value that's only outvoted once the referee has joined its row" {
     "1,1,Ames,m ,1,Bell,m do,2,do,f do,3,do,f",
   ])
 
-  comparison.apply(comparison.id(0), :same_as(row("ann", 2)))
+  comparison.apply(id_at(comparison, 0), :same_as(row("ann", 2)))
   expect comparison.places() == "house in ?.2"
 
-  comparison.apply(comparison.id(0), :enter(["2"]))
-  expect comparison.final() == paper
-  expect comparison.charged() == "bo: 1 mistyped_key, cy: 1 mistyped_key"
+  comparison.apply(id_at(comparison, 0), :enter(["2"]))
+  expect final(comparison) == paper
+  expect tallied(comparison) == "bo: 1 mistyped_key, cy: 1 mistyped_key"
 }
 
 test "such dittos wait while the row above is in question, and count again if it's discarded" {
   var comparison = census(["{two_ames} 7,7,Zed,f 1,3,Ames,f", with_dittos, with_dittos])
-  expect comparison.asked() == "too_few_copies(7,7,Zed,f)" and comparison.agreed_records().size == 2
+  expect asked_choices(comparison) == "too_few_copies(7,7,Zed,f)"
+    and comparison.agreed_records().size == 2
 
-  comparison.apply(comparison.id(0), :discard)
-  expect comparison.final() == written_out
+  comparison.apply(id_at(comparison, 0), :discard)
+  expect final(comparison) == written_out
 
   comparison.reopen(row("ann", 3))
   expect comparison.agreed_records().size == 2
@@ -527,27 +505,27 @@ test "a skipped row that has the dittos' values raises no question about them" {
   var comparison = census([written_out, skipped, skipped])
   expect comparison.agreed_records().size == 2
 
-  comparison.choose("1,2,Ames,f")
-  expect comparison.final() == written_out
+  choose(edit comparison, "1,2,Ames,f")
+  expect final(comparison) == written_out
 }
 
 test "nor do copies that only differ in order" {
   anns = "1,1,Ames,m 1,2,do,f 2,1,Bell,m"
   comparison = census([anns, "1,1,Ames,m 2,1,Bell,m 1,2,Ames,f", anns][..each(2, 3)])
-  expect comparison.asked() == "" and comparison.charged() == ""
+  expect asked_choices(comparison) == "" and tallied(comparison) == ""
 }
 
 test "a skipped row is found even if the copy that has it skipped the next" {
   skipped = two_families.replace("2,1,Bell,m ", "")
   var comparison = census([two_families.replace("2,2,do,f ", ""), skipped, skipped])
-  comparison.choose("2,1,Bell,m")
+  choose(edit comparison, "2,1,Bell,m")
   expect comparison.places() == "name in 2.2"
 }
 
 test "dittos under a discarded first row have no record to go by" {
   rows = "house,line,name,sex 1,1,do,m"
   var comparison = census([rows, rows])
-  comparison.apply(comparison.id(0), :discard)
+  comparison.apply(id_at(comparison, 0), :discard)
   expect comparison.places() == "name in 1.1"
 }
 
@@ -562,10 +540,10 @@ test "a skipped row is found even if the copy that has it moved the row before" 
   skipped = two_families.replace("2,1,Bell,m ", "")
   moved = two_families.replace("1,2,do,f ", "") + " 1,2,Ames,f"
   var comparison = census([moved, skipped, skipped])
-  comparison.choose("2,1,Bell,m")
+  choose(edit comparison, "2,1,Bell,m")
 
   // By ann's order, the skipped row may be above the moved one too.
   expect comparison.places() == "name in 1.2"
-  comparison.choose("Ames")
+  choose(edit comparison, "Ames")
   expect comparison.places() == "name in 2.2"
 }

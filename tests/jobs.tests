@@ -55,10 +55,3 @@ pub fn Job.values(self, id: RowId) -> List<Text> {
   if surplus != "" { values[3].add(" | {surplus}") }
   values
 }
-
-// Returns the rows of this row's record. Any record that isn't discarded is agreed or asked about.
-pub fn record_with(comparison: Comparison, id: RowId) -> List<RowId> {
-  agreed = comparison.agreed_records().map(record => record.rows)
-  asked = comparison.questions().map(question => question.choices.flat_map(choice => choice.rows))
-  (agreed + asked).first_where(rows => rows.has(id)) else panic("{id} is missing")
-}

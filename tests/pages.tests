@@ -3,6 +3,7 @@
 import random { Rng }
 import transcriptions { Comparison, Transcription, compare }
 import ../core/samples { form, typed }
+import ./reports { final }
 
 // Each file is a typist and some rows, and is named for its position.
 fn handed_in(heading: Str, files: [(Str, Str)]) -> Comparison {
@@ -20,16 +21,12 @@ fn both_pages(heading: Str, first: Str, second: Str) -> Comparison {
   handed_in(heading, [("ann", first), ("bo", first), (third, second), (fourth, second)])
 }
 
-fn Comparison.final(self) -> Text {
-  @final_records().map(record => record.values.join(",")).join(" ")
-}
-
 const purchase = "customer,item,price"
 const monday = "Ames,bread,5 Bell,milk,3 Cole,tea,9"
 const tuesday = "Dunn,soap,4 Bell,milk,3 Ford,rice,7"
 
 test "a purchase that's on both pages is two records" {
-  expect both_pages(purchase, monday, tuesday).final() == "{monday} {tuesday}"
+  expect final(both_pages(purchase, monday, tuesday)) == "{monday} {tuesday}"
 }
 
 const household = "house*,surname,given,age,sex"
@@ -39,11 +36,11 @@ const will = "2,Bell,Will,12,m"
 const mary = "2,Bell,Mary,48,f"
 
 test "a household that runs over the page keeps all its people" {
-  expect both_pages(household, front, "{will} {back}").final() == "{front} {will} {back}"
+  expect final(both_pages(household, front, "{will} {back}")) == "{front} {will} {back}"
 }
 
 test "a record with a key that's on both pages is one record" {
-  expect both_pages(household, front, "{mary} {back}").final() == "{front} {back}"
+  expect final(both_pages(household, front, "{mary} {back}")) == "{front} {back}"
 }
 
 test "even if one typist has a typo in it" {
@@ -56,7 +53,7 @@ test "even if one typist has a typo in it" {
   ])
 
   comparison.apply(comparison.questions()[0].id, :enter(["Mary"]))
-  expect comparison.final() == "{front} {back}"
+  expect final(comparison) == "{front} {back}"
 }
 
 fn count_records(first: Str, second: Str) -> Int {

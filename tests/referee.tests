@@ -7,8 +7,9 @@ import transcriptions {
   Comparison, DoubtfulValue, Field, Flaw, Question, Reason, RowId, Ruling, RulingError, Snapshot,
   compare,
 }
-import ./jobs { Cell, Job, Rows, columns, record_with, typist_of }
+import ./jobs { Cell, Job, Rows, columns, typist_of }
 import ./office { reports_are_equal }
+import ./reports { record_with, records_shown, rows_of }
 
 data Record { rows: List<RowId>, ruled: Map<Text, Text> = Map(), is_discarded: Bool = false }
 
@@ -36,8 +37,6 @@ fn Model.position(self, id: RowId) -> Int {
 fn pairs(rows: [RowId], others: [RowId]) -> List<(RowId, RowId)> {
   rows.flat_map(row => others.flat_map(other => [(row, other), (other, row)]))
 }
-
-fn rows_of(question: Question) -> List<RowId> { question.choices.flat_map(choice => choice.rows) }
 
 fn Model.apply(edit self, job: Job, question: Question, ruling: Ruling) fails RulingError {
   if ruling is :same_as_seen(seen) and job.cells(seen.row) != seen.cells {
@@ -126,13 +125,6 @@ fn Model.query(edit self, id: RowId, field: Str) fails RulingError {
   if record.is_discarded { fail :record_discarded(id) }
   if record.ruled.has(field) { fail :already_ruled(id, field) }
   @queries.push((id, field))
-}
-
-// Returns the rows and the values of each record that's agreed or in a question.
-fn records_shown(comparison: Comparison) -> List<(List<RowId>, List<Text?>)> {
-  var shown = comparison.agreed_records().map(each => (each.rows, each.values.map(v => some(v))))
-  for question in comparison.questions() { shown.push((rows_of(question), question.record)) }
-  shown
 }
 
 // Whether the comparison shows the model's records, each with the values that were ruled for it.

@@ -3,6 +3,7 @@
 import random
 import transcriptions { Comparison, RowId }
 import ./jobs { Job }
+import ./reports { rows_of }
 
 // Returns the other rows of this one's copy that equal it, in their order.
 fn equal_rows(job: Job, id: RowId) -> List<RowId> {
@@ -41,7 +42,7 @@ test "a lone record's question names the nearest equal row of another record" (
 ) {
   for job in [arbitrary, with_repeats(arbitrary, seed)] {
     for question in after_joins(job, seed).questions() {
-      rows = question.choices.flat_map(choice => choice.rows)
+      rows = rows_of(question)
       candidates = rows.flat_map(row => {
         others = equal_rows(job, row).filter(other => not rows.has(other))
         others.map(other => ((other.index - row.index).abs(), other))

@@ -8,6 +8,7 @@ import transcriptions {
 import ../core/samples { cells, form, row, typed }
 import ./jobs { Cell, Job, Rows, names }
 import ./office { reports_are_equal }
+import ./reports { rows_of, wordings }
 
 fn saved_join(comparison: Comparison, question_id: Str, id: RowId) -> Text {
   json.encode((question_id, comparison.snapshot(id)))
@@ -46,7 +47,7 @@ test "a saved join is refused once its row is deleted" {
     index: 1,
   })
 
-  expect comparison.questions().map(question => "{question}")
+  expect wordings(comparison)
     == [`Too few copies have this record. Is it on paper? "2", "Bell", "51", "Hull" (ann row 2)`]
 }
 
@@ -121,7 +122,7 @@ test "after any edit, a saved join reaches the row that was seen, or is refused"
   var rng = random.new(seed)
   earlier = job.compare(job.copies())
   for question in earlier.questions() {
-    asked = question.choices.flat_map(choice => choice.rows)
+    asked = rows_of(question)
     named = rng.choice(job.ids().filter(id => not asked.has(id))) else continue
     line = saved_join(earlier, question.id, named)
 

@@ -2,7 +2,8 @@
 
 import random
 import transcriptions { Comparison, Difference, Field, RowId, Ruling, Transcription, compare }
-import ./jobs { Cell, Job, Rows, columns, names, record_with, typist_of }
+import ./jobs { Cell, Job, Rows, columns, names, typist_of }
+import ./reports { choose, record_with, records_shown, rows_of }
 
 // Counts the typists who have this value, in any case, in one of the rows.
 fn Job.support(self, rows: [RowId], field: Int, value: Str) -> Int {
@@ -31,7 +32,7 @@ fn Job.rule(self, edit comparison: Comparison, actions: Actions) -> Accepted {
   var accepted = Accepted {}, questions = comparison.questions()
   for (pick, action) in actions {
     question = questions.get(Int(pick) % max(questions.size, 1)) else break
-    rows = question.choices.flat_map(choice => choice.rows)
+    rows = rows_of(question)
     ruling: Ruling = match action {
       :choose(n) => :choose(Int(n) % question.choices.size)
       :enter => :enter(question.fields.map(_ => "ruled"))
@@ -70,22 +71,10 @@ fn Job.rule(self, edit comparison: Comparison, actions: Actions) -> Accepted {
   accepted
 }
 
-// Returns the rows and the values of each record that's agreed or in a question.
-fn records_so_far(comparison: Comparison) -> List<(List<RowId>, List<Text?>)> {
-  var records = comparison.agreed_records()
-    .map(record => { (record.rows, record.values.map(value => some(value))) })
-
-  for question in comparison.questions() {
-    records.push((question.choices.flat_map(choice => choice.rows), question.record))
-  }
-
-  records
-}
-
 test "a value is the referee's, or else has the required typists" (job: Job, actions: Actions) {
   var comparison = job.compare(job.copies())
   accepted = job.rule(edit comparison, actions)
-  for (rows, values) in records_so_far(comparison) {
+  for (rows, values) in records_shown(comparison) {
     for field, value in values {
       ruled = accepted.values.filter(((row, at, _)) => rows.has(row) and at == field)
       expect ruled.all(((_, _, text)) => value == text)
@@ -123,7 +112,7 @@ test "where a copy's rows in a record differ, only the referee settles the field
   for job in [arbitrary, arbitrary.with_twin(seed)] {
     var comparison = job.compare(job.copies())
     accepted = job.rule(edit comparison, actions)
-    for (rows, values) in records_so_far(comparison) {
+    for (rows, values) in records_shown(comparison) {
       for field, value in values {
         if not job.differs_within_a_copy(rows, field) { continue }
         is_ruled = accepted.values.any(((row, at, _)) => rows.has(row) and at == field)
