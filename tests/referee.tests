@@ -38,6 +38,25 @@ fn pairs(rows: [RowId], others: [RowId]) -> List<(RowId, RowId)> {
   rows.flat_map(row => others.flat_map(other => [(row, other), (other, row)]))
 }
 
+// Gives the comparison and the model one ruling, which both have to accept, or refuse for the same
+// reason. Returns whether they accepted it.
+fn Model.apply_to_both(
+  edit self,
+  edit comparison: Comparison,
+  job: Job,
+  question: Question,
+  ruling: Ruling,
+) -> Bool {
+  refused = refusal(() => comparison.apply(question.id, ruling))
+  expect refused == refusal(() => @apply(job, question, ruling))
+  refused is none
+}
+
+fn refusal(action: fn() fails RulingError) -> RulingError? {
+  action() catch e { return e }
+  none
+}
+
 fn Model.apply(edit self, job: Job, question: Question, ruling: Ruling) fails RulingError {
   if ruling is :same_as_seen(seen) and job.cells(seen.row) != seen.cells {
     fail :row_changed(seen.row)
@@ -171,10 +190,7 @@ test "rulings and reopenings do what a plain model does" (job: Job, seed: u16) {
       model.reopen(id)
     } else {
       ruling = any_ruling(job, question, edit rng)
-      var refusal: RulingError? = none, expected: RulingError? = none
-      comparison.apply(question.id, ruling) catch e { refusal = e }
-      model.apply(job, question, ruling) catch e { expected = e }
-      expect refusal == expected
+      _ = model.apply_to_both(edit comparison, job, question, ruling)
     }
 
     expect model.matches(comparison)
@@ -234,10 +250,7 @@ fn Model.doubt(self, demands: [Demands], row: RowId, at: Int, value: Str) -> Rea
 fn query_at_random(job: Job, edit comparison: Comparison, edit model: Model, edit rng: Rng) {
   id = rng.choice(job.ids()) else return
   field = columns[rng.below(4)]
-  var refusal: RulingError? = none, expected: RulingError? = none
-  comparison.query(id, field) catch e { refusal = e }
-  model.query(id, field) catch e { expected = e }
-  expect refusal == expected
+  expect refusal(() => comparison.query(id, field)) == refusal(() => model.query(id, field))
 }
 
 fn expect_doubtful_values(comparison: Comparison, demands: [Demands]) {
@@ -273,10 +286,7 @@ test "only the referee settles a value that's a mark, isn't allowed or was queri
       model.reopen(id)
     } else if rng.choice(questions) is some(question) {
       ruling = if rng.chance(0.4) { :choose(0) } else { any_ruling(job, question, edit rng) }
-      var refusal: RulingError? = none, expected: RulingError? = none
-      comparison.apply(question.id, ruling) catch e { refusal = e }
-      model.apply(job, question, ruling) catch e { expected = e }
-      expect refusal == expected
+      _ = model.apply_to_both(edit comparison, job, question, ruling)
     }
 
     expect model.matches(comparison)
@@ -440,16 +450,11 @@ test "dittos stand for what a plain model says, after any rulings, and limits hi
           and question.choices[n].values[at] == "y"
       })
 
-      var refusal: RulingError? = none, expected: RulingError? = none
-      plain.apply(question.id, ruling) catch e { refusal = e }
       if is_ditto {
-        expect refusal is some(:value_is_ditto(_) | :withdrawn_question)
-      } else {
-        model.apply(job, question, ruling) catch e { expected = e }
-        expect refusal == expected
+        expect plain.apply(question.id, ruling) fails :value_is_ditto(_) | :withdrawn_question
+      } else if model.apply_to_both(edit plain, job, question, ruling) {
+        strict.apply(question.id, ruling)
       }
-
-      if refusal is none { strict.apply(question.id, ruling) }
     }
 
     for new in plain.questions() { questions.push_unique(new) }
