@@ -1,5 +1,6 @@
 // Arbitrary small copies. With so few values, rows often tie, repeat, shift and share keys.
 
+import random { Rng }
 import transcriptions { Comparison, Field, RowId, Transcription, compare }
 
 pub type Cell = blank | x | upper_x | y | z
@@ -54,4 +55,22 @@ pub fn Job.values(self, id: RowId) -> List<Text> {
   surplus = values.remove(4)
   if surplus != "" { values[3].add(" | {surplus}") }
   values
+}
+
+// Arbitrary copies seldom agree, so this has them all type one paper, with a few slips.
+pub fn Job.from_one_paper(self, edit rng: Rng) -> Job {
+  paper: Rows = List.filled_by(4, _ => List.filled_by(4, _ => Cell.all[rng.below(5)]))
+  var job = Job { ..self, rows: [paper, paper, paper, paper] }
+  for _ in 0..rng.below(5) {
+    edit rows = job.rows[rng.below(@count)]
+    edit cells = rows[rng.below(4)]
+    if rng.chance(0.7) {
+      cells[rng.below(4)] = Cell.all[rng.below(5)]
+    } else {
+      cells.pop()
+      cells.insert(rng.below(2), :blank)
+    }
+  }
+
+  job
 }
