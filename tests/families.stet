@@ -2,7 +2,8 @@
 // test chooses the slips, and the referee only answers what's asked.
 
 import random { Rng }
-import transcriptions { Comparison, Field, Question, RowId, Ruling, Transcription, compare }
+import transcriptions { Comparison, Field, RowId, Transcription, compare }
+import ./paper_referee { ruling_from }
 
 // The fields that are the key.
 pub type Keys = house_and_line | house | nothing
@@ -102,25 +103,28 @@ fn Page.row(self, id: RowId) -> read Typed {
 // record's other rows where she sees a slip in one of the two.
 pub fn Page.referee(self, edit comparison: Comparison, joins_any: Bool = false) {
   while comparison.questions().first() is some(question) {
-    comparison.apply(question.id, @ruling(question, joins_any))
+    ruling = ruling_from(
+      @paper,
+      @fields,
+      question,
+      row => @row(row).record,
+      (record, asked) => { @rows_sought(record, asked, joins_any) },
+    )
+
+    comparison.apply(question.id, ruling)
   }
 }
 
-fn Page.ruling(self, question: Question, joins_any: Bool) -> Ruling {
-  rows = question.choices.flat_map(choice => choice.rows)
-  strangers = rows.filter(row => @row(row).record != @row(rows[0]).record)
-  if not strangers.is_empty() { return :separate(strangers) }
-
-  record = @row(rows[0]).record else return :discard
+fn Page.rows_sought(self, record: Int, asked: [RowId], joins_any: Bool) -> List<RowId> {
+  seeks_all = joins_any or asked.any(row => @row(row).has_slip)
+  var found = List<RowId>()
   for typist, typed in @typed {
-    for index, other in typed {
-      id = RowId { copy_name: "{typist}", index }
-      is_sought = joins_any or other.has_slip or rows.any(row => @row(row).has_slip)
-      if other.record == record and is_sought and not rows.has(id) { return :same_as(id) }
+    for index, row in typed {
+      if row.record == record and (seeks_all or row.has_slip) {
+        found.push(RowId { copy_name: "{typist}", index })
+      }
     }
   }
 
-  :enter(question.fields.map(name => {
-    @paper[record][@fields.find_where(field => field.name == name) else panic("it's on the form")]
-  }))
+  found
 }

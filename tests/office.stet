@@ -2,9 +2,8 @@
 // paper. It uses the package only as a caller would.
 
 import random { Rng }
-import transcriptions {
-  Comparison, Field, MistakeKind, Question, Record, RowId, Ruling, Transcription,
-}
+import transcriptions { Comparison, Field, MistakeKind, Record, RowId, Transcription }
+import ./paper_referee { ruling_from }
 
 // A census has a key and telling answers, a survey has a key and little but yes and no, and a
 // ledger has no key.
@@ -208,24 +207,17 @@ pub fn Office.referee(self, edit comparison: Comparison) -> Int {
     questions = comparison.questions()
     if questions.is_empty() { return answered }
     for question in questions {
-      comparison.apply(question.id, @ruling(question, rows_by_record)) catch :withdrawn_question {}
+      ruling = ruling_from(
+        @paper,
+        @fields,
+        question,
+        row => @origins[row],
+        (record, _) => rows_by_record[record],
+      )
+      comparison.apply(question.id, ruling) catch :withdrawn_question {}
       answered += 1
     }
   }
-}
-
-fn Office.ruling(self, question: Question, rows_by_record: Map<Int, List<RowId>>) -> Ruling {
-  rows = question.choices.flat_map(choice => choice.rows)
-  record = @origins[rows[0]]
-  strangers = rows.filter(row => @origins[row] != record)
-  if not strangers.is_empty() { return :separate(strangers) }
-  if rows_by_record[record].first_where(row => not rows.has(row)) is some(row) {
-    return :same_as(row)
-  }
-
-  :enter(question.fields.map(name => {
-    @paper[record][@fields.find_where(field => field.name == name) else panic("it's on the form")]
-  }))
 }
 
 // Whether the records are those on the paper, apart from their order and what the form ignores.
