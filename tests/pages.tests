@@ -6,12 +6,13 @@ import ../core/samples { form, typed }
 import ./reports { final }
 
 // Each file is a typist and some rows, and is named for its position.
-fn handed_in(heading: Str, files: [(Str, Str)]) -> Comparison {
+fn handed_in(heading: Str, files: [(Str, Str)], required: Int = 2) -> Comparison {
   compare(
     form(heading),
     List.filled_by(files.size, at => {
       Transcription { ..typed("file{at}", files[at].1), typist: files[at].0 }
     }),
+    required,
   )
 }
 
@@ -27,6 +28,14 @@ const tuesday = "Dunn,soap,4 Bell,milk,3 Ford,rice,7"
 
 test "a purchase that's on both pages is two records" {
   expect final(both_pages(purchase, monday, tuesday)) == "{monday} {tuesday}"
+}
+
+test "so it is where three typists are required, and each file skips the other page" {
+  files = ["ann", "bo", "cy"].flat_map(typist => [(typist, monday), (typist, tuesday)])
+  comparison = handed_in(purchase, files, required: 3)
+  expect final(comparison) == "{monday} {tuesday}"
+  expect comparison.tallies().map(tally => tally.count(:skipped_row)) == [3; 6]
+  expect comparison.mistakes().size == 18
 }
 
 const household = "house*,surname,given,age,sex"
@@ -54,6 +63,11 @@ test "even if one typist has a typo in it" {
 
   comparison.apply(comparison.questions()[0].id, :enter(["Mary"]))
   expect final(comparison) == "{front} {back}"
+}
+
+test "but it's two records if the pages settle it differently" {
+  second = "{mary.replace("48", "84")} {back}"
+  expect final(both_pages(household, front, second)) == "{front} {second}"
 }
 
 fn count_records(first: Str, second: Str) -> Int {

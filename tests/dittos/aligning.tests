@@ -2,7 +2,7 @@
 
 import transcriptions { Transcription, compare }
 import ../../core/samples { cells, copies, row }
-import ../reports { asked_choices, choose, final, id_at, tallied }
+import ../reports { asked_choices, choose, final, id_at, rows_of, tallied }
 import ./census { census, census_form, two_ames, with_dittos, written_out }
 
 test "keys are aligned by their dittos' values" {
@@ -74,6 +74,14 @@ test "a double with a ditto in its key is asked about, and charged once it's dis
 
   comparison.apply(question.id, :discard)
   expect tallied(comparison) == "ann: 1 doubled_row"
+}
+
+test "so is one whose ditto has nothing above it" {
+  comparison = census(["do,1,Ames,m do,1,Ames,m", "do,1,Ames,m"])
+  [house, double] = comparison.questions() else panic("asked {asked_choices(comparison)}")
+  expect house.reason == :illegible and house.fields == ["house"]
+  expect rows_of(house) == [row("ann", 1), row("bo", 1)]
+  expect rows_of(double) == [row("ann", 2)] and double.repeats == row("ann", 1)
 }
 
 test "a double whose key is written out isn't asked" {

@@ -1,7 +1,7 @@
 // When a ditto is charged, and when only the slip above it is.
 
 import ../../core/samples { row }
-import ../reports { asked_choices, choose, final, id_at, tallied }
+import ../reports { asked_choices, choose, final, id_at, rows_of, tallied }
 import ./census { census, written_out }
 
 // Returns the charges against ann, once the other two have outvoted her.
@@ -29,6 +29,16 @@ test "the dittos under a stray row aren't charged as well" {
   var comparison = census(["1,1,Ames,m 7,7,Zed,f 1,2,do,f 1,3,do,f", written_out, written_out])
   comparison.apply(id_at(comparison, 0), :discard)
   expect final(comparison) == written_out and tallied(comparison) == "ann: 1 stray_row"
+}
+
+test "but a ditto under a stray row is charged if it isn't true of the paper either" {
+  paper = "1,1,Ames,m 1,2,Bell,f"
+  var comparison = census(["1,1,Ames,m 7,7,Zed,f 1,2,do,f", paper, paper])
+  expect comparison.questions().map(each => rows_of(each)) == [[row("ann", 2)]]
+
+  comparison.apply(id_at(comparison, 0), :discard)
+  expect final(comparison) == paper
+  expect tallied(comparison) == "ann: 1 stray_row, ann: 1 wrong_value"
 }
 
 test "a ditto isn't charged while the value above is open, or if nobody can read that" {

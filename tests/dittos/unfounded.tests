@@ -80,6 +80,17 @@ test "a ditto whose value was outvoted counts again once that's ruled" {
   expect final(comparison) == "1,1,Ames,m 1,2,Ames,f"
 }
 
+test "two dittos under a skipped row still tie with two typists who wrote the value out" {
+  (paper, skipped) = ("1,1,Ames,m 2,1,Bell,m 2,2,Bell,f", "1,1,Ames,m 2,2,do,f")
+  var comparison = census([paper, paper, skipped, skipped])
+  expect comparison.places() == "name in 2.2"
+  expect asked_choices(comparison) == "disagreement(Ames|Bell)"
+
+  comparison.apply(id_at(comparison, 0), :enter(["Bell"]))
+  expect final(comparison) == paper
+  expect tallied(comparison) == "cy: 1 skipped_row, di: 1 skipped_row"
+}
+
 test "unfounded dittos wait while the row above is in question, and count again if it's discarded" {
   var comparison = census(["{two_ames} 7,7,Zed,f 1,3,Ames,f", with_dittos, with_dittos])
   expect asked_choices(comparison) == "too_few_copies(7,7,Zed,f)"

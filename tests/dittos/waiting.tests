@@ -2,7 +2,7 @@
 
 import transcriptions { Unanswered }
 import ../../core/samples { row }
-import ../reports { asked_choices, choose, final, tallied }
+import ../reports { asked_choices, choose, final, id_at, rows_of, tallied }
 import ./census { census, with_dittos, written_out }
 
 test "a typo above dittos is one question, and its ruling settles them" {
@@ -47,6 +47,21 @@ test "a question that waited is asked if the ruling above doesn't settle it" {
   }
 
   expect final(comparison) == written_out and tallied(comparison) == "bo: 3 typo"
+}
+
+test "a query on a ditto is asked once the disagreement above it is ruled" {
+  var comparison = census(["1,1,Amse,m 1,2,do,f", "1,1,Ames,m 1,2,do,f"])
+  comparison.query(row("ann", 2), "name")
+  expect asked_choices(comparison) == "disagreement(Ames|Amse)"
+  expect rows_of(comparison.questions()[0]) == [row("bo", 1), row("ann", 1)]
+
+  comparison.apply(id_at(comparison, 0), :enter(["Ames"]))
+  expect asked_choices(comparison) == "queried(Ames)"
+  expect rows_of(comparison.questions()[0]) == [row("ann", 2), row("bo", 2)]
+
+  choose(edit comparison, "Ames")
+  expect final(comparison) == "1,1,Ames,m 1,2,Ames,f"
+  expect tallied(comparison) == "ann: 1 transposed"
 }
 
 fn asked_of(anns: Str, bos: Str) -> Text { asked_choices(census([anns, bos])) }
