@@ -246,7 +246,7 @@ pub fn Comparison.mistakes(self) -> List<Mistake> {
 
     if @docket.drafts[group].finished() is some(values) {
       found.append(errors.in_finished(@entered, edit codebook, rows, values, (row, field) => {
-        @records_above(row, last_kept).map(above => @docket.drafts[above].values[field])
+        @records().above_in_order(row, last_kept).map(above => @docket.drafts[above].values[field])
       }))
     }
 
@@ -254,24 +254,6 @@ pub fn Comparison.mistakes(self) -> List<Mistake> {
   }
 
   found
-}
-
-// Returns the records that may be just above a row on paper: the one above it in its copy, and the
-// one before its own, unless its copy has those two the other way round.
-fn Comparison.records_above(self, row: Int, before: Size?) -> List<Size> {
-  var groups = List<Size>()
-  if @entered.rows[row].index > 0 and @decided(row - 1) is not :discarded {
-    groups.push(@groups.group_of[row - 1])
-  }
-
-  if before is some(group) {
-    own = @groups.members[group].filter(
-      other => @entered.rows[other].source == @entered.rows[row].source
-    )
-    if own.is_empty() or own.any(other => other < row) { groups.push(group) }
-  }
-
-  groups
 }
 
 // Counts each copy's mistakes by their kinds. The tallies are in order of the copies' names.
@@ -662,6 +644,10 @@ fn Comparison.redraft(edit self, group: Size, decided: Decided) {
   proved require decided.has_no_dittos(@entered.fields)
 
   @docket.redraft(@entered, group, @groups.members[group], decided)
+}
+
+fn Comparison.records(self) -> Records {
+  Records { entries: @entered, groups: @groups, docket: @docket }
 }
 
 fn Comparison.decided(self, row: Int) -> read Decided {

@@ -1,29 +1,40 @@
-// Finds the kept record above a row, and so the dittos that are unfounded: those that a skipped,
-// discarded or outvoted row has given a value that this record doesn't have.
+// Finds the record above a row. After a slip, the one above it in its copy isn't the one above it
+// on paper, and the paper's order may be in doubt. So there's an answer for each of three jobs:
 //
-// It goes by the rows' neighbors in each copy. The order of the whole paper would take too long to
-// work out again after each ruling.
+// - `above_in_copy` is where a ditto's value comes from, even if that record was discarded. So it's
+//   the one whose ruling changes the ditto, and whose dispute the ditto repeats.
+// - `above_on_paper` decides whether a ditto may help to settle a value. It's needed after each
+//   ruling, when ordering the whole paper would take too long, so it goes by the rows' neighbors in
+//   each copy. Each record that it finds has to bear the ditto out, or a slip could stand.
+// - `above_in_order` decides whether a ditto is charged. That's a report, which has the whole order
+//   at hand. Any record that it finds can clear the ditto, since a typist isn't charged on a doubt.
 
 import ./agreement { leading_value }
 import ./docket { Docket }
 import ./entries { Entries }
 import ./grouping { Grouping }
 
+// The rows, the records that they're grouped into, and what's settled or asked about each.
 pub data Records { entries: read Entries, groups: read Grouping, docket: read Docket }
 
 // The groups that may be just above a row on paper. A record counts as kept until it's discarded.
-pub data Above {
+pub data Candidates {
   groups: List<Size>,
   // Whether there are others, which the copies don't put in order.
   has_more: Bool = false,
 }
 
-pub fn Records.above(self, row: Size) -> Above {
-  own = [@kept_above(row)].filter_map(above => above)
-  if @is_double(row) { return Above { groups: @groups_of(own) } }
+// Returns the group that has the row just above this one in its own copy.
+pub fn Records.above_in_copy(self, row: Int) -> Size? {
+  if @entries.rows[row].index > 0 { @groups.group_of[row - 1] } else { none }
+}
+
+pub fn Records.above_on_paper(self, row: Size) -> Candidates {
+  own = [@kept_row_above(row)].filter_map(above => above)
+  if @is_joined_double(row) { return Candidates { groups: @groups_of(own) } }
 
   skipped = @groups.with_row(row)
-    .filter_map(other => @kept_above(other))
+    .filter_map(other => @kept_row_above(other))
     .filter(other => @lacks(row, other))
   known = @groups_of(own + skipped)
   last = known.filter(group => not known.any(other => @is_between(other, group, row)))
@@ -31,33 +42,45 @@ pub fn Records.above(self, row: Size) -> Above {
   // A copy that has a skipped record may have skipped this one in turn.
   unplaced =
     last.flat_map(group => @groups.members[group].filter_map(other => @unplaced_below(other, row)))
-  Above {
+  Candidates {
     groups: last + @groups_of(unplaced),
     has_more: unplaced.any(other => @unplaced_below(other, row) is not none),
   }
 }
 
-// Whether a group has the row just above this one in its own copy.
-pub fn Records.is_directly_above(self, group: Size, row: Size) -> Bool {
-  @groups.group_of[row - 1] == group
+// Returns the kept records that a ditto in this row may have meant: the one above it in its copy,
+// and the one `before` its own in the paper's order, unless its copy has those two the other way
+// round.
+pub fn Records.above_in_order(self, row: Int, before: Size?) -> List<Size> {
+  var groups = List<Size>()
+  if @above_in_copy(row) is some(group) and @docket.drafts[group].decided is not :discarded {
+    groups.push(group)
+  }
+
+  if before is some(group) {
+    own = @groups.members[group].filter(other => @are_in_one_copy(row, other))
+    if own.is_empty() or own.any(other => other < row) { groups.push(group) }
+  }
+
+  groups
 }
 
-fn Records.kept_above(self, row: Size) -> Size? {
+fn Records.kept_row_above(self, row: Size) -> Size? {
   above = try @docket.kept_rows.iter().less_than(row).descending().first()
   if @are_in_one_copy(row, above) { above } else { none }
 }
 
-fn Records.kept_below(self, row: Size) -> Size? {
+fn Records.kept_row_below(self, row: Size) -> Size? {
   below = try @docket.kept_rows.iter().greater_than(row).first()
   if @are_in_one_copy(row, below) { below } else { none }
 }
 
-fn Records.are_in_one_copy(self, row: Size, other: Size) -> Bool {
+fn Records.are_in_one_copy(self, row: Int, other: Int) -> Bool {
   @entries.rows[row].source == @entries.rows[other].source
 }
 
 // A double isn't in its record's place, so its copy has skipped nothing there.
-fn Records.is_double(self, row: Size) -> Bool {
+fn Records.is_joined_double(self, row: Size) -> Bool {
   @entries.equal_rows[row].previous is some(equal)
     and @groups.group_of[equal] == @groups.group_of[row]
 }
@@ -83,7 +106,7 @@ fn Records.is_between(self, middle: Size, group: Size, row: Size) -> Bool {
 
 // Returns the kept row below `other`, if the row's copy lacks it and it may come before the row.
 fn Records.unplaced_below(self, other: Size, row: Size) -> Size? {
-  below = try @kept_below(other)
+  below = try @kept_row_below(other)
   is_placed =
     not @lacks(row, below) or @comes_before(@groups.group_of[row], @groups.group_of[below])
   if is_placed { none } else { below }
@@ -98,7 +121,7 @@ fn Records.unfounded_in(self, row: Size) -> List<Size> {
   fields = @entries.rows[row].dittos.map(ditto => ditto.field)
   if fields.is_empty() { return fields }
 
-  above = @above(row)
+  above = @above_on_paper(row)
   if above.groups.is_empty() or above.has_more { return fields }
   fields.filter(field => not above.groups.all(group => @has_value(group, row, field)))
 }
@@ -128,22 +151,22 @@ fn Records.has_value(self, group: Size, row: Size, field: Size) -> Bool {
   if leading_value(@entries, rows, field) is some(leader) {
     leader == value
   } else {
-    @is_directly_above(group, row)
+    @above_in_copy(row) == group
   }
 }
 
 fn Records.repeats_unfounded(self, row: Size, field: Size) -> Bool {
-  @kept_above(row) is some(above)
+  @kept_row_above(row) is some(above)
     and @entries.rows[above].is_unfounded(field)
     and @entries.values(above)[field] == @entries.values(row)[field]
 }
 
-// Returns the rows whose dittos a change to these groups can affect, in order. `above` looks up to
-// two rows down from the record above, so this looks as far up.
+// Returns the rows whose dittos a change to these groups can affect, in order. `above_on_paper`
+// looks up to two rows down from the record above, so this looks as far up.
 pub fn Records.rows_near(self, changed: [Size]) -> List<Size> {
-  above = @next_to(changed, row => @kept_above(row))
-  near = Set.of(changed + above + @next_to(above, row => @kept_above(row))).keys()
-  affected = Set.of(changed + @next_to(near, row => @kept_below(row))).keys()
+  above = @next_to(changed, row => @kept_row_above(row))
+  near = Set.of(changed + above + @next_to(above, row => @kept_row_above(row))).keys()
+  affected = Set.of(changed + @next_to(near, row => @kept_row_below(row))).keys()
   affected.flat_map(group => @groups.members[group]).sorted()
 }
 
@@ -168,7 +191,7 @@ pub fn review(edit entries: Entries, groups: Grouping, docket: Docket, rows: [Si
     var row = first
     while entries.note_unfounded(row, Records { entries, groups, docket }.unfounded_in(row)) {
       changed.add(groups.group_of[row])
-      row = Records { entries, groups, docket }.kept_below(row) else break
+      row = Records { entries, groups, docket }.kept_row_below(row) else break
     }
   }
 

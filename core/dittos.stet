@@ -141,10 +141,11 @@ fn disputed_above(
 ) -> List<Code> {
   var values = List<Code>()
   for row in rows {
-    if not entries.rows[row].has_ditto(field) or rows.has(Size(row - 1)) { continue }
+    if not entries.rows[row].has_ditto(field) { continue }
 
-    if is_disputed(entries, docket, groups.group_of[row - 1], field) {
-      values.append(groups.with_row(row - 1).map(each => entries.values(each)[field]))
+    group = Records { entries, groups, docket }.above_in_copy(row) else continue
+    if group != groups.group_of[row] and is_disputed(entries, docket, group, field) {
+      values.append(groups.members[group].map(each => entries.values(each)[field]))
     }
   }
 
@@ -165,10 +166,10 @@ fn awaits_record_above(
     if not entries.rows[row].is_unfounded(field) { return false }
 
     records = Records { entries, groups, docket }
-    records.above(row).groups.any(group => {
+    records.above_on_paper(row).groups.any(group => {
       group != groups.group_of[row]
         and is_disputed(entries, docket, group, field)
-        and (records.is_directly_above(group, row)
+        and (records.above_in_copy(row) == group
           or leading_value(entries, groups.members[group], field) is none)
     })
   })

@@ -116,7 +116,7 @@ pub fn Row.ditto_values(self) -> List<Text>? {
 }
 
 // What a row's dittos stand for. A copy's first row has nothing above it, and so no cells here.
-data Above { cells: [Text], has_surplus: Bool }
+data RowAbove { cells: [Text], has_surplus: Bool }
 
 // The nearest rows before and after one, in its own copy, that are equal to it.
 pub data EqualRows { previous: Size? = none, next: Size? = none }
@@ -309,9 +309,9 @@ fn laid_out(fields: [Field], ordered: [Transcription], required: Int) -> Entries
       }
 
       above = if index == 0 {
-        Above { cells: [], has_surplus: false }
+        RowAbove { cells: [], has_surplus: false }
       } else {
-        Above { cells: rows[rows.size - 1].cells, has_surplus: rows[rows.size - 1].has_surplus }
+        RowAbove { cells: rows[rows.size - 1].cells, has_surplus: rows[rows.size - 1].has_surplus }
       }
 
       row = Row.read(source, index, typed, above, fields, edit codebook)
@@ -353,7 +353,7 @@ fn Row.read(
   source: Size,
   index: Size,
   typed: [Text],
-  above: Above,
+  above: RowAbove,
   fields: [Field],
   edit codebook: Codebook,
 ) -> Row {
@@ -395,7 +395,7 @@ fn Row.read(
 }
 
 // Gives a field's dittos, which have been read as marks so far, the value that's above them.
-fn Row.write_out(edit self, at: Size, typed: [Text], above: Above, edit codebook: Codebook) {
+fn Row.write_out(edit self, at: Size, typed: [Text], above: RowAbove, edit codebook: Codebook) {
   proved require @is_read_from(typed, codebook)
   claim @source == old @source and @index == old @index
   claim codebook.extends(old codebook) and @is_read_from(typed, codebook)
@@ -426,7 +426,7 @@ fn Row.write_out(edit self, at: Size, typed: [Text], above: Above, edit codebook
 // Returns how a row would be read if these cells were above it.
 pub fn Entries.reading_under(self, row: Int, cells: [Text], edit codebook: Codebook) -> Reading {
   typed = @rows[row]
-  above = Above { cells, has_surplus: false }
+  above = RowAbove { cells, has_surplus: false }
   Row.read(typed.source, typed.index, typed.as_given(), above, @fields, edit codebook).reading
 }
 
@@ -447,7 +447,7 @@ pub fn Entries.reread(edit self, row: Size, ruled: [Text?]) -> Bool {
 
   previous = @rows[row - 1]
   cells = List.filled_by(@fields.size, field => ruled[field] else previous.cells[field])
-  above = Above { cells, has_surplus: previous.has_surplus and ruled[@fields.size - 1] is none }
+  above = RowAbove { cells, has_surplus: previous.has_surplus and ruled[@fields.size - 1] is none }
   var after =
     Row.read(before.source, before.index, before.as_given(), above, @fields, edit @codebook)
   after.dittos = List.filled_by(after.dittos.size, at => {

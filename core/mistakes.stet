@@ -57,13 +57,13 @@ pub fn in_discarded(entries: Entries, rows: [Size], is_kept: fn(Int) -> Bool) ->
     row_mistake(
       entries,
       row,
-      if is_double(entries, row, is_kept) { :doubled_row } else { :stray_row },
+      if has_original(entries, row, is_kept) { :doubled_row } else { :stray_row },
     )
   })
 }
 
 // Of a copy's equal rows, one is the original: one that was kept, or else the first.
-fn is_double(entries: Entries, discarded: Int, is_kept: fn(Int) -> Bool) -> Bool {
+fn has_original(entries: Entries, discarded: Int, is_kept: fn(Int) -> Bool) -> Bool {
   if entries.equal_rows[discarded].previous is not none { return true }
 
   var row = discarded
