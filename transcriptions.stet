@@ -24,6 +24,7 @@ import ./core/mistakes as errors
 import ./core/numbers
 import ./core/questions as asking
 import ./core/rulings { Decided, value_for }
+import ./core/waiting { without_waiting }
 
 pub type Field = form.Field
 pub type Difference = form.Difference
@@ -102,7 +103,7 @@ fn Comparison.of(take entered: Entries) -> Comparison {
 
   groups = alignment.align(entered)
   var docket = Docket.new(entered.rows.size)
-  _ = above.review(edit entered, groups, docket, docket.kept_rows.keys())
+  _ = dittos.review_unfounded(edit entered, groups, docket, docket.kept_rows.keys())
   for group, rows in groups.members {
     if not rows.is_empty() { docket.redraft(entered, group, rows, Decided.nothing()) }
   }
@@ -117,7 +118,7 @@ pub fn Comparison.questions(self) -> List<Question> {
 
   proof each_group_has_an_id(self)
   open = @in_order().flat_map(group => @docket.drafts[group].questions)
-  dittos.without_echoes(@entered, @groups, @docket, open)
+  without_waiting(@records(), open)
 }
 
 // Returns the records that have no open question, in the order that the copies have them.
@@ -423,7 +424,7 @@ fn Comparison.update_dittos_below(edit self, group: Size, former_rows: [Size]) {
   reread = dittos.follow_rulings(edit @entered, @groups, @docket, group)
   touched = reread + [group] + former_rows.map(row => @groups.group_of[row])
   near = Records { entries: @entered, groups: @groups, docket: @docket }.rows_near(touched)
-  changed = Set.of(reread + above.review(edit @entered, @groups, @docket, near)).keys()
+  changed = Set.of(reread + dittos.review_unfounded(edit @entered, @groups, @docket, near)).keys()
   prove every each, rows in @groups.members {
     rows.is_empty() or changed.has(each) or @docket.supports(@entered, each, rows)
   } by {

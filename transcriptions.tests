@@ -116,6 +116,6 @@ test "after any rulings, the dittos that are unfounded are those that a full rev
 
     var entered = copy comparison.entered
     kept = comparison.docket.kept_rows.keys()
-    expect above.review(edit entered, comparison.groups, comparison.docket, kept) == []
+    expect dittos.review_unfounded(edit entered, comparison.groups, comparison.docket, kept) == []
   }
 }

@@ -9,7 +9,6 @@
 // - `above_in_order` decides whether a ditto is charged. That's a report, which has the whole order
 //   at hand. Any record that it finds can clear the ditto, since a typist isn't charged on a doubt.
 
-import ./agreement { leading_value }
 import ./docket { Docket }
 import ./entries { Entries }
 import ./grouping { Grouping }
@@ -65,12 +64,12 @@ pub fn Records.above_in_order(self, row: Int, before: Size?) -> List<Size> {
   groups
 }
 
-fn Records.kept_row_above(self, row: Size) -> Size? {
+pub fn Records.kept_row_above(self, row: Size) -> Size? {
   above = try @docket.kept_rows.iter().less_than(row).descending().first()
   if @are_in_one_copy(row, above) { above } else { none }
 }
 
-fn Records.kept_row_below(self, row: Size) -> Size? {
+pub fn Records.kept_row_below(self, row: Size) -> Size? {
   below = try @docket.kept_rows.iter().greater_than(row).first()
   if @are_in_one_copy(row, below) { below } else { none }
 }
@@ -116,51 +115,6 @@ fn Records.groups_of(self, rows: [Size]) -> List<Size> {
   Set.of(rows.map(row => @groups.group_of[row])).keys()
 }
 
-// Returns the fields in which a row's ditto is unfounded.
-fn Records.unfounded_in(self, row: Size) -> List<Size> {
-  fields = @entries.rows[row].dittos.map(ditto => ditto.field)
-  if fields.is_empty() { return fields }
-
-  above = @above_on_paper(row)
-  if above.groups.is_empty() or above.has_more { return fields }
-  fields.filter(field => not above.groups.all(group => @has_value(group, row, field)))
-}
-
-// Whether a record has the value of a row's ditto. Limits and queries play no part, since they
-// mustn't change what else is asked. Nor does whether another copy's dittos are unfounded, since
-// copies in different orders could then each depend on the other.
-fn Records.has_value(self, group: Size, row: Size, field: Size) -> Bool {
-  if @docket.drafts.get(group) is some(draft) and draft.decided.value(field) is some(ruled) {
-    rules = @entries.fields[field]
-    cell = @entries.rows[row].cells[field]
-    return cell == ruled or rules.meaning(cell) == rules.meaning(ruled)
-  }
-
-  (rows, value) = (@groups.members[group], @entries.values(row)[field])
-  if @repeats_unfounded(row, field) {
-    writers = rows.filter(each => {
-      @entries.values(each)[field] == value and not @entries.rows[each].has_ditto(field)
-    })
-
-    if not @entries.has_enough_typists(writers) { return false }
-  }
-
-  if rows.all(each => @entries.values(each)[field] == value) { return true }
-
-  // While the vote is open, a typist's own row hasn't been outvoted.
-  if leading_value(@entries, rows, field) is some(leader) {
-    leader == value
-  } else {
-    @above_in_copy(row) == group
-  }
-}
-
-fn Records.repeats_unfounded(self, row: Size, field: Size) -> Bool {
-  @kept_row_above(row) is some(above)
-    and @entries.rows[above].is_unfounded(field)
-    and @entries.values(above)[field] == @entries.values(row)[field]
-}
-
 // Returns the rows whose dittos a change to these groups can affect, in order. `above_on_paper`
 // looks up to two rows down from the record above, so this looks as far up.
 pub fn Records.rows_near(self, changed: [Size]) -> List<Size> {
@@ -172,28 +126,4 @@ pub fn Records.rows_near(self, changed: [Size]) -> List<Size> {
 
 fn Records.next_to(self, groups: [Size], neighbor: fn(Size) -> Size?) -> List<Size> {
   @groups_of(groups.flat_map(group => @groups.members[group].filter_map(row => neighbor(row))))
-}
-
-// Notes which dittos are unfounded in these rows, which are in order, and in those below that
-// repeat them. Returns the groups whose rows changed.
-pub fn review(edit entries: Entries, groups: Grouping, docket: Docket, rows: [Size]) -> List<Size> {
-  claim entries.has_copies_of(old entries) and entries.has_cells_of(old entries)
-  claim every row, each in groups.group_of {
-    result.has(each) or identical(entries.rows.get(row), (old entries).rows.get(row))
-  }
-
-  var changed = Set<Size>()
-  for first in rows {
-    invariant every number, each in groups.group_of {
-      changed.has(each) or identical(entries.rows.get(number), (old entries).rows.get(number))
-    }
-
-    var row = first
-    while entries.note_unfounded(row, Records { entries, groups, docket }.unfounded_in(row)) {
-      changed.add(groups.group_of[row])
-      row = Records { entries, groups, docket }.kept_row_below(row) else break
-    }
-  }
-
-  changed.keys()
 }

@@ -1,12 +1,13 @@
-// Links a record to the one above its dittos, which brings down both disagreements and rulings.
+// Keeps the rows' dittos up to date: what each stands for, and whether it's unfounded.
+//
+// `Records` only lends its parts for reading, so this module, which edits the entries, takes the
+// three apart.
 
 import ./above { Records }
-import ./agreement { leading_value }
-import ./codebook { Code }
 import ./docket { Docket }
 import ./entries { Entries }
 import ./grouping { Grouping }
-import ./questions { Question }
+import ./unfounded { unfounded_in }
 
 // Each of the row's cells is as it was typed, or else is what's ruled or read in the row above.
 pub spec fn is_current(entries: Entries, groups: Grouping, docket: Docket, row: Int) -> Bool {
@@ -92,91 +93,31 @@ pub fn follow_rulings(
   changed.keys()
 }
 
-// Leaves out the questions that only repeat a disagreement in the record above. They wait, since
-// the ruling up there may settle them too.
-pub fn without_echoes(
-  entries: Entries,
-  groups: Grouping,
-  docket: Docket,
-  take questions: List<Question>,
-) -> List<Question> {
-  claim result.is_empty() == (old questions).is_empty()
-
-  // If the copies are in different orders, two questions can each be waiting for the other.
-  if questions.any(
-    each => not each.reason.is_doubt() and not is_echo(entries, groups, docket, each)
-  ) {
-    questions.retain(each => not is_echo(entries, groups, docket, each))
-  }
-
-  questions
-}
-
-fn is_echo(entries: Entries, groups: Grouping, docket: Docket, question: Question) -> Bool {
-  if question.reason.is_doubt() or question.reason == :too_few_copies { return false }
-
-  asked = docket.asked[question.id]
-  var has_echo = false
-  for field in asked.fields {
-    values = asked.rows.map(row => entries.values(row)[field])
-    above = disputed_above(entries, groups, docket, asked.rows, field)
-    if values.all(value => above.has(value))
-        or awaits_record_above(entries, groups, docket, asked.rows, field) {
-      has_echo = true
-    } else if values.any(value => value != values[0]) {
-      return false
-    }
-  }
-
-  has_echo
-}
-
-// Returns the values that are in dispute in the records above these rows' dittos.
-fn disputed_above(
-  entries: Entries,
+// Notes which dittos are unfounded in these rows, which are in order, and in those below that
+// repeat them. Returns the groups whose rows changed.
+pub fn review_unfounded(
+  edit entries: Entries,
   groups: Grouping,
   docket: Docket,
   rows: [Size],
-  field: Int,
-) -> List<Code> {
-  var values = List<Code>()
-  for row in rows {
-    if not entries.rows[row].has_ditto(field) { continue }
+) -> List<Size> {
+  claim entries.has_copies_of(old entries) and entries.has_cells_of(old entries)
+  claim every row, each in groups.group_of {
+    result.has(each) or identical(entries.rows.get(row), (old entries).rows.get(row))
+  }
 
-    group = Records { entries, groups, docket }.above_in_copy(row) else continue
-    if group != groups.group_of[row] and is_disputed(entries, docket, group, field) {
-      values.append(groups.members[group].map(each => entries.values(each)[field]))
+  var changed = Set<Size>()
+  for first in rows {
+    invariant every number, each in groups.group_of {
+      changed.has(each) or identical(entries.rows.get(number), (old entries).rows.get(number))
+    }
+
+    var row = first
+    while entries.note_unfounded(row, unfounded_in(Records { entries, groups, docket }, row)) {
+      changed.add(groups.group_of[row])
+      row = Records { entries, groups, docket }.kept_row_below(row) else break
     }
   }
 
-  values
-}
-
-// Whether the votes would settle a field but for an unfounded ditto, which a ruling above may mend.
-// Under a skipped or discarded row, a ditto doesn't follow that ruling, so it only waits for a
-// record that has no value to go by.
-fn awaits_record_above(
-  entries: Entries,
-  groups: Grouping,
-  docket: Docket,
-  rows: [Size],
-  field: Int,
-) -> Bool {
-  leading_value(entries, rows, field) is not none and rows.any(row => {
-    if not entries.rows[row].is_unfounded(field) { return false }
-
-    records = Records { entries, groups, docket }
-    records.above_on_paper(row).groups.any(group => {
-      group != groups.group_of[row]
-        and is_disputed(entries, docket, group, field)
-        and (records.above_in_copy(row) == group
-          or leading_value(entries, groups.members[group], field) is none)
-    })
-  })
-}
-
-fn is_disputed(entries: Entries, docket: Docket, group: Size, field: Int) -> Bool {
-  docket.drafts[group].questions.any(each => {
-    not each.reason.is_doubt() and each.fields.has(entries.fields[field].name)
-  })
+  changed.keys()
 }

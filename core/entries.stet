@@ -96,7 +96,7 @@ pub fn Row.as_given(self) -> List<Text> {
 }
 
 // A field in which a ditto was typed, and the value that its copy has above it. A ruling on the row
-// above changes the row's cell, but not this. above.stet says which dittos are unfounded.
+// above changes the row's cell, but not this. unfounded.stet says which dittos are unfounded.
 pub data Ditto { field: Size, typed: Text, value: Text, is_unfounded: Bool = false }
 
 pub fn Row.has_ditto(self, field: Int) -> Bool { @dittos.any(ditto => ditto.field == field) }
