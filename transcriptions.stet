@@ -24,6 +24,7 @@ import ./core/mistakes as errors
 import ./core/numbers
 import ./core/questions as asking
 import ./core/rulings { Decided, value_for }
+import ./core/setup
 import ./core/waiting { without_waiting }
 
 pub type Field = form.Field
@@ -31,9 +32,9 @@ pub type Difference = form.Difference
 pub type Meaning = form.Meaning
 pub type Range = numbers.Range
 pub type Flaw = limits.Flaw
-pub type Transcription = entries.Transcription
+pub type Transcription = setup.Transcription
 pub type RowId = entries.RowId
-pub type SetupError = entries.SetupError
+pub type SetupError = setup.SetupError
 pub type Question = asking.Question
 pub type Choice = asking.Choice
 pub type Reason = agreement.Reason

@@ -4,9 +4,10 @@ part proofs/agreement
 
 import unicode
 import ./codebook { Code, Reading }
-import ./entries { Entries, RowId, Transcription, is_ditto_at, typist_of }
+import ./entries { Entries, RowId, is_ditto_at, typist_of }
 import ./limits { Flaw, flaw_in }
 import ./runs { Span, merged, runs_between }
+import ./setup { Transcription }
 import ./votes { Vote }
 
 pub type Reason =

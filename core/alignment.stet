@@ -5,6 +5,7 @@ import ./codebook { Code }
 import ./entries { Entries, Source }
 import ./evidence { Evidence, bit }
 import ./grouping { Grouping }
+import ./likeness { differences, has_ditto_in_key }
 import ./pages { Pages }
 import ./pairing { Pair, pairs }
 
@@ -144,7 +145,7 @@ fn is_convincing(evidence: Evidence, pair: Pair) -> Bool {
 // Without a key, equal rows may well be two records. So may those with a ditto in the key, since
 // under a skipped row it repeats another record's.
 fn can_show_a_double(entries: Entries, row: Int) -> Bool {
-  entries.key(row) is not none and not entries.has_ditto_in_key(row)
+  entries.key(row) is not none and not has_ditto_in_key(entries, row)
 }
 
 // Joins each row to an earlier one with the same key and values, and returns the other rows.
@@ -181,7 +182,7 @@ fn join_near_doubles(edit grouping: Grouping, entries: Entries, evidence: Eviden
       for row in lone {
         join_if_alike(edit grouping, entries, evidence, row, original)
       }
-    } else if lone is [original, row] and entries.differences(row, original).size == 1 {
+    } else if lone is [original, row] and differences(entries, row, original).size == 1 {
       // No other copy shows whether the key identifies a record, so these have to be all but equal.
       join_if_alike(edit grouping, entries, evidence, row, original)
     }

@@ -1,5 +1,5 @@
-// Checks the caller's copies, and lays their rows out in an order that doesn't depend on the order
-// in which the copies came. Everything else works from this, and knows a row by its number here.
+// Lays out the rows of the caller's copies in an order that doesn't depend on the order in which
+// the copies came. Everything else works from this, and knows a row by its number here.
 
 part proofs/entries
 
@@ -7,16 +7,8 @@ import json { Json }
 import unicode
 import ./codebook { Code, Codebook, Reading, blank, mark }
 import ./fields { Field }
+import ./setup { SetupError, Transcription, check_form, repeated_name }
 import ./votes { Quorum }
-
-// One typed copy of the records.
-pub data Transcription {
-  name: Text,
-  // A row has a cell for each field, in the form's order, and no row is a heading.
-  rows: List<List<Text>>,
-  // Copies by the same typist aren't independent, and count as one. The default is the copy's name.
-  typist: Text? = none,
-}
 
 // Refers to `rows[index]` of the copy that has this name.
 pub data RowId { copy_name: Text, index: Int }
@@ -25,35 +17,6 @@ pub RowId is Json
 
 pub RowId is Shown {
   fn text(self) -> Text { "{@copy_name} row {i128(@index) + 1}" }
-}
-
-pub type SetupError =
-  | no_fields
-  | repeated_field_name(Text)
-  | ambiguous_synonym(field: Text, spelling: Text)
-  | repeated_copy_name(Text)
-  | required_below_two(Int)
-  | too_few_typists(found: Int, required: Int)
-  | invalid_range(field: Text)
-  | blank_mark(field: Text)
-  | blank_ditto(field: Text)
-  | ditto_is_mark(field: Text, ditto: Text)
-
-pub SetupError is Shown {
-  fn text(self) -> Text {
-    match self {
-      :no_fields => "the form has no fields"
-      :repeated_field_name(name) => "two fields are named {name}"
-      :ambiguous_synonym(field, spelling) => "{spelling} is in two of {field}'s lists of synonyms"
-      :repeated_copy_name(name) => "two copies are named {name}"
-      :required_below_two(required) => "it takes at least 2 copies to agree, not {required}"
-      :too_few_typists(found, required) => "{required} typists have to agree, but there are {found}"
-      :invalid_range(field) => "{field}'s range runs backwards, or has an end that isn't a number"
-      :blank_mark(field) => "one of {field}'s marks is blank"
-      :blank_ditto(field) => "one of {field}'s dittos is blank"
-      :ditto_is_mark(field, ditto) => "{ditto} is both a ditto and a mark in {field}"
-    }
-  }
 }
 
 pub data Row {
@@ -322,6 +285,7 @@ fn laid_out(fields: [Field], ordered: [Transcription], required: Int) -> Entries
   }
 
   if typists.size < required { fail SetupError.too_few_typists(typists.size, required) }
+
   Entries {
     fields,
     quorum: Quorum { typists: typists.size, required },
@@ -493,46 +457,6 @@ fn without_marked_keys(fields: [Field], reading: Reading) -> Reading? {
   if unmarked == reading { none } else { unmarked }
 }
 
-fn check_form(fields: [Field]) {
-  if fields.is_empty() { fail SetupError.no_fields }
-  if repeated(fields.map(field => field.name).sorted()) is some(name) {
-    fail SetupError.repeated_field_name(name)
-  }
-
-  for field in fields {
-    if field.ambiguous_synonym() is some(spelling) {
-      fail SetupError.ambiguous_synonym(field.name, spelling)
-    }
-
-    if field.range is some(range) and not range.is_valid() {
-      fail SetupError.invalid_range(field.name)
-    }
-
-    if field.is_mark("") { fail SetupError.blank_mark(field.name) }
-    if field.is_ditto("") { fail SetupError.blank_ditto(field.name) }
-    if field.dittos.first_where(ditto => field.is_mark(ditto)) is some(ditto) {
-      fail SetupError.ditto_is_mark(field.name, ditto)
-    }
-  }
-}
-
-fn repeated_name(copies: [Transcription]) -> Text? {
-  claim if result is none { copies.all_distinct(each => each.name) }
-
-  repeated(copies.map(each => each.name).sorted())
-}
-
-// Takes names that are sorted.
-fn repeated(names: [Text]) -> Text? {
-  claim if result is none and names.is_sorted() { names.all_distinct(name => name) }
-
-  for at in 1..names.size {
-    if names[at] == names[at - 1] { return names[at] }
-  }
-
-  none
-}
-
 // The longest copy comes first, since it has the most to say about the order of the records. Names
 // only separate copies that have the same rows, so renaming a copy doesn't break a tie either.
 fn in_standard_order(copies: [Transcription]) -> List<Transcription> {
@@ -598,32 +522,8 @@ pub fn Entries.key(self, row: Int) -> List<Code>? {
 }
 
 // A ditto with nothing above it is still in its cell, and counts too.
-fn Entries.is_ditto(self, row: Int, field: Int) -> Bool {
+pub fn Entries.is_ditto(self, row: Int, field: Int) -> Bool {
   @rows[row].has_ditto(field) or @fields[field].is_ditto(@rows[row].cells[field])
-}
-
-pub fn Entries.has_ditto_in_key(self, row: Int) -> Bool {
-  for at, field in @fields {
-    if field.is_key and @is_ditto(row, at) { return true }
-  }
-
-  false
-}
-
-// Returns the fields in which two rows differ, as they're aligned.
-pub fn Entries.differences(self, row: Int, other: Int) -> List<Int> {
-  var found = List<Int>()
-  for field, value in @unmarked(row).values {
-    if value != @unmarked(other).values[field] { found.push(field) }
-  }
-
-  found
-}
-
-// Whether two rows differ, but only in fields where at least one of them has a ditto.
-pub fn Entries.differ_only_through_dittos(self, row: Int, other: Int) -> Bool {
-  fields = @differences(row, other)
-  not fields.is_empty() and fields.all(field => @is_ditto(row, field) or @is_ditto(other, field))
 }
 
 // Returns the rows' ids in order of their copies' names.

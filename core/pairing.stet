@@ -6,6 +6,7 @@ import ./chains { best_chain }
 import ./codebook { Code, blank }
 import ./entries { Entries, EqualRows }
 import ./evidence { Evidence, bit, bits, bits_to_choose }
+import ./likeness { differ_only_through_dittos, differences, has_ditto_in_key }
 import ./runs { runs_between }
 
 // Two rows that seem to be the same record.
@@ -151,7 +152,7 @@ fn Pairing.pair_identical_with_keys(edit self) {
 }
 
 fn Pairing.has_rival(self, row: Int) -> Bool {
-  @entries.equal_rows[row] != EqualRows {} and @entries.has_ditto_in_key(row)
+  @entries.equal_rows[row] != EqualRows {} and has_ditto_in_key(@entries, row)
 }
 
 // Without a key, two equal rows can be different records, so their order has to speak for them too.
@@ -202,7 +203,7 @@ fn Pairing.count_spoiled(self, left: Int, right: Int, step: Int) -> Int {
   while @left.rows.get(left + count * step) is some(row)
       and @right.rows.get(right + count * step) is some(other)
       and @are_free(left + count * step, right + count * step)
-      and @entries.differ_only_through_dittos(row, other) {
+      and differ_only_through_dittos(@entries, row, other) {
     count += 1
   }
 
@@ -225,7 +226,7 @@ fn Pairing.are_one_slip_apart(self, left: Int, right: Int) -> Bool {
   if @is_out_of_step(left, right) { return true }
 
   (row, other) = (@left.rows[left], @right.rows[right])
-  @entries.differences(row, other).size <= 1
+  differences(@entries, row, other).size <= 1
     or not runs_between(@entries.unmarked(row), @entries.unmarked(other)).is_empty()
 }
 

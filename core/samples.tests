@@ -1,7 +1,8 @@
 // Short ways for tests to write forms, copies and rows.
 
-import ./entries { Entries, RowId, Transcription }
+import ./entries { Entries, RowId }
 import ./fields { Field }
+import ./setup { Transcription }
 
 // Reads a heading such as "id*,name", in which a star marks a key.
 pub fn form(heading: Str) -> List<Field> {

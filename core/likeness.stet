@@ -1,0 +1,29 @@
+// Compares rows field by field for aligning, which reads a mark in a key as a blank.
+
+import ./entries { Entries }
+
+// Returns the fields in which two rows differ.
+pub fn differences(entries: Entries, row: Int, other: Int) -> List<Int> {
+  var found = List<Int>()
+  for field, value in entries.unmarked(row).values {
+    if value != entries.unmarked(other).values[field] { found.push(field) }
+  }
+
+  found
+}
+
+// Whether two rows differ, but only in fields where at least one of them has a ditto.
+pub fn differ_only_through_dittos(entries: Entries, row: Int, other: Int) -> Bool {
+  fields = differences(entries, row, other)
+  not fields.is_empty()
+    and fields.all(field => entries.is_ditto(row, field) or entries.is_ditto(other, field))
+}
+
+// A slip above such a row can make it equal to another record's.
+pub fn has_ditto_in_key(entries: Entries, row: Int) -> Bool {
+  for at, field in entries.fields {
+    if field.is_key and entries.is_ditto(row, at) { return true }
+  }
+
+  false
+}
