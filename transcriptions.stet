@@ -23,6 +23,7 @@ import ./core/links { Link, Links }
 import ./core/mistakes as errors
 import ./core/numbers
 import ./core/questions as asking
+import ./core/rows { is_ditto_at }
 import ./core/rulings { Decided, value_for }
 import ./core/setup
 import ./core/waiting { without_waiting }
@@ -266,7 +267,7 @@ pub fn Comparison.snapshot(self, id: RowId) -> Snapshot fails RulingError {
   claim fails == not was_entered(@copies(), id)
   claim if succeeds { result.row == id and @shows(result) }
   claim if succeeds and result.ditto_values is not none {
-    any field: Int { entries.is_ditto_at(@fields(), result.cells, field) }
+    any field: Int { is_ditto_at(@fields(), result.cells, field) }
   }
 
   row = @entered.find(id) else fail :no_such_row(id)

@@ -4,8 +4,9 @@ part proofs/agreement
 
 import unicode
 import ./codebook { Code, Reading }
-import ./entries { Entries, RowId, is_ditto_at, typist_of }
+import ./entries { Entries, RowId, typist_of }
 import ./limits { Flaw, flaw_in }
+import ./rows { is_ditto_at }
 import ./runs { Span, merged, runs_between }
 import ./setup { Transcription }
 import ./votes { Vote }

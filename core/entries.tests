@@ -1,3 +1,4 @@
+import ./codebook { mark }
 import ./samples { copies, entries, form, typed }
 
 test "a typist is one person however the name is capitalized" {
@@ -12,13 +13,6 @@ test "the order of the copies leaves no trace" {
 
   backward = Entries.new(form("id"), given.reversed(), 2)
   expect forward.sources == backward.sources and forward.rows == backward.rows
-}
-
-test "a short row ends in blanks, and a long one loses nothing" {
-  expect fitted([], 2) == (["", ""], false)
-  expect fitted(["1"], 2) == (["1", ""], false)
-  expect fitted(["1", "x", "", " "], 2) == (["1", "x"], false)
-  expect fitted(["1", "x", "", "y", ""], 2) == (["1", "x |  | y"], true)
 }
 
 test "a row can be found by its id" {

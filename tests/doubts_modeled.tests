@@ -2,7 +2,6 @@
 
 import random { Rng }
 import transcriptions { Comparison, DoubtfulValue, Field, Flaw, Question, Reason, RowId, compare }
-import ../core/samples { copies }
 import ./jobs { Job, columns }
 import ./model { Model, any_ruling, in_order, refusal }
 import ./reports { records_shown, rows_of }

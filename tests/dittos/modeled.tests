@@ -2,7 +2,6 @@
 
 import random { Rng }
 import transcriptions { Comparison, Field, RowId, Ruling, compare }
-import ../../core/samples { copies }
 import ../jobs { Job, columns, typist_of }
 import ../model { Model, Record, any_ruling, in_order }
 import ../office { reports_are_equal }
