@@ -9,16 +9,16 @@ pub type Code = Size
 
 pub const blank: Code = 0
 
-// Every mark has this code, and nothing else does.
+// Every mark has this code. So does a ditto, unless it's read as a value from the row above.
 pub const mark: Code = 1
 
 // A row as its form's rules see it.
 pub data Reading {
-  values: List<Code>,
+  values: List<Code> = [],
   // For each field but the last, the next cell as it would read in this field.
-  next_values: List<Code>,
+  next_values: List<Code> = [],
   // The previous cell likewise, up to the last field that has dittos, and only for those that do.
-  previous_values: List<Code?>,
+  previous_values: List<Code?> = [],
 }
 
 pub type Codebook { columns: List<Column> }
@@ -74,26 +74,47 @@ fn Column.number(edit self, take meaning: Meaning) -> Code {
   @meanings.position_or_insert(meaning, flaw)
 }
 
-// Reads a row that has a cell for each field.
-pub fn Codebook.read(edit self, cells: [Text]) -> Reading {
+// Reads a record's values, of which there's one for each field.
+pub fn Codebook.read(edit self, values: [Text]) -> Reading { @read_under([], values, values) }
+
+// Takes a row's cells, one for each field and with its dittos written out, and the row as it was
+// typed. That's where a run is looked for, since a cell that's a field late or early may be another
+// field's ditto, and a late run may be what made a row too long.
+pub fn Codebook.read_under(edit self, above: [Text], cells: [Text], typed: [Text]) -> Reading {
   require cells.size == @columns.size
   claim @extends(old self) and @reads_as(cells, result.values)
 
-  var reading = Reading { values: [], next_values: [], previous_values: [] }
+  var reading = Reading {}
   reading.values.reserve(cells.size)
   reading.next_values.reserve(cells.size)
   for field, cell in cells {
     reading.values.push(@code(field, cell))
-    if field > 0 { reading.next_values.push(@code(field - 1, cell)) }
+    if field > 0 {
+      reading.next_values.push(@code_under(above, field - 1, typed.get(field) else ""))
+    }
+
     if not @columns[field].field.dittos.is_empty() {
       reading.previous_values.grow_to(field + 1, none)
       if field > 0 {
-        reading.previous_values[field] = @code(field, cells[field - 1])
+        reading.previous_values[field] = @code_under(above, field, typed.get(field - 1) else "")
       }
     }
   }
 
   reading
+}
+
+// Returns a cell's code in a field, or the code of the value above if it's one of that field's
+// dittos.
+inline fn Codebook.code_under(edit self, above: [Text], field: Int, typed: Str) -> Code {
+  claim @extends(old self)
+
+  code = @code(field, typed)
+  if @is_coded_ditto(field, typed, code) and above.get(field) is some(value) {
+    @code(field, value)
+  } else {
+    code
+  }
 }
 
 pub fn Codebook.code(edit self, field: Int, typed: Str) -> Code {
@@ -107,8 +128,17 @@ pub fn Codebook.code(edit self, field: Int, typed: Str) -> Code {
   code
 }
 
-pub fn Codebook.is_ditto(self, field: Int, typed: Str) -> Bool {
-  @columns[field].field.is_ditto(typed)
+pub fn Codebook.is_ditto(edit self, field: Int, typed: Str) -> Bool {
+  claim @extends(old self)
+  claim if result { @fields()[field].is_ditto(typed) }
+
+  code = @code(field, typed)
+  @is_coded_ditto(field, typed, code)
+}
+
+// Asking the field is slow, so the cell's own code rules out most cells first.
+fn Codebook.is_coded_ditto(self, field: Int, typed: Str, code: Code) -> Bool {
+  code == mark and @columns[field].field.is_ditto(typed)
 }
 
 // Says how two values differ, if they're a slip of the fingers apart. A mark never is.

@@ -100,7 +100,7 @@ fn laid_out(fields: [Field], ordered: [Transcription], required: Int) -> Entries
       }
 
       above = if index == 0 {
-        RowAbove { cells: [], has_surplus: false }
+        RowAbove {}
       } else {
         RowAbove { cells: rows[rows.size - 1].cells, has_surplus: rows[rows.size - 1].has_surplus }
       }
@@ -144,7 +144,7 @@ fn find_equal_rows(sources: [Source], rows: [Row]) -> List<EqualRows> {
 // Returns how a row would be read if these cells were above it.
 pub fn Entries.reading_under(self, row: Int, cells: [Text], edit codebook: Codebook) -> Reading {
   typed = @rows[row]
-  above = RowAbove { cells, has_surplus: false }
+  above = RowAbove { cells }
   Row.read(typed.source, typed.index, typed.as_given(), above, @fields, edit codebook).reading
 }
 
@@ -166,12 +166,8 @@ pub fn Entries.reread(edit self, row: Size, ruled: [Text?]) -> Bool {
   previous = @rows[row - 1]
   cells = List.filled_by(@fields.size, field => ruled[field] else previous.cells[field])
   above = RowAbove { cells, has_surplus: previous.has_surplus and ruled[@fields.size - 1] is none }
-  var after =
-    Row.read(before.source, before.index, before.as_given(), above, @fields, edit @codebook)
-  after.dittos = List.filled_by(after.dittos.size, at => {
-    Ditto { ..before.dittos[at], field: after.dittos[at].field, typed: after.dittos[at].typed }
-  })
-
+  var after = copy before
+  after.read_under(above, before.as_given(), @fields, edit @codebook)
   if after == before { return false }
 
   @rows[row] = after
@@ -241,11 +237,6 @@ pub fn Entries.key(self, row: Int) -> List<Code>? {
   }
 
   if key.all(value => value == blank) { none } else { key }
-}
-
-// A ditto with nothing above it is still in its cell, and counts too.
-pub fn Entries.is_ditto(self, row: Int, field: Int) -> Bool {
-  @rows[row].has_ditto(field) or @fields[field].is_ditto(@rows[row].cells[field])
 }
 
 // Returns the rows' ids in order of their copies' names.

@@ -16,14 +16,12 @@ pub fn differences(entries: Entries, row: Int, other: Int) -> List<Int> {
 pub fn differ_only_through_dittos(entries: Entries, row: Int, other: Int) -> Bool {
   fields = differences(entries, row, other)
   not fields.is_empty()
-    and fields.all(field => entries.is_ditto(row, field) or entries.is_ditto(other, field))
+    and fields.all(
+      field => entries.rows[row].has_ditto(field) or entries.rows[other].has_ditto(field)
+    )
 }
 
 // A slip above such a row can make it equal to another record's.
 pub fn has_ditto_in_key(entries: Entries, row: Int) -> Bool {
-  for at, field in entries.fields {
-    if field.is_key and entries.is_ditto(row, at) { return true }
-  }
-
-  false
+  entries.rows[row].dittos.any(ditto => entries.fields[ditto.field].is_key)
 }

@@ -18,17 +18,25 @@ pub data Row {
   // which is usually empty.
   intact: Size,
   tail: List<Text>,
-  reading: Reading,
+  reading: Reading = Reading {},
   // The same with a blank for each mark in a key, or none if there's no such mark.
-  unmarked: Reading?,
+  unmarked: Reading? = none,
 }
 
-// A field in which a ditto was typed, and the value that its copy has above it. A ruling on the row
-// above changes the row's cell, but not this. unfounded.stet says which dittos are unfounded.
-pub data Ditto { field: Size, typed: Text, value: Text, is_unfounded: Bool = false }
+// A cell that was typed as a ditto.
+pub data Ditto {
+  field: Size,
+  typed: Text,
+  // What its copy has above it. Ids and snapshots go by this, so a ruling on the row above changes
+  // the row's cell, but not this. It's none in a copy's first row, or if the cell runs past the
+  // last field, and the cell then stays as it was typed.
+  value: Text?,
+  // unfounded.stet says which dittos are.
+  is_unfounded: Bool = false,
+}
 
 // What a row's dittos stand for. A copy's first row has nothing above it, and so no cells here.
-pub data RowAbove { cells: [Text], has_surplus: Bool }
+pub data RowAbove { cells: [Text] = [], has_surplus: Bool = false }
 
 pub fn Row.read(
   source: Size,
@@ -44,35 +52,36 @@ pub fn Row.read(
 
   width = fields.size
   (cells, has_surplus) = fitted(typed, width)
-  var reading = codebook.read(cells)
-
-  // A late run may be what overflowed, so the last field's own cell is read without the rest.
-  if has_surplus and width > 1 {
-    reading.next_values[width - 2] = codebook.code(width - 2, typed[width - 1])
+  var dittos = List<Ditto>()
+  for field, cell in cells {
+    if fields[field].dittos.is_empty() or not codebook.is_ditto(field, cell) { continue }
+    value = if has_surplus and field == width - 1 { none } else { above.cells.get(field) }
+    dittos.push(Ditto { field, typed: cell, value })
   }
 
   intact = if typed.size > width { width - 1 } else { typed.size }
-  var row = Row {
-    source,
-    index,
-    cells,
-    has_surplus,
-    dittos: [],
-    intact,
-    tail: typed[intact..],
-    reading,
-    unmarked: none,
-  }
-
-  for at in 0..above.cells.size {
-    invariant codebook.extends(old codebook) and row.is_read_from(typed, codebook)
-    invariant row.is_typed_or_from(typed, above.cells)
-
-    if not fields[at].dittos.is_empty() { row.write_out(at, typed, above, edit codebook) }
-  }
-
-  row.unmarked = without_marked_keys(fields, row.reading)
+  var row = Row { source, index, cells, has_surplus, dittos, intact, tail: typed[intact..] }
+  row.read_under(above, typed, fields, edit codebook)
   row
+}
+
+// Writes out the row's dittos from the row above, and reads its cells by the form's rules. `typed`
+// is the row as it was given.
+pub fn Row.read_under(
+  edit self,
+  above: RowAbove,
+  typed: [Text],
+  fields: [Field],
+  edit codebook: Codebook,
+) {
+  for ditto in @dittos {
+    if ditto.value is none { continue }
+    @cells[ditto.field] = above.cells[ditto.field]
+    if ditto.field == @cells.size - 1 { @has_surplus = above.has_surplus }
+  }
+
+  @reading = codebook.read_under(above.cells, @cells, typed)
+  @unmarked = without_marked_keys(fields, @reading)
 }
 
 // Returns one cell for each field, and whether anything was typed past the last.
@@ -87,35 +96,6 @@ fn fitted(typed: [Text], width: Size) -> (List<Text>, Bool) {
   cells.grow_to(width, "")
   if used > width { cells[width - 1] = typed[width - 1..used].join(" | ") }
   (cells, used > width)
-}
-
-// Gives a field's dittos, which have been read as marks so far, the value that's above them.
-fn Row.write_out(edit self, at: Size, typed: [Text], above: RowAbove, edit codebook: Codebook) {
-  proved require @is_read_from(typed, codebook)
-  claim @source == old @source and @index == old @index
-  claim codebook.extends(old codebook) and @is_read_from(typed, codebook)
-  claim if (old self).is_typed_or_from(typed, above.cells) { @is_typed_or_from(typed, above.cells) }
-
-  value = above.cells[at]
-  code = codebook.code(at, value)
-  is_last = at == @cells.size - 1
-  if @reading.values[at] == mark
-      and not (is_last and @has_surplus)
-      and codebook.is_ditto(at, typed[at]) {
-    @dittos.push(Ditto { field: at, typed: typed[at], value })
-    @cells[at] = value
-    @reading.values[at] = code
-    if is_last { @has_surplus = above.has_surplus }
-  }
-
-  // A ditto may also have been typed a field late, or a field early.
-  if @reading.next_values.get(at) == mark and codebook.is_ditto(at, typed[at + 1]) {
-    @reading.next_values[at] = code
-  }
-
-  if @reading.previous_values[at] == mark and codebook.is_ditto(at, typed[at - 1]) {
-    @reading.previous_values[at] = code
-  }
 }
 
 fn without_marked_keys(fields: [Field], reading: Reading) -> Reading? {
@@ -151,7 +131,7 @@ pub fn Row.as_given(self) -> List<Text> {
       }
     }
 
-    given[ditto.field] = ditto.typed
+    if ditto.value is not none { given[ditto.field] = ditto.typed }
   }
 
   given
@@ -159,16 +139,25 @@ pub fn Row.as_given(self) -> List<Text> {
 
 pub fn Row.has_ditto(self, field: Int) -> Bool { @dittos.any(ditto => ditto.field == field) }
 
+// Whether the field has a ditto that was given a value from the row above.
+pub fn Row.repeats_above(self, field: Int) -> Bool {
+  @dittos.any(ditto => ditto.field == field and ditto.value is not none)
+}
+
 pub fn Row.is_unfounded(self, field: Int) -> Bool {
   @dittos.any(ditto => ditto.field == field and ditto.is_unfounded)
 }
 
 pub fn Row.cells_before_rulings(self) -> List<Text> {
   var cells = @cells
-  for ditto in @dittos { cells[ditto.field] = ditto.value }
+  for ditto in @dittos {
+    if ditto.value is some(value) { cells[ditto.field] = value }
+  }
+
   cells
 }
 
 pub fn Row.ditto_values(self) -> List<Text>? {
-  if @dittos.is_empty() { none } else { @dittos.map(ditto => ditto.value) }
+  values = @dittos.filter_map(ditto => ditto.value)
+  if values.is_empty() { none } else { values }
 }

@@ -6,7 +6,8 @@ import ./agreement { leading_value }
 
 // Returns the fields in which a row's ditto is unfounded.
 pub fn unfounded_in(records: Records, row: Size) -> List<Size> {
-  fields = records.entries.rows[row].dittos.map(ditto => ditto.field)
+  dittos = records.entries.rows[row].dittos
+  fields = dittos.filter_map(ditto => if ditto.value is none { none } else { ditto.field })
   if fields.is_empty() { return fields }
 
   above = records.above_on_paper(row)
@@ -28,7 +29,7 @@ fn has_value(records: Records, group: Size, row: Size, field: Size) -> Bool {
   (rows, value) = (records.groups.members[group], entries.values(row)[field])
   if repeats_unfounded(records, row, field) {
     writers = rows.filter(each => {
-      entries.values(each)[field] == value and not entries.rows[each].has_ditto(field)
+      entries.values(each)[field] == value and not entries.rows[each].repeats_above(field)
     })
 
     if not entries.has_enough_typists(writers) { return false }

@@ -42,7 +42,7 @@ fn must_wait(records: Records, question: Question) -> Bool {
 fn disputed_above(records: Records, rows: [Size], field: Int) -> List<Code> {
   var values = List<Code>()
   for row in rows {
-    if not records.entries.rows[row].has_ditto(field) { continue }
+    if not records.entries.rows[row].repeats_above(field) { continue }
 
     group = records.above_in_copy(row) else continue
     if group != records.groups.group_of[row] and is_disputed(records, group, field) {

@@ -5,14 +5,17 @@ part of rows
 // Each cell is what was typed, apart from dittos and the last of a row that's too long, and has its
 // own code.
 pub spec fn Row.is_read_from(self, typed: [Text], codebook: Codebook) -> Bool {
+  @is_fitted_from(typed, codebook.fields()) and codebook.reads_as(@cells, @reading.values)
+}
+
+pub spec fn Row.is_fitted_from(self, typed: [Text], fields: [Field]) -> Bool {
   @was_given_as(typed)
-    and @cells.size == codebook.fields().size
-    and codebook.reads_as(@cells, @reading.values)
-    and (every ditto in @dittos { is_ditto_at(codebook.fields(), typed, ditto.field) })
+    and @cells.size == fields.size
+    and (every ditto in @dittos {
+      ditto.value is none or is_ditto_at(fields, typed, ditto.field)
+    })
     and every field, cell in @cells {
-      @overflows(field)
-        or cell == (typed.get(field) else "")
-        or is_ditto_at(codebook.fields(), typed, field)
+      @overflows(field) or cell == (typed.get(field) else "") or @repeats_above(field)
     }
 }
 
@@ -20,10 +23,8 @@ pub spec fn Row.was_given_as(self, typed: [Text]) -> Bool {
   @intact <= @cells.size
     and @intact <= typed.size
     and @tail == typed[@intact..]
-    and (every ditto in @dittos { typed.get(ditto.field) == ditto.typed })
-    and every field in 0..@intact {
-      @cells[field] == typed[field] or any ditto in @dittos { ditto.field == field }
-    }
+    and (every ditto in @dittos { ditto.value is none or typed.get(ditto.field) == ditto.typed })
+    and every field in 0..@intact { @cells[field] == typed[field] or @repeats_above(field) }
 }
 
 pub spec fn Row.is_typed_or_from(self, typed: [Text], above: [Text]) -> Bool {
