@@ -1,6 +1,7 @@
 // Compares rows field by field for aligning, which reads a mark in a key as a blank.
 
 import ./entries { Entries }
+import ./runs { runs_between }
 
 // Returns the fields in which two rows differ.
 pub fn differences(entries: Entries, row: Int, other: Int) -> List<Int> {
@@ -10,6 +11,12 @@ pub fn differences(entries: Entries, row: Int, other: Int) -> List<Int> {
   }
 
   found
+}
+
+// Whether two rows differ in at most one field, or else by a run.
+pub fn are_one_slip_apart(entries: Entries, row: Int, other: Int) -> Bool {
+  differences(entries, row, other).size <= 1
+    or not runs_between(entries.unmarked(row), entries.unmarked(other)).is_empty()
 }
 
 // Whether two rows differ, but only in fields where at least one of them has a ditto.

@@ -6,12 +6,12 @@ import ./chains { best_chain }
 import ./codebook { Code, blank }
 import ./entries { Entries, EqualRows }
 import ./evidence { Evidence, bit, bits, bits_to_choose }
-import ./likeness { differ_only_through_dittos, differences, has_ditto_in_key }
-import ./runs { runs_between }
+import ./likeness { are_one_slip_apart, differ_only_through_dittos, has_ditto_in_key }
 
-// Two rows that seem to be the same record.
-pub data Pair { left: Int, right: Int, evidence: Int, basis: Basis = :evidence }
+// The numbers of two rows that seem to be the same record.
+pub data Pair { left: Int, right: Int, evidence: Int, basis: Basis }
 
+// Why two rows were paired, from the surest reason to the least sure.
 pub type Basis =
   | evidence
   // They're at the same place, and differ only through dittos, which one slip above would explain.
@@ -34,17 +34,18 @@ const few_rows = 3
 // share its rarest values go first. Weighing them all would take quadratic time.
 const candidates_per_row = 24
 
-// In this module, a row is known by its position in `rows`.
-type Side { rows: [Int], partners: List<Int?> }
+// In this module, `left` and `right` are positions in a side's `rows`, except in a `Pair`.
+type Side { rows: [Int], partners: List<Partner?> }
 
-type Pairing {
-  entries: read Entries,
-  evidence: read Evidence,
-  left: Side,
-  right: Side,
-  // The basis of each left row that was paired through its dittos.
-  bases: Map<Int, Basis> = Map(),
-}
+type Partner { at: Int, basis: Basis }
+
+// The positions of two rows that may be paired.
+type Candidate { left: Int, right: Int, evidence: Int }
+
+// Rows that follow one another in both copies, starting at these positions.
+type Stretch { left: Int, right: Int, size: Int }
+
+type Pairing { entries: read Entries, evidence: read Evidence, left: Side, right: Side }
 
 // Takes the numbers of two copies' rows, and returns pairs of them in which no row occurs twice.
 pub fn pairs(entries: Entries, evidence: Evidence, left: [Int], right: [Int]) -> List<Pair> {
@@ -55,19 +56,18 @@ pub fn pairs(entries: Entries, evidence: Evidence, left: [Int], right: [Int]) ->
     pairing.pair_identical_stretches()
   }
 
-  pairing.pair_through_dittos([:slip_above])
+  pairing.pair_through_dittos(least_sure: :slip_above)
   pairing.pair_by_content()
   pairing.pair_by_place()
 
   // Fewer rows are left to match by chance now, so less evidence will do.
   pairing.pair_by_content()
   pairing.pair_by_key_alone()
-  pairing.pair_through_dittos([:slip_above, :place_alone])
+  pairing.pair_through_dittos(least_sure: :place_alone)
 
   var found = List<Pair>()
   for at, partner in pairing.left.partners {
-    other = partner else continue
-    basis = pairing.bases.get(at) else :evidence
+    Partner { at: other, basis } = partner else continue
     found.push(Pair {
       left: left[at],
       right: right[other],
@@ -79,9 +79,13 @@ pub fn pairs(entries: Entries, evidence: Evidence, left: [Int], right: [Int]) ->
   found
 }
 
-fn Side.new(rows: [Int]) -> Side { Side { rows, partners: List<Int?>.filled(rows.size, none) } }
+fn Side.new(rows: [Int]) -> Side {
+  Side { rows, partners: List<Partner?>.filled(rows.size, none) }
+}
 
 fn Side.is_free(self, at: Int) -> Bool { @partners[at] is none }
+
+fn Side.partner(self, at: Int) -> Int? { @partners[at]?.at }
 
 fn Side.free(self) -> List<Int> {
   List.filled_by(@rows.size, at => at).filter(at => @is_free(at))
@@ -91,11 +95,21 @@ fn Pairing.are_free(self, left: Int, right: Int) -> Bool {
   @left.is_free(left) and @right.is_free(right)
 }
 
-fn Pairing.link(edit self, left: Int, right: Int) {
+fn Pairing.link(edit self, left: Int, right: Int, basis: Basis = :evidence) {
   require @are_free(left, right)
 
-  @left.partners[left] = right
-  @right.partners[right] = left
+  @left.partners[left] = Partner { at: right, basis }
+  @right.partners[right] = Partner { at: left, basis }
+}
+
+// Returns the right position that's level with a left one, if that's paired or is the copy's end.
+fn Pairing.level_with(self, left: Int) -> Int? {
+  if left == @left.rows.size { @right.rows.size } else { @left.partner(left) }
+}
+
+// The same, if the row before it is paired or it's the copy's start.
+fn Pairing.level_from_above(self, left: Int) -> Int? {
+  if left == 0 { 0 } else { (try @left.partner(left - 1)) + 1 }
 }
 
 fn Pairing.link_all(edit self, positions: [(Int, Int)]) {
@@ -140,8 +154,9 @@ fn Pairing.identical_rows(self, is_wanted: fn(Int) -> Bool) -> List<(Int, Int)> 
 fn Pairing.pair_identical_with_keys(edit self) {
   @link_all(@identical_rows(row => @entries.key(row) is not none and not @has_rival(row)))
   for left in 1..@left.rows.size {
-    right = (@left.partners[left - 1] else continue) + 1
-    if @are_equal(left, right)
+    right = @level_from_above(left) else continue
+    if right < @right.rows.size
+        and @are_equal(left, right)
         and @are_free(left, right)
         and @entries.key(@left.rows[left]) is not none {
       @link(left, right)
@@ -182,68 +197,60 @@ fn Pairing.pair_identical_stretches(edit self) {
 
 // A slip spoils the dittos below it, down to the next value that's written out. So this works up
 // from each pair and from the copies' ends, and then down from each pair and from their starts.
-fn Pairing.pair_through_dittos(edit self, wanted: [Basis]) {
-  for left in reverse 0..@left.rows.size {
-    below = if left + 1 < @left.rows.size { @left.partners[left + 1] } else { @right.rows.size }
-    right = (below else continue) - 1
-    count = @count_spoiled(left, right, -1)
-    @link_spoiled(left + 1 - count, right + 1 - count, count, wanted)
+fn Pairing.pair_through_dittos(edit self, least_sure: Basis) {
+  for left in reverse 1..=@left.rows.size {
+    right = @level_with(left) else continue
+    if @spoiled_before(left, right) is some(stretch) { @link_spoiled(stretch, least_sure) }
   }
 
   for left in 0..@left.rows.size {
-    above = if left > 0 { @left.partners[left - 1] } else { -1 }
-    right = (above else continue) + 1
-    @link_spoiled(left, right, @count_spoiled(left, right, 1), wanted)
+    right = @level_from_above(left) else continue
+    if @spoiled_from(left, right) is some(stretch) { @link_spoiled(stretch, least_sure) }
   }
 }
 
-// Counts the free rows that differ only through their dittos, going up or down from these two.
-fn Pairing.count_spoiled(self, left: Int, right: Int, step: Int) -> Int {
-  var count = 0
-  while @left.rows.get(left + count * step) is some(row)
-      and @right.rows.get(right + count * step) is some(other)
-      and @are_free(left + count * step, right + count * step)
-      and differ_only_through_dittos(@entries, row, other) {
-    count += 1
-  }
-
-  count
+fn Pairing.spoiled_before(self, left: Int, right: Int) -> Stretch? {
+  var size = 0
+  while size < min(left, right) and @are_spoiled(left - size - 1, right - size - 1) { size += 1 }
+  if size == 0 { none } else { Stretch { left: left - size, right: right - size, size } }
 }
 
-fn Pairing.link_spoiled(edit self, left: Int, right: Int, count: Int, wanted: [Basis]) {
-  if count == 0 { return }
-
-  basis: Basis = if @are_one_slip_apart(left - 1, right - 1) { :slip_above } else { :place_alone }
-  if not wanted.has(basis) { return }
-
-  for at in 0..count {
-    @link(left + at, right + at)
-    @bases[left + at] = basis
-  }
+fn Pairing.spoiled_from(self, left: Int, right: Int) -> Stretch? {
+  room = min(@left.rows.size - left, @right.rows.size - right)
+  var size = 0
+  while size < room and @are_spoiled(left + size, right + size) { size += 1 }
+  if size == 0 { none } else { Stretch { left, right, size } }
 }
 
-fn Pairing.are_one_slip_apart(self, left: Int, right: Int) -> Bool {
-  if @is_out_of_step(left, right) { return true }
+fn Pairing.are_spoiled(self, left: Int, right: Int) -> Bool {
+  @are_free(left, right)
+    and differ_only_through_dittos(@entries, @left.rows[left], @right.rows[right])
+}
 
-  (row, other) = (@left.rows[left], @right.rows[right])
-  differences(@entries, row, other).size <= 1
-    or not runs_between(@entries.unmarked(row), @entries.unmarked(other)).is_empty()
+fn Pairing.link_spoiled(edit self, stretch: Stretch, least_sure: Basis) {
+  basis: Basis = if @is_under_one_slip(stretch) { :slip_above } else { :place_alone }
+  if Int(basis) > Int(least_sure) { return }
+
+  for at in 0..stretch.size { @link(stretch.left + at, stretch.right + at, basis) }
+}
+
+fn Pairing.is_under_one_slip(self, stretch: Stretch) -> Bool {
+  // A copy that starts here has skipped the row that its dittos repeat.
+  if stretch.left == 0 or stretch.right == 0 { return true }
+
+  (left, right) = (stretch.left - 1, stretch.right - 1)
+  @is_out_of_step(left, right) or are_one_slip_apart(@entries, @left.rows[left], @right.rows[right])
 }
 
 // Whether one copy has a row here that the other lacks.
 fn Pairing.is_out_of_step(self, left: Int, right: Int) -> Bool {
-  if left < 0 or right < 0 { return true }
-  if @are_free(left, right) {
-    return @are_equal(left - 1, right) or @are_equal(left, right - 1)
-  }
+  if not @are_free(left, right) { return @left.partner(left) != right }
 
-  @left.partners[left] != right
+  (left > 0 and @are_equal(left - 1, right)) or (right > 0 and @are_equal(left, right - 1))
 }
 
 fn Pairing.are_equal(self, left: Int, right: Int) -> Bool {
-  @left.rows.get(left) is some(row)
-    and @right.rows.get(right) is some(other)
-    and @entries.unmarked(row).values == @entries.unmarked(other).values
+  @entries.unmarked(@left.rows[left]).values == @entries.unmarked(@right.rows[right]).values
 }
 
 // Pairs rows that are alike, wherever they are. A shared key lowers the evidence that's needed, but
@@ -258,12 +265,12 @@ fn Pairing.pair_by_content(edit self) {
   }
 
   needed = bits(F64(left_free.size) * F64(right_free.size)) + margin
-  var candidates = List<Pair>()
+  var candidates = List<Candidate>()
   for left in left_free {
     for right in rows_with_rarest(clues(@entries, @left.rows[left]), index) {
       evidence = @weigh(left, right)
       if evidence >= needed or @has_same_key_and_fits(left, right) {
-        candidates.push(Pair { left, right, evidence })
+        candidates.push(Candidate { left, right, evidence })
       }
     }
   }
@@ -305,7 +312,7 @@ fn rows_with_rarest(row_clues: [Clue], index: Map<Clue, List<Int>>) -> List<Int>
 }
 
 // A row that's equally like two others is paired with neither, nor with anything less like it.
-fn Pairing.link_best_first(edit self, take candidates: List<Pair>) {
+fn Pairing.link_best_first(edit self, take candidates: List<Candidate>) {
   candidates.sort_by_int(pair => -pair.evidence)
   var left_offers = Map<Int, Int>(), right_offers = Map<Int, Int>()
   for equals in candidates.chunks_by(pair => pair.evidence) {
@@ -328,8 +335,7 @@ fn Pairing.pair_by_place(edit self) {
   var left_start = 0, right_start = 0
   while left_start < @left.rows.size {
     left_end = @left.end_of_gap(left_start)
-    after = if left_end < @left.rows.size { @left.partners[left_end] } else { @right.rows.size }
-    right_end = after else panic("a gap ends at a paired row")
+    right_end = @level_with(left_end) else panic("a gap ends at a paired row")
     if left_start < left_end and @right.end_of_gap(right_start) == right_end {
       @pair_in_gap(left_start, left_end - left_start, right_start, right_end - right_start)
     }
