@@ -22,6 +22,7 @@ import ./core/limits
 import ./core/links { Link, Links }
 import ./core/mistakes as errors
 import ./core/numbers
+import ./core/ordering
 import ./core/questions as asking
 import ./core/rows { is_ditto_at }
 import ./core/rulings { Decided, value_for }
@@ -660,5 +661,5 @@ fn Comparison.decided(self, row: Int) -> read Decided {
 fn Comparison.in_order(self) -> List<Size> {
   claim every group: Size { result.count_of(group) == Int(@groups.has_rows(group)) }
 
-  alignment.in_paper_order(@entered, @groups)
+  ordering.in_paper_order(@entered, @groups)
 }
