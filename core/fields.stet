@@ -2,6 +2,7 @@
 
 import unicode
 import ./numbers { Range, plain_number }
+import ./punctuation { Minuses, without_punctuation }
 
 // A kind of difference that a field may ignore.
 pub type Difference =
@@ -90,46 +91,16 @@ internal fn Field.without_ignored(self, typed: Str) -> Text {
   if @ignores.has(:letter_case) { text = unicode.nfc(unicode.fold_full(text)) }
   if @ignores.has(:accents) { text = without_accents(text) }
 
-  // A minus that would go with the punctuation is set aside, so that the other rules can still read
-  // the rest.
-  starts_with_minus = @ignores.has(:punctuation) and has_minus_before_word(text)
-  ends_with_minus = @ignores.has(:punctuation) and has_trailing_minus(text)
-  if @ignores.has(:punctuation) { text = without_punctuation(text) }
+  var minuses = Minuses {}
+  if @ignores.has(:punctuation) { (text, minuses) = without_punctuation(text) }
   if @ignores.has(:spacing) { text = unicode.words(text).join(" ") }
-  if starts_with_minus { text.insert(0, "-") }
-  if @ignores.has(:number_format) and plain_number(unicode.trim(text)) is some(number) {
-    text = number
-  }
 
-  if ends_with_minus { text.push('-') }
-  text
+  // "-+5" isn't a plain number, though what's left of it is.
+  may_be_number = @ignores.has(:number_format) and not minuses.before_word
+  if may_be_number and plain_number(unicode.trim(text)) is some(number) { text = number }
+
+  minuses.put_around(text)
 }
-
-// Whether a value begins as "-R$5" does. `without_punctuation` keeps a minus that no word cuts off
-// from its number.
-fn has_minus_before_word(text: Str) -> Bool {
-  if not (unicode.trim(text).chars.first() is some(first) and is_minus(first)) { return false }
-
-  chars = text.char_list()
-  digit = chars.find_where(char => is_in_category(char, "N")) else return false
-  chars[..digit].any(char => not is_in_category(char, "P") and not is_space_or_currency(char))
-}
-
-// Whether a value ends as "5.00-" does, apart from spaces and currency symbols.
-fn has_trailing_minus(text: Str) -> Bool {
-  if not text.chars.any(is_minus) { return false }
-
-  [.., digit, last] = text.chars.filter(char => not is_space_or_currency(char)) else return false
-  is_minus(last) and is_in_category(digit, "N")
-}
-
-// A hyphen or a short dash is taken for a minus. The true minus sign isn't punctuation, so it's
-// never dropped.
-fn is_minus(char: Char) -> Bool {
-  char is '-' | '\u{2010}'..='\u{2013}' | '\u{fe63}' | '\u{ff0d}'
-}
-
-fn is_space_or_currency(char: Char) -> Bool { char.is_space() or is_in_category(char, "Sc") }
 
 // Only the marks of Latin, Greek and Cyrillic go, since in other scripts a mark can be a vowel.
 fn without_accents(text: Str) -> Text {
@@ -139,39 +110,4 @@ fn without_accents(text: Str) -> Text {
   }
 
   unicode.nfc(kept)
-}
-
-// Punctuation that leads up to a number is kept unless it follows a word. Otherwise "1.5" would
-// agree with "15", "-5" with "5", and "1/11" with "11/1".
-fn without_punctuation(text: Str) -> Text {
-  var kept = "", pending = "", is_at_start = true, follows_word = false, follows_number = false
-  for char in text.chars {
-    if is_in_category(char, "P") {
-      if not follows_word { pending.push_char(char) }
-      continue
-    }
-
-    is_number = is_in_category(char, "N")
-    if is_number { kept.add(pending) }
-
-    // A sign may stand apart from its number, as in "-$5" and "- 5".
-    may_follow_sign = is_in_category(char, "Sc") or (is_at_start and char.is_space())
-    if not may_follow_sign {
-      pending.clear()
-      is_at_start = false
-    }
-
-    is_exponent = follows_number and char is 'e' | 'E'
-    kept.push_char(char)
-    follows_word = unicode.is_letter(char) and not is_exponent
-    follows_number = is_number
-  }
-
-  kept
-}
-
-// Takes a Unicode general category or its first letter: P is punctuation, N is a number, and Sc is
-// a currency symbol.
-fn is_in_category(char: Char, label: Str) -> Bool {
-  unicode.category(char).label.starts_with(label)
 }
