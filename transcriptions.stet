@@ -2,7 +2,11 @@
 // that they agree on, and turns each real disagreement into one question for a referee.
 //
 //     var comparison = transcriptions.compare(fields, copies)
-//     for question in comparison.questions() { comparison.apply(question.id, ask(question)) }
+//     while not comparison.questions().is_empty() {
+//       for question in comparison.questions() {
+//         comparison.apply(question.id, ask(question)) catch :withdrawn_question {}
+//       }
+//     }
 //     records = comparison.final_records()
 
 pub module

@@ -12,9 +12,12 @@ import ./setup { Transcription }
 import ./votes { Vote }
 
 pub type Reason =
-  // The rows differ in one field. If one copy's own rows do, these may be two records.
+  // The votes don't settle one field. Usually the rows differ in it, and if one copy's own rows do,
+  // these may be two records. But there's just one choice if they agree only through dittos under a
+  // slip, or on cells past the last field.
   | disagreement
-  // The copies differ in a key. Either it was mistyped, or these are two records after all.
+  // The same, for a key. Where the copies differ, it was mistyped, or these are two records after
+  // all.
   | different_keys
   // One copy has a run of answers a field later than another does.
   | shifted_run

@@ -1,4 +1,5 @@
-// Keeps each record's draft, every question that a draft has raised, and the referee's queries.
+// Keeps each record's draft, every question that a draft has raised, the referee's queries, and the
+// rows that haven't been discarded.
 
 import sorted { SortedSet }
 import ./drafts { Draft }
@@ -14,7 +15,7 @@ pub type Docket {
   // The fields that have been queried in each row. A ruling answers a query without removing it, so
   // that it's asked again if the record is reopened.
   pub readonly queries: Map<Size, List<Int>>,
-  // The rows that haven't been discarded.
+  // These are in order, so that the nearest kept row is quick to find past any number of discards.
   pub readonly kept_rows: SortedSet<Size>,
 }
 

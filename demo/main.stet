@@ -35,10 +35,13 @@ fn main() {
   Console.print("Agreed records: {comparison.agreed_records().size}")
   Console.print("Unmatched rows: {comparison.unmatched_rows().map(row => "{row}").join(", ")}")
 
+  // A ruling can raise new questions, and withdraw others, so ask until there are none.
   Console.print("\nQuestions")
-  for question in comparison.questions() {
-    Console.print("  {question}")
-    comparison.apply(question.id, ask_referee(question))
+  while not comparison.questions().is_empty() {
+    for question in comparison.questions() {
+      Console.print("  {question}")
+      comparison.apply(question.id, ask_referee(question)) catch :withdrawn_question {}
+    }
   }
 
   Console.print("\nFinal records")
