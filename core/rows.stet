@@ -54,9 +54,16 @@ pub fn Row.read(
   (cells, has_surplus) = fitted(typed, width)
   var dittos = List<Ditto>()
   for field, cell in cells {
+    invariant codebook.extends(old codebook)
+    invariant every ditto in dittos {
+      ditto.value is none
+        or (typed.get(ditto.field) == ditto.typed
+          and is_ditto_at(codebook.fields(), typed, ditto.field))
+    }
+
     if fields[field].dittos.is_empty() or not codebook.is_ditto(field, cell) { continue }
     value = if has_surplus and field == width - 1 { none } else { above.cells.get(field) }
-    dittos.push(Ditto { field, typed: cell, value })
+    dittos.push(Ditto { field, typed: typed[field], value })
   }
 
   intact = if typed.size > width { width - 1 } else { typed.size }
@@ -74,7 +81,18 @@ pub fn Row.read_under(
   fields: [Field],
   edit codebook: Codebook,
 ) {
-  for ditto in @dittos {
+  proved require @is_fitted_from(typed, codebook.fields())
+  claim @source == old @source and @index == old @index
+  claim codebook.extends(old codebook) and @is_read_from(typed, codebook)
+  claim @is_typed_or_from(typed, above.cells)
+
+  for at, ditto in @dittos {
+    invariant @is_fitted_from(typed, codebook.fields())
+    invariant every done in 0..at {
+      @dittos[done].value is none
+        or above.cells.get(@dittos[done].field) == @cells.get(@dittos[done].field)
+    }
+
     if ditto.value is none { continue }
     @cells[ditto.field] = above.cells[ditto.field]
     if ditto.field == @cells.size - 1 { @has_surplus = above.has_surplus }
@@ -126,7 +144,9 @@ pub fn Row.as_given(self) -> List<Text> {
     invariant every typed: List<Text> {
       if @was_given_as(typed) {
         every field, cell in given {
-          cell == typed[field] or any later in at..@dittos.size { @dittos[later].field == field }
+          cell == typed[field] or any later in at..@dittos.size {
+            @dittos[later].field == field and @dittos[later].value is not none
+          }
         }
       }
     }

@@ -5,12 +5,13 @@ part of rows
 // Each cell is what was typed, apart from dittos and the last of a row that's too long, and has its
 // own code.
 pub spec fn Row.is_read_from(self, typed: [Text], codebook: Codebook) -> Bool {
-  @is_fitted_from(typed, codebook.fields()) and codebook.reads_as(@cells, @reading.values)
+  @is_fitted_from(typed, codebook.fields())
+    and @cells.size == codebook.fields().size
+    and codebook.reads_as(@cells, @reading.values)
 }
 
 pub spec fn Row.is_fitted_from(self, typed: [Text], fields: [Field]) -> Bool {
   @was_given_as(typed)
-    and @cells.size == fields.size
     and (every ditto in @dittos {
       ditto.value is none or is_ditto_at(fields, typed, ditto.field)
     })
