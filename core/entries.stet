@@ -78,6 +78,7 @@ fn laid_out(fields: [Field], ordered: [Transcription], required: Int) -> Entries
   var codebook = Codebook.new(fields), typists = Map<Text, ()>()
   var sources = List<Source>(), rows = List<Row>()
   for source, each in ordered {
+    // The copies so far are laid out as `Entries` claims.
     invariant are_laid_out(ordered[..source], sources, rows)
 
     // This is what `follows_copies` says, of the rows so far.
@@ -93,6 +94,8 @@ fn laid_out(fields: [Field], ordered: [Transcription], required: Int) -> Entries
     spec earlier = rows
     for index, typed in each.rows {
       invariant rows.size == start + index
+
+      // Adding this copy's rows leaves the earlier copies' alone.
       invariant every number in 0..start { identical(rows[number], earlier[number]) }
 
       invariant every row in rows {

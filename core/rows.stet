@@ -54,7 +54,6 @@ pub fn Row.read(
   (cells, has_surplus) = fitted(typed, width)
   var dittos = List<Ditto>()
   for field, cell in cells {
-    invariant codebook.extends(old codebook)
     invariant every ditto in dittos {
       ditto.value is none
         or (typed.get(ditto.field) == ditto.typed
