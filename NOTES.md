@@ -99,7 +99,6 @@ These are the ones that neither SPEC.md nor README.md gives.
 ### Mistakes
 - A discarded row that equals another anywhere in its copy is a double, except that the first is a
   stray if none was kept.
-- A copy that covers only some of the records is charged with skipping the rest.
 - A mark in a key is charged as unread, like any other. A run through a field that's ruled a mark is
   still charged, for its other fields. The mark can cut it in two as a typo does, if the typist read
   something there.
