@@ -1,8 +1,6 @@
 // Values that reach the referee although the typists agree on them.
 
-import transcriptions {
-  Comparison, DoubtfulValue, Field, Range, Reason, RowId, Transcription, compare,
-}
+import transcriptions { Comparison, DoubtfulValue, Field, Range, Reason, RowId, compare }
 import ../core/samples { cells, copies, form, row }
 import ./office { reports_are_equal }
 import ./reports { agreed, asked_fields, choose, id_at, tallied, wordings }
