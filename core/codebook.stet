@@ -75,7 +75,12 @@ fn Column.number(edit self, take meaning: Meaning) -> Code {
 }
 
 // Reads a record's values, of which there's one for each field.
-pub fn Codebook.read(edit self, values: [Text]) -> Reading { @read_under([], values, values) }
+pub fn Codebook.read(edit self, values: [Text]) -> Reading {
+  require values.size == @columns.size
+  claim @extends(old self) and @reads_as(values, result.values)
+
+  @read_under([], values, values)
+}
 
 // Takes a row's cells, one for each field and with its dittos written out, and the row as it was
 // typed. That's where a run is looked for, since a cell that's a field late or early may be another
